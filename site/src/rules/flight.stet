@@ -1,0 +1,22 @@
+// What is known about one flight, whether it has been flown or is only imagined.
+import ./calendar { Day }
+
+pub table Launch | label: Str    | adjective: Str {
+  winch          | "Winch"       | "winch"
+  aerotow        | "Aerotow"     | "aerotow"
+  self_launch    | "Self-launch" | "self"
+  car            | "Car tow"     | "car tow"
+  bungee         | "Bungee"      | "bungee"
+}
+
+// She flies dual when an instructor is aboard. Any other flight is solo, even with a passenger.
+pub table Role | label: Str {
+  solo         | "Solo"
+  dual         | "With instructor"
+}
+
+pub const minutes_in_a_day = 24 * 60
+
+pub type Minutes = Int where 1 <= it <= minutes_in_a_day
+
+pub data Flight { day: Day, minutes: Minutes, launch: Launch, role: Role }

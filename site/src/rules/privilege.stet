@@ -1,0 +1,72 @@
+// A club's recency rules, and what they mean. The spec functions here are the definition that the
+// rest of the page is proved against. They're never run.
+import ./calendar { Period }
+import ./flight { Flight, Launch, Role }
+
+pub type Measure = launches | minutes
+
+pub const max_amount = 600_000
+
+pub type Amount = Int where 1 <= it <= max_amount
+
+// So many launches or minutes within a trailing period. If `launch` or `role` is none, any will do.
+pub data Condition {
+  amount: Amount,
+  measure: Measure,
+  period: Period,
+  launch: Launch? = none,
+  role: Role? = none,
+}
+
+// Which solo flights she may not make without a privilege.
+pub type Governs = nothing | all_solo | solo_by(Launch)
+
+pub data Privilege {
+  key id: Int,
+  name: Text,
+  conditions: List<Condition>,
+  governs: Governs = :nothing,
+} where conditions.size >= 1
+
+// A flight counts only for rules that match its launch method and her role, and only from the day
+// that it's flown until it drops out of the period.
+pub spec fn counts(condition: Condition, flight: Flight, day: Int) -> Bool {
+  (condition.launch is none or condition.launch == some(flight.launch))
+    and (condition.role is none or condition.role == some(flight.role))
+    and flight.day <= day < condition.period.drop_day(flight.day)
+}
+
+pub spec fn credit(condition: Condition, flight: Flight, day: Int) -> Int {
+  if not counts(condition, flight, day) {
+    0
+  } else if condition.measure is :launches {
+    1
+  } else {
+    flight.minutes
+  }
+}
+
+pub spec fn counted(condition: Condition, flights: [Flight], day: Int) -> Int {
+  flights.sum(flight => credit(condition, flight, day))
+}
+
+pub spec fn is_met(condition: Condition, flights: [Flight], day: Int) -> Bool {
+  counted(condition, flights, day) >= condition.amount
+}
+
+// A privilege holds on a day only if every one of its conditions holds on that day.
+pub spec fn holds(privilege: Privilege, flights: [Flight], day: Int) -> Bool {
+  every condition in privilege.conditions { is_met(condition, flights, day) }
+}
+
+pub fn Condition.matches(self, flight: Flight) -> Bool {
+  (@launch else flight.launch) == flight.launch and (@role else flight.role) == flight.role
+}
+
+// Returns what a matching flight adds to the count.
+pub fn Condition.worth(self, flight: Flight) -> Int {
+  match @measure {
+    :launches => 1
+    :minutes => flight.minutes
+  }
+}

@@ -1,0 +1,75 @@
+// Works out when conditions are met and privileges hold, from a list of flights in any order.
+import ./calendar { Day, Span }
+import ./flight { Flight, Minutes }
+import ./privilege { Condition, Privilege, counted, holds, is_met }
+
+// What one flight adds to one condition's count, from the day it's flown until its drop day.
+data Credit { flown: Day, drop_day: Int, worth: Minutes }
+
+fn Credit.on(self, day: Int) -> Int {
+  if @flown <= day < @drop_day { @worth } else { 0 }
+}
+
+// Picks out the flights that matter from `since` on, so that a long logbook is only read once.
+fn credits(condition: Condition, flights: [Flight], since: Int) -> List<Credit> {
+  claim every day: Int {
+    if day >= since {
+      result.sum(it => it.on(day)) == counted(condition, flights, day)
+    }
+  }
+
+  var found = List<Credit>()
+  for at, flight in flights {
+    invariant every day: Int {
+      if day >= since {
+        found.sum(it => it.on(day)) == counted(condition, flights[..at], day)
+      }
+    }
+
+    if not condition.matches(flight) { continue }
+    drop_day = condition.period.drop_day(flight.day)
+    if drop_day > since {
+      found.push(Credit { flown: flight.day, drop_day, worth: condition.worth(flight) })
+    }
+  }
+
+  found
+}
+
+// Returns the launches or minutes that count toward a condition on a day.
+pub fn count_on(condition: Condition, flights: [Flight], day: Int) -> Int {
+  claim result == counted(condition, flights, day)
+
+  credits(condition, flights, day).sum(it => it.on(day))
+}
+
+pub fn holds_on(privilege: Privilege, flights: [Flight], day: Int) -> Bool {
+  claim result == holds(privilege, flights, day)
+
+  privilege.conditions.all(condition => count_on(condition, flights, day) >= condition.amount)
+}
+
+// Returns the first day, from today on, when a condition isn't met.
+pub fn first_day_short(condition: Condition, flights: [Flight], today: Day) -> Int {
+  claim result >= today and not is_met(condition, flights, result)
+  claim every day in today..result { is_met(condition, flights, day) }
+
+  current = credits(condition, flights, today)
+  var day: Int = today
+  while current.sum(it => it.on(day)) >= condition.amount { day += 1 }
+  day
+}
+
+// Returns the first day, from today on, when a privilege doesn't hold. That's today if it has
+// lapsed already.
+pub fn lapse_day(privilege: Privilege, flights: [Flight], today: Day) -> Int {
+  claim result >= today and not holds(privilege, flights, result)
+  claim every day in today..result { holds(privilege, flights, day) }
+
+  var earliest = first_day_short(privilege.conditions[0], flights, today)
+  for condition in privilege.conditions[1..] {
+    earliest = min(earliest, first_day_short(condition, flights, today))
+  }
+
+  earliest
+}
