@@ -13,6 +13,35 @@ pub fn Span.has(self, day: Int) -> Bool { @first <= day <= @last }
 
 pub fn Span.size(self) -> Int { @last - @first + 1 }
 
+pub spec fn covers(spans: [Span], day: Int) -> Bool {
+  any span in spans { span.has(day) }
+}
+
+// Joins the days that are marked into spans. `marks` has an item for each day of `within`.
+pub fn runs(marks: [Bool], within: Span) -> List<Span> {
+  require marks.size == within.size()
+  claim every day: Int {
+    covers(result, day) == (within.has(day) and marks[day - within.first])
+  }
+
+  var spans = List<Span>()
+  for i, is_marked in marks {
+    invariant every day: Int {
+      covers(spans, day) == (within.first <= day < within.first + i and marks[day - within.first])
+    }
+
+    if not is_marked { continue }
+    day = within.first + i
+    if spans.last() is some(latest) and latest.last == day - 1 {
+      spans[spans.size - 1].last = day
+    } else {
+      spans.push(Span { first: day, last: day })
+    }
+  }
+
+  spans
+}
+
 pub table Unit | singular: Str | longest: Int {
   days         | "day"         | 3660
   months       | "month"       | 120
@@ -25,10 +54,23 @@ pub data Period { length: Int, unit: Unit } where 1 <= length <= unit.longest
 // Returns the first day on which a flight no longer counts. The day of the flight is the first day
 // of its period, so with 12 months, a flight on March 15 counts through the next March 14.
 pub fn Period.drop_day(self, flown: Day) -> Int {
+  spec start = date_of(flown)
+  spec month_count = start.year * 12 + start.month + @length
   claim if @unit is :days { result == flown + @length }
+  claim if @unit is :months and month_count <= 10_000 * 12 {
+    Day.of(result) is some(day)
+      and date_of(day).year * 12 + date_of(day).month == month_count
+      and date_of(day).day
+        == min(start.day, time.month_length(date_of(day).year, date_of(day).month))
+  }
 
   match @unit {
     :days => flown + @length
-    :months => date_of(flown).plus_months(@length)?.day_number() else Int.max_value()
+    :months => {
+      // The calendar ends with the year 9999, and a flight that would outlast it never drops out.
+      end = date_of(flown).plus_months(@length) else return Int.max_value()
+      proof time.epoch_day_round_trip(end)
+      end.day_number()
+    }
   }
 }

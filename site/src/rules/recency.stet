@@ -1,5 +1,5 @@
 // Works out when conditions are met and privileges hold, from a list of flights in any order.
-import ./calendar { Day, Span }
+import ./calendar { Day, Span, covers, runs }
 import ./flight { Flight, Minutes }
 import ./privilege { Condition, Privilege, counted, holds, is_met }
 
@@ -72,4 +72,52 @@ pub fn lapse_day(privilege: Privilege, flights: [Flight], today: Day) -> Int {
   }
 
   earliest
+}
+
+// Returns a condition's count on each day of a span.
+pub fn daily_counts(condition: Condition, flights: [Flight], span: Span) -> List<Int> {
+  claim result.size == span.size()
+  claim every i, count in result { count == counted(condition, flights, span.first + i) }
+
+  current = credits(condition, flights, span.first)
+  List.filled_by(span.size(), i => current.sum(it => it.on(span.first + i)))
+}
+
+// Returns whether a privilege holds on each day of a span.
+fn daily_standing(privilege: Privilege, flights: [Flight], span: Span) -> List<Bool> {
+  claim result.size == span.size()
+  claim every i, is_held in result { is_held == holds(privilege, flights, span.first + i) }
+
+  var standing = List.filled(span.size(), true)
+  for at, condition in privilege.conditions {
+    invariant standing.size == span.size()
+    invariant every i, is_held in standing {
+      is_held == every earlier in 0..at {
+        is_met(privilege.conditions[earlier], flights, span.first + i)
+      }
+    }
+
+    counts = daily_counts(condition, flights, span)
+    standing = List.filled_by(span.size(), i => standing[i] and counts[i] >= condition.amount)
+  }
+
+  standing
+}
+
+// Returns the stretches of a span when a privilege holds. These are its bars on the chart.
+pub fn spans_held(privilege: Privilege, flights: [Flight], within: Span) -> List<Span> {
+  claim every day: Int {
+    covers(result, day) == (within.has(day) and holds(privilege, flights, day))
+  }
+
+  runs(daily_standing(privilege, flights, within), within)
+}
+
+// Returns the stretches of a span when a privilege doesn't hold.
+pub fn spans_lapsed(privilege: Privilege, flights: [Flight], within: Span) -> List<Span> {
+  claim every day: Int {
+    covers(result, day) == (within.has(day) and not holds(privilege, flights, day))
+  }
+
+  runs(daily_standing(privilege, flights, within).map(is_held => not is_held), within)
 }

@@ -1,4 +1,4 @@
-import ./fixtures { day, days, flown, hours, launches, months, needing }
+import ./fixtures { day, days, flown, hours, launches, months, needing, span }
 
 const today = day("2027-03-01")
 
@@ -40,4 +40,18 @@ test "flights on the same day drop out together" {
 test "neither an empty logbook nor a flight that's still to come makes her current" {
   expect lapse_day(needing([launches(1, days(30))]), [], today) == today
   expect lapse_day(needing([launches(1, days(30))]), [flown("2027-03-02")], today) == today
+}
+
+test "a privilege's bars break where it lapses, and resume with the next flight" {
+  flights = [flown("2027-03-20"), flown("2027-02-25"), flown("2027-03-25")]
+  (privilege, march) = (needing([launches(1, days(10))]), span("2027-03-01", "2027-03-31"))
+  expect spans_held(privilege, flights, march)
+    == [span("2027-03-01", "2027-03-06"), span("2027-03-20", "2027-03-31")]
+  expect spans_lapsed(privilege, flights, march) == [span("2027-03-07", "2027-03-19")]
+}
+
+test "the count steps up on the day of a flight, and down on its drop day" {
+  flights = [flown("2027-02-28", minutes: 20), flown("2027-03-02", minutes: 45)]
+  expect daily_counts(hours(1, days(3)), flights, span("2027-03-01", "2027-03-05"))
+    == [20, 65, 45, 45, 0]
 }
