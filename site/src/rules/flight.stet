@@ -20,3 +20,8 @@ pub const minutes_in_a_day = 24 * 60
 pub type Minutes = Int where 1 <= it <= minutes_in_a_day
 
 pub data Flight { day: Day, minutes: Minutes, launch: Launch, role: Role }
+
+// If `launch` or `role` is none, any will do.
+pub fn Flight.is_of_kind(self, launch: Launch?, role: Role?) -> Bool {
+  (launch else @launch) == @launch and (role else @role) == @role
+}

@@ -59,9 +59,7 @@ pub spec fn holds(privilege: Privilege, flights: [Flight], day: Int) -> Bool {
   every condition in privilege.conditions { is_met(condition, flights, day) }
 }
 
-pub fn Condition.matches(self, flight: Flight) -> Bool {
-  (@launch else flight.launch) == flight.launch and (@role else flight.role) == flight.role
-}
+pub fn Condition.matches(self, flight: Flight) -> Bool { flight.is_of_kind(@launch, @role) }
 
 // Returns what a matching flight adds to the count.
 pub fn Condition.worth(self, flight: Flight) -> Int {

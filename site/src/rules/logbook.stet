@@ -1,0 +1,148 @@
+// The flights that she has flown, and apart from them, those that she has only pencilled in.
+import ./calendar { Day }
+import ./flight { Flight, Launch, Role }
+
+// The page opens on made-up flights, which are marked so that they can be taken out again.
+pub data Entry { key id: Int, flight: Flight, note: Text = "", is_sample: Bool = false }
+
+// Other files can read the two lists, and can change them only through the functions here.
+pub type Logbook {
+  pub readonly logged: List<Entry> = [],
+  pub readonly pencilled: List<Entry> = [],
+  next_id: Int = 1,
+}
+  claim every entry in @logged { entry.id < @next_id }
+
+pub fn Logbook.new() -> Logbook { Logbook {} }
+
+pub type Refusal = not_flown_yet | in_the_past
+
+pub data Totals { launches: Int, minutes: Int }
+
+// Returns the flights that are on record. One can only be dated after today if the clock has gone
+// back, and then it waits for its day.
+pub fn Logbook.flown(self, today: Day) -> List<Flight> {
+  claim result.size == @logged.count(entry => entry.flight.day <= today)
+  claim every flight in result {
+    flight.day <= today and any entry in @logged { entry.flight == flight }
+  }
+
+  @logged.filter(entry => entry.flight.day <= today).map(entry => entry.flight)
+}
+
+// Returns the pencilled flights that could still be flown. One whose day has gone by counts for
+// nothing until she logs it.
+pub fn Logbook.intended(self, today: Day) -> List<Flight> {
+  claim every flight in result { flight.day >= today }
+
+  @pencilled.filter(entry => entry.flight.day >= today).map(entry => entry.flight)
+}
+
+// Adds up the logged flights, or just those with one launch method or one role.
+pub fn Logbook.totals(self, today: Day, launch: Launch? = none, role: Role? = none) -> Totals {
+  claim result.launches == @logged.count(entry => is_in_totals(entry.flight, today, launch, role))
+  claim result.minutes == @logged.sum(entry => if is_in_totals(entry.flight, today, launch, role) {
+    entry.flight.minutes
+  } else {
+    0
+  })
+
+  var totals = Totals { launches: 0, minutes: 0 }
+  for entry in @logged {
+    flight = entry.flight
+    if flight.day > today or not flight.is_of_kind(launch, role) { continue }
+    totals.launches += 1
+    totals.minutes += flight.minutes
+  }
+
+  totals
+}
+
+spec fn is_in_totals(flight: Flight, today: Day, launch: Launch?, role: Role?) -> Bool {
+  flight.day <= today
+    and (launch is none or launch == some(flight.launch))
+    and (role is none or role == some(flight.role))
+}
+
+// Logs a flight. With the id of a logged flight, this corrects that one, and with the id of a
+// pencilled one, it inks that one in.
+pub fn Logbook.log(edit self, flight: Flight, note: Str, today: Day, replacing: Int? = none) {
+  claim fails == (flight.day > today)
+  claim if fails { identical(self, old self) }
+  claim if succeeds {
+    any entry in @logged { entry.flight == flight }
+  }
+
+  claim every entry in old @logged { some(entry.id) == replacing or @logged.has(entry) }
+
+  if flight.day > today { fail Refusal.not_flown_yet }
+  entry = Entry { id: replacing else @next_id, flight, note }
+  @reserve(entry.id)
+  @pencilled.retain(other => other.id != entry.id)
+  put(edit @logged, entry)
+}
+
+// Pencils in a flight, or changes the pencilled one that has this id.
+pub fn Logbook.pencil(edit self, flight: Flight, note: Str, today: Day, replacing: Int? = none) {
+  claim fails == (flight.day < today)
+  claim @logged == old @logged
+
+  if flight.day < today { fail Refusal.in_the_past }
+
+  // If another tab has logged that flight meanwhile, its id is no longer free.
+  reusable = if @logged.any(entry => some(entry.id) == replacing) { none } else { replacing }
+  entry = Entry { id: reusable else @next_id, flight, note }
+  @reserve(entry.id)
+  put(edit @pencilled, entry)
+}
+
+pub fn Logbook.strike_out(edit self, id: Int) {
+  claim @logged == (old @logged).filter(entry => entry.id != id)
+
+  @logged.retain(entry => entry.id != id)
+}
+
+pub fn Logbook.rub_out(edit self, id: Int) {
+  claim @logged == old @logged
+
+  @pencilled.retain(entry => entry.id != id)
+}
+
+// Undoes `strike_out`.
+pub fn Logbook.restore(edit self, entry: Entry) {
+  @reserve(entry.id)
+  put(edit @logged, entry)
+}
+
+pub fn Logbook.has_sample(self) -> Bool { @logged.any(entry => entry.is_sample) }
+
+pub fn Logbook.remove_sample(edit self) {
+  claim @logged == (old @logged).filter(entry => not entry.is_sample)
+
+  @logged.retain(entry => not entry.is_sample)
+  @pencilled.retain(entry => not entry.is_sample)
+}
+
+// An id is never given out twice, so an Undo can't land on a newer flight.
+fn Logbook.reserve(edit self, id: Int) { @next_id = max(@next_id, id + 1) }
+
+// Puts an entry in the place of the one that has its id, or else at the end.
+fn put(edit entries: List<Entry>, entry: Entry) {
+  if entries.find_where(other => other.id == entry.id) is some(at) {
+    entries[at] = entry
+  } else {
+    entries.push(entry)
+  }
+}
+
+// Imagined flights never appear in the totals: whatever is pencilled in, they come out the same.
+pub proof fn totals_ignore_imagined_flights(
+  book: Logbook,
+  imagined: List<Entry>,
+  today: Day,
+  launch: Launch?,
+  role: Role?,
+) {
+  claim Logbook { ..book, pencilled: imagined }.totals(today, launch, role)
+    == book.totals(today, launch, role)
+}

@@ -1,0 +1,58 @@
+import ./fixtures { day, flown }
+
+const today = day("2027-03-01")
+
+fn three_flights() -> Logbook {
+  var book = Logbook()
+  book.log(flown("2027-02-01", minutes: 7), "", today)
+  book.log(flown("2027-02-02", minutes: 20, role: :dual), "", today)
+  book.log(flown("2027-03-01", minutes: 95, launch: :aerotow), "", today)
+  book
+}
+
+test "the totals can be split by launch and by role" {
+  book = three_flights()
+  expect book.totals(today) == Totals { launches: 3, minutes: 122 }
+  expect book.totals(today, launch: :winch) == Totals { launches: 2, minutes: 27 }
+  expect book.totals(today, role: :solo) == Totals { launches: 2, minutes: 102 }
+}
+
+test "a flight can't be logged before it's flown, or pencilled into the past" {
+  var book = Logbook()
+  expect book.log(flown("2027-03-02"), "", today) fails :not_flown_yet
+  expect book.pencil(flown("2027-02-28"), "", today) fails :in_the_past
+  expect book == Logbook()
+}
+
+test "a pencilled flight stays out of the totals, even once its day has gone by" {
+  var book = three_flights()
+  book.pencil(flown("2027-03-06"), "", today)
+  expect book.intended(today + 5) == [flown("2027-03-06")]
+  expect book.intended(today + 6) == []
+  expect book.totals(today + 6) == Totals { launches: 3, minutes: 122 }
+}
+
+test "inking in a pencilled flight moves it, and doing so twice logs it once" {
+  var book = Logbook()
+  book.pencil(flown("2027-03-01"), "", today)
+  id = book.pencilled[0].id
+  for _ in 0..2 {
+    book.log(flown("2027-03-01", minutes: 12), "", today, replacing: id)
+  }
+
+  expect book.pencilled == [] and book.flown(today) == [flown("2027-03-01", minutes: 12)]
+}
+
+test "a flight that's struck out can be put back after a newer one is logged" {
+  var book = three_flights()
+  struck = copy book.logged[2]
+  book.strike_out(struck.id)
+  book.log(flown("2027-03-01", minutes: 1), "", today)
+  book.restore(struck)
+  expect book.totals(today) == Totals { launches: 4, minutes: 123 }
+}
+
+test "if the clock goes back, a flight waits for its day" {
+  book = three_flights()
+  expect book.flown(today - 1).size == 2 and book.totals(today - 1).minutes == 27
+}
