@@ -6,6 +6,13 @@ pub type Day = time.DayNumber
 
 pub fn date_of(day: Day) -> time.Date { time.Date.from_day_number(day) }
 
+// Returns 1 for Monday, up to 7 for Sunday. Day 0 was a Thursday.
+pub fn weekday(day: Int) -> Int { (day + 3).floor_mod(7) + 1 }
+
+pub fn later(month: time.YearMonth, months: Int) -> time.YearMonth {
+  month.plus_months(months) else panic("today is far from the calendar's ends")
+}
+
 // A run of days, which includes both of its ends.
 pub data Span { first: Day, last: Day } where first <= last
 

@@ -59,6 +59,23 @@ pub spec fn holds(privilege: Privilege, flights: [Flight], day: Int) -> Bool {
   every condition in privilege.conditions { is_met(condition, flights, day) }
 }
 
+// She may fly solo by a launch method if she holds every privilege that governs it.
+pub spec fn may_solo(privileges: [Privilege], flights: [Flight], launch: Launch, day: Int) -> Bool {
+  every privilege in privileges {
+    if privilege.governs == :all_solo or privilege.governs == :solo_by(launch) {
+      holds(privilege, flights, day)
+    }
+  }
+}
+
+pub fn Privilege.is_needed_for(self, launch: Launch) -> Bool {
+  match @governs {
+    :nothing => false
+    :all_solo => true
+    :solo_by(method) => method == launch
+  }
+}
+
 pub fn Condition.matches(self, flight: Flight) -> Bool { flight.is_of_kind(@launch, @role) }
 
 // Returns what a matching flight adds to the count.

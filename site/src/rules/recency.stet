@@ -1,7 +1,7 @@
 // Works out when conditions are met and privileges hold, from a list of flights in any order.
 import ./calendar { Day, Span, covers, runs }
 import ./flight { Flight, Minutes }
-import ./privilege { Condition, Privilege, counted, holds, is_met }
+import ./privilege { Condition, Privilege, counted, holds, is_met, may_solo }
 
 // What one flight adds to one condition's count, from the day it's flown until its drop day.
 data Credit { flown: Day, drop_day: Int, worth: Minutes }
@@ -47,6 +47,14 @@ pub fn holds_on(privilege: Privilege, flights: [Flight], day: Int) -> Bool {
   claim result == holds(privilege, flights, day)
 
   privilege.conditions.all(condition => count_on(condition, flights, day) >= condition.amount)
+}
+
+// Returns whether she may make a flight, given the ones before it. She can always fly dual.
+pub fn is_allowed(flight: Flight, privileges: [Privilege], before: [Flight]) -> Bool {
+  claim result == (flight.role is :dual or may_solo(privileges, before, flight.launch, flight.day))
+
+  flight.role is :dual
+    or privileges.all(it => not it.is_needed_for(flight.launch) or holds_on(it, before, flight.day))
 }
 
 // Returns the first day, from today on, when a condition isn't met.

@@ -1,0 +1,93 @@
+// A plan is a list of imagined flights, with an honest account of what it leaves uncovered. The
+// planner only proposes flights. Whatever it comes up with, the proved check here has the last
+// word.
+import ./calendar { Day, Span, covers }
+import ./flight { Flight }
+import ./habits { Habits }
+import ./privilege { Privilege, holds, may_solo }
+import ./recency { is_allowed, spans_lapsed }
+
+// `flights` are those that the plan takes as given: the logged ones, and any that she has pencilled
+// in.
+pub data Pilot { flights: List<Flight>, privileges: List<Privilege>, habits: Habits, today: Day }
+
+// The privileges to hold on each of some days, by flying no later than `fly_by`.
+pub data Goal { privileges: List<Privilege>, days: Span, fly_by: Int }
+
+// The days when a privilege still wouldn't hold.
+pub data Gap { privilege: Privilege, days: List<Span> }
+
+pub type Plan { pub readonly flights: List<Flight>, pub readonly gaps: List<Gap> }
+
+pub fn Plan.checked(pilot: Pilot, goal: Goal, proposed: [Flight]) -> Plan {
+  // It never sends her solo without the privilege, or flying on a day that she can't.
+  claim is_flyable(pilot, goal, result.flights)
+
+  // It reports no gap just when every privilege would hold on every day.
+  spec all_flights = pilot.flights + result.flights
+  claim result.gaps.is_empty() == every privilege in goal.privileges {
+    every day in goal.days.first..=goal.days.last { holds(privilege, all_flights, day) }
+  }
+
+  // Each gap has exactly the days when its privilege wouldn't hold.
+  claim every gap in result.gaps {
+    every day: Int {
+      covers(gap.days, day) == (goal.days.has(day) and not holds(gap.privilege, all_flights, day))
+    }
+  }
+
+  flights = flyable(pilot, goal, proposed)
+  Plan { flights, gaps: gaps_left(goal, pilot.flights + flights) }
+}
+
+spec fn is_flyable(pilot: Pilot, goal: Goal, flights: [Flight]) -> Bool {
+  every at, flight in flights {
+    pilot.today <= flight.day <= goal.fly_by
+      and pilot.habits.flies_on(flight.day)
+      and flight.minutes <= pilot.habits.longest_flight
+      and (flight.role is :dual
+        or may_solo(pilot.privileges, pilot.flights + flights[..at], flight.launch, flight.day))
+  }
+}
+
+// Goes through the proposed flights in order, and keeps those that she could really fly.
+fn flyable(pilot: Pilot, goal: Goal, proposed: [Flight]) -> List<Flight> {
+  claim is_flyable(pilot, goal, result)
+  claim if is_flyable(pilot, goal, proposed) { result == proposed }
+
+  var kept = List<Flight>(), before = pilot.flights
+  for at, flight in proposed {
+    invariant is_flyable(pilot, goal, kept) and before == pilot.flights + kept
+    invariant if is_flyable(pilot, goal, proposed) { kept == proposed[..at] }
+
+    suits_her = pilot.today <= flight.day <= goal.fly_by
+      and pilot.habits.flies_on(flight.day)
+      and flight.minutes <= pilot.habits.longest_flight
+    if suits_her and is_allowed(flight, pilot.privileges, before) {
+      kept.push(flight)
+      before.push(flight)
+    }
+  }
+
+  kept
+}
+
+fn gaps_left(goal: Goal, flights: [Flight]) -> List<Gap> {
+  claim result.is_empty() == every privilege in goal.privileges {
+    every day in goal.days.first..=goal.days.last { holds(privilege, flights, day) }
+  }
+
+  claim every gap in result {
+    every day: Int {
+      covers(gap.days, day) == (goal.days.has(day) and not holds(gap.privilege, flights, day))
+    }
+  }
+
+  var gaps = List<Gap>()
+  for privilege in goal.privileges {
+    days = spans_lapsed(privilege, flights, goal.days)
+    if not days.is_empty() { gaps.push(Gap { privilege, days }) }
+  }
+
+  gaps
+}

@@ -1,0 +1,43 @@
+import ./fixtures { day, days, flown, launches, needing, span }
+
+const winch_solo = needing([launches(1, days(10), launch: :winch)], governs: :solo_by(:winch))
+
+const pilot = Pilot {
+  flights: [],
+  privileges: [winch_solo],
+  habits: Habits {},
+  today: day("2027-03-01"),
+}
+
+const goal = Goal {
+  privileges: [winch_solo],
+  days: span("2027-03-06", "2027-03-20"),
+  fly_by: day("2027-03-19"),
+}
+
+test "a solo flight can't win back the privilege that it needs" {
+  expect Plan.checked(pilot, goal, [flown("2027-03-06")]).flights == []
+
+  after_a_check = [flown("2027-03-06", role: :dual), flown("2027-03-06")]
+  expect Plan.checked(pilot, goal, after_a_check).flights == after_a_check
+}
+
+test "a privilege for the winch doesn't govern an aerotow" {
+  expect Plan.checked(pilot, goal, [flown("2027-03-06", launch: :aerotow)]).flights.size == 1
+}
+
+test "a flight is turned down if it's in the past, on a weekday, too late or too long" {
+  proposed = [
+    flown("2027-02-28", role: :dual),
+    flown("2027-03-03", role: :dual),
+    flown("2027-03-20", role: :dual),
+    flown("2027-03-06", minutes: 91, role: :dual),
+  ]
+  expect Plan.checked(pilot, goal, proposed).flights == []
+}
+
+test "a plan says which days it leaves uncovered" {
+  plan = Plan.checked(pilot, goal, [flown("2027-03-07", role: :dual)])
+  expect plan.gaps.map(gap => gap.days)
+    == [[span("2027-03-06", "2027-03-06"), span("2027-03-17", "2027-03-20")]]
+}
