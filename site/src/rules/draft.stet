@@ -1,0 +1,139 @@
+// A plan that's being worked on. It keeps each condition's count for every day from today to the
+// end of the goal, so that trying a flight in or out is quick.
+import ./calendar { Day, Span }
+import ./flight { Flight }
+import ./plan { Goal, Pilot }
+import ./privilege { Condition, Privilege }
+import ./recency { daily_counts }
+
+// The lists have an item for each day, starting with today.
+pub type Tally {
+  pub readonly condition: Condition,
+  today: Day,
+  counts: List<Int>,
+  // What the draft's solo flights add on their own day, which can't be what allows them.
+  own_solo: List<Int>,
+  drop_days: List<Int>,
+}
+
+fn Tally.new(condition: Condition, flights: [Flight], days: Span) -> Tally {
+  Tally {
+    condition,
+    today: days.first,
+    counts: daily_counts(condition, flights, days),
+    own_solo: List.filled(days.size(), 0),
+    drop_days: List.filled_by(days.size(), i => condition.period.drop_day(days.first + i)),
+  }
+}
+
+// A privilege has to hold by the end of a day to meet the goal, and before takeoff to allow a solo.
+pub type Deadline = by_evening | before_solo
+
+pub fn Tally.shortfall(self, day: Day, deadline: Deadline = :by_evening) -> Int {
+  not_yet_flown = if deadline is :before_solo { @own_solo[day - @today] } else { 0 }
+  @condition.amount - @counts[day - @today] + not_yet_flown
+}
+
+pub fn Tally.drop_day(self, flown: Day) -> Int { @drop_days[flown - @today] }
+
+// Counts a flight in if `sign` is 1, and out again if it's -1.
+fn Tally.count(edit self, flight: Flight, sign: Int) {
+  if not @condition.matches(flight) { return }
+  change = sign * @condition.worth(flight)
+  start = flight.day - @today
+  for i in start..min(@drop_days[start] - @today, @counts.size) { @counts[i] += change }
+  if flight.role is :solo { @own_solo[start] += change }
+}
+
+// One privilege's tallies. Even one that the goal doesn't want may be needed for a solo flight.
+pub data Track { privilege: Privilege, is_wanted: Bool, tallies: List<Tally> }
+
+pub fn Track.holds(self, day: Day, deadline: Deadline = :by_evening) -> Bool {
+  @tallies.all(tally => tally.shortfall(day, deadline) <= 0)
+}
+
+pub type Draft {
+  pub readonly days: Span,
+  pub readonly tracks: List<Track>,
+  pub readonly flights: List<Flight> = [],
+  // How many more launches she could make on each day.
+  room: List<Int>,
+}
+
+pub fn Draft.new(pilot: Pilot, goal: Goal) -> Draft {
+  days = Span { first: pilot.today, last: goal.days.last }
+  tracks = pilot.privileges.map(privilege => Track {
+    privilege,
+    is_wanted: goal.privileges.has(privilege),
+    tallies: privilege.conditions.map(condition => Tally(condition, pilot.flights, days)),
+  })
+
+  var room = List.filled_by(days.size(), i => {
+    day = days.first + i
+    if day <= goal.fly_by and pilot.habits.flies_on(day) {
+      Int(pilot.habits.launches_a_day)
+    } else {
+      0
+    }
+  })
+
+  for flight in pilot.flights {
+    if days.has(flight.day) { room[flight.day - days.first] -= 1 }
+  }
+
+  Draft { days, tracks, room }
+}
+
+pub fn Draft.room_on(self, day: Day) -> Int { max(0, @room[day - @days.first]) }
+
+pub fn Draft.add(edit self, flight: Flight) {
+  @flights.push(flight)
+  @count(flight, 1)
+}
+
+pub fn Draft.remove(edit self, flight: Flight) {
+  at = @flights.find_last_where(it => it == flight) else panic("that flight isn't in the draft")
+  @flights.remove(at)
+  @count(flight, -1)
+}
+
+// Takes out the newest flights, until `size` are left.
+pub fn Draft.roll_back(edit self, size: Size) {
+  while @flights.size > size { @remove(copy @flights[@flights.size - 1]) }
+}
+
+fn Draft.count(edit self, flight: Flight, sign: Int) {
+  @room[flight.day - @days.first] -= sign
+  for edit track in @tracks {
+    for edit tally in track.tallies { tally.count(flight, sign) }
+  }
+}
+
+pub fn Draft.allows(self, flight: Flight) -> Bool {
+  flight.role is :dual
+    or @tracks.all(
+      track => not track.privilege.is_needed_for(flight.launch)
+        or track.holds(flight.day, :before_solo)
+    )
+}
+
+// Returns the flights in the order to fly them. On each day the instructor's come first, since
+// they may be what allows the solo ones.
+pub fn Draft.in_order(self) -> List<Flight> {
+  @flights.sorted_by(
+    flight => (flight.day, flight.role is :solo, Int(flight.launch), flight.minutes)
+  )
+}
+
+// Returns how many days of the goal are covered, adding up over its privileges.
+pub fn Draft.days_covered(self, goal: Goal) -> Int {
+  var covered = 0
+  for track in @tracks {
+    if not track.is_wanted { continue }
+    for day in goal.days.first..=goal.days.last {
+      if track.holds(day) { covered += 1 }
+    }
+  }
+
+  covered
+}

@@ -1,0 +1,93 @@
+import ./calendar { Span, date_of }
+import ./fixtures { day, days, flown, hours, launches, months, needing, span }
+import ./habits { Habits }
+import ./privilege { Privilege }
+
+// March 1, 2027 is a Monday, and she flies at weekends.
+fn plan(
+  privileges: [Privilege],
+  flights: [Flight],
+  through: Span,
+  habits: Habits = Habits {},
+) -> Plan {
+  pilot = Pilot { flights, privileges, habits, today: day("2027-03-01") }
+  plan_for(pilot, Goal { privileges, days: through, fly_by: through.last })
+}
+
+fn lines(plan: Plan) -> List<Text> {
+  plan.flights.map(it => "{date_of(it.day)} {it.launch.name} {it.role.name}")
+}
+
+test "nothing is planned for privileges that will last" {
+  found = plan(
+    [needing([launches(1, months(12))])],
+    [flown("2027-02-01")],
+    span("2027-04-01", "2027-10-31"),
+  )
+  expect found.flights == [] and found.gaps == []
+}
+
+test "each flight is on the last flying day before it's needed" {
+  found = plan(
+    [needing([launches(1, days(30))])],
+    [flown("2027-02-15")],
+    span("2027-03-01", "2027-04-30"),
+  )
+  expect lines(found) == ["2027-03-14 winch solo", "2027-04-11 winch solo"]
+  expect found.gaps == []
+}
+
+test "one flight serves several privileges where it can" {
+  privileges = [
+    needing([launches(1, days(90))], id: 1),
+    needing([launches(1, days(90), launch: :aerotow)], id: 2),
+    needing([launches(1, days(90), role: :dual)], id: 3),
+  ]
+  expect lines(plan(privileges, [], span("2027-04-01", "2027-04-30")))
+    == ["2027-03-28 aerotow dual"]
+}
+
+test "she flies with an instructor to win back solo, before the solo flights that she needs" {
+  privileges = [
+    needing([launches(2, days(60))], id: 1, governs: :all_solo),
+    needing([launches(1, days(90), role: :solo)], id: 2),
+  ]
+  found = plan(privileges, [], span("2027-04-01", "2027-04-30"))
+  expect found.flights.map(it => it.role) == [:dual, :dual, :solo]
+  expect found.gaps == []
+}
+
+test "a privilege that only solo flights can keep is kept up until the season" {
+  solo = needing([launches(1, days(30), role: :solo)], governs: :all_solo)
+  found = plan([solo], [flown("2027-02-15")], span("2027-05-01", "2027-05-05"))
+  expect lines(found) == ["2027-03-14 winch solo", "2027-04-11 winch solo"]
+  expect found.gaps == []
+}
+
+test "once such a privilege has lapsed, no plan can bring it back" {
+  solo = needing([launches(1, days(30), role: :solo)], governs: :all_solo)
+  found = plan([solo], [], span("2027-05-01", "2027-05-05"))
+  expect found.flights == [] and found.gaps[0].days == [span("2027-05-01", "2027-05-05")]
+}
+
+test "a lapsed privilege comes back as soon as her launches a day allow" {
+  found = plan([needing([launches(6, days(90))])], [], span("2027-03-01", "2027-03-31"))
+  expect found.flights.map(it => date_of(it.day).day) == [6, 6, 6, 6, 7, 7]
+  expect found.gaps[0].days == [span("2027-03-01", "2027-03-06")]
+}
+
+test "a rule that's out of reach doesn't crowd out the others" {
+  privileges = [needing([launches(100, days(7))], id: 1), needing([hours(2, months(12))], id: 2)]
+  found = plan(privileges, [], span("2027-04-01", "2027-10-31"))
+  expect found.flights.size == 2 and found.gaps.map(gap => gap.privilege.id) == [1]
+}
+
+test "with no flying days, nothing is planned" {
+  found = plan(
+    [needing([launches(1, days(30))])],
+    [],
+    span("2027-04-01", "2027-04-30"),
+    habits: Habits { flying_days: [] },
+  )
+  expect found.flights == [] and found.gaps.size == 1
+}

@@ -1,0 +1,162 @@
+// Finds flights that meet a goal. It walks forward a day at a time, and wherever a privilege would
+// lapse it adds flights as late as it can, since the latest flight lasts the longest.
+import ./calendar { Day }
+import ./draft { Deadline, Draft, Tally }
+import ./flight { Flight, Launch, Role }
+import ./habits { Habits }
+import ./plan { Goal, Pilot }
+import ./privilege { Condition }
+
+// It's usually cheapest to let a solo privilege lapse until it's needed. But one that only solo
+// flights can keep is lost for good that way, so the planner tries both.
+pub type Strategy = let_solo_lapse | keep_solo
+
+// Rules that can barely be met make for a great deal of trial and error. After this many flights
+// have been tried, the search stops, and the plan reports the rest as gaps.
+const max_tries = 4000
+
+type Search { draft: Draft, goal: Goal, habits: Habits, tries: Int = 0 }
+
+pub fn search(pilot: Pilot, goal: Goal, strategy: Strategy) -> Draft {
+  var state = Search { draft: Draft(pilot, goal), goal, habits: pilot.habits }
+
+  // Privileges with the fussiest conditions go first, as their flights will serve the others too.
+  order = List
+    .filled_by(pilot.privileges.size, i => i)
+    .sorted_by(i => -(pilot.privileges[i].conditions.map(fussiness).max() else 0))
+
+  for day in pilot.today..=goal.days.last {
+    for at in order {
+      is_due = state.draft.tracks[at].is_wanted and goal.days.has(day)
+      is_kept = strategy is :keep_solo and pilot.privileges[at].governs is not :nothing
+      if is_due or is_kept { _ = state.secure(at, day, :by_evening) }
+    }
+  }
+
+  state.draft
+}
+
+fn fussiness(condition: Condition) -> Int {
+  (if condition.role == some(Role.solo) { 2 } else if condition.role is none { 0 } else { 1 })
+    + (if condition.launch is none { 0 } else { 1 })
+}
+
+// Adds flights until a privilege holds on a day. If that can't be done, it adds none.
+fn Search.secure(edit self, at: Size, day: Day, deadline: Deadline) -> Bool {
+  if @draft.tracks[at].holds(day, deadline) { return true }
+  if not @draft.tracks[at].tallies.all(tally => @is_in_reach(tally, day, deadline)) { return false }
+
+  size_before = @draft.flights.size
+  while @fussiest_unmet(at, day, deadline) is some(tally) {
+    if not @add_flight_for(copy tally.condition, @days_to_try(tally, day), deadline) {
+      @draft.roll_back(size_before)
+      return false
+    }
+  }
+
+  true
+}
+
+fn Search.fussiest_unmet(self, at: Size, day: Day, deadline: Deadline) -> Tally? {
+  @draft.tracks[at].tallies
+    .filter(tally => tally.shortfall(day, deadline) > 0)
+    .min_by(tally => -fussiness(tally.condition))
+}
+
+// Returns the days with room for a flight that would count on `day`, best first. The day itself
+// comes last, since she would wake up lapsed.
+fn Search.days_to_try(self, tally: Tally, day: Day) -> List<Day> {
+  var days = List<Day>()
+  for earlier in reverse @draft.days.first..day {
+    if tally.drop_day(earlier) <= day { break }
+    if @draft.room_on(earlier) > 0 { days.push(earlier) }
+  }
+
+  if @draft.room_on(day) > 0 { days.push(day) }
+  days
+}
+
+// Returns whether a condition could be met if every free launch went to it.
+fn Search.is_in_reach(self, tally: Tally, day: Day, deadline: Deadline) -> Bool {
+  shortfall = tally.shortfall(day, deadline)
+  if shortfall <= 0 { return true }
+  if roles_for(tally.condition, deadline).is_empty() { return false }
+  worth = if tally.condition.measure is :launches { 1 } else { Int(@habits.longest_flight) }
+  @days_to_try(tally, day).sum(it => @draft.room_on(it)) * worth >= shortfall
+}
+
+// Only flights with an instructor can win back the right to fly solo.
+fn roles_for(condition: Condition, deadline: Deadline) -> List<Role> {
+  Role.all.filter(
+    role => (condition.role else role) == role and (role is :dual or deadline is :by_evening)
+  )
+}
+
+fn Search.add_flight_for(edit self, condition: Condition, days: [Day], deadline: Deadline) -> Bool {
+  for day in days {
+    if @tries >= max_tries { return false }
+    choices = @choices(condition, day, deadline)
+    if choices.first_where(flight => @draft.allows(flight)) is some(flight) { return @add(flight) }
+    if choices.any(flight => @add_after_check_flights(flight)) { return true }
+  }
+
+  false
+}
+
+// Adds the flights with an instructor that a solo flight needs first, and then that flight.
+fn Search.add_after_check_flights(edit self, flight: Flight) -> Bool {
+  size_before = @draft.flights.size
+  var is_cleared = true
+  for at in 0..@draft.tracks.size {
+    if is_cleared and @draft.tracks[at].privilege.is_needed_for(flight.launch) {
+      is_cleared = @secure(at, flight.day, :before_solo)
+    }
+  }
+
+  if is_cleared and @draft.room_on(flight.day) > 0 { return @add(flight) }
+  @draft.roll_back(size_before)
+  false
+}
+
+fn Search.add(edit self, flight: Flight) -> Bool {
+  @draft.add(flight)
+  @tries += 1
+  true
+}
+
+// Returns the flights on a day that would help a condition. Those that help the most other
+// conditions come first, and then those by her usual launch and with no instructor.
+fn Search.choices(self, condition: Condition, day: Day, deadline: Deadline) -> List<Flight> {
+  var flights = List<Flight>()
+  for launch in Launch.all {
+    for role in roles_for(condition, deadline) {
+      flight = Flight { day, minutes: @habits.longest_flight, launch, role }
+      if condition.matches(flight) { flights.push(flight) }
+    }
+  }
+
+  needy = @needy_conditions(day)
+  flights.sorted_by(
+    flight => (
+      -needy.count(it => it.matches(flight)),
+      flight.launch != @habits.usual_launch,
+      flight.role is :dual,
+    )
+  )
+}
+
+// Returns the wanted conditions that will run short while a flight on this day still counts.
+fn Search.needy_conditions(self, flown: Day) -> List<Condition> {
+  var needy = List<Condition>()
+  for track in @draft.tracks {
+    if not track.is_wanted { continue }
+    for tally in track.tallies {
+      last = min(@goal.days.last, tally.drop_day(flown) - 1)
+      if any day in max(flown, @goal.days.first)..=last { tally.shortfall(day) > 0 } {
+        needy.push(tally.condition)
+      }
+    }
+  }
+
+  needy
+}
