@@ -20,6 +20,8 @@ pub fn Span.has(self, day: Int) -> Bool { @first <= day <= @last }
 
 pub fn Span.size(self) -> Int { @last - @first + 1 }
 
+pub fn Span.each_day(self) -> List<Day> { List.filled_by(@size(), i => Day(@first + i)) }
+
 pub spec fn covers(spans: [Span], day: Int) -> Bool {
   any span in spans { span.has(day) }
 }

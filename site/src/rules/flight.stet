@@ -25,3 +25,13 @@ pub data Flight { day: Day, minutes: Minutes, launch: Launch, role: Role }
 pub fn Flight.is_of_kind(self, launch: Launch?, role: Role?) -> Bool {
   (launch else @launch) == @launch and (role else @role) == @role
 }
+
+// One day at the airfield.
+pub data Trip { key day: Day, flights: List<Flight> }
+
+// Groups flights by their day, earliest first.
+pub fn trips(flights: [Flight]) -> List<Trip> {
+  var by_day = Map<Day, List<Flight>>()
+  for flight in flights { by_day.get_or_insert(flight.day, []).push(flight) }
+  by_day.map((day, that_day) => Trip { day, flights: that_day }).sorted_by(trip => trip.day)
+}

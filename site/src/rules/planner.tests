@@ -91,3 +91,18 @@ test "with no flying days, nothing is planned" {
   )
   expect found.flights == [] and found.gaps.size == 1
 }
+
+test "flights share a trip to the airfield when that takes no more of them" {
+  flights = [flown("2027-01-10"), flown("2027-01-24"), flown("2027-02-07")]
+  found = plan([needing([launches(3, days(90))])], flights, span("2027-04-01", "2027-05-31"))
+  expect lines(found) == ["2027-04-04 winch solo"; 3]
+}
+
+test "flights are no longer than the hours need" {
+  found = plan(
+    [needing([hours(3, months(12))])],
+    [flown("2027-02-01", minutes: 47)],
+    span("2027-04-01", "2027-04-30"),
+  )
+  expect found.flights.map(it => it.minutes) == [45, 90]
+}

@@ -1,0 +1,91 @@
+// Makes a draft easier to fly, with fewer flights, fewer trips to the airfield and less time in the
+// air, and without giving up a day that it covers.
+import ./calendar { Day }
+import ./draft { Draft }
+import ./flight { Flight, Minutes, trips }
+import ./plan { Goal }
+
+// No flight is planned to be shorter than a circuit of the airfield.
+const circuit_minutes = 10
+
+const minutes_step = 5
+
+// `promised` has the days of the goal that each of the draft's tracks covered at the start.
+type Tidier { draft: Draft, promised: List<List<Day>> }
+
+pub fn tidied(take draft: Draft, goal: Goal) -> Draft {
+  promised = draft.tracks.map(
+    track => goal.days.each_day().filter(day => track.is_wanted and track.holds(day))
+  )
+  var tidier = Tidier { draft, promised }
+  tidier.drop_spare_flights()
+  tidier.share_trips()
+  tidier.drop_spare_flights()
+  tidier.shorten_flights()
+  tidier.draft
+}
+
+fn Tidier.keeps_its_promise(self) -> Bool {
+  for at, days in @promised {
+    if not days.all(day => @draft.tracks[at].holds(day)) { return false }
+  }
+
+  @draft.flights.all(flight => @draft.allows(flight))
+}
+
+// Swaps some flights for others, unless the draft would be the worse for it.
+fn Tidier.try_swap(edit self, going: [Flight], coming: [Flight]) -> Bool {
+  @swap(going, coming)
+  if @keeps_its_promise() { return true }
+  @swap(coming, going)
+  false
+}
+
+fn Tidier.swap(edit self, going: [Flight], coming: [Flight]) {
+  for flight in going { @draft.remove(flight) }
+  for flight in coming { @draft.add(flight) }
+}
+
+// This works backward, since dropping a solo flight can free the earlier ones that allowed it.
+fn Tidier.drop_spare_flights(edit self) {
+  for flight in reverse @draft.in_order() { _ = @try_swap([flight], []) }
+}
+
+// Moves a whole day's flights to the trip before it, wherever that costs nothing.
+fn Tidier.share_trips(edit self) {
+  var previous: Day? = none
+  for trip in trips(@draft.in_order()) {
+    if previous is some(day) and @draft.room_on(day) >= trip.flights.size {
+      if @try_swap(trip.flights, trip.flights.map(flight => Flight { ..flight, day })) { continue }
+    }
+
+    previous = trip.day
+  }
+}
+
+// The search makes every flight as long as it can be. The earliest are shortened first, which
+// leaves the long ones for later in the season, when the thermals are better.
+fn Tidier.shorten_flights(edit self) {
+  for flight in @draft.in_order() {
+    var current = copy flight
+    if flight.minutes <= circuit_minutes or @try_length(edit current, circuit_minutes) { continue }
+
+    // Halve the range, counted in steps, between a length that's too short and one that will do.
+    var too_short = circuit_minutes / minutes_step, enough = flight.minutes.ceil_div(minutes_step)
+    while enough - too_short > 1 {
+      middle = (too_short + enough) / 2
+      if @try_length(edit current, middle * minutes_step) {
+        enough = middle
+      } else {
+        too_short = middle
+      }
+    }
+  }
+}
+
+fn Tidier.try_length(edit self, edit flight: Flight, minutes: Minutes) -> Bool {
+  shorter = Flight { ..flight, minutes }
+  if not @try_swap([flight], [shorter]) { return false }
+  flight = shorter
+  true
+}
