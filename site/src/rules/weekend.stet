@@ -1,0 +1,92 @@
+// What she must fly before a weekend to hold her privileges on both of its days.
+import ./calendar { Day, Span, weekday }
+import ./flight { Flight }
+import ./privilege { Condition, Privilege, counted, credit, holds, is_met }
+import ./recency { count_on }
+
+const saturday = 6
+
+// Returns the weekend that starts today, or else the next one.
+pub fn next_weekend(today: Day) -> Span {
+  first = today + (saturday - weekday(today)).floor_mod(7)
+  Span { first, last: first + 1 }
+}
+
+// The launches or minutes that a condition lacks, and the days on which flying them would count for
+// the whole weekend. There may be no such day, as when the weekend has begun.
+pub data Need { condition: Condition, amount: Int, window: Span? }
+
+pub fn needs(privilege: Privilege, flights: [Flight], weekend: Span, today: Day) -> List<Need> {
+  require weekend.last == weekend.first + 1
+  claim result.is_empty()
+    == (holds(privilege, flights, weekend.first) and holds(privilege, flights, weekend.last))
+  claim every condition in privilege.conditions {
+    lacking(condition, flights, weekend) <= 0 or any need in result { need.condition == condition }
+  }
+
+  claim every need in result { is_right(need, flights, weekend, today) }
+
+  var found = List<Need>()
+  for condition in privilege.conditions {
+    lowest =
+      min(count_on(condition, flights, weekend.first), count_on(condition, flights, weekend.last))
+    if lowest < condition.amount {
+      found.push(Need {
+        condition,
+        amount: condition.amount - lowest,
+        window: window(condition, weekend, today),
+      })
+    }
+  }
+
+  found
+}
+
+spec fn lacking(condition: Condition, flights: [Flight], weekend: Span) -> Int {
+  condition.amount
+    - min(counted(condition, flights, weekend.first), counted(condition, flights, weekend.last))
+}
+
+spec fn is_right(need: Need, flights: [Flight], weekend: Span, today: Day) -> Bool {
+  need.amount == lacking(need.condition, flights, weekend)
+    and need.amount > 0
+    and (if need.window is some(days) { is_in_time(need.condition, days, weekend, today) })
+}
+
+spec fn is_in_time(condition: Condition, days: Span, weekend: Span, today: Day) -> Bool {
+  today <= days.first
+    and days.last < weekend.first
+    and every day in days.first..=days.last { condition.period.drop_day(day) > weekend.last }
+}
+
+fn window(condition: Condition, weekend: Span, today: Day) -> Span? {
+  claim if result is some(days) { is_in_time(condition, days, weekend, today) }
+
+  var first = weekend.first
+  while first > today and condition.period.drop_day(first - 1) > weekend.last { first -= 1 }
+  if first == weekend.first { none } else { Span { first, last: weekend.first - 1 } }
+}
+
+// She is never caught out: if she flies what a need asks for within its window, the condition is
+// met on both days. And if she flies any less, it isn't.
+pub proof fn flying_a_need_is_just_enough(
+  need: Need,
+  flights: [Flight],
+  extra: [Flight],
+  weekend: Span,
+  today: Day,
+) {
+  spec condition = need.condition
+
+  require is_right(need, flights, weekend, today)
+  require every flight in extra {
+    condition.matches(flight) and need.window is some(days) and days.has(flight.day)
+  }
+
+  claim (extra.sum(it => condition.worth(it)) >= need.amount)
+    == (is_met(condition, flights + extra, weekend.first)
+      and is_met(condition, flights + extra, weekend.last))
+
+  sum_same(extra, it => condition.worth(it), it => credit(condition, it, weekend.first))
+  sum_same(extra, it => condition.worth(it), it => credit(condition, it, weekend.last))
+}
