@@ -1,12 +1,12 @@
 // What is known about one flight, whether it has been flown or is only imagined.
 import ./calendar { Day }
 
-pub table Launch | label: Str    | adjective: Str {
-  winch          | "Winch"       | "winch"
-  aerotow        | "Aerotow"     | "aerotow"
-  self_launch    | "Self-launch" | "self"
-  car            | "Car tow"     | "car tow"
-  bungee         | "Bungee"      | "bungee"
+pub table Launch | label: Str    | singular: Str   | plural: Str {
+  winch          | "Winch"       | "winch launch"  | "winch launches"
+  aerotow        | "Aerotow"     | "aerotow"       | "aerotows"
+  self_launch    | "Self-launch" | "self-launch"   | "self-launches"
+  car            | "Car tow"     | "car tow"       | "car tows"
+  bungee         | "Bungee"      | "bungee launch" | "bungee launches"
 }
 
 // She flies dual when an instructor is aboard. Any other flight is solo, even with a passenger.

@@ -1,4 +1,5 @@
 // The flights that she has flown, and apart from them, those that she has only pencilled in.
+import json { Json }
 import ./calendar { Day }
 import ./flight { Flight, Launch, Role }
 
@@ -12,6 +13,8 @@ pub type Logbook {
   next_id: Int = 1,
 }
   claim every entry in @logged { entry.id < @next_id }
+
+pub Logbook is Json
 
 pub fn Logbook.new() -> Logbook { Logbook {} }
 

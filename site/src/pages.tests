@@ -1,0 +1,47 @@
+// Opens the page on a small club and logbook, whose figures are easy to work out by hand. A page
+// test's clock starts on Monday, March 1, 2027.
+import json
+import test_tabs { BrowserTab, css, open_tab }
+import ./rules/club { Club }
+import ./rules/fixtures { day, days, flown, hours, launches, months }
+import ./rules/flight { Flight }
+import ./rules/logbook { Logbook }
+import ./rules/privilege { Privilege }
+
+pub const small_club: List<Privilege> = [
+  Privilege {
+    id: 1,
+    name: "Solo",
+    conditions: [launches(2, days(90)), hours(2, months(12))],
+    governs: :all_solo,
+  },
+  Privilege { id: 2, name: "Passengers", conditions: [launches(2, days(90), role: :solo)] },
+  Privilege { id: 3, name: "Towing", conditions: [launches(1, months(6), launch: :aerotow)] },
+]
+
+// Solo lapses with the third of these on April 30, and Passengers with the second on March 20.
+// Towing lapsed with the first on February 15.
+pub const small_log: List<Flight> = [
+  flown("2026-08-15", minutes: 100, launch: :aerotow),
+  flown("2026-12-20", minutes: 7),
+  flown("2027-01-30", minutes: 20, role: :dual),
+  flown("2027-02-13", minutes: 8),
+]
+
+pub fn open_with(
+  privileges: [Privilege] = small_club,
+  flights: [Flight] = small_log,
+) -> BrowserTab {
+  var book = Logbook()
+  for flight in flights {
+    book.log(flight, "", day("2027-03-01")) catch _ { panic("that flight is in the future") }
+  }
+
+  tab = open_tab("/")
+  tab.store(:unsent, "logbook", json.encode(book))
+  tab.store(:unsent, "club", json.encode(Club { privileges, next_id: 100 }))
+  tab.reload()
+  tab
+}
+
+pub fn verdicts(tab: BrowserTab) -> List<Text> { tab.texts(css(".privilege .verdict")) }

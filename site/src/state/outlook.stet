@@ -1,0 +1,18 @@
+// What follows from the logbook and the rules. Nothing here is saved.
+import ../rules/calendar { Span, date_of, later }
+import ../rules/standing { standing_of }
+import ./clock
+import ./saved
+
+// The chart runs from two months back to a year ahead, which always takes in the season's end.
+live this_month = date_of(clock.today).year_month()
+pub live months = later(@this_month, -2).through(later(@this_month, 11))
+
+pub live chart = Span {
+  first: @months[0].first_day().day_number(),
+  last: @months[@months.size - 1].last_day().day_number(),
+}
+
+pub live season = saved.habits.season.around(clock.today)
+pub live flown = saved.book.flown(clock.today)
+pub live standings = saved.privileges.map(it => standing_of(it, @flown, clock.today, @chart))

@@ -1,0 +1,12 @@
+// Everything that's kept in the browser. Other files change it only through the functions here.
+import storage
+import ../rules/sample { sample_club, sample_logbook }
+import ./clock
+
+// A logbook mustn't be lost, and this is the area that outlasts a crash of the browser.
+live book_slot = storage.slot("logbook", sample_logbook(clock.today), area: :unsent)
+live club_slot = storage.slot("club", sample_club(), area: :unsent)
+
+pub live book = @book_slot.value
+pub live privileges = @club_slot.value.privileges
+pub live habits = @club_slot.value.habits

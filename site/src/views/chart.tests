@@ -1,0 +1,53 @@
+import test_tabs { BrowserTab, css, wait }
+import ../pages { open_with, small_club, verdicts }
+import ../rules/calendar { Span }
+import ../rules/fixtures { day, flown, span }
+
+with test_tabs
+
+// Reads days back from where things are drawn. The chart covers January 2027 to February 2028.
+fn drawn(tab: BrowserTab, selector: Str) -> List<Span> {
+  whole = tab.bounding_box(css(".backdrop"))
+  tab.bounding_boxes(css(selector)).map(box => Span {
+    first: day_at((box.x - whole.x) / whole.width),
+    last: day_at((box.x + box.width - whole.x) / whole.width) - 1,
+  })
+}
+
+fn day_at(fraction: F64) -> Int {
+  day("2027-01-01") + ((fraction * 425.0).round().to_int() else 0)
+}
+
+test "each privilege says when it lapses" {
+  tab = open_with()
+  expect verdicts(tab)
+    == ["Lapses Apr 30, in 60 days", "Lapses Mar 20, in 19 days", "Lapsed on Feb 15"]
+  expect tab.texts(css(".privilege[data-status=closing] strong")) == ["Passengers"]
+  expect tab.texts(css(".headline")) == [
+    "You hold 2 of your 3 privileges today Not current: “Towing”. Next to lapse: “Passengers”, on Sat, Mar 20.",
+  ]
+}
+
+test "each bar covers just the days when its privilege holds" {
+  tab = open_with()
+  expect drawn(tab, ".bar.flown") == [
+    span("2027-01-30", "2027-04-29"),
+    span("2027-02-13", "2027-03-19"),
+    span("2027-01-01", "2027-02-14"),
+  ]
+  expect drawn(tab, ".season") == [span("2027-04-01", "2027-10-31")]
+  expect drawn(tab, ".past") == [span("2027-01-01", "2027-02-28")]
+}
+
+test "a page that's left open sees a privilege lapse at midnight" {
+  tab = open_with(privileges: small_club[1..2], flights: [flown("2026-12-02"); 2])
+  expect verdicts(tab) == ["Lapses Mar 2, tomorrow"]
+  expect tab.is_visible("You’re current for everything today")
+  wait(15h + 1m)
+  expect verdicts(tab) == ["Lapsed on Mar 2"] and tab.is_visible("You aren’t current today")
+}
+
+test "with no flights, nothing is current" {
+  tab = open_with(flights: [])
+  expect verdicts(tab) == ["Not current"; 3] and tab.count(css(".bar.flown")) == 0
+}

@@ -1,0 +1,16 @@
+// Places things along the chart's line of days.
+import ../rules/calendar { Span }
+import ../state/outlook
+
+// Returns how far across the chart a day begins, as a percentage.
+pub fn across(day: Int) -> F64 {
+  100.0 * F64(day - outlook.chart.first) / F64(outlook.chart.size())
+}
+
+// A box that covers some days. The style sheet says how high it is, and how it looks.
+pub view Stretch(days: Span, children: view(), ...div) {
+  live left = max(0.0, across(days.first))
+  live width = min(100.0, across(days.last + 1)) - @left
+
+  <div class="stretch" style.left="{@left}%" style.width="{@width}%" ...>children()</div>
+}

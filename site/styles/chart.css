@@ -1,0 +1,43 @@
+/* Each lane has a label and a track. The backdrop lies behind all of the tracks, so that its
+   months line up with their bars. */
+.chart { --label-width: 15rem; padding: 1rem 1.25rem }
+.plot { position: relative; padding-top: 3.4rem }
+.plot ul { margin: 0; padding: 0; list-style: none }
+
+.stretch { position: absolute; inset-block: 0; box-sizing: border-box }
+
+.backdrop { position: absolute; inset: 0 0 0 var(--label-width); font-size: 0.75rem; pointer-events: none }
+
+.month { top: 1.6rem; padding: 0.2rem 0 0 0.35rem; border-left: 1px solid var(--border); color: var(--muted-foreground); white-space: nowrap }
+.month small { margin-left: 0.25rem; font-size: inherit; font-weight: 600 }
+
+.season { border-radius: 6px 6px 0 0; background: light-dark(#fff6dc, #e9c25812); color: light-dark(#7a5a00, #e9c258); font-weight: 600; line-height: 1.5rem; text-align: center }
+
+.past { z-index: 2; top: 1.5rem; border-right: 2px solid var(--foreground); background: linear-gradient(transparent 1.6rem, color-mix(in srgb, var(--sheet) 55%, transparent) 0) }
+.past span { position: absolute; right: -1px; bottom: 100%; padding: 0.1rem 0.5rem; border-radius: 1rem; background: var(--foreground); color: var(--sheet); font-weight: 600; translate: 50% }
+
+.lane { position: relative; display: grid; grid-template-columns: var(--label-width) 1fr; align-items: center }
+.lane-label { display: grid; min-width: 0; padding: 0.6rem 0.75rem 0.6rem 0; overflow-wrap: anywhere; text-align: left }
+.track { position: relative; height: 1.6rem }
+
+.privilege { position: relative; border-top: 1px solid var(--border) }
+[data-status="current"] { --tone: var(--current) }
+[data-status="closing"] { --tone: var(--closing) }
+[data-status="lapsed"] { --tone: var(--lapsed) }
+
+.verdict { color: color-mix(in srgb, var(--tone) 72%, var(--foreground)); font-size: 0.82rem; font-weight: 500 }
+
+.bar { border-radius: 4px; transition: width 0.35s }
+.bar.flown { background: var(--tone) }
+
+@media (prefers-reduced-motion: reduce) {
+  .bar { transition: none }
+}
+
+@media (max-width: 52rem) {
+  .chart { --label-width: 0px; padding: 0.75rem }
+  .lane { grid-template-columns: 1fr; padding-bottom: 0.6rem }
+  .lane-label { z-index: 3; justify-self: start; margin-block: 0.4rem 0.3rem; padding: 0.1rem 0.4rem 0.1rem 0; background: var(--sheet) }
+  .month { padding-left: 0.1rem; font-size: 0.62rem }
+  .month small { display: none }
+}
