@@ -1,5 +1,6 @@
 @import "stet/look";
 @import "./styles/chart.css";
+@import "./styles/forms.css";
 
 @palette { color: #1769b5; gray: cool }
 
@@ -35,9 +36,16 @@ main.page-width { padding-block: 1.5rem 3rem }
 .brand { display: flex; align-items: center; gap: 0.6rem; margin: 0; color: inherit; font-weight: 600 }
 .brand img { width: 1.9rem }
 
+.sky .row button { border: 0; background: #fff; color: #0d4683; font-weight: 600 }
+.sky .row button:hover { background: #e2effc }
+.sky :focus-visible { outline: 2px solid #ffd98a; outline-offset: 2px }
+
 .headline { max-width: 40rem }
 .headline h1 { margin: 0 0 0.35rem; color: inherit; font-size: 1.9rem; line-height: 1.15 }
 .headline p { margin: 0; color: #e2effc; font-size: 1.02rem }
+
+.notice { display: flex; flex-wrap: wrap; align-items: center; justify-content: space-between; gap: 0.5rem 1rem; padding: 0.5rem 0.5rem 0.5rem 1.25rem; border: 1px dashed var(--primary-text); border-radius: var(--radius) }
+.notice p { margin: 0 }
 
 @media (max-width: 70rem) {
   .sky .page-width { background: none }

@@ -45,3 +45,15 @@ pub fn open_with(
 }
 
 pub fn verdicts(tab: BrowserTab) -> List<Text> { tab.texts(css(".privilege .verdict")) }
+
+pub fn fill_flight(tab: BrowserTab, date: Str, length: Str, launch: Str = "Winch") {
+  tab.type("Date", date)
+  tab.type("Length", length)
+  tab.type("Launch", launch)
+}
+
+pub fn log_flight(tab: BrowserTab, date: Str, length: Str, launch: Str = "Winch") {
+  tab.click("Log a flight")
+  fill_flight(tab, date, length, launch: launch)
+  tab.click("Save")
+}

@@ -1,5 +1,6 @@
 // Everything that's kept in the browser. Other files change it only through the functions here.
 import storage
+import ../rules/flight { Flight }
 import ../rules/sample { sample_club, sample_logbook }
 import ./clock
 
@@ -10,3 +11,11 @@ live club_slot = storage.slot("club", sample_club(), area: :unsent)
 pub live book = @book_slot.value
 pub live privileges = @club_slot.value.privileges
 pub live habits = @club_slot.value.habits
+pub live is_unreadable = @book_slot.is_unreadable or @club_slot.is_unreadable
+
+pub fn log(flight: Flight, note: Str, replacing: Int?) {
+  today = clock.today
+  @book_slot.change(it => it.log(flight, note, today, replacing: replacing))
+}
+
+pub fn remove_sample() { @book_slot.change(it => it.remove_sample()) }

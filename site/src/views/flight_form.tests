@@ -1,0 +1,68 @@
+import test_tabs { css, open_tab, role }
+import ../pages { fill_flight, log_flight, open_with, verdicts }
+
+with test_tabs
+
+test "a logged flight moves the lapses that it counts toward, and is still there after a reload" {
+  tab = open_with()
+  log_flight(tab, "2027-02-27", "1:05", launch: "Aerotow")
+  expect tab.has_text(
+    css(".toast"),
+    "Logged 1 h 5 min on Feb 27. You now have “Solo” through May 13, “Passengers” through May 13, and “Towing” through Aug 26.",
+  )
+  tab.reload()
+  expect verdicts(tab)
+    == ["Lapses May 14, in 74 days", "Lapses May 14, in 74 days", "Lapses Aug 27, in 179 days"]
+}
+
+test "a flight with an instructor is no help toward a rule for solo flights" {
+  tab = open_with()
+  tab.click("Log a flight")
+  tab.type("Length", "9")
+  tab.click("An instructor was aboard")
+  tab.press_in("Length", "enter")
+  expect verdicts(tab)
+    == ["Lapses May 14, in 74 days", "Lapses Mar 20, in 19 days", "Lapsed on Feb 15"]
+}
+
+test "a missing date, an unclear length and a day that hasn't come are each refused" {
+  tab = open_with()
+  before = verdicts(tab)
+  log_flight(tab, "", "10")
+  expect tab.has_text(role(:alert), "Enter the date")
+  fill_flight(tab, "2027-03-01", "1.5")
+  tab.click("Save")
+  expect tab.has_text(role(:alert), "Enter the length")
+  fill_flight(tab, "2027-03-02", "10")
+  tab.click("Save")
+  expect tab.has_text(role(:alert), "That day hasn’t come yet")
+  tab.press("escape")
+  expect verdicts(tab) == before and tab.count(role(:dialog)) == 0
+}
+
+test "adding another keeps the day and the launch, and a second press doesn't log it again" {
+  tab = open_with(flights: [])
+  tab.click("Log a flight")
+  fill_flight(tab, "2027-02-27", "12", launch: "Aerotow")
+  tab.click("Save and add another")
+  expect tab.value("Date") == "2027-02-27"
+    and tab.value("Launch") == "aerotow"
+    and tab.is_focused("Length")
+  tab.click("Save and add another")
+  expect verdicts(tab)[1] == "Not current"
+  tab.type("Length", "15")
+  tab.click("Save")
+  expect verdicts(tab)[1] == "Lapses May 28, in 88 days"
+}
+
+test "two tabs with the form open both get their flights logged" {
+  first = open_with(flights: [])
+  second = open_tab("/")
+  for tab in [first, second] {
+    tab.click("Log a flight")
+    tab.type("Length", "60")
+  }
+
+  for tab in [first, second] { tab.click("Save") }
+  for tab in [first, second] { expect verdicts(tab)[0] == "Lapses May 30, in 90 days" }
+}
