@@ -1,6 +1,7 @@
 @import "stet/look";
 @import "./styles/chart.css";
 @import "./styles/forms.css";
+@import "./styles/logbook.css";
 
 @palette { color: #1769b5; gray: cool }
 
@@ -29,7 +30,7 @@ main.page-width { padding-block: 1.5rem 3rem }
 .sky .page-width {
   display: grid;
   gap: 1.25rem;
-  padding-block: 1rem 1.5rem;
+  padding-block: 1rem 0;
   background: url(/glider.svg) no-repeat right 11rem top 1rem / 24rem;
 }
 
@@ -43,6 +44,16 @@ main.page-width { padding-block: 1.5rem 3rem }
 .headline { max-width: 40rem }
 .headline h1 { margin: 0 0 0.35rem; color: inherit; font-size: 1.9rem; line-height: 1.15 }
 .headline p { margin: 0; color: #e2effc; font-size: 1.02rem }
+
+.sky [role="tablist"] { display: flex; gap: 0.25rem; width: auto; height: auto; padding: 0; border: 0; background: none; box-shadow: none }
+.sky [role="tab"] { margin: 0; padding: 0.6rem 1.1rem; height: auto; border: 0; border-radius: var(--radius) var(--radius) 0 0; color: #e2effc; font-weight: 600; box-shadow: none }
+.sky [role="tab"]:hover { background: #ffffff22 }
+.sky [role="tab"][aria-selected="true"] { background: var(--paper); color: var(--foreground) }
+
+[role="tabpanel"] { margin: 0; padding: 0 }
+.stack > * { min-width: 0 }
+.card h2 { margin: 0; font-size: 1.1rem }
+.card p { margin: 0 }
 
 .notice { display: flex; flex-wrap: wrap; align-items: center; justify-content: space-between; gap: 0.5rem 1rem; padding: 0.5rem 0.5rem 0.5rem 1.25rem; border: 1px dashed var(--primary-text); border-radius: var(--radius) }
 .notice p { margin: 0 }

@@ -1,12 +1,21 @@
 // A glider pilot's logbook, which works out when each of her club's privileges will lapse.
 import icons { Icon }
+import widgets/tabs
 import widgets/toasts
 import ./views/chart { Chart }
 import ./views/flight_form { FlightDialog, log_a_flight }
 import ./views/headline { Headline }
+import ./views/logbook_screen { LogbookScreen }
 import ./views/notices { Notices }
 
+table Screen | label: Str {
+  outlook    | "Outlook"
+  logbook    | "Logbook"
+}
+
 view Page() {
+  var screen = Screen.outlook
+
   <header class="sky">
     <div class="page-width">
       <div class="row">
@@ -16,11 +25,25 @@ view Page() {
         </button>
       </div>
       <Headline/>
+      <tabs.Tabs
+        id="screens"
+        aria-label="Screens"
+        items={Screen.all}
+        selected={@screen}
+        on.select={@screen = value}
+      >
+        view label(screen) { {screen.label} }
+      </tabs.Tabs>
     </div>
   </header>
   <main class="page-width stack">
     <Notices/>
-    <Chart/>
+    <tabs.Panel id="screens" class="stack">
+      match @screen {
+        :outlook => <Chart/>
+        :logbook => <LogbookScreen/>
+      }
+    </tabs.Panel>
   </main>
   <FlightDialog/>
   <toasts.ToastList/>

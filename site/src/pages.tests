@@ -1,7 +1,7 @@
 // Opens the page on a small club and logbook, whose figures are easy to work out by hand. A page
 // test's clock starts on Monday, March 1, 2027.
 import json
-import test_tabs { BrowserTab, css, open_tab }
+import test_tabs { BrowserTab, css, open_tab, role }
 import ./rules/club { Club }
 import ./rules/fixtures { day, days, flown, hours, launches, months }
 import ./rules/flight { Flight }
@@ -56,4 +56,9 @@ pub fn log_flight(tab: BrowserTab, date: Str, length: Str, launch: Str = "Winch"
   tab.click("Log a flight")
   fill_flight(tab, date, length, launch: launch)
   tab.click("Save")
+}
+
+pub fn totals(tab: BrowserTab) -> List<Text> {
+  tab.click(role(:tab, "Logbook"))
+  tab.texts(css(".totals > div"))
 }

@@ -79,7 +79,8 @@ pub fn Logbook.log(edit self, flight: Flight, note: Str, today: Day, replacing: 
   claim every entry in old @logged { some(entry.id) == replacing or @logged.has(entry) }
 
   if flight.day > today { fail Refusal.not_flown_yet }
-  entry = Entry { id: replacing else @next_id, flight, note }
+  is_sample = @logged.any(entry => some(entry.id) == replacing and entry.is_sample)
+  entry = Entry { id: replacing else @next_id, flight, note, is_sample }
   @reserve(entry.id)
   @pencilled.retain(other => other.id != entry.id)
   put(edit @logged, entry)
@@ -123,7 +124,6 @@ pub fn Logbook.remove_sample(edit self) {
   claim @logged == (old @logged).filter(entry => not entry.is_sample)
 
   @logged.retain(entry => not entry.is_sample)
-  @pencilled.retain(entry => not entry.is_sample)
 }
 
 // An id is never given out twice, so an Undo can't land on a newer flight.

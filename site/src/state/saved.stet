@@ -1,6 +1,7 @@
 // Everything that's kept in the browser. Other files change it only through the functions here.
 import storage
 import ../rules/flight { Flight }
+import ../rules/logbook { Entry }
 import ../rules/sample { sample_club, sample_logbook }
 import ./clock
 
@@ -19,3 +20,7 @@ pub fn log(flight: Flight, note: Str, replacing: Int?) {
 }
 
 pub fn remove_sample() { @book_slot.change(it => it.remove_sample()) }
+
+pub fn strike_out(id: Int) { @book_slot.change(it => it.strike_out(id)) }
+
+pub fn restore(entry: Entry) { @book_slot.change(it => it.restore(entry)) }

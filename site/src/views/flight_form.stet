@@ -1,11 +1,12 @@
-// The dialog in which a flight is logged.
+// The dialog in which a flight is logged or corrected.
 import locale
 import time
 import widgets/dialog
 import widgets/toasts
 import ../rules/calendar { date_of }
-import ../rules/flight { Flight, Launch }
-import ../rules/length { parse_length }
+import ../rules/flight { Flight, Launch, Role }
+import ../rules/length { length_text, parse_length }
+import ../rules/logbook { Entry }
 import ../rules/standing { Standing }
 import ../state/clock
 import ../state/outlook
@@ -13,20 +14,29 @@ import ../state/saved
 import ./dates
 import ./words
 
-var is_open = false
+// `entry` is the one that's being changed, if this isn't a new flight.
+data Request { entry: Entry? = none }
 
-pub fn log_a_flight() { @is_open = true }
+var request: Request? = none
+
+pub fn log_a_flight() { @request = Request {} }
+
+pub fn correct(entry: Entry) { @request = Request { entry } }
+
+fn close() { @request = none }
 
 pub view FlightDialog() {
-  if @is_open { <FlightForm/> }
+  if @request is some(request) {
+    <FlightForm key={request.entry?.id else -1} entry={request.entry}/>
+  }
 }
 
-view FlightForm() {
-  var date: time.Date? = date_of(clock.today)
-  var length = ""
-  var launch = saved.habits.usual_launch
-  var has_instructor = false
-  var note = ""
+view FlightForm(entry: Entry?) {
+  var date: time.Date? = date_of(entry?.flight.day else clock.today)
+  var length = entry.map(it => length_text(it.flight.minutes)) else ""
+  var launch = entry?.flight.launch else saved.habits.usual_launch
+  var has_instructor = entry?.flight.role == some(Role.dual)
+  var note = entry?.note else ""
   var problem: Text? = none
 
   // Returns false, and says why, if the form can't be saved as it is.
@@ -44,7 +54,7 @@ view FlightForm() {
     }
 
     before = copy outlook.standings
-    saved.log(flight, @note.trim(), none) catch _ {
+    saved.log(flight, @note.trim(), entry?.id) catch _ {
       return refuse("That day hasn’t come yet. Only flights that you’ve flown go in the logbook.")
     }
 
@@ -67,9 +77,11 @@ view FlightForm() {
     Window.focus("flight-length")
   }
 
-  <dialog.AlertDialog aria-labelledby="flight-title" on.close={@is_open = false}>
-    <form on.submit={if save() { @is_open = false }}>
-      <h2 id="flight-title">"Log a flight"</h2>
+  <dialog.AlertDialog aria-labelledby="flight-title" on.close={close()}>
+    <form on.submit={if save() { close() }}>
+      <h2 id="flight-title">
+        if entry is none { "Log a flight" } else { "Correct this flight" }
+      </h2>
       <div class="pair">
         <label>"Date" <input type="date" value={edit @date}/></label>
         <label>
@@ -95,8 +107,10 @@ view FlightForm() {
       <label>"Note" <input placeholder="Glider, site, weather…" value={edit @note}/></label>
       if @problem is some(reason) { <p class="alert danger" role="alert">{reason}</p> }
       <footer>
-        <button type="button" class="ghost" on.click={@is_open = false}>"Close"</button>
-        <button type="button" on.click={save_and_stay()}>"Save and add another"</button>
+        <button type="button" class="ghost" on.click={close()}>"Close"</button>
+        if entry is none {
+          <button type="button" on.click={save_and_stay()}>"Save and add another"</button>
+        }
         <button class="primary">"Save"</button>
       </footer>
     </form>

@@ -1,6 +1,6 @@
 // How lengths, rules and flights are put into words.
 import ../rules/calendar { Period }
-import ../rules/flight { Launch, Role }
+import ../rules/flight { Flight, Launch, Role }
 import ../rules/privilege { Condition }
 
 pub fn duration(minutes: Int) -> Text {
@@ -47,4 +47,10 @@ fn period(trailing: Period) -> Text {
 
 pub fn rule(condition: Condition) -> Text {
   "{flying(condition.amount, condition)} in {period(condition.period)}"
+}
+
+// Describes one flight, or several that are alike, as in "2 solo aerotows, 45 min each".
+pub fn sortie(flight: Flight, count: Int = 1) -> Text {
+  each = if count == 1 { "" } else { " each" }
+  "{launches(count, launch: flight.launch, role: flight.role)}, {duration(flight.minutes)}{each}"
 }

@@ -1,0 +1,71 @@
+import test_tabs { css, open_tab }
+import ../pages { open_with, totals, verdicts }
+
+with test_tabs
+
+test "the logbook lists her flights newest first, under their totals" {
+  tab = open_with()
+  expect totals(tab) == [
+    "All flights 2 h 15 min 4 launches",
+    "Solo 1 h 55 min 3 launches",
+    "With instructor 20 min 1 launch",
+    "Winch 35 min 3 launches",
+    "Aerotow 1 h 40 min 1 launch",
+  ]
+  expect tab.texts(css("tbody tr")) == [
+    "Feb 13, 2027 8 min Winch Solo",
+    "Jan 30, 2027 20 min Winch With instructor",
+    "Dec 20, 2026 7 min Winch Solo",
+    "Aug 15, 2026 1 h 40 min Aerotow Solo",
+  ]
+}
+
+test "an empty logbook says what to do" {
+  tab = open_with(flights: [])
+  expect totals(tab)[0] == "All flights 0 min 0 launches"
+  expect tab.has_text(css("main"), "No flights yet.")
+}
+
+test "a correction starts from the flight as it is, and takes its place" {
+  tab = open_with()
+  tab.click("Logbook")
+  tab.click("Correct the flight of 20 min on Jan 30")
+  expect tab.value(css("dialog [type=date]")) == "2027-01-30"
+    and tab.is_checked("An instructor was aboard")
+  tab.click("An instructor was aboard")
+  tab.click("Save")
+  expect totals(tab)[..2] == ["All flights 2 h 15 min 4 launches", "Solo 2 h 15 min 4 launches"]
+  tab.click("Outlook")
+  expect verdicts(tab)[1] == "Lapses Apr 30, in 60 days"
+}
+
+test "a correction that's abandoned changes nothing" {
+  tab = open_with()
+  tab.click("Logbook")
+  tab.click("Correct the flight of 1 h 40 min on Aug 15, 2026")
+  expect tab.value(css("#flight-length")) == "1:40"
+  tab.type(css("#flight-length"), "5")
+  tab.press("escape")
+  expect totals(tab)[0] == "All flights 2 h 15 min 4 launches"
+}
+
+test "a deleted flight comes back with Undo, even from another screen" {
+  tab = open_with()
+  before = verdicts(tab)
+  tab.click("Logbook")
+  tab.click("Delete the flight of 8 min on Feb 13")
+  expect totals(tab)[0] == "All flights 2 h 7 min 3 launches"
+  tab.click("Outlook")
+  expect verdicts(tab) == ["Lapses Mar 20, in 19 days", "Not current", "Lapsed on Feb 15"]
+  tab.click("Undo")
+  expect verdicts(tab) == before
+}
+
+test "a sample flight is still a sample after it's corrected" {
+  tab = open_tab("/")
+  tab.click("Logbook")
+  tab.click("Correct the flight of 22 min on Feb 20")
+  tab.click("Save")
+  tab.click("Remove the sample flights")
+  expect totals(tab)[0] == "All flights 0 min 0 launches"
+}
