@@ -2,6 +2,7 @@
 @import "./styles/chart.css";
 @import "./styles/forms.css";
 @import "./styles/logbook.css";
+@import "./styles/plans.css";
 
 @palette { color: #1769b5; gray: cool }
 
@@ -10,6 +11,8 @@
   --current: light-dark(#17875f, #3fc08f);
   --closing: light-dark(#d97a06, #f3a73b);
   --lapsed: light-dark(#c9362f, #f47c74);
+  --planned: light-dark(#2b7fd0, #6db3f5);
+  --weekend: light-dark(#a23bc4, #d48ff0);
   --paper: light-dark(#f1f6fb, #0c131b);
   --sheet: light-dark(#fff, #151e29);
 }
@@ -20,7 +23,7 @@ html, body { margin: 0; background: var(--paper) }
 
 main.page-width { padding-block: 1.5rem 3rem }
 
-.card { background: var(--sheet) }
+.card { border: 1px solid var(--border); background: var(--sheet) }
 
 .sky {
   color: #fff;

@@ -2,11 +2,14 @@
 import icons { Icon }
 import widgets/tabs
 import widgets/toasts
+import widgets/tooltips
 import ./views/chart { Chart }
 import ./views/flight_form { FlightDialog, log_a_flight }
 import ./views/headline { Headline }
 import ./views/logbook_screen { LogbookScreen }
 import ./views/notices { Notices }
+import ./views/season_card { SeasonCard }
+import ./views/weekend_card { WeekendCard }
 
 table Screen | label: Str {
   outlook    | "Outlook"
@@ -40,11 +43,20 @@ view Page() {
     <Notices/>
     <tabs.Panel id="screens" class="stack">
       match @screen {
-        :outlook => <Chart/>
+        :outlook => <OutlookScreen/>
         :logbook => <LogbookScreen/>
       }
     </tabs.Panel>
   </main>
   <FlightDialog/>
   <toasts.ToastList/>
+  <tooltips.Tooltips/>
+}
+
+view OutlookScreen() {
+  <Chart/>
+  <div class="cards">
+    <SeasonCard/>
+    <WeekendCard/>
+  </div>
 }

@@ -1,5 +1,5 @@
 import test_tabs { open_tab, role }
-import ./pages { log_flight, verdicts }
+import ./pages { log_flight, totals, verdicts }
 
 with test_tabs
 
@@ -10,11 +10,11 @@ test "the first visit has a sample to look at" {
 
 test "removing the sample keeps a flight that she has logged herself" {
   tab = open_tab("/")
-  for _ in 0..3 { log_flight(tab, "2027-03-01", "20", launch: "Aerotow") }
+  log_flight(tab, "2027-03-01", "20")
   tab.click("Remove the sample flights")
   tab.reload()
   expect not tab.is_visible("Remove the sample flights")
-  expect verdicts(tab) == ["Not current", "Lapses Sep 1, in 184 days", "Not current", "Not current"]
+  expect totals(tab)[0] == "All flights 20 min 1 launch"
 }
 
 test "she's told if what was saved can't be read" {

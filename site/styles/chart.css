@@ -1,7 +1,7 @@
 /* Each lane has a label and a track. The backdrop lies behind all of the tracks, so that its
    months line up with their bars. */
 .chart { --label-width: 15rem; padding: 1rem 1.25rem }
-.plot { position: relative; padding-top: 3.4rem }
+.plot { position: relative; padding-top: 3rem }
 .plot ul { margin: 0; padding: 0; list-style: none }
 
 .stretch { position: absolute; inset-block: 0; box-sizing: border-box }
@@ -16,6 +16,10 @@
 .past { z-index: 2; top: 1.5rem; border-right: 2px solid var(--foreground); background: linear-gradient(transparent 1.6rem, color-mix(in srgb, var(--sheet) 55%, transparent) 0) }
 .past span { position: absolute; right: -1px; bottom: 100%; padding: 0.1rem 0.5rem; border-radius: 1rem; background: var(--foreground); color: var(--sheet); font-weight: 600; translate: 50% }
 
+.weekend { background: var(--weekend) }
+.backdrop .weekend { z-index: 2; top: 3rem; min-width: 3px; opacity: 0.75 }
+.picker { position: absolute; inset: 0 0 0 var(--label-width); z-index: 2; cursor: pointer }
+
 .lane { position: relative; display: grid; grid-template-columns: var(--label-width) 1fr; align-items: center }
 .lane-label { display: grid; min-width: 0; padding: 0.6rem 0.75rem 0.6rem 0; overflow-wrap: anywhere; text-align: left }
 .track { position: relative; height: 1.6rem }
@@ -27,8 +31,22 @@
 
 .verdict { color: color-mix(in srgb, var(--tone) 72%, var(--foreground)); font-size: 0.82rem; font-weight: 500 }
 
-.bar { border-radius: 4px; transition: width 0.35s }
-.bar.flown { background: var(--tone) }
+.bar, .key { border-radius: 4px; transition: width 0.35s }
+.bar.flown, .key.flown { background: var(--tone) }
+
+.bar.planned, .key.planned { border: 1.5px solid var(--planned); background: repeating-linear-gradient(-55deg, color-mix(in srgb, var(--planned) 28%, var(--sheet)) 0 3px, var(--sheet) 3px 7px) }
+
+/* Each day's flying is a stick, whose height follows the time in the air. */
+.flights .track { height: 3rem; align-self: end }
+.stick { position: absolute; bottom: 0; z-index: 3; box-sizing: border-box; width: 6px; border-radius: 3px 3px 0 0; translate: -2px }
+.stick.flown { background: var(--muted-foreground) }
+.stick.planned { background: var(--planned) }
+
+.legend { display: flex; flex-wrap: wrap; align-items: center; gap: 0.4rem 1.5rem; padding-top: 0.75rem; border-top: 1px solid var(--border); color: var(--muted-foreground); font-size: 0.82rem; --tone: var(--current) }
+.legend > * { display: flex; align-items: center; gap: 0.45rem; color: inherit; font-size: inherit; font-weight: 400 }
+.legend .weekend { width: 5px; border-radius: 0 }
+.legend input { margin: 0 }
+:where(.legend) i { flex: none; box-sizing: border-box; width: 1.6rem; height: 0.85rem }
 
 @media (prefers-reduced-motion: reduce) {
   .bar { transition: none }

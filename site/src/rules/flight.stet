@@ -35,3 +35,12 @@ pub fn trips(flights: [Flight]) -> List<Trip> {
   for flight in flights { by_day.get_or_insert(flight.day, []).push(flight) }
   by_day.map((day, that_day) => Trip { day, flights: that_day }).sorted_by(trip => trip.day)
 }
+
+// Returns each different flight of the day, with how many there are like it.
+pub fn Trip.tally(self) -> List<(Flight, Int)> {
+  var counts = Map<Flight, Int>()
+  for flight in @flights { counts.get_or_insert(flight, 0) += 1 }
+  counts.map((flight, count) => (flight, count))
+}
+
+pub fn Trip.minutes(self) -> Int { @flights.sum(flight => flight.minutes) }

@@ -21,7 +21,10 @@ pub fn sample_club() -> Club {
     Privilege {
       id: 2,
       name: "Solo on aerotow",
-      conditions: [launches(3, 6, :months, launch: :aerotow)],
+      conditions: [
+        launches(3, 6, :months, launch: :aerotow),
+        launches(1, 12, :months, launch: :aerotow, role: :dual),
+      ],
       governs: :solo_by(:aerotow),
     },
     Privilege {

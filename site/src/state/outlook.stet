@@ -1,5 +1,7 @@
 // What follows from the logbook and the rules. Nothing here is saved.
 import ../rules/calendar { Span, date_of, later }
+import ../rules/plan { Goal, Pilot }
+import ../rules/planner { plan_for }
 import ../rules/standing { standing_of }
 import ./clock
 import ./saved
@@ -16,3 +18,18 @@ pub live chart = Span {
 pub live season = saved.habits.season.around(clock.today)
 pub live flown = saved.book.flown(clock.today)
 pub live standings = saved.privileges.map(it => standing_of(it, @flown, clock.today, @chart))
+
+pub live rest_of_season = Span { first: max(clock.today, @season.first), last: @season.last }
+
+pub live pilot = Pilot {
+  flights: @flown,
+  privileges: saved.privileges,
+  habits: saved.habits,
+  today: clock.today,
+}
+
+pub live season_plan = plan_for(@pilot, Goal {
+  privileges: saved.privileges,
+  days: @rest_of_season,
+  fly_by: @season.last,
+})

@@ -1,20 +1,45 @@
 // The chart, which has a bar for each privilege over a line of months.
 import locale
 import ../rules/calendar { Span }
+import ../state/chosen_weekend
 import ../state/clock
 import ../state/outlook
+import ./dates
+import ./flight_lane { FlightLane }
 import ./privilege_row { PrivilegeRow }
-import ./stretch { Stretch }
+import ./stretch { Stretch, day_at }
+
+var shows_plan = true
 
 pub view Chart() {
+  live planned = if @shows_plan { outlook.season_plan.flights } else { [] }
+
   <section class="chart card" aria-label="When each privilege lapses">
     <div class="plot">
       <Backdrop/>
+      // The weekend's own card has controls that do the same for the keyboard.
+      <div
+        class="picker"
+        role="presentation"
+        on.click={chosen_weekend.choose(day_at(event.x / event.width))}
+      ></div>
+      <FlightLane planned={@planned}/>
       <ul>
         for standing in outlook.standings key standing.privilege.id {
-          <PrivilegeRow standing={standing}/>
+          <PrivilegeRow standing={standing} planned={@planned}/>
         }
       </ul>
+    </div>
+    <div class="legend">
+      <span><i class="key flown"></i>"On flights you’ve logged"</span>
+      <label>
+        <input type="checkbox" checked={edit @shows_plan}/>
+        <i class="key planned"></i>"If you fly the season’s plan"
+      </label>
+      <span>
+        <i class="key weekend"></i>
+        "Weekend of {dates.short(chosen_weekend.days.first)}. Click the chart to move it."
+      </span>
     </div>
   </section>
 }
@@ -31,6 +56,7 @@ view Backdrop() {
         if month.month == 1 { <small>"{month.year}"</small> }
       </Stretch>
     }
+    <Stretch class="weekend" days={chosen_weekend.days}/>
     <Stretch class="past" days={Span { first: outlook.chart.first, last: clock.today - 1 }}>
       <span>"Today"</span>
     </Stretch>

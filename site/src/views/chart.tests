@@ -1,4 +1,4 @@
-import test_tabs { BrowserTab, css, wait }
+import test_tabs { BrowserTab, css, role, wait }
 import ../pages { open_with, small_club, verdicts }
 import ../rules/calendar { Span }
 import ../rules/fixtures { day, flown, span }
@@ -9,12 +9,12 @@ with test_tabs
 fn drawn(tab: BrowserTab, selector: Str) -> List<Span> {
   whole = tab.bounding_box(css(".backdrop"))
   tab.bounding_boxes(css(selector)).map(box => Span {
-    first: day_at((box.x - whole.x) / whole.width),
-    last: day_at((box.x + box.width - whole.x) / whole.width) - 1,
+    first: day_across((box.x - whole.x) / whole.width),
+    last: day_across((box.x + box.width - whole.x) / whole.width) - 1,
   })
 }
 
-fn day_at(fraction: F64) -> Int {
+fn day_across(fraction: F64) -> Int {
   day("2027-01-01") + ((fraction * 425.0).round().to_int() else 0)
 }
 
@@ -50,4 +50,29 @@ test "a page that's left open sees a privilege lapse at midnight" {
 test "with no flights, nothing is current" {
   tab = open_with(flights: [])
   expect verdicts(tab) == ["Not current"; 3] and tab.count(css(".bar.flown")) == 0
+}
+
+test "the season's plan extends the bars, until it's switched off" {
+  tab = open_with()
+  expect drawn(tab, ".bar.planned") == [
+    span("2027-01-30", "2027-12-10"),
+    span("2027-02-13", "2027-03-19"),
+    span("2027-03-28", "2027-12-10"),
+    span("2027-01-01", "2027-02-14"),
+    span("2027-03-28", "2027-11-08"),
+  ]
+  expect tab.count(css(".stick.planned")) == 5 and tab.count(css(".stick.flown")) == 2
+  expect tab.is_visible(role(:img, "Planned for Sep 12: 2 launches, 20 min"))
+  tab.click("If you fly the season’s plan")
+  expect tab.count(css(".bar.planned, .stick.planned")) == 0
+}
+
+test "a click on the chart moves the weekend to the nearest one" {
+  tab = open_with()
+  expect drawn(tab, ".backdrop .weekend") == [span("2027-04-03", "2027-04-04")]
+  july_12 = F64(day("2027-07-12") - day("2027-01-01")) / 425.0
+  tab.point_at(css(".picker"), july_12 * tab.bounding_box(css(".picker")).width, 150.0)
+  tab.pointer_down()
+  tab.pointer_up()
+  expect drawn(tab, ".backdrop .weekend") == [span("2027-07-10", "2027-07-11")]
 }

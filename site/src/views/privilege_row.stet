@@ -1,9 +1,16 @@
 // One privilege's line on the chart.
+import ../rules/calendar { Span }
+import ../rules/flight { Flight }
+import ../rules/privilege { Privilege }
+import ../rules/recency { spans_held }
 import ../rules/standing { Standing }
+import ../state/outlook
 import ./dates
 import ./stretch { Stretch }
 
-pub view PrivilegeRow(standing: Standing) {
+pub view PrivilegeRow(standing: Standing, planned: [Flight]) {
+  live planned_bars = bars_with(standing.privilege, outlook.pilot.flights, planned)
+
   <li class="privilege" data-status={standing.status.name}>
     <div class="lane">
       <div class="lane-label">
@@ -11,6 +18,9 @@ pub view PrivilegeRow(standing: Standing) {
         <small class="verdict">{verdict(standing)}</small>
       </div>
       <div class="track">
+        // The solid bars are drawn over the imagined ones, which only show where they reach
+        // further.
+        for bar in @planned_bars key bar.first { <Stretch class="bar planned" days={bar}/> }
         for bar in standing.bars key bar.first {
           <Stretch class="bar flown" days={bar}/>
         }
@@ -25,4 +35,9 @@ fn verdict(standing: Standing) -> Text {
   }
 
   standing.lapsed_on().map(day => "Lapsed on {dates.short(day)}") else "Not current"
+}
+
+// Returns the bars that some imagined flights would give a privilege.
+fn bars_with(privilege: Privilege, given: [Flight], imagined: [Flight]) -> List<Span> {
+  if imagined.is_empty() { [] } else { spans_held(privilege, given + imagined, outlook.chart) }
 }

@@ -1,10 +1,16 @@
 // Places things along the chart's line of days.
-import ../rules/calendar { Span }
+import ../rules/calendar { Day, Span }
 import ../state/outlook
 
 // Returns how far across the chart a day begins, as a percentage.
 pub fn across(day: Int) -> F64 {
   100.0 * F64(day - outlook.chart.first) / F64(outlook.chart.size())
+}
+
+// Returns the day that's a fraction of the way across the chart.
+pub fn day_at(fraction: F64) -> Day {
+  days = outlook.chart.size()
+  outlook.chart.first + (fraction * F64(days)).to_int_clamped(0, days - 1)
 }
 
 // A box that covers some days. The style sheet says how high it is, and how it looks.

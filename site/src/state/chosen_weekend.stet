@@ -1,0 +1,37 @@
+// The weekend that she's asking about, and what it would take.
+import ../rules/calendar { Day }
+import ../rules/plan { Goal }
+import ../rules/planner { plan_for }
+import ../rules/weekend { next_weekend }
+import ./clock
+import ./outlook
+import ./saved
+
+var choice: Day? = none
+
+// The ids of the privileges that she can do without that weekend.
+var unwanted = Set<Int>()
+
+// These are all of the weekends on the chart that are still to come.
+pub live choices = List.filled_by(
+  (outlook.chart.last - next_weekend(clock.today).last) / 7 + 1,
+  week => next_weekend(clock.today + 7 * week),
+)
+
+// Until she chooses, it's the season's first weekend that leaves time to prepare.
+live target = @choice else next_weekend(max(outlook.season.first, clock.today + 7)).first
+
+pub live days =
+  @choices.min_by(it => (it.first - @target).abs()) else panic("the chart has weekends")
+
+pub live wanted = saved.privileges.filter(it => not @unwanted.has(it.id))
+
+pub live plan =
+  plan_for(outlook.pilot, Goal { privileges: @wanted, days: @days, fly_by: @days.first - 1 })
+
+// Chooses the weekend whose Saturday is nearest.
+pub fn choose(day: Day) { @choice = day }
+
+pub fn set_wanted(id: Int, is_wanted: Bool) {
+  if is_wanted { @unwanted.swap_remove(id) } else { @unwanted.add(id) }
+}

@@ -1,0 +1,36 @@
+import test_tabs { css }
+import ../pages { log_flight, open_with, totals }
+import ../rules/fixtures { days, launches, needing }
+
+with test_tabs
+
+// Passengers needs a solo flight in place of each of two, every 90 days, and Solo needs 85 minutes
+// before the long flight drops out on August 15.
+test "the season's plan lists the flights to make on each day" {
+  tab = open_with()
+  expect tab.texts(css(".season-card .lead"))
+    == ["6 flights on 5 days would keep every privilege from Apr 1 through Oct 31."]
+  expect tab.texts(css(".season-card .trips > li")) == [
+    "Sun, Mar 28 1 solo aerotow, 10 min",
+    "Sun, May 9 1 solo aerotow, 10 min",
+    "Sun, Jun 20 1 solo winch launch, 10 min",
+    "Sun, Aug 1 1 solo winch launch, 55 min",
+    "Sun, Sep 12 2 solo winch launches, 10 min each",
+  ]
+  expect totals(tab)[0] == "All flights 2 h 15 min 4 launches"
+}
+
+test "there's nothing to plan once she has flown enough" {
+  tab = open_with(privileges: [needing([launches(1, days(300))])], flights: [])
+  expect tab.texts(css(".season-card .trips > li")) == ["Sun, Mar 28 1 solo winch launch, 10 min"]
+  log_flight(tab, "2027-03-01", "10")
+  expect tab.texts(css(".season-card .lead"))
+    == ["You need no more flights to keep every privilege from Apr 1 through Oct 31."]
+}
+
+test "days that no flight could cover are named" {
+  tab = open_with(privileges: [needing([launches(1, days(5))])], flights: [])
+  expect tab.has_text(css(".season-card .lead"), "but for the gaps below")
+  expect tab.texts(css(".season-card .gaps li"))
+    == ["“Privilege 1”, Apr 2, Apr 9, Apr 16, and 28 more"]
+}

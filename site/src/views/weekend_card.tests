@@ -1,0 +1,68 @@
+import test_tabs { BrowserTab, css, wait }
+import ../pages { open_with }
+import ../rules/fixtures { days, launches, needing }
+
+with test_tabs
+
+fn listed(tab: BrowserTab, part: Str) -> List<Text> { tab.texts(css(".weekend-card {part}")) }
+
+test "it opens on the season's first weekend, with what each privilege lacks" {
+  tab = open_with()
+  expect listed(tab, ".needs > li") == [
+    "Solo Holds both days",
+    "Passengers Needs 1 solo launch by Apr 2",
+    "Towing Needs 1 aerotow by Apr 2",
+  ]
+  expect listed(tab, ".lead") == ["1 flight on 1 day would get you ready."]
+  expect listed(tab, ".trips > li") == ["Sun, Mar 28 1 solo aerotow, 10 min"]
+}
+
+test "a distant weekend says how early is too early, and has her fly dual before solo" {
+  tab = open_with()
+  tab.type("Weekend", "Sep 4 – Sep 5")
+  expect listed(tab, ".needs > li") == [
+    "Solo Needs 2 launches flown Jun 8 – Sep 3 Needs 1 h 25 min of flying by Sep 3",
+    "Passengers Needs 2 solo launches flown Jun 8 – Sep 3",
+    "Towing Needs 1 aerotow flown Mar 6 – Sep 3",
+  ]
+  expect listed(tab, ".lead") == ["4 flights on 1 day would get you ready."]
+  expect listed(tab, ".sorties > div")[0].contains("with an instructor")
+}
+
+test "a privilege that she unticks is left out of the flights" {
+  tab = open_with()
+  tab.click(css(".needs label", text: "Towing"))
+  expect listed(tab, ".trips > li") == ["Sun, Mar 28 1 solo winch launch, 10 min"]
+  tab.click(css(".needs label", text: "Passengers"))
+  expect listed(tab, ".lead") == ["There’s nothing more that you need to fly beforehand."]
+  tab.click(css(".needs label", text: "Solo"))
+  expect listed(tab, ".lead") == ["Tick the privileges that you want that weekend."]
+}
+
+test "the coming weekend is too soon if she has no flying day before it" {
+  tab = open_with()
+  for _ in 0..4 { tab.click("Earlier weekend") }
+  expect tab.is_disabled("Earlier weekend")
+  expect listed(tab, ".lead") == ["No flights were found that would get you ready in time."]
+  expect listed(tab, ".gaps li") == ["“Towing”, Mar 6 – Mar 7"]
+}
+
+test "the last weekend is the last whole one on the chart" {
+  tab = open_with()
+  tab.type("Weekend", "Feb 19, 2028 – Feb 20, 2028")
+  tab.click("Later weekend")
+  expect tab.is_disabled("Later weekend")
+    and tab.has_text(css(".legend"), "Weekend of Feb 26, 2028")
+}
+
+test "a chosen weekend that goes by gives way to the next" {
+  // With no tab open, the days until Friday evening pass at once.
+  open_with().close()
+  wait(4 * 24h + 14h)
+  tab = open_with(privileges: [needing([launches(1, days(90))])], flights: [])
+  tab.type("Weekend", "Mar 6 – Mar 7")
+  wait(2h)
+  expect listed(tab, ".lacking") == ["Needs 1 launch with no day left beforehand that would count"]
+  wait(24h)
+  expect listed(tab, ".lacking") == ["Needs 1 launch by Mar 12"]
+}
