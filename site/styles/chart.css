@@ -1,6 +1,6 @@
 /* Each lane has a label and a track. The backdrop lies behind all of the tracks, so that its
    months line up with their bars. */
-.chart { --label-width: 15rem; padding: 1rem 1.25rem }
+.chart { --label-width: 17rem; padding: 1rem 1.25rem }
 .plot { position: relative; padding-top: 3rem }
 .plot ul { margin: 0; padding: 0; list-style: none }
 
@@ -35,6 +35,22 @@
 .bar.flown, .key.flown { background: var(--tone) }
 
 .bar.planned, .key.planned { border: 1.5px solid var(--planned); background: repeating-linear-gradient(-55deg, color-mix(in srgb, var(--planned) 28%, var(--sheet)) 0 3px, var(--sheet) 3px 7px) }
+
+button.lane-label { grid-template-columns: 1.35rem 1fr; gap: 0; width: 100%; height: auto; justify-items: start; align-items: center; white-space: normal }
+button.lane-label svg { grid-row: span 2; color: var(--muted-foreground); transition: rotate 0.15s }
+button.lane-label[aria-expanded="true"] svg { rotate: 90deg }
+
+.condition { padding-block: 0.35rem }
+.condition:last-child { padding-bottom: 0.9rem }
+.condition .lane-label { padding-left: 1.35rem; font-size: 0.85rem }
+.condition .lane-label small { color: var(--muted-foreground) }
+.condition .track { height: 3.4rem; margin-top: 0.6rem }
+.condition svg { display: block; width: 100%; height: 100%; overflow: visible }
+.condition svg * { vector-effect: non-scaling-stroke; stroke-width: 1.5 }
+.condition .logged { fill: color-mix(in srgb, var(--tone) 24%, transparent); stroke: var(--tone) }
+.condition .hoped-for { fill: none; stroke: var(--planned) }
+.condition line.minimum { stroke: var(--foreground); stroke-width: 1; stroke-dasharray: 3 4 }
+.condition small.minimum { position: absolute; right: 0; padding-left: 0.3rem; background: var(--sheet); font-size: 0.72rem; line-height: 1.2; translate: 0 50% }
 
 /* Each day's flying is a stick, whose height follows the time in the air. */
 .flights .track { height: 3rem; align-self: end }

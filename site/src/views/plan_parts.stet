@@ -17,7 +17,7 @@ pub view TripList(flights: [Flight]) {
         <time>{dates.with_weekday(trip.day)}</time>
         <div class="sorties">
           for i, (flight, count) in trip.tally() key i {
-            <div>{words.sortie(flight, count: count)}</div>
+            <div>{words.sortie(flight, times: count)}</div>
           }
         </div>
       </li>

@@ -1,22 +1,26 @@
-// One privilege's line on the chart.
+// One privilege's line on the chart, which opens to show its conditions.
+import icons { Icon }
 import ../rules/calendar { Span }
 import ../rules/flight { Flight }
 import ../rules/privilege { Privilege }
 import ../rules/recency { spans_held }
 import ../rules/standing { Standing }
 import ../state/outlook
+import ./condition_row { ConditionRow }
 import ./dates
 import ./stretch { Stretch }
 
 pub view PrivilegeRow(standing: Standing, planned: [Flight]) {
+  var is_open = false
   live planned_bars = bars_with(standing.privilege, outlook.pilot.flights, planned)
 
   <li class="privilege" data-status={standing.status.name}>
     <div class="lane">
-      <div class="lane-label">
+      <button class="lane-label plain" aria-expanded={@is_open} on.click={@is_open = not @is_open}>
+        <Icon name={icons.chevron_right}/>
         <strong>{standing.privilege.name}</strong>
         <small class="verdict">{verdict(standing)}</small>
-      </div>
+      </button>
       <div class="track">
         // The solid bars are drawn over the imagined ones, which only show where they reach
         // further.
@@ -26,6 +30,13 @@ pub view PrivilegeRow(standing: Standing, planned: [Flight]) {
         }
       </div>
     </div>
+    if @is_open {
+      <ul>
+        for i, condition in standing.privilege.conditions key i {
+          <ConditionRow condition={condition} imagined={planned}/>
+        }
+      </ul>
+    }
   </li>
 }
 

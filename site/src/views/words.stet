@@ -1,7 +1,7 @@
 // How lengths, rules and flights are put into words.
 import ../rules/calendar { Period }
 import ../rules/flight { Flight, Launch, Role }
-import ../rules/privilege { Condition }
+import ../rules/privilege { Condition, Measure }
 
 pub fn duration(minutes: Int) -> Text {
   (hours, rest) = (minutes / 60, minutes % 60)
@@ -14,12 +14,12 @@ pub fn duration(minutes: Int) -> Text {
   }
 }
 
-pub fn launches(count: Int, launch: Launch? = none, role: Role? = none) -> Text {
-  noun = if count == 1 { launch?.singular else "launch" } else { launch?.plural else "launches" }
+pub fn launches(times: Int, launch: Launch? = none, role: Role? = none) -> Text {
+  noun = if times == 1 { launch?.singular else "launch" } else { launch?.plural else "launches" }
   match role {
-    none => "{count} {noun}"
-    some(:solo) => "{count} solo {noun}"
-    some(:dual) => "{count} {noun} with an instructor"
+    none => "{times} {noun}"
+    some(:solo) => "{times} solo {noun}"
+    some(:dual) => "{times} {noun} with an instructor"
   }
 }
 
@@ -41,6 +41,11 @@ pub fn flying(amount: Int, condition: Condition) -> Text {
   }
 }
 
+// Returns a bare amount, as in "3" or "1 h 20 min".
+pub fn count(amount: Int, measure: Measure) -> Text {
+  if measure is :launches { "{amount}" } else { duration(amount) }
+}
+
 fn period(trailing: Period) -> Text {
   trailing.length.with_noun(trailing.unit.singular, trailing.unit.name)
 }
@@ -50,7 +55,7 @@ pub fn rule(condition: Condition) -> Text {
 }
 
 // Describes one flight, or several that are alike, as in "2 solo aerotows, 45 min each".
-pub fn sortie(flight: Flight, count: Int = 1) -> Text {
-  each = if count == 1 { "" } else { " each" }
-  "{launches(count, launch: flight.launch, role: flight.role)}, {duration(flight.minutes)}{each}"
+pub fn sortie(flight: Flight, times: Int = 1) -> Text {
+  each = if times == 1 { "" } else { " each" }
+  "{launches(times, launch: flight.launch, role: flight.role)}, {duration(flight.minutes)}{each}"
 }
