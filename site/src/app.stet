@@ -3,17 +3,20 @@ import icons { Icon }
 import widgets/tabs
 import widgets/toasts
 import widgets/tooltips
+import ./state/saved
 import ./views/chart { Chart }
 import ./views/flight_form { FlightDialog, log_a_flight }
 import ./views/headline { Headline }
 import ./views/logbook_screen { LogbookScreen }
 import ./views/notices { Notices }
+import ./views/rules_card { RulesCard }
 import ./views/season_card { SeasonCard }
 import ./views/weekend_card { WeekendCard }
 
 table Screen | label: Str {
   outlook    | "Outlook"
   logbook    | "Logbook"
+  rules      | "Club rules"
 }
 
 view Page() {
@@ -43,8 +46,9 @@ view Page() {
     <Notices/>
     <tabs.Panel id="screens" class="stack">
       match @screen {
-        :outlook => <OutlookScreen/>
+        :outlook => <OutlookScreen on.rules={@screen = :rules}/>
         :logbook => <LogbookScreen/>
+        :rules => <div class="cards"><RulesCard/></div>
       }
     </tabs.Panel>
   </main>
@@ -53,10 +57,17 @@ view Page() {
   <tooltips.Tooltips/>
 }
 
-view OutlookScreen() {
-  <Chart/>
-  <div class="cards">
-    <SeasonCard/>
-    <WeekendCard/>
-  </div>
+view OutlookScreen(on.rules) {
+  if saved.privileges.is_empty() {
+    <div class="card empty">
+      <p>"There’s nothing to work out until you’ve entered a privilege."</p>
+      <button class="primary" on.click={on.rules()}>"Enter your club’s rules"</button>
+    </div>
+  } else {
+    <Chart/>
+    <div class="cards">
+      <SeasonCard/>
+      <WeekendCard/>
+    </div>
+  }
 }

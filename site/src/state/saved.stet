@@ -2,6 +2,7 @@
 import storage
 import ../rules/flight { Flight }
 import ../rules/logbook { Entry }
+import ../rules/privilege { Privilege }
 import ../rules/sample { sample_club, sample_logbook }
 import ./clock
 
@@ -24,3 +25,9 @@ pub fn remove_sample() { @book_slot.change(it => it.remove_sample()) }
 pub fn strike_out(id: Int) { @book_slot.change(it => it.strike_out(id)) }
 
 pub fn restore(entry: Entry) { @book_slot.change(it => it.restore(entry)) }
+
+pub fn add_privilege(privilege: Privilege) { @club_slot.change(it => it.add(privilege)) }
+
+pub fn put_privilege(privilege: Privilege) { @club_slot.change(it => it.put(privilege)) }
+
+pub fn remove_privilege(id: Int) { @club_slot.change(it => it.remove(id)) }

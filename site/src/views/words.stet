@@ -1,7 +1,7 @@
 // How lengths, rules and flights are put into words.
 import ../rules/calendar { Period }
 import ../rules/flight { Flight, Launch, Role }
-import ../rules/privilege { Condition, Measure }
+import ../rules/privilege { Condition, Governs, Measure }
 
 pub fn duration(minutes: Int) -> Text {
   (hours, rest) = (minutes / 60, minutes % 60)
@@ -58,4 +58,12 @@ pub fn rule(condition: Condition) -> Text {
 pub fn sortie(flight: Flight, times: Int = 1) -> Text {
   each = if times == 1 { "" } else { " each" }
   "{launches(times, launch: flight.launch, role: flight.role)}, {duration(flight.minutes)}{each}"
+}
+
+pub fn governed(governs: Governs) -> Text {
+  match governs {
+    :nothing => "Not needed to fly solo"
+    :all_solo => "Needed for every solo flight"
+    :solo_by(launch) => "Needed for solo {launch.plural}"
+  }
 }
