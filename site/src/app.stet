@@ -6,6 +6,7 @@ import widgets/tooltips
 import ./state/saved
 import ./views/chart { Chart }
 import ./views/flight_form { FlightDialog, log_a_flight }
+import ./views/habits_card { HabitsCard }
 import ./views/headline { Headline }
 import ./views/logbook_screen { LogbookScreen }
 import ./views/notices { Notices }
@@ -48,7 +49,7 @@ view Page() {
       match @screen {
         :outlook => <OutlookScreen on.rules={@screen = :rules}/>
         :logbook => <LogbookScreen/>
-        :rules => <div class="cards"><RulesCard/></div>
+        :rules => <div class="cards"><RulesCard/><HabitsCard/></div>
       }
     </tabs.Panel>
   </main>

@@ -17,3 +17,5 @@ dialog.privilege-form { width: min(56rem, 100vw - 1.5rem); max-width: none }
 .rules > li > div { flex: 1; min-width: 0; overflow-wrap: anywhere }
 .rules h3 { display: inline; margin: 0 0.6rem 0 0; font-size: 1rem }
 .rules ul { margin: 0.35rem 0 0; padding-left: 1.1rem; list-style: disc }
+
+.weekdays { display: flex; flex-flow: row wrap; gap: 0.5rem 1rem; margin: 0 }

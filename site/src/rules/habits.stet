@@ -21,6 +21,12 @@ pub data Habits {
 
 pub fn Habits.flies_on(self, day: Int) -> Bool { @flying_days.has(weekday(day)) }
 
+pub fn Habits.with_flying_day(self, day: Weekday, can_fly: Bool) -> Habits {
+  var flying_days = @flying_days.filter(it => it != day)
+  if can_fly { flying_days.push(day) }
+  Habits { ..self, flying_days }
+}
+
 // Returns the season that's under way, or else the next one.
 pub fn Season.around(self, today: Day) -> Span {
   this_month = date_of(today).year_month()

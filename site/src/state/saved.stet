@@ -1,6 +1,7 @@
 // Everything that's kept in the browser. Other files change it only through the functions here.
 import storage
 import ../rules/flight { Flight }
+import ../rules/habits { Habits }
 import ../rules/logbook { Entry }
 import ../rules/privilege { Privilege }
 import ../rules/sample { sample_club, sample_logbook }
@@ -31,3 +32,5 @@ pub fn add_privilege(privilege: Privilege) { @club_slot.change(it => it.add(priv
 pub fn put_privilege(privilege: Privilege) { @club_slot.change(it => it.put(privilege)) }
 
 pub fn remove_privilege(id: Int) { @club_slot.change(it => it.remove(id)) }
+
+pub fn set_habits(changed: Habits) { @club_slot.change(it => it.habits = changed) }
