@@ -11,6 +11,7 @@
   --current: light-dark(#17875f, #3fc08f);
   --closing: light-dark(#d97a06, #f3a73b);
   --lapsed: light-dark(#c9362f, #f47c74);
+  --pencil: light-dark(#69727d, #a3adb9);
   --planned: light-dark(#2b7fd0, #6db3f5);
   --weekend: light-dark(#a23bc4, #d48ff0);
   --paper: light-dark(#f1f6fb, #0c131b);

@@ -1,5 +1,6 @@
 // A glider pilot's logbook, which works out when each of her club's privileges will lapse.
 import icons { Icon }
+import widgets/dialog
 import widgets/tabs
 import widgets/toasts
 import widgets/tooltips
@@ -10,6 +11,7 @@ import ./views/habits_card { HabitsCard }
 import ./views/headline { Headline }
 import ./views/logbook_screen { LogbookScreen }
 import ./views/notices { Notices }
+import ./views/pencil_card { PencilCard }
 import ./views/rules_card { RulesCard }
 import ./views/season_card { SeasonCard }
 import ./views/weekend_card { WeekendCard }
@@ -54,6 +56,7 @@ view Page() {
     </tabs.Panel>
   </main>
   <FlightDialog/>
+  <dialog.ConfirmDialog/>
   <toasts.ToastList/>
   <tooltips.Tooltips/>
 }
@@ -68,7 +71,7 @@ view OutlookScreen(on.rules) {
     <Chart/>
     <div class="cards">
       <SeasonCard/>
-      <WeekendCard/>
+      <div class="stack"><WeekendCard/><PencilCard/></div>
     </div>
   }
 }

@@ -36,6 +36,8 @@
 
 .bar.planned, .key.planned { border: 1.5px solid var(--planned); background: repeating-linear-gradient(-55deg, color-mix(in srgb, var(--planned) 28%, var(--sheet)) 0 3px, var(--sheet) 3px 7px) }
 
+.bar.pencilled, .key.pencilled { border: 1.5px solid var(--pencil); background: repeating-linear-gradient(55deg, color-mix(in srgb, var(--pencil) 55%, var(--sheet)) 0 1.5px, var(--sheet) 1.5px 4px) }
+
 button.lane-label { grid-template-columns: 1.35rem 1fr; gap: 0; width: 100%; height: auto; justify-items: start; align-items: center; white-space: normal }
 button.lane-label svg { grid-row: span 2; color: var(--muted-foreground); transition: rotate 0.15s }
 button.lane-label[aria-expanded="true"] svg { rotate: 90deg }
@@ -55,7 +57,8 @@ button.lane-label[aria-expanded="true"] svg { rotate: 90deg }
 /* Each day's flying is a stick, whose height follows the time in the air. */
 .flights .track { height: 3rem; align-self: end }
 .stick { position: absolute; bottom: 0; z-index: 3; box-sizing: border-box; width: 6px; border-radius: 3px 3px 0 0; translate: -2px }
-.stick.flown { background: var(--muted-foreground) }
+.stick.flown { background: var(--current) }
+.stick.pencilled { background: var(--pencil) }
 .stick.planned { background: var(--planned) }
 
 .legend { display: flex; flex-wrap: wrap; align-items: center; gap: 0.4rem 1.5rem; padding-top: 0.75rem; border-top: 1px solid var(--border); color: var(--muted-foreground); font-size: 0.82rem; --tone: var(--current) }

@@ -22,3 +22,7 @@
 .needs .unwanted .lacking { opacity: 0.55 }
 .lacking { display: grid; gap: 0.2rem }
 .ready { display: flex; align-items: center; gap: 0.3rem; color: color-mix(in srgb, var(--current) 72%, var(--foreground)) }
+
+.pencil-card { --planned: var(--pencil) }
+.pencil-card .trips { outline: none }
+.row-buttons { display: flex; align-items: center; gap: 0.15rem }

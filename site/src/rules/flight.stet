@@ -44,3 +44,22 @@ pub fn Trip.tally(self) -> List<(Flight, Int)> {
 }
 
 pub fn Trip.minutes(self) -> Int { @flights.sum(flight => flight.minutes) }
+
+// Returns the items whose flights aren't among `known`. Each known flight accounts for just one
+// item, since a day's circuits are often exactly alike.
+pub fn not_among<T: Copy + Owned>(
+  items: [T],
+  known: [Flight],
+  flight_of: fn(T) -> Flight,
+) -> List<T> {
+  var unmatched = Map<Flight, Int>()
+  for flight in known { unmatched.get_or_insert(flight, 0) += 1 }
+
+  var others = List<T>()
+  for item in items {
+    edit left = unmatched.get_or_insert(flight_of(item), 0)
+    if left > 0 { left -= 1 } else { others.push(item) }
+  }
+
+  others
+}

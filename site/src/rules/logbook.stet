@@ -33,14 +33,6 @@ pub fn Logbook.flown(self, today: Day) -> List<Flight> {
   @logged.filter(entry => entry.flight.day <= today).map(entry => entry.flight)
 }
 
-// Returns the pencilled flights that could still be flown. One whose day has gone by counts for
-// nothing until she logs it.
-pub fn Logbook.intended(self, today: Day) -> List<Flight> {
-  claim every flight in result { flight.day >= today }
-
-  @pencilled.filter(entry => entry.flight.day >= today).map(entry => entry.flight)
-}
-
 // Adds up the logged flights, or just those with one launch method or one role.
 pub fn Logbook.totals(self, today: Day, launch: Launch? = none, role: Role? = none) -> Totals {
   claim result.launches == @logged.count(entry => is_in_totals(entry.flight, today, launch, role))
@@ -110,6 +102,12 @@ pub fn Logbook.rub_out(edit self, id: Int) {
   claim @logged == old @logged
 
   @pencilled.retain(entry => entry.id != id)
+}
+
+pub fn Logbook.rub_out_all(edit self) {
+  claim @logged == old @logged
+
+  @pencilled.clear()
 }
 
 // Undoes `strike_out`.

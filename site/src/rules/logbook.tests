@@ -27,8 +27,6 @@ test "a flight can't be logged before it's flown, or pencilled into the past" {
 test "a pencilled flight stays out of the totals, even once its day has gone by" {
   var book = three_flights()
   book.pencil(flown("2027-03-06"), "", today)
-  expect book.intended(today + 5) == [flown("2027-03-06")]
-  expect book.intended(today + 6) == []
   expect book.totals(today + 6) == Totals { launches: 3, minutes: 122 }
 }
 

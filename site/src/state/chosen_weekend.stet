@@ -1,6 +1,6 @@
 // The weekend that she's asking about, and what it would take.
 import ../rules/calendar { Day }
-import ../rules/plan { Goal }
+import ../rules/plan { Goal, Pilot }
 import ../rules/planner { plan_for }
 import ../rules/weekend { next_weekend }
 import ./clock
@@ -26,8 +26,12 @@ pub live days =
 
 pub live wanted = saved.privileges.filter(it => not @unwanted.has(it.id))
 
-pub live plan =
-  plan_for(outlook.pilot, Goal { privileges: @wanted, days: @days, fly_by: @days.first - 1 })
+pub live intended = outlook.intended.filter(flight => flight.day < @days.first)
+
+pub live plan = plan_for(
+  Pilot { ..outlook.pilot, flights: outlook.flown + @intended },
+  Goal { privileges: @wanted, days: @days, fly_by: @days.first - 1 },
+)
 
 // Chooses the weekend whose Saturday is nearest.
 pub fn choose(day: Day) { @choice = day }

@@ -1,5 +1,6 @@
 // What follows from the logbook and the rules. Nothing here is saved.
 import ../rules/calendar { Span, date_of, later }
+import ../rules/pencil { countable }
 import ../rules/plan { Goal, Pilot }
 import ../rules/planner { plan_for }
 import ../rules/standing { standing_of }
@@ -19,10 +20,14 @@ pub live season = saved.habits.season.around(clock.today)
 pub live flown = saved.book.flown(clock.today)
 pub live standings = saved.privileges.map(it => standing_of(it, @flown, clock.today, @chart))
 
+// These are the pencilled flights that the plans can count on.
+pub live intended_entries = countable(saved.book.pencilled, saved.privileges, @flown, clock.today)
+pub live intended = @intended_entries.map(entry => entry.flight)
+
 pub live rest_of_season = Span { first: max(clock.today, @season.first), last: @season.last }
 
 pub live pilot = Pilot {
-  flights: @flown,
+  flights: @flown + @intended,
   privileges: saved.privileges,
   habits: saved.habits,
   today: clock.today,

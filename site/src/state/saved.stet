@@ -21,6 +21,22 @@ pub fn log(flight: Flight, note: Str, replacing: Int?) {
   @book_slot.change(it => it.log(flight, note, today, replacing: replacing))
 }
 
+pub fn pencil(flight: Flight, note: Str, replacing: Int?) {
+  today = clock.today
+  @book_slot.change(it => it.pencil(flight, note, today, replacing: replacing))
+}
+
+pub fn pencil_all(flights: [Flight]) {
+  today = clock.today
+  @book_slot.change(it => {
+    for flight in flights { it.pencil(flight, "", today) }
+  })
+}
+
+pub fn rub_out(id: Int) { @book_slot.change(it => it.rub_out(id)) }
+
+pub fn rub_out_all() { @book_slot.change(it => it.rub_out_all()) }
+
 pub fn remove_sample() { @book_slot.change(it => it.remove_sample()) }
 
 pub fn strike_out(id: Int) { @book_slot.change(it => it.strike_out(id)) }

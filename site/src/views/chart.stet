@@ -32,6 +32,9 @@ pub view Chart() {
     </div>
     <div class="legend">
       <span><i class="key flown"></i>"On flights you’ve logged"</span>
+      if not outlook.intended.is_empty() {
+        <span><i class="key pencilled"></i>"If you fly what’s pencilled in"</span>
+      }
       <label>
         <input type="checkbox" checked={edit @shows_plan}/>
         <i class="key planned"></i>"If you fly the season’s plan"

@@ -76,3 +76,12 @@ test "a click on the chart moves the weekend to the nearest one" {
   tab.pointer_up()
   expect drawn(tab, ".backdrop .weekend") == [span("2027-07-10", "2027-07-11")]
 }
+
+test "a pencilled flight has bars of its own, and leaves the solid ones alone" {
+  tab = open_with(privileges: small_club[1..2])
+  tab.click("Pencil in a flight")
+  tab.type("Length", "20")
+  tab.click("Save")
+  expect drawn(tab, ".bar.pencilled") == [span("2027-02-13", "2027-05-13")]
+  expect drawn(tab, ".bar.flown") == [span("2027-02-13", "2027-03-19")]
+}

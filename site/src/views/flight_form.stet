@@ -1,38 +1,49 @@
-// The dialog in which a flight is logged or corrected.
+// The dialog in which a flight is logged, corrected or pencilled in.
 import locale
 import time
 import widgets/dialog
 import widgets/toasts
-import ../rules/calendar { date_of }
+import ../rules/calendar { Day, date_of }
 import ../rules/flight { Flight, Launch, Role }
 import ../rules/length { length_text, parse_length }
-import ../rules/logbook { Entry }
+import ../rules/logbook { Entry, Refusal }
 import ../rules/standing { Standing }
+import ../rules/weekend { next_weekend }
 import ../state/clock
 import ../state/outlook
 import ../state/saved
 import ./dates
 import ./words
 
-// `entry` is the one that's being changed, if this isn't a new flight.
-data Request { entry: Entry? = none }
+table Purpose | title: Str            | is_imagined: Bool {
+  logging     | "Log a flight"        | false
+  correcting  | "Correct this flight" | false
+  pencilling  | "Pencil in a flight"  | true
+}
+
+// `entry` is the one that the form starts from and replaces, if this isn't a new flight.
+data Request { purpose: Purpose, entry: Entry? }
 
 var request: Request? = none
 
-pub fn log_a_flight() { @request = Request {} }
+pub fn log_a_flight(pencilled: Entry? = none) {
+  @request = Request { purpose: :logging, entry: pencilled }
+}
 
-pub fn correct(entry: Entry) { @request = Request { entry } }
+pub fn correct(entry: Entry) { @request = Request { purpose: :correcting, entry } }
+
+pub fn pencil_in(entry: Entry? = none) { @request = Request { purpose: :pencilling, entry } }
 
 fn close() { @request = none }
 
 pub view FlightDialog() {
   if @request is some(request) {
-    <FlightForm key={request.entry?.id else -1} entry={request.entry}/>
+    <FlightForm key={request.entry?.id else -1} purpose={request.purpose} entry={request.entry}/>
   }
 }
 
-view FlightForm(entry: Entry?) {
-  var date: time.Date? = date_of(entry?.flight.day else clock.today)
+view FlightForm(purpose: Purpose, entry: Entry?) {
+  var date: time.Date? = date_of(entry?.flight.day else usual_day(purpose))
   var length = entry.map(it => length_text(it.flight.minutes)) else ""
   var launch = entry?.flight.launch else saved.habits.usual_launch
   var has_instructor = entry?.flight.role == some(Role.dual)
@@ -53,15 +64,10 @@ view FlightForm(entry: Entry?) {
       role: if @has_instructor { :dual } else { :solo },
     }
 
-    before = copy outlook.standings
-    saved.log(flight, @note.trim(), entry?.id) catch _ {
-      return refuse("That day hasn’t come yet. Only flights that you’ve flown go in the logbook.")
+    store(purpose, flight, @note.trim(), entry?.id) catch refusal {
+      return refuse(explain(refusal))
     }
 
-    toasts.show(
-      "Logged {words.duration(minutes)} on {dates.short(day)}.{gains_since(before)}",
-      kind: :success,
-    )
     true
   }
 
@@ -79,9 +85,7 @@ view FlightForm(entry: Entry?) {
 
   <dialog.AlertDialog aria-labelledby="flight-title" on.close={close()}>
     <form on.submit={if save() { close() }}>
-      <h2 id="flight-title">
-        if entry is none { "Log a flight" } else { "Correct this flight" }
-      </h2>
+      <h2 id="flight-title">{purpose.title}</h2>
       <div class="pair">
         <label>"Date" <input type="date" value={edit @date}/></label>
         <label>
@@ -102,7 +106,12 @@ view FlightForm(entry: Entry?) {
         </select>
       </label>
       <label>
-        <input type="checkbox" checked={edit @has_instructor}/>"An instructor was aboard"
+        <input type="checkbox" checked={edit @has_instructor}/>
+        if purpose.is_imagined {
+          "An instructor will be aboard"
+        } else {
+          "An instructor was aboard"
+        }
       </label>
       <label>"Note" <input placeholder="Glider, site, weather…" value={edit @note}/></label>
       if @problem is some(reason) { <p class="alert danger" role="alert">{reason}</p> }
@@ -115,6 +124,27 @@ view FlightForm(entry: Entry?) {
       </footer>
     </form>
   </dialog.AlertDialog>
+}
+
+fn usual_day(purpose: Purpose) -> Day {
+  if purpose.is_imagined { next_weekend(clock.today).first } else { clock.today }
+}
+
+fn store(purpose: Purpose, flight: Flight, note: Str, replacing: Int?) {
+  what = "{words.duration(flight.minutes)} on {dates.short(flight.day)}"
+  if purpose.is_imagined {
+    saved.pencil(flight, note, replacing)
+    toasts.show("Pencilled in {what}.")
+  } else {
+    before = copy outlook.standings
+    saved.log(flight, note, replacing)
+    toasts.show("Logged {what}.{gains_since(before)}", kind: :success)
+  }
+}
+
+table explain(refusal: Refusal) -> Str {
+  :not_flown_yet => "That day hasn’t come yet. To see what the flight would do, pencil it in on the Outlook."
+  :in_the_past   => "That day has gone by. If you flew it, log it instead."
 }
 
 // Says which privileges last longer than they did, if any do.

@@ -13,6 +13,7 @@ pub view FlightLane(planned: [Flight]) {
     <div class="lane-label muted">"Days flying"</div>
     <div class="track">
       <Sticks kind="flown" word="Logged" flights={outlook.flown}/>
+      <Sticks kind="pencilled" word="Pencilled in" flights={outlook.intended}/>
       <Sticks kind="planned" word="Planned" flights={planned}/>
     </div>
   </div>

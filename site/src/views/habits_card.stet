@@ -34,7 +34,7 @@ pub view HabitsCard() {
         <label>
           <input
             type="checkbox"
-            checked={@habits.flying_days.has(day)}
+            checked={@habits.flying_days.has(locale.Weekday(day))}
             on.change={saved.set_habits(@habits.with_flying_day(day, checked))}
           />
           {locale.weekday_name(day, short: true)}

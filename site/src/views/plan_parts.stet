@@ -1,7 +1,10 @@
 // The parts that the season's plan and the weekend's have in common.
+import icons { Icon }
 import locale
-import ../rules/flight { Flight, trips }
-import ../rules/plan { Gap }
+import ../rules/flight { Flight, not_among, trips }
+import ../rules/plan { Gap, Plan }
+import ../state/outlook
+import ../state/saved
 import ./dates
 import ./words
 
@@ -10,7 +13,36 @@ pub fn size_of(flights: [Flight]) -> Text {
   "{flights.size.with_noun("flight", "flights")} on {trips(flights).size.with_noun("day", "days")}"
 }
 
-pub view TripList(flights: [Flight]) {
+// `lead` sums the plan up, and `intended` are the pencilled flights that it counts on.
+pub view PlanDetails(plan: Plan, lead: Str, intended: [Flight], button: Str) {
+  <p class="lead">
+    {lead}
+    if not intended.is_empty() {
+      " That counts on {intended.size.with_noun("pencilled flight", "pencilled flights")}."
+    }
+  </p>
+  if not plan.flights.is_empty() {
+    <TripList flights={plan.flights}/>
+    <div>
+      <button class="small" on.click={pencil_in(plan)}>
+        <Icon name={icons.pencil_line}/>{button}
+      </button>
+    </div>
+  }
+  if not plan.gaps.is_empty() { <Gaps gaps={plan.gaps}/> }
+}
+
+// A plan can repeat a pencilled solo flight that isn't counted yet, by putting before it the
+// flights that would allow it. Such a flight mustn't be pencilled in twice.
+fn pencil_in(plan: Plan) {
+  uncounted =
+    saved.book.pencilled.filter(it => not outlook.intended_entries.has(it)).map(it => it.flight)
+  saved.pencil_all(not_among(plan.flights, uncounted, flight => flight)) catch _ {
+    panic("a plan has no flights in the past")
+  }
+}
+
+view TripList(flights: [Flight]) {
   <ol class="trips">
     for trip in trips(flights) {
       <li>
@@ -28,7 +60,7 @@ pub view TripList(flights: [Flight]) {
 // A rule with a short period can leave a gap every week, so only the first few are named.
 const gaps_named = 3
 
-pub view Gaps(gaps: [Gap]) {
+view Gaps(gaps: [Gap]) {
   <div class="gaps alert warning">
     <p>"You would still be without:"</p>
     <ul>

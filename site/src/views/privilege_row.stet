@@ -12,6 +12,8 @@ import ./stretch { Stretch }
 
 pub view PrivilegeRow(standing: Standing, planned: [Flight]) {
   var is_open = false
+  live imagined = outlook.intended + planned
+  live pencilled_bars = bars_with(standing.privilege, outlook.flown, outlook.intended)
   live planned_bars = bars_with(standing.privilege, outlook.pilot.flights, planned)
 
   <li class="privilege" data-status={standing.status.name}>
@@ -25,6 +27,7 @@ pub view PrivilegeRow(standing: Standing, planned: [Flight]) {
         // The solid bars are drawn over the imagined ones, which only show where they reach
         // further.
         for bar in @planned_bars key bar.first { <Stretch class="bar planned" days={bar}/> }
+        for bar in @pencilled_bars key bar.first { <Stretch class="bar pencilled" days={bar}/> }
         for bar in standing.bars key bar.first {
           <Stretch class="bar flown" days={bar}/>
         }
@@ -33,7 +36,7 @@ pub view PrivilegeRow(standing: Standing, planned: [Flight]) {
     if @is_open {
       <ul>
         for i, condition in standing.privilege.conditions key i {
-          <ConditionRow condition={condition} imagined={planned}/>
+          <ConditionRow condition={condition} imagined={@imagined}/>
         }
       </ul>
     }

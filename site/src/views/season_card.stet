@@ -2,16 +2,19 @@
 import ../rules/plan { Plan }
 import ../state/outlook
 import ./dates
-import ./plan_parts { Gaps, TripList, size_of }
+import ./plan_parts { PlanDetails, size_of }
 
 pub view SeasonCard() {
   live plan = outlook.season_plan
 
   <section class="card stack season-card" aria-labelledby="season-title">
     <h2 id="season-title">"Through the season"</h2>
-    <p class="lead">{summary(@plan)}</p>
-    if not @plan.flights.is_empty() { <TripList flights={@plan.flights}/> }
-    if not @plan.gaps.is_empty() { <Gaps gaps={@plan.gaps}/> }
+    <PlanDetails
+      plan={@plan}
+      lead={summary(@plan)}
+      intended={outlook.intended}
+      button="Pencil in the season"
+    />
   </section>
 }
 

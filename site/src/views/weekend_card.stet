@@ -8,7 +8,7 @@ import ../state/clock
 import ../state/outlook
 import ../state/saved
 import ./dates
-import ./plan_parts { Gaps, TripList, size_of }
+import ./plan_parts { PlanDetails, size_of }
 import ./words
 
 pub view WeekendCard() {
@@ -22,9 +22,12 @@ pub view WeekendCard() {
     <ul class="needs">
       for privilege in saved.privileges { <PrivilegeNeeds privilege={privilege}/> }
     </ul>
-    <p class="lead">{summary(@plan)}</p>
-    if not @plan.flights.is_empty() { <TripList flights={@plan.flights}/> }
-    if not @plan.gaps.is_empty() { <Gaps gaps={@plan.gaps}/> }
+    <PlanDetails
+      plan={@plan}
+      lead={summary(@plan)}
+      intended={chosen_weekend.intended}
+      button="Pencil in for this weekend"
+    />
   </section>
 }
 
