@@ -3,3 +3,5 @@
 
 .note { display: inline-flex; align-items: center; gap: 0.5rem }
 .note .badge { margin: 0 }
+
+.transfer p { flex: 1 1 20rem; margin: 0 }

@@ -5,6 +5,7 @@ import ../rules/habits { Habits }
 import ../rules/logbook { Entry }
 import ../rules/privilege { Privilege }
 import ../rules/sample { sample_club, sample_logbook }
+import ../rules/sheet { Line, add_lines }
 import ./clock
 
 // A logbook mustn't be lost, and this is the area that outlasts a crash of the browser.
@@ -31,6 +32,12 @@ pub fn pencil_all(flights: [Flight]) {
   @book_slot.change(it => {
     for flight in flights { it.pencil(flight, "", today) }
   })
+}
+
+// Returns how many of the flights were new.
+pub fn import_lines(lines: [Line]) -> Int {
+  today = clock.today
+  @book_slot.change(it => add_lines(edit it, lines, today))
 }
 
 pub fn rub_out(id: Int) { @book_slot.change(it => it.rub_out(id)) }

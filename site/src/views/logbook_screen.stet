@@ -12,6 +12,7 @@ import ../state/clock
 import ../state/saved
 import ./dates
 import ./flight_form { correct }
+import ./transfer { Transfer }
 import ./words
 
 pub view LogbookScreen() {
@@ -26,6 +27,7 @@ pub view LogbookScreen() {
     }
   </dl>
   <section class="card" aria-label="Logged flights"><FlightTable/></section>
+  <Transfer/>
 }
 
 view Total(name: Str, totals: Totals) {

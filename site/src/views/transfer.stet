@@ -1,0 +1,50 @@
+// The buttons that bring flights in from a file, and write them out to one.
+import browser
+import icons { Icon }
+import uploads
+import widgets/toasts
+import ../rules/calendar { date_of }
+import ../rules/sheet { columns, read_sheet, write_sheet }
+import ../state/clock
+import ../state/saved
+
+pub view Transfer() {
+  <div class="row transfer">
+    <p class="muted">
+      "Your logbook is kept only in this browser, so export it now and then. A CSV file to import has the columns {columns.join(", ")}."
+    </p>
+    <uploads.FileButton
+      class="end"
+      accept=".csv,text/csv"
+      multiple={false}
+      on.files={for file in value { import_file(file) }}
+    >
+      <Icon name={icons.upload}/>"Import"
+    </uploads.FileButton>
+    <button on.click={export_file()}><Icon name={icons.download}/>"Export"</button>
+  </div>
+}
+
+fn export_file() {
+  Files.download(File([write_sheet(saved.book)], "logbook-{date_of(clock.today)}.csv"))
+}
+
+action import_file(file: File) {
+  queue if running
+
+  text =
+    await Files.read_text(file) else return refuse("Save the file as CSV in UTF-8, and try again.")
+  lines = read_sheet(text, clock.today) catch bad { return refuse(bad.reason) }
+  added = saved.import_lines(lines) catch _ { return refuse("It has a date that hasn’t come yet.") }
+  known = if added < lines.size {
+    " Skipped {lines.size - added} that you had logged already."
+  } else {
+    ""
+  }
+
+  toasts.show("Imported {added.with_noun("flight", "flights")}.{known}", kind: :success)
+}
+
+fn refuse(reason: Str) {
+  toasts.show("Nothing was imported. {reason}", kind: :error, duration: 0s)
+}
