@@ -9,7 +9,9 @@ pub fn plan_for(pilot: Pilot, goal: Goal) -> Plan {
 }
 
 pub fn propose(pilot: Pilot, goal: Goal) -> List<Flight> {
-  drafts = Strategy.all.map(strategy => tidied(search(pilot, goal, strategy), goal))
+  drafts = Strategy.all.map(
+    strategy => tidied(search(pilot, goal, strategy), goal, pilot.habits.usual_launch)
+  )
   best = drafts.min_by(
     draft => (-draft.days_covered(goal), draft.flights.size, trips(draft.flights).size)
   ) else panic("there's a draft for each strategy")

@@ -106,3 +106,15 @@ test "flights are no longer than the hours need" {
   )
   expect found.flights.map(it => it.minutes) == [45, 90]
 }
+
+// An aerotow in March looks useful, but April's with an instructor turns out to serve both rules.
+test "she takes another launch than her usual one only where that's needed" {
+  privileges = [
+    needing([launches(1, days(90), role: :solo)], id: 1),
+    needing([launches(1, days(60), launch: :aerotow)], id: 2),
+    needing([launches(1, days(60), launch: :aerotow, role: :dual)], id: 3),
+  ]
+  flights = [flown("2027-03-01", launch: :aerotow, role: :dual)]
+  found = plan(privileges, flights, span("2027-04-01", "2027-05-31"))
+  expect lines(found) == ["2027-03-28 winch solo", "2027-04-25 aerotow dual"]
+}

@@ -43,5 +43,6 @@ test "flights that are alike are all imported, but only once" {
 }
 
 test "a note full of tabs isn't taken for the sheet's separator" {
-  expect read_sheet(header + "2027-02-01,5,winch,no,\"\t\n\t\n\ta\"\n", today)[0].note == "\t\n\t\n\ta"
+  expect read_sheet(header + "2027-02-01,5,winch,no,\"\t\n\t\n\ta\"\n", today)[0].note
+    == "\t\n\t\n\ta"
 }

@@ -2,7 +2,7 @@
 // air, and without giving up a day that it covers.
 import ./calendar { Day }
 import ./draft { Draft }
-import ./flight { Flight, Minutes, trips }
+import ./flight { Flight, Launch, Minutes, trips }
 import ./plan { Goal }
 
 // No flight is planned to be shorter than a circuit of the airfield.
@@ -13,13 +13,14 @@ const minutes_step = 5
 // `promised` has the days of the goal that each of the draft's tracks covered at the start.
 type Tidier { draft: Draft, promised: List<List<Day>> }
 
-pub fn tidied(take draft: Draft, goal: Goal) -> Draft {
+pub fn tidied(take draft: Draft, goal: Goal, usual_launch: Launch) -> Draft {
   promised = draft.tracks.map(
     track => goal.days.each_day().filter(day => track.is_wanted and track.holds(day))
   )
   var tidier = Tidier { draft, promised }
   tidier.drop_spare_flights()
   tidier.share_trips()
+  tidier.prefer_launch(usual_launch)
   tidier.drop_spare_flights()
   tidier.shorten_flights()
   tidier.draft
@@ -60,6 +61,14 @@ fn Tidier.share_trips(edit self) {
     }
 
     previous = trip.day
+  }
+}
+
+// The search picks another launch wherever that might help, and an aerotow costs far more than a
+// winch launch. So this puts back her usual one wherever it turned out to make no difference.
+fn Tidier.prefer_launch(edit self, launch: Launch) {
+  for flight in reverse @draft.in_order() {
+    if flight.launch != launch { _ = @try_swap([flight], [Flight { ..flight, launch }]) }
   }
 }
 
