@@ -1,5 +1,8 @@
-import test_tabs { open_tab, role }
-import ./pages { log_flight, totals, verdicts }
+import test_tabs { css, open_blank_tab, open_tab, role }
+import ./pages { log_flight, open_with, totals, verdicts }
+import ./rules/fixtures { day, days, hours, launches, months, needing }
+import ./rules/flight { Flight }
+import ./rules/sample { sample_club }
 
 with test_tabs
 
@@ -22,4 +25,49 @@ test "she's told if what was saved can't be read" {
   expect tab.count(role(:alert)) == 0
   tab.store(:unsent, "logbook", "\{\"logged\": 7")
   expect tab.has_text(role(:alert), "couldn’t be read")
+}
+
+test "an instructor's logbook of 6,000 flights adds up" {
+  set_time_limit(120s)
+  flights = List.filled_by(6000, i => Flight {
+    day: day("2027-03-01") - i / 2,
+    minutes: 5 + i % 50,
+    launch: if i % 3 == 0 { :aerotow } else { :winch },
+    role: :solo,
+  })
+
+  tab = open_with(privileges: sample_club().privileges, flights: flights)
+  expect verdicts(tab)[1] == "Not current"
+  log_flight(tab, "2027-03-01", "60")
+  expect verdicts(tab)[2] == "Lapses May 30, in 90 days"
+  tab.click("Later weekend")
+  expect totals(tab)[0] == "All flights 2,951 h 6,001 launches"
+}
+
+test "rules that can barely be met don't hang the page" {
+  privileges = [
+    needing([launches(100, days(90)), hours(100, months(3))], id: 1, governs: :all_solo),
+    needing([launches(20, days(60), role: :solo)], id: 2),
+    needing([launches(5, days(14), launch: :aerotow)], id: 3),
+  ]
+  tab = open_with(privileges: privileges, flights: [])
+  expect verdicts(tab) == ["Not current"; 3]
+  log_flight(tab, "2027-03-01", "60")
+  expect tab.has_text(css(".season-card .lead"), "but for the gaps below")
+}
+
+test "today is the day where she is, and not the day in Greenwich" {
+  tab = open_blank_tab()
+  tab.set_time_zone("Pacific/Honolulu")
+  tab.visit("/")
+  log_flight(tab, "2027-03-01", "10")
+  expect tab.has_text(role(:alert), "That day hasn’t come yet")
+}
+
+test "clicking and typing at random breaks nothing" {
+  set_time_limit(120s)
+  tab = open_tab("/")
+  tab.run_random_steps(80)
+  tab.reload()
+  expect tab.count(role(:alert)) == 0
 }

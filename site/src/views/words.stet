@@ -17,9 +17,9 @@ pub fn duration(minutes: Int) -> Text {
 pub fn launches(times: Int, launch: Launch? = none, role: Role? = none) -> Text {
   noun = if times == 1 { launch?.singular else "launch" } else { launch?.plural else "launches" }
   match role {
-    none => "{times} {noun}"
-    some(:solo) => "{times} solo {noun}"
-    some(:dual) => "{times} {noun} with an instructor"
+    none => "{times.with_commas()} {noun}"
+    some(:solo) => "{times.with_commas()} solo {noun}"
+    some(:dual) => "{times.with_commas()} {noun} with an instructor"
   }
 }
 
