@@ -46,7 +46,7 @@ view Page() {
     </div>
   </header>
   <main class="page-width stack">
-    <Notices/>
+    <Notices on.rules={@screen = :rules}/>
     <tabs.Panel id="screens" class="stack">
       match @screen {
         :outlook => <OutlookScreen on.rules={@screen = :rules}/>

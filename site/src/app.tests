@@ -71,3 +71,12 @@ test "clicking and typing at random breaks nothing" {
   tab.reload()
   expect tab.count(role(:alert)) == 0
 }
+
+test "once the sample flights are gone, she's warned until she changes the example rules" {
+  tab = open_tab("/")
+  tab.click("Remove the sample flights")
+  expect tab.has_text(css(".notice"), "These privileges are only examples.")
+  tab.click("See the rules")
+  tab.click("Delete Fly cross-country")
+  expect tab.count(css(".notice")) == 0
+}

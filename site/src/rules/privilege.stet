@@ -76,6 +76,11 @@ pub fn Privilege.is_needed_for(self, launch: Launch) -> Bool {
   }
 }
 
+// Such a privilege allows solo flights and also needs them, so dual flights can't win it back.
+pub fn Privilege.rests_on_solo(self) -> Bool {
+  @governs is not :nothing and @conditions.any(condition => condition.role == some(Role.solo))
+}
+
 pub fn Condition.matches(self, flight: Flight) -> Bool { flight.is_of_kind(@launch, @role) }
 
 // Returns what a matching flight adds to the count.

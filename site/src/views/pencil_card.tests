@@ -18,9 +18,14 @@ test "a pencilled flight changes the plans, and not the lapses or the totals" {
   before = verdicts(tab)
   pencil(tab, "2027-03-13", "30", launch: "Aerotow")
   expect pencilled(tab) == ["Sat, Mar 13", "1 solo aerotow, 30 min"]
-  expect tab.texts(css(".weekend-card .lead"))
-    == ["There’s nothing more that you need to fly beforehand. That counts on 1 pencilled flight."]
+  expect tab.texts(css(".weekend-card .lead")) == [
+    "There’s nothing more that you need to fly beforehand. That counts on the 1 flight that you’ve pencilled in.",
+  ]
   expect tab.texts(css(".weekend-card .lacking"))[2] == "Needs 1 aerotow by Apr 2"
+  expect tab.has_text(
+    css(".season-card .lead"),
+    "That’s on top of the 1 flight that you’ve pencilled in.",
+  )
   expect verdicts(tab) == before
   expect totals(tab)[0] == "All flights 2 h 15 min 4 launches" and tab.count(css("tbody tr")) == 4
 }
@@ -36,7 +41,7 @@ test "pencilling in the season's plan leaves nothing to plan, until it's rubbed 
   tab.click("Pencil in the season")
   tab.reload()
   expect tab.texts(css(".season-card .lead")) == [
-    "You need no more flights to keep every privilege from Apr 1 through Oct 31. That counts on 6 pencilled flights.",
+    "You need no more flights to keep every privilege from Apr 1 through Oct 31. That counts on the 6 flights that you’ve pencilled in.",
   ]
   tab.click("Rub out all")
   tab.click("Cancel")

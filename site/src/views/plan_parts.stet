@@ -18,7 +18,12 @@ pub view PlanDetails(plan: Plan, lead: Str, intended: [Flight], button: Str) {
   <p class="lead">
     {lead}
     if not intended.is_empty() {
-      " That counts on {intended.size.with_noun("pencilled flight", "pencilled flights")}."
+      pencilled = intended.size.with_noun("flight", "flights")
+      if plan.flights.is_empty() {
+        " That counts on the {pencilled} that you’ve pencilled in."
+      } else {
+        " That’s on top of the {pencilled} that you’ve pencilled in."
+      }
     }
   </p>
   if not plan.flights.is_empty() {
@@ -66,9 +71,12 @@ view Gaps(gaps: [Gap]) {
     <ul>
       for gap in gaps key gap.privilege.id { <li>"“{gap.privilege.name}”, {days_of(gap)}"</li> }
     </ul>
-    <p>
-      "More flying days or launches may help. A privilege for solo that needs solo flights can only be won back with your instructor’s say."
-    </p>
+    if gaps.any(gap => gap.privilege.rests_on_solo()) {
+      <p>
+        "If solo has lapsed and only solo flights count toward it, ask your instructor how to win it back."
+      </p>
+    }
+    <p>"More flying days or more launches in a day may help. Those are set under Club rules."</p>
   </div>
 }
 

@@ -34,3 +34,12 @@ test "days that no flight could cover are named" {
   expect tab.texts(css(".season-card .gaps li"))
     == ["“Privilege 1”, Apr 2, Apr 9, Apr 16, and 28 more"]
 }
+
+test "she's sent to her instructor only if no dual flight could win solo back" {
+  solo = needing([launches(1, days(5), role: :solo)], governs: :all_solo)
+  stuck = open_with(privileges: [solo], flights: [])
+  expect stuck.has_text(css(".season-card .lead"), "No flights were found")
+  expect stuck.has_text(css(".season-card .gaps"), "ask your instructor")
+  short_of_days = open_with(privileges: [needing(solo.conditions)], flights: [])
+  expect not short_of_days.has_text(css(".season-card .gaps"), "ask your instructor")
+}
