@@ -69,9 +69,10 @@ view OutlookScreen(on.rules) {
     </div>
   } else {
     <Chart/>
-    <div class="cards">
+    <div class="cards plans">
       <SeasonCard/>
-      <div class="stack"><WeekendCard/><PencilCard/></div>
+      <WeekendCard/>
+      <PencilCard/>
     </div>
   }
 }

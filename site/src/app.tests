@@ -80,3 +80,18 @@ test "once the sample flights are gone, she's warned until she changes the examp
   tab.click("Delete Fly cross-country")
   expect tab.count(css(".notice")) == 0
 }
+
+test "every screen fits a phone" {
+  set_time_limit(120s)
+  tab = open_tab("/")
+  tab.resize(360, 740)
+  tab.click("Pencil in for this weekend")
+  tab.click(css("button.lane-label", showing: "Fly solo"))
+  for screen in ["Outlook", "Club rules", "Logbook"] {
+    tab.click(role(:tab, screen))
+    expect not tab.overflows_horizontally(css("html"))
+  }
+
+  buttons = tab.bounding_boxes(css("tbody button"))
+  expect not buttons[0].overlaps(buttons[1])
+}

@@ -1,11 +1,34 @@
-.cards { display: grid; grid-template-columns: repeat(auto-fit, minmax(min(24rem, 100%), 1fr)); gap: 1.25rem; align-items: start }
+.cards {
+  display: grid;
+  grid-template-columns: repeat(2, minmax(0, 1fr));
+  gap: 1.25rem;
+  align-items: start;
+}
+
 .cards .card { --gap: 0.85rem }
+
+.plans { grid-template-rows: auto 1fr }
+.plans .weekend-card { grid-row: span 2 }
 
 .lead { font-size: 1rem }
 
 .trips { margin: 0; padding: 0; list-style: none }
-.trips > li { display: flex; align-items: center; gap: 0.9rem; padding-block: 0.55rem; border-top: 1px solid var(--border) }
-.trips time { flex: 0 0 6.5rem; padding-left: 0.6rem; border-left: 4px solid var(--planned); font-weight: 600 }
+
+.trips > li {
+  display: flex;
+  align-items: center;
+  gap: 0.9rem;
+  padding-block: 0.55rem;
+  border-top: 1px solid var(--border);
+}
+
+.trips time {
+  flex: 0 0 6.5rem;
+  padding-left: 0.6rem;
+  border-left: 4px solid var(--planned);
+  font-weight: 600;
+}
+
 .trips .sorties { display: grid; flex: 1 }
 
 .gaps { display: block }
@@ -16,13 +39,41 @@
 .weekend-picker select { width: auto; font-weight: 600 }
 
 .needs { margin: 0; padding: 0; list-style: none }
-.needs > li { display: grid; grid-template-columns: minmax(0, 2fr) minmax(0, 3fr); gap: 0.75rem; align-items: start; padding-block: 0.55rem; border-bottom: 1px solid var(--border) }
+
+.needs > li {
+  display: grid;
+  grid-template-columns: minmax(0, 2fr) minmax(0, 3fr);
+  gap: 0.75rem;
+  align-items: start;
+  padding-block: 0.55rem;
+  border-bottom: 1px solid var(--border);
+}
+
 .needs label { font-weight: 600; overflow-wrap: anywhere }
 .needs small { color: var(--muted-foreground) }
 .needs .unwanted .lacking { opacity: 0.55 }
 .lacking { display: grid; gap: 0.2rem }
-.ready { display: flex; align-items: center; gap: 0.3rem; color: color-mix(in srgb, var(--current) 72%, var(--foreground)) }
+
+.ready {
+  display: flex;
+  align-items: center;
+  gap: 0.3rem;
+  color: color-mix(in srgb, var(--current) 72%, var(--foreground));
+}
 
 .pencil-card { --planned: var(--pencil) }
 .pencil-card .trips { outline: none }
-.row-buttons { display: flex; align-items: center; gap: 0.15rem }
+
+@media (max-width: 56rem) {
+  .cards { grid-template: none / minmax(0, 1fr) }
+  .plans .weekend-card { grid-row: auto }
+}
+
+@media (max-width: 30rem) {
+  .trips > li { flex-wrap: wrap; gap: 0.15rem 0.5rem }
+  .trips time { flex-basis: 100% }
+  .trips .sorties { padding-left: calc(0.6rem + 4px) }
+  .needs > li { grid-template-columns: 1fr; gap: 0.15rem }
+  .lacking { padding-left: 1.5rem }
+  .weekend-picker, .weekend-picker select { flex: 1 }
+}

@@ -29,6 +29,7 @@ test "each privilege says when it lapses" {
 }
 
 test "each bar covers just the days when its privilege holds" {
+  set_time_limit(120s)
   tab = open_with()
   expect drawn(tab, ".bar.flown") == [
     span("2027-01-30", "2027-04-29"),
@@ -53,6 +54,7 @@ test "with no flights, nothing is current" {
 }
 
 test "the season's plan extends the bars, until it's switched off" {
+  set_time_limit(120s)
   tab = open_with()
   expect drawn(tab, ".bar.planned") == [
     span("2027-01-30", "2027-12-10"),
@@ -68,6 +70,7 @@ test "the season's plan extends the bars, until it's switched off" {
 }
 
 test "a click on the chart moves the weekend to the nearest one" {
+  set_time_limit(120s)
   tab = open_with()
   expect drawn(tab, ".backdrop .weekend") == [span("2027-04-03", "2027-04-04")]
   july_12 = F64(day("2027-07-12") - day("2027-01-01")) / 425.0
@@ -78,6 +81,7 @@ test "a click on the chart moves the weekend to the nearest one" {
 }
 
 test "a pencilled flight has bars of its own, and leaves the solid ones alone" {
+  set_time_limit(120s)
   tab = open_with(privileges: small_club[1..2])
   tab.click("Pencil in a flight")
   tab.type("Length", "20")

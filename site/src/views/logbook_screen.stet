@@ -99,12 +99,14 @@ view Actions(entry: Entry) {
   live name =
     "the flight of {words.duration(entry.flight.minutes)} on {dates.short(entry.flight.day)}"
 
-  <button class="ghost icon small" aria-label="Correct {@name}" on.click={correct(entry)}>
-    <Icon name={icons.pencil}/>
-  </button>
-  <button class="ghost icon small" aria-label="Delete {@name}" on.click={delete(entry)}>
-    <Icon name={icons.trash_2}/>
-  </button>
+  <div class="row-buttons">
+    <button class="ghost icon small" aria-label="Correct {@name}" on.click={correct(entry)}>
+      <Icon name={icons.pencil}/>
+    </button>
+    <button class="ghost icon small" aria-label="Delete {@name}" on.click={delete(entry)}>
+      <Icon name={icons.trash_2}/>
+    </button>
+  </div>
 }
 
 action delete(entry: Entry) {
