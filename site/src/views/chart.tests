@@ -51,6 +51,7 @@ test "a page that's left open sees a privilege lapse at midnight" {
 test "with no flights, nothing is current" {
   tab = open_with(flights: [])
   expect verdicts(tab) == ["Not current"; 3] and tab.count(css(".bar.flown")) == 0
+  expect tab.is_visible("Log your recent flights to begin")
 }
 
 test "the season's plan extends the bars, until it's switched off" {

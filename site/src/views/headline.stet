@@ -21,6 +21,7 @@ pub view Headline() {
 
 fn summary(privileges: Int, lapsed: Int) -> Text {
   if privileges == 0 { return "Enter your club’s rules to begin" }
+  if outlook.flown.is_empty() { return "Log your recent flights to begin" }
   if lapsed == 0 { return "You’re current for everything today" }
   if lapsed == privileges { return "You aren’t current today" }
   "You hold {privileges - lapsed} of your {privileges} privileges today"
