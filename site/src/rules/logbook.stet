@@ -25,12 +25,17 @@ pub data Totals { launches: Int, minutes: Int }
 // Returns the flights that are on record. One can only be dated after today if the clock has gone
 // back, and then it waits for its day.
 pub fn Logbook.flown(self, today: Day) -> List<Flight> {
-  claim result.size == @logged.count(entry => entry.flight.day <= today)
-  claim every flight in result {
-    flight.day <= today and any entry in @logged { entry.flight == flight }
+  claim every flight: Flight {
+    result.count(it => it == flight)
+      == @logged.count(entry => entry.flight == flight and flight.day <= today)
   }
 
-  @logged.filter(entry => entry.flight.day <= today).map(entry => entry.flight)
+  var flights = List<Flight>()
+  for entry in @logged {
+    if entry.flight.day <= today { flights.push(entry.flight) }
+  }
+
+  flights
 }
 
 // Adds up the logged flights, or just those with one launch method or one role.

@@ -66,3 +66,10 @@ test "two tabs with the form open both get their flights logged" {
   for tab in [first, second] { tab.click("Save") }
   for tab in [first, second] { expect verdicts(tab)[0] == "Lapses May 30, in 90 days" }
 }
+
+test "she's told if the browser has no room to save a flight" {
+  tab = open_with()
+  tab.set_storage_full(true)
+  log_flight(tab, "2027-02-27", "30")
+  expect tab.is_visible("Your changes couldn't be saved on this device.")
+}
