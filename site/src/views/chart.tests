@@ -1,7 +1,7 @@
 import test_tabs { BrowserTab, css, role, wait }
 import ../pages { open_with, small_club, verdicts }
 import ../rules/calendar { Span }
-import ../rules/fixtures { day, flown, span }
+import ../rules/fixtures { day, days, flown, launches, needing, span }
 
 with test_tabs
 
@@ -89,4 +89,26 @@ test "a pencilled flight has bars of its own, and leaves the solid ones alone" {
   tab.click("Save")
   expect drawn(tab, ".bar.pencilled") == [span("2027-02-13", "2027-05-13")]
   expect drawn(tab, ".bar.flown") == [span("2027-02-13", "2027-03-19")]
+
+  // The plan carries on from the pencilled flight, with no break.
+  planned = drawn(tab, ".bar.planned")
+  expect planned.size == 1 and planned[0].last >= day("2027-10-31")
+}
+
+test "each stick stands on its day, and is taller for a longer day" {
+  set_time_limit(120s)
+  tab = open_with()
+  whole = tab.bounding_box(css(".backdrop"))
+  sticks = tab.bounding_boxes(css(".stick.flown"))
+
+  // The style sheet moves a stick two pixels to the left, to center it on its day.
+  expect sticks.map(it => day_across((it.x + 2.0 - whole.x) / whole.width))
+    == [day("2027-01-30"), day("2027-02-13")]
+  expect sticks[0].height > sticks[1].height
+}
+
+test "a privilege turns amber four weeks before it lapses" {
+  privileges = [needing([launches(1, days(28))], id: 1), needing([launches(1, days(29))], id: 2)]
+  tab = open_with(privileges: privileges, flights: [flown("2027-03-01")])
+  expect tab.texts(css("[data-status=closing] .verdict")) == ["Lapses Mar 29, in 28 days"]
 }

@@ -33,3 +33,16 @@ test "the steps rise with each flight, and fall 90 days later" {
     "0,3 43,3 43,2 78,2 78,3 86,3 86,2 "
   )
 }
+
+test "a pencilled flight lifts only the imagined line" {
+  tab = open_with()
+  tab.click("If you fly the season’s plan")
+  tab.click(css("button.lane-label", showing: "Passengers"))
+  tab.click("Pencil in a flight")
+  tab.type("Length", "20")
+  tab.click("Save")
+  expect tab.attribute(css(".hoped-for"), "points")
+    == "0,2 43,2 43,1 64,1 64,0 78,0 78,1 133,1 133,2 154,2 154,3 425,3"
+  expect tab.attribute(css(".logged"), "points")
+    == "0,3 0,2 43,2 43,1 78,1 78,2 133,2 133,3 425,3 425,3"
+}

@@ -69,3 +69,13 @@ test "a sample flight is still a sample after it's corrected" {
   tab.click("Remove the sample flights")
   expect totals(tab)[0] == "All flights 0 min 0 launches"
 }
+
+test "a correction keeps the launch and the note that it doesn't touch" {
+  tab = open_tab("/")
+  tab.click("Logbook")
+  tab.click("Correct the flight of 1 h 58 min on Nov 28, 2026")
+  tab.type(css("#flight-length"), "2h")
+  tab.click("Save")
+  expect tab.texts(css("tbody tr", showing: "Nov 28"))
+    == ["Nov 28, 2026 2 h Aerotow Solo Sample Wave to 9,000 ft"]
+}
