@@ -35,10 +35,6 @@ pub fn runs(marks: [Bool], within: Span) -> List<Span> {
 
   var spans = List<Span>()
   for i, is_marked in marks {
-    invariant every day: Int {
-      covers(spans, day) == (within.first <= day < within.first + i and marks[day - within.first])
-    }
-
     if not is_marked { continue }
     day = within.first + i
     if spans.last() is some(latest) and latest.last == day - 1 {
@@ -78,7 +74,6 @@ pub fn Period.drop_day(self, flown: Day) -> Int {
     :months => {
       // The calendar ends with the year 9999, and a flight that would outlast it never drops out.
       end = date_of(flown).plus_months(@length) else return Int.max_value()
-      proof time.epoch_day_round_trip(end)
       end.day_number()
     }
   }

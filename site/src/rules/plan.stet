@@ -56,9 +56,8 @@ fn flyable(pilot: Pilot, goal: Goal, proposed: [Flight]) -> List<Flight> {
   claim if is_flyable(pilot, goal, proposed) { result == proposed }
 
   var kept = List<Flight>(), before = pilot.flights
-  for at, flight in proposed {
+  for flight in proposed {
     invariant is_flyable(pilot, goal, kept) and before == pilot.flights + kept
-    invariant if is_flyable(pilot, goal, proposed) { kept == proposed[..at] }
 
     suits_her = pilot.today <= flight.day <= goal.fly_by
       and pilot.habits.flies_on(flight.day)

@@ -19,13 +19,7 @@ fn credits(condition: Condition, flights: [Flight], since: Int) -> List<Credit> 
   }
 
   var found = List<Credit>()
-  for at, flight in flights {
-    invariant every day: Int {
-      if day >= since {
-        found.sum(it => it.on(day)) == counted(condition, flights[..at], day)
-      }
-    }
-
+  for flight in flights {
     if not condition.matches(flight) { continue }
     drop_day = condition.period.drop_day(flight.day)
     if drop_day > since {
@@ -98,7 +92,7 @@ fn daily_standing(privilege: Privilege, flights: [Flight], span: Span) -> List<B
 
   var standing = List.filled(span.size(), true)
   for at, condition in privilege.conditions {
-    invariant standing.size == span.size()
+    // A day is still marked if it meets every condition so far.
     invariant every i, is_held in standing {
       is_held == every earlier in 0..at {
         is_met(privilege.conditions[earlier], flights, span.first + i)

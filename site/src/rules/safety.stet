@@ -5,8 +5,6 @@ import ./privilege { Condition, Privilege, counted, credit, holds }
 
 pub proof fn no_flights_give_no_privilege(privilege: Privilege, day: Int) {
   claim not holds(privilege, [], day)
-
-  prove counted(privilege.conditions[0], [], day) == 0
 }
 
 pub proof fn the_wrong_kind_of_flight_is_no_help(
@@ -39,10 +37,4 @@ pub proof fn waiting_never_brings_a_privilege_back(
 ) {
   require day <= later and every flight in flights { flight.day <= day }
   claim if not holds(privilege, flights, day) { not holds(privilege, flights, later) }
-
-  prove every condition in privilege.conditions {
-    counted(condition, flights, later) <= counted(condition, flights, day)
-  } by {
-    sum_le(flights, it => credit(condition, it, later), it => credit(condition, it, day))
-  }
 }

@@ -87,6 +87,9 @@ pub proof fn flying_a_need_is_just_enough(
     == (is_met(condition, flights + extra, weekend.first)
       and is_met(condition, flights + extra, weekend.last))
 
+  // Each extra flight counts in full on the Saturday.
   sum_same(extra, it => condition.worth(it), it => credit(condition, it, weekend.first))
+
+  // And it still does on the Sunday.
   sum_same(extra, it => condition.worth(it), it => credit(condition, it, weekend.last))
 }
