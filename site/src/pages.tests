@@ -31,10 +31,16 @@ pub const small_log: List<Flight> = [
 pub fn open_with(
   privileges: [Privilege] = small_club,
   flights: [Flight] = small_log,
+  pencilled: [Flight] = [],
 ) -> BrowserTab {
   var book = Logbook()
   for flight in flights {
     book.log(flight, "", day("2027-03-01")) catch _ { panic("that flight is in the future") }
+  }
+
+  // Each is pencilled in on its own day, so that a test can have one whose day has gone by.
+  for flight in pencilled {
+    book.pencil(flight, "", flight.day) catch _ { panic("a flight's own day isn't past") }
   }
 
   tab = open_tab("/")

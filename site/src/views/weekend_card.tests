@@ -1,6 +1,6 @@
 import test_tabs { BrowserTab, css, wait }
 import ../pages { open_with }
-import ../rules/fixtures { days, launches, needing }
+import ../rules/fixtures { days, flown, launches, needing }
 
 with test_tabs
 
@@ -37,6 +37,43 @@ test "a privilege that she unticks is left out of the flights" {
   expect listed(tab, ".lead") == ["There’s nothing more that you need to fly beforehand."]
   tab.click(css(".needs label", text: "Solo"))
   expect listed(tab, ".lead") == ["Tick the privileges that you want that weekend."]
+}
+
+test "unticking a lapsed solo privilege doesn't let the plan send her solo without it" {
+  tab = open_with(flights: [])
+  for name in ["Solo", "Towing"] { tab.click(css(".needs label", text: name)) }
+  expect listed(tab, ".sorties > div") == [
+    "1 winch launch with an instructor, 30 min",
+    "1 winch launch with an instructor, 1 h 30 min",
+    "2 solo winch launches, 10 min each",
+  ]
+}
+
+test "if an unticked solo privilege can't be won back, what rests on it is named as a gap" {
+  privileges = [
+    needing([launches(1, days(30), role: :solo)], id: 1, governs: :all_solo),
+    needing([launches(1, days(90), role: :solo)], id: 2),
+  ]
+  tab = open_with(privileges: privileges, flights: [])
+  tab.click(css(".needs label", text: "Privilege 1"))
+  expect listed(tab, ".trips > li") == []
+  expect listed(tab, ".gaps li") == ["“Privilege 2”, Apr 3 – Apr 4"]
+}
+
+test "a privilege that she ticks again is planned for again" {
+  tab = open_with()
+  for _ in 0..2 { tab.click(css(".needs label", text: "Towing")) }
+  expect listed(tab, ".trips > li") == ["Sun, Mar 28 1 solo aerotow, 10 min"]
+}
+
+test "neither plan counts on a pencilled flight that's past, or a solo that she couldn't make" {
+  solo = needing([launches(1, days(300))], governs: :all_solo)
+  pencilled = [flown("2027-02-28", role: :dual), flown("2027-03-13")]
+  tab = open_with(privileges: [solo], flights: [], pencilled: pencilled)
+  expect tab.texts(css(".lead")) == [
+    "1 flight on 1 day would keep every privilege from Apr 1 through Oct 31.",
+    "1 flight on 1 day would get you ready.",
+  ]
 }
 
 test "the coming weekend is too soon if she has no flying day before it" {
