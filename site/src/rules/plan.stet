@@ -20,19 +20,16 @@ pub data Gap { privilege: Privilege, days: List<Span> }
 pub type Plan { pub readonly flights: List<Flight>, pub readonly gaps: List<Gap> }
 
 pub fn Plan.checked(pilot: Pilot, goal: Goal, proposed: [Flight]) -> Plan {
-  // It never sends her solo without the privilege, or flying on a day that she can't.
   claim is_flyable(pilot, goal, result.flights)
+  claim are_the_gaps(result.gaps, goal, pilot.flights + result.flights)
+
+  // It turns nothing down without cause.
+  claim if is_flyable(pilot, goal, proposed) { result.flights == proposed }
 
   // It reports no gap just when every privilege would hold on every day.
-  spec all_flights = pilot.flights + result.flights
   claim result.gaps.is_empty() == every privilege in goal.privileges {
-    every day in goal.days.first..=goal.days.last { holds(privilege, all_flights, day) }
-  }
-
-  // Each gap has exactly the days when its privilege wouldn't hold.
-  claim every gap in result.gaps {
-    every day: Int {
-      covers(gap.days, day) == (goal.days.has(day) and not holds(gap.privilege, all_flights, day))
+    every day in goal.days.first..=goal.days.last {
+      holds(privilege, pilot.flights + result.flights, day)
     }
   }
 
@@ -40,7 +37,8 @@ pub fn Plan.checked(pilot: Pilot, goal: Goal, proposed: [Flight]) -> Plan {
   Plan { flights, gaps: gaps_left(goal, pilot.flights + flights) }
 }
 
-spec fn is_flyable(pilot: Pilot, goal: Goal, flights: [Flight]) -> Bool {
+// It never sends her solo without the privilege, or flying on a day that she can't.
+pub spec fn is_flyable(pilot: Pilot, goal: Goal, flights: [Flight]) -> Bool {
   every at, flight in flights {
     pilot.today <= flight.day <= goal.fly_by
       and pilot.habits.flies_on(flight.day)
@@ -71,15 +69,24 @@ fn flyable(pilot: Pilot, goal: Goal, proposed: [Flight]) -> List<Flight> {
   kept
 }
 
+// Each privilege that would be missed has one gap, with exactly the days when it wouldn't hold.
+pub spec fn are_the_gaps(gaps: [Gap], goal: Goal, flights: [Flight]) -> Bool {
+  gaps.map(gap => gap.privilege) == goal.privileges.filter(it => is_missed(it, flights, goal.days))
+    and every gap in gaps {
+      every day: Int {
+        covers(gap.days, day) == (goal.days.has(day) and not holds(gap.privilege, flights, day))
+      }
+    }
+}
+
+spec fn is_missed(privilege: Privilege, flights: [Flight], days: Span) -> Bool {
+  any day in days.first..=days.last { not holds(privilege, flights, day) }
+}
+
 fn gaps_left(goal: Goal, flights: [Flight]) -> List<Gap> {
+  claim are_the_gaps(result, goal, flights)
   claim result.is_empty() == every privilege in goal.privileges {
     every day in goal.days.first..=goal.days.last { holds(privilege, flights, day) }
-  }
-
-  claim every gap in result {
-    every day: Int {
-      covers(gap.days, day) == (goal.days.has(day) and not holds(gap.privilege, flights, day))
-    }
   }
 
   var gaps = List<Gap>()

@@ -41,3 +41,9 @@ test "a plan says which days it leaves uncovered" {
   expect plan.gaps.map(gap => gap.days)
     == [[span("2027-03-06", "2027-03-06"), span("2027-03-17", "2027-03-20")]]
 }
+
+test "every privilege that's missed is named, however many there are" {
+  privileges = List.filled_by(6, id => needing([launches(1 + id % 3, days(30))], id: id))
+  plan = Plan.checked(pilot, Goal { ..goal, privileges }, [flown("2027-03-06", role: :dual)])
+  expect plan.gaps.map(gap => gap.privilege.id) == [1, 2, 4, 5]
+}

@@ -1,10 +1,13 @@
 // Plans the flights that meet a goal.
 import ./flight { Flight, trips }
-import ./plan { Goal, Pilot, Plan }
+import ./plan { Goal, Pilot, Plan, are_the_gaps, is_flyable }
 import ./search { Strategy, search }
 import ./tidy { tidied }
 
 pub fn plan_for(pilot: Pilot, goal: Goal) -> Plan {
+  claim is_flyable(pilot, goal, result.flights)
+  claim are_the_gaps(result.gaps, goal, pilot.flights + result.flights)
+
   Plan.checked(pilot, goal, propose(pilot, goal))
 }
 

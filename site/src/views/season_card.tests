@@ -35,6 +35,15 @@ test "days that no flight could cover are named" {
     == ["“Privilege 1”, Apr 2, Apr 9, Apr 16, and 28 more"]
 }
 
+test "both plans name every privilege that they can't cover" {
+  privileges = List.filled_by(5, id => needing([launches(100, days(7))], id: id))
+  tab = open_with(privileges: privileges, flights: [])
+  expect tab.texts(css(".season-card .gaps li"))
+    == privileges.map(it => "“{it.name}”, Apr 1 – Oct 31")
+  expect tab.texts(css(".weekend-card .gaps li"))
+    == privileges.map(it => "“{it.name}”, Apr 3 – Apr 4")
+}
+
 test "she's sent to her instructor only if no dual flight could win solo back" {
   solo = needing([launches(1, days(5), role: :solo)], governs: :all_solo)
   stuck = open_with(privileges: [solo], flights: [])
