@@ -23,6 +23,11 @@ pub fn Plan.checked(pilot: Pilot, goal: Goal, proposed: [Flight]) -> Plan {
   claim is_flyable(pilot, goal, result.flights)
   claim are_the_gaps(result.gaps, goal, pilot.flights + result.flights)
 
+  // No day that it uses ends up with too many launches, counting those that she has on it already.
+  claim every flight in result.flights {
+    launches_on(flight.day, pilot.flights + result.flights) <= pilot.habits.launches_a_day
+  }
+
   // It turns nothing down without cause.
   claim if is_flyable(pilot, goal, proposed) { result.flights == proposed }
 
@@ -37,16 +42,19 @@ pub fn Plan.checked(pilot: Pilot, goal: Goal, proposed: [Flight]) -> Plan {
   Plan { flights, gaps: gaps_left(goal, pilot.flights + flights) }
 }
 
-// It never sends her solo without the privilege, or flying on a day that she can't.
+// It never sends her solo without the privilege, or flying on a day that she can't or that's full.
 pub spec fn is_flyable(pilot: Pilot, goal: Goal, flights: [Flight]) -> Bool {
   every at, flight in flights {
     pilot.today <= flight.day <= goal.fly_by
       and pilot.habits.flies_on(flight.day)
       and flight.minutes <= pilot.habits.longest_flight
+      and launches_on(flight.day, pilot.flights + flights[..at]) < pilot.habits.launches_a_day
       and (flight.role is :dual
         or may_solo(pilot.privileges, pilot.flights + flights[..at], flight.launch, flight.day))
   }
 }
+
+spec fn launches_on(day: Day, flights: [Flight]) -> Int { flights.count(it => it.day == day) }
 
 // Goes through the proposed flights in order, and keeps those that she could really fly.
 fn flyable(pilot: Pilot, goal: Goal, proposed: [Flight]) -> List<Flight> {
@@ -60,6 +68,7 @@ fn flyable(pilot: Pilot, goal: Goal, proposed: [Flight]) -> List<Flight> {
     suits_her = pilot.today <= flight.day <= goal.fly_by
       and pilot.habits.flies_on(flight.day)
       and flight.minutes <= pilot.habits.longest_flight
+      and before.count(it => it.day == flight.day) < pilot.habits.launches_a_day
     if suits_her and is_allowed(flight, pilot.privileges, before) {
       kept.push(flight)
       before.push(flight)

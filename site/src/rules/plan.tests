@@ -47,3 +47,9 @@ test "every privilege that's missed is named, however many there are" {
   plan = Plan.checked(pilot, Goal { ..goal, privileges }, [flown("2027-03-06", role: :dual)])
   expect plan.gaps.map(gap => gap.privilege.id) == [1, 2, 4, 5]
 }
+
+test "a flight is turned down once its day is full" {
+  (saturday, sunday) = (flown("2027-03-06", role: :dual), flown("2027-03-07", role: :dual))
+  busy = Pilot { ..pilot, flights: [saturday; 3] }
+  expect Plan.checked(busy, goal, [saturday, saturday, sunday]).flights == [saturday, sunday]
+}

@@ -118,3 +118,12 @@ test "she takes another launch than her usual one only where that's needed" {
   found = plan(privileges, flights, span("2027-04-01", "2027-05-31"))
   expect lines(found) == ["2027-03-28 winch solo", "2027-04-25 aerotow dual"]
 }
+
+test "the flights that she has pencilled in take up room on their day" {
+  found = plan(
+    [needing([launches(3, days(90), launch: :aerotow)])],
+    [flown("2027-03-28"); 3],
+    span("2027-04-01", "2027-04-30"),
+  )
+  expect lines(found) == ["2027-03-27 aerotow solo"; 3] and found.gaps == []
+}

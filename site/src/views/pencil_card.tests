@@ -1,5 +1,6 @@
 import test_tabs { BrowserTab, css, role, wait }
-import ../pages { fill_flight, open_with, totals, verdicts }
+import ../pages { fill_flight, open_with, small_club, totals, verdicts }
+import ../rules/fixtures { flown }
 
 with test_tabs
 
@@ -34,6 +35,13 @@ test "a flight pencilled for the weekend itself is no help beforehand" {
   tab = open_with()
   pencil(tab, "2027-04-03", "30", launch: "Aerotow")
   expect tab.texts(css(".weekend-card .lead")) == ["1 flight on 1 day would get you ready."]
+}
+
+test "both plans go round a day that she has filled with pencilled flights" {
+  tab = open_with(privileges: small_club[2..], pencilled: [flown("2027-03-28"); 4])
+  for card in [".season-card", ".weekend-card"] {
+    expect tab.texts(css("{card} .trips > li"))[0] == "Sat, Mar 27 1 solo aerotow, 10 min"
+  }
 }
 
 test "pencilling in the season's plan leaves nothing to plan, until it's rubbed out" {
