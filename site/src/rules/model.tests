@@ -1,6 +1,7 @@
 // Tries the planner on small made-up clubs, and judges it by a slow, plain reading of the brief
 // that shares no code with the page.
-import ./calendar { Period, Span }
+import time
+import ./calendar { Day, Period, Span }
 import ./fixtures { day }
 import ./flight { Flight, Launch, Role }
 import ./habits { Habits }
@@ -14,8 +15,14 @@ type Few = Int where 1 <= it <= 4
 type Days = Int where 1 <= it <= 40
 type Method = winch | aerotow
 
+type Months = Int where 1 <= it <= 2
+type Length = days(Days) | months(Months)
+
 data SmallFlight { days_ago: Days, quarter_hours: Few, method: Method, role: Role }
-data SmallCondition { amount: Few, is_hours: Bool, days: Days, method: Method?, role: Role? }
+data SmallCondition { amount: Few, is_hours: Bool, length: Length, method: Method?, role: Role? }
+
+// Pencilled flights come several to a day, and on her flying days, where they get in a plan's way.
+data SmallTrip { flying_days_ahead: Days, launches: Few, method: Method, role: Role }
 
 data SmallPrivilege {
   first: SmallCondition,
@@ -26,11 +33,13 @@ data SmallPrivilege {
 
 data Club {
   flights: [SmallFlight?; 8],
+  pencilled: [SmallTrip?; 4],
   privileges: [SmallPrivilege; 3],
   flies_midweek: Bool,
   launches_a_day: Few,
   starts_in: Days,
   lasts: Days,
+  is_for_a_weekend: Bool,
 }
 
 fn launch_of(method: Method) -> Launch {
@@ -41,7 +50,10 @@ fn SmallCondition.full(self) -> Condition {
   Condition {
     amount: if @is_hours { @amount * 40 } else { @amount },
     measure: if @is_hours { :minutes } else { :launches },
-    period: Period { length: @days, unit: :days },
+    period: match @length {
+      :days(length) => Period { length, unit: :days }
+      :months(length) => Period { length, unit: :months }
+    },
     launch: @method.map(launch_of),
     role: @role,
   }
@@ -59,7 +71,7 @@ fn SmallPrivilege.full(self, id: Int) -> Privilege {
 }
 
 fn Club.full(self) -> (Pilot, Goal) {
-  flights = @flights.filter_map(it => it).map(it => Flight {
+  logged = @flights.filter_map(it => it).map(it => Flight {
     day: today + 1 - it.days_ago,
     minutes: it.quarter_hours * 15,
     launch: launch_of(it.method),
@@ -72,21 +84,53 @@ fn Club.full(self) -> (Pilot, Goal) {
     launches_a_day: @launches_a_day,
   }
 
-  days = Span { first: today + @starts_in - 1, last: today + @starts_in + @lasts }
   wanted = privileges.filter(it => @privileges[it.id].is_wanted)
-  (
-    Pilot { flights, privileges, habits, today },
-    Goal { privileges: wanted, days, fly_by: days.last },
-  )
+  goal = @goal(wanted)
+  flying_days = Span { first: today, last: goal.days.last + 7 }.each_day()
+    .filter(when => is_flying_day(habits, when))
+  pencilled = @pencilled.filter_map(it => it).flat_map(trip => List.filled(trip.launches, Flight {
+    day: flying_days[(trip.flying_days_ahead - 1) % flying_days.size],
+    minutes: 20,
+    launch: launch_of(trip.method),
+    role: trip.role,
+  }))
+
+  (Pilot { flights: logged + pencilled, privileges, habits, today }, goal)
 }
 
-fn holds(privilege: Privilege, flights: [Flight], when: Int) -> Bool {
+// A season is flown as it goes by, but a weekend's flights all come before it.
+fn Club.goal(self, privileges: [Privilege]) -> Goal {
+  if @is_for_a_weekend {
+    saturday = day("2027-03-06") + (@starts_in - 1) / 4 * 7
+    Goal { privileges, days: Span { first: saturday, last: saturday + 1 }, fly_by: saturday - 1 }
+  } else {
+    days = Span { first: today + @starts_in - 1, last: today + @starts_in + @lasts }
+    Goal { privileges, days, fly_by: days.last }
+  }
+}
+
+fn is_flying_day(habits: Habits, when: Day) -> Bool {
+  habits.flying_days.has(time.Date.from_day_number(when).weekday())
+}
+
+// A period of months runs until the same day of the month, or the last day of a shorter month.
+fn is_within(period: Period, flown: Day, when: Day) -> Bool {
+  if when < flown { return false }
+  if period.unit is :days { return when - flown < period.length }
+  (then, now) = (time.Date.from_day_number(flown), time.Date.from_day_number(when))
+  months = (now.year - then.year) * 12 + now.month - then.month
+  is_last_of_month = time.Date.from_day_number(when + 1).day == 1
+  months < period.length
+    or (months == period.length and now.day < then.day and not is_last_of_month)
+}
+
+fn holds(privilege: Privilege, flights: [Flight], when: Day) -> Bool {
   for condition in privilege.conditions {
     var total = 0
     for flight in flights {
       if condition.launch is some(launch) and launch != flight.launch { continue }
       if condition.role is some(role) and role != flight.role { continue }
-      if not (0 <= when - flight.day < condition.period.length) { continue }
+      if not is_within(condition.period, flight.day, when) { continue }
       total += if condition.measure is :minutes { flight.minutes } else { 1 }
     }
 
@@ -119,6 +163,17 @@ test "the check never has to turn down a flight that the planner proposes" (club
   expect planned == propose(pilot, goal) and is_legal(pilot, planned)
   for flight in planned {
     expect (pilot.flights + planned).count(it => it.day == flight.day) <= club.launches_a_day
+    expect today <= flight.day <= goal.fly_by and is_flying_day(pilot.habits, flight.day)
+  }
+}
+
+test "a plan's gaps are the days that it leaves uncovered" (club: Club) {
+  (pilot, goal) = club.full()
+  plan = plan_for(pilot, goal)
+  for privilege in goal.privileges {
+    named = plan.gaps.filter(gap => gap.privilege == privilege).flat_map(gap => gap.days)
+    expect named.flat_map(days => days.each_day()) == goal.days.each_day()
+      .filter(when => not holds(privilege, pilot.flights + plan.flights, when))
   }
 }
 
@@ -139,8 +194,8 @@ test "a lone condition is covered on every day that flying flat out would cover"
   (pilot, goal) = (Pilot { ..whole_club, privileges }, Goal { ..whole_goal, privileges })
 
   var flat_out = List<Flight>()
-  for when in today..=goal.days.last {
-    if not pilot.habits.flies_on(when) { continue }
+  for when in today..=goal.fly_by {
+    if not is_flying_day(pilot.habits, when) { continue }
     for _ in pilot.flights.count(it => it.day == when)..club.launches_a_day {
       flat_out.push(Flight {
         day: when,
