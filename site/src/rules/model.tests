@@ -2,6 +2,7 @@
 // that shares no code with the page.
 import time
 import ./calendar { Day, Period, Span }
+import ./draft { Draft }
 import ./fixtures { day }
 import ./flight { Flight, Launch, Role }
 import ./habits { Habits }
@@ -208,4 +209,41 @@ test "a lone condition is covered on every day that flying flat out would cover"
 
   expect days_covered(pilot, goal, plan_for(pilot, goal).flights)
     == days_covered(pilot, goal, flat_out)
+}
+
+// The planner sees the rules only through its draft, so a slip there would make gaps for no cause.
+test "a draft knows when each privilege holds, as flights go in and out" (club: Club, step: Few) {
+  (pilot, goal) = club.full()
+  var draft = Draft(pilot, goal)
+  for when in today..=goal.days.last by 3 * step {
+    draft.add(Flight {
+      day: when,
+      minutes: 50,
+      launch: Launch.all[when % 2],
+      role: Role.all[when / 2 % 2],
+    })
+  }
+
+  draft.remove(copy draft.flights[0])
+  draft.roll_back(draft.flights.size * 2 / 3)
+  for track in draft.tracks {
+    for when in today..=goal.days.last {
+      expect track.holds(when) == holds(track.privilege, pilot.flights + draft.flights, when)
+    }
+  }
+}
+
+test "a weekend that's reached with room to spare has no gap" (club: Club) {
+  (busy_pilot, goal) = Club { ..club, is_for_a_weekend: true, starts_in: 40 }.full()
+
+  // Dual flights can meet any condition that governs solo, and the last week has 84 launches.
+  privileges = busy_pilot.privileges.filter(
+    it => it.conditions.all(
+      condition => (condition.period.unit is :months or condition.period.length >= 9)
+        and (it.governs is :nothing or condition.role != some(Role.solo))
+    )
+  )
+  habits = Habits { flying_days: [1, 2, 3, 4, 5, 6, 7], launches_a_day: 12 }
+  plan = plan_for(Pilot { ..busy_pilot, privileges, habits }, Goal { ..goal, privileges })
+  expect plan.gaps == []
 }

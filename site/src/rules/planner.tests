@@ -127,3 +127,19 @@ test "the flights that she has pencilled in take up room on their day" {
   )
   expect lines(found) == ["2027-03-27 aerotow solo"; 3] and found.gaps == []
 }
+
+test "a period of months is renewed by the calendar, and not every 30 days" {
+  found = plan(
+    [needing([launches(1, months(1))])],
+    [],
+    span("2027-03-01", "2027-05-31"),
+    habits: Habits { flying_days: [1, 2, 3, 4, 5, 6, 7] },
+  )
+  expect lines(found) == [
+    "2027-03-01 winch solo",
+    "2027-03-31 winch solo",
+    "2027-04-29 winch solo",
+    "2027-05-28 winch solo",
+  ]
+  expect found.gaps == []
+}
