@@ -66,7 +66,14 @@ spec fn is_in_totals(flight: Flight, today: Day, launch: Launch?, role: Role?) -
 
 // Logs a flight. With the id of a logged flight, this corrects that one, and with the id of a
 // pencilled one, it inks that one in.
-pub fn Logbook.log(edit self, flight: Flight, note: Str, today: Day, replacing: Int? = none) {
+pub fn Logbook.log(
+  edit self,
+  flight: Flight,
+  note: Str,
+  today: Day,
+  replacing: Int? = none,
+  is_sample: Bool = false,
+) {
   claim fails == (flight.day > today)
   claim if fails { identical(self, old self) }
   claim if succeeds {
@@ -76,7 +83,6 @@ pub fn Logbook.log(edit self, flight: Flight, note: Str, today: Day, replacing: 
   claim every entry in old @logged { some(entry.id) == replacing or @logged.has(entry) }
 
   if flight.day > today { fail Refusal.not_flown_yet }
-  is_sample = @logged.any(entry => some(entry.id) == replacing and entry.is_sample)
   entry = Entry { id: replacing else @next_id, flight, note, is_sample }
   @reserve(entry.id)
   @pencilled.retain(other => other.id != entry.id)
@@ -90,8 +96,9 @@ pub fn Logbook.pencil(edit self, flight: Flight, note: Str, today: Day, replacin
 
   if flight.day < today { fail Refusal.in_the_past }
 
-  // If another tab has logged that flight meanwhile, its id is no longer free.
-  reusable = if @logged.any(entry => some(entry.id) == replacing) { none } else { replacing }
+  // If another tab has logged that flight meanwhile, its id is no longer free. That's so even if
+  // it has been struck out since, as Undo may put it back.
+  reusable = if @pencilled.any(entry => some(entry.id) == replacing) { replacing } else { none }
   entry = Entry { id: reusable else @next_id, flight, note }
   @reserve(entry.id)
   put(edit @pencilled, entry)

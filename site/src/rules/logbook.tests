@@ -54,3 +54,18 @@ test "if the clock goes back, a flight waits for its day" {
   book = three_flights()
   expect book.flown(today - 1).size == 2 and book.totals(today - 1).minutes == 27
 }
+
+// One tab has the form open to change a pencilled flight, while another logs it and deletes it.
+test "a pencilled flight never takes the id of one that Undo may put back" {
+  var book = Logbook()
+  book.pencil(flown("2027-03-01"), "", today)
+  id = book.pencilled[0].id
+  book.log(flown("2027-03-01"), "", today, replacing: id)
+  struck = copy book.logged[0]
+  book.strike_out(id)
+  book.pencil(flown("2027-03-06"), "", today, replacing: id)
+  book.restore(struck)
+
+  book.log(flown("2027-03-06"), "", today + 5, replacing: book.pencilled[0].id)
+  expect book.flown(today + 5) == [flown("2027-03-01"), flown("2027-03-06")]
+}

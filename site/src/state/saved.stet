@@ -17,9 +17,11 @@ pub live privileges = @club_slot.value.privileges
 pub live habits = @club_slot.value.habits
 pub live is_unreadable = @book_slot.is_unreadable or @club_slot.is_unreadable
 
-pub fn log(flight: Flight, note: Str, replacing: Int?) {
+// A corrected sample is still a sample, even if another tab has removed it meanwhile.
+pub fn log(flight: Flight, note: Str, replacing: Entry?) {
   today = clock.today
-  @book_slot.change(it => it.log(flight, note, today, replacing: replacing))
+  is_sample = replacing?.is_sample else false
+  @book_slot.change(it => it.log(flight, note, today, replacing: replacing?.id, is_sample: is_sample))
 }
 
 pub fn pencil(flight: Flight, note: Str, replacing: Int?) {

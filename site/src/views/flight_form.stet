@@ -64,7 +64,7 @@ view FlightForm(purpose: Purpose, entry: Entry?) {
       role: if @has_instructor { :dual } else { :solo },
     }
 
-    store(purpose, flight, @note.trim(), entry?.id) catch refusal {
+    store(purpose, flight, @note.trim(), entry) catch refusal {
       return refuse(explain(refusal))
     }
 
@@ -130,10 +130,10 @@ fn usual_day(purpose: Purpose) -> Day {
   if purpose.is_imagined { next_weekend(clock.today).first } else { clock.today }
 }
 
-fn store(purpose: Purpose, flight: Flight, note: Str, replacing: Int?) {
+fn store(purpose: Purpose, flight: Flight, note: Str, replacing: Entry?) {
   what = "{words.duration(flight.minutes)} on {dates.short(flight.day)}"
   if purpose.is_imagined {
-    saved.pencil(flight, note, replacing)
+    saved.pencil(flight, note, replacing?.id)
     toasts.show("Pencilled in {what}.")
   } else {
     before = copy outlook.standings

@@ -79,3 +79,13 @@ test "a correction keeps the launch and the note that it doesn't touch" {
   expect tab.texts(css("tbody tr", showing: "Nov 28"))
     == ["Nov 28, 2026 2 h Aerotow Solo Sample Wave to 9,000 ft"]
 }
+
+test "a sample flight that's being corrected doesn't turn real if another tab removes the sample" {
+  (first, second) = (open_tab("/"), open_tab("/"))
+  first.click("Logbook")
+  first.click("Correct the flight of 22 min on Feb 20")
+  second.click("Remove the sample flights")
+  first.click("Save")
+  expect first.texts(css("tbody tr"))
+    == ["Feb 20, 2027 22 min Winch Solo Sample Last launch of the day"]
+}
