@@ -16,7 +16,20 @@ pub type Logbook {
 
 pub Logbook is Json
 
-pub fn Logbook.new() -> Logbook { Logbook {} }
+// No two flights share an id, so a change to one never lands on another. Each change claims to keep
+// this. As a claim of the type, it would be tested over every pair of flights on each load.
+spec fn has_distinct_ids(book: Logbook) -> Bool {
+  (every id: Int { uses(book.logged, id) + uses(book.pencilled, id) <= 1 })
+    and every entry in book.pencilled { entry.id < book.next_id }
+}
+
+spec fn uses(entries: [Entry], id: Int) -> Int { entries.count(entry => entry.id == id) }
+
+pub fn Logbook.new() -> Logbook {
+  claim result.logged.is_empty() and result.pencilled.is_empty() and has_distinct_ids(result)
+
+  Logbook {}
+}
 
 pub type Refusal = not_flown_yet | in_the_past
 
@@ -82,10 +95,20 @@ pub fn Logbook.log(
 
   claim every entry in old @logged { some(entry.id) == replacing or @logged.has(entry) }
 
+  // It's logged once, in the place of the one that it replaces, and no pencilled copy is left.
+  spec made = Entry { id: replacing else old @next_id, flight, note, is_sample }
+  claim if succeeds { is_put(made, old @logged, @logged) }
+  claim if succeeds and replacing is none { @logged == old @logged + [made] }
+  claim if succeeds {
+    @pencilled == (old @pencilled).filter(it => some(it.id) != replacing)
+  }
+
+  claim if has_distinct_ids(old self) { has_distinct_ids(self) }
+
   if flight.day > today { fail Refusal.not_flown_yet }
   entry = Entry { id: replacing else @next_id, flight, note, is_sample }
   @reserve(entry.id)
-  @pencilled.retain(other => other.id != entry.id)
+  @pencilled.retain(other => some(other.id) != replacing)
   put(edit @logged, entry)
 }
 
@@ -93,6 +116,12 @@ pub fn Logbook.log(
 pub fn Logbook.pencil(edit self, flight: Flight, note: Str, today: Day, replacing: Int? = none) {
   claim fails == (flight.day < today)
   claim @logged == old @logged
+  claim if fails { identical(self, old self) }
+
+  spec is_change = any entry in old @pencilled { some(entry.id) == replacing }
+  spec made = Entry { id: if is_change { replacing else 0 } else { old @next_id }, flight, note }
+  claim if succeeds { is_put(made, old @pencilled, @pencilled) }
+  claim if has_distinct_ids(old self) { has_distinct_ids(self) }
 
   if flight.day < today { fail Refusal.in_the_past }
 
@@ -106,24 +135,32 @@ pub fn Logbook.pencil(edit self, flight: Flight, note: Str, today: Day, replacin
 
 pub fn Logbook.strike_out(edit self, id: Int) {
   claim @logged == (old @logged).filter(entry => entry.id != id)
+  claim @pencilled == old @pencilled and @next_id == old @next_id
+  claim if has_distinct_ids(old self) { has_distinct_ids(self) }
 
   @logged.retain(entry => entry.id != id)
 }
 
 pub fn Logbook.rub_out(edit self, id: Int) {
   claim @logged == old @logged
+  claim @pencilled == (old @pencilled).filter(entry => entry.id != id)
+  claim if has_distinct_ids(old self) { has_distinct_ids(self) }
 
   @pencilled.retain(entry => entry.id != id)
 }
 
 pub fn Logbook.rub_out_all(edit self) {
-  claim @logged == old @logged
+  claim @logged == old @logged and @pencilled.is_empty()
+  claim if has_distinct_ids(old self) { has_distinct_ids(self) }
 
   @pencilled.clear()
 }
 
 // Undoes `strike_out`.
 pub fn Logbook.restore(edit self, entry: Entry) {
+  claim is_put(entry, old @logged, @logged) and @pencilled == old @pencilled
+  claim if has_distinct_ids(old self) and uses(@pencilled, entry.id) == 0 { has_distinct_ids(self) }
+
   @reserve(entry.id)
   put(edit @logged, entry)
 }
@@ -132,6 +169,8 @@ pub fn Logbook.has_sample(self) -> Bool { @logged.any(entry => entry.is_sample) 
 
 pub fn Logbook.remove_sample(edit self) {
   claim @logged == (old @logged).filter(entry => not entry.is_sample)
+  claim @pencilled == old @pencilled
+  claim if has_distinct_ids(old self) { has_distinct_ids(self) }
 
   @logged.retain(entry => not entry.is_sample)
 }
@@ -139,8 +178,24 @@ pub fn Logbook.remove_sample(edit self) {
 // An id is never given out twice, so an Undo can't land on a newer flight.
 fn Logbook.reserve(edit self, id: Int) { @next_id = max(@next_id, id + 1) }
 
-// Puts an entry in the place of the one that has its id, or else at the end.
+// The entry has taken the place of one that has its id, or else gone at the end.
+spec fn is_put(entry: Entry, before: [Entry], after: [Entry]) -> Bool {
+  if uses(before, entry.id) == 0 {
+    after == before + [entry]
+  } else {
+    any at, replaced in before {
+      replaced.id == entry.id and after == before[..at] + [entry] + before[at + 1..]
+    }
+  }
+}
+
 fn put(edit entries: List<Entry>, entry: Entry) {
+  claim is_put(entry, old entries, entries)
+  claim every id: Int {
+    uses(entries, id)
+      == if id == entry.id { max(1, uses(old entries, id)) } else { uses(old entries, id) }
+  }
+
   if entries.find_where(other => other.id == entry.id) is some(at) {
     entries[at] = entry
   } else {

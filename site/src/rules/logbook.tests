@@ -69,3 +69,43 @@ test "a pencilled flight never takes the id of one that Undo may put back" {
   book.log(flown("2027-03-06"), "", today + 5, replacing: book.pencilled[0].id)
   expect book.flown(today + 5) == [flown("2027-03-01"), flown("2027-03-06")]
 }
+
+// Each step names an entry that some tab has shown, which may have changed or gone since.
+type Shown = Int where 0 <= it <= 5
+
+type Step =
+  | log
+  | pencil
+  | log_over(Shown)
+  | change(Shown)
+  | rub_out(Shown)
+  | strike_out(Shown)
+  | undo
+
+test "whatever stale forms and Undo do, no two flights share an id" (steps: [Step; 16]) {
+  var book = Logbook(), ids: List<Int> = [], struck = List<Entry>()
+  flight = flown("2027-03-01")
+  book.pencil(flight, "", today)
+  for step in steps {
+    for entry in book.logged + book.pencilled {
+      if not ids.has(entry.id) { ids.push(entry.id) }
+    }
+
+    match step {
+      :log => book.log(flight, "", today)
+      :pencil => book.pencil(flight, "", today)
+      :log_over(shown) => book.log(flight, "", today, replacing: ids[shown % ids.size])
+      :change(shown) => book.pencil(flight, "", today, replacing: ids[shown % ids.size])
+      :rub_out(shown) => book.rub_out(ids[shown % ids.size])
+      :strike_out(shown) => {
+        id = ids[shown % ids.size]
+        struck.append(book.logged.filter(entry => entry.id == id))
+        book.strike_out(id)
+      }
+      :undo => if struck.pop() is some(entry) { book.restore(entry) }
+    }
+
+    entries = book.logged + book.pencilled
+    expect Set.of(entries.map(entry => entry.id)).size == entries.size
+  }
+}

@@ -21,7 +21,9 @@ pub live is_unreadable = @book_slot.is_unreadable or @club_slot.is_unreadable
 pub fn log(flight: Flight, note: Str, replacing: Entry?) {
   today = clock.today
   is_sample = replacing?.is_sample else false
-  @book_slot.change(it => it.log(flight, note, today, replacing: replacing?.id, is_sample: is_sample))
+  @book_slot.change(
+    it => it.log(flight, note, today, replacing: replacing?.id, is_sample: is_sample)
+  )
 }
 
 pub fn pencil(flight: Flight, note: Str, replacing: Int?) {

@@ -64,9 +64,7 @@ view FlightForm(purpose: Purpose, entry: Entry?) {
       role: if @has_instructor { :dual } else { :solo },
     }
 
-    store(purpose, flight, @note.trim(), entry) catch refusal {
-      return refuse(explain(refusal))
-    }
+    store(purpose, flight, @note.trim(), entry) catch refusal { return refuse(explain(refusal)) }
 
     true
   }
