@@ -9,6 +9,13 @@ pub Club is Json
 
 // Saves a privilege in the place of the one that has its id, or else at the end.
 pub fn Club.put(edit self, privilege: Privilege) {
+  claim @privileges.has(privilege) and @habits == old @habits
+  claim @next_id > privilege.id and @next_id >= old @next_id
+  claim every other in old @privileges { other.id == privilege.id or @privileges.has(other) }
+  claim @privileges.size
+    == (old @privileges).size
+      + if (old @privileges).any(it => it.id == privilege.id) { 0 } else { 1 }
+
   @next_id = max(@next_id, privilege.id + 1)
   if @privileges.find_where(it => it.id == privilege.id) is some(at) {
     @privileges[at] = privilege
@@ -20,6 +27,15 @@ pub fn Club.put(edit self, privilege: Privilege) {
   @privileges.sort_by(it => it.id)
 }
 
-pub fn Club.add(edit self, privilege: Privilege) { @put(Privilege { ..privilege, id: @next_id }) }
+pub fn Club.add(edit self, privilege: Privilege) {
+  claim @privileges.has(Privilege { ..privilege, id: old @next_id }) and @next_id > old @next_id
+  claim every other in old @privileges { other.id == old @next_id or @privileges.has(other) }
 
-pub fn Club.remove(edit self, id: Int) { @privileges.retain(it => it.id != id) }
+  @put(Privilege { ..privilege, id: @next_id })
+}
+
+pub fn Club.remove(edit self, id: Int) {
+  claim self == Club { ..old self, privileges: (old @privileges).filter(it => it.id != id) }
+
+  @privileges.retain(it => it.id != id)
+}

@@ -92,8 +92,38 @@ fn bad_row(reader: csv.Reader, problem: Str) -> BadSheet {
 // Logs the flights that aren't in the logbook already, and returns how many that was. Importing a
 // file twice would otherwise double her launches. Real flights also take the sample's place.
 pub fn add_lines(edit book: Logbook, lines: [Line], today: Day) -> Int {
+  spec kept = (old book.logged).filter(entry => lines.is_empty() or not entry.is_sample)
+
+  // It's accepted if no flight is in the future, and her own flights stay as they were.
+  claim if every line in lines { line.flight.day <= today } { succeeds }
+  claim if succeeds {
+    book.logged.size == kept.size + result and book.logged[..kept.size] == kept
+  }
+
+  claim book.pencilled == old book.pencilled
+
+  // She ends up with each flight as often as the logbook or the sheet had it, whichever is more.
+  claim if succeeds {
+    every flight: Flight {
+      book.logged.count(entry => entry.flight == flight) == max(
+        kept.count(entry => entry.flight == flight),
+        lines.count(line => line.flight == flight),
+      )
+    }
+  }
+
   if not lines.is_empty() { book.remove_sample() }
   unknown = not_among(lines, book.logged.map(entry => entry.flight), line => line.flight)
-  for line in unknown { book.log(line.flight, line.note, today) }
+  for at, line in unknown {
+    invariant book.logged.size == kept.size + at and book.logged[..kept.size] == kept
+    invariant every flight: Flight {
+      book.logged.count(entry => entry.flight == flight)
+        == kept.count(entry => entry.flight == flight)
+          + unknown[..at].count(it => it.flight == flight)
+    }
+
+    book.log(line.flight, line.note, today)
+  }
+
   unknown.size
 }
