@@ -16,3 +16,14 @@ test "a pencilled solo counts only after a flight that would allow it" {
   flights = [flown("2027-03-07"), flown("2027-03-06"), flown("2027-03-07", role: :dual)]
   expect counted_ids(flights, "2027-03-01") == [2, 0]
 }
+
+test "each counted solo keeps her current for the next, and one that isn't counted doesn't" {
+  flights = [
+    flown("2027-03-06", role: :dual),
+    flown("2027-04-04"),
+    flown("2027-05-02"),
+    flown("2027-06-05"),
+    flown("2027-06-06"),
+  ]
+  expect counted_ids(flights, "2027-03-01") == [0, 1, 2]
+}
