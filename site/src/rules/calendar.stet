@@ -26,9 +26,17 @@ pub spec fn covers(spans: [Span], day: Int) -> Bool {
   any span in spans { span.has(day) }
 }
 
+// The spans are in order, with a day or more between each and the next.
+pub spec fn are_apart(spans: [Span]) -> Bool {
+  every later in 0..spans.size {
+    every earlier in 0..later { spans[earlier].last + 1 < spans[later].first }
+  }
+}
+
 // Joins the days that are marked into spans. `marks` has an item for each day of `within`.
 pub fn runs(marks: [Bool], within: Span) -> List<Span> {
   require marks.size == within.size()
+  claim are_apart(result)
   claim every day: Int {
     covers(result, day) == (within.has(day) and marks[day - within.first])
   }

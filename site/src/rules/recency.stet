@@ -1,5 +1,5 @@
 // Works out when conditions are met and privileges hold, from a list of flights in any order.
-import ./calendar { Day, Span, covers, runs }
+import ./calendar { Day, Span, are_apart, covers, runs }
 import ./flight { Flight, Minutes }
 import ./privilege { Condition, Privilege, counted, holds, is_met, may_solo }
 
@@ -108,6 +108,7 @@ fn daily_standing(privilege: Privilege, flights: [Flight], span: Span) -> List<B
 
 // Returns the stretches of a span when a privilege holds. These are its bars on the chart.
 pub fn spans_held(privilege: Privilege, flights: [Flight], within: Span) -> List<Span> {
+  claim are_apart(result)
   claim every day: Int {
     covers(result, day) == (within.has(day) and holds(privilege, flights, day))
   }
@@ -117,6 +118,7 @@ pub fn spans_held(privilege: Privilege, flights: [Flight], within: Span) -> List
 
 // Returns the stretches of a span when a privilege doesn't hold.
 pub fn spans_lapsed(privilege: Privilege, flights: [Flight], within: Span) -> List<Span> {
+  claim are_apart(result)
   claim every day: Int {
     covers(result, day) == (within.has(day) and not holds(privilege, flights, day))
   }
