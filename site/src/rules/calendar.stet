@@ -7,7 +7,11 @@ pub type Day = time.DayNumber
 pub fn date_of(day: Day) -> time.Date { time.Date.from_day_number(day) }
 
 // Returns 1 for Monday, up to 7 for Sunday. Day 0 was a Thursday.
-pub fn weekday(day: Int) -> Int { (day + 3).floor_mod(7) + 1 }
+pub fn weekday(day: Int) -> Int {
+  claim if Day.of(day) is some(known) { result == date_of(known).weekday() }
+
+  (day + 3).floor_mod(7) + 1
+}
 
 pub fn later(month: time.YearMonth, months: Int) -> time.YearMonth {
   month.plus_months(months) else panic("today is far from the calendar's ends")
@@ -85,4 +89,9 @@ pub fn Period.drop_day(self, flown: Day) -> Int {
       end.day_number()
     }
   }
+}
+
+pub proof fn a_later_flight_never_drops_out_sooner(period: Period, earlier: Day, later: Day) {
+  require earlier <= later
+  claim period.drop_day(earlier) <= period.drop_day(later)
 }

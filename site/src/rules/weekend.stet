@@ -1,5 +1,5 @@
 // What she must fly before a weekend to hold her privileges on both of its days.
-import ./calendar { Day, Span, weekday }
+import ./calendar { Day, Span, a_later_flight_never_drops_out_sooner, date_of, weekday }
 import ./flight { Flight }
 import ./privilege { Condition, Privilege, counted, credit, holds, is_met }
 import ./recency { count_on }
@@ -8,6 +8,9 @@ const saturday = 6
 
 // Returns the weekend that starts today, or else the next one.
 pub fn next_weekend(today: Day) -> Span {
+  claim date_of(result.first).weekday() == 6 and result.last == result.first + 1
+  claim today <= result.first < today + 7
+
   first = today + (saturday - weekday(today)).floor_mod(7)
   Span { first, last: first + 1 }
 }
@@ -25,6 +28,11 @@ pub fn needs(privilege: Privilege, flights: [Flight], weekend: Span, today: Day)
   }
 
   claim every need in result { is_right(need, flights, weekend, today) }
+
+  // Nothing else is listed, and no day that would do is left out of a window.
+  claim result.map(need => need.condition)
+    == privilege.conditions.filter(it => lacking(it, flights, weekend) > 0)
+  claim every need in result { has_every_day(need.window, need.condition, weekend, today) }
 
   var found = List<Need>()
   for condition in privilege.conditions {
@@ -59,11 +67,22 @@ spec fn is_in_time(condition: Condition, days: Span, weekend: Span, today: Day) 
     and every day in days.first..=days.last { condition.period.drop_day(day) > weekend.last }
 }
 
+spec fn has_every_day(window: Span?, condition: Condition, weekend: Span, today: Day) -> Bool {
+  every day in today..weekend.first {
+    if condition.period.drop_day(day) > weekend.last { window is some(days) and days.has(day) }
+  }
+}
+
 fn window(condition: Condition, weekend: Span, today: Day) -> Span? {
+  claim has_every_day(result, condition, weekend, today)
   claim if result is some(days) { is_in_time(condition, days, weekend, today) }
 
   var first = weekend.first
   while first > today and condition.period.drop_day(first - 1) > weekend.last { first -= 1 }
+  prove every day in today..first { condition.period.drop_day(day) <= weekend.last } by {
+    a_later_flight_never_drops_out_sooner(condition.period, day, first - 1)
+  }
+
   if first == weekend.first { none } else { Span { first, last: weekend.first - 1 } }
 }
 
