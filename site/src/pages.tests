@@ -3,8 +3,9 @@
 import json
 import test_tabs { BrowserTab, css, open_tab, role }
 import ./rules/club { Club }
-import ./rules/fixtures { day, days, flown, hours, launches, months }
+import ./rules/fixtures { days, flown, hours, launches, months }
 import ./rules/flight { Flight }
+import ./rules/habits { Habits }
 import ./rules/logbook { Logbook }
 import ./rules/privilege { Privilege }
 
@@ -32,20 +33,22 @@ pub fn open_with(
   privileges: [Privilege] = small_club,
   flights: [Flight] = small_log,
   pencilled: [Flight] = [],
+  habits: Habits = Habits {},
 ) -> BrowserTab {
+  // Each is entered on its own day. So a test can have a pencilled flight whose day has gone by, or a
+  // logged one that's after today, as when the clock has gone back.
   var book = Logbook()
   for flight in flights {
-    book.log(flight, "", day("2027-03-01")) catch _ { panic("that flight is in the future") }
+    book.log(flight, "", flight.day) catch _ { panic("a flight's own day has come") }
   }
 
-  // Each is pencilled in on its own day, so that a test can have one whose day has gone by.
   for flight in pencilled {
     book.pencil(flight, "", flight.day) catch _ { panic("a flight's own day isn't past") }
   }
 
   tab = open_tab("/")
   tab.store(:unsent, "logbook", json.encode(book))
-  tab.store(:unsent, "club", json.encode(Club { privileges, next_id: 100 }))
+  tab.store(:unsent, "club", json.encode(Club { privileges, habits, next_id: 100 }))
   tab.reload()
   tab
 }

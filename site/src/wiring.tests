@@ -1,0 +1,144 @@
+// The proofs stop at the rules' functions, and the page could still hand them the wrong flights,
+// privileges or days. So this opens it on busy made-up clubs, and compares what it shows with what
+// those functions give when they're called as README.md says.
+import locale { Weekday }
+import random
+import test_tabs { BrowserTab, css }
+import ./pages { open_with, totals, verdicts }
+import ./rules/calendar { Day, Span, date_of }
+import ./rules/fixtures { day, days, hours, launches, months, needing, span }
+import ./rules/flight { Flight, Launch, Role }
+import ./rules/habits { Habits, Season }
+import ./rules/logbook { Entry }
+import ./rules/pencil { countable }
+import ./rules/plan { Goal, Pilot, Plan }
+import ./rules/planner { plan_for }
+import ./rules/privilege { Condition, Governs, Privilege }
+import ./rules/recency { lapse_day }
+import ./views/words
+
+with test_tabs
+
+const today = day("2027-03-01")
+
+// The season is under way, so its first days are behind her.
+const season = Season { opens: 2, closes: 4 }
+const rest_of_season = span("2027-03-01", "2027-04-30")
+
+const governs_choices: List<Governs> = [:nothing, :nothing, :all_solo, :solo_by(:aerotow)]
+
+fn some_condition(edit dice: random.Rng) -> Condition {
+  period = if dice.below(3) == 0 { months(1 + dice.below(2)) } else { days(3 + dice.below(40)) }
+  launch = Launch.all[..2].get(dice.below(5))
+  role = Role.all.get(dice.below(5))
+  if dice.below(4) == 0 {
+    hours(1, period, launch: launch, role: role)
+  } else {
+    launches(1 + dice.below(3), period, launch: launch, role: role)
+  }
+}
+
+fn some_privileges(edit dice: random.Rng) -> List<Privilege> {
+  List.filled_by(
+    5,
+    id => needing(
+      List.filled_by(1 + dice.below(2), _ => some_condition(edit dice)),
+      id: id,
+      governs: governs_choices[dice.below(4)],
+    ),
+  )
+}
+
+fn some_flight(edit dice: random.Rng, when: Day) -> Flight {
+  Flight {
+    day: when,
+    minutes: 5 + dice.below(60),
+    launch: Launch.all[dice.below(2)],
+    role: Role.all[dice.below(2)],
+  }
+}
+
+fn some_habits(edit dice: random.Rng) -> Habits {
+  Habits {
+    season,
+    flying_days: [Weekday(1 + dice.below(4)), Weekday(5 + dice.below(3))],
+    launches_a_day: 2 + dice.below(4),
+    longest_flight: 30 + 15 * dice.below(3),
+    usual_launch: Launch.all[dice.below(3)],
+  }
+}
+
+fn short(when: Day) -> Text {
+  "{["Mar", "Apr", "May"][date_of(when).month - 3]} {date_of(when).day}"
+}
+
+fn expect_plan(tab: BrowserTab, card: Str, plan: Plan) {
+  var sorties = List<Text>(), dates = List<Text>()
+  for at, flight in plan.flights {
+    if plan.flights[..at].has(flight) { continue }
+    sorties.push(words.sortie(flight, times: plan.flights.count(it => it == flight)))
+    if not dates.has(short(flight.day)) { dates.push(short(flight.day)) }
+  }
+
+  expect tab.texts(css("{card} .sorties > div")) == sorties
+  expect tab.texts(css("{card} .trips time")).map(it => Text(it[5..])) == dates
+  expect tab.texts(css("{card} .gaps li")).map(it => Text(it.cut(',').0))
+    == plan.gaps.map(gap => "“{gap.privilege.name}”")
+
+  // The sentence on top promises everything just when nothing is missed.
+  lead = tab.texts(css("{card} .lead"))[0]
+  expect ["No flights were found", "partly", "but for the gaps"].any(it => lead.contains(it))
+    == not plan.gaps.is_empty()
+}
+
+test "the page shows what its rules give for her own flights, club and choices" {
+  set_time_limit(120s)
+  var dice = random.new(each(0..16))
+  privileges = some_privileges(edit dice)
+  habits = some_habits(edit dice)
+  flown = List.filled_by(14, _ => some_flight(edit dice, today - dice.below(30)))
+  saturday = day("2027-03-13") + 7 * dice.below(6)
+  pencilled = [today - 1, today, saturday - 1, saturday, today + dice.below(50)].map(
+    when => some_flight(edit dice, when)
+  )
+  unticked = copy privileges[dice.below(5)]
+
+  tab = open_with(
+    privileges: privileges,
+    flights: flown + [some_flight(edit dice, today + 1)],
+    pencilled: pencilled,
+    habits: habits,
+  )
+  tab.type("Weekend", "{short(saturday)} – {short(saturday + 1)}")
+  tab.click(css(".needs label", text: unticked.name))
+
+  lapses = privileges.map(it => lapse_day(it, flown, today))
+  expect verdicts(tab).filter(it => it.starts_with("Lapses")).map(it => Text(it.cut(',').0))
+    == lapses.filter(it => it > today).map(it => "Lapses {short(it)}")
+
+  entries = List.filled_by(pencilled.size, id => Entry { id, flight: pencilled[id] })
+  counted = countable(entries, privileges, flown, today).map(entry => entry.flight)
+  expect tab.count(css(".pencil-card .warning")) == pencilled.size - counted.size
+
+  pilot = Pilot { flights: flown + counted, privileges, habits, today }
+  expect_plan(tab, ".season-card", plan_for(pilot, Goal {
+    privileges,
+    days: rest_of_season,
+    fly_by: rest_of_season.last,
+  }))
+
+  expect_plan(
+    tab,
+    ".weekend-card",
+    plan_for(
+      Pilot { ..pilot, flights: flown + counted.filter(it => it.day < saturday) },
+      Goal {
+        privileges: privileges.filter(it => it != unticked),
+        days: Span { first: saturday, last: saturday + 1 },
+        fly_by: saturday - 1,
+      },
+    ),
+  )
+
+  expect totals(tab)[0] == "All flights {words.duration(flown.sum(it => it.minutes))} 14 launches"
+}
