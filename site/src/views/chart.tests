@@ -112,3 +112,10 @@ test "a privilege turns amber four weeks before it lapses" {
   tab = open_with(privileges: privileges, flights: [flown("2027-03-01")])
   expect tab.texts(css("[data-status=closing] .verdict")) == ["Lapses Mar 29, in 28 days"]
 }
+
+test "one lapsed privilege among many is enough to change the headline" {
+  privileges =
+    List.filled_by(9, id => needing([launches(if id == 8 { 2 } else { 1 }, days(90))], id: id))
+  tab = open_with(privileges: privileges, flights: [flown("2027-03-01")])
+  expect tab.texts(css("h1")) == ["You hold 8 of your 9 privileges today"]
+}

@@ -1,5 +1,6 @@
 import test_tabs { css, open_tab }
 import ../pages { open_with, totals, verdicts }
+import ../rules/fixtures { flown }
 
 with test_tabs
 
@@ -88,4 +89,17 @@ test "a sample flight that's being corrected doesn't turn real if another tab re
   first.click("Save")
   expect first.texts(css("tbody tr"))
     == ["Feb 20, 2027 22 min Winch Solo Sample Last launch of the day"]
+}
+
+test "if the clock has gone back, a flight is listed, but counts nowhere until its day" {
+  tab = open_with(flights: [flown("2027-03-02", launch: :aerotow), flown("2027-02-01", minutes: 7)])
+  expect tab.count(css(".bar.flown")) == 0 and tab.count(css(".stick.flown")) == 1
+  expect totals(tab) == [
+    "All flights 7 min 1 launch",
+    "Solo 7 min 1 launch",
+    "With instructor 0 min 0 launches",
+    "Winch 7 min 1 launch",
+  ]
+  expect tab.texts(css("tbody tr"))[0]
+    == "Mar 2, 2027 10 min Aerotow Solo Not counted until its day"
 }

@@ -1,4 +1,4 @@
-import test_tabs { BrowserTab, css, role }
+import test_tabs { BrowserTab, css, open_tab, role }
 import ../pages { open_with, verdicts }
 
 with test_tabs
@@ -69,4 +69,43 @@ test "Undo puts a deleted privilege back in its place" {
   expect tab.texts(css(".rules h3")) == ["Solo", "Towing"]
   tab.click("Undo")
   expect rules(tab) == before
+}
+
+test "each privilege that she adds stands beside the others" {
+  tab = open_with()
+  tab.click("Club rules")
+  for name in ["Aerobatics", "Cloud flying"] {
+    tab.click("Add a privilege")
+    tab.type("Name", name)
+    tab.click("Save")
+  }
+
+  expect tab.texts(css(".rules h3"))
+    == ["Solo", "Passengers", "Towing", "Aerobatics", "Cloud flying"]
+}
+
+test "a privilege that's opened and saved still governs the same flights, by the same conditions" {
+  tab = open_tab("/")
+  tab.click("Club rules")
+  before = rules(tab)
+  for name in tab.texts(css(".rules h3")) {
+    tab.click("Change {name}")
+    tab.click("Save")
+  }
+
+  expect rules(tab) == before and before.has("Needed for solo aerotows")
+}
+
+test "two tabs with the form open both get their privileges saved" {
+  tabs = [open_with(privileges: []), open_tab("/")]
+  for at, tab in tabs {
+    tab.click("Club rules")
+    tab.click("Add a privilege")
+    tab.type("Name", "From tab {at}")
+  }
+
+  for tab in tabs { tab.click("Save") }
+  for tab in tabs {
+    expect tab.texts(css(".rules h3")) == ["From tab 0", "From tab 1"]
+  }
 }

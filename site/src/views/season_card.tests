@@ -1,6 +1,7 @@
 import test_tabs { css }
 import ../pages { log_flight, open_with, totals }
-import ../rules/fixtures { days, launches, needing }
+import ../rules/fixtures { days, flown, launches, needing }
+import ../rules/habits { Habits, Season }
 
 with test_tabs
 
@@ -33,6 +34,19 @@ test "days that no flight could cover are named" {
   expect tab.has_text(css(".season-card .lead"), "but for the gaps below")
   expect tab.texts(css(".season-card .gaps li"))
     == ["“Privilege 1”, Apr 2, Apr 9, Apr 16, and 28 more"]
+}
+
+test "a gap past the first three is counted, even if there's just one" {
+  privilege = needing([launches(1, days(5))])
+  april = Habits { season: Season { opens: 4, closes: 4 } }
+  tab = open_with(
+    privileges: [privilege],
+    flights: [flown("2027-03-01")],
+    pencilled: [flown("2027-04-30")],
+    habits: april,
+  )
+  expect tab.texts(css(".season-card .gaps li"))
+    == ["“Privilege 1”, Apr 2, Apr 9, Apr 16, and 1 more"]
 }
 
 test "both plans name every privilege that they can't cover" {

@@ -45,3 +45,12 @@ test "one bad row stops the whole import" {
   expect tab.has_text(css(".toast"), "Nothing was imported. Row 3 has a date that hasn’t come yet.")
   expect totals(tab)[0] == "All flights 0 min 0 launches"
 }
+
+test "a file that isn't UTF-8 is refused" {
+  tab = open_with(flights: [])
+  tab.click("Logbook")
+  tab.add_file("old.csv", "text/csv", concat([header, "2027-02-01,10,winch,no,caf"]) + [0xe9])
+  tab.type(css("input[type=file]"), "old.csv")
+  expect tab.has_text(css(".toast"), "Nothing was imported. Save the file as CSV in UTF-8")
+  expect totals(tab)[0] == "All flights 0 min 0 launches"
+}

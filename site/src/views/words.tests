@@ -13,3 +13,5 @@ expect rule(fixtures.hours(5, months(1))) == "5 h of flying in 1 month"
 
 expect rule(fixtures.hours(5, months(6), launch: :aerotow, role: :solo))
   == "5 h solo from aerotows in 6 months"
+
+expect rule(fixtures.hours(1, months(24), role: :dual)) == "1 h with an instructor in 24 months"
