@@ -60,3 +60,9 @@ test "the gains from logging a flight are told without the pencilled ones" {
     "You now have “Solo” through May 13, “Passengers” through May 13, and “Towing” through Aug 26.",
   )
 }
+
+test "pencilled flights alone leave her with an empty logbook and no privilege" {
+  tab = open_with(flights: [], pencilled: [flown("2027-03-01", minutes: 120, role: :dual); 2])
+  expect tab.texts(css("h1")) == ["Log your recent flights to begin"]
+  expect pages.verdicts(tab) == ["Not current"; 3] and tab.count(css(".bar.pencilled")) == 1
+}
