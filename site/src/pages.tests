@@ -35,8 +35,8 @@ pub fn open_with(
   pencilled: [Flight] = [],
   habits: Habits = Habits {},
 ) -> BrowserTab {
-  // Each is entered on its own day. So a test can have a pencilled flight whose day has gone by, or a
-  // logged one that's after today, as when the clock has gone back.
+  // Each is entered on its own day. So a test can have a pencilled flight whose day has gone by, or
+  // a logged one that's after today, as when the clock has gone back.
   var book = Logbook()
   for flight in flights {
     book.log(flight, "", flight.day) catch _ { panic("a flight's own day has come") }

@@ -99,8 +99,18 @@ fn gaps_left(goal: Goal, flights: [Flight]) -> List<Gap> {
   }
 
   var gaps = List<Gap>()
-  for privilege in goal.privileges {
+  for at, privilege in goal.privileges {
+    // The privileges so far that are missed each have their gap.
+    invariant gaps.map(gap => gap.privilege)
+      == goal.privileges[..at].filter(it => is_missed(it, flights, goal.days))
+
     days = spans_lapsed(privilege, flights, goal.days)
+
+    // A span is never empty, so the first day of the first is one that's missed.
+    prove if days.first() is some(first) { covers(days, first.first) }
+
+    // The test below is therefore the claim's own.
+    prove days.is_empty() == not is_missed(privilege, flights, goal.days)
     if not days.is_empty() { gaps.push(Gap { privilege, days }) }
   }
 

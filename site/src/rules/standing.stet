@@ -3,7 +3,6 @@ import ./calendar { Day, Span, are_apart, covers }
 import ./flight { Flight }
 import ./privilege { Privilege, holds }
 import ./recency { lapse_day, spans_held }
-import ./safety { waiting_never_brings_a_privilege_back }
 
 // A lapse is close when there are no more than four weekends left to head it off.
 const warning_days = 28
@@ -84,11 +83,5 @@ pub proof fn it_lapsed_on_the_day_shown(
           or every day in chart.first..=today { not holds(privilege, flown, day) }
       }
     }
-  }
-
-  prove every day in today..=chart.last {
-    if not holds(privilege, flown, today) { not holds(privilege, flown, day) }
-  } by {
-    waiting_never_brings_a_privilege_back(privilege, flown, today, day)
   }
 }
