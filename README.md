@@ -21,7 +21,7 @@ It opens on a made-up logbook and example rules. Remove the sample flights when 
 1. A privilege holds on a day only if every one of its conditions holds on that day.
 2. A flight counts only for conditions that match its launch method and your role.
 3. Imagined flights never appear in the totals. Nor do they move a lapse date or a solid bar.
-4. A plan never sends you solo without the privileges that solo flight needs, and it names the days that it can't cover.
+4. A plan never sends you solo without the privileges that solo flight needs, even one that you've unticked for a weekend. It names every privilege that it can't cover, and the days: the page gives the first three stretches of each, and counts the rest.
 
 The brief left these open. Check them against your club's wording.
 
@@ -30,25 +30,30 @@ The brief left these open. Check them against your club's wording.
 - **Each privilege stands alone.** Passengers can be current while solo has lapsed, unless you give it solo's conditions too. A lapsed one comes back as soon as its counts are met.
 - **A plan may use your flying days before the season opens,** and may let a privilege lapse until then. It flies as late as it can, so it leaves no slack for bad weather.
 - **A weekend is a Saturday and a Sunday,** and a privilege has to hold on both. What each one needs is worked out from logged flights alone. The flights suggested below that also count on pencilled ones.
-- **A pencilled flight isn't counted** once its day has gone by, or if it's a solo that you wouldn't be current for.
+- **A pencilled flight isn't counted** once its day has gone by, or if it's a solo that you wouldn't be current for. A day's flights with an instructor are taken first, and then its solos in the order that you pencilled them. One that isn't counted takes up none of its day's launches in a plan.
 - **An import** skips flights that are logged already, removes the sample, and is refused whole if any row is wrong.
 
 ## What's proved
 
-The definitions are in site/src/rules/privilege.stet, and follow rules 1 and 2. These hold for any flights and rules.
+The definitions are in site/src/rules/privilege.stet, and follow rules 1 and 2. The proofs hold for any flights and rules. They cover the functions in site/src/rules, on calls that return, and stop where the page hands those its flights and draws their answers. No rule rests on a `tested claim`.
 
 - **Lapses.** The lapse day is the first day, from today on, when a privilege doesn't hold. The stretches for its bars, and each day's count, are exact. So is the day that a flight drops out.
+- **Standing.** A privilege is marked as lapsed just when it doesn't hold today, and has a warning just when it holds but will lapse within 28 days. "Lapsed on" is the day after you last held it, if that's on the chart. "Next to lapse" has just those that you hold and that go soonest.
 - **No false comfort.** An empty logbook gives no privilege. A flight of the wrong launch or role, or on a later day, adds nothing. Flying never costs a privilege, and waiting never brings one back.
-- **Totals.** They add up exactly the logged flights dated up to today, whatever is pencilled in. Logging refuses a flight just when it's dated after today. Pencilling in and rubbing out leave the logged flights alone.
-- **Plans.** Every plan goes through a proved check, which drops any flight that's in the past, too late, too long, not on a flying day, or a solo that you couldn't make. It reports no gap just when every privilege asked for would hold on every day, and each gap has exactly the days that are missed. Finding the flights is only tested.
-- **Weekends.** Each condition that's short is listed. Flying that amount on the days shown meets it on both days, and flying less doesn't. That the days shown are all that would do is only tested.
-- **Pencilled flights.** None that's counted is in the past, or is a solo that you couldn't make. That the others are counted is only tested.
+- **Totals.** They add up exactly the logged flights dated up to today, whatever is pencilled in.
+- **The logbook.** Logging refuses a flight just when it's dated after today. Otherwise it enters it once, in the place of the one that it corrects, and removes its pencilled copy. Pencilling in and rubbing out leave the logged flights alone. Each change touches only the flight with its id, and keeps ids distinct. That Undo never brings back an id that a pencilled flight has is only tested.
+- **Imports.** A sheet with no future dates is accepted, and your own flights stay as they were. You end up with each flight as often as the logbook or the sheet had it, whichever is more. Reading the sheet, and carrying its notes over, are only tested.
+- **Club rules.** Saving or deleting a privilege keeps those with other ids. That a new one's id is unused is only tested.
+- **Plans.** Whatever the planner proposes is checked on every call, and that check is proved. No flight that it keeps is in the past, too late, too long, not on a flying day, or a solo that you couldn't make. None takes its day past your most launches, counting the flights that the plan takes as given. A proposal with no such flight is kept whole. Each privilege asked for that would be missed has one gap, with exactly the days that are missed, and there are no other gaps. Finding the flights is only tested.
+- **Weekends.** Just the conditions that are short are listed. Flying that amount on the days shown meets it on both days, and flying less doesn't. The days shown are all those, from today until the weekend, on which a flight would count for both days.
+- **Pencilled flights.** Each that's counted was pencilled in, and is counted once. None is in the past, or is a solo that you couldn't make. Every other is counted, though where a solo needs another solo on its own day, the proof says only that counting it is safe.
 
 ## What's only tested
 
-- **The planner.** On generated clubs it's judged by a separate, plain model: no flight is spare, no day has too many launches, and the check drops nothing. Its plans are short, but may not be the shortest. With tight rules it may report a gap that some cleverer plan could cover.
-- **The page:** which flights it hands to the proved functions, its words and drawings, its forms, saving, two tabs at once, and a logbook of 6,000 flights.
-- Weekdays, the season's dates, reading lengths and conditions, and CSV.
+- **The planner.** It's judged by a separate, plain model, on generated clubs with periods of days and months, pencilled flights, and goals for a season or a weekend. No flight is spare, the check drops nothing, and there's no needless gap for a lone condition, or for a weekend with room to spare. Its plans are short, but may not be the shortest. With tight rules it may report a gap that some cleverer plan could cover.
+- **What the page hands to the proved functions.** So the second half of rule 3, and rule 4 for unticked privileges, rest on tests. site/src/imagined.tests reads the page's logged figures with and without imagined flights, and wiring.tests compares its lapses, plans and totals with the rules' own answers on 16 busy clubs.
+- **The rest of the page:** its words and drawings, its forms, saving, two tabs at once, and a logbook of 6,000 flights.
+- The season's dates, reading lengths and conditions, and CSV.
 
 ## The code
 
