@@ -103,3 +103,15 @@ test "a chosen weekend that goes by gives way to the next" {
   wait(24h)
   expect listed(tab, ".lacking") == ["Needs 1 launch by Mar 12"]
 }
+
+test "a plan doesn't get round her lapsed launches with one that her club may not have" {
+  privileges = [
+    needing([launches(1, days(90), launch: :winch)], id: 1, governs: :solo_by(:winch)),
+    needing([launches(1, days(90), launch: :aerotow)], id: 2, governs: :solo_by(:aerotow)),
+    needing([launches(2, days(90), role: :solo)], id: 3),
+  ]
+  tab = open_with(privileges: privileges, flights: [])
+  for name in ["Privilege 1", "Privilege 2"] { tab.click(css(".needs label", text: name)) }
+  expect listed(tab, ".sorties > div")
+    == ["1 winch launch with an instructor, 10 min", "2 solo winch launches, 10 min each"]
+}
