@@ -168,6 +168,15 @@ test "the check never has to turn down a flight that the planner proposes" (club
   }
 }
 
+test "a plan launches her by the winch, which is her usual way, or as a rule names" (club: Club) {
+  (pilot, goal) = club.full()
+  named = club.privileges.flat_map(it => [it.first.method, it.second?.method, it.governs else none])
+  for flight in plan_for(pilot, goal).flights {
+    expect flight.launch is :winch
+      or (flight.launch is :aerotow and named.has(some(Method.aerotow)))
+  }
+}
+
 test "a plan's gaps are the days that it leaves uncovered" (club: Club) {
   (pilot, goal) = club.full()
   plan = plan_for(pilot, goal)

@@ -2,7 +2,7 @@
 // planner only proposes flights. Whatever it comes up with, the proved check here has the last
 // word.
 import ./calendar { Day, Span, covers }
-import ./flight { Flight }
+import ./flight { Flight, Launch }
 import ./habits { Habits }
 import ./privilege { Privilege, holds, may_solo }
 import ./recency { is_allowed, spans_lapsed }
@@ -10,6 +10,16 @@ import ./recency { is_allowed, spans_lapsed }
 // `flights` are those that the plan takes as given: the logged ones, and any that she has pencilled
 // in.
 pub data Pilot { flights: List<Flight>, privileges: List<Privilege>, habits: Habits, today: Day }
+
+// Her club may not have a launch that neither she nor its rules have named. No privilege governs such
+// a launch, so it would otherwise be a way to go solo when everything has lapsed.
+pub fn Pilot.can_launch_by(self, launch: Launch) -> Bool {
+  launch == @habits.usual_launch
+    or @privileges.any(
+      privilege => privilege.governs == :solo_by(launch)
+        or privilege.conditions.any(condition => condition.launch == some(launch))
+    )
+}
 
 // The privileges to hold on each of some days, by flying no later than `fly_by`.
 pub data Goal { privileges: List<Privilege>, days: Span, fly_by: Int }
@@ -48,6 +58,7 @@ pub spec fn is_flyable(pilot: Pilot, goal: Goal, flights: [Flight]) -> Bool {
     pilot.today <= flight.day <= goal.fly_by
       and pilot.habits.flies_on(flight.day)
       and flight.minutes <= pilot.habits.longest_flight
+      and pilot.can_launch_by(flight.launch)
       and launches_on(flight.day, pilot.flights + flights[..at]) < pilot.habits.launches_a_day
       and (flight.role is :dual
         or may_solo(pilot.privileges, pilot.flights + flights[..at], flight.launch, flight.day))
