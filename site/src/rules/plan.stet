@@ -11,8 +11,8 @@ import ./recency { is_allowed, spans_lapsed }
 // in.
 pub data Pilot { flights: List<Flight>, privileges: List<Privilege>, habits: Habits, today: Day }
 
-// Her club may not have a launch that neither she nor its rules have named. No privilege governs such
-// a launch, so it would otherwise be a way to go solo when everything has lapsed.
+// Her club may not have a launch that neither she nor its rules have named. No privilege governs
+// such a launch, so it would otherwise be a way to go solo when everything has lapsed.
 pub fn Pilot.can_launch_by(self, launch: Launch) -> Bool {
   launch == @habits.usual_launch
     or @privileges.any(
@@ -79,6 +79,7 @@ fn flyable(pilot: Pilot, goal: Goal, proposed: [Flight]) -> List<Flight> {
     suits_her = pilot.today <= flight.day <= goal.fly_by
       and pilot.habits.flies_on(flight.day)
       and flight.minutes <= pilot.habits.longest_flight
+      and pilot.can_launch_by(flight.launch)
       and before.count(it => it.day == flight.day) < pilot.habits.launches_a_day
     if suits_her and is_allowed(flight, pilot.privileges, before) {
       kept.push(flight)

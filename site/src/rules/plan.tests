@@ -23,7 +23,12 @@ test "a solo flight can't win back the privilege that it needs" {
 }
 
 test "a privilege for the winch doesn't govern an aerotow" {
-  expect Plan.checked(pilot, goal, [flown("2027-03-06", launch: :aerotow)]).flights.size == 1
+  towed = Pilot { ..pilot, habits: Habits { usual_launch: :aerotow } }
+  expect Plan.checked(towed, goal, [flown("2027-03-06", launch: :aerotow)]).flights.size == 1
+}
+
+test "a flight is turned down if neither she nor the rules name its launch" {
+  expect Plan.checked(pilot, goal, [flown("2027-03-06", launch: :aerotow)]).flights == []
 }
 
 test "a flight is turned down if it's in the past, on a weekday, too late or too long" {

@@ -15,10 +15,11 @@ pub type Strategy = let_solo_lapse | keep_solo
 // have been tried, the search stops, and the plan reports the rest as gaps.
 const max_tries = 4000
 
-type Search { draft: Draft, goal: Goal, habits: Habits, tries: Int = 0 }
+type Search { draft: Draft, goal: Goal, habits: Habits, launches: List<Launch>, tries: Int = 0 }
 
 pub fn search(pilot: Pilot, goal: Goal, strategy: Strategy) -> Draft {
-  var state = Search { draft: Draft(pilot, goal), goal, habits: pilot.habits }
+  launches = Launch.all.filter(it => pilot.can_launch_by(it))
+  var state = Search { draft: Draft(pilot, goal), goal, habits: pilot.habits, launches }
 
   // Privileges with the fussiest conditions go first, as their flights will serve the others too.
   order = List
@@ -128,7 +129,7 @@ fn Search.add(edit self, flight: Flight) -> Bool {
 // conditions come first, and then those by her usual launch and with no instructor.
 fn Search.choices(self, condition: Condition, day: Day, deadline: Deadline) -> List<Flight> {
   var flights = List<Flight>()
-  for launch in Launch.all {
+  for launch in @launches {
     for role in roles_for(condition, deadline) {
       flight = Flight { day, minutes: @habits.longest_flight, launch, role }
       if condition.matches(flight) { flights.push(flight) }
