@@ -1,6 +1,6 @@
 import test_tabs { BrowserTab, css, role, wait }
 import ../pages { fill_flight, open_with, small_club, totals, verdicts }
-import ../rules/fixtures { flown }
+import ../rules/fixtures { days, flown, launches, needing }
 
 with test_tabs
 
@@ -104,4 +104,12 @@ test "rubbing out a flight that later ones rest on plans them again, without dou
     == ["Sun, Aug 1 1 solo winch launch, 55 min", "Sun, Sep 12 2 solo winch launches, 10 min each"]
   tab.click("Pencil in the season")
   expect pencilled(tab) == before
+}
+
+test "a solo that another on its day allows is counted, and listed after that one" {
+  towing = needing([launches(1, days(90), role: :solo)], governs: :solo_by(:aerotow))
+  day_out = [flown("2027-03-28", launch: :aerotow), flown("2027-03-28")]
+  tab = open_with(privileges: [towing], flights: [], pencilled: day_out)
+  expect tab.texts(css(".pencil-card .sorties > *"))
+    == ["1 solo winch launch, 10 min", "1 solo aerotow, 10 min"]
 }
