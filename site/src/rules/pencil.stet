@@ -25,9 +25,9 @@ pub fn countable(
     result.count(it => it == entry) <= pencilled.count(it => it == entry)
   }
 
-  // And nothing that she could surely fly is left out.
+  // And a flight is left out only if she couldn't fly it even after all those that are counted.
   claim every entry in pencilled {
-    if is_sure(entry.flight, result, privileges, flown, today) { result.has(entry) }
+    result.has(entry) or not can_follow(entry.flight, result, privileges, flown, today)
   }
 
   var kept = List<Entry>(), before: List<Flight> = flown
@@ -39,11 +39,6 @@ pub fn countable(
       kept.count(it => it == other) <= ordered[..at].count(it => it == other)
     }
 
-    invariant every done in ordered[..at] {
-      if is_sure(done.flight, kept, privileges, flown, today) { kept.has(done) }
-    }
-
-    proof more_flights_allow_no_less(entry.flight, kept, privileges, flown)
     if entry.flight.day >= today and is_allowed(entry.flight, privileges, before) {
       kept.push(entry)
       before.push(entry.flight)
@@ -60,43 +55,18 @@ spec fn is_countable(
   today: Day,
 ) -> Bool {
   every at, entry in entries {
-    entry.flight.day >= today
-      and (entry.flight.role is :dual
-        or may_solo(
-          privileges,
-          flown + entries[..at].map(it => it.flight),
-          entry.flight.launch,
-          entry.flight.day,
-        ))
+    can_follow(entry.flight, entries[..at], privileges, flown, today)
   }
 }
 
-// She could fly it in whatever order she took that day's solo flights.
-spec fn is_sure(
+spec fn can_follow(
   flight: Flight,
-  kept: [Entry],
+  earlier: [Entry],
   privileges: [Privilege],
   flown: [Flight],
   today: Day,
 ) -> Bool {
   flight.day >= today
     and (flight.role is :dual
-      or may_solo(privileges, flown + ahead_of(flight, kept), flight.launch, flight.day))
-}
-
-spec fn ahead_of(solo: Flight, entries: [Entry]) -> [Flight] {
-  entries
-    .map(it => it.flight)
-    .filter(it => it.day < solo.day or (it.day == solo.day and it.role is :dual))
-}
-
-proof fn more_flights_allow_no_less(
-  solo: Flight,
-  kept: [Entry],
-  privileges: [Privilege],
-  flown: [Flight],
-) {
-  claim if may_solo(privileges, flown + ahead_of(solo, kept), solo.launch, solo.day) {
-    may_solo(privileges, flown + kept.map(it => it.flight), solo.launch, solo.day)
-  }
+      or may_solo(privileges, flown + earlier.map(it => it.flight), flight.launch, flight.day))
 }
