@@ -12,6 +12,7 @@ pub fn in_flying_order(entries: [Entry]) -> List<Entry> {
 
 // A pencilled flight whose day has gone by counts for nothing until she logs it. Nor does a solo
 // flight that she wouldn't be allowed to make, or a lapsed privilege could seem to renew itself.
+// Each day's flights are returned in an order that she could fly them in.
 pub fn countable(
   pencilled: [Entry],
   privileges: [Privilege],
@@ -31,21 +32,44 @@ pub fn countable(
   }
 
   var kept = List<Entry>(), before: List<Flight> = flown
-  ordered = in_flying_order(pencilled)
-  for at, entry in ordered {
+  var waiting = in_flying_order(pencilled)
+
+  // One solo may allow another that's listed before it, so go round until no more are allowed.
+  loop {
     invariant is_countable(kept, privileges, flown, today)
     invariant before == flown + kept.map(it => it.flight)
-    invariant every other: Entry {
-      kept.count(it => it == other) <= ordered[..at].count(it => it == other)
+    invariant every entry: Entry {
+      kept.count(it => it == entry) + waiting.count(it => it == entry)
+        == pencilled.count(it => it == entry)
     }
 
-    if entry.flight.day >= today and is_allowed(entry.flight, privileges, before) {
-      kept.push(entry)
-      before.push(entry.flight)
+    var left_out = List<Entry>()
+    for at, entry in waiting {
+      invariant is_countable(kept, privileges, flown, today)
+      invariant before == flown + kept.map(it => it.flight)
+      invariant every other: Entry {
+        kept.count(it => it == other)
+            + left_out.count(it => it == other)
+            + waiting[at..].count(it => it == other)
+          == pencilled.count(it => it == other)
+      }
+
+      invariant left_out.size <= at
+      invariant if left_out.size == at {
+        every other in left_out { not can_follow(other.flight, kept, privileges, flown, today) }
+      }
+
+      if entry.flight.day >= today and is_allowed(entry.flight, privileges, before) {
+        kept.push(entry)
+        before.push(entry.flight)
+      } else {
+        left_out.push(entry)
+      }
     }
+
+    if left_out.size == waiting.size { return kept }
+    waiting = left_out
   }
-
-  kept
 }
 
 spec fn is_countable(

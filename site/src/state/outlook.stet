@@ -1,6 +1,6 @@
 // What follows from the logbook and the rules. Nothing here is saved.
 import ../rules/calendar { Span, date_of, later }
-import ../rules/pencil { countable }
+import ../rules/pencil { countable, in_flying_order }
 import ../rules/plan { Goal, Pilot }
 import ../rules/planner { plan_for }
 import ../rules/standing { standing_of }
@@ -23,6 +23,10 @@ pub live standings = saved.privileges.map(it => standing_of(it, @flown, clock.to
 // These are the pencilled flights that the plans can count on.
 pub live intended_entries = countable(saved.book.pencilled, saved.privileges, @flown, clock.today)
 pub live intended = @intended_entries.map(entry => entry.flight)
+
+// And these are the rest.
+pub live uncounted_entries =
+  in_flying_order(saved.book.pencilled).filter(it => not @intended_entries.has(it))
 
 pub live rest_of_season = Span { first: max(clock.today, @season.first), last: @season.last }
 

@@ -2,7 +2,6 @@
 import icons { Icon }
 import widgets/dialog
 import ../rules/logbook { Entry }
-import ../rules/pencil { in_flying_order }
 import ../state/clock
 import ../state/outlook
 import ../state/saved
@@ -11,7 +10,8 @@ import ./flight_form { log_a_flight, pencil_in }
 import ./words
 
 pub view PencilCard() {
-  live entries = in_flying_order(saved.book.pencilled)
+  live entries =
+    (outlook.intended_entries + outlook.uncounted_entries).sorted_by(it => it.flight.day)
 
   <section class="card stack pencil-card" aria-labelledby="pencil-title">
     <div class="row">

@@ -40,8 +40,7 @@ pub view PlanDetails(plan: Plan, lead: Str, intended: [Flight], button: Str) {
 // A plan can repeat a pencilled solo flight that isn't counted yet, by putting before it the
 // flights that would allow it. Such a flight mustn't be pencilled in twice.
 fn pencil_in(plan: Plan) {
-  uncounted =
-    saved.book.pencilled.filter(it => not outlook.intended_entries.has(it)).map(it => it.flight)
+  uncounted = outlook.uncounted_entries.map(it => it.flight)
   saved.pencil_all(not_among(plan.flights, uncounted, flight => flight)) catch _ {
     panic("a plan has no flights in the past")
   }
