@@ -113,3 +113,23 @@ test "a solo that another on its day allows is counted, and listed after that on
   expect tab.texts(css(".pencil-card .sorties > *"))
     == ["1 solo winch launch, 10 min", "1 solo aerotow, 10 min"]
 }
+
+test "both plans go round a day that's full of solos that they would make countable" {
+  solo = needing([launches(1, days(300))], governs: :all_solo)
+  tab = open_with(privileges: [solo], flights: [], pencilled: [flown("2027-03-28"); 4])
+  for card in [".season-card", ".weekend-card"] {
+    expect tab.texts(css("{card} .trips > li"))
+      == ["Sat, Mar 27 1 winch launch with an instructor, 10 min"]
+  }
+}
+
+test "a plan may still repeat the solos that are waiting on a full day" {
+  privileges = [
+    needing([launches(1, days(300))], id: 1, governs: :all_solo),
+    needing([launches(3, days(300), role: :solo)], id: 2),
+  ]
+  tab = open_with(privileges: privileges, flights: [], pencilled: [flown("2027-03-27"); 3])
+  tab.click("Pencil in the season")
+  expect tab.texts(css(".pencil-card time")) == ["Sat, Mar 27"; 4]
+  expect tab.count(css(".pencil-card .warning")) == 0
+}
