@@ -7,9 +7,16 @@ import ./habits { Habits }
 import ./privilege { Privilege, holds, may_solo }
 import ./recency { is_allowed, spans_lapsed }
 
-// `flights` are those that the plan takes as given: the logged ones, and any that she has pencilled
-// in.
-pub data Pilot { flights: List<Flight>, privileges: List<Privilege>, habits: Habits, today: Day }
+// `flights` are those that the plan takes as given: the logged ones, and the pencilled ones that
+// count. The other pencilled ones are `uncounted`. They earn her nothing, but still take up their
+// day.
+pub data Pilot {
+  flights: List<Flight>,
+  uncounted: List<Flight> = [],
+  privileges: List<Privilege>,
+  habits: Habits,
+  today: Day,
+}
 
 // Her club may not have a launch that neither she nor its rules have named. No privilege governs
 // such a launch, so it would otherwise be a way to go solo when everything has lapsed.
@@ -33,9 +40,9 @@ pub fn Plan.checked(pilot: Pilot, goal: Goal, proposed: [Flight]) -> Plan {
   claim is_flyable(pilot, goal, result.flights)
   claim are_the_gaps(result.gaps, goal, pilot.flights + result.flights)
 
-  // No day that it uses ends up with too many launches, counting those that she has on it already.
+  // Once it's pencilled in, no day that it uses has too many launches, counted or not.
   claim every flight in result.flights {
-    launches_on(flight.day, pilot.flights + result.flights) <= pilot.habits.launches_a_day
+    launches_on(flight.day, diary(pilot, result.flights)) <= pilot.habits.launches_a_day
   }
 
   // It turns nothing down without cause.
@@ -59,10 +66,23 @@ pub spec fn is_flyable(pilot: Pilot, goal: Goal, flights: [Flight]) -> Bool {
       and pilot.habits.flies_on(flight.day)
       and flight.minutes <= pilot.habits.longest_flight
       and pilot.can_launch_by(flight.launch)
-      and launches_on(flight.day, pilot.flights + flights[..at]) < pilot.habits.launches_a_day
+      and launches_on(flight.day, diary(pilot, flights[..at + 1])) <= pilot.habits.launches_a_day
       and (flight.role is :dual
         or may_solo(pilot.privileges, pilot.flights + flights[..at], flight.launch, flight.day))
   }
+}
+
+// Every flight that she would have, logged or pencilled, once these were pencilled in.
+spec fn diary(pilot: Pilot, planned: [Flight]) -> [Flight] {
+  pilot.flights + pilot.uncounted + additions(planned, pilot.uncounted)
+}
+
+// A plan can repeat an uncounted solo, by putting before it the flights that would allow it. That's
+// still one flight, and each uncounted one accounts for just one of the plan's.
+spec fn additions(planned: [Flight], uncounted: [Flight]) -> [Flight] {
+  last = planned.last() else return []
+  is_repeat = planned.count(it => it == last) <= uncounted.count(it => it == last)
+  additions(planned[..planned.size - 1], uncounted) + if is_repeat { [] } else { [last] }
 }
 
 spec fn launches_on(day: Day, flights: [Flight]) -> Int { flights.count(it => it.day == day) }
