@@ -7,7 +7,7 @@ import test_tabs { BrowserTab, css }
 import ./pages { open_with, totals, verdicts }
 import ./rules/calendar { Day, Span, date_of }
 import ./rules/fixtures { day, days, hours, launches, months, needing, span }
-import ./rules/flight { Flight, Launch, Role }
+import ./rules/flight { Flight, Launch, Role, not_among }
 import ./rules/habits { Habits, Season }
 import ./rules/logbook { Entry }
 import ./rules/pencil { countable }
@@ -120,7 +120,8 @@ test "the page shows what its rules give for her own flights, club and choices" 
   counted = countable(entries, privileges, flown, today).map(entry => entry.flight)
   expect tab.count(css(".pencil-card .warning")) == pencilled.size - counted.size
 
-  pilot = Pilot { flights: flown + counted, privileges, habits, today }
+  uncounted = not_among(pencilled, counted, flight => flight)
+  pilot = Pilot { flights: flown + counted, uncounted, privileges, habits, today }
   expect_plan(tab, ".season-card", plan_for(pilot, Goal {
     privileges,
     days: rest_of_season,

@@ -60,7 +60,11 @@ pub type Draft {
   room: List<Int>,
 }
 
-pub fn Draft.new(pilot: Pilot, goal: Goal) -> Draft {
+// A plan often turns out to repeat her uncounted flights, so a hopeful draft leaves them no room of
+// their own. A certain one fits in beside them.
+pub type Fit = hopeful | certain
+
+pub fn Draft.new(pilot: Pilot, goal: Goal, fit: Fit = :certain) -> Draft {
   days = Span { first: pilot.today, last: goal.days.last }
   tracks = pilot.privileges.map(privilege => Track {
     privilege,
@@ -77,7 +81,8 @@ pub fn Draft.new(pilot: Pilot, goal: Goal) -> Draft {
     }
   })
 
-  for flight in pilot.flights {
+  booked = if fit is :certain { pilot.flights + pilot.uncounted } else { pilot.flights }
+  for flight in booked {
     if days.has(flight.day) { room[flight.day - days.first] -= 1 }
   }
 

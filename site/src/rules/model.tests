@@ -6,6 +6,8 @@ import ./draft { Draft }
 import ./fixtures { day }
 import ./flight { Flight, Launch, Role }
 import ./habits { Habits }
+import ./logbook { Entry }
+import ./pencil { countable }
 import ./plan { Goal, Pilot }
 import ./planner { plan_for, propose }
 import ./privilege { Condition, Governs, Privilege }
@@ -174,6 +176,34 @@ test "a plan launches her by the winch, which is her usual way, or as a rule nam
   for flight in plan_for(pilot, goal).flights {
     expect flight.launch is :winch
       or (flight.launch is :aerotow and named.has(some(Method.aerotow)))
+  }
+}
+
+// Sorts her pencilled flights into the counted and the rest, as the page does.
+fn with_pencilled(pilot: Pilot, logged: [Flight], pencilled: [Flight]) -> Pilot {
+  entries = List.filled_by(pencilled.size, id => Entry { id, flight: pencilled[id] })
+  counted = countable(entries, pilot.privileges, logged, today)
+  Pilot {
+    ..pilot,
+    flights: logged + counted.map(it => it.flight),
+    uncounted: entries.filter(it => not counted.has(it)).map(it => it.flight),
+  }
+}
+
+test "once a plan is pencilled in, it all counts, and none of its days is overfull" (club: Club) {
+  (given, goal) = club.full()
+  logged = given.flights[..club.flights.count(it => it is not none)]
+  pencilled = given.flights[logged.size..]
+  pilot = with_pencilled(given, logged, pencilled)
+  plan = plan_for(pilot, goal)
+  expect plan.flights == propose(pilot, goal)
+
+  after = with_pencilled(given, logged, pencilled + plan.to_pencil_in)
+  for flight in plan.flights {
+    expect after.flights.count(it => it == flight)
+      >= (pilot.flights + plan.flights).count(it => it == flight)
+    expect (after.flights + after.uncounted).count(it => it.day == flight.day)
+      <= club.launches_a_day
   }
 }
 

@@ -34,11 +34,17 @@ pub data Goal { privileges: List<Privilege>, days: Span, fly_by: Int }
 // The days when a privilege still wouldn't hold.
 pub data Gap { privilege: Privilege, days: List<Span> }
 
-pub type Plan { pub readonly flights: List<Flight>, pub readonly gaps: List<Gap> }
+// `to_pencil_in` are those of its flights that she hasn't pencilled in already.
+pub type Plan {
+  pub readonly flights: List<Flight>,
+  pub readonly to_pencil_in: List<Flight>,
+  pub readonly gaps: List<Gap>,
+}
 
 pub fn Plan.checked(pilot: Pilot, goal: Goal, proposed: [Flight]) -> Plan {
   claim is_flyable(pilot, goal, result.flights)
   claim are_the_gaps(result.gaps, goal, pilot.flights + result.flights)
+  claim result.to_pencil_in == additions(result.flights, pilot.uncounted)
 
   // Once it's pencilled in, no day that it uses has too many launches, counted or not.
   claim every flight in result.flights {
@@ -55,8 +61,8 @@ pub fn Plan.checked(pilot: Pilot, goal: Goal, proposed: [Flight]) -> Plan {
     }
   }
 
-  flights = flyable(pilot, goal, proposed)
-  Plan { flights, gaps: gaps_left(goal, pilot.flights + flights) }
+  (flights, to_pencil_in) = flyable(pilot, goal, proposed)
+  Plan { flights, to_pencil_in, gaps: gaps_left(goal, pilot.flights + flights) }
 }
 
 // It never sends her solo without the privilege, or flying on a day that she can't or that's full.
@@ -87,27 +93,43 @@ spec fn additions(planned: [Flight], uncounted: [Flight]) -> [Flight] {
 
 spec fn launches_on(day: Day, flights: [Flight]) -> Int { flights.count(it => it.day == day) }
 
-// Goes through the proposed flights in order, and keeps those that she could really fly.
-fn flyable(pilot: Pilot, goal: Goal, proposed: [Flight]) -> List<Flight> {
-  claim is_flyable(pilot, goal, result)
-  claim if is_flyable(pilot, goal, proposed) { result == proposed }
+// Goes through the proposed flights in order, and keeps those that she could really fly. Returns
+// those, and then the ones among them that would be new to her diary.
+fn flyable(pilot: Pilot, goal: Goal, proposed: [Flight]) -> (List<Flight>, List<Flight>) {
+  claim is_flyable(pilot, goal, result.0) and result.1 == additions(result.0, pilot.uncounted)
+  claim if is_flyable(pilot, goal, proposed) { result.0 == proposed }
+  claim every flight in result.0 {
+    launches_on(flight.day, diary(pilot, result.0)) <= pilot.habits.launches_a_day
+  }
 
-  var kept = List<Flight>(), before = pilot.flights
-  for flight in proposed {
+  var kept = List<Flight>(), added = List<Flight>(), before = pilot.flights
+  booked = pilot.flights + pilot.uncounted
+  for at, flight in proposed {
     invariant is_flyable(pilot, goal, kept) and before == pilot.flights + kept
+    invariant added == additions(kept, pilot.uncounted)
+    invariant if is_flyable(pilot, goal, proposed) { kept == proposed[..at] }
+    invariant every it in kept {
+      launches_on(it.day, diary(pilot, kept)) <= pilot.habits.launches_a_day
+    }
 
+    is_repeat = kept.count(it => it == flight) < pilot.uncounted.count(it => it == flight)
+    addition: List<Flight> = if is_repeat { [] } else { [flight] }
+    that_day = booked.filter(it => it.day == flight.day)
+      + added.filter(it => it.day == flight.day)
+      + addition
     suits_her = pilot.today <= flight.day <= goal.fly_by
       and pilot.habits.flies_on(flight.day)
       and flight.minutes <= pilot.habits.longest_flight
       and pilot.can_launch_by(flight.launch)
-      and before.count(it => it.day == flight.day) < pilot.habits.launches_a_day
+      and that_day.size <= pilot.habits.launches_a_day
     if suits_her and is_allowed(flight, pilot.privileges, before) {
       kept.push(flight)
       before.push(flight)
+      added.extend(addition)
     }
   }
 
-  kept
+  (kept, added)
 }
 
 // Each privilege that would be missed has one gap, with exactly the days when it wouldn't hold.

@@ -1,4 +1,5 @@
 // Plans the flights that meet a goal.
+import ./draft { Fit }
 import ./flight { Flight, trips }
 import ./plan { Goal, Pilot, Plan, are_the_gaps, is_flyable }
 import ./search { Strategy, search }
@@ -12,8 +13,14 @@ pub fn plan_for(pilot: Pilot, goal: Goal) -> Plan {
 }
 
 pub fn propose(pilot: Pilot, goal: Goal) -> List<Flight> {
+  hopeful = best_flights(pilot, goal, :hopeful)
+  if Plan.checked(pilot, goal, hopeful).flights == hopeful { return hopeful }
+  best_flights(pilot, goal, :certain)
+}
+
+fn best_flights(pilot: Pilot, goal: Goal, fit: Fit) -> List<Flight> {
   drafts = Strategy.all.map(
-    strategy => tidied(search(pilot, goal, strategy), goal, pilot.habits.usual_launch)
+    strategy => tidied(search(pilot, goal, strategy, fit), goal, pilot.habits.usual_launch)
   )
   best = drafts.min_by(
     draft => (-draft.days_covered(goal), draft.flights.size, trips(draft.flights).size)

@@ -1,7 +1,7 @@
 // Finds flights that meet a goal. It walks forward a day at a time, and wherever a privilege would
 // lapse it adds flights as late as it can, since the latest flight lasts the longest.
 import ./calendar { Day }
-import ./draft { Deadline, Draft, Tally }
+import ./draft { Deadline, Draft, Fit, Tally }
 import ./flight { Flight, Launch, Role }
 import ./habits { Habits }
 import ./plan { Goal, Pilot }
@@ -17,9 +17,9 @@ const max_tries = 4000
 
 type Search { draft: Draft, goal: Goal, habits: Habits, launches: List<Launch>, tries: Int = 0 }
 
-pub fn search(pilot: Pilot, goal: Goal, strategy: Strategy) -> Draft {
+pub fn search(pilot: Pilot, goal: Goal, strategy: Strategy, fit: Fit) -> Draft {
   launches = Launch.all.filter(it => pilot.can_launch_by(it))
-  var state = Search { draft: Draft(pilot, goal), goal, habits: pilot.habits, launches }
+  var state = Search { draft: Draft(pilot, goal, fit: fit), goal, habits: pilot.habits, launches }
 
   // Privileges with the fussiest conditions go first, as their flights will serve the others too.
   order = List

@@ -32,6 +32,7 @@ pub live rest_of_season = Span { first: max(clock.today, @season.first), last: @
 
 pub live pilot = Pilot {
   flights: @flown + @intended,
+  uncounted: @uncounted_entries.map(entry => entry.flight),
   privileges: saved.privileges,
   habits: saved.habits,
   today: clock.today,

@@ -1,9 +1,8 @@
 // The parts that the season's plan and the weekend's have in common.
 import icons { Icon }
 import locale
-import ../rules/flight { Flight, not_among, trips }
+import ../rules/flight { Flight, trips }
 import ../rules/plan { Gap, Plan }
-import ../state/outlook
 import ../state/saved
 import ./dates
 import ./words
@@ -37,13 +36,8 @@ pub view PlanDetails(plan: Plan, lead: Str, intended: [Flight], button: Str) {
   if not plan.gaps.is_empty() { <Gaps gaps={plan.gaps}/> }
 }
 
-// A plan can repeat a pencilled solo flight that isn't counted yet, by putting before it the
-// flights that would allow it. Such a flight mustn't be pencilled in twice.
 fn pencil_in(plan: Plan) {
-  uncounted = outlook.uncounted_entries.map(it => it.flight)
-  saved.pencil_all(not_among(plan.flights, uncounted, flight => flight)) catch _ {
-    panic("a plan has no flights in the past")
-  }
+  saved.pencil_all(plan.to_pencil_in) catch _ { panic("a plan has no flights in the past") }
 }
 
 view TripList(flights: [Flight]) {
