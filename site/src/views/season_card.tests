@@ -1,6 +1,6 @@
 import test_tabs { css }
 import ../pages { log_flight, open_with, totals }
-import ../rules/fixtures { days, flown, launches, needing }
+import ../rules/fixtures { days, flown, hours, launches, months, needing }
 import ../rules/habits { Habits, Season }
 
 with test_tabs
@@ -65,4 +65,16 @@ test "she's sent to her instructor only if no dual flight could win solo back" {
   expect stuck.has_text(css(".season-card .gaps"), "ask your instructor")
   short_of_days = open_with(privileges: [needing(solo.conditions)], flights: [])
   expect not short_of_days.has_text(css(".season-card .gaps"), "ask your instructor")
+}
+
+test "a plan never has more hours in a day than there are" {
+  tab = open_with(privileges: [needing([hours(30, months(12))])], flights: [], habits: Habits {
+    launches_a_day: 6,
+    longest_flight: 300,
+  })
+
+  expect tab.texts(css(".season-card .trips > li")) == [
+    "Sat, Mar 27 2 solo winch launches, 5 h each",
+    "Sun, Mar 28 4 solo winch launches, 5 h each",
+  ]
 }
