@@ -207,6 +207,31 @@ test "once a plan is pencilled in, it all counts, and none of its days is overfu
   }
 }
 
+test "long flights are spread over days that can hold them, and none is turned down" (club: Club) {
+  (whole_club, whole_goal) = club.full()
+  period = Period { length: 2, unit: :months }
+  hours = Condition { amount: club.lasts * 120, measure: :minutes, period }
+  long_haul = Privilege { id: 3, name: "", conditions: [hours] }
+  pilot = Pilot {
+    ..whole_club,
+    privileges: whole_club.privileges + [long_haul],
+    habits: Habits {
+      ..whole_club.habits,
+      launches_a_day: 3 * club.launches_a_day,
+      longest_flight: 290,
+    },
+  }
+
+  goal = Goal { ..whole_goal, privileges: whole_goal.privileges + [long_haul] }
+
+  planned = plan_for(pilot, goal).flights
+  expect planned == propose(pilot, goal)
+  for flight in planned {
+    expect (pilot.flights + planned).filter(it => it.day == flight.day).sum(it => it.minutes)
+      <= 1440
+  }
+}
+
 test "a plan's gaps are the days that it leaves uncovered" (club: Club) {
   (pilot, goal) = club.full()
   plan = plan_for(pilot, goal)

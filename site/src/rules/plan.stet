@@ -46,10 +46,8 @@ pub fn Plan.checked(pilot: Pilot, goal: Goal, proposed: [Flight]) -> Plan {
   claim are_the_gaps(result.gaps, goal, pilot.flights + result.flights)
   claim result.to_pencil_in == additions(result.flights, pilot.uncounted)
 
-  // Once it's pencilled in, no day that it uses has too many launches, counted or not.
-  claim every flight in result.flights {
-    launches_on(flight.day, diary(pilot, result.flights)) <= pilot.habits.launches_a_day
-  }
+  // Once it's pencilled in, each day that it uses has room for all her flights, counted or not.
+  claim every flight in result.flights { has_room(pilot, result.flights, flight.day) }
 
   // It turns nothing down without cause.
   claim if is_flyable(pilot, goal, proposed) { result.flights == proposed }
@@ -72,15 +70,17 @@ pub spec fn is_flyable(pilot: Pilot, goal: Goal, flights: [Flight]) -> Bool {
       and pilot.habits.flies_on(flight.day)
       and flight.minutes <= pilot.habits.longest_flight
       and pilot.can_launch_by(flight.launch)
-      and launches_on(flight.day, diary(pilot, flights[..at + 1])) <= pilot.habits.launches_a_day
+      and has_room(pilot, flights[..at + 1], flight.day)
       and (flight.role is :dual
         or may_solo(pilot.privileges, pilot.flights + flights[..at], flight.launch, flight.day))
   }
 }
 
-// Every flight that she would have, logged or pencilled, once these were pencilled in.
-spec fn diary(pilot: Pilot, planned: [Flight]) -> [Flight] {
-  pilot.flights + pilot.uncounted + additions(planned, pilot.uncounted)
+// With these flights pencilled in, a day would have no more than her most launches, and 24 hours.
+spec fn has_room(pilot: Pilot, planned: [Flight], day: Day) -> Bool {
+  diary = pilot.flights + pilot.uncounted + additions(planned, pilot.uncounted)
+  that_day = diary.filter(it => it.day == day)
+  that_day.size <= pilot.habits.launches_a_day and that_day.sum(it => it.minutes) <= 24 * 60
 }
 
 // A plan can repeat an uncounted solo, by putting before it the flights that would allow it. That's
@@ -91,15 +91,13 @@ spec fn additions(planned: [Flight], uncounted: [Flight]) -> [Flight] {
   additions(planned[..planned.size - 1], uncounted) + if is_repeat { [] } else { [last] }
 }
 
-spec fn launches_on(day: Day, flights: [Flight]) -> Int { flights.count(it => it.day == day) }
-
 // Goes through the proposed flights in order, and keeps those that she could really fly. Returns
 // those, and then the ones among them that would be new to her diary.
 fn flyable(pilot: Pilot, goal: Goal, proposed: [Flight]) -> (List<Flight>, List<Flight>) {
   claim is_flyable(pilot, goal, result.0) and result.1 == additions(result.0, pilot.uncounted)
   claim if is_flyable(pilot, goal, proposed) { result.0 == proposed }
   claim every flight in result.0 {
-    launches_on(flight.day, diary(pilot, result.0)) <= pilot.habits.launches_a_day
+    has_room(pilot, result.0, flight.day)
   }
 
   var kept = List<Flight>(), added = List<Flight>(), before = pilot.flights
@@ -109,7 +107,7 @@ fn flyable(pilot: Pilot, goal: Goal, proposed: [Flight]) -> (List<Flight>, List<
     invariant added == additions(kept, pilot.uncounted)
     invariant if is_flyable(pilot, goal, proposed) { kept == proposed[..at] }
     invariant every it in kept {
-      launches_on(it.day, diary(pilot, kept)) <= pilot.habits.launches_a_day
+      has_room(pilot, kept, it.day)
     }
 
     is_repeat = kept.count(it => it == flight) < pilot.uncounted.count(it => it == flight)
