@@ -1,7 +1,8 @@
 // A plan that's being worked on. It keeps each condition's count for every day from today to the
 // end of the goal, so that trying a flight in or out is quick.
 import ./calendar { Day, Span }
-import ./flight { Flight }
+import ./flight { Flight, minutes_in_a_day }
+import ./habits { Habits }
 import ./plan { Goal, Pilot }
 import ./privilege { Condition, Privilege }
 import ./recency { daily_counts }
@@ -60,8 +61,8 @@ pub type Draft {
   room: List<Int>,
 }
 
-// A plan often turns out to repeat her uncounted flights, so a hopeful draft leaves them no room of
-// their own. A certain one fits in beside them.
+// A plan often turns out to repeat her uncounted flights, and most of its own get shortened. A
+// hopeful draft counts on both. A certain one fits its days even if neither happens.
 pub type Fit = hopeful | certain
 
 pub fn Draft.new(pilot: Pilot, goal: Goal, fit: Fit = :certain) -> Draft {
@@ -72,21 +73,26 @@ pub fn Draft.new(pilot: Pilot, goal: Goal, fit: Fit = :certain) -> Draft {
     tallies: privilege.conditions.map(condition => Tally(condition, pilot.flights, days)),
   })
 
-  var room = List.filled_by(days.size(), i => {
-    day = days.first + i
-    if day <= goal.fly_by and pilot.habits.flies_on(day) {
-      Int(pilot.habits.launches_a_day)
-    } else {
-      0
-    }
+  booked = (if fit is :certain { pilot.flights + pilot.uncounted } else { pilot.flights }).filter(
+    it => days.has(it.day)
+  )
+  room = days.each_day().map(day => if day <= goal.fly_by and pilot.habits.flies_on(day) {
+    room_beside(booked.filter(it => it.day == day), pilot.habits, fit)
+  } else {
+    0
   })
 
-  booked = if fit is :certain { pilot.flights + pilot.uncounted } else { pilot.flights }
-  for flight in booked {
-    if days.has(flight.day) { room[flight.day - days.first] -= 1 }
-  }
-
   Draft { days, tracks, room }
+}
+
+// Returns how many more launches a flying day can take.
+fn room_beside(booked: [Flight], habits: Habits, fit: Fit) -> Int {
+  launches_left = habits.launches_a_day - booked.size
+  minutes_left = minutes_in_a_day - booked.sum(it => it.minutes)
+  match fit {
+    :hopeful => launches_left
+    :certain => min(launches_left, minutes_left / habits.longest_flight)
+  }
 }
 
 pub fn Draft.room_on(self, day: Day) -> Int { max(0, @room[day - @days.first]) }

@@ -2,7 +2,7 @@
 // planner only proposes flights. Whatever it comes up with, the proved check here has the last
 // word.
 import ./calendar { Day, Span, covers }
-import ./flight { Flight, Launch }
+import ./flight { Flight, Launch, minutes_in_a_day }
 import ./habits { Habits }
 import ./privilege { Privilege, holds, may_solo }
 import ./recency { is_allowed, spans_lapsed }
@@ -78,9 +78,12 @@ pub spec fn is_flyable(pilot: Pilot, goal: Goal, flights: [Flight]) -> Bool {
 
 // With these flights pencilled in, a day would have no more than her most launches, and 24 hours.
 spec fn has_room(pilot: Pilot, planned: [Flight], day: Day) -> Bool {
-  diary = pilot.flights + pilot.uncounted + additions(planned, pilot.uncounted)
-  that_day = diary.filter(it => it.day == day)
-  that_day.size <= pilot.habits.launches_a_day and that_day.sum(it => it.minutes) <= 24 * 60
+  fits(pilot.flights + pilot.uncounted + additions(planned, pilot.uncounted), day, pilot.habits)
+}
+
+spec fn fits(diary: [Flight], day: Day, habits: Habits) -> Bool {
+  diary.count(it => it.day == day) <= habits.launches_a_day
+    and diary.sum(it => if it.day == day { it.minutes } else { 0 }) <= 24 * 60
 }
 
 // A plan can repeat an uncounted solo, by putting before it the flights that would allow it. That's
@@ -96,38 +99,54 @@ spec fn additions(planned: [Flight], uncounted: [Flight]) -> [Flight] {
 fn flyable(pilot: Pilot, goal: Goal, proposed: [Flight]) -> (List<Flight>, List<Flight>) {
   claim is_flyable(pilot, goal, result.0) and result.1 == additions(result.0, pilot.uncounted)
   claim if is_flyable(pilot, goal, proposed) { result.0 == proposed }
-  claim every flight in result.0 {
-    has_room(pilot, result.0, flight.day)
-  }
+  claim every flight in result.0 { has_room(pilot, result.0, flight.day) }
 
-  var kept = List<Flight>(), added = List<Flight>(), before = pilot.flights
-  booked = pilot.flights + pilot.uncounted
+  var kept = List<Flight>(), added = List<Flight>()
+  var before = pilot.flights, diary = pilot.flights + pilot.uncounted
   for at, flight in proposed {
     invariant is_flyable(pilot, goal, kept) and before == pilot.flights + kept
     invariant added == additions(kept, pilot.uncounted)
+    invariant diary == pilot.flights + pilot.uncounted + added
     invariant if is_flyable(pilot, goal, proposed) { kept == proposed[..at] }
-    invariant every it in kept {
-      has_room(pilot, kept, it.day)
-    }
+    invariant every it in kept { has_room(pilot, kept, it.day) }
 
     is_repeat = kept.count(it => it == flight) < pilot.uncounted.count(it => it == flight)
     addition: List<Flight> = if is_repeat { [] } else { [flight] }
-    that_day = booked.filter(it => it.day == flight.day)
-      + added.filter(it => it.day == flight.day)
-      + addition
+    prove additions(kept + [flight], pilot.uncounted) == added + addition
+    proof other_days_keep_their_room(pilot, kept, flight)
+
     suits_her = pilot.today <= flight.day <= goal.fly_by
       and pilot.habits.flies_on(flight.day)
       and flight.minutes <= pilot.habits.longest_flight
       and pilot.can_launch_by(flight.launch)
-      and that_day.size <= pilot.habits.launches_a_day
+      and would_fit(diary, addition, flight.day, pilot.habits)
     if suits_her and is_allowed(flight, pilot.privileges, before) {
       kept.push(flight)
       before.push(flight)
       added.extend(addition)
+      diary.extend(addition)
     }
   }
 
   (kept, added)
+}
+
+fn would_fit(diary: [Flight], addition: [Flight], day: Day, habits: Habits) -> Bool {
+  claim result == fits(diary + addition, day, habits)
+
+  launches = diary.count(it => it.day == day) + addition.count(it => it.day == day)
+  minutes = minutes_on(day, diary) + minutes_on(day, addition)
+  launches <= habits.launches_a_day and minutes <= minutes_in_a_day
+}
+
+fn minutes_on(day: Day, flights: [Flight]) -> Int {
+  flights.sum(it => if it.day == day { it.minutes } else { 0 })
+}
+
+proof fn other_days_keep_their_room(pilot: Pilot, planned: [Flight], next: Flight) {
+  claim every day: Day {
+    day == next.day or has_room(pilot, planned + [next], day) == has_room(pilot, planned, day)
+  }
 }
 
 // Each privilege that would be missed has one gap, with exactly the days when it wouldn't hold.
