@@ -103,3 +103,14 @@ test "if the clock has gone back, a flight is listed, but counts nowhere until i
   expect tab.texts(css("tbody tr"))[0]
     == "Mar 2, 2027 10 min Aerotow Solo Not counted until its day"
 }
+
+test "Undo doesn't wipe out a correction that another tab has saved since" {
+  (first, second) = (open_with(), open_tab("/"))
+  for tab in [first, second] { tab.click("Logbook") }
+  second.click("Correct the flight of 8 min on Feb 13")
+  first.click("Delete the flight of 8 min on Feb 13")
+  second.type(css("#flight-length"), "80")
+  second.click("Save")
+  first.click("Undo")
+  expect second.texts(css("tbody tr", showing: "Feb 13")) == ["Feb 13, 2027 1 h 20 min Winch Solo"]
+}

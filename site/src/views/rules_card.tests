@@ -109,3 +109,14 @@ test "two tabs with the form open both get their privileges saved" {
     expect tab.texts(css(".rules h3")) == ["From tab 0", "From tab 1"]
   }
 }
+
+test "Undo doesn't bring back an old rule over one that another tab has saved since" {
+  (first, second) = (open_with(), open_tab("/"))
+  for tab in [first, second] { tab.click("Club rules") }
+  second.click("Change Towing")
+  first.click("Delete Towing")
+  second.type("Amount 1", "5")
+  second.click("Save")
+  first.click("Undo")
+  expect rules(second).last() == "5 aerotows in 6 months"
+}
