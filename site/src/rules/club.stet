@@ -39,3 +39,16 @@ pub fn Club.remove(edit self, id: Int) {
 
   @privileges.retain(it => it.id != id)
 }
+
+// Undoes `remove`.
+pub fn Club.restore(edit self, privilege: Privilege) {
+  // Whatever she has saved meanwhile stays as it is, and the privilege is back unless it's among
+  // that.
+  claim if (old @privileges).any(it => it.id == privilege.id) {
+    self == old self
+  } else {
+    is_permutation(@privileges, old @privileges + [privilege]) and @habits == old @habits
+  }
+
+  @put(privilege)
+}

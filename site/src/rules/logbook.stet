@@ -158,7 +158,9 @@ pub fn Logbook.rub_out_all(edit self) {
 
 // Undoes `strike_out`.
 pub fn Logbook.restore(edit self, entry: Entry) {
-  claim is_put(entry, old @logged, @logged) and @pencilled == old @pencilled
+  // Whatever she has saved meanwhile stays as it is, and the flight is back unless it's among that.
+  claim @logged == old @logged + if uses(old @logged, entry.id) == 0 { [entry] } else { [] }
+  claim @pencilled == old @pencilled
   claim if has_distinct_ids(old self) and uses(@pencilled, entry.id) == 0 { has_distinct_ids(self) }
 
   @reserve(entry.id)

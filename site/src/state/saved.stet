@@ -60,4 +60,6 @@ pub fn put_privilege(privilege: Privilege) { @club_slot.change(it => it.put(priv
 
 pub fn remove_privilege(id: Int) { @club_slot.change(it => it.remove(id)) }
 
+pub fn restore_privilege(privilege: Privilege) { @club_slot.change(it => it.restore(privilege)) }
+
 pub fn set_habits(changed: Habits) { @club_slot.change(it => it.habits = changed) }

@@ -67,6 +67,6 @@ action delete(privilege: Privilege) {
 
   saved.remove_privilege(privilege.id)
   if await toasts.show_with_button("Deleted “{privilege.name}”.", "Undo") {
-    saved.put_privilege(privilege)
+    saved.restore_privilege(privilege)
   }
 }
