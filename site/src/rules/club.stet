@@ -42,13 +42,12 @@ pub fn Club.remove(edit self, id: Int) {
 
 // Undoes `remove`.
 pub fn Club.restore(edit self, privilege: Privilege) {
-  // Whatever she has saved meanwhile stays as it is, and the privilege is back unless it's among
-  // that.
+  // The privilege comes back, unless another tab has saved it meanwhile. The others don't change.
   claim if (old @privileges).any(it => it.id == privilege.id) {
     self == old self
   } else {
     is_permutation(@privileges, old @privileges + [privilege]) and @habits == old @habits
   }
 
-  @put(privilege)
+  if not @privileges.any(it => it.id == privilege.id) { @put(privilege) }
 }

@@ -158,11 +158,12 @@ pub fn Logbook.rub_out_all(edit self) {
 
 // Undoes `strike_out`.
 pub fn Logbook.restore(edit self, entry: Entry) {
-  // Whatever she has saved meanwhile stays as it is, and the flight is back unless it's among that.
+  // The flight comes back, unless another tab has saved it meanwhile. Nothing else changes.
   claim @logged == old @logged + if uses(old @logged, entry.id) == 0 { [entry] } else { [] }
   claim @pencilled == old @pencilled
   claim if has_distinct_ids(old self) and uses(@pencilled, entry.id) == 0 { has_distinct_ids(self) }
 
+  if @logged.any(other => other.id == entry.id) { return }
   @reserve(entry.id)
   put(edit @logged, entry)
 }
