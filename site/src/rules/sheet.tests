@@ -46,3 +46,13 @@ test "a note full of tabs isn't taken for the sheet's separator" {
   expect read_sheet(header + "2027-02-01,5,winch,no,\"\t\n\t\n\ta\"\n", today)[0].note
     == "\t\n\t\n\ta"
 }
+
+test "a backup brings back a deleted flight with its own note, though another is just like it" {
+  circuit = flown("2027-02-01")
+  backup = [Line { flight: circuit, note: "First solo" }, Line { flight: circuit, note: "Again" }]
+  var book = Logbook()
+  expect add_lines(edit book, backup, today) == 2
+  book.strike_out(book.logged[0].id)
+  expect add_lines(edit book, backup, today) == 1
+  expect book.logged.map(entry => entry.note) == ["Again", "First solo"]
+}
