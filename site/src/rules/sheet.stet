@@ -4,11 +4,13 @@ import time
 import ./calendar { Day, date_of }
 import ./flight { Flight, Launch, Role, not_among }
 import ./length { parse_length }
-import ./logbook { Logbook }
+import ./logbook { Entry, Logbook }
 
 pub const columns: List<Text> = ["date", "length", "launch", "instructor", "note"]
 
 pub data Line { flight: Flight, note: Text }
+
+fn line_of(entry: Entry) -> Line { Line { flight: entry.flight, note: entry.note } }
 
 pub data BadSheet { reason: Text }
 
@@ -109,6 +111,14 @@ pub fn add_lines(edit book: Logbook, lines: [Line], today: Day) -> Int {
         kept.count(entry => entry.flight == flight),
         lines.count(line => line.flight == flight),
       )
+    }
+  }
+
+  // And no note is doubled or made up, so a backup brings back just what she had lost.
+  claim if succeeds {
+    every line: Line {
+      book.logged.count(entry => line_of(entry) == line)
+        <= max(kept.count(entry => line_of(entry) == line), lines.count(it => it == line))
     }
   }
 
