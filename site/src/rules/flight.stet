@@ -47,7 +47,7 @@ pub fn Trip.minutes(self) -> Int { @flights.sum(flight => flight.minutes) }
 
 // Returns the items whose flights aren't among `known`. Each known flight accounts for just one
 // item, since a day's circuits are often exactly alike.
-pub fn not_among<T: Copy + Owned>(
+pub fn not_among<T: Copy + Equal + Owned>(
   items: [T],
   known: [Flight],
   flight_of: fn(T) -> Flight,
@@ -56,6 +56,8 @@ pub fn not_among<T: Copy + Owned>(
     result.count(it => flight_of(it) == flight)
       == max(0, items.count(it => flight_of(it) == flight) - known.count(it => it == flight))
   }
+
+  claim every item: T { result.count(it => it == item) <= items.count(it => it == item) }
 
   var unmatched = Map<Flight, Int>()
   for flight in known { unmatched.get_or_insert(flight, 0) += 1 }

@@ -123,7 +123,7 @@ pub fn add_lines(edit book: Logbook, lines: [Line], today: Day) -> Int {
   }
 
   if not lines.is_empty() { book.remove_sample() }
-  unknown = not_among(lines, book.logged.map(entry => entry.flight), line => line.flight)
+  unknown = not_yet_logged(lines, book.logged.map(line_of))
   for at, line in unknown {
     invariant book.logged.size == kept.size + at and book.logged[..kept.size] == kept
     invariant every flight: Flight {
@@ -132,8 +132,45 @@ pub fn add_lines(edit book: Logbook, lines: [Line], today: Day) -> Int {
           + unknown[..at].count(it => it.flight == flight)
     }
 
+    invariant every other: Line {
+      book.logged.count(entry => line_of(entry) == other)
+        == kept.count(entry => line_of(entry) == other) + unknown[..at].count(it => it == other)
+    }
+
     book.log(line.flight, line.note, today)
   }
 
   unknown.size
+}
+
+// A logged flight accounts for a line with its own note if there is one, and otherwise for any line
+// that's alike, since she may have reworded the note.
+fn not_yet_logged(lines: [Line], logged: [Line]) -> List<Line> {
+  claim every flight: Flight {
+    result.count(it => it.flight == flight)
+      == max(0, lines.count(it => it.flight == flight) - logged.count(it => it.flight == flight))
+  }
+
+  claim every line: Line {
+    result.count(it => it == line)
+      <= max(0, lines.count(it => it == line) - logged.count(it => it == line))
+  }
+
+  var unmatched: List<Line> = logged, others = List<Line>()
+  for at, line in lines {
+    invariant every flight: Flight {
+      others.count(it => it.flight == flight) - unmatched.count(it => it.flight == flight)
+        == lines[..at].count(it => it.flight == flight) - logged.count(it => it.flight == flight)
+    }
+
+    invariant every other: Line {
+      spare = logged.count(it => it == other) - lines[..at].count(it => it == other)
+      unmatched.count(it => it == other) == max(0, spare)
+        and others.count(it => it == other) == max(0, -spare)
+    }
+
+    if unmatched.find(line) is some(twin) { unmatched.remove(twin) } else { others.push(line) }
+  }
+
+  not_among(others, unmatched.map(it => it.flight), it => it.flight)
 }
