@@ -1,6 +1,7 @@
 import test_tabs { BrowserTab, css, wait }
 import ../pages { open_with }
-import ../rules/fixtures { days, flown, launches, needing }
+import ../rules/fixtures { days, flown, launches, months, needing }
+import ../rules/habits { Habits }
 
 with test_tabs
 
@@ -114,4 +115,15 @@ test "a plan doesn't get round her lapsed launches with one that her club may no
   for name in ["Privilege 1", "Privilege 2"] { tab.click(css(".needs label", text: name)) }
   expect listed(tab, ".sorties > div")
     == ["1 winch launch with an instructor, 10 min", "2 solo winch launches, 10 min each"]
+}
+
+test "flights that could be flown any time don't take the only days left for a recent one" {
+  privileges = [
+    needing([launches(12, months(12), role: :solo)], id: 1),
+    needing([launches(1, days(30), role: :dual)], id: 2),
+  ]
+  saturdays = Habits { flying_days: [6], launches_a_day: 2 }
+  tab = open_with(privileges: privileges, flights: [], habits: saturdays)
+  tab.type("Weekend", "Jul 3 – Jul 4")
+  expect listed(tab, ".lead") == ["13 flights on 7 days would get you ready."]
 }
