@@ -311,3 +311,39 @@ test "a weekend that's reached with room to spare has no gap" (club: Club) {
   plan = plan_for(Pilot { ..busy_pilot, privileges, habits }, Goal { ..goal, privileges })
   expect plan.gaps == []
 }
+
+// Returns whether each condition could have launches all of its own, in time for the weekend. It
+// could if the days that serve it have room for it, and for all that have no more days to choose.
+fn has_a_launch_for_each(conditions: [Condition], pilot: Pilot, goal: Goal) -> Bool {
+  flying_days = Span { first: today, last: goal.fly_by }.each_day()
+    .filter(when => is_flying_day(pilot.habits, when))
+  days_for =
+    conditions.map(it => flying_days.filter(when => is_within(it.period, when, goal.days.last)))
+  days_for.all(days => {
+    var needed = 0
+    for at, it in conditions {
+      if days_for[at].size > days.size { continue }
+      needed += if it.measure is :launches { it.amount } else { it.amount.ceil_div(90) }
+    }
+
+    needed <= days.sum(
+      when => max(0, pilot.habits.launches_a_day - pilot.flights.count(it => it.day == when))
+    )
+  })
+}
+
+test "a weekend has no gap if there's a launch for each thing that it needs, however tight" (
+  club: Club,
+  rules: [SmallPrivilege; 8],
+) {
+  (busy_pilot, whole_goal) = Club { ..club, is_for_a_weekend: true }.full()
+  var privileges = List<Privilege>()
+  for id, rule in rules {
+    privileges.push(Privilege { ..rule.full(id), governs: :nothing })
+    if not has_a_launch_for_each(privileges.flat_map(it => it.conditions), busy_pilot, whole_goal) {
+      _ = privileges.pop()
+    }
+  }
+
+  expect plan_for(Pilot { ..busy_pilot, privileges }, Goal { ..whole_goal, privileges }).gaps == []
+}
