@@ -52,7 +52,7 @@ The definitions are in site/src/rules/privilege.stet, and follow rules 1 and 2. 
 
 ## What's only tested
 
-- **The planner.** It's judged by a separate, plain model, on generated clubs with periods of days and months, pencilled flights, and goals for a season or a weekend. No flight is spare, the check drops nothing, and there's no needless gap for a lone condition, or for a weekend with room to spare. Its plans are short, but may not be the shortest. With tight rules it may report a gap that some cleverer plan could cover.
+- **The planner.** It's judged by a separate, plain model, on generated clubs with periods of days and months, pencilled flights, and goals for a season or a weekend. No flight is spare, the check drops nothing, and there's no needless gap for a lone condition, for a weekend with room to spare, or for one that has a launch for each need and no rule that governs solo. Its plans are short, but may not be the shortest. With tight rules it may report a gap that some cleverer plan could cover.
 - **What the page hands to the proved functions.** So the second half of rule 3, and rule 4 for unticked privileges, rest on tests. site/src/imagined.tests reads the page's logged figures with and without imagined flights, and wiring.tests compares its lapses, plans and totals with the rules' own answers on 16 busy clubs.
 - **The rest of the page:** its words and drawings, its forms, saving, two tabs at once, and a logbook of 6,000 flights.
 - The season's dates, reading lengths and conditions, and CSV.

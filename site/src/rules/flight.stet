@@ -57,7 +57,9 @@ pub fn not_among<T: Copy + Equal + Owned>(
       == max(0, items.count(it => flight_of(it) == flight) - known.count(it => it == flight))
   }
 
-  claim every item: T { result.count(it => it == item) <= items.count(it => it == item) }
+  claim every item: T {
+    result.count(it => it == item) <= items.count(it => it == item)
+  }
 
   var unmatched = Map<Flight, Int>()
   for flight in known { unmatched.get_or_insert(flight, 0) += 1 }

@@ -8,8 +8,9 @@ import ./plan { Goal, Pilot }
 import ./privilege { Condition }
 
 // It's usually cheapest to let a solo privilege lapse until it's needed. But one that only solo
-// flights can keep is lost for good that way, so the planner tries both.
-pub type Strategy = let_solo_lapse | keep_solo
+// flights can keep is lost for good that way, so the planner tries both. And when launches are
+// scarce, a long period's flights can fill the only days that would serve a short one.
+pub type Strategy = let_solo_lapse | keep_solo | short_periods_first
 
 // Rules that can barely be met make for a great deal of trial and error. After this many flights
 // have been tried, the search stops, and the plan reports the rest as gaps.
@@ -20,21 +21,59 @@ type Search { draft: Draft, goal: Goal, habits: Habits, launches: List<Launch>, 
 pub fn search(pilot: Pilot, goal: Goal, strategy: Strategy, fit: Fit) -> Draft {
   launches = Launch.all.filter(it => pilot.can_launch_by(it))
   var state = Search { draft: Draft(pilot, goal, fit: fit), goal, habits: pilot.habits, launches }
-
-  // Privileges with the fussiest conditions go first, as their flights will serve the others too.
-  order = List
-    .filled_by(pilot.privileges.size, i => i)
-    .sorted_by(i => -(pilot.privileges[i].conditions.map(fussiness).max() else 0))
-
-  for day in pilot.today..=goal.days.last {
-    for at in order {
-      is_due = state.draft.tracks[at].is_wanted and goal.days.has(day)
-      is_kept = strategy is :keep_solo and pilot.privileges[at].governs is not :nothing
-      if is_due or is_kept { _ = state.secure(at, day, :by_evening) }
-    }
+  match strategy {
+    :let_solo_lapse => state.secure_day_by_day(keeps_solo: false)
+    :keep_solo => state.secure_day_by_day(keeps_solo: true)
+    :short_periods_first => state.meet_short_periods_first()
   }
 
   state.draft
+}
+
+fn Search.secure_day_by_day(edit self, keeps_solo: Bool = false) {
+  // Privileges with the fussiest conditions go first, as their flights will serve the others too.
+  order = List
+    .filled_by(@draft.tracks.size, i => i)
+    .sorted_by(i => -(@draft.tracks[i].privilege.conditions.map(fussiness).max() else 0))
+
+  for day in @draft.days.each_day() {
+    for at in order {
+      is_due = @draft.tracks[at].is_wanted and @goal.days.has(day)
+      is_kept = keeps_solo and @draft.tracks[at].privilege.governs is not :nothing
+      if is_due or is_kept { _ = @secure(at, day, :by_evening) }
+    }
+  }
+}
+
+// Takes one condition at a time through the whole goal, starting with the one that has the fewest
+// days to choose from. Tidying takes out the flights for a privilege that's missed anyway.
+fn Search.meet_short_periods_first(edit self) {
+  var order = List<(Int, Size, Size)>()
+  for at, track in @draft.tracks {
+    if not track.is_wanted { continue }
+    for which, tally in track.tallies {
+      choices = @draft.days.each_day().count(flown => tally.drop_day(flown) > @goal.days.last)
+      order.push((choices, at, which))
+    }
+  }
+
+  for (_, at, which) in order.sorted() {
+    for day in @goal.days.each_day() { @meet(at, which, day) }
+  }
+}
+
+// Adds flights until one of a privilege's conditions is met on a day, or else adds none.
+fn Search.meet(edit self, at: Size, which: Size, day: Day) {
+  if not @is_in_reach(@draft.tracks[at].tallies[which], day, :by_evening) { return }
+
+  size_before = @draft.flights.size
+  while @draft.tracks[at].tallies[which].shortfall(day) > 0 {
+    tally = @draft.tracks[at].tallies[which]
+    if not @add_flight_for(copy tally.condition, @days_to_try(tally, day), :by_evening) {
+      @draft.roll_back(size_before)
+      return
+    }
+  }
 }
 
 fn fussiness(condition: Condition) -> Int {
