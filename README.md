@@ -45,7 +45,7 @@ The definitions are in site/src/rules/privilege.stet, and follow rules 1 and 2. 
 - **The logbook.** Logging refuses a flight just when it's dated after today. Otherwise it enters it once, in the place of the one that it corrects, and removes its pencilled copy. Pencilling in and rubbing out leave the logged flights alone. A change to one flight leaves those with other ids alone, and every change keeps ids distinct. That Undo never brings back an id that a pencilled flight has is only tested.
 - **Undo** puts back the flight or privilege that was deleted, unless another tab has saved it since, and changes no other.
 - **Imports.** A sheet with no future dates is accepted, and your own flights stay as they were. You end up with each flight as often as the logbook or the sheet had it, whichever is more, and no note is doubled or made up. Reading the sheet is only tested.
-- **Club rules.** Saving or deleting a privilege keeps those with other ids. That a new one's id is unused is only tested.
+- **Club rules.** Saving or deleting a privilege keeps those with other ids, and a new one never takes another's place.
 - **Plans.** Whatever the planner proposes is checked on every call, and that check is proved. No flight that it keeps is in the past, too late, too long, not on a flying day, by a launch that neither you nor the rules name, or a solo that you couldn't make. Once it's pencilled in, none of its days is past your most launches or 24 hours, counting every flight that's logged or pencilled. A proposal with no such flight is kept whole. Each privilege asked for that would be missed has one gap, with exactly the days that are missed, and there are no other gaps. Finding the flights is only tested.
 - **Weekends.** Just the conditions that are short are listed. Flying that amount on the days shown meets it on both days, and flying less doesn't. The days shown are all those, from today until the weekend, on which a flight would count for both days.
 - **Pencilled flights.** Each that's counted was pencilled in, and is counted once. None is in the past, or is a solo that you couldn't make. One is left out only if it's in the past, or you couldn't make it even after all that are counted.

@@ -19,7 +19,11 @@ pub data Habits {
   usual_launch: Launch = :winch,
 }
 
-pub fn Habits.flies_on(self, day: Int) -> Bool { @flying_days.has(weekday(day)) }
+pub fn Habits.flies_on(self, day: Int) -> Bool {
+  claim if Day.of(day) is some(known) { result == @flying_days.has(date_of(known).weekday()) }
+
+  @flying_days.has(weekday(day))
+}
 
 pub fn Habits.with_flying_day(self, day: Weekday, can_fly: Bool) -> Habits {
   var flying_days = @flying_days.filter(it => it != day)

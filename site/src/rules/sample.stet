@@ -1,12 +1,14 @@
 // The made-up club and logbook that the page opens on, so that there's something to try.
 import ./calendar { Day, Period, Unit }
-import ./club { Club }
+import ./club { Club, has_a_fresh_id }
 import ./flight { Flight, Launch, Minutes, Role }
 import ./logbook { Entry, Logbook }
 import ./privilege { Amount, Condition, Privilege }
 import ./weekend { next_weekend }
 
 pub fn sample_club() -> Club {
+  claim has_a_fresh_id(result)
+
   privileges = [
     Privilege {
       id: 1,
