@@ -84,6 +84,11 @@ view FlightForm(purpose: Purpose, entry: Entry?) {
   <dialog.AlertDialog aria-labelledby="flight-title" on.close={close()}>
     <form on.submit={if save() { close() }}>
       <h2 id="flight-title">{purpose.title}</h2>
+      if entry?.is_sample else false {
+        <p class="alert warning">
+          "This stays a sample flight, so it isn’t exported and is removed with the rest. For one of your own, use Log a flight."
+        </p>
+      }
       <div class="pair">
         <label>"Date" <input type="date" value={edit @date}/></label>
         <label>

@@ -1,5 +1,5 @@
 import test_tabs { css, open_tab }
-import ../pages { open_with, totals, verdicts }
+import ../pages { log_flight, open_with, totals, verdicts }
 import ../rules/fixtures { flown }
 
 with test_tabs
@@ -69,6 +69,17 @@ test "a sample flight is still a sample after it's corrected" {
   tab.click("Save")
   tab.click("Remove the sample flights")
   expect totals(tab)[0] == "All flights 0 min 0 launches"
+}
+
+test "she's warned before she types her own flight over a sample one, and only then" {
+  tab = open_tab("/")
+  log_flight(tab, "2027-03-01", "33")
+  tab.click("Logbook")
+  tab.click("Correct the flight of 22 min on Feb 20")
+  expect tab.has_text(css("dialog .warning"), "This stays a sample flight")
+  tab.press("escape")
+  tab.click("Correct the flight of 33 min on Mar 1")
+  expect tab.count(css("dialog .warning")) == 0
 }
 
 test "a correction keeps the launch and the note that it doesn't touch" {
