@@ -7,6 +7,17 @@ A flight log that works out the day each of your club's privileges will lapse, a
     stet test
     stet release        # writes the site to site/dist
 
+## Open questions
+
+The brief doesn't settle these, and each could mislead a pilot or lose her work.
+
+1. **Should Passengers lapse with Solo?** Each privilege stands alone, so the page can say that she holds Passengers when she may not fly solo. It could make every privilege depend on those that solo flight needs.
+2. **Should a new privilege have to say whether solo flight needs it?** The form starts on "Not needed to fly solo". If she leaves that on her solo privilege, a plan will send her solo while it has lapsed.
+3. **Should her first real flight remove the sample?** An import does, but logging doesn't. Until she removes them, the made-up flights count toward her totals and lapses, under a notice. One that she corrects is still a sample.
+4. **How long is a flying day?** A plan keeps to her launches, her longest flight and 24 hours, so with flights of 5 hours it may ask for 20 in a day. She could set her most hours too.
+5. **Should a gap list all its days?** The page names the first three stretches and counts the rest, which show only as breaks in the hatched bar.
+6. **What else should be recoverable?** The export has no rules or pencilled flights, and rubbing out one flight has no Undo. Saved data that can't be read is set aside at the next save, under the browser's key "logbook.unread" or "club.unread", where the page can't reach it.
+
 ## Using it
 
 It opens on a made-up logbook and example rules. Remove the sample flights when you've had a look.
@@ -52,7 +63,7 @@ The definitions are in site/src/rules/privilege.stet, and follow rules 1 and 2. 
 
 ## What's only tested
 
-- **The planner.** It's judged by a separate, plain model, on generated clubs with periods of days and months, pencilled flights, and goals for a season or a weekend. No flight is spare, the check drops nothing, and there's no needless gap for a lone condition, for a weekend with room to spare, or for one that has a launch for each need and no rule that governs solo. Its plans are short, but may not be the shortest. With tight rules it may report a gap that some cleverer plan could cover.
+- **The planner.** It's judged by a separate, plain model, on generated clubs with periods of days and months, pencilled flights, and goals for a season or a weekend. No flight is spare, the check drops nothing, and there's no needless gap for a lone condition, for a weekend with room to spare, or for one that has a launch for each need and no rule that governs solo. Its plans are short, but may not be the shortest. It may report a gap that some cleverer plan could cover, chiefly where a privilege that solo flight needs is itself kept by solo flights. A rule that takes thousands of flights stalls the page for seconds.
 - **What the page hands to the proved functions.** So the second half of rule 3, and rule 4 for unticked privileges, rest on tests. site/src/imagined.tests reads the page's logged figures with and without imagined flights, and wiring.tests compares its lapses, plans and totals with the rules' own answers on 16 busy clubs.
 - **The rest of the page:** its words and drawings, its forms, saving, two tabs at once, and a logbook of 6,000 flights.
 - The season's dates, reading lengths and conditions, and CSV.
