@@ -38,6 +38,8 @@ pub fn countable(
   loop {
     invariant is_countable(kept, privileges, flown, today)
     invariant before == flown + kept.map(it => it.flight)
+
+    // Each pencilled flight is either kept or still waiting.
     invariant every entry: Entry {
       kept.count(it => it == entry) + waiting.count(it => it == entry)
         == pencilled.count(it => it == entry)
