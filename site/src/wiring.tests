@@ -112,9 +112,15 @@ test "the page shows what its rules give for her own flights, club and choices" 
   tab.type("Weekend", "{short(saturday)} – {short(saturday + 1)}")
   tab.click(css(".needs label", text: unticked.name))
 
-  lapses = privileges.map(it => lapse_day(it, flown, today))
+  lapses = privileges.map(it => lapse_day(it, privileges, flown, today))
   expect verdicts(tab).filter(it => it.starts_with("Lapses")).map(it => Text(it.cut(',').0))
     == lapses.filter(it => it > today).map(it => "Lapses {short(it)}")
+
+  // She's never told that a privilege holds for the weekend unless each solo privilege does too.
+  is_ready = tab.texts(css(".needs .lacking")).map(it => it == "Holds both days")
+  if privileges.any(it => it.governs is :all_solo and not is_ready[it.id]) {
+    expect privileges.all(it => it.governs is :all_solo or not is_ready[it.id])
+  }
 
   entries = List.filled_by(pencilled.size, id => Entry { id, flight: pencilled[id] })
   counted = countable(entries, privileges, flown, today).map(entry => entry.flight)

@@ -127,7 +127,7 @@ fn is_within(period: Period, flown: Day, when: Day) -> Bool {
     or (months == period.length and now.day < then.day and not is_last_of_month)
 }
 
-fn holds(privilege: Privilege, flights: [Flight], when: Day) -> Bool {
+fn meets_conditions(privilege: Privilege, flights: [Flight], when: Day) -> Bool {
   for condition in privilege.conditions {
     var total = 0
     for flight in flights {
@@ -143,11 +143,20 @@ fn holds(privilege: Privilege, flights: [Flight], when: Day) -> Bool {
   true
 }
 
+// A solo privilege stands alone. Every other holds only when all the solo privileges do too.
+fn holds(privilege: Privilege, pilot: Pilot, flights: [Flight], when: Day) -> Bool {
+  solos = pilot.privileges.filter(it => it.governs == :all_solo)
+  meets_conditions(privilege, flights, when)
+    and (solos.has(privilege) or solos.all(it => meets_conditions(it, flights, when)))
+}
+
+// A plan keeps the solo privileges that a ticked one needs, even if they're unticked.
 fn days_covered(pilot: Pilot, goal: Goal, planned: [Flight]) -> Int {
   flights = pilot.flights + planned
-  goal.privileges.sum(
-    privilege => goal.days.each_day().count(when => holds(privilege, flights, when))
-  )
+  needs_solo = goal.privileges.any(it => it.governs != :all_solo)
+  pilot.privileges
+    .filter(it => goal.privileges.has(it) or (needs_solo and it.governs == :all_solo))
+    .sum(privilege => goal.days.each_day().count(when => holds(privilege, pilot, flights, when)))
 }
 
 // Each solo flight has to be allowed without the help of that day's other planned solos.
@@ -156,7 +165,7 @@ fn is_legal(pilot: Pilot, planned: [Flight]) -> Bool {
     before = pilot.flights + planned.filter(it => it.day < flight.day or it.role is :dual)
     pilot.privileges
       .filter(it => it.governs == :all_solo or it.governs == :solo_by(flight.launch))
-      .all(it => holds(it, before, flight.day))
+      .all(it => holds(it, pilot, before, flight.day))
   })
 }
 
@@ -235,10 +244,11 @@ test "long flights are spread over days that can hold them, and none is turned d
 test "a plan's gaps are the days that it leaves uncovered" (club: Club) {
   (pilot, goal) = club.full()
   plan = plan_for(pilot, goal)
+  expect plan.gaps.all(gap => goal.privileges.has(gap.privilege))
   for privilege in goal.privileges {
     named = plan.gaps.filter(gap => gap.privilege == privilege).flat_map(gap => gap.days)
     expect named.flat_map(days => days.each_day()) == goal.days.each_day()
-      .filter(when => not holds(privilege, pilot.flights + plan.flights, when))
+      .filter(when => not holds(privilege, pilot, pilot.flights + plan.flights, when))
   }
 }
 
@@ -292,7 +302,7 @@ test "a draft knows when each privilege holds, as flights go in and out" (club: 
   draft.roll_back(draft.flights.size * 2 / 3)
   for track in draft.tracks {
     for when in today..=goal.days.last {
-      expect track.holds(when) == holds(track.privilege, pilot.flights + draft.flights, when)
+      expect track.holds(when) == holds(track.privilege, pilot, pilot.flights + draft.flights, when)
     }
   }
 }

@@ -43,7 +43,7 @@ pub type Plan {
 
 pub fn Plan.checked(pilot: Pilot, goal: Goal, proposed: [Flight]) -> Plan {
   claim is_flyable(pilot, goal, result.flights)
-  claim are_the_gaps(result.gaps, goal, pilot.flights + result.flights)
+  claim are_the_gaps(result.gaps, goal, pilot.privileges, pilot.flights + result.flights)
   claim result.to_pencil_in == additions(result.flights, pilot.uncounted)
 
   // Once it's pencilled in, each day that it uses has room for all her flights, counted or not.
@@ -55,12 +55,12 @@ pub fn Plan.checked(pilot: Pilot, goal: Goal, proposed: [Flight]) -> Plan {
   // It reports no gap just when every privilege would hold on every day.
   claim result.gaps.is_empty() == every privilege in goal.privileges {
     every day in goal.days.first..=goal.days.last {
-      holds(privilege, pilot.flights + result.flights, day)
+      holds(privilege, pilot.privileges, pilot.flights + result.flights, day)
     }
   }
 
   (flights, to_pencil_in) = flyable(pilot, goal, proposed)
-  Plan { flights, to_pencil_in, gaps: gaps_left(goal, pilot.flights + flights) }
+  Plan { flights, to_pencil_in, gaps: gaps_left(goal, pilot.privileges, pilot.flights + flights) }
 }
 
 // It never sends her solo without the privilege, or flying on a day that she can't or that's full.
@@ -150,38 +150,40 @@ proof fn other_days_keep_their_room(pilot: Pilot, planned: [Flight], next: Fligh
 }
 
 // Each privilege that would be missed has one gap, with exactly the days when it wouldn't hold.
-pub spec fn are_the_gaps(gaps: [Gap], goal: Goal, flights: [Flight]) -> Bool {
-  gaps.map(gap => gap.privilege) == goal.privileges.filter(it => is_missed(it, flights, goal.days))
+pub spec fn are_the_gaps(gaps: [Gap], goal: Goal, club: [Privilege], flights: [Flight]) -> Bool {
+  gaps.map(gap => gap.privilege)
+      == goal.privileges.filter(it => is_missed(it, club, flights, goal.days))
     and every gap in gaps {
       every day: Int {
-        covers(gap.days, day) == (goal.days.has(day) and not holds(gap.privilege, flights, day))
+        covers(gap.days, day)
+          == (goal.days.has(day) and not holds(gap.privilege, club, flights, day))
       }
     }
 }
 
-spec fn is_missed(privilege: Privilege, flights: [Flight], days: Span) -> Bool {
-  any day in days.first..=days.last { not holds(privilege, flights, day) }
+spec fn is_missed(privilege: Privilege, club: [Privilege], flights: [Flight], days: Span) -> Bool {
+  any day in days.first..=days.last { not holds(privilege, club, flights, day) }
 }
 
-fn gaps_left(goal: Goal, flights: [Flight]) -> List<Gap> {
-  claim are_the_gaps(result, goal, flights)
+fn gaps_left(goal: Goal, club: [Privilege], flights: [Flight]) -> List<Gap> {
+  claim are_the_gaps(result, goal, club, flights)
   claim result.is_empty() == every privilege in goal.privileges {
-    every day in goal.days.first..=goal.days.last { holds(privilege, flights, day) }
+    every day in goal.days.first..=goal.days.last { holds(privilege, club, flights, day) }
   }
 
   var gaps = List<Gap>()
   for at, privilege in goal.privileges {
     // The privileges so far that are missed each have their gap.
     invariant gaps.map(gap => gap.privilege)
-      == goal.privileges[..at].filter(it => is_missed(it, flights, goal.days))
+      == goal.privileges[..at].filter(it => is_missed(it, club, flights, goal.days))
 
-    days = spans_lapsed(privilege, flights, goal.days)
+    days = spans_lapsed(privilege, club, flights, goal.days)
 
     // A span is never empty, so the first day of the first is one that's missed.
     prove if days.first() is some(first) { covers(days, first.first) }
 
     // The test below is therefore the claim's own.
-    prove days.is_empty() == not is_missed(privilege, flights, goal.days)
+    prove days.is_empty() == not is_missed(privilege, club, flights, goal.days)
     if not days.is_empty() { gaps.push(Gap { privilege, days }) }
   }
 

@@ -54,16 +54,25 @@ pub spec fn is_met(condition: Condition, flights: [Flight], day: Int) -> Bool {
   counted(condition, flights, day) >= condition.amount
 }
 
-// A privilege holds on a day only if every one of its conditions holds on that day.
-pub spec fn holds(privilege: Privilege, flights: [Flight], day: Int) -> Bool {
+pub spec fn meets_own(privilege: Privilege, flights: [Flight], day: Int) -> Bool {
   every condition in privilege.conditions { is_met(condition, flights, day) }
+}
+
+// A privilege holds on a day only if every one of its conditions holds on that day. A solo
+// privilege, which is one that every solo flight needs, stands alone. Any other also needs all of
+// the club's solo privileges.
+pub spec fn holds(privilege: Privilege, club: [Privilege], flights: [Flight], day: Int) -> Bool {
+  meets_own(privilege, flights, day)
+    and (privilege.governs == :all_solo or every other in club {
+      if other.governs == :all_solo { meets_own(other, flights, day) }
+    })
 }
 
 // She may fly solo by a launch method if she holds every privilege that governs it.
 pub spec fn may_solo(privileges: [Privilege], flights: [Flight], launch: Launch, day: Int) -> Bool {
   every privilege in privileges {
     if privilege.governs == :all_solo or privilege.governs == :solo_by(launch) {
-      holds(privilege, flights, day)
+      holds(privilege, privileges, flights, day)
     }
   }
 }

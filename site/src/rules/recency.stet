@@ -1,7 +1,7 @@
 // Works out when conditions are met and privileges hold, from a list of flights in any order.
 import ./calendar { Day, Span, are_apart, covers, runs }
 import ./flight { Flight, Minutes }
-import ./privilege { Condition, Privilege, counted, holds, is_met, may_solo }
+import ./privilege { Condition, Privilege, counted, holds, is_met, may_solo, meets_own }
 
 // What one flight adds to one condition's count, from the day it's flown until its drop day.
 data Credit { flown: Day, drop_day: Int, worth: Minutes }
@@ -37,8 +37,8 @@ pub fn count_on(condition: Condition, flights: [Flight], day: Int) -> Int {
   credits(condition, flights, day).sum(it => it.on(day))
 }
 
-pub fn holds_on(privilege: Privilege, flights: [Flight], day: Int) -> Bool {
-  claim result == holds(privilege, flights, day)
+pub fn meets_own_on(privilege: Privilege, flights: [Flight], day: Int) -> Bool {
+  claim result == meets_own(privilege, flights, day)
 
   privilege.conditions.all(condition => count_on(condition, flights, day) >= condition.amount)
 }
@@ -48,7 +48,9 @@ pub fn is_allowed(flight: Flight, privileges: [Privilege], before: [Flight]) -> 
   claim result == (flight.role is :dual or may_solo(privileges, before, flight.launch, flight.day))
 
   flight.role is :dual
-    or privileges.all(it => not it.is_needed_for(flight.launch) or holds_on(it, before, flight.day))
+    or privileges.all(
+      it => not it.is_needed_for(flight.launch) or meets_own_on(it, before, flight.day)
+    )
 }
 
 // Returns the first day, from today on, when a condition isn't met.
@@ -64,9 +66,9 @@ pub fn first_day_short(condition: Condition, flights: [Flight], today: Day) -> I
 
 // Returns the first day, from today on, when a privilege doesn't hold. That's today if it has
 // lapsed already.
-pub fn lapse_day(privilege: Privilege, flights: [Flight], today: Day) -> Int {
-  claim result >= today and not holds(privilege, flights, result)
-  claim every day in today..result { holds(privilege, flights, day) }
+pub fn lapse_day(privilege: Privilege, club: [Privilege], flights: [Flight], today: Day) -> Int {
+  claim result >= today and not holds(privilege, club, flights, result)
+  claim every day in today..result { holds(privilege, club, flights, day) }
 
   var earliest = first_day_short(privilege.conditions[0], flights, today)
   for condition in privilege.conditions[1..] {
@@ -86,9 +88,14 @@ pub fn daily_counts(condition: Condition, flights: [Flight], span: Span) -> List
 }
 
 // Returns whether a privilege holds on each day of a span.
-fn daily_standing(privilege: Privilege, flights: [Flight], span: Span) -> List<Bool> {
+fn daily_standing(
+  privilege: Privilege,
+  club: [Privilege],
+  flights: [Flight],
+  span: Span,
+) -> List<Bool> {
   claim result.size == span.size()
-  claim every i, is_held in result { is_held == holds(privilege, flights, span.first + i) }
+  claim every i, is_held in result { is_held == holds(privilege, club, flights, span.first + i) }
 
   var standing = List.filled(span.size(), true)
   for at, condition in privilege.conditions {
@@ -107,21 +114,31 @@ fn daily_standing(privilege: Privilege, flights: [Flight], span: Span) -> List<B
 }
 
 // Returns the stretches of a span when a privilege holds. These are its bars on the chart.
-pub fn spans_held(privilege: Privilege, flights: [Flight], within: Span) -> List<Span> {
+pub fn spans_held(
+  privilege: Privilege,
+  club: [Privilege],
+  flights: [Flight],
+  within: Span,
+) -> List<Span> {
   claim are_apart(result)
   claim every day: Int {
-    covers(result, day) == (within.has(day) and holds(privilege, flights, day))
+    covers(result, day) == (within.has(day) and holds(privilege, club, flights, day))
   }
 
-  runs(daily_standing(privilege, flights, within), within)
+  runs(daily_standing(privilege, club, flights, within), within)
 }
 
 // Returns the stretches of a span when a privilege doesn't hold.
-pub fn spans_lapsed(privilege: Privilege, flights: [Flight], within: Span) -> List<Span> {
+pub fn spans_lapsed(
+  privilege: Privilege,
+  club: [Privilege],
+  flights: [Flight],
+  within: Span,
+) -> List<Span> {
   claim are_apart(result)
   claim every day: Int {
-    covers(result, day) == (within.has(day) and not holds(privilege, flights, day))
+    covers(result, day) == (within.has(day) and not holds(privilege, club, flights, day))
   }
 
-  runs(daily_standing(privilege, flights, within).map(is_held => not is_held), within)
+  runs(daily_standing(privilege, club, flights, within).map(is_held => not is_held), within)
 }

@@ -5,17 +5,17 @@ const today = day("2027-03-01")
 test "a privilege lapses when the oldest flight that it needs drops out" {
   flights = [flown("2027-02-20"), flown("2026-12-10"), flown("2027-01-01"), flown("2027-02-06")]
   three_in_90_days = needing([launches(3, days(90))])
-  expect lapse_day(three_in_90_days, flights, today) == day("2027-04-01")
-  expect holds_on(three_in_90_days, flights, day("2027-03-31"))
-  expect not holds_on(three_in_90_days, flights, day("2027-04-01"))
+  expect lapse_day(three_in_90_days, [], flights, today) == day("2027-04-01")
+  expect meets_own_on(three_in_90_days, flights, day("2027-03-31"))
+  expect not meets_own_on(three_in_90_days, flights, day("2027-04-01"))
 }
 
 test "the first condition to run short ends the privilege" {
   flights = [flown("2026-04-10", minutes: 110), flown("2027-02-20")]
   (recent, airtime) = (launches(1, days(90)), hours(2, months(12)))
   expect first_day_short(recent, flights, today) == day("2027-05-21")
-  expect lapse_day(needing([recent, airtime]), flights, today) == day("2027-04-10")
-  expect lapse_day(needing([airtime, recent]), flights, today) == day("2027-04-10")
+  expect lapse_day(needing([recent, airtime]), [], flights, today) == day("2027-04-10")
+  expect lapse_day(needing([airtime, recent]), [], flights, today) == day("2027-04-10")
 }
 
 test "a flight counts only if both its launch and her role match" {
@@ -34,20 +34,20 @@ test "a flight counts only if both its launch and her role match" {
 
 test "flights on the same day drop out together" {
   flights = [flown("2027-02-01"); 3]
-  expect lapse_day(needing([launches(1, days(30))]), flights, today) == day("2027-03-03")
+  expect lapse_day(needing([launches(1, days(30))]), [], flights, today) == day("2027-03-03")
 }
 
 test "neither an empty logbook nor a flight that's still to come makes her current" {
-  expect lapse_day(needing([launches(1, days(30))]), [], today) == today
-  expect lapse_day(needing([launches(1, days(30))]), [flown("2027-03-02")], today) == today
+  expect lapse_day(needing([launches(1, days(30))]), [], [], today) == today
+  expect lapse_day(needing([launches(1, days(30))]), [], [flown("2027-03-02")], today) == today
 }
 
 test "a privilege's bars break where it lapses, and resume with the next flight" {
   flights = [flown("2027-03-20"), flown("2027-02-25"), flown("2027-03-25")]
   (privilege, march) = (needing([launches(1, days(10))]), span("2027-03-01", "2027-03-31"))
-  expect spans_held(privilege, flights, march)
+  expect spans_held(privilege, [], flights, march)
     == [span("2027-03-01", "2027-03-06"), span("2027-03-20", "2027-03-31")]
-  expect spans_lapsed(privilege, flights, march) == [span("2027-03-07", "2027-03-19")]
+  expect spans_lapsed(privilege, [], flights, march) == [span("2027-03-07", "2027-03-19")]
 }
 
 test "the count steps up on the day of a flight, and down on its drop day" {

@@ -3,8 +3,8 @@
 import ./flight { Flight }
 import ./privilege { Condition, Privilege, counted, credit, holds }
 
-pub proof fn no_flights_give_no_privilege(privilege: Privilege, day: Int) {
-  claim not holds(privilege, [], day)
+pub proof fn no_flights_give_no_privilege(privilege: Privilege, club: [Privilege], day: Int) {
+  claim not holds(privilege, club, [], day)
 }
 
 pub proof fn the_wrong_kind_of_flight_is_no_help(
@@ -21,20 +21,22 @@ pub proof fn the_wrong_kind_of_flight_is_no_help(
 
 pub proof fn flying_never_costs_a_privilege(
   privilege: Privilege,
+  club: [Privilege],
   flights: [Flight],
   extra: Flight,
   day: Int,
 ) {
-  claim if holds(privilege, flights, day) { holds(privilege, flights + [extra], day) }
+  claim if holds(privilege, club, flights, day) { holds(privilege, club, flights + [extra], day) }
 }
 
 // This is why a bar can end at its first lapse.
 pub proof fn waiting_never_brings_a_privilege_back(
   privilege: Privilege,
+  club: [Privilege],
   flights: [Flight],
   day: Int,
   later: Int,
 ) {
   require day <= later and every flight in flights { flight.day <= day }
-  claim if not holds(privilege, flights, day) { not holds(privilege, flights, later) }
+  claim if not holds(privilege, club, flights, day) { not holds(privilege, club, flights, later) }
 }

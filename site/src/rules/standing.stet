@@ -11,29 +11,35 @@ pub type Status = current | closing | lapsed
 
 pub data Standing { privilege: Privilege, lapse_day: Day, status: Status, bars: List<Span> }
 
-pub fn standing_of(privilege: Privilege, flown: [Flight], today: Day, chart: Span) -> Standing {
+pub fn standing_of(
+  privilege: Privilege,
+  club: [Privilege],
+  flown: [Flight],
+  today: Day,
+  chart: Span,
+) -> Standing {
   claim result.privilege == privilege
 
   // It holds up to its lapse day, and not on that day.
-  claim result.lapse_day >= today and not holds(privilege, flown, result.lapse_day)
-  claim every day in today..result.lapse_day { holds(privilege, flown, day) }
+  claim result.lapse_day >= today and not holds(privilege, club, flown, result.lapse_day)
+  claim every day in today..result.lapse_day { holds(privilege, club, flown, day) }
 
   // She's shown as current just when she is, and with no warning just when she has four weeks more.
-  claim (result.status is not :lapsed) == holds(privilege, flown, today)
+  claim (result.status is not :lapsed) == holds(privilege, club, flown, today)
   claim (result.status is :current)
-    == every day in today..=today + 28 { holds(privilege, flown, day) }
+    == every day in today..=today + 28 { holds(privilege, club, flown, day) }
 
   claim are_apart(result.bars)
   claim every day: Int {
-    covers(result.bars, day) == (chart.has(day) and holds(privilege, flown, day))
+    covers(result.bars, day) == (chart.has(day) and holds(privilege, club, flown, day))
   }
 
-  lapse = lapse_day(privilege, flown, today)
+  lapse = lapse_day(privilege, club, flown, today)
   Standing {
     privilege,
     lapse_day: lapse,
     status: status_of(lapse, today),
-    bars: spans_held(privilege, flown, chart),
+    bars: spans_held(privilege, club, flown, chart),
   }
 }
 
@@ -68,20 +74,40 @@ pub fn next_to_lapse(standings: [Standing]) -> List<Standing> {
 // "Lapsed on" names the day after she last held it, and is left out only if that's off the chart.
 pub proof fn it_lapsed_on_the_day_shown(
   privilege: Privilege,
+  club: [Privilege],
   flown: [Flight],
   today: Day,
   chart: Span,
 ) {
   require chart.has(today) and every flight in flown { flight.day <= today }
-  claim if standing_of(privilege, flown, today, chart) returns standing {
+  claim if standing_of(privilege, club, flown, today, chart) returns standing {
     if standing.lapsed_on() returns shown {
       match shown {
         some(lapse) => lapse <= today
-          and holds(privilege, flown, lapse - 1)
-          and every day in lapse..=today { not holds(privilege, flown, day) }
-        none => holds(privilege, flown, today)
-          or every day in chart.first..=today { not holds(privilege, flown, day) }
+          and holds(privilege, club, flown, lapse - 1)
+          and every day in lapse..=today { not holds(privilege, club, flown, day) }
+        none => holds(privilege, club, flown, today)
+          or every day in chart.first..=today { not holds(privilege, club, flown, day) }
       }
+    }
+  }
+}
+
+// Nothing outlasts a solo privilege that it needs: not its status, its lapse day or its bars.
+pub proof fn nothing_shows_as_held_without_solo(
+  privilege: Privilege,
+  solo: Privilege,
+  club: [Privilege],
+  flown: [Flight],
+  today: Day,
+  chart: Span,
+) {
+  require club.has(solo) and solo.governs == :all_solo and privilege.governs != :all_solo
+  claim if standing_of(privilege, club, flown, today, chart) returns shown {
+    if standing_of(solo, club, flown, today, chart) returns needed {
+      shown.lapse_day <= needed.lapse_day
+        and (needed.status is not :lapsed or shown.status is :lapsed)
+        and every day: Int { covers(needed.bars, day) or not covers(shown.bars, day) }
     }
   }
 }

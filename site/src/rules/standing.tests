@@ -4,7 +4,7 @@ const flights: List<Flight> = [flown("2027-01-05"), flown("2027-02-10")]
 
 fn lasting(length: Int) -> Standing {
   privilege = needing([launches(1, days(length))], id: length)
-  standing_of(privilege, flights, day("2027-03-01"), span("2027-01-01", "2027-12-31"))
+  standing_of(privilege, [privilege], flights, day("2027-03-01"), span("2027-01-01", "2027-12-31"))
 }
 
 test "a privilege that has lapsed twice gives the later day, and one that holds gives none" {

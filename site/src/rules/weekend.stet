@@ -1,7 +1,7 @@
 // What she must fly before a weekend to hold her privileges on both of its days.
 import ./calendar { Day, Span, a_later_flight_never_drops_out_sooner, date_of, weekday }
 import ./flight { Flight }
-import ./privilege { Condition, Privilege, counted, credit, holds, is_met }
+import ./privilege { Condition, Privilege, counted, credit, is_met, meets_own }
 import ./recency { count_on }
 
 const saturday = 6
@@ -22,7 +22,8 @@ pub data Need { condition: Condition, amount: Int, window: Span? }
 pub fn needs(privilege: Privilege, flights: [Flight], weekend: Span, today: Day) -> List<Need> {
   require weekend.last == weekend.first + 1
   claim result.is_empty()
-    == (holds(privilege, flights, weekend.first) and holds(privilege, flights, weekend.last))
+    == (meets_own(privilege, flights, weekend.first)
+      and meets_own(privilege, flights, weekend.last))
   claim every condition in privilege.conditions {
     lacking(condition, flights, weekend) <= 0 or any need in result { need.condition == condition }
   }

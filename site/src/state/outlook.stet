@@ -18,7 +18,9 @@ pub live chart = Span {
 
 pub live season = saved.habits.season.around(clock.today)
 pub live flown = saved.book.flown(clock.today)
-pub live standings = saved.privileges.map(it => standing_of(it, @flown, clock.today, @chart))
+
+pub live standings =
+  saved.privileges.map(it => standing_of(it, saved.privileges, @flown, clock.today, @chart))
 
 // These are the pencilled flights that the plans can count on.
 pub live intended_entries = countable(saved.book.pencilled, saved.privileges, @flown, clock.today)

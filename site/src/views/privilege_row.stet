@@ -6,6 +6,7 @@ import ../rules/privilege { Privilege }
 import ../rules/recency { spans_held }
 import ../rules/standing { Standing }
 import ../state/outlook
+import ../state/saved
 import ./condition_row { ConditionRow }
 import ./dates
 import ./stretch { Stretch }
@@ -53,5 +54,9 @@ fn verdict(standing: Standing) -> Text {
 
 // Returns the bars that some imagined flights would give a privilege.
 fn bars_with(privilege: Privilege, given: [Flight], imagined: [Flight]) -> List<Span> {
-  if imagined.is_empty() { [] } else { spans_held(privilege, given + imagined, outlook.chart) }
+  if imagined.is_empty() {
+    []
+  } else {
+    spans_held(privilege, saved.privileges, given + imagined, outlook.chart)
+  }
 }
