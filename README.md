@@ -11,7 +11,6 @@ A flight log that works out the day each of your club's privileges will lapse, a
 
 The brief doesn't settle these, and each could mislead a pilot or lose her work.
 
-1. **Should Passengers lapse with Solo?** Each privilege stands alone, so the page can say that she holds Passengers when she may not fly solo. It could make every privilege depend on those that solo flight needs.
 2. **Should a new privilege have to say whether solo flight needs it?** The form starts on "Not needed to fly solo". If she leaves that on her solo privilege, a plan will send her solo while it has lapsed.
 3. **Should her first real flight remove the sample?** An import does, but logging doesn't. Until she removes them, the made-up flights count toward her totals and lapses, under a notice. One that she corrects is still a sample.
 4. **How long is a flying day?** A plan keeps to her launches, her longest flight and 24 hours, so with flights of 5 hours it may ask for 20 in a day. She could set her most hours too.
@@ -24,12 +23,12 @@ It opens on a made-up logbook and example rules. Remove the sample flights when 
 
 - **Club rules** is where you enter each privilege, as conditions such as "3 solo launches in 90 days". Say which ones you need in order to fly solo, and set your season, flying days and limits.
 - **Log a flight** takes its date, length, launch and whether an instructor was aboard.
-- **Outlook** has a bar for each privilege. Open one to see each condition's count step down as old flights drop out. Below are a plan for the season, and what you must fly before a weekend that you choose. You can pencil in a plan or flights of your own, and log each once it's flown.
+- **Outlook** has a bar for each privilege. Open one to see each condition's count step down as old flights drop out, and which solo privileges it also needs. Below are a plan for the season, and what you must fly before a weekend that you choose. You can pencil in a plan or flights of your own, and log each once it's flown.
 - **Logbook** has your flights and totals, and imports and exports them as CSV. The export doesn't include the rules.
 
 ## The rules it keeps
 
-1. A privilege holds on a day only if every one of its conditions holds on that day.
+1. A privilege holds on a day only if every one of its conditions holds on that day. A *solo privilege*, which is one that's "Needed for every solo flight", stands alone. Every other holds only on days when all the solo privileges do too. One that's needed for a single launch method holds up no other.
 2. A flight counts only for conditions that match its launch method and your role.
 3. Imagined flights never appear in the totals. Nor do they move a lapse date or a solid bar.
 4. A plan never sends you solo without the privileges that solo flight needs, even one that you've unticked for a weekend. It names every privilege that it can't cover, and the days: the page gives the first three stretches of each, and counts the rest.
@@ -38,10 +37,10 @@ The brief left these open. Check them against your club's wording.
 
 - **The day of a flight is the first day of its period.** With 90 days, a flight on January 1 counts through March 31, and "lapses April 1" means that you don't hold it on April 1. With 6 months, a flight on August 31 counts through February 27, or 28 in a leap year.
 - **There are two roles.** Any flight with no instructor aboard is solo, even with a passenger.
-- **Each privilege stands alone.** Passengers can be current while solo has lapsed, unless you give it solo's conditions too. A lapsed one comes back as soon as its counts are met.
+- **A lapsed privilege comes back** as soon as its counts are met, and those of the solo privileges that it needs.
 - **A plan may use your flying days before the season opens,** and may let a privilege lapse until then. It flies as late as it can, so it leaves no slack for bad weather.
 - **A plan uses only your usual launch, and those that your club's rules name.**
-- **A weekend is a Saturday and a Sunday,** and a privilege has to hold on both. What each one needs is worked out from logged flights alone. The flights suggested below that also count on pencilled ones.
+- **A weekend is a Saturday and a Sunday,** and a privilege has to hold on both. What each one needs is worked out from logged flights alone. The flights suggested below that also count on pencilled ones. They keep the solo privileges that a ticked one needs, even if those are unticked or the ticked one is out of reach, and their gaps name only ticked ones.
 - **A pencilled flight isn't counted** once its day has gone by, or if it's a solo that you wouldn't be current for. A day's flights are listed in an order that you could fly them in, whichever you pencilled first. One that isn't counted still takes up one of its day's launches, and a plan that repeats it doesn't pencil it in twice.
 - **An import** skips flights that are logged already, even with another note, removes the sample, and is refused whole if any row is wrong.
 
@@ -51,14 +50,14 @@ The definitions are in site/src/rules/privilege.stet, and follow rules 1 and 2. 
 
 - **Lapses.** The lapse day is the first day, from today on, when a privilege doesn't hold. The stretches for its bars, and each day's count, are exact. So is the day that a flight drops out.
 - **Standing.** A privilege is marked as lapsed just when it doesn't hold today, and has a warning just when it holds but will lapse within 28 days. "Lapsed on" is the day after you last held it, if that's on the chart. "Next to lapse" has just those that you hold and that go soonest.
-- **No false comfort.** An empty logbook gives no privilege. A flight of the wrong launch or role, or on a later day, adds nothing. Flying never costs a privilege, and waiting never brings one back.
+- **No false comfort.** No status, lapse day or bar outlasts that of a solo privilege that it needs. An empty logbook gives no privilege. A flight of the wrong launch or role, or on a later day, adds nothing. Flying never costs a privilege, and waiting never brings one back.
 - **Totals.** They add up exactly the logged flights dated up to today, whatever is pencilled in.
 - **The logbook.** Logging refuses a flight just when it's dated after today. Otherwise it enters it once, in the place of the one that it corrects, and removes its pencilled copy. Pencilling in and rubbing out leave the logged flights alone. A change to one flight leaves those with other ids alone, and every change keeps ids distinct. That Undo never brings back an id that a pencilled flight has is only tested.
 - **Undo** puts back the flight or privilege that was deleted, unless another tab has saved it since, and changes no other.
 - **Imports.** A sheet with no future dates is accepted, and your own flights stay as they were. You end up with each flight as often as the logbook or the sheet had it, whichever is more, and no note is doubled or made up. Reading the sheet is only tested.
 - **Club rules.** Saving or deleting a privilege keeps those with other ids, and a new one never takes another's place.
 - **Plans.** Whatever the planner proposes is checked on every call, and that check is proved. No flight that it keeps is in the past, too late, too long, not on a flying day, by a launch that neither you nor the rules name, or a solo that you couldn't make. Once it's pencilled in, none of its days is past your most launches or 24 hours, counting every flight that's logged or pencilled. A proposal with no such flight is kept whole. Each privilege asked for that would be missed has one gap, with exactly the days that are missed, and there are no other gaps. Finding the flights is only tested.
-- **Weekends.** Just the conditions that are short are listed. Flying that amount on the days shown meets it on both days, and flying less doesn't. The days shown are all those, from today until the weekend, on which a flight would count for both days.
+- **Weekends.** A privilege lists just its own conditions that are short, and the solo privileges that it needs and that won't hold on both days. It lists nothing just when it holds on both. Flying a condition's amount on the days shown meets it on both days, and flying less doesn't. The days shown are all those, from today until the weekend, on which a flight would count for both days.
 - **Pencilled flights.** Each that's counted was pencilled in, and is counted once. None is in the past, or is a solo that you couldn't make. One is left out only if it's in the past, or you couldn't make it even after all that are counted.
 
 ## What's only tested

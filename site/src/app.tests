@@ -37,9 +37,10 @@ test "an instructor's logbook of 6,000 flights adds up" {
   })
 
   tab = open_with(privileges: sample_club().privileges, flights: flights)
-  expect verdicts(tab)[1] == "Not current"
-  log_flight(tab, "2027-03-01", "60")
-  expect verdicts(tab)[2] == "Lapses May 30, in 90 days"
+  expect verdicts(tab) == ["Not current"; 4]
+  log_flight(tab, "2027-03-01", "60", is_dual: true)
+  expect verdicts(tab)[..3]
+    == ["Lapses May 30, in 90 days", "Not current", "Lapses May 29, in 89 days"]
   tab.click("Later weekend")
   expect totals(tab)[0] == "All flights 2,951 h 6,001 launches"
 }

@@ -57,7 +57,7 @@ test "the gains from logging a flight are told without the pencilled ones" {
   pages.log_flight(tab, "2027-02-27", "5", launch: "Aerotow")
   expect tab.has_text(
     css(".toast"),
-    "You now have “Solo” through May 13, “Passengers” through May 13, and “Towing” through Aug 26.",
+    "You now have “Solo” through May 13, “Passengers” through May 13, and “Towing” through May 13.",
   )
 }
 

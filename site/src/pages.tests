@@ -61,9 +61,16 @@ pub fn fill_flight(tab: BrowserTab, date: Str, length: Str, launch: Str = "Winch
   tab.type("Launch", launch)
 }
 
-pub fn log_flight(tab: BrowserTab, date: Str, length: Str, launch: Str = "Winch") {
+pub fn log_flight(
+  tab: BrowserTab,
+  date: Str,
+  length: Str,
+  launch: Str = "Winch",
+  is_dual: Bool = false,
+) {
   tab.click("Log a flight")
   fill_flight(tab, date, length, launch: launch)
+  if is_dual { tab.click("An instructor was aboard") }
   tab.click("Save")
 }
 

@@ -1,8 +1,9 @@
 // Nothing that needs a solo privilege shows as held while that has lapsed.
 import test_tabs { BrowserTab, css, open_tab, wait }
-import ./pages { open_with, verdicts }
+import ./pages { log_flight, open_with, verdicts }
 import ./rules/fixtures { days, flown, launches, months }
 import ./rules/flight { Flight }
+import ./rules/habits { Habits }
 import ./rules/privilege { Privilege }
 
 with test_tabs
@@ -45,10 +46,7 @@ test "the other privileges lapse with Solo, and come back with it" {
   later = open_tab("/")
   expect verdicts(later) == ["Lapsed on Mar 14"; 3] and later.is_visible("You aren’t current today")
 
-  later.click("Log a flight")
-  later.type("Length", "10")
-  later.click("An instructor was aboard")
-  later.click("Save")
+  log_flight(later, "2027-03-20", "10", is_dual: true)
   expect verdicts(later) == ["Lapses May 7, in 48 days"; 3]
   expect later.has_text(
     css(".toast"),
@@ -104,4 +102,12 @@ test "a privilege opens on its own conditions, and names the solo privileges tha
     "Also needs “Solo” and “Check”",
   ]
   expect verdicts(tab)[3] == "Lapses Feb 6, 2029, in 708 days"
+}
+
+test "if Solo can't be had in time, the gap names the ticked privileges that need it" {
+  tab = open_with(privileges: club, flights: flights, habits: Habits { flying_days: [] })
+  tab.click(css(".needs label", text: "Solo"))
+  expect tab.texts(css(".weekend-card .gaps li"))
+    == ["“Passengers”, Apr 3 – Apr 4", "“Aerotow”, Apr 3 – Apr 4"]
+  expect tab.texts(css(".season-card .gaps li")) == club.map(it => "“{it.name}”, Apr 1 – Oct 31")
 }

@@ -128,7 +128,7 @@ button.lane-label[aria-expanded="true"] svg { rotate: 90deg }
 
 .condition { padding-block: 0.35rem }
 .condition:last-child { padding-bottom: 0.9rem }
-.condition .lane-label { padding-left: 1.35rem; font-size: 0.85rem }
+.condition .lane-label, .also-needs .lane-label { padding-left: 1.35rem; font-size: 0.85rem }
 .condition .lane-label small { color: var(--muted-foreground) }
 .condition .track { height: 3.4rem; margin-top: 0.6rem }
 

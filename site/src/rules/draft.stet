@@ -46,10 +46,11 @@ fn Tally.count(edit self, flight: Flight, sign: Int) {
   if flight.role is :solo { @own_solo[start] += change }
 }
 
-// One privilege's tallies. Even one that the goal doesn't want may be needed for a solo flight.
+// The tallies for one privilege's own conditions. It's wanted if the goal has it, or has one that
+// needs it. Even one that isn't wanted may be needed for a solo flight.
 pub data Track { privilege: Privilege, is_wanted: Bool, tallies: List<Tally> }
 
-pub fn Track.holds(self, day: Day, deadline: Deadline = :by_evening) -> Bool {
+pub fn Track.is_met(self, day: Day, deadline: Deadline = :by_evening) -> Bool {
   @tallies.all(tally => tally.shortfall(day, deadline) <= 0)
 }
 
@@ -69,7 +70,7 @@ pub fn Draft.new(pilot: Pilot, goal: Goal, fit: Fit = :certain) -> Draft {
   days = Span { first: pilot.today, last: goal.days.last }
   tracks = pilot.privileges.map(privilege => Track {
     privilege,
-    is_wanted: goal.privileges.has(privilege),
+    is_wanted: goal.privileges.any(it => it == privilege or it.needs(privilege)),
     tallies: privilege.conditions.map(condition => Tally(condition, pilot.flights, days)),
   })
 
@@ -120,11 +121,16 @@ fn Draft.count(edit self, flight: Flight, sign: Int) {
   }
 }
 
+pub fn Draft.holds(self, track: Track, day: Day, deadline: Deadline = :by_evening) -> Bool {
+  track.is_met(day, deadline)
+    and @tracks.all(it => not track.privilege.needs(it.privilege) or it.is_met(day, deadline))
+}
+
 pub fn Draft.allows(self, flight: Flight) -> Bool {
   flight.role is :dual
     or @tracks.all(
       track => not track.privilege.is_needed_for(flight.launch)
-        or track.holds(flight.day, :before_solo)
+        or track.is_met(flight.day, :before_solo)
     )
 }
 
@@ -142,7 +148,7 @@ pub fn Draft.days_covered(self, goal: Goal) -> Int {
   for track in @tracks {
     if not track.is_wanted { continue }
     for day in goal.days.first..=goal.days.last {
-      if track.holds(day) { covered += 1 }
+      if @holds(track, day) { covered += 1 }
     }
   }
 

@@ -302,7 +302,8 @@ test "a draft knows when each privilege holds, as flights go in and out" (club: 
   draft.roll_back(draft.flights.size * 2 / 3)
   for track in draft.tracks {
     for when in today..=goal.days.last {
-      expect track.holds(when) == holds(track.privilege, pilot, pilot.flights + draft.flights, when)
+      expect draft.holds(track, when)
+        == holds(track.privilege, pilot, pilot.flights + draft.flights, when)
     }
   }
 }

@@ -143,3 +143,14 @@ test "a period of months is renewed by the calendar, and not every 30 days" {
   ]
   expect found.gaps == []
 }
+
+test "a privilege that she can't have beside Solo doesn't take the launches that Solo needs" {
+  privileges = [
+    needing([launches(2, days(9), launch: :winch)], id: 1),
+    needing([launches(1, days(9), launch: :aerotow)], id: 2, governs: :all_solo),
+  ]
+  saturdays = Habits { flying_days: [6], launches_a_day: 2 }
+  found = plan(privileges, [], span("2027-03-08", "2027-03-09"), habits: saturdays)
+  expect lines(found) == ["2027-03-06 aerotow dual"]
+  expect found.gaps.map(gap => gap.privilege.id) == [1]
+}

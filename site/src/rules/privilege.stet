@@ -85,6 +85,11 @@ pub fn Privilege.is_needed_for(self, launch: Launch) -> Bool {
   }
 }
 
+// Returns whether this privilege holds only on days when the other does.
+pub fn Privilege.needs(self, other: Privilege) -> Bool {
+  @governs is not :all_solo and other.governs is :all_solo
+}
+
 // Such a privilege allows solo flights and also needs them, so dual flights can't win it back.
 pub fn Privilege.rests_on_solo(self) -> Bool {
   @governs is not :nothing and @conditions.any(condition => condition.role == some(Role.solo))

@@ -43,6 +43,19 @@ pub fn meets_own_on(privilege: Privilege, flights: [Flight], day: Int) -> Bool {
   privilege.conditions.all(condition => count_on(condition, flights, day) >= condition.amount)
 }
 
+// Returns a privilege's own conditions, and then those of the solo privileges that it needs.
+fn conditions_for(privilege: Privilege, club: [Privilege]) -> List<Condition> {
+  claim result.size >= 1
+  claim every flights: List<Flight> {
+    every day: Int {
+      holds(privilege, club, flights, day)
+        == every condition in result { is_met(condition, flights, day) }
+    }
+  }
+
+  privilege.conditions + club.filter(it => privilege.needs(it)).flat_map(it => it.conditions)
+}
+
 // Returns whether she may make a flight, given the ones before it. She can always fly dual.
 pub fn is_allowed(flight: Flight, privileges: [Privilege], before: [Flight]) -> Bool {
   claim result == (flight.role is :dual or may_solo(privileges, before, flight.launch, flight.day))
@@ -70,12 +83,8 @@ pub fn lapse_day(privilege: Privilege, club: [Privilege], flights: [Flight], tod
   claim result >= today and not holds(privilege, club, flights, result)
   claim every day in today..result { holds(privilege, club, flights, day) }
 
-  var earliest = first_day_short(privilege.conditions[0], flights, today)
-  for condition in privilege.conditions[1..] {
-    earliest = min(earliest, first_day_short(condition, flights, today))
-  }
-
-  earliest
+  conditions = conditions_for(privilege, club)
+  conditions.map(it => first_day_short(it, flights, today)).min() else panic("it has a condition")
 }
 
 // Returns a condition's count on each day of a span.
@@ -97,13 +106,12 @@ fn daily_standing(
   claim result.size == span.size()
   claim every i, is_held in result { is_held == holds(privilege, club, flights, span.first + i) }
 
+  conditions = conditions_for(privilege, club)
   var standing = List.filled(span.size(), true)
-  for at, condition in privilege.conditions {
+  for at, condition in conditions {
     // A day is still marked if it meets every condition so far.
     invariant every i, is_held in standing {
-      is_held == every earlier in 0..at {
-        is_met(privilege.conditions[earlier], flights, span.first + i)
-      }
+      is_held == every earlier in 0..at { is_met(conditions[earlier], flights, span.first + i) }
     }
 
     counts = daily_counts(condition, flights, span)

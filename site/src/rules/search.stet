@@ -83,11 +83,11 @@ fn fussiness(condition: Condition) -> Int {
 
 // Adds flights until a privilege holds on a day. If that can't be done, it adds none.
 fn Search.secure(edit self, at: Size, day: Day, deadline: Deadline) -> Bool {
-  if @draft.tracks[at].holds(day, deadline) { return true }
-  if not @draft.tracks[at].tallies.all(tally => @is_in_reach(tally, day, deadline)) { return false }
+  if @draft.holds(@draft.tracks[at], day, deadline) { return true }
+  if not @unmet(at, day, deadline).all(tally => @is_in_reach(tally, day, deadline)) { return false }
 
   size_before = @draft.flights.size
-  while @fussiest_unmet(at, day, deadline) is some(tally) {
+  while @unmet(at, day, deadline).min_by(it => -fussiness(it.condition)) is some(tally) {
     if not @add_flight_for(copy tally.condition, @days_to_try(tally, day), deadline) {
       @draft.roll_back(size_before)
       return false
@@ -97,10 +97,16 @@ fn Search.secure(edit self, at: Size, day: Day, deadline: Deadline) -> Bool {
   true
 }
 
-fn Search.fussiest_unmet(self, at: Size, day: Day, deadline: Deadline) -> Tally? {
-  @draft.tracks[at].tallies
-    .filter(tally => tally.shortfall(day, deadline) > 0)
-    .min_by(tally => -fussiness(tally.condition))
+// Returns what's short for a privilege, and for the solo privileges that it needs.
+fn Search.unmet(self, at: Size, day: Day, deadline: Deadline) -> List<Tally> {
+  var unmet = List<Tally>()
+  for other, track in @draft.tracks {
+    if other == at or @draft.tracks[at].privilege.needs(track.privilege) {
+      unmet.append(track.tallies.filter(tally => tally.shortfall(day, deadline) > 0))
+    }
+  }
+
+  unmet
 }
 
 // Returns the days with room for a flight that would count on `day`, best first. The day itself

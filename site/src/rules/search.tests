@@ -24,7 +24,7 @@ test "no flight is left for a privilege whose conditions can't be met together" 
 test "no flight is left when the check flights leave too little room for the solos" {
   privileges = [
     needing([launches(4, days(9), role: :solo)], id: 1),
-    needing([launches(1, days(9))], id: 2, governs: :all_solo),
+    needing([launches(1, days(9))], id: 2, governs: :solo_by(:winch)),
   ]
   expect found(privileges, each(Strategy.let_solo_lapse, :short_periods_first)) == []
 }
@@ -33,8 +33,8 @@ test "no flight is left when the check flights leave too little room for the sol
 test "no check flight is left for a day on which she still couldn't go solo" {
   privileges = [
     needing([launches(1, days(5), role: :solo)], id: 1),
-    needing([launches(1, days(6))], id: 2, governs: :all_solo),
-    needing([launches(1, days(6), role: :solo)], id: 3, governs: :all_solo),
+    needing([launches(1, days(6))], id: 2, governs: :solo_by(:winch)),
+    needing([launches(1, days(6), role: :solo)], id: 3, governs: :solo_by(:winch)),
   ]
   expect found(privileges, :let_solo_lapse, logged: [flown("2027-03-01")]) == [flown("2027-03-06")]
 }

@@ -10,12 +10,13 @@ const circuit_minutes = 10
 
 const minutes_step = 5
 
-// `promised` has the days of the goal that each of the draft's tracks covered at the start.
+// `promised` has the days of the goal that each of the draft's tracks covered at the start. A
+// solo privilege is promised whenever one that needs it is, so each track need only keep its own.
 type Tidier { draft: Draft, promised: List<List<Day>> }
 
 pub fn tidied(take draft: Draft, goal: Goal, usual_launch: Launch) -> Draft {
   promised = draft.tracks.map(
-    track => goal.days.each_day().filter(day => track.is_wanted and track.holds(day))
+    track => goal.days.each_day().filter(day => track.is_wanted and draft.holds(track, day))
   )
   var tidier = Tidier { draft, promised }
   tidier.drop_spare_flights()
@@ -28,7 +29,7 @@ pub fn tidied(take draft: Draft, goal: Goal, usual_launch: Launch) -> Draft {
 
 fn Tidier.keeps_its_promise(self) -> Bool {
   for at, days in @promised {
-    if not days.all(day => @draft.tracks[at].holds(day)) { return false }
+    if not days.all(day => @draft.tracks[at].is_met(day)) { return false }
   }
 
   @draft.flights.all(flight => @draft.allows(flight))

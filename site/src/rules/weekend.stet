@@ -1,8 +1,8 @@
 // What she must fly before a weekend to hold her privileges on both of its days.
 import ./calendar { Day, Span, a_later_flight_never_drops_out_sooner, date_of, weekday }
 import ./flight { Flight }
-import ./privilege { Condition, Privilege, counted, credit, is_met, meets_own }
-import ./recency { count_on }
+import ./privilege { Condition, Privilege, counted, credit, holds, is_met, meets_own }
+import ./recency { count_on, meets_own_on }
 
 const saturday = 6
 
@@ -19,7 +19,47 @@ pub fn next_weekend(today: Day) -> Span {
 // the whole weekend. There may be no such day, as when the weekend has begun.
 pub data Need { condition: Condition, amount: Int, window: Span? }
 
-pub fn needs(privilege: Privilege, flights: [Flight], weekend: Span, today: Day) -> List<Need> {
+// A privilege's own short conditions, and the solo privileges that it needs and that won't hold.
+pub data Shortfall { needs: List<Need>, solo: List<Privilege> }
+
+pub fn Shortfall.is_empty(self) -> Bool { @needs.is_empty() and @solo.is_empty() }
+
+pub fn shortfall(
+  privilege: Privilege,
+  club: [Privilege],
+  flights: [Flight],
+  weekend: Span,
+  today: Day,
+) -> Shortfall {
+  require weekend.last == weekend.first + 1
+  claim result.is_empty() == holds_both_days(privilege, club, flights, weekend)
+  claim if needs(privilege, flights, weekend, today) returns own { result.needs == own }
+  claim result.solo == club.filter(
+    it => privilege.governs != :all_solo
+      and it.governs == :all_solo
+      and not holds_both_days(it, club, flights, weekend)
+  )
+
+  Shortfall {
+    needs: needs(privilege, flights, weekend, today),
+    solo: club.filter(
+      it => privilege.needs(it)
+        and not (meets_own_on(it, flights, weekend.first)
+          and meets_own_on(it, flights, weekend.last))
+    ),
+  }
+}
+
+spec fn holds_both_days(
+  privilege: Privilege,
+  club: [Privilege],
+  flights: [Flight],
+  weekend: Span,
+) -> Bool {
+  holds(privilege, club, flights, weekend.first) and holds(privilege, club, flights, weekend.last)
+}
+
+fn needs(privilege: Privilege, flights: [Flight], weekend: Span, today: Day) -> List<Need> {
   require weekend.last == weekend.first + 1
   claim result.is_empty()
     == (meets_own(privilege, flights, weekend.first)

@@ -34,7 +34,7 @@ test "each bar covers just the days when its privilege holds" {
   expect drawn(tab, ".bar.flown") == [
     span("2027-01-30", "2027-04-29"),
     span("2027-02-13", "2027-03-19"),
-    span("2027-01-01", "2027-02-14"),
+    span("2027-01-30", "2027-02-14"),
   ]
   expect drawn(tab, ".season") == [span("2027-04-01", "2027-10-31")]
   expect drawn(tab, ".past") == [span("2027-01-01", "2027-02-28")]
@@ -61,7 +61,7 @@ test "the season's plan extends the bars, until it's switched off" {
     span("2027-01-30", "2027-12-10"),
     span("2027-02-13", "2027-03-19"),
     span("2027-03-28", "2027-12-10"),
-    span("2027-01-01", "2027-02-14"),
+    span("2027-01-30", "2027-02-14"),
     span("2027-03-28", "2027-11-08"),
   ]
   expect tab.count(css(".stick.planned")) == 5 and tab.count(css(".stick.flown")) == 2

@@ -1,5 +1,5 @@
 import test_tabs { css, open_tab, role }
-import ../pages { fill_flight, log_flight, open_with, verdicts }
+import ../pages { fill_flight, log_flight, open_with, small_club, verdicts }
 
 with test_tabs
 
@@ -8,11 +8,10 @@ test "a logged flight moves the lapses that it counts toward, and is still there
   log_flight(tab, "2027-02-27", "1:05", launch: "Aerotow")
   expect tab.has_text(
     css(".toast"),
-    "Logged 1 h 5 min on Feb 27. You now have “Solo” through May 13, “Passengers” through May 13, and “Towing” through Aug 26.",
+    "Logged 1 h 5 min on Feb 27. You now have “Solo” through May 13, “Passengers” through May 13, and “Towing” through May 13.",
   )
   tab.reload()
-  expect verdicts(tab)
-    == ["Lapses May 14, in 74 days", "Lapses May 14, in 74 days", "Lapses Aug 27, in 179 days"]
+  expect verdicts(tab) == ["Lapses May 14, in 74 days"; 3]
 }
 
 test "a flight with an instructor is no help toward a rule for solo flights" {
@@ -41,7 +40,7 @@ test "a missing date, an unclear length and a day that hasn't come are each refu
 }
 
 test "adding another keeps the day and the launch, and a second press doesn't log it again" {
-  tab = open_with(flights: [])
+  tab = open_with(privileges: small_club[1..2], flights: [])
   tab.click("Log a flight")
   fill_flight(tab, "2027-02-27", "12", launch: "Aerotow")
   tab.click("Save and add another")
@@ -49,10 +48,10 @@ test "adding another keeps the day and the launch, and a second press doesn't lo
     and tab.value("Launch") == "aerotow"
     and tab.is_focused("Length")
   tab.click("Save and add another")
-  expect verdicts(tab)[1] == "Not current"
+  expect verdicts(tab) == ["Not current"]
   tab.type("Length", "15")
   tab.click("Save")
-  expect verdicts(tab)[1] == "Lapses May 28, in 88 days"
+  expect verdicts(tab) == ["Lapses May 28, in 88 days"]
 }
 
 test "two tabs with the form open both get their flights logged" {

@@ -80,7 +80,7 @@ test "once its day has gone by, a pencilled flight counts only if she logs it" {
   tab.click("Log the 30 min pencilled for Mar 1")
   tab.type("Length", "42")
   tab.click("Save")
-  expect pencilled(tab) == [] and verdicts(tab)[2] == "Lapses Sep 1, in 183 days"
+  expect pencilled(tab) == [] and verdicts(tab)[2] == "Lapses May 14, in 73 days"
   expect totals(tab)[0] == "All flights 2 h 57 min 5 launches"
 }
 

@@ -1,5 +1,6 @@
 // One privilege's line on the chart, which opens to show its conditions.
 import icons { Icon }
+import locale
 import ../rules/calendar { Span }
 import ../rules/flight { Flight }
 import ../rules/privilege { Privilege }
@@ -14,6 +15,7 @@ import ./stretch { Stretch }
 pub view PrivilegeRow(standing: Standing, planned: [Flight]) {
   var is_open = false
   live imagined = outlook.intended + planned
+  live solo = saved.privileges.filter(it => standing.privilege.needs(it)).map(it => "“{it.name}”")
   live pencilled_bars = bars_with(standing.privilege, outlook.flown, outlook.intended)
   live planned_bars = bars_with(standing.privilege, outlook.pilot.flights, planned)
 
@@ -38,6 +40,11 @@ pub view PrivilegeRow(standing: Standing, planned: [Flight]) {
       <ul>
         for i, condition in standing.privilege.conditions key i {
           <ConditionRow condition={condition} imagined={@imagined}/>
+        }
+        if not @solo.is_empty() {
+          <li class="lane also-needs">
+            <div class="lane-label">"Also needs {locale.list(@solo)}"</div>
+          </li>
         }
       </ul>
     }

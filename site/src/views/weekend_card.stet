@@ -2,7 +2,7 @@
 import icons { Icon }
 import ../rules/plan { Plan }
 import ../rules/privilege { Privilege }
-import ../rules/weekend { Need, needs }
+import ../rules/weekend { Need, shortfall }
 import ../state/chosen_weekend
 import ../state/clock
 import ../state/outlook
@@ -61,7 +61,8 @@ view WeekendPicker() {
 
 view PrivilegeNeeds(privilege: Privilege) {
   live is_wanted = chosen_weekend.wanted.has(privilege)
-  live lacking = needs(privilege, outlook.flown, chosen_weekend.days, clock.today)
+  live lacking =
+    shortfall(privilege, saved.privileges, outlook.flown, chosen_weekend.days, clock.today)
 
   <li class.unwanted={not @is_wanted}>
     <label>
@@ -76,9 +77,10 @@ view PrivilegeNeeds(privilege: Privilege) {
       if @lacking.is_empty() {
         <div class="ready"><Icon name={icons.check}/>"Holds both days"</div>
       }
-      for i, need in @lacking key i {
+      for i, need in @lacking.needs key i {
         <div>"Needs {words.flying(need.amount, need.condition)} " <small>{when(need)}</small></div>
       }
+      for solo in @lacking.solo { <div>"Needs “{solo.name}”"</div> }
     </div>
   </li>
 }

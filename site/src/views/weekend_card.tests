@@ -23,8 +23,8 @@ test "a distant weekend says how early is too early, and has her fly dual before
   tab.type("Weekend", "Sep 4 – Sep 5")
   expect listed(tab, ".needs > li") == [
     "Solo Needs 2 launches flown Jun 8 – Sep 3 Needs 1 h 25 min of flying by Sep 3",
-    "Passengers Needs 2 solo launches flown Jun 8 – Sep 3",
-    "Towing Needs 1 aerotow flown Mar 6 – Sep 3",
+    "Passengers Needs 2 solo launches flown Jun 8 – Sep 3 Needs “Solo”",
+    "Towing Needs 1 aerotow flown Mar 6 – Sep 3 Needs “Solo”",
   ]
   expect listed(tab, ".lead") == ["4 flights on 1 day would get you ready."]
   expect listed(tab, ".sorties > div")[0].contains("with an instructor")
