@@ -120,3 +120,23 @@ test "Undo doesn't bring back an old rule over one that another tab has saved si
   first.click("Undo")
   expect rules(second).last() == "5 aerotows in 6 months"
 }
+
+test "a new privilege isn't saved until she says whether solo flight needs it" {
+  tab = open_with(privileges: [], flights: [])
+  tab.click("Club rules")
+  tab.click("Add a privilege")
+  tab.type("Name", "Solo")
+  tab.type("Amount 1", "3")
+  tab.type("Period 1", "90")
+  tab.click("Save")
+  expect rules(tab) == []
+  expect tab.texts(role(:alert))
+    == ["Under “Solo flying”, choose whether you need this to fly solo."]
+
+  tab.type("Solo flying", "Needed for every solo flight")
+  tab.click("Save")
+  expect rules(tab) == ["Solo", "Needed for every solo flight", "3 launches in 90 days"]
+  tab.click("Outlook")
+  expect tab.texts(css(".season-card .sorties > div"))[0]
+    == "3 winch launches with an instructor, 10 min each"
+}
