@@ -1,5 +1,8 @@
 import test_tabs { BrowserTab, css, open_tab, role }
 import ../pages { open_with, verdicts }
+import ../rules/flight { Launch }
+import ../rules/privilege { Governs }
+import ./words
 
 with test_tabs
 
@@ -139,4 +142,29 @@ test "a new privilege isn't saved until she says whether solo flight needs it" {
   tab.click("Outlook")
   expect tab.texts(css(".season-card .sorties > div"))[0]
     == "3 winch launches with an instructor, 10 min each"
+}
+
+test "what a privilege governs is always what she chose for it, and never a leftover" {
+  choices = [Governs.nothing, :all_solo] + Launch.all.map(it => Governs.solo_by(it))
+  chosen = words.governed(choices[each(0..choices.size)])
+  tab = open_with(privileges: [])
+  tab.click("Club rules")
+
+  // The second form doesn't start on her choice in the first, whether that was added or changed.
+  for count, name in ["First", "Second"] {
+    tab.click("Add a privilege")
+    expect tab.value("Solo flying") == ""
+    tab.type("Name", name)
+    tab.type("Amount 1", "7")
+    tab.click("Save")
+    expect tab.count(css(".rules h3")) == count
+    tab.type("Solo flying", chosen)
+    tab.click("Save")
+    tab.click("Change {name}")
+    tab.click("Save")
+  }
+
+  badge: List<Text> = if chosen == "Not needed to fly solo" { [] } else { [chosen] }
+  expect rules(tab)
+    == ["First", "Second"].flat_map(name => [Text(name)] + badge + ["7 launches in 90 days"])
 }
