@@ -11,7 +11,6 @@ A flight log that works out the day each of your club's privileges will lapse, a
 
 The brief doesn't settle these, and each could mislead a pilot or lose her work.
 
-2. **Should a new privilege have to say whether solo flight needs it?** The form starts on "Not needed to fly solo". If she leaves that on her solo privilege, a plan will send her solo while it has lapsed.
 3. **Should her first real flight remove the sample?** An import does, but logging doesn't. Until she removes them, the made-up flights count toward her totals and lapses, under a notice. One that she corrects is still a sample.
 4. **How long is a flying day?** A plan keeps to her launches, her longest flight and 24 hours, so with flights of 5 hours it may ask for 20 in a day. She could set her most hours too.
 5. **Should a gap list all its days?** The page names the first three stretches and counts the rest, which show only as breaks in the hatched bar.
@@ -21,7 +20,7 @@ The brief doesn't settle these, and each could mislead a pilot or lose her work.
 
 It opens on a made-up logbook and example rules. Remove the sample flights when you've had a look.
 
-- **Club rules** is where you enter each privilege, as conditions such as "3 solo launches in 90 days". Say which ones you need in order to fly solo, and set your season, flying days and limits.
+- **Club rules** is where you enter each privilege, as conditions such as "3 solo launches in 90 days". A new one isn't saved until you've said whether you need it to fly solo. Here you also set your season, flying days and limits.
 - **Log a flight** takes its date, length, launch and whether an instructor was aboard.
 - **Outlook** has a bar for each privilege. Open one to see each condition's count step down as old flights drop out, and which solo privileges it also needs. Below are a plan for the season, and what you must fly before a weekend that you choose. You can pencil in a plan or flights of your own, and log each once it's flown.
 - **Logbook** has your flights and totals, and imports and exports them as CSV. The export doesn't include the rules.

@@ -14,7 +14,8 @@ const governs_choices: List<Governs> =
 // `original` is none for a new privilege.
 pub view PrivilegeForm(original: Privilege?, on.close) {
   var name = original?.name else ""
-  var governs_at: Int = governs_choices.find(original?.governs else :nothing) else 0
+  // A new privilege starts on no choice, since a wrong guess could have a plan send her solo.
+  var governs_at: Int? = governs_choices.find_where(it => some(it) == original?.governs)
   var rows = first_rows(original)
   var problem: Text? = none
 
@@ -27,11 +28,12 @@ pub view PrivilegeForm(original: Privilege?, on.close) {
       })
     }
 
+    choice = @governs_at else return refuse("Under “Solo flying”, choose whether you need this to fly solo.")
     privilege = Privilege {
       id: original?.id else 0,
       name: @name.trim(),
       conditions,
-      governs: governs_choices[@governs_at],
+      governs: governs_choices[choice],
     }
 
     if original is none { saved.add_privilege(privilege) } else { saved.put_privilege(privilege) }
@@ -58,6 +60,7 @@ pub view PrivilegeForm(original: Privilege?, on.close) {
         <label>
           "Solo flying"
           <select value={edit @governs_at}>
+            if original is none { <option value=""></option> }
             for at, choice in governs_choices key at {
               <option value="{at}">{words.governed(choice)}</option>
             }

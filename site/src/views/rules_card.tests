@@ -80,6 +80,7 @@ test "each privilege that she adds stands beside the others" {
   for name in ["Aerobatics", "Cloud flying"] {
     tab.click("Add a privilege")
     tab.type("Name", name)
+    tab.type("Solo flying", "Not needed to fly solo")
     tab.click("Save")
   }
 
@@ -105,6 +106,7 @@ test "two tabs with the form open both get their privileges saved" {
     tab.click("Club rules")
     tab.click("Add a privilege")
     tab.type("Name", "From tab {at}")
+    tab.type("Solo flying", "Not needed to fly solo")
   }
 
   for tab in tabs { tab.click("Save") }
