@@ -23,6 +23,12 @@ spec fn has_distinct_ids(book: Logbook) -> Bool {
     and every entry in book.pencilled { entry.id < book.next_id }
 }
 
+// No made-up flight is logged beside one of her own. Each change that adds to the logged flights
+// claims to keep this. As a claim of the type, it would make an older logbook with both unreadable.
+pub spec fn is_unmixed(book: Logbook) -> Bool {
+  book.logged.all(entry => entry.is_sample) or book.logged.all(entry => not entry.is_sample)
+}
+
 spec fn uses(entries: [Entry], id: Int) -> Int { entries.count(entry => entry.id == id) }
 
 pub fn Logbook.new() -> Logbook {
@@ -104,6 +110,7 @@ pub fn Logbook.log(
   }
 
   claim if has_distinct_ids(old self) { has_distinct_ids(self) }
+  claim if is_unmixed(old self) { is_unmixed(self) }
 
   if flight.day > today { fail Refusal.not_flown_yet }
   entry = Entry { id: replacing else @next_id, flight, note, is_sample }
@@ -162,6 +169,7 @@ pub fn Logbook.restore(edit self, entry: Entry) {
   claim @logged == old @logged + if uses(old @logged, entry.id) == 0 { [entry] } else { [] }
   claim @pencilled == old @pencilled
   claim if has_distinct_ids(old self) and uses(@pencilled, entry.id) == 0 { has_distinct_ids(self) }
+  claim if is_unmixed(old self) { is_unmixed(self) }
 
   if @logged.any(other => other.id == entry.id) { return }
   @reserve(entry.id)

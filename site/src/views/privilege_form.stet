@@ -14,6 +14,7 @@ const governs_choices: List<Governs> =
 // `original` is none for a new privilege.
 pub view PrivilegeForm(original: Privilege?, on.close) {
   var name = original?.name else ""
+
   // A new privilege starts on no choice, since a wrong guess could have a plan send her solo.
   var governs_at: Int? = governs_choices.find_where(it => some(it) == original?.governs)
   var rows = first_rows(original)
@@ -28,7 +29,8 @@ pub view PrivilegeForm(original: Privilege?, on.close) {
       })
     }
 
-    choice = @governs_at else return refuse("Under “Solo flying”, choose whether you need this to fly solo.")
+    choice = @governs_at
+      else return refuse("Under “Solo flying”, choose whether you need this to fly solo.")
     privilege = Privilege {
       id: original?.id else 0,
       name: @name.trim(),
