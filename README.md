@@ -11,14 +11,13 @@ A flight log that works out the day each of your club's privileges will lapse, a
 
 The brief doesn't settle these, and each could mislead a pilot or lose her work.
 
-3. **Should her first real flight remove the sample?** An import does, but logging doesn't. Until she removes them, the made-up flights count toward her totals and lapses, under a notice. One that she corrects is still a sample.
 4. **How long is a flying day?** A plan keeps to her launches, her longest flight and 24 hours, so with flights of 5 hours it may ask for 20 in a day. She could set her most hours too.
 5. **Should a gap list all its days?** The page names the first three stretches and counts the rest, which show only as breaks in the hatched bar.
 6. **What else should be recoverable?** The export has no rules or pencilled flights, and rubbing out one flight has no Undo. Saved data that can't be read is set aside at the next save, under the browser's key "logbook.unread" or "club.unread", where the page can't reach it.
 
 ## Using it
 
-It opens on a made-up logbook and example rules. Remove the sample flights when you've had a look.
+It opens on a made-up logbook and example rules. The sample flights go when you remove them, or log or import one of your own. The example rules and your pencilled flights stay.
 
 - **Club rules** is where you enter each privilege, as conditions such as "3 solo launches in 90 days". A new one isn't saved until you've said whether you need it to fly solo. Here you also set your season, flying days and limits.
 - **Log a flight** takes its date, length, launch and whether an instructor was aboard.
@@ -31,6 +30,7 @@ It opens on a made-up logbook and example rules. Remove the sample flights when 
 2. A flight counts only for conditions that match its launch method and your role.
 3. Imagined flights never appear in the totals. Nor do they move a lapse date or a solid bar.
 4. A plan never sends you solo without the privileges that solo flight needs, even one that you've unticked for a weekend. It names every privilege that it can't cover, and the days: the page gives the first three stretches of each, and counts the rest.
+5. No made-up flight counts beside one of your own. Neither Undo nor another tab brings one back beside yours, and a logbook that was saved with both opens without the sample. A sample flight that you correct is still a sample.
 
 The brief left these open. Check them against your club's wording.
 
@@ -51,8 +51,8 @@ The definitions are in site/src/rules/privilege.stet, and follow rules 1 and 2. 
 - **Standing.** A privilege is marked as lapsed just when it doesn't hold today, and has a warning just when it holds but will lapse within 28 days. "Lapsed on" is the day after you last held it, if that's on the chart. "Next to lapse" has just those that you hold and that go soonest.
 - **No false comfort.** No status, lapse day or bar outlasts that of a solo privilege that it needs. An empty logbook gives no privilege. A flight of the wrong launch or role, or on a later day, adds nothing. Flying never costs a privilege, and waiting never brings one back.
 - **Totals.** They add up exactly the logged flights dated up to today, whatever is pencilled in.
-- **The logbook.** Logging refuses a flight just when it's dated after today. Otherwise it enters it once, in the place of the one that it corrects, and removes its pencilled copy. Pencilling in and rubbing out leave the logged flights alone. A change to one flight leaves those with other ids alone, and every change keeps ids distinct. That Undo never brings back an id that a pencilled flight has is only tested.
-- **Undo** puts back the flight or privilege that was deleted, unless another tab has saved it since, and changes no other.
+- **The logbook.** Logging refuses a flight just when it's dated after today, or is a sample and you have your own. Otherwise it enters it once, in the place of the one that it corrects, and removes its pencilled copy. Pencilling in and rubbing out leave the logged flights alone. A flight of your own removes the sample, and neither logging, Undo nor reading a saved logbook leaves the two together. Apart from that, a change to one flight leaves those with other ids alone, and every change keeps ids distinct. That Undo never brings back an id that a pencilled flight has is only tested.
+- **Undo** puts back the flight or privilege that was deleted, unless another tab has saved it since, or it's a sample and you have your own. It changes no other, except that a flight of your own removes the sample.
 - **Imports.** A sheet with no future dates is accepted, and your own flights stay as they were. You end up with each flight as often as the logbook or the sheet had it, whichever is more, and no note is doubled or made up. Reading the sheet is only tested.
 - **Club rules.** Saving or deleting a privilege keeps those with other ids, and a new one never takes another's place.
 - **Plans.** Whatever the planner proposes is checked on every call, and that check is proved. No flight that it keeps is in the past, too late, too long, not on a flying day, by a launch that neither you nor the rules name, or a solo that you couldn't make. Once it's pencilled in, none of its days is past your most launches or 24 hours, counting every flight that's logged or pencilled. A proposal with no such flight is kept whole. Each privilege asked for that would be missed has one gap, with exactly the days that are missed, and there are no other gaps. Finding the flights is only tested.

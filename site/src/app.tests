@@ -1,7 +1,9 @@
+import json
 import test_tabs { css, open_blank_tab, open_tab, role }
 import ./pages { log_flight, open_with, totals, verdicts }
-import ./rules/fixtures { day, days, hours, launches, months, needing }
+import ./rules/fixtures { day, days, flown, hours, launches, months, needing }
 import ./rules/flight { Flight }
+import ./rules/logbook { Logbook }
 import ./rules/sample { sample_club }
 
 with test_tabs
@@ -13,7 +15,11 @@ test "the first visit has a sample to look at" {
 
 test "removing the sample keeps a flight that she has logged herself" {
   tab = open_tab("/")
-  log_flight(tab, "2027-03-01", "20")
+
+  // It was logged in another tab, which this one hasn't heard from yet.
+  var book = Logbook()
+  book.log(flown("2027-03-01", minutes: 20), "", day("2027-03-01"))
+  tab.store(:unsent, "logbook", json.encode(book), is_heard: false)
   tab.click("Remove the sample flights")
   tab.reload()
   expect not tab.is_visible("Remove the sample flights")

@@ -25,9 +25,11 @@ spec fn has_distinct_ids(book: Logbook) -> Bool {
 
 // No made-up flight is logged beside one of her own. Each change that adds to the logged flights
 // claims to keep this. As a claim of the type, it would make an older logbook with both unreadable.
-pub spec fn is_unmixed(book: Logbook) -> Bool {
+spec fn is_unmixed(book: Logbook) -> Bool {
   book.logged.all(entry => entry.is_sample) or book.logged.all(entry => not entry.is_sample)
 }
+
+spec fn own(entries: [Entry]) -> [Entry] { entries.filter(entry => not entry.is_sample) }
 
 spec fn uses(entries: [Entry], id: Int) -> Int { entries.count(entry => entry.id == id) }
 
@@ -37,7 +39,22 @@ pub fn Logbook.new() -> Logbook {
   Logbook {}
 }
 
-pub type Refusal = not_flown_yet | in_the_past
+// Reads a saved logbook. One that has both kinds of flight opens with just her own.
+pub fn read_logbook(text: Str) -> Logbook? {
+  claim if result is some(book) { is_unmixed(book) }
+  claim match json.try_decode<Logbook>(text) {
+    none => result is none
+    some(saved) => result is some(book)
+      and book.pencilled == saved.pencilled
+      and book.logged == if saved.has_own() { own(saved.logged) } else { saved.logged }
+  }
+
+  var book = try json.try_decode<Logbook>(text)
+  if book.has_own() { book.remove_sample() }
+  book
+}
+
+pub type Refusal = not_flown_yet | in_the_past | sample_is_gone
 
 pub data Totals { launches: Int, minutes: Int }
 
@@ -84,7 +101,7 @@ spec fn is_in_totals(flight: Flight, today: Day, launch: Launch?, role: Role?) -
 }
 
 // Logs a flight. With the id of a logged flight, this corrects that one, and with the id of a
-// pencilled one, it inks that one in.
+// pencilled one, it inks that one in. A flight of her own takes the sample's place.
 pub fn Logbook.log(
   edit self,
   flight: Flight,
@@ -93,18 +110,23 @@ pub fn Logbook.log(
   replacing: Int? = none,
   is_sample: Bool = false,
 ) {
-  claim fails == (flight.day > today)
+  claim fails == (flight.day > today or (is_sample and old @has_own()))
   claim if fails { identical(self, old self) }
   claim if succeeds {
     any entry in @logged { entry.flight == flight }
   }
 
-  claim every entry in old @logged { some(entry.id) == replacing or @logged.has(entry) }
+  spec kept = if is_sample { old @logged } else { own(old @logged) }
+  claim every entry in kept { some(entry.id) == replacing or @logged.has(entry) }
 
   // It's logged once, in the place of the one that it replaces, and no pencilled copy is left.
   spec made = Entry { id: replacing else old @next_id, flight, note, is_sample }
-  claim if succeeds { is_put(made, old @logged, @logged) }
-  claim if succeeds and replacing is none { @logged == old @logged + [made] }
+  claim if succeeds { is_put(made, kept, @logged) }
+  claim if succeeds and replacing is none { @logged == kept + [made] }
+  claim if succeeds and replacing is none and not old @has_sample() {
+    @logged == old @logged + [made]
+  }
+
   claim if succeeds {
     @pencilled == (old @pencilled).filter(it => some(it.id) != replacing)
   }
@@ -113,6 +135,8 @@ pub fn Logbook.log(
   claim if is_unmixed(old self) { is_unmixed(self) }
 
   if flight.day > today { fail Refusal.not_flown_yet }
+  if is_sample and @has_own() { fail Refusal.sample_is_gone }
+  if not is_sample { @remove_sample() }
   entry = Entry { id: replacing else @next_id, flight, note, is_sample }
   @reserve(entry.id)
   @pencilled.retain(other => some(other.id) != replacing)
@@ -165,12 +189,17 @@ pub fn Logbook.rub_out_all(edit self) {
 
 // Undoes `strike_out`.
 pub fn Logbook.restore(edit self, entry: Entry) {
-  // The flight comes back, unless another tab has saved it meanwhile. Nothing else changes.
-  claim @logged == old @logged + if uses(old @logged, entry.id) == 0 { [entry] } else { [] }
+  // The flight comes back, unless another tab has saved it meanwhile, or it's a sample and she has
+  // her own. One of hers takes the sample's place. Nothing else changes.
+  spec kept = if entry.is_sample { old @logged } else { own(old @logged) }
+  spec is_back = uses(kept, entry.id) == 0 and not (entry.is_sample and old @has_own())
+  claim @logged == kept + if is_back { [entry] } else { [] }
   claim @pencilled == old @pencilled
   claim if has_distinct_ids(old self) and uses(@pencilled, entry.id) == 0 { has_distinct_ids(self) }
   claim if is_unmixed(old self) { is_unmixed(self) }
 
+  if entry.is_sample and @has_own() { return }
+  if not entry.is_sample { @remove_sample() }
   if @logged.any(other => other.id == entry.id) { return }
   @reserve(entry.id)
   put(edit @logged, entry)
@@ -178,8 +207,10 @@ pub fn Logbook.restore(edit self, entry: Entry) {
 
 pub fn Logbook.has_sample(self) -> Bool { @logged.any(entry => entry.is_sample) }
 
+fn Logbook.has_own(self) -> Bool { @logged.any(entry => not entry.is_sample) }
+
 pub fn Logbook.remove_sample(edit self) {
-  claim @logged == (old @logged).filter(entry => not entry.is_sample)
+  claim @logged == own(old @logged)
   claim @pencilled == old @pencilled
   claim if has_distinct_ids(old self) { has_distinct_ids(self) }
 

@@ -125,6 +125,8 @@ pub fn add_lines(edit book: Logbook, lines: [Line], today: Day) -> Int {
   if not lines.is_empty() { book.remove_sample() }
   unknown = not_yet_logged(lines, book.logged.map(line_of))
   for at, line in unknown {
+    // The sample has gone, so logging removes nothing.
+    invariant lines.is_empty() or every entry in book.logged { not entry.is_sample }
     invariant book.logged.size == kept.size + at and book.logged[..kept.size] == kept
     invariant every flight: Flight {
       book.logged.count(entry => entry.flight == flight)

@@ -2,14 +2,16 @@
 import storage
 import ../rules/flight { Flight }
 import ../rules/habits { Habits }
-import ../rules/logbook { Entry }
+import ../rules/logbook { Entry, read_logbook }
 import ../rules/privilege { Privilege }
 import ../rules/sample { sample_club, sample_logbook }
 import ../rules/sheet { Line, add_lines }
 import ./clock
 
 // A logbook mustn't be lost, and this is the area that outlasts a crash of the browser.
-live book_slot = storage.slot("logbook", sample_logbook(clock.today), area: :unsent)
+live book_slot =
+  storage.slot("logbook", sample_logbook(clock.today), from_text: read_logbook, area: :unsent)
+
 live club_slot = storage.slot("club", sample_club(), area: :unsent)
 
 pub live book = @book_slot.value
@@ -17,13 +19,16 @@ pub live privileges = @club_slot.value.privileges
 pub live habits = @club_slot.value.habits
 pub live is_unreadable = @book_slot.is_unreadable or @club_slot.is_unreadable
 
-// A corrected sample is still a sample, even if another tab has removed it meanwhile.
-pub fn log(flight: Flight, note: Str, replacing: Entry?) {
+// A corrected sample is still a sample, even if another tab has removed it meanwhile. Returns
+// whether this flight took the sample's place.
+pub fn log(flight: Flight, note: Str, replacing: Entry?) -> Bool {
   today = clock.today
   is_sample = replacing?.is_sample else false
-  @book_slot.change(
-    it => it.log(flight, note, today, replacing: replacing?.id, is_sample: is_sample)
-  )
+  @book_slot.change(it => {
+    had_sample = it.has_sample()
+    it.log(flight, note, today, replacing: replacing?.id, is_sample: is_sample)
+    had_sample and not it.has_sample()
+  })
 }
 
 pub fn pencil(flight: Flight, note: Str, replacing: Int?) {

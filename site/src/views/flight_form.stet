@@ -140,20 +140,30 @@ fn store(purpose: Purpose, flight: Flight, note: Str, replacing: Entry?) {
     toasts.show("Pencilled in {what}.")
   } else {
     before = copy outlook.standings
-    saved.log(flight, note, replacing)
-    toasts.show("Logged {what}.{gains_since(before)}", kind: :success)
+    news = if saved.log(flight, note, replacing) {
+      // What the sample gave was never hers, so all that she holds now is a gain.
+      " The sample flights have been removed.{gains_since([])}"
+    } else {
+      gains_since(before)
+    }
+
+    toasts.show("Logged {what}.{news}", kind: :success)
   }
 }
 
 table explain(refusal: Refusal) -> Str {
-  :not_flown_yet => "That day hasn’t come yet. To see what the flight would do, pencil it in on the Outlook."
-  :in_the_past   => "That day has gone by. If you flew it, log it instead."
+  :not_flown_yet  => "That day hasn’t come yet. To see what the flight would do, pencil it in on the Outlook."
+  :in_the_past    => "That day has gone by. If you flew it, log it instead."
+  :sample_is_gone => "The sample flights were removed when you logged one of your own."
 }
 
 // Says which privileges last longer than they did, if any do.
 fn gains_since(before: [Standing]) -> Text {
   gains = outlook.standings
-    .filter(now => before.any(it => it.privilege == now.privilege and it.lapse_day < now.lapse_day))
+    .filter(
+      now => now.lapse_day
+        > (before.first_where(it => it.privilege == now.privilege)?.lapse_day else clock.today)
+    )
     .map(now => "“{now.privilege.name}” through {dates.short(now.lapse_day - 1)}")
   if gains.is_empty() { "" } else { " You now have {locale.list(gains)}." }
 }

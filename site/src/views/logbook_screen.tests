@@ -73,11 +73,11 @@ test "a sample flight is still a sample after it's corrected" {
 
 test "she's warned before she types her own flight over a sample one, and only then" {
   tab = open_tab("/")
-  log_flight(tab, "2027-03-01", "33")
   tab.click("Logbook")
   tab.click("Correct the flight of 22 min on Feb 20")
   expect tab.has_text(css("dialog .warning"), "This stays a sample flight")
   tab.press("escape")
+  log_flight(tab, "2027-03-01", "33")
   tab.click("Correct the flight of 33 min on Mar 1")
   expect tab.count(css("dialog .warning")) == 0
 }
