@@ -1,6 +1,6 @@
 // Saved data that can't be read is never lost without her say.
-import test_tabs { BrowserTab, open_tab, role }
-import ./pages { log_flight, totals }
+import test_tabs { BrowserTab, css, open_tab, role, wait }
+import ./pages { log_flight, open_with, totals }
 
 with test_tabs
 
@@ -57,4 +57,62 @@ test "a text that there's no room to set aside stays where it is" {
   tab.reload()
   expect download(tab, "Download the unreadable logbook") == cut_short
   expect tab.has_text(role(:alert), "shown in its place")
+}
+
+type Key = logbook | club
+type Which = Int where 0 <= it <= 2
+type Step = damage(Key) | save(Key) | reload | discard(Which) | swap_tabs
+
+// Returns the text behind each warning, in the order that they're shown.
+fn offered(tab: BrowserTab) -> List<Text> {
+  List.filled_by(tab.count(role(:alert)), at => {
+    wait(1s)  // A browser allows only so many downloads a second.
+    tab.click(button_at(at, "Download"))
+    (tab.downloads().last() else panic("nothing was downloaded")).text()
+  })
+}
+
+fn button_at(at: Int, label: Str) -> Text { css(".unread:nth-child({at + 1}) button", text: label) }
+
+test "both tabs offer each unreadable text until she discards it, whatever is saved" (
+  steps: [Step; 8],
+) {
+  set_time_limit(120s)
+  var tabs = [open_with(privileges: [], flights: []), open_tab("/")]
+  var owed = List<Text>(), in_place = Map<Key, Text>()
+  for at, step in [Step.damage(:logbook), :save(:logbook)] + steps[..] {
+    tab = copy tabs[0]
+    saved_before =
+      Key.all.filter(key => not in_place.has(key)).map(key => (key, tab.stored(:unsent, key.name)))
+    match step {
+      // Damage on top of damage would be the test's own loss, and not the page's.
+      :damage(key) => if not in_place.has(key) {
+        text = "\{\"step\": {at}"
+        tab.store(:unsent, key.name, text)
+        owed.push(text)
+        in_place[key] = text
+      }
+      :save(key) => {
+        if key is :logbook {
+          log_flight(tab, "2027-03-01", "10")
+        } else {
+          tab.click(role(:tab, "Club rules"))
+          tab.click("Mon")
+        }
+
+        in_place.retain((other, _) => other != key)
+      }
+      :reload => tab.reload()
+      :discard(which) => if offered(tab).get(which) is some(text) {
+        tab.click(button_at(which, "Discard"))
+        tab.click("Discard it")
+        owed.retain(it => it != text)
+        in_place.retain((_, other) => other != text)
+        expect saved_before.all(((key, before)) => tab.stored(:unsent, key.name) == before)
+      }
+      :swap_tabs => tabs.reverse()
+    }
+
+    for each_tab in tabs { expect offered(each_tab).sorted() == owed.sorted() }
+  }
 }
