@@ -13,7 +13,7 @@ The brief doesn't settle these, and each could mislead a pilot or lose her work.
 
 4. **How long is a flying day?** A plan keeps to her launches, her longest flight and 24 hours, so with flights of 5 hours it may ask for 20 in a day. She could set her most hours too.
 5. **Should a gap list all its days?** The page names the first three stretches and counts the rest, which show only as breaks in the hatched bar.
-6. **What else should be recoverable?** The export has no rules or pencilled flights, and rubbing out one flight has no Undo. Saved data that can't be read is set aside at the next save, under the browser's key "logbook.unread" or "club.unread", where the page can't reach it.
+6. **What else should be recoverable?** The export has no rules or pencilled flights, and rubbing out one flight has no Undo.
 
 ## Using it
 
@@ -31,6 +31,7 @@ It opens on a made-up logbook and example rules. The sample flights go when you 
 3. Imagined flights never appear in the totals. Nor do they move a lapse date or a solid bar.
 4. A plan never sends you solo without the privileges that solo flight needs, even one that you've unticked for a weekend. It names every privilege that it can't cover, and the days: the page gives the first three stretches of each, and counts the rest.
 5. No made-up flight counts beside one of your own. Neither Undo nor another tab brings one back beside yours, and a logbook that was saved with both opens without the sample. A sample flight that you correct is still a sample.
+6. Saved data that can't be read is never lost without your say. On every visit, each such logbook or set of rules has a warning, from which you can download its exact text, or discard it after confirming. That touches nothing that you've saved since.
 
 The brief left these open. Check them against your club's wording.
 
@@ -55,6 +56,7 @@ The definitions are in site/src/rules/privilege.stet, and follow rules 1 and 2. 
 - **Undo** puts back the flight or privilege that was deleted, unless another tab has saved it since, or it's a sample and you have your own. It changes no other, except that a flight of your own removes the sample.
 - **Imports.** A sheet with no future dates is accepted, and your own flights stay as they were. You end up with each flight as often as the logbook or the sheet had it, whichever is more, and no note is doubled or made up. Reading the sheet is only tested.
 - **Club rules.** Saving or deleting a privilege keeps those with other ids, and a new one never takes another's place.
+- **Unreadable data** is discarded only after you've confirmed. Finding it, keeping it through saves and downloading it are only tested.
 - **Plans.** Whatever the planner proposes is checked on every call, and that check is proved. No flight that it keeps is in the past, too late, too long, not on a flying day, by a launch that neither you nor the rules name, or a solo that you couldn't make. Once it's pencilled in, none of its days is past your most launches or 24 hours, counting every flight that's logged or pencilled. A proposal with no such flight is kept whole. Each privilege asked for that would be missed has one gap, with exactly the days that are missed, and there are no other gaps. Finding the flights is only tested.
 - **Weekends.** A privilege lists just its own conditions that are short, and the solo privileges that it needs and that won't hold on both days. It lists nothing just when it holds on both. Flying a condition's amount on the days shown meets it on both days, and flying less doesn't. The days shown are all those, from today until the weekend, on which a flight would count for both days.
 - **Pencilled flights.** Each that's counted was pencilled in, and is counted once. None is in the past, or is a solo that you couldn't make. One is left out only if it's in the past, or you couldn't make it even after all that are counted.

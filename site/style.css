@@ -134,6 +134,9 @@ main.page-width { padding-block: 1.5rem 3rem }
 
 .notice p { margin: 0 }
 
+.unread { display: flex; flex-wrap: wrap; align-items: center; gap: 0.5rem }
+.unread p { flex: 1 1 18rem; margin: 0 }
+
 @media (max-width: 70rem) {
   .sky .page-width { background: none }
 }

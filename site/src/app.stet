@@ -5,6 +5,7 @@ import widgets/tabs
 import widgets/toasts
 import widgets/tooltips
 import ./state/saved
+import ./state/unread
 import ./views/chart { Chart }
 import ./views/flight_form { FlightDialog, log_a_flight }
 import ./views/habits_card { HabitsCard }
@@ -15,6 +16,9 @@ import ./views/pencil_card { PencilCard }
 import ./views/rules_card { RulesCard }
 import ./views/season_card { SeasonCard }
 import ./views/weekend_card { WeekendCard }
+
+// Saved text that can't be read is never discarded without her say.
+claim before unread.discard(_) { dialog.confirm returned true }
 
 table Screen | label: Str {
   outlook    | "Outlook"

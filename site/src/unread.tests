@@ -1,4 +1,5 @@
 // Saved data that can't be read is never lost without her say.
+import random
 import test_tabs { BrowserTab, css, open_tab, role, wait }
 import ./pages { log_flight, open_with, totals }
 
@@ -59,9 +60,26 @@ test "a text that there's no room to set aside stays where it is" {
   expect tab.has_text(role(:alert), "shown in its place")
 }
 
+test "a save that sets aside a text that this tab hadn't heard of brings up the warning" {
+  tab = open_tab("/")
+  tab.store(:unsent, "logbook", cut_short, is_heard: false)
+  log_flight(tab, "2027-03-01", "10")
+  expect download(tab, "Download the unreadable logbook") == cut_short
+}
+
 type Key = logbook | club
-type Which = Int where 0 <= it <= 2
-type Step = damage(Key) | save(Key) | reload | discard(Which) | swap_tabs
+type Step = damage(Key) | save(Key) | reload | discard(Int) | swap_tabs
+
+fn some_step(edit dice: random.Rng) -> Step {
+  key = Key.all[dice.below(2)]
+  match dice.below(10) {
+    0..=2 => :damage(key)
+    3..=5 => :save(key)
+    6..=7 => :discard(dice.below(3))
+    8 => :reload
+    else => :swap_tabs
+  }
+}
 
 // Returns the text behind each warning, in the order that they're shown.
 fn offered(tab: BrowserTab) -> List<Text> {
@@ -74,13 +92,13 @@ fn offered(tab: BrowserTab) -> List<Text> {
 
 fn button_at(at: Int, label: Str) -> Text { css(".unread:nth-child({at + 1}) button", text: label) }
 
-test "both tabs offer each unreadable text until she discards it, whatever is saved" (
-  steps: [Step; 8],
-) {
+test "both tabs offer each unreadable text until she discards it, whatever is saved" {
   set_time_limit(120s)
+  var dice = random.new(each(0..6))
+  steps = List.filled_by(16, _ => some_step(edit dice))
   var tabs = [open_with(privileges: [], flights: []), open_tab("/")]
   var owed = List<Text>(), in_place = Map<Key, Text>()
-  for at, step in [Step.damage(:logbook), :save(:logbook)] + steps[..] {
+  for at, step in [Step.damage(:logbook), :save(:logbook)] + steps {
     tab = copy tabs[0]
     saved_before =
       Key.all.filter(key => not in_place.has(key)).map(key => (key, tab.stored(:unsent, key.name)))

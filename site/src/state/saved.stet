@@ -1,5 +1,7 @@
 // Everything that's kept in the browser. Other files change it only through the functions here.
+import json
 import storage
+import ../rules/club { Club }
 import ../rules/flight { Flight }
 import ../rules/habits { Habits }
 import ../rules/logbook { Entry, read_logbook }
@@ -17,7 +19,20 @@ live club_slot = storage.slot("club", sample_club(), area: :unsent)
 pub live book = @book_slot.value
 pub live privileges = @club_slot.value.privileges
 pub live habits = @club_slot.value.habits
-pub live is_unreadable = @book_slot.is_unreadable or @club_slot.is_unreadable
+
+// Each is named for its slot's key.
+pub type Part = logbook | club
+
+pub live unreadable = Part.all.filter(
+  part => if part is :logbook { @book_slot.is_unreadable } else { @club_slot.is_unreadable }
+)
+
+pub fn Part.can_read(self, text: Str) -> Bool {
+  match self {
+    :logbook => read_logbook(text) is not none
+    :club => json.try_decode<Club>(text) is not none
+  }
+}
 
 // A corrected sample is still a sample, even if another tab has removed it meanwhile. Returns
 // whether this flight took the sample's place.
