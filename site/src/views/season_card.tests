@@ -78,3 +78,13 @@ test "a plan never has more hours in a day than there are" {
     "Sun, Mar 28 4 solo winch launches, 5 h each",
   ]
 }
+
+test "a plan spreads 12 hours over days of no more than 8" {
+  habits = Habits { longest_flight: 180 }
+  tab = open_with(privileges: [needing([hours(12, months(12))])], flights: [], habits: habits)
+  expect tab.count(css(".season-card .gaps li")) == 0
+  expect tab.texts(css(".season-card .trips > li")) == [
+    "Sat, Mar 27 2 solo winch launches, 3 h each",
+    "Sun, Mar 28 2 solo winch launches, 3 h each",
+  ]
+}
