@@ -216,28 +216,36 @@ test "once a plan is pencilled in, it all counts, and none of its days is overfu
   }
 }
 
-test "long flights are spread over days that can hold them, and none is turned down" (club: Club) {
-  (whole_club, whole_goal) = club.full()
+type Longest = Int where 10 <= it <= 600
+
+// She makes up to 12 launches a day, of any length, and may have overfilled some days herself.
+fn Club.soaring(self, longest_flight: Longest) -> (Pilot, Goal) {
+  (pilot, goal) = @full()
+  habits = Habits { ..pilot.habits, launches_a_day: 3 * @launches_a_day, longest_flight }
+  flights = pilot.flights.map(it => Flight { ..it, minutes: it.minutes * 7 + 3 })
+  (Pilot { ..pilot, habits, flights }, goal)
+}
+
+// A day that a plan uses has at most 8 hours, or her longest flight if that's longer.
+fn minutes_left(habits: Habits, flights: [Flight], when: Day) -> Int {
+  max(480, habits.longest_flight) - flights.filter(it => it.day == when).sum(it => it.minutes)
+}
+
+test "long flights are spread over days that can hold them, and none is turned down" (
+  club: Club,
+  longest: Longest,
+) {
+  (whole_club, whole_goal) = club.soaring(longest)
   period = Period { length: 2, unit: :months }
   hours = Condition { amount: club.lasts * 120, measure: :minutes, period }
   long_haul = Privilege { id: 3, name: "", conditions: [hours] }
-  pilot = Pilot {
-    ..whole_club,
-    privileges: whole_club.privileges + [long_haul],
-    habits: Habits {
-      ..whole_club.habits,
-      launches_a_day: 3 * club.launches_a_day,
-      longest_flight: 290,
-    },
-  }
-
+  pilot = Pilot { ..whole_club, privileges: whole_club.privileges + [long_haul] }
   goal = Goal { ..whole_goal, privileges: whole_goal.privileges + [long_haul] }
 
   planned = plan_for(pilot, goal).flights
   expect planned == propose(pilot, goal)
   for flight in planned {
-    expect (pilot.flights + planned).filter(it => it.day == flight.day).sum(it => it.minutes)
-      <= 1440
+    expect minutes_left(pilot.habits, pilot.flights + planned, flight.day) >= 0
   }
 }
 
@@ -275,6 +283,40 @@ test "a lone condition is covered on every day that flying flat out would cover"
       flat_out.push(Flight {
         day: when,
         minutes: 90,
+        launch: condition.launch else :winch,
+        role: condition.role else :dual,
+      })
+    }
+  }
+
+  expect days_covered(pilot, goal, plan_for(pilot, goal).flights)
+    == days_covered(pilot, goal, flat_out)
+}
+
+// Flying flat out, she fills each day with circuits of 10 minutes, and then stretches them.
+test "a lone condition has no gap that the hours in a day don't force" (
+  club: Club,
+  longest: Longest,
+) {
+  (whole_club, whole_goal) = club.soaring(longest)
+  small = club.privileges[0].first.full()
+  condition = Condition { ..small, amount: small.amount * 7 }
+  privileges = [Privilege { id: 0, name: "", conditions: [condition] }]
+  (pilot, goal) = (Pilot { ..whole_club, privileges }, Goal { ..whole_goal, privileges })
+
+  var flat_out = List<Flight>()
+  for when in today..=goal.fly_by {
+    if not is_flying_day(pilot.habits, when) { continue }
+    free = minutes_left(pilot.habits, pilot.flights, when)
+    taken = pilot.flights.count(it => it.day == when)
+    circuits = min(pilot.habits.launches_a_day - taken, free / 10)
+    var spare = free - 10 * circuits
+    for _ in 0..circuits {
+      stretch = min(spare, longest - 10)
+      spare -= stretch
+      flat_out.push(Flight {
+        day: when,
+        minutes: 10 + stretch,
         launch: condition.launch else :winch,
         role: condition.role else :dual,
       })

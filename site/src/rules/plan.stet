@@ -76,14 +76,15 @@ pub spec fn is_flyable(pilot: Pilot, goal: Goal, flights: [Flight]) -> Bool {
   }
 }
 
-// With these flights pencilled in, a day would have no more than her most launches, and 24 hours.
+// With these flights pencilled in, a day would have no more than her most launches, and no more
+// than 8 hours, or her longest flight if that's longer.
 spec fn has_room(pilot: Pilot, planned: [Flight], day: Day) -> Bool {
   fits(pilot.flights + pilot.uncounted + additions(planned, pilot.uncounted), day, pilot.habits)
 }
 
 spec fn fits(diary: [Flight], day: Day, habits: Habits) -> Bool {
   diary.count(it => it.day == day) <= habits.launches_a_day
-    and diary.sum(it => if it.day == day { it.minutes } else { 0 }) <= 24 * 60
+    and diary.sum(it => if it.day == day { it.minutes } else { 0 }) <= max(8 * 60, habits.longest_flight)
 }
 
 // A plan can repeat an uncounted solo, by putting before it the flights that would allow it. That's
