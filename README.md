@@ -11,7 +11,6 @@ A flight log that works out the day each of your club's privileges will lapse, a
 
 The brief doesn't settle these, and each could mislead a pilot or lose her work.
 
-4. **How long is a flying day?** A plan keeps to her launches, her longest flight and 24 hours, so with flights of 5 hours it may ask for 20 in a day. She could set her most hours too.
 5. **Should a gap list all its days?** The page names the first three stretches and counts the rest, which show only as breaks in the hatched bar.
 6. **What else should be recoverable?** The export has no rules or pencilled flights, and rubbing out one flight has no Undo.
 
@@ -39,6 +38,7 @@ The brief left these open. Check them against your club's wording.
 - **There are two roles.** Any flight with no instructor aboard is solo, even with a passenger.
 - **A lapsed privilege comes back** as soon as its counts are met, and those of the solo privileges that it needs.
 - **A plan may use your flying days before the season opens,** and may let a privilege lapse until then. It flies as late as it can, so it leaves no slack for bad weather.
+- **A day that a plan uses has at most 8 hours of flying,** or your longest flight if that's longer. What's logged or pencilled for that day takes up that time, and you may log or pencil in more yourself. A plan makes no flight shorter than 10 minutes.
 - **A plan uses only your usual launch, and those that your club's rules name.**
 - **A weekend is a Saturday and a Sunday,** and a privilege has to hold on both. What each one needs is worked out from logged flights alone. The flights suggested below that also count on pencilled ones. They keep the solo privileges that a ticked one needs, even if those are unticked or the ticked one is out of reach, and their gaps name only ticked ones.
 - **A pencilled flight isn't counted** once its day has gone by, or if it's a solo that you wouldn't be current for. A day's flights are listed in an order that you could fly them in, whichever you pencilled first. One that isn't counted still takes up one of its day's launches, and a plan that repeats it doesn't pencil it in twice.
@@ -57,7 +57,7 @@ The definitions are in site/src/rules/privilege.stet, and follow rules 1 and 2. 
 - **Imports.** A sheet with no future dates is accepted, and your own flights stay as they were. You end up with each flight as often as the logbook or the sheet had it, whichever is more, and no note is doubled or made up. Reading the sheet is only tested.
 - **Club rules.** Saving or deleting a privilege keeps those with other ids, and a new one never takes another's place.
 - **Unreadable data** is discarded only after you've confirmed. Finding it, keeping it through saves and downloading it are only tested.
-- **Plans.** Whatever the planner proposes is checked on every call, and that check is proved. No flight that it keeps is in the past, too late, too long, not on a flying day, by a launch that neither you nor the rules name, or a solo that you couldn't make. Once it's pencilled in, none of its days is past your most launches or 24 hours, counting every flight that's logged or pencilled. A proposal with no such flight is kept whole. Each privilege asked for that would be missed has one gap, with exactly the days that are missed, and there are no other gaps. Finding the flights is only tested.
+- **Plans.** Whatever the planner proposes is checked on every call, and that check is proved. No flight that it keeps is in the past, too late, too long, not on a flying day, by a launch that neither you nor the rules name, or a solo that you couldn't make. Once it's pencilled in, none of its days is past your most launches, or past 8 hours (or your longest flight, if that's longer), counting every flight that's logged or pencilled. A proposal with no such flight is kept whole. Each privilege asked for that would be missed has one gap, with exactly the days that are missed, and there are no other gaps. Finding the flights is only tested.
 - **Weekends.** A privilege lists just its own conditions that are short, and the solo privileges that it needs and that won't hold on both days. It lists nothing just when it holds on both. Flying a condition's amount on the days shown meets it on both days, and flying less doesn't. The days shown are all those, from today until the weekend, on which a flight would count for both days.
 - **Pencilled flights.** Each that's counted was pencilled in, and is counted once. None is in the past, or is a solo that you couldn't make. One is left out only if it's in the past, or you couldn't make it even after all that are counted.
 

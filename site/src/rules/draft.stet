@@ -1,7 +1,7 @@
 // A plan that's being worked on. It keeps each condition's count for every day from today to the
 // end of the goal, so that trying a flight in or out is quick.
 import ./calendar { Day, Span }
-import ./flight { Flight, minutes_in_a_day }
+import ./flight { Flight, Minutes }
 import ./habits { Habits }
 import ./plan { Goal, Pilot }
 import ./privilege { Condition, Privilege }
@@ -54,19 +54,27 @@ pub fn Track.is_met(self, day: Day, deadline: Deadline = :by_evening) -> Bool {
   @tallies.all(tally => tally.shortfall(day, deadline) <= 0)
 }
 
+// No flight is planned to be shorter than a circuit of the airfield.
+pub const circuit_minutes = 10
+
+// What's left of a day. Either is negative if she has overfilled it herself.
+data Room { launches: Int, minutes: Int }
+
 pub type Draft {
   pub readonly days: Span,
   pub readonly tracks: List<Track>,
   pub readonly flights: List<Flight> = [],
-  // How many more launches she could make on each day.
-  room: List<Int>,
+  pub readonly fit: Fit,
+  longest_flight: Minutes,
+  room: List<Room>,
 }
 
 // A plan often turns out to repeat her uncounted flights, and most of its own get shortened. A
-// hopeful draft counts on both. A certain one fits its days even if neither happens.
-pub type Fit = hopeful | certain
+// hopeful draft counts on both. The others fit their days even if neither happens. They give a
+// day's minutes to its first flights, or share them among all its launches.
+pub type Fit = hopeful | long_flights | even_flights
 
-pub fn Draft.new(pilot: Pilot, goal: Goal, fit: Fit = :certain) -> Draft {
+pub fn Draft.new(pilot: Pilot, goal: Goal, fit: Fit = :long_flights) -> Draft {
   days = Span { first: pilot.today, last: goal.days.last }
   tracks = pilot.privileges.map(privilege => Track {
     privilege,
@@ -74,29 +82,49 @@ pub fn Draft.new(pilot: Pilot, goal: Goal, fit: Fit = :certain) -> Draft {
     tallies: privilege.conditions.map(condition => Tally(condition, pilot.flights, days)),
   })
 
-  booked = (if fit is :certain { pilot.flights + pilot.uncounted } else { pilot.flights }).filter(
+  booked = (if fit is :hopeful { pilot.flights } else { pilot.flights + pilot.uncounted }).filter(
     it => days.has(it.day)
   )
   room = days.each_day().map(day => if day <= goal.fly_by and pilot.habits.flies_on(day) {
     room_beside(booked.filter(it => it.day == day), pilot.habits, fit)
   } else {
-    0
+    Room { launches: 0, minutes: 0 }
   })
 
-  Draft { days, tracks, room }
+  Draft { days, tracks, fit, longest_flight: pilot.habits.longest_flight, room }
 }
 
-// Returns how many more launches a flying day can take.
-fn room_beside(booked: [Flight], habits: Habits, fit: Fit) -> Int {
-  launches_left = habits.launches_a_day - booked.size
-  minutes_left = minutes_in_a_day - booked.sum(it => it.minutes)
-  match fit {
-    :hopeful => launches_left
-    :certain => min(launches_left, minutes_left / habits.longest_flight)
+fn room_beside(booked: [Flight], habits: Habits, fit: Fit) -> Room {
+  launches = habits.launches_a_day - booked.size
+  minutes = if fit is :hopeful {
+    launches * habits.longest_flight
+  } else {
+    habits.minutes_a_day() - booked.sum(it => it.minutes)
   }
+
+  Room { launches, minutes }
 }
 
-pub fn Draft.room_on(self, day: Day) -> Int { max(0, @room[day - @days.first]) }
+// Returns how many more launches a day can take, if they're short.
+pub fn Draft.room_on(self, day: Day) -> Int {
+  room = @room[day - @days.first]
+  max(0, min(room.launches, room.minutes / min(circuit_minutes, @longest_flight)))
+}
+
+// Returns how many more minutes a day can take, if its flights are long.
+pub fn Draft.minutes_free_on(self, day: Day) -> Int {
+  max(0, min(@room[day - @days.first].minutes, @room_on(day) * @longest_flight))
+}
+
+pub fn Draft.has_room_for(self, flights: [Flight], day: Day) -> Bool {
+  flights.size <= @room_on(day) and flights.sum(it => it.minutes) <= @minutes_free_on(day)
+}
+
+// Returns how long to make the next flight, on a day that has room for one.
+pub fn Draft.next_length(self, day: Day) -> Minutes {
+  shares = if @fit is :even_flights { @room_on(day) } else { 1 }
+  min(@longest_flight, @minutes_free_on(day) / shares)
+}
 
 pub fn Draft.add(edit self, flight: Flight) {
   @flights.push(flight)
@@ -115,7 +143,8 @@ pub fn Draft.roll_back(edit self, size: Size) {
 }
 
 fn Draft.count(edit self, flight: Flight, sign: Int) {
-  @room[flight.day - @days.first] -= sign
+  @room[flight.day - @days.first].launches -= sign
+  @room[flight.day - @days.first].minutes -= sign * flight.minutes
   for edit track in @tracks {
     for edit tally in track.tallies { tally.count(flight, sign) }
   }

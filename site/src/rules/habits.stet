@@ -25,6 +25,9 @@ pub fn Habits.flies_on(self, day: Int) -> Bool {
   @flying_days.has(weekday(day))
 }
 
+// A plan uses a day only within this, counting what's logged or pencilled there.
+pub fn Habits.minutes_a_day(self) -> Minutes { max(8 * 60, @longest_flight) }
+
 pub fn Habits.with_flying_day(self, day: Weekday, can_fly: Bool) -> Habits {
   var flying_days = @flying_days.filter(it => it != day)
   if can_fly { flying_days.push(day) }

@@ -246,6 +246,7 @@ test "long flights are spread over days that can hold them, and none is turned d
   expect planned == propose(pilot, goal)
   for flight in planned {
     expect minutes_left(pilot.habits, pilot.flights + planned, flight.day) >= 0
+    expect 10 <= flight.minutes <= longest
   }
 }
 

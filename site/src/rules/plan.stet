@@ -2,7 +2,7 @@
 // planner only proposes flights. Whatever it comes up with, the proved check here has the last
 // word.
 import ./calendar { Day, Span, covers }
-import ./flight { Flight, Launch, minutes_in_a_day }
+import ./flight { Flight, Launch }
 import ./habits { Habits }
 import ./privilege { Privilege, holds, may_solo }
 import ./recency { is_allowed, spans_lapsed }
@@ -84,7 +84,8 @@ spec fn has_room(pilot: Pilot, planned: [Flight], day: Day) -> Bool {
 
 spec fn fits(diary: [Flight], day: Day, habits: Habits) -> Bool {
   diary.count(it => it.day == day) <= habits.launches_a_day
-    and diary.sum(it => if it.day == day { it.minutes } else { 0 }) <= max(8 * 60, habits.longest_flight)
+    and diary.sum(it => if it.day == day { it.minutes } else { 0 })
+      <= max(8 * 60, habits.longest_flight)
 }
 
 // A plan can repeat an uncounted solo, by putting before it the flights that would allow it. That's
@@ -137,7 +138,7 @@ fn would_fit(diary: [Flight], addition: [Flight], day: Day, habits: Habits) -> B
 
   launches = diary.count(it => it.day == day) + addition.count(it => it.day == day)
   minutes = minutes_on(day, diary) + minutes_on(day, addition)
-  launches <= habits.launches_a_day and minutes <= minutes_in_a_day
+  launches <= habits.launches_a_day and minutes <= habits.minutes_a_day()
 }
 
 fn minutes_on(day: Day, flights: [Flight]) -> Int {

@@ -58,3 +58,10 @@ test "a flight is turned down once its day is full" {
   busy = Pilot { ..pilot, flights: [saturday; 3] }
   expect Plan.checked(busy, goal, [saturday, saturday, sunday]).flights == [saturday, sunday]
 }
+
+test "a flight is turned down if it would take its day past 8 hours" {
+  (long, circuit) = (flown("2027-03-06", minutes: 470), flown("2027-03-06", role: :dual))
+  for busy in [Pilot { ..pilot, flights: [long] }, Pilot { ..pilot, uncounted: [long] }] {
+    expect Plan.checked(busy, goal, [circuit, circuit]).flights == [circuit]
+  }
+}

@@ -13,14 +13,16 @@ pub fn plan_for(pilot: Pilot, goal: Goal) -> Plan {
 }
 
 pub fn propose(pilot: Pilot, goal: Goal) -> List<Flight> {
-  hopeful = best_flights(pilot, goal, :hopeful)
+  hopeful = best_flights(pilot, goal, [:hopeful])
   if Plan.checked(pilot, goal, hopeful).flights == hopeful { return hopeful }
-  best_flights(pilot, goal, :certain)
+  best_flights(pilot, goal, [:long_flights, :even_flights])
 }
 
-fn best_flights(pilot: Pilot, goal: Goal, fit: Fit) -> List<Flight> {
-  drafts = Strategy.all.map(
-    strategy => tidied(search(pilot, goal, strategy, fit), goal, pilot.habits.usual_launch)
+fn best_flights(pilot: Pilot, goal: Goal, fits: [Fit]) -> List<Flight> {
+  drafts = fits.flat_map(
+    fit => Strategy.all.map(
+      strategy => tidied(search(pilot, goal, strategy, fit), goal, pilot.habits.usual_launch)
+    )
   )
   best = drafts.min_by(
     draft => (-draft.days_covered(goal), draft.flights.size, trips(draft.flights).size)

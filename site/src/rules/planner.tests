@@ -1,7 +1,8 @@
 import ./calendar { Span, date_of }
 import ./fixtures { day, days, flown, hours, launches, months, needing, span }
+import ./flight { Minutes }
 import ./habits { Habits }
-import ./privilege { Privilege }
+import ./privilege { Condition, Privilege }
 
 // March 1, 2027 is a Monday, and she flies at weekends.
 fn plan(
@@ -153,4 +154,42 @@ test "a privilege that she can't have beside Solo doesn't take the launches that
   found = plan(privileges, [], span("2027-03-08", "2027-03-09"), habits: saturdays)
   expect lines(found) == ["2027-03-06 aerotow dual"]
   expect found.gaps.map(gap => gap.privilege.id) == [1]
+}
+
+// Returns the lengths of the flights on March 6, which is her only chance to get ready for the 7th.
+fn one_day(conditions: [Condition], longest: Minutes, pencilled: [Flight] = []) -> List<Minutes> {
+  habits = Habits { flying_days: [6], longest_flight: longest }
+  found = plan([needing(conditions)], pencilled, span("2027-03-07", "2027-03-07"), habits: habits)
+  found.flights.map(it => it.minutes)
+}
+
+test "a day holds 8 hours, or her longest flight if that's longer" {
+  expect one_day([hours(8, months(12))], 180) == [120, 180, 180]
+  expect one_day([hours(9, months(12))], 180) == []
+  expect one_day([hours(10, months(12))], 600) == [600]
+  expect one_day([hours(11, months(12))], 600) == []
+}
+
+test "a pencilled flight leaves the rest of the 8 hours for a plan" {
+  needs = [launches(4, months(12))]
+  expect one_day(needs, 180, pencilled: [flown("2027-03-06", minutes: 450)]) == [10, 10, 10]
+  expect one_day(needs, 180, pencilled: [flown("2027-03-06", minutes: 451)]) == []
+}
+
+test "circuits share a trip, even in a plan whose long flights have to be spread" {
+  needs = [hours(9, months(12), role: :dual), launches(4, days(30), role: :solo)]
+  recent = [flown("2027-03-01"); 4]
+  habits = Habits { longest_flight: 180 }
+  found = plan([needing(needs)], recent, span("2027-03-15", "2027-04-15"), habits: habits)
+  expect found.flights.map(it => date_of(it.day).day) == [13, 14, 14, 27, 27, 27, 27]
+}
+
+test "the flights that allow a solo come out of the same 8 hours" {
+  privileges = [
+    needing([hours(3, days(30), role: :solo)], id: 1),
+    needing([hours(6, days(5), role: :dual)], id: 2, governs: :solo_by(:winch)),
+  ]
+  saturdays = Habits { flying_days: [6], longest_flight: 180 }
+  found = plan(privileges, [], span("2027-03-14", "2027-03-14"), habits: saturdays)
+  expect found.gaps == [] and found.flights.map(it => it.minutes) == [180, 180, 60, 180, 180, 120]
 }

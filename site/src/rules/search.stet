@@ -122,13 +122,15 @@ fn Search.days_to_try(self, tally: Tally, day: Day) -> List<Day> {
   days
 }
 
-// Returns whether a condition could be met if every free launch went to it.
+// Returns whether a condition could be met if every free launch and minute went to it.
 fn Search.is_in_reach(self, tally: Tally, day: Day, deadline: Deadline) -> Bool {
   shortfall = tally.shortfall(day, deadline)
   if shortfall <= 0 { return true }
   if roles_for(tally.condition, deadline).is_empty() { return false }
-  worth = if tally.condition.measure is :launches { 1 } else { Int(@habits.longest_flight) }
-  @days_to_try(tally, day).sum(it => @draft.room_on(it)) * worth >= shortfall
+  shortfall <= @days_to_try(tally, day).sum(it => match tally.condition.measure {
+    :launches => @draft.room_on(it)
+    :minutes => @draft.minutes_free_on(it)
+  })
 }
 
 // Only flights with an instructor can win back the right to fly solo.
@@ -159,7 +161,10 @@ fn Search.add_after_check_flights(edit self, flight: Flight) -> Bool {
     }
   }
 
-  if is_cleared and @draft.room_on(flight.day) > 0 { return @add(flight) }
+  if is_cleared and @draft.room_on(flight.day) > 0 {
+    return @add(Flight { ..flight, minutes: @draft.next_length(flight.day) })
+  }
+
   @draft.roll_back(size_before)
   false
 }
@@ -176,7 +181,7 @@ fn Search.choices(self, condition: Condition, day: Day, deadline: Deadline) -> L
   var flights = List<Flight>()
   for launch in @launches {
     for role in roles_for(condition, deadline) {
-      flight = Flight { day, minutes: @habits.longest_flight, launch, role }
+      flight = Flight { day, minutes: @draft.next_length(day), launch, role }
       if condition.matches(flight) { flights.push(flight) }
     }
   }

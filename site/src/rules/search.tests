@@ -13,7 +13,7 @@ fn found(privileges: [Privilege], strategy: Strategy, logged: [Flight] = []) -> 
     fly_by: day("2027-03-07"),
   }
 
-  search(pilot, goal, strategy, :certain).flights
+  search(pilot, goal, strategy, :long_flights).flights
 }
 
 test "no flight is left for a privilege whose conditions can't be met together" {

@@ -1,12 +1,9 @@
 // Makes a draft easier to fly, with fewer flights, fewer trips to the airfield and less time in the
 // air, and without giving up a day that it covers.
 import ./calendar { Day }
-import ./draft { Draft }
+import ./draft { Draft, circuit_minutes }
 import ./flight { Flight, Launch, Minutes, trips }
 import ./plan { Goal }
-
-// No flight is planned to be shorter than a circuit of the airfield.
-const circuit_minutes = 10
 
 const minutes_step = 5
 
@@ -24,6 +21,9 @@ pub fn tidied(take draft: Draft, goal: Goal, usual_launch: Launch) -> Draft {
   tidier.prefer_launch(usual_launch)
   tidier.drop_spare_flights()
   tidier.shorten_flights()
+
+  // Shorter flights may fit a day whose minutes had run out.
+  if tidier.draft.fit is not :hopeful { tidier.share_trips() }
   tidier.draft
 }
 
@@ -57,7 +57,7 @@ fn Tidier.drop_spare_flights(edit self) {
 fn Tidier.share_trips(edit self) {
   var previous: Day? = none
   for trip in trips(@draft.in_order()) {
-    if previous is some(day) and @draft.room_on(day) >= trip.flights.size {
+    if previous is some(day) and @draft.has_room_for(trip.flights, day) {
       if @try_swap(trip.flights, trip.flights.map(flight => Flight { ..flight, day })) { continue }
     }
 

@@ -14,7 +14,8 @@ pub view HabitsCard() {
   <section class="card stack" aria-labelledby="habits-title">
     <h2 id="habits-title">"Your flying"</h2>
     <p class="muted">
-      "A plan asks no more of you than this. It may use your flying days before the season, too."
+      "A plan asks no more of you than this, nor more than {words.duration(@habits.minutes_a_day())} in a day."
+      " It may use your flying days before the season, too."
     </p>
     <div class="pair">
       <MonthField

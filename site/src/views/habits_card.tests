@@ -7,6 +7,7 @@ with test_tabs
 test "the plan keeps to her season, her days and her limits" {
   tab = open_with(privileges: [needing([hours(1, months(12))])], flights: [])
   tab.click("Club rules")
+  expect tab.has_text(css("#habits-title + p"), "nor more than 8 h in a day.")
   tab.type("Season opens in", "May")
   tab.type("Closes at the end of", "September")
   for day in ["Sat", "Sun", "Wed"] { tab.click(day) }

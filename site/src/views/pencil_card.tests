@@ -44,6 +44,15 @@ test "both plans go round a day that she has filled with pencilled flights" {
   }
 }
 
+test "she may pencil in more than 8 hours for a day, and both plans go round it" {
+  tab = open_with(privileges: small_club[2..])
+  for _ in 0..2 { pencil(tab, "2027-03-28", "270") }
+  expect tab.has_text(css(".season-card .lead"), "on top of the 2 flights")
+  for card in [".season-card", ".weekend-card"] {
+    expect tab.texts(css("{card} .trips > li"))[0] == "Sat, Mar 27 1 solo aerotow, 10 min"
+  }
+}
+
 test "pencilling in the season's plan leaves nothing to plan, until it's rubbed out" {
   tab = open_with()
   tab.click("Pencil in the season")

@@ -67,15 +67,17 @@ test "she's sent to her instructor only if no dual flight could win solo back" {
   expect not short_of_days.has_text(css(".season-card .gaps"), "ask your instructor")
 }
 
-test "a plan never has more hours in a day than there are" {
+test "a plan fills a day to 8 hours with a shorter flight" {
   tab = open_with(privileges: [needing([hours(30, months(12))])], flights: [], habits: Habits {
     launches_a_day: 6,
     longest_flight: 300,
   })
 
   expect tab.texts(css(".season-card .trips > li")) == [
-    "Sat, Mar 27 2 solo winch launches, 5 h each",
-    "Sun, Mar 28 4 solo winch launches, 5 h each",
+    "Sat, Mar 20 1 solo winch launch, 1 h 1 solo winch launch, 5 h",
+    "Sun, Mar 21 1 solo winch launch, 3 h 1 solo winch launch, 5 h",
+    "Sat, Mar 27 1 solo winch launch, 3 h 1 solo winch launch, 5 h",
+    "Sun, Mar 28 1 solo winch launch, 3 h 1 solo winch launch, 5 h",
   ]
 }
 
