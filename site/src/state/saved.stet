@@ -23,9 +23,11 @@ pub live habits = @club_slot.value.habits
 // Each is named for its slot's key.
 pub type Part = logbook | club
 
-pub live unreadable = Part.all.filter(
-  part => if part is :logbook { @book_slot.is_unreadable } else { @club_slot.is_unreadable }
-)
+pub live unreadable = Part.all.filter(part => if part is :logbook {
+  @book_slot.is_unreadable
+} else {
+  @club_slot.is_unreadable
+})
 
 pub fn Part.can_read(self, text: Str) -> Bool {
   match self {

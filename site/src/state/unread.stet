@@ -1,5 +1,5 @@
-// Saved text that couldn't be read. It stays under its slot's key until the next save, when the slot
-// sets it aside under "KEY.unread", or else "KEY.unread.2" and so on.
+// Saved text that couldn't be read. It stays under its slot's key until the next save, when the
+// slot sets it aside under "KEY.unread", or else "KEY.unread.2" and so on.
 import storage
 import ./saved { Part }
 

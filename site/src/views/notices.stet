@@ -7,7 +7,10 @@ import ../state/unread { Unread }
 
 pub view Notices(on.rules) {
   for at, found in unread.texts key at {
-    <UnreadWarning found={found} number={unread.texts[..at + 1].count(it => it.part == found.part)}/>
+    <UnreadWarning
+      found={found}
+      number={unread.texts[..at + 1].count(it => it.part == found.part)}
+    />
   }
   if saved.book.has_sample() {
     <div class="notice">
@@ -26,7 +29,7 @@ pub view Notices(on.rules) {
 
 table noun(part: Part) -> Str {
   :logbook => "logbook"
-  :club => "club rules"
+  :club    => "club rules"
 }
 
 // `number` tells it from others of its kind.
