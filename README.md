@@ -7,13 +7,6 @@ A flight log that works out the day each of your club's privileges will lapse, a
     stet test
     stet release        # writes the site to site/dist
 
-## Open questions
-
-The brief doesn't settle these, and each could mislead a pilot or lose her work.
-
-5. **Should a gap list all its days?** The page names the first three stretches and counts the rest, which show only as breaks in the hatched bar.
-6. **What else should be recoverable?** The export has no rules or pencilled flights, and rubbing out one flight has no Undo.
-
 ## Using it
 
 It opens on a made-up logbook and example rules. The sample flights go when you remove them, or log or import one of your own. The example rules and your pencilled flights stay.
@@ -21,14 +14,14 @@ It opens on a made-up logbook and example rules. The sample flights go when you 
 - **Club rules** is where you enter each privilege, as conditions such as "3 solo launches in 90 days". A new one isn't saved until you've said whether you need it to fly solo. Here you also set your season, flying days and limits.
 - **Log a flight** takes its date, length, launch and whether an instructor was aboard.
 - **Outlook** has a bar for each privilege. Open one to see each condition's count step down as old flights drop out, and which solo privileges it also needs. Below are a plan for the season, and what you must fly before a weekend that you choose. You can pencil in a plan or flights of your own, and log each once it's flown.
-- **Logbook** has your flights and totals, and imports and exports them as CSV. The export doesn't include the rules.
+- **Logbook** has your flights and totals, and imports and exports them as CSV.
 
 ## The rules it keeps
 
 1. A privilege holds on a day only if every one of its conditions holds on that day. A *solo privilege*, which is one that's "Needed for every solo flight", stands alone. Every other holds only on days when all the solo privileges do too. One that's needed for a single launch method holds up no other.
 2. A flight counts only for conditions that match its launch method and your role.
 3. Imagined flights never appear in the totals. Nor do they move a lapse date or a solid bar.
-4. A plan never sends you solo without the privileges that solo flight needs, even one that you've unticked for a weekend. It names every privilege that it can't cover, and the days: the page gives the first three stretches of each, and counts the rest.
+4. A plan never sends you solo without the privileges that solo flight needs, even one that you've unticked for a weekend. It names every privilege that you asked for and that it can't cover, and the days.
 5. No made-up flight counts beside one of your own. Neither Undo nor another tab brings one back beside yours, and a logbook that was saved with both opens without the sample. A sample flight that you correct is still a sample.
 6. Saved data that can't be read is never lost without your say. On every visit, each such logbook or set of rules has a warning, from which you can download its exact text, or discard it after confirming. That touches nothing that you've saved since.
 
@@ -44,28 +37,34 @@ The brief left these open. Check them against your club's wording.
 - **A pencilled flight isn't counted** once its day has gone by, or if it's a solo that you wouldn't be current for. A day's flights are listed in an order that you could fly them in, whichever you pencilled first. One that isn't counted still takes up one of its day's launches, and a plan that repeats it doesn't pencil it in twice.
 - **An import** skips flights that are logged already, even with another note, removes the sample, and is refused whole if any row is wrong.
 
+## Limits
+
+- **A gap names only its first three stretches,** and counts the rest, which show as breaks in the hatched bar.
+- **The export has no rules,** and no pencilled flights.
+- **Rubbing out a pencilled flight has no Undo.**
+
 ## What's proved
 
-The definitions are in site/src/rules/privilege.stet, and follow rules 1 and 2. The proofs hold for any flights and rules. They cover the functions in site/src/rules, on calls that return, and stop where the page hands those its flights and draws their answers. No rule rests on a `tested claim`.
+The definitions are in site/src/rules/privilege.stet, and follow rules 1 and 2. The proofs hold for any flights and rules. All but the one on unreadable data cover the functions in site/src/rules, on calls that return, and stop where the page hands those its flights and draws their answers. No rule rests on a `tested claim`.
 
 - **Lapses.** The lapse day is the first day, from today on, when a privilege doesn't hold. The stretches for its bars, and each day's count, are exact. So is the day that a flight drops out.
 - **Standing.** A privilege is marked as lapsed just when it doesn't hold today, and has a warning just when it holds but will lapse within 28 days. "Lapsed on" is the day after you last held it, if that's on the chart. "Next to lapse" has just those that you hold and that go soonest.
-- **No false comfort.** No status, lapse day or bar outlasts that of a solo privilege that it needs. An empty logbook gives no privilege. A flight of the wrong launch or role, or on a later day, adds nothing. Flying never costs a privilege, and waiting never brings one back.
+- **No false comfort.** A privilege is marked as lapsed whenever a solo privilege that it needs is, and neither its lapse day nor its bars outlast that one's. An empty logbook gives no privilege. A flight of the wrong launch or role, or on a later day, adds nothing. Flying never costs a privilege, and waiting never brings one back.
 - **Totals.** They add up exactly the logged flights dated up to today, whatever is pencilled in.
 - **The logbook.** Logging refuses a flight just when it's dated after today, or is a sample and you have your own. Otherwise it enters it once, in the place of the one that it corrects, and removes its pencilled copy. Pencilling in and rubbing out leave the logged flights alone. A flight of your own removes the sample, and neither logging, Undo nor reading a saved logbook leaves the two together. Apart from that, a change to one flight leaves those with other ids alone, and every change keeps ids distinct. That Undo never brings back an id that a pencilled flight has is only tested.
 - **Undo** puts back the flight or privilege that was deleted, unless another tab has saved it since, or it's a sample and you have your own. It changes no other, except that a flight of your own removes the sample.
 - **Imports.** A sheet with no future dates is accepted, and your own flights stay as they were. You end up with each flight as often as the logbook or the sheet had it, whichever is more, and no note is doubled or made up. Reading the sheet is only tested.
 - **Club rules.** Saving or deleting a privilege keeps those with other ids, and a new one never takes another's place.
-- **Unreadable data** is discarded only after you've confirmed. Finding it, keeping it through saves and downloading it are only tested.
+- **Unreadable data.** The page runs its discard only after you've confirmed. Which text that removes is only tested, as are finding it, keeping it through saves and downloading it.
 - **Plans.** Whatever the planner proposes is checked on every call, and that check is proved. No flight that it keeps is in the past, too late, too long, not on a flying day, by a launch that neither you nor the rules name, or a solo that you couldn't make. Once it's pencilled in, none of its days is past your most launches, or past 8 hours (or your longest flight, if that's longer), counting every flight that's logged or pencilled. A proposal with no such flight is kept whole. Each privilege asked for that would be missed has one gap, with exactly the days that are missed, and there are no other gaps. Finding the flights is only tested.
 - **Weekends.** A privilege lists just its own conditions that are short, and the solo privileges that it needs and that won't hold on both days. It lists nothing just when it holds on both. Flying a condition's amount on the days shown meets it on both days, and flying less doesn't. The days shown are all those, from today until the weekend, on which a flight would count for both days.
 - **Pencilled flights.** Each that's counted was pencilled in, and is counted once. None is in the past, or is a solo that you couldn't make. One is left out only if it's in the past, or you couldn't make it even after all that are counted.
 
 ## What's only tested
 
-- **The planner.** It's judged by a separate, plain model, on generated clubs with periods of days and months, pencilled flights, and goals for a season or a weekend. No flight is spare, the check drops nothing, and there's no needless gap for a lone condition, for a weekend with room to spare, or for one that has a launch for each need and no rule that governs solo. Its plans are short, but may not be the shortest. It may report a gap that some cleverer plan could cover, chiefly where a privilege that solo flight needs is itself kept by solo flights. A rule that takes thousands of flights stalls the page for seconds.
-- **What the page hands to the proved functions.** So the second half of rule 3, and rule 4 for unticked privileges, rest on tests. site/src/imagined.tests reads the page's logged figures with and without imagined flights, and wiring.tests compares its lapses, plans and totals with the rules' own answers on 16 busy clubs.
-- **The rest of the page:** its words and drawings, its forms, saving, two tabs at once, and a logbook of 6,000 flights.
+- **The planner.** It's judged by a separate, plain model, on generated clubs with periods of days and months, pencilled flights, and goals for a season or a weekend. No flight is spare, the check drops nothing, and there's no needless gap for a lone condition (even where a day's 8 hours run out), for a weekend with room to spare, or for one that has a launch for each need and no rule that governs solo. Its plans are short, but may not be the shortest. It may report a gap that some cleverer plan could cover, chiefly where a privilege that solo flight needs is itself kept by solo flights, or where several conditions compete for the same few days' hours. A rule that takes thousands of flights stalls the page for seconds.
+- **What the page hands to the proved functions.** So the second half of rule 3, rule 4 for unticked privileges, and rule 5 across tabs and reloads rest on tests, as does the page's giving each privilege the whole club's solo privileges. site/src/imagined.tests reads the page's logged figures with and without imagined flights, and wiring.tests compares its lapses, plans and totals with the rules' own answers on 16 busy clubs.
+- **The rest of the page:** its words and drawings, its forms (including the blank "Solo flying"), saving, two tabs at once, and a logbook of 6,000 flights.
 - The season's dates, reading lengths and conditions, and CSV.
 
 ## The code
