@@ -11,9 +11,9 @@ A flight log that works out the day each of your club's privileges will lapse, a
 
 It opens on a made-up logbook and example rules. The sample flights go when you remove them, or log or import one of your own. The example rules and your pencilled flights stay.
 
-- **Club rules** is where you enter each privilege, as conditions such as "3 solo launches in 90 days". A new one isn't saved until you've said whether you need it to fly solo. Here you also set your season, flying days and limits.
+- **Club rules** is where you enter each privilege, as conditions such as "3 solo launches in 90 days". A new one isn't saved until you've said whether you need it to fly solo. Here you also set your season, flying days, limits and weeks in hand for weather, and your days off.
 - **Log a flight** takes its date, length, launch and whether an instructor was aboard.
-- **Outlook** has a bar for each privilege. Open one to see each condition's count step down as old flights drop out, and which solo privileges it also needs. Below are a plan for the season, and what you must fly before a weekend that you choose. You can pencil in a plan or flights of your own, and log each once it's flown.
+- **Outlook** has a bar for each privilege. Open one to see each condition's count step down as old flights drop out, and which solo privileges it also needs. Below are a plan for the season, and what you must fly before a weekend that you choose. You can pencil in a plan or flights of your own, and log each once it's flown. Each planned or pencilled day shows its fallback, and your days off are shaded on the chart.
 - **Logbook** has your flights and totals, and imports and exports them as CSV.
 
 ## The rules it keeps
@@ -24,21 +24,34 @@ It opens on a made-up logbook and example rules. The sample flights go when you 
 4. A plan never sends you solo without the privileges that solo flight needs, even one that you've unticked for a weekend. It names every privilege that you asked for and that it can't cover, and the days.
 5. No made-up flight counts beside one of your own. Neither Undo nor another tab brings one back beside yours, and a logbook that was saved with both opens without the sample. A sample flight that you correct is still a sample.
 6. Saved data that can't be read is never lost without your say. On every visit, each such logbook or set of rules has a warning, from which you can download its exact text, or discard it after confirming. That touches nothing that you've saved since.
+7. Nothing counts on an imagined flight on a day off. No plan flies on one, and a flight that's pencilled on one isn't counted, nor are the solos that relied on it. Privileges are still wanted on those days, and a flight that you log on one counts.
+8. A fallback always works: putting off that one day to it never costs you a privilege that the plan kept, or has you fly solo when you may not.
+9. Days off and weeks in hand never move a lapse day, a solid bar or a total. Weeks in hand never add a day of gap to the plan that 0 would give.
+
+### Days off and bad weather
+
+- **Days off** come in stretches, which include their first and last days and may overlap. One with a missing date, or that ends before it begins, is refused. The days shown for a weekend's need leave out days off at either end.
+- **A day's fallback** is the latest flying day, not a day off, to which all its planned and counted pencilled flights could be put off together, with all others left in place. The day that they move to stays within your launches and hours, you could still make every solo in some order, and no privilege that the plan is for gains a day of gap. It's no later than the season's end, or for a weekend's plan, before that weekend.
+- **A pencilled day** is judged with the season's plan. If all its flights could be dropped with no new gap and no solo lost, it says that you can do without it instead.
+- **With 1 to 4 weeks in hand,** both plans fly early enough that each of their days has a fallback at least that many weeks later. That may take more flights, but never a spare one, and pencilled flights aren't moved. A planned day that falls short is marked, and counted in the plan's summary. It starts at 0.
+
+### Your club's wording
 
 The brief left these open. Check them against your club's wording.
 
 - **The day of a flight is the first day of its period.** With 90 days, a flight on January 1 counts through March 31, and "lapses April 1" means that you don't hold it on April 1. With 6 months, a flight on August 31 counts through February 27, or 28 in a leap year.
 - **There are two roles.** Any flight with no instructor aboard is solo, even with a passenger.
 - **A lapsed privilege comes back** as soon as its counts are met, and those of the solo privileges that it needs.
-- **A plan may use your flying days before the season opens,** and may let a privilege lapse until then. It flies as late as it can, so it leaves no slack for bad weather.
+- **A plan may use your flying days before the season opens,** and may let a privilege lapse until then. With no weeks in hand, it flies as late as it can.
 - **A day that a plan uses has at most 8 hours of flying,** or your longest flight if that's longer. What's logged or pencilled for that day takes up that time, and you may log or pencil in more yourself. A plan makes no flight shorter than 10 minutes.
 - **A plan uses only your usual launch, and those that your club's rules name.**
 - **A weekend is a Saturday and a Sunday,** and a privilege has to hold on both. What each one needs is worked out from logged flights alone. The flights suggested below that also count on pencilled ones. They keep the solo privileges that a ticked one needs, even if those are unticked or the ticked one is out of reach, and their gaps name only ticked ones.
-- **A pencilled flight isn't counted** once its day has gone by, or if it's a solo that you wouldn't be current for. A day's flights are listed in an order that you could fly them in, whichever you pencilled first. One that isn't counted still takes up one of its day's launches, and a plan that repeats it doesn't pencil it in twice.
+- **A pencilled flight isn't counted** once its day has gone by, on a day off, or if it's a solo that you wouldn't be current for. A day's flights are listed in an order that you could fly them in, whichever you pencilled first. One that isn't counted still takes up one of its day's launches, and a plan that repeats it doesn't pencil it in twice.
 - **An import** skips flights that are logged already, even with another note, removes the sample, and is refused whole if any row is wrong.
 
 ## Limits
 
+- **A fallback allows for one lost day at a time.** Two days may share a fallback, or each count on the other being flown.
 - **A gap names only its first three stretches,** and counts the rest, which show as breaks in the hatched bar.
 - **The export has no rules,** and no pencilled flights.
 - **Rubbing out a pencilled flight has no Undo.**
