@@ -7,6 +7,7 @@ import widgets/tooltips
 import ./state/saved
 import ./state/unread
 import ./views/chart { Chart }
+import ./views/days_off_card { DaysOffCard }
 import ./views/flight_form { FlightDialog, log_a_flight }
 import ./views/habits_card { HabitsCard }
 import ./views/headline { Headline }
@@ -55,7 +56,7 @@ view Page() {
       match @screen {
         :outlook => <OutlookScreen on.rules={@screen = :rules}/>
         :logbook => <LogbookScreen/>
-        :rules => <div class="cards"><RulesCard/><HabitsCard/></div>
+        :rules => <div class="cards"><RulesCard/><div class="stack"><HabitsCard/><DaysOffCard/></div></div>
       }
     </tabs.Panel>
   </main>

@@ -74,6 +74,21 @@ pub fn log_flight(
   tab.click("Save")
 }
 
+pub fn fill_days_off(tab: BrowserTab, first: Str, last: Str, reason: Str = "") {
+  tab.type("First day", first)
+  tab.type("Last day", last)
+  tab.type("Reason", reason)
+  tab.click("Save")
+}
+
+// Adds a stretch of days off, and goes back to the Outlook.
+pub fn take_off(tab: BrowserTab, first: Str, last: Str, reason: Str = "") {
+  tab.click(role(:tab, "Club rules"))
+  tab.click("Add days off")
+  fill_days_off(tab, first, last, reason: reason)
+  tab.click(role(:tab, "Outlook"))
+}
+
 pub fn totals(tab: BrowserTab) -> List<Text> {
   tab.click(role(:tab, "Logbook"))
   tab.texts(css(".totals > div"))

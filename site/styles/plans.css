@@ -5,6 +5,7 @@
   align-items: start;
 }
 
+.cards > div.stack { --gap: 1.25rem }
 .cards .card { --gap: 0.85rem }
 
 .plans { grid-template-rows: auto 1fr }

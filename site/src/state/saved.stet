@@ -1,7 +1,9 @@
 // Everything that's kept in the browser. Other files change it only through the functions here.
 import json
 import storage
+import ../rules/calendar { Span }
 import ../rules/club { Club }
+import ../rules/days_off { DaysOff }
 import ../rules/flight { Flight }
 import ../rules/habits { Habits }
 import ../rules/logbook { Entry, read_logbook }
@@ -19,6 +21,7 @@ live club_slot = storage.slot("club", sample_club(), area: :unsent)
 pub live book = @book_slot.value
 pub live privileges = @club_slot.value.privileges
 pub live habits = @club_slot.value.habits
+pub live days_off = @club_slot.value.days_off
 
 // Each is named for its slot's key.
 pub type Part = logbook | club
@@ -85,3 +88,11 @@ pub fn remove_privilege(id: Int) { @club_slot.change(it => it.remove(id)) }
 pub fn restore_privilege(privilege: Privilege) { @club_slot.change(it => it.restore(privilege)) }
 
 pub fn set_habits(changed: Habits) { @club_slot.change(it => it.habits = changed) }
+
+pub fn put_days_off(days: Span, reason: Str, replacing: Int?) {
+  @club_slot.change(it => it.put_days_off(days, reason, replacing))
+}
+
+pub fn remove_days_off(id: Int) { @club_slot.change(it => it.remove_days_off(id)) }
+
+pub fn restore_days_off(stretch: DaysOff) { @club_slot.change(it => it.restore_days_off(stretch)) }

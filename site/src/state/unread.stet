@@ -11,7 +11,7 @@ pub var texts = find_texts()
 live other_tabs = storage.watch("", on.outside_change: look_again())
 
 task follow_saves {
-  restart on saved.unreadable, saved.book, saved.privileges, saved.habits
+  restart on saved.unreadable, saved.book, saved.privileges, saved.habits, saved.days_off
 
   look_again()
 }

@@ -1,0 +1,18 @@
+// The stretches of days when she can't fly, because she's away or the club is shut.
+import ./calendar { Day, Span }
+
+// Stretches may overlap.
+pub data DaysOff { key id: Int, days: Span, reason: Text = "" }
+
+pub type Mistake = no_first_day | no_last_day | ends_before_it_begins
+
+// Reads the two dates of the form.
+pub fn days_between(first: Day?, last: Day?) -> Span {
+  claim succeeds == (first is some(from) and last is some(to) and from <= to)
+  claim if succeeds { first == some(result.first) and last == some(result.last) }
+
+  from = first else fail Mistake.no_first_day
+  to = last else fail Mistake.no_last_day
+  if to < from { fail Mistake.ends_before_it_begins }
+  Span { first: from, last: to }
+}
