@@ -2,6 +2,7 @@
 // test's clock starts on Monday, March 1, 2027.
 import json
 import test_tabs { BrowserTab, css, open_tab, role }
+import ./rules/calendar { Span }
 import ./rules/club { Club }
 import ./rules/fixtures { days, flown, hours, launches, months }
 import ./rules/flight { Flight }
@@ -34,6 +35,7 @@ pub fn open_with(
   flights: [Flight] = small_log,
   pencilled: [Flight] = [],
   habits: Habits = Habits {},
+  days_off: [Span] = [],
 ) -> BrowserTab {
   // Each is entered on its own day. So a test can have a pencilled flight whose day has gone by, or
   // a logged one that's after today, as when the clock has gone back.
@@ -46,11 +48,27 @@ pub fn open_with(
     book.pencil(flight, "", flight.day) catch _ { panic("a flight's own day isn't past") }
   }
 
+  var club = Club { privileges, habits, next_id: 100 }
+  for stretch in days_off { club.put_days_off(stretch, "", none) }
+
   tab = open_tab("/")
   tab.store(:unsent, "logbook", json.encode(book))
-  tab.store(:unsent, "club", json.encode(Club { privileges, habits, next_id: 100 }))
+  tab.store(:unsent, "club", json.encode(club))
   tab.reload()
   tab
+}
+
+pub const only_solo: List<Privilege> = [
+  Privilege { id: 1, name: "Solo", conditions: [launches(3, days(90))], governs: :all_solo },
+]
+
+// These keep that privilege all season.
+pub const the_nine: List<Flight> =
+  ["2027-04-18", "2027-06-27", "2027-09-05"].flat_map(date => List.filled(3, flown(date)))
+
+// Opens the page with just that privilege, which lapses on May 7.
+pub fn open_solo(pencilled: [Flight] = []) -> BrowserTab {
+  open_with(privileges: only_solo, flights: [flown("2027-02-06"); 3], pencilled: pencilled)
 }
 
 pub fn verdicts(tab: BrowserTab) -> List<Text> { tab.texts(css(".privilege .verdict")) }

@@ -102,12 +102,17 @@ test "the page shows what its rules give for her own flights, club and choices" 
     when => some_flight(edit dice, when)
   )
   unticked = copy privileges[dice.below(5)]
+  days_off = List.filled_by(dice.below(3), _ => {
+    first = today + dice.below(50)
+    Span { first, last: first + dice.below(12) }
+  })
 
   tab = open_with(
     privileges: privileges,
     flights: flown + [some_flight(edit dice, today + 1)],
     pencilled: pencilled,
     habits: habits,
+    days_off: days_off,
   )
   tab.type("Weekend", "{short(saturday)} – {short(saturday + 1)}")
   tab.click(css(".needs label", text: unticked.name))
@@ -123,11 +128,11 @@ test "the page shows what its rules give for her own flights, club and choices" 
   }
 
   entries = List.filled_by(pencilled.size, id => Entry { id, flight: pencilled[id] })
-  counted = countable(entries, privileges, flown, today).map(entry => entry.flight)
+  counted = countable(entries, privileges, flown, days_off, today).map(entry => entry.flight)
   expect tab.count(css(".pencil-card .warning")) == pencilled.size - counted.size
 
   uncounted = not_among(pencilled, counted, flight => flight)
-  pilot = Pilot { flights: flown + counted, uncounted, privileges, habits, today }
+  pilot = Pilot { flights: flown + counted, uncounted, privileges, habits, days_off, today }
   expect_plan(tab, ".season-card", plan_for(pilot, Goal {
     privileges,
     days: rest_of_season,

@@ -51,6 +51,9 @@
   translate: 50%;
 }
 
+.day-off { background: color-mix(in srgb, var(--foreground) 16%, transparent) }
+.backdrop .day-off { z-index: 2; top: 3rem; min-width: 2px }
+
 .weekend { background: var(--weekend) }
 
 .backdrop .weekend {

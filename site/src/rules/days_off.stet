@@ -1,8 +1,14 @@
 // The stretches of days when she can't fly, because she's away or the club is shut.
-import ./calendar { Day, Span }
+import ./calendar { Day, Span, covers }
 
 // Stretches may overlap.
 pub data DaysOff { key id: Int, days: Span, reason: Text = "" }
+
+pub fn is_off(day: Int, days_off: [Span]) -> Bool {
+  claim result == covers(days_off, day)
+
+  days_off.any(days => days.first <= day <= days.last)
+}
 
 pub type Mistake = no_first_day | no_last_day | ends_before_it_begins
 

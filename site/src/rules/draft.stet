@@ -85,7 +85,7 @@ pub fn Draft.new(pilot: Pilot, goal: Goal, fit: Fit = :long_flights) -> Draft {
   booked = (if fit is :hopeful { pilot.flights } else { pilot.flights + pilot.uncounted }).filter(
     it => days.has(it.day)
   )
-  room = days.each_day().map(day => if day <= goal.fly_by and pilot.habits.flies_on(day) {
+  room = days.each_day().map(day => if day <= goal.fly_by and pilot.can_fly_on(day) {
     room_beside(booked.filter(it => it.day == day), pilot.habits, fit)
   } else {
     Room { launches: 0, minutes: 0 }

@@ -27,6 +27,8 @@ data SmallCondition { amount: Few, is_hours: Bool, length: Length, method: Metho
 // Pencilled flights come several to a day, and on her flying days, where they get in a plan's way.
 data SmallTrip { flying_days_ahead: Days, launches: Few, method: Method, role: Role }
 
+data SmallStretch { days_ahead: Days, length: Few }
+
 data SmallPrivilege {
   first: SmallCondition,
   second: SmallCondition?,
@@ -38,6 +40,7 @@ data Club {
   flights: [SmallFlight?; 8],
   pencilled: [SmallTrip?; 4],
   privileges: [SmallPrivilege; 3],
+  days_off: [SmallStretch?; 2],
   flies_midweek: Bool,
   launches_a_day: Few,
   starts_in: Days,
@@ -98,7 +101,12 @@ fn Club.full(self) -> (Pilot, Goal) {
     role: trip.role,
   }))
 
-  (Pilot { flights: logged + pencilled, privileges, habits, today }, goal)
+  days_off = @days_off.filter_map(it => it).map(it => Span {
+    first: today + it.days_ahead,
+    last: today + it.days_ahead + 5 * (it.length - 1),
+  })
+
+  (Pilot { flights: logged + pencilled, privileges, habits, days_off, today }, goal)
 }
 
 // A season is flown as it goes by, but a weekend's flights all come before it.
@@ -114,6 +122,10 @@ fn Club.goal(self, privileges: [Privilege]) -> Goal {
 
 fn is_flying_day(habits: Habits, when: Day) -> Bool {
   habits.flying_days.has(time.Date.from_day_number(when).weekday())
+}
+
+fn is_free(pilot: Pilot, when: Day) -> Bool {
+  is_flying_day(pilot.habits, when) and pilot.days_off.all(it => when < it.first or when > it.last)
 }
 
 // A period of months runs until the same day of the month, or the last day of a shorter month.
@@ -175,7 +187,7 @@ test "the check never has to turn down a flight that the planner proposes" (club
   expect planned == propose(pilot, goal) and is_legal(pilot, planned)
   for flight in planned {
     expect (pilot.flights + planned).count(it => it.day == flight.day) <= club.launches_a_day
-    expect today <= flight.day <= goal.fly_by and is_flying_day(pilot.habits, flight.day)
+    expect today <= flight.day <= goal.fly_by and is_free(pilot, flight.day)
   }
 }
 
@@ -191,7 +203,7 @@ test "a plan launches her by the winch, which is her usual way, or as a rule nam
 // Sorts her pencilled flights into the counted and the rest, as the page does.
 fn with_pencilled(pilot: Pilot, logged: [Flight], pencilled: [Flight]) -> Pilot {
   entries = List.filled_by(pencilled.size, id => Entry { id, flight: pencilled[id] })
-  counted = countable(entries, pilot.privileges, logged, today)
+  counted = countable(entries, pilot.privileges, logged, pilot.days_off, today)
   Pilot {
     ..pilot,
     flights: logged + counted.map(it => it.flight),
@@ -279,7 +291,7 @@ test "a lone condition is covered on every day that flying flat out would cover"
 
   var flat_out = List<Flight>()
   for when in today..=goal.fly_by {
-    if not is_flying_day(pilot.habits, when) { continue }
+    if not is_free(pilot, when) { continue }
     for _ in pilot.flights.count(it => it.day == when)..club.launches_a_day {
       flat_out.push(Flight {
         day: when,
@@ -307,7 +319,7 @@ test "a lone condition has no gap that the hours in a day don't force" (
 
   var flat_out = List<Flight>()
   for when in today..=goal.fly_by {
-    if not is_flying_day(pilot.habits, when) { continue }
+    if not is_free(pilot, when) { continue }
     free = minutes_left(pilot.habits, pilot.flights, when)
     taken = pilot.flights.count(it => it.day == when)
     circuits = min(pilot.habits.launches_a_day - taken, free / 10)
@@ -362,15 +374,16 @@ test "a weekend that's reached with room to spare has no gap" (club: Club) {
     )
   )
   habits = Habits { flying_days: [1, 2, 3, 4, 5, 6, 7], launches_a_day: 12 }
-  plan = plan_for(Pilot { ..busy_pilot, privileges, habits }, Goal { ..goal, privileges })
+  plan =
+    plan_for(Pilot { ..busy_pilot, privileges, habits, days_off: [] }, Goal { ..goal, privileges })
   expect plan.gaps == []
 }
 
 // Returns whether each condition could have launches all of its own, in time for the weekend. It
 // could if the days that serve it have room for it, and for all that have no more days to choose.
 fn has_a_launch_for_each(conditions: [Condition], pilot: Pilot, goal: Goal) -> Bool {
-  flying_days = Span { first: today, last: goal.fly_by }.each_day()
-    .filter(when => is_flying_day(pilot.habits, when))
+  flying_days =
+    Span { first: today, last: goal.fly_by }.each_day().filter(when => is_free(pilot, when))
   days_for =
     conditions.map(it => flying_days.filter(when => is_within(it.period, when, goal.days.last)))
   days_for.all(days => {

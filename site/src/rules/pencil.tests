@@ -4,7 +4,7 @@ const solo = needing([launches(1, days(30))], governs: :all_solo)
 
 fn counted_ids(flights: [Flight], today: Str) -> List<Int> {
   entries = List.filled_by(flights.size, id => Entry { id, flight: flights[id] })
-  countable(entries, [solo], [], day(today)).map(entry => entry.id)
+  countable(entries, [solo], [], [], day(today)).map(entry => entry.id)
 }
 
 test "a pencilled flight counts until its day has gone by" {

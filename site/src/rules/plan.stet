@@ -2,6 +2,7 @@
 // planner only proposes flights. Whatever it comes up with, the proved check here has the last
 // word.
 import ./calendar { Day, Span, covers }
+import ./days_off { is_off }
 import ./flight { Flight, Launch }
 import ./habits { Habits }
 import ./privilege { Privilege, holds, may_solo }
@@ -15,7 +16,14 @@ pub data Pilot {
   uncounted: List<Flight> = [],
   privileges: List<Privilege>,
   habits: Habits,
+  days_off: List<Span> = [],
   today: Day,
+}
+
+pub fn Pilot.can_fly_on(self, day: Int) -> Bool {
+  claim result == (@habits.flies_on(day) and not covers(@days_off, day))
+
+  @habits.flies_on(day) and not is_off(day, @days_off)
 }
 
 // Her club may not have a launch that neither she nor its rules have named. No privilege governs
@@ -68,6 +76,7 @@ pub spec fn is_flyable(pilot: Pilot, goal: Goal, flights: [Flight]) -> Bool {
   every at, flight in flights {
     pilot.today <= flight.day <= goal.fly_by
       and pilot.habits.flies_on(flight.day)
+      and not covers(pilot.days_off, flight.day)
       and flight.minutes <= pilot.habits.longest_flight
       and pilot.can_launch_by(flight.launch)
       and has_room(pilot, flights[..at + 1], flight.day)
@@ -118,7 +127,7 @@ fn flyable(pilot: Pilot, goal: Goal, proposed: [Flight]) -> (List<Flight>, List<
     proof other_days_keep_their_room(pilot, kept, flight)
 
     suits_her = pilot.today <= flight.day <= goal.fly_by
-      and pilot.habits.flies_on(flight.day)
+      and pilot.can_fly_on(flight.day)
       and flight.minutes <= pilot.habits.longest_flight
       and pilot.can_launch_by(flight.launch)
       and would_fit(diary, addition, flight.day, pilot.habits)

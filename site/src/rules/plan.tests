@@ -65,3 +65,9 @@ test "a flight is turned down if it would take its day past 8 hours" {
     expect Plan.checked(busy, goal, [circuit, circuit]).flights == [circuit]
   }
 }
+
+test "a flight is turned down on the first and last days off, and not on the days beside them" {
+  away = Pilot { ..pilot, days_off: [span("2027-03-07", "2027-03-13")] }
+  proposed = ["06", "07", "13", "14"].map(it => flown("2027-03-{it}", role: :dual))
+  expect Plan.checked(away, goal, proposed).flights == [proposed[0], proposed[3]]
+}

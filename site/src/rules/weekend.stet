@@ -1,5 +1,6 @@
 // What she must fly before a weekend to hold her privileges on both of its days.
-import ./calendar { Day, Span, a_later_flight_never_drops_out_sooner, date_of, weekday }
+import ./calendar { Day, Span, a_later_flight_never_drops_out_sooner, covers, date_of, weekday }
+import ./days_off { is_off }
 import ./flight { Flight }
 import ./privilege { Condition, Privilege, counted, credit, holds, is_met, meets_own }
 import ./recency { count_on, meets_own_on }
@@ -16,7 +17,8 @@ pub fn next_weekend(today: Day) -> Span {
 }
 
 // The launches or minutes that a condition lacks, and the days on which flying them would count for
-// the whole weekend. There may be no such day, as when the weekend has begun.
+// the whole weekend. Days off at either end are left out. There may be no such day, as when the
+// weekend has begun.
 pub data Need { condition: Condition, amount: Int, window: Span? }
 
 // A privilege's own short conditions, and the solo privileges that it needs and that won't hold.
@@ -29,11 +31,12 @@ pub fn shortfall(
   club: [Privilege],
   flights: [Flight],
   weekend: Span,
+  days_off: [Span],
   today: Day,
 ) -> Shortfall {
   require weekend.last == weekend.first + 1
   claim result.is_empty() == holds_both_days(privilege, club, flights, weekend)
-  claim if needs(privilege, flights, weekend, today) returns own { result.needs == own }
+  claim if needs(privilege, flights, weekend, days_off, today) returns own { result.needs == own }
   claim result.solo == club.filter(
     it => privilege.governs != :all_solo
       and it.governs == :all_solo
@@ -41,7 +44,7 @@ pub fn shortfall(
   )
 
   Shortfall {
-    needs: needs(privilege, flights, weekend, today),
+    needs: needs(privilege, flights, weekend, days_off, today),
     solo: club.filter(
       it => privilege.needs(it)
         and not (meets_own_on(it, flights, weekend.first)
@@ -59,7 +62,13 @@ spec fn holds_both_days(
   holds(privilege, club, flights, weekend.first) and holds(privilege, club, flights, weekend.last)
 }
 
-fn needs(privilege: Privilege, flights: [Flight], weekend: Span, today: Day) -> List<Need> {
+fn needs(
+  privilege: Privilege,
+  flights: [Flight],
+  weekend: Span,
+  days_off: [Span],
+  today: Day,
+) -> List<Need> {
   require weekend.last == weekend.first + 1
   claim result.is_empty()
     == (meets_own(privilege, flights, weekend.first)
@@ -73,7 +82,11 @@ fn needs(privilege: Privilege, flights: [Flight], weekend: Span, today: Day) -> 
   // Nothing else is listed, and no day that would do is left out of a window.
   claim result.map(need => need.condition)
     == privilege.conditions.filter(it => lacking(it, flights, weekend) > 0)
-  claim every need in result { has_every_day(need.window, need.condition, weekend, today) }
+  claim every need in result {
+    has_every_day(need.window, need.condition, weekend, days_off, today)
+  }
+
+  claim every need in result { has_free_ends(need.window, days_off) }
 
   var found = List<Need>()
   for condition in privilege.conditions {
@@ -83,7 +96,7 @@ fn needs(privilege: Privilege, flights: [Flight], weekend: Span, today: Day) -> 
       found.push(Need {
         condition,
         amount: condition.amount - lowest,
-        window: window(condition, weekend, today),
+        window: window(condition, weekend, days_off, today),
       })
     }
   }
@@ -108,14 +121,29 @@ spec fn is_in_time(condition: Condition, days: Span, weekend: Span, today: Day) 
     and every day in days.first..=days.last { condition.period.drop_day(day) > weekend.last }
 }
 
-spec fn has_every_day(window: Span?, condition: Condition, weekend: Span, today: Day) -> Bool {
+spec fn has_every_day(
+  window: Span?,
+  condition: Condition,
+  weekend: Span,
+  days_off: [Span],
+  today: Day,
+) -> Bool {
   every day in today..weekend.first {
-    if condition.period.drop_day(day) > weekend.last { window is some(days) and days.has(day) }
+    if condition.period.drop_day(day) > weekend.last and not covers(days_off, day) {
+      window is some(days) and days.has(day)
+    }
   }
 }
 
-fn window(condition: Condition, weekend: Span, today: Day) -> Span? {
-  claim has_every_day(result, condition, weekend, today)
+spec fn has_free_ends(window: Span?, days_off: [Span]) -> Bool {
+  if window is some(days) {
+    not covers(days_off, days.first) and not covers(days_off, days.last)
+  }
+}
+
+fn window(condition: Condition, weekend: Span, days_off: [Span], today: Day) -> Span? {
+  claim has_every_day(result, condition, weekend, days_off, today)
+    and has_free_ends(result, days_off)
   claim if result is some(days) { is_in_time(condition, days, weekend, today) }
 
   var first = weekend.first
@@ -124,7 +152,10 @@ fn window(condition: Condition, weekend: Span, today: Day) -> Span? {
     a_later_flight_never_drops_out_sooner(condition.period, day, first - 1)
   }
 
-  if first == weekend.first { none } else { Span { first, last: weekend.first - 1 } }
+  var last: Int = weekend.first - 1
+  while first <= last and is_off(first, days_off) { first += 1 }
+  while first <= last and is_off(last, days_off) { last -= 1 }
+  if first > last { none } else { Span { first, last } }
 }
 
 // She is never caught out: if she flies what a need asks for within its window, the condition is

@@ -22,8 +22,10 @@ pub live flown = saved.book.flown(clock.today)
 pub live standings =
   saved.privileges.map(it => standing_of(it, saved.privileges, @flown, clock.today, @chart))
 
+pub live days_off = saved.days_off.map(stretch => stretch.days)
+
 // These are the pencilled flights that the plans can count on.
-pub live intended_entries = countable(saved.book.pencilled, saved.privileges, @flown, clock.today)
+pub live intended_entries = countable(saved.book.pencilled, saved.privileges, @flown, @days_off, clock.today)
 pub live intended = @intended_entries.map(entry => entry.flight)
 
 // And these are the rest.
@@ -37,6 +39,7 @@ pub live pilot = Pilot {
   uncounted: @uncounted_entries.map(entry => entry.flight),
   privileges: saved.privileges,
   habits: saved.habits,
+  days_off: @days_off,
   today: clock.today,
 }
 

@@ -1,6 +1,7 @@
 // The chart, which has a bar for each privilege over a line of months.
 import locale
-import ../rules/calendar { Span }
+import ../rules/calendar { Span, runs }
+import ../rules/days_off { is_off }
 import ../state/chosen_weekend
 import ../state/clock
 import ../state/outlook
@@ -10,6 +11,10 @@ import ./privilege_row { PrivilegeRow }
 import ./stretch { Stretch, day_at }
 
 var shows_plan = true
+
+// Stretches that overlap are joined, so that every day off has the same shade.
+live shaded =
+  runs(outlook.chart.each_day().map(day => is_off(day, outlook.days_off)), outlook.chart)
 
 pub view Chart() {
   live planned = if @shows_plan { outlook.season_plan.flights } else { [] }
@@ -39,6 +44,7 @@ pub view Chart() {
         <input type="checkbox" checked={edit @shows_plan}/>
         <i class="key planned"></i>"If you fly the season’s plan"
       </label>
+      if not @shaded.is_empty() { <span><i class="key day-off"></i>"Days off"</span> }
       <span>
         <i class="key weekend"></i>
         "Weekend of {dates.short(chosen_weekend.days.first)}. Click the chart to move it."
@@ -59,6 +65,7 @@ view Backdrop() {
         if month.month == 1 { <small>"{month.year}"</small> }
       </Stretch>
     }
+    for days in @shaded key days.first { <Stretch class="day-off" days={days}/> }
     <Stretch class="weekend" days={chosen_weekend.days}/>
     <Stretch class="past" days={Span { first: outlook.chart.first, last: clock.today - 1 }}>
       <span>"Today"</span>

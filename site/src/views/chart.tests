@@ -119,3 +119,23 @@ test "one lapsed privilege among many is enough to change the headline" {
   tab = open_with(privileges: privileges, flights: [flown("2027-03-01")])
   expect tab.texts(css("h1")) == ["You hold 8 of your 9 privileges today"]
 }
+
+test "days off are shaded once each, as far as the chart goes, and move no solid bar" {
+  set_time_limit(120s)
+  plain = open_with()
+  expect not plain.is_visible("Days off")
+  bars = drawn(plain, ".bar.flown")
+  tab = open_with(days_off: [
+    span("2027-04-20", "2027-05-14"),
+    span("2026-06-01", "2026-06-30"),
+    span("2027-03-01", "2027-04-30"),
+    span("2027-07-04", "2027-07-04"),
+    span("2028-02-01", "9999-12-31"),
+  ])
+  expect drawn(tab, ".backdrop .day-off") == [
+    span("2027-03-01", "2027-05-14"),
+    span("2027-07-04", "2027-07-04"),
+    span("2028-02-01", "2028-02-29"),
+  ]
+  expect tab.is_visible("Days off") and drawn(tab, ".bar.flown") == bars
+}

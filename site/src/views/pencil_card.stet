@@ -1,6 +1,7 @@
 // The flights that she only imagines so far.
 import icons { Icon }
 import widgets/dialog
+import ../rules/days_off { is_off }
 import ../rules/logbook { Entry }
 import ../state/clock
 import ../state/outlook
@@ -48,6 +49,8 @@ view Pencilled(entry: Entry) {
       if not entry.note.is_empty() { <small class="muted">{entry.note}</small> }
       if @flight.day < clock.today {
         <small class="warning">"Did you fly it? It doesn’t count until you log it."</small>
+      } else if is_off(@flight.day, outlook.days_off) {
+        <small class="warning">"Not counted, as it’s on a day off."</small>
       } else if not outlook.intended_entries.has(entry) {
         <small class="warning">"Not counted, as you wouldn’t be current to fly it solo."</small>
       }
