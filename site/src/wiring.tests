@@ -132,7 +132,7 @@ test "the page shows what its rules give for her own flights, club and choices" 
   expect tab.count(css(".pencil-card .warning")) == pencilled.size - counted.size
 
   uncounted = not_among(pencilled, counted, flight => flight)
-  pilot = Pilot { flights: flown + counted, uncounted, privileges, habits, days_off, today }
+  pilot = Pilot { flown, intended: counted, uncounted, privileges, habits, days_off, today }
   expect_plan(tab, ".season-card", plan_for(pilot, Goal {
     privileges,
     days: rest_of_season,
@@ -143,7 +143,7 @@ test "the page shows what its rules give for her own flights, club and choices" 
     tab,
     ".weekend-card",
     plan_for(
-      Pilot { ..pilot, flights: flown + counted.filter(it => it.day < saturday) },
+      Pilot { ..pilot, intended: counted.filter(it => it.day < saturday) },
       Goal {
         privileges: privileges.filter(it => it != unticked),
         days: Span { first: saturday, last: saturday + 1 },

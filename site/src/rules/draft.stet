@@ -76,13 +76,14 @@ pub type Fit = hopeful | long_flights | even_flights
 
 pub fn Draft.new(pilot: Pilot, goal: Goal, fit: Fit = :long_flights) -> Draft {
   days = Span { first: pilot.today, last: goal.days.last }
+  given = pilot.flights()
   tracks = pilot.privileges.map(privilege => Track {
     privilege,
     is_wanted: goal.privileges.any(it => it == privilege or it.needs(privilege)),
-    tallies: privilege.conditions.map(condition => Tally(condition, pilot.flights, days)),
+    tallies: privilege.conditions.map(condition => Tally(condition, given, days)),
   })
 
-  booked = (if fit is :hopeful { pilot.flights } else { pilot.flights + pilot.uncounted }).filter(
+  booked = (if fit is :hopeful { given } else { given + pilot.uncounted }).filter(
     it => days.has(it.day)
   )
   room = days.each_day().map(day => if day <= goal.fly_by and pilot.can_fly_on(day) {

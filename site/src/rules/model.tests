@@ -106,7 +106,7 @@ fn Club.full(self) -> (Pilot, Goal) {
     last: today + it.days_ahead + 5 * (it.length - 1),
   })
 
-  (Pilot { flights: logged + pencilled, privileges, habits, days_off, today }, goal)
+  (Pilot { flown: logged, intended: pencilled, privileges, habits, days_off, today }, goal)
 }
 
 // A season is flown as it goes by, but a weekend's flights all come before it.
@@ -164,7 +164,7 @@ fn holds(privilege: Privilege, pilot: Pilot, flights: [Flight], when: Day) -> Bo
 
 // A plan keeps the solo privileges that a ticked one needs, even if they're unticked.
 fn days_covered(pilot: Pilot, goal: Goal, planned: [Flight]) -> Int {
-  flights = pilot.flights + planned
+  flights = pilot.flights() + planned
   needs_solo = goal.privileges.any(it => it.governs != :all_solo)
   pilot.privileges
     .filter(it => goal.privileges.has(it) or (needs_solo and it.governs == :all_solo))
@@ -174,7 +174,7 @@ fn days_covered(pilot: Pilot, goal: Goal, planned: [Flight]) -> Int {
 // Each solo flight has to be allowed without the help of that day's other planned solos.
 fn is_legal(pilot: Pilot, planned: [Flight]) -> Bool {
   planned.filter(flight => flight.role is :solo).all(flight => {
-    before = pilot.flights + planned.filter(it => it.day < flight.day or it.role is :dual)
+    before = pilot.flights() + planned.filter(it => it.day < flight.day or it.role is :dual)
     pilot.privileges
       .filter(it => it.governs == :all_solo or it.governs == :solo_by(flight.launch))
       .all(it => holds(it, pilot, before, flight.day))
@@ -186,7 +186,7 @@ test "the check never has to turn down a flight that the planner proposes" (club
   planned = plan_for(pilot, goal).flights
   expect planned == propose(pilot, goal) and is_legal(pilot, planned)
   for flight in planned {
-    expect (pilot.flights + planned).count(it => it.day == flight.day) <= club.launches_a_day
+    expect (pilot.flights() + planned).count(it => it.day == flight.day) <= club.launches_a_day
     expect today <= flight.day <= goal.fly_by and is_free(pilot, flight.day)
   }
 }
@@ -201,29 +201,27 @@ test "a plan launches her by the winch, which is her usual way, or as a rule nam
 }
 
 // Sorts her pencilled flights into the counted and the rest, as the page does.
-fn with_pencilled(pilot: Pilot, logged: [Flight], pencilled: [Flight]) -> Pilot {
+fn with_pencilled(pilot: Pilot, pencilled: [Flight]) -> Pilot {
   entries = List.filled_by(pencilled.size, id => Entry { id, flight: pencilled[id] })
-  counted = countable(entries, pilot.privileges, logged, pilot.days_off, today)
+  counted = countable(entries, pilot.privileges, pilot.flown, pilot.days_off, today)
   Pilot {
     ..pilot,
-    flights: logged + counted.map(it => it.flight),
+    intended: counted.map(it => it.flight),
     uncounted: entries.filter(it => not counted.has(it)).map(it => it.flight),
   }
 }
 
 test "once a plan is pencilled in, it all counts, and none of its days is overfull" (club: Club) {
   (given, goal) = club.full()
-  logged = given.flights[..club.flights.count(it => it is not none)]
-  pencilled = given.flights[logged.size..]
-  pilot = with_pencilled(given, logged, pencilled)
+  pilot = with_pencilled(given, given.intended)
   plan = plan_for(pilot, goal)
   expect plan.flights == propose(pilot, goal)
 
-  after = with_pencilled(given, logged, pencilled + plan.to_pencil_in)
+  after = with_pencilled(given, given.intended + plan.to_pencil_in)
   for flight in plan.flights {
-    expect after.flights.count(it => it == flight)
-      >= (pilot.flights + plan.flights).count(it => it == flight)
-    expect (after.flights + after.uncounted).count(it => it.day == flight.day)
+    expect after.flights().count(it => it == flight)
+      >= (pilot.flights() + plan.flights).count(it => it == flight)
+    expect (after.flights() + after.uncounted).count(it => it.day == flight.day)
       <= club.launches_a_day
   }
 }
@@ -234,9 +232,13 @@ type Longest = Int where 10 <= it <= 600
 fn Club.soaring(self, longest_flight: Longest) -> (Pilot, Goal) {
   (pilot, goal) = @full()
   habits = Habits { ..pilot.habits, launches_a_day: 3 * @launches_a_day, longest_flight }
-  flights = pilot.flights.map(it => Flight { ..it, minutes: it.minutes * 7 + 3 })
-  (Pilot { ..pilot, habits, flights }, goal)
+  (
+    Pilot { ..pilot, habits, flown: pilot.flown.map(longer), intended: pilot.intended.map(longer) },
+    goal,
+  )
 }
+
+fn longer(flight: Flight) -> Flight { Flight { ..flight, minutes: flight.minutes * 7 + 3 } }
 
 // A day that a plan uses has at most 8 hours, or her longest flight if that's longer.
 fn minutes_left(habits: Habits, flights: [Flight], when: Day) -> Int {
@@ -257,7 +259,7 @@ test "long flights are spread over days that can hold them, and none is turned d
   planned = plan_for(pilot, goal).flights
   expect planned == propose(pilot, goal)
   for flight in planned {
-    expect minutes_left(pilot.habits, pilot.flights + planned, flight.day) >= 0
+    expect minutes_left(pilot.habits, pilot.flights() + planned, flight.day) >= 0
     expect 10 <= flight.minutes <= longest
   }
 }
@@ -269,7 +271,7 @@ test "a plan's gaps are the days that it leaves uncovered" (club: Club) {
   for privilege in goal.privileges {
     named = plan.gaps.filter(gap => gap.privilege == privilege).flat_map(gap => gap.days)
     expect named.flat_map(days => days.each_day()) == goal.days.each_day()
-      .filter(when => not holds(privilege, pilot, pilot.flights + plan.flights, when))
+      .filter(when => not holds(privilege, pilot, pilot.flights() + plan.flights, when))
   }
 }
 
@@ -292,7 +294,7 @@ test "a lone condition is covered on every day that flying flat out would cover"
   var flat_out = List<Flight>()
   for when in today..=goal.fly_by {
     if not is_free(pilot, when) { continue }
-    for _ in pilot.flights.count(it => it.day == when)..club.launches_a_day {
+    for _ in pilot.flights().count(it => it.day == when)..club.launches_a_day {
       flat_out.push(Flight {
         day: when,
         minutes: 90,
@@ -320,8 +322,8 @@ test "a lone condition has no gap that the hours in a day don't force" (
   var flat_out = List<Flight>()
   for when in today..=goal.fly_by {
     if not is_free(pilot, when) { continue }
-    free = minutes_left(pilot.habits, pilot.flights, when)
-    taken = pilot.flights.count(it => it.day == when)
+    free = minutes_left(pilot.habits, pilot.flights(), when)
+    taken = pilot.flights().count(it => it.day == when)
     circuits = min(pilot.habits.launches_a_day - taken, free / 10)
     var spare = free - 10 * circuits
     for _ in 0..circuits {
@@ -358,7 +360,7 @@ test "a draft knows when each privilege holds, as flights go in and out" (club: 
   for track in draft.tracks {
     for when in today..=goal.days.last {
       expect draft.holds(track, when)
-        == holds(track.privilege, pilot, pilot.flights + draft.flights, when)
+        == holds(track.privilege, pilot, pilot.flights() + draft.flights, when)
     }
   }
 }
@@ -394,7 +396,7 @@ fn has_a_launch_for_each(conditions: [Condition], pilot: Pilot, goal: Goal) -> B
     }
 
     needed <= days.sum(
-      when => max(0, pilot.habits.launches_a_day - pilot.flights.count(it => it.day == when))
+      when => max(0, pilot.habits.launches_a_day - pilot.flights().count(it => it.day == when))
     )
   })
 }

@@ -8,17 +8,20 @@ import ./habits { Habits }
 import ./privilege { Privilege, holds, may_solo }
 import ./recency { is_allowed, spans_lapsed }
 
-// `flights` are those that the plan takes as given: the logged ones, and the pencilled ones that
-// count. The other pencilled ones are `uncounted`. They earn her nothing, but still take up their
-// day.
+// A plan takes as given the flights that are `flown`, and the pencilled ones that count, which are
+// `intended`. The other pencilled ones are `uncounted`. They earn her nothing, but still take up
+// their day.
 pub data Pilot {
-  flights: List<Flight>,
+  flown: List<Flight>,
+  intended: List<Flight> = [],
   uncounted: List<Flight> = [],
   privileges: List<Privilege>,
   habits: Habits,
   days_off: List<Span> = [],
   today: Day,
 }
+
+pub fn Pilot.flights(self) -> List<Flight> { @flown + @intended }
 
 pub fn Pilot.can_fly_on(self, day: Int) -> Bool {
   claim result == (@habits.flies_on(day) and not covers(@days_off, day))
@@ -51,7 +54,12 @@ pub type Plan {
 
 pub fn Plan.checked(pilot: Pilot, goal: Goal, proposed: [Flight]) -> Plan {
   claim is_flyable(pilot, goal, result.flights)
-  claim are_the_gaps(result.gaps, goal, pilot.privileges, pilot.flights + result.flights)
+  claim are_the_gaps(
+    result.gaps,
+    goal,
+    pilot.privileges,
+    pilot.flown + pilot.intended + result.flights,
+  )
   claim result.to_pencil_in == additions(result.flights, pilot.uncounted)
 
   // Once it's pencilled in, each day that it uses has room for all her flights, counted or not.
@@ -63,12 +71,16 @@ pub fn Plan.checked(pilot: Pilot, goal: Goal, proposed: [Flight]) -> Plan {
   // It reports no gap just when every privilege would hold on every day.
   claim result.gaps.is_empty() == every privilege in goal.privileges {
     every day in goal.days.first..=goal.days.last {
-      holds(privilege, pilot.privileges, pilot.flights + result.flights, day)
+      holds(privilege, pilot.privileges, pilot.flown + pilot.intended + result.flights, day)
     }
   }
 
   (flights, to_pencil_in) = flyable(pilot, goal, proposed)
-  Plan { flights, to_pencil_in, gaps: gaps_left(goal, pilot.privileges, pilot.flights + flights) }
+  Plan {
+    flights,
+    to_pencil_in,
+    gaps: gaps_left(goal, pilot.privileges, pilot.flown + pilot.intended + flights),
+  }
 }
 
 // It never sends her solo without the privilege, or flying on a day that she can't or that's full.
@@ -81,14 +93,23 @@ pub spec fn is_flyable(pilot: Pilot, goal: Goal, flights: [Flight]) -> Bool {
       and pilot.can_launch_by(flight.launch)
       and has_room(pilot, flights[..at + 1], flight.day)
       and (flight.role is :dual
-        or may_solo(pilot.privileges, pilot.flights + flights[..at], flight.launch, flight.day))
+        or may_solo(
+          pilot.privileges,
+          pilot.flown + pilot.intended + flights[..at],
+          flight.launch,
+          flight.day,
+        ))
   }
 }
 
 // With these flights pencilled in, a day would have no more than her most launches, and no more
 // than 8 hours, or her longest flight if that's longer.
 spec fn has_room(pilot: Pilot, planned: [Flight], day: Day) -> Bool {
-  fits(pilot.flights + pilot.uncounted + additions(planned, pilot.uncounted), day, pilot.habits)
+  fits(
+    pilot.flown + pilot.intended + pilot.uncounted + additions(planned, pilot.uncounted),
+    day,
+    pilot.habits,
+  )
 }
 
 spec fn fits(diary: [Flight], day: Day, habits: Habits) -> Bool {
@@ -113,11 +134,11 @@ fn flyable(pilot: Pilot, goal: Goal, proposed: [Flight]) -> (List<Flight>, List<
   claim every flight in result.0 { has_room(pilot, result.0, flight.day) }
 
   var kept = List<Flight>(), added = List<Flight>()
-  var before = pilot.flights, diary = pilot.flights + pilot.uncounted
+  var before = pilot.flown + pilot.intended, diary = pilot.flown + pilot.intended + pilot.uncounted
   for at, flight in proposed {
-    invariant is_flyable(pilot, goal, kept) and before == pilot.flights + kept
+    invariant is_flyable(pilot, goal, kept) and before == pilot.flown + pilot.intended + kept
     invariant added == additions(kept, pilot.uncounted)
-    invariant diary == pilot.flights + pilot.uncounted + added
+    invariant diary == pilot.flown + pilot.intended + pilot.uncounted + added
     invariant if is_flyable(pilot, goal, proposed) { kept == proposed[..at] }
     invariant every it in kept { has_room(pilot, kept, it.day) }
 

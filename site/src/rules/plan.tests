@@ -3,7 +3,7 @@ import ./fixtures { day, days, flown, launches, needing, span }
 const winch_solo = needing([launches(1, days(10), launch: :winch)], governs: :solo_by(:winch))
 
 const pilot = Pilot {
-  flights: [],
+  flown: [],
   privileges: [winch_solo],
   habits: Habits {},
   today: day("2027-03-01"),
@@ -55,13 +55,13 @@ test "every privilege that's missed is named, however many there are" {
 
 test "a flight is turned down once its day is full" {
   (saturday, sunday) = (flown("2027-03-06", role: :dual), flown("2027-03-07", role: :dual))
-  busy = Pilot { ..pilot, flights: [saturday; 3] }
+  busy = Pilot { ..pilot, intended: [saturday; 3] }
   expect Plan.checked(busy, goal, [saturday, saturday, sunday]).flights == [saturday, sunday]
 }
 
 test "a flight is turned down if it would take its day past 8 hours" {
   (long, circuit) = (flown("2027-03-06", minutes: 470), flown("2027-03-06", role: :dual))
-  for busy in [Pilot { ..pilot, flights: [long] }, Pilot { ..pilot, uncounted: [long] }] {
+  for busy in [Pilot { ..pilot, intended: [long] }, Pilot { ..pilot, uncounted: [long] }] {
     expect Plan.checked(busy, goal, [circuit, circuit]).flights == [circuit]
   }
 }

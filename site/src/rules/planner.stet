@@ -7,7 +7,12 @@ import ./tidy { tidied }
 
 pub fn plan_for(pilot: Pilot, goal: Goal) -> Plan {
   claim is_flyable(pilot, goal, result.flights)
-  claim are_the_gaps(result.gaps, goal, pilot.privileges, pilot.flights + result.flights)
+  claim are_the_gaps(
+    result.gaps,
+    goal,
+    pilot.privileges,
+    pilot.flown + pilot.intended + result.flights,
+  )
 
   Plan.checked(pilot, goal, propose(pilot, goal))
 }

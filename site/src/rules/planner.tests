@@ -11,7 +11,7 @@ fn plan(
   through: Span,
   habits: Habits = Habits {},
 ) -> Plan {
-  pilot = Pilot { flights, privileges, habits, today: day("2027-03-01") }
+  pilot = Pilot { flown: flights, privileges, habits, today: day("2027-03-01") }
   plan_for(pilot, Goal { privileges, days: through, fly_by: through.last })
 }
 

@@ -6,7 +6,7 @@ import ./privilege { Privilege }
 // She has two launches on each of March 6 and 7, to get the first privilege for the day after.
 fn found(privileges: [Privilege], strategy: Strategy, logged: [Flight] = []) -> List<Flight> {
   habits = Habits { launches_a_day: 2, longest_flight: 10 }
-  pilot = Pilot { flights: logged, privileges, habits, today: day("2027-03-01") }
+  pilot = Pilot { flown: logged, privileges, habits, today: day("2027-03-01") }
   goal = Goal {
     privileges: privileges[..1],
     days: span("2027-03-08", "2027-03-08"),

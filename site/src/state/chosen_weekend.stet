@@ -29,7 +29,7 @@ pub live wanted = saved.privileges.filter(it => not @unwanted.has(it.id))
 pub live intended = outlook.intended.filter(flight => flight.day < @days.first)
 
 pub live plan = plan_for(
-  Pilot { ..outlook.pilot, flights: outlook.flown + @intended },
+  Pilot { ..outlook.pilot, intended: @intended },
   Goal { privileges: @wanted, days: @days, fly_by: @days.first - 1 },
 )
 

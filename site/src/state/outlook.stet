@@ -35,7 +35,8 @@ pub live uncounted_entries =
 pub live rest_of_season = Span { first: max(clock.today, @season.first), last: @season.last }
 
 pub live pilot = Pilot {
-  flights: @flown + @intended,
+  flown: @flown,
+  intended: @intended,
   uncounted: @uncounted_entries.map(entry => entry.flight),
   privileges: saved.privileges,
   habits: saved.habits,

@@ -17,7 +17,7 @@ pub view PrivilegeRow(standing: Standing, planned: [Flight]) {
   live imagined = outlook.intended + planned
   live solo = saved.privileges.filter(it => standing.privilege.needs(it)).map(it => "“{it.name}”")
   live pencilled_bars = bars_with(standing.privilege, outlook.flown, outlook.intended)
-  live planned_bars = bars_with(standing.privilege, outlook.pilot.flights, planned)
+  live planned_bars = bars_with(standing.privilege, outlook.pilot.flights(), planned)
 
   <li class="privilege" data-status={standing.status.name}>
     <div class="lane">

@@ -61,8 +61,9 @@ view WeekendPicker() {
 
 view PrivilegeNeeds(privilege: Privilege) {
   live is_wanted = chosen_weekend.wanted.has(privilege)
-  live lacking =
-    shortfall(privilege, saved.privileges, outlook.flown, chosen_weekend.days, outlook.days_off, clock.today)
+  live lacking = shortfall(
+    privilege, saved.privileges, outlook.flown, chosen_weekend.days, outlook.days_off, clock.today,
+  )
 
   <li class.unwanted={not @is_wanted}>
     <label>
