@@ -3,12 +3,13 @@
 import time
 import ./calendar { Day, Period, Span }
 import ./draft { Draft }
+import ./fallback { can_do_without, fallback }
 import ./fixtures { day }
 import ./flight { Flight, Launch, Role }
 import ./habits { Habits }
 import ./logbook { Entry }
 import ./pencil { countable }
-import ./plan { Goal, Pilot }
+import ./plan { Goal, Pilot, Plan }
 import ./planner { plan_for, propose }
 import ./privilege { Condition, Governs, Privilege }
 
@@ -415,4 +416,71 @@ test "a weekend has no gap if there's a launch for each thing that it needs, how
   }
 
   expect plan_for(Pilot { ..busy_pilot, privileges }, Goal { ..whole_goal, privileges }).gaps == []
+}
+
+// Tries every order of the flights that are waiting, all of which are on one day.
+fn has_an_order(pilot: Pilot, before: [Flight], waiting: [Flight]) -> Bool {
+  for at, flight in waiting {
+    if waiting[..at].has(flight) { continue }
+    may_fly = flight.role is :dual
+      or pilot.privileges
+        .filter(it => it.governs == :all_solo or it.governs == :solo_by(flight.launch))
+        .all(it => holds(it, pilot, before, flight.day))
+    if may_fly and has_an_order(pilot, before + [flight], waiting[..at] + waiting[at + 1..]) {
+      return true
+    }
+  }
+
+  waiting.is_empty()
+}
+
+// With `after` in place of the imagined flights, she makes every solo and has no new day of gap.
+fn loses_nothing(pilot: Pilot, goal: Goal, imagined: [Flight], after: [Flight]) -> Bool {
+  (was, now) = (pilot.flown + imagined, pilot.flown + after)
+  goal.days.each_day().all(
+    when => goal.privileges.all(
+      it => holds(it, pilot, now, when) or not holds(it, pilot, was, when)
+    )
+  )
+    and after.all(
+      flight => has_an_order(
+        pilot,
+        pilot.flown + after.filter(it => it.day < flight.day),
+        after.filter(it => it.day == flight.day),
+      )
+    )
+}
+
+// Tries each later day in turn, from the last.
+fn plain_fallback(pilot: Pilot, goal: Goal, plan: Plan, lost: Day) -> Day? {
+  imagined = pilot.intended + plan.flights
+  for when in reverse lost + 1..=goal.fly_by {
+    after = imagined.map(it => if it.day == lost { Flight { ..it, day: when } } else { it })
+    that_day = (pilot.flights() + pilot.uncounted + plan.to_pencil_in).filter(it => it.day == when)
+      + imagined.filter(it => it.day == lost)
+    if is_free(pilot, when)
+        and that_day.size <= pilot.habits.launches_a_day
+        and that_day.sum(it => it.minutes) <= max(480, pilot.habits.longest_flight)
+        and loses_nothing(pilot, goal, imagined, after) {
+      return when
+    }
+  }
+
+  none
+}
+
+test "each day's fallback, and whether it's spare, is what trying it out would show" (
+  club: Club,
+  longest: Longest?,
+) {
+  set_time_limit(120s)
+  (given, goal) = if longest is some(minutes) { club.soaring(minutes) } else { club.full() }
+  pilot = with_pencilled(given, given.intended)
+  plan = plan_for(pilot, goal)
+  imagined = pilot.intended + plan.flights
+  for when in Set.of(imagined.map(it => it.day)) {
+    expect fallback(pilot, goal, plan, when) == plain_fallback(pilot, goal, plan, when)
+    expect can_do_without(pilot, goal, plan, when)
+      == loses_nothing(pilot, goal, imagined, imagined.filter(it => it.day != when))
+  }
 }

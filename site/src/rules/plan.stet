@@ -112,7 +112,7 @@ spec fn has_room(pilot: Pilot, planned: [Flight], day: Day) -> Bool {
   )
 }
 
-spec fn fits(diary: [Flight], day: Day, habits: Habits) -> Bool {
+pub spec fn fits(diary: [Flight], day: Day, habits: Habits) -> Bool {
   diary.count(it => it.day == day) <= habits.launches_a_day
     and diary.sum(it => if it.day == day { it.minutes } else { 0 })
       <= max(8 * 60, habits.longest_flight)
@@ -163,7 +163,7 @@ fn flyable(pilot: Pilot, goal: Goal, proposed: [Flight]) -> (List<Flight>, List<
   (kept, added)
 }
 
-fn would_fit(diary: [Flight], addition: [Flight], day: Day, habits: Habits) -> Bool {
+pub fn would_fit(diary: [Flight], addition: [Flight], day: Day, habits: Habits) -> Bool {
   claim result == fits(diary + addition, day, habits)
 
   launches = diary.count(it => it.day == day) + addition.count(it => it.day == day)

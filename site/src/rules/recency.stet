@@ -150,3 +150,44 @@ pub fn spans_lapsed(
 
   runs(daily_standing(privilege, club, flights, within).map(is_held => not is_held), within)
 }
+
+// Returns the first day of a span when a privilege holds with some flights, and not with others.
+pub fn first_day_lost(
+  privileges: [Privilege],
+  club: [Privilege],
+  before: [Flight],
+  after: [Flight],
+  within: Span,
+) -> Day? {
+  claim if result is some(day) { within.has(day) and is_lost(privileges, club, before, after, day) }
+  claim every day in within.first..=within.last {
+    if is_lost(privileges, club, before, after, day) { result is some(first) and first <= day }
+  }
+
+  var first: Day? = none
+  for privilege in privileges {
+    days = Span { first: within.first, last: first else within.last }
+    held = daily_standing(privilege, club, before, days)
+    kept = daily_standing(privilege, club, after, days)
+    for i in 0..days.size() {
+      if held[i] and not kept[i] {
+        first = days.first + i
+        break
+      }
+    }
+  }
+
+  first
+}
+
+pub spec fn is_lost(
+  privileges: [Privilege],
+  club: [Privilege],
+  before: [Flight],
+  after: [Flight],
+  day: Int,
+) -> Bool {
+  any privilege in privileges {
+    holds(privilege, club, before, day) and not holds(privilege, club, after, day)
+  }
+}
