@@ -73,6 +73,8 @@ pub fn open_solo(pencilled: [Flight] = []) -> BrowserTab {
 
 pub fn verdicts(tab: BrowserTab) -> List<Text> { tab.texts(css(".privilege .verdict")) }
 
+pub fn fallbacks(tab: BrowserTab, card: Str) -> List<Text> { tab.texts(css("{card} .fallback")) }
+
 pub fn fill_flight(tab: BrowserTab, date: Str, length: Str, launch: Str = "Winch") {
   tab.type("Date", date)
   tab.type("Length", length)

@@ -4,14 +4,15 @@
 import locale { Weekday }
 import random
 import test_tabs { BrowserTab, css }
-import ./pages { open_with, totals, verdicts }
+import ./pages { fallbacks, open_with, totals, verdicts }
 import ./rules/calendar { Day, Span, date_of }
+import ./rules/fallback { fallback }
 import ./rules/fixtures { day, days, hours, launches, months, needing, span }
-import ./rules/flight { Flight, Launch, Role, not_among }
+import ./rules/flight { Flight, Launch, Role, not_among, trips }
 import ./rules/habits { Habits, Season }
 import ./rules/logbook { Entry }
 import ./rules/pencil { countable }
-import ./rules/plan { Goal, Pilot, Plan }
+import ./rules/plan { Goal, Pilot }
 import ./rules/planner { plan_for }
 import ./rules/privilege { Condition, Governs, Privilege }
 import ./rules/recency { lapse_day }
@@ -72,7 +73,8 @@ fn short(when: Day) -> Text {
   "{["Mar", "Apr", "May"][date_of(when).month - 3]} {date_of(when).day}"
 }
 
-fn expect_plan(tab: BrowserTab, card: Str, plan: Plan) {
+fn expect_plan(tab: BrowserTab, card: Str, pilot: Pilot, goal: Goal) {
+  plan = plan_for(pilot, goal)
   var sorties = List<Text>(), dates = List<Text>()
   for at, flight in plan.flights {
     if plan.flights[..at].has(flight) { continue }
@@ -82,6 +84,8 @@ fn expect_plan(tab: BrowserTab, card: Str, plan: Plan) {
 
   expect tab.texts(css("{card} .sorties > div")) == sorties
   expect tab.texts(css("{card} .trips time")).map(it => Text(it[5..])) == dates
+  expect fallbacks(tab, card).map(it => it.cut_text(", ").1.map(date => Text(date)))
+    == trips(plan.flights).map(trip => fallback(pilot, goal, plan, trip.day).map(short))
   expect tab.texts(css("{card} .gaps li")).map(it => Text(it.cut(',').0))
     == plan.gaps.map(gap => "“{gap.privilege.name}”")
 
@@ -133,23 +137,21 @@ test "the page shows what its rules give for her own flights, club and choices" 
 
   uncounted = not_among(pencilled, counted, flight => flight)
   pilot = Pilot { flown, intended: counted, uncounted, privileges, habits, days_off, today }
-  expect_plan(tab, ".season-card", plan_for(pilot, Goal {
+  expect_plan(tab, ".season-card", pilot, Goal {
     privileges,
     days: rest_of_season,
     fly_by: rest_of_season.last,
-  }))
+  })
 
   expect_plan(
     tab,
     ".weekend-card",
-    plan_for(
-      Pilot { ..pilot, intended: counted.filter(it => it.day < saturday) },
-      Goal {
-        privileges: privileges.filter(it => it != unticked),
-        days: Span { first: saturday, last: saturday + 1 },
-        fly_by: saturday - 1,
-      },
-    ),
+    Pilot { ..pilot, intended: counted.filter(it => it.day < saturday) },
+    Goal {
+      privileges: privileges.filter(it => it != unticked),
+      days: Span { first: saturday, last: saturday + 1 },
+      fly_by: saturday - 1,
+    },
   )
 
   expect totals(tab)[0] == "All flights {words.duration(flown.sum(it => it.minutes))} 14 launches"

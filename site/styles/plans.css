@@ -15,13 +15,8 @@
 
 .trips { margin: 0; padding: 0; list-style: none }
 
-.trips > li {
-  display: flex;
-  align-items: center;
-  gap: 0.9rem;
-  padding-block: 0.55rem;
-  border-top: 1px solid var(--border);
-}
+.trips > li { padding-block: 0.55rem; border-top: 1px solid var(--border) }
+.trip { display: flex; align-items: center; gap: 0.9rem }
 
 .trips time {
   flex: 0 0 6.5rem;
@@ -31,6 +26,12 @@
 }
 
 .trips .sorties { display: grid; flex: 1 }
+
+.fallback {
+  padding-left: 7.4rem;
+  color: var(--muted-foreground);
+  font-size: 0.85rem;
+}
 
 .gaps { display: block }
 .gaps ul { margin: 0.25rem 0; padding-left: 1.1rem }
@@ -71,9 +72,9 @@
 }
 
 @media (max-width: 30rem) {
-  .trips > li { flex-wrap: wrap; gap: 0.15rem 0.5rem }
+  .trip { flex-wrap: wrap; gap: 0.15rem 0.5rem }
   .trips time { flex-basis: 100% }
-  .trips .sorties { padding-left: calc(0.6rem + 4px) }
+  .trips .sorties, .fallback { padding-left: calc(0.6rem + 4px) }
   .needs > li { grid-template-columns: 1fr; gap: 0.15rem }
   .lacking { padding-left: 1.5rem }
   .weekend-picker, .weekend-picker select { flex: 1 }

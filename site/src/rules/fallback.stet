@@ -1,7 +1,7 @@
 // How long a day's flying could be put off, if the weather loses it. Every other planned or
 // pencilled flight is taken to go ahead on its own day.
 import ./calendar { Day, Span, covers }
-import ./flight { Flight }
+import ./flight { Flight, Trip, trips }
 import ./plan { Goal, Pilot, Plan, fits, would_fit }
 import ./recency { first_day_lost, is_lost }
 import ./solo_order { can_make, can_make_day }
@@ -61,6 +61,12 @@ pub fn fallback(pilot: Pilot, goal: Goal, plan: Plan, day: Day) -> Day? {
   }
 
   none
+}
+
+pub data PlannedDay { trip: Trip, fallback: Day? }
+
+pub fn planned_days(pilot: Pilot, goal: Goal, plan: Plan) -> List<PlannedDay> {
+  trips(plan.flights).map(trip => PlannedDay { trip, fallback: fallback(pilot, goal, plan, trip.day) })
 }
 
 // Returns whether all of a day's flights could be dropped, with no new gap and no solo lost.

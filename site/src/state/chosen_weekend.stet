@@ -1,5 +1,6 @@
 // The weekend that she's asking about, and what it would take.
 import ../rules/calendar { Day }
+import ../rules/fallback { planned_days }
 import ../rules/plan { Goal, Pilot }
 import ../rules/planner { plan_for }
 import ../rules/weekend { next_weekend }
@@ -28,10 +29,10 @@ pub live wanted = saved.privileges.filter(it => not @unwanted.has(it.id))
 
 pub live intended = outlook.intended.filter(flight => flight.day < @days.first)
 
-pub live plan = plan_for(
-  Pilot { ..outlook.pilot, intended: @intended },
-  Goal { privileges: @wanted, days: @days, fly_by: @days.first - 1 },
-)
+live pilot = Pilot { ..outlook.pilot, intended: @intended }
+live goal = Goal { privileges: @wanted, days: @days, fly_by: @days.first - 1 }
+pub live plan = plan_for(@pilot, @goal)
+pub live planned = planned_days(@pilot, @goal, @plan)
 
 // Chooses the weekend whose Saturday is nearest.
 pub fn choose(day: Day) { @choice = day }

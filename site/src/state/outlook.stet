@@ -1,5 +1,6 @@
 // What follows from the logbook and the rules. Nothing here is saved.
 import ../rules/calendar { Span, date_of, later }
+import ../rules/fallback { planned_days }
 import ../rules/pencil { countable, in_flying_order }
 import ../rules/plan { Goal, Pilot }
 import ../rules/planner { plan_for }
@@ -44,8 +45,11 @@ pub live pilot = Pilot {
   today: clock.today,
 }
 
-pub live season_plan = plan_for(@pilot, Goal {
+pub live season_goal = Goal {
   privileges: saved.privileges,
   days: @rest_of_season,
   fly_by: @season.last,
-})
+}
+
+pub live season_plan = plan_for(@pilot, @season_goal)
+pub live planned = planned_days(@pilot, @season_goal, @season_plan)

@@ -15,7 +15,7 @@ test "the plan keeps to her season, her days and her limits" {
   tab.type("Longest flight", "45 min")
   tab.type("Usual launch", "Bungee")
   tab.reload()
-  expect tab.texts(css(".season-card .lead, .season-card .trips > li")) == [
+  expect tab.texts(css(".season-card .lead, .season-card .trip")) == [
     "2 flights on 2 days would keep every privilege from May 1 through Sep 30.",
     "Wed, Apr 21 1 solo bungee launch, 15 min",
     "Wed, Apr 28 1 solo bungee launch, 45 min",
@@ -28,6 +28,6 @@ test "in the season, a lapsed privilege has a gap until her next flying day" {
   tab.type("Season opens in", "November")
   tab.type("Closes at the end of", "March")
   tab.click("Outlook")
-  expect tab.texts(css(".season-card .trips > li")) == ["Sat, Mar 6 1 solo aerotow, 10 min"]
+  expect tab.texts(css(".season-card .trip")) == ["Sat, Mar 6 1 solo aerotow, 10 min"]
   expect tab.texts(css(".season-card .gaps li")) == ["“Towing”, Mar 1 – Mar 5"]
 }

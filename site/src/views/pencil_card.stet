@@ -1,7 +1,9 @@
 // The flights that she only imagines so far.
 import icons { Icon }
 import widgets/dialog
+import ../rules/calendar { Day }
 import ../rules/days_off { is_off }
+import ../rules/fallback { can_do_without, fallback }
 import ../rules/logbook { Entry }
 import ../state/clock
 import ../state/outlook
@@ -42,41 +44,63 @@ view Pencilled(entry: Entry) {
   live flight = entry.flight
   live name = "the {words.duration(@flight.minutes)} pencilled for {dates.short(@flight.day)}"
 
+  // A day's fallback comes once, after the last of its flights that count.
+  live ends_its_day =
+    outlook.intended_entries.last_where(it => it.flight.day == @flight.day)?.id == some(entry.id)
+
   <li>
-    <time>{dates.with_weekday(@flight.day)}</time>
-    <div class="sorties">
-      <div>{words.sortie(@flight)}</div>
-      if not entry.note.is_empty() { <small class="muted">{entry.note}</small> }
-      if @flight.day < clock.today {
-        <small class="warning">"Did you fly it? It doesn’t count until you log it."</small>
-      } else if is_off(@flight.day, outlook.days_off) {
-        <small class="warning">"Not counted, as it’s on a day off."</small>
-      } else if not outlook.intended_entries.has(entry) {
-        <small class="warning">"Not counted, as you wouldn’t be current to fly it solo."</small>
-      }
-    </div>
-    <div class="row-buttons">
-      if @flight.day <= clock.today {
-        <button class="small" aria-label="Log {@name}" on.click={log_a_flight(pencilled: entry)}>
-          "Log"
+    <div class="trip">
+      <time>{dates.with_weekday(@flight.day)}</time>
+      <div class="sorties">
+        <div>{words.sortie(@flight)}</div>
+        if not entry.note.is_empty() { <small class="muted">{entry.note}</small> }
+        if @flight.day < clock.today {
+          <small class="warning">"Did you fly it? It doesn’t count until you log it."</small>
+        } else if is_off(@flight.day, outlook.days_off) {
+          <small class="warning">"Not counted, as it’s on a day off."</small>
+        } else if not outlook.intended_entries.has(entry) {
+          <small class="warning">"Not counted, as you wouldn’t be current to fly it solo."</small>
+        }
+      </div>
+      <div class="row-buttons">
+        if @flight.day <= clock.today {
+          <button class="small" aria-label="Log {@name}" on.click={log_a_flight(pencilled: entry)}>
+            "Log"
+          </button>
+        }
+        <button
+          class="ghost icon small"
+          aria-label="Change {@name}"
+          on.click={pencil_in(entry: entry)}
+        >
+          <Icon name={icons.pencil}/>
         </button>
-      }
-      <button
-        class="ghost icon small"
-        aria-label="Change {@name}"
-        on.click={pencil_in(entry: entry)}
-      >
-        <Icon name={icons.pencil}/>
-      </button>
-      <button
-        class="ghost icon small"
-        aria-label="Rub out {@name}"
-        on.click={saved.rub_out(entry.id)}
-      >
-        <Icon name={icons.eraser}/>
-      </button>
+        <button
+          class="ghost icon small"
+          aria-label="Rub out {@name}"
+          on.click={saved.rub_out(entry.id)}
+        >
+          <Icon name={icons.eraser}/>
+        </button>
+      </div>
     </div>
+    if @ends_its_day { <Fallback day={@flight.day}/> }
   </li>
+}
+
+view Fallback(day: Day) {
+  live is_spare = can_do_without(outlook.pilot, outlook.season_goal, outlook.season_plan, day)
+  live latest = fallback(outlook.pilot, outlook.season_goal, outlook.season_plan, day)
+
+  <p class="fallback">
+    if @is_spare {
+      "You can do without {dates.short(day)}."
+    } else if @latest is some(later) {
+      "Fallback for {dates.short(day)}: {dates.with_weekday(later)}"
+    } else {
+      "No fallback for {dates.short(day)}"
+    }
+  </p>
 }
 
 action rub_out_all() {

@@ -40,7 +40,7 @@ test "a flight pencilled for the weekend itself is no help beforehand" {
 test "both plans go round a day that she has filled with pencilled flights" {
   tab = open_with(privileges: small_club[2..], pencilled: [flown("2027-03-28"); 4])
   for card in [".season-card", ".weekend-card"] {
-    expect tab.texts(css("{card} .trips > li"))[0] == "Sat, Mar 27 1 solo aerotow, 10 min"
+    expect tab.texts(css("{card} .trip"))[0] == "Sat, Mar 27 1 solo aerotow, 10 min"
   }
 }
 
@@ -49,7 +49,7 @@ test "she may pencil in more than 8 hours for a day, and both plans go round it"
   for _ in 0..2 { pencil(tab, "2027-03-28", "270") }
   expect tab.has_text(css(".season-card .lead"), "on top of the 2 flights")
   for card in [".season-card", ".weekend-card"] {
-    expect tab.texts(css("{card} .trips > li"))[0] == "Sat, Mar 27 1 solo aerotow, 10 min"
+    expect tab.texts(css("{card} .trip"))[0] == "Sat, Mar 27 1 solo aerotow, 10 min"
   }
 }
 
@@ -109,7 +109,7 @@ test "rubbing out a flight that later ones rest on plans them again, without dou
   tab.click("Pencil in the season")
   before = pencilled(tab)
   tab.click("Rub out the 55 min pencilled for Aug 1")
-  expect tab.texts(css(".season-card .trips > li"))
+  expect tab.texts(css(".season-card .trip"))
     == ["Sun, Aug 1 1 solo winch launch, 55 min", "Sun, Sep 12 2 solo winch launches, 10 min each"]
   tab.click("Pencil in the season")
   expect pencilled(tab) == before
@@ -127,7 +127,7 @@ test "both plans go round a day that's full of solos that they would make counta
   solo = needing([launches(1, days(300))], governs: :all_solo)
   tab = open_with(privileges: [solo], flights: [], pencilled: [flown("2027-03-28"); 4])
   for card in [".season-card", ".weekend-card"] {
-    expect tab.texts(css("{card} .trips > li"))
+    expect tab.texts(css("{card} .trip"))
       == ["Sat, Mar 27 1 winch launch with an instructor, 10 min"]
   }
 }

@@ -1,6 +1,7 @@
 // The parts that the season's plan and the weekend's have in common.
 import icons { Icon }
 import locale
+import ../rules/fallback { PlannedDay }
 import ../rules/flight { Flight, trips }
 import ../rules/plan { Gap, Plan }
 import ../state/saved
@@ -13,7 +14,7 @@ pub fn size_of(flights: [Flight]) -> Text {
 }
 
 // `lead` sums the plan up, and `intended` are the pencilled flights that it counts on.
-pub view PlanDetails(plan: Plan, lead: Str, intended: [Flight], button: Str) {
+pub view PlanDetails(plan: Plan, days: [PlannedDay], lead: Str, intended: [Flight], button: Str) {
   <p class="lead">
     {lead}
     if not intended.is_empty() {
@@ -26,7 +27,7 @@ pub view PlanDetails(plan: Plan, lead: Str, intended: [Flight], button: Str) {
     }
   </p>
   if not plan.flights.is_empty() {
-    <TripList flights={plan.flights}/>
+    <TripList days={days}/>
     <div>
       <button class="small" on.click={pencil_in(plan)}>
         <Icon name={icons.pencil_line}/>{button}
@@ -40,16 +41,21 @@ fn pencil_in(plan: Plan) {
   saved.pencil_all(plan.to_pencil_in) catch _ { panic("a plan has no flights in the past") }
 }
 
-view TripList(flights: [Flight]) {
+view TripList(days: [PlannedDay]) {
   <ol class="trips">
-    for trip in trips(flights) {
+    for planned in days key planned.trip.day {
       <li>
-        <time>{dates.with_weekday(trip.day)}</time>
-        <div class="sorties">
-          for i, (flight, count) in trip.tally() key i {
-            <div>{words.sortie(flight, times: count)}</div>
-          }
+        <div class="trip">
+          <time>{dates.with_weekday(planned.trip.day)}</time>
+          <div class="sorties">
+            for i, (flight, count) in planned.trip.tally() key i {
+              <div>{words.sortie(flight, times: count)}</div>
+            }
+          </div>
         </div>
+        <p class="fallback">
+          if planned.fallback is some(day) { "Fallback: {dates.with_weekday(day)}" } else { "No fallback" }
+        </p>
       </li>
     }
   </ol>

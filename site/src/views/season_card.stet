@@ -11,6 +11,7 @@ pub view SeasonCard() {
     <h2 id="season-title">"Through the season"</h2>
     <PlanDetails
       plan={@plan}
+      days={outlook.planned}
       lead={summary(@plan)}
       intended={outlook.intended}
       button="Pencil in the season"

@@ -11,7 +11,7 @@ test "the season's plan lists the flights to make on each day" {
   tab = open_with()
   expect tab.texts(css(".season-card .lead"))
     == ["6 flights on 5 days would keep every privilege from Apr 1 through Oct 31."]
-  expect tab.texts(css(".season-card .trips > li")) == [
+  expect tab.texts(css(".season-card .trip")) == [
     "Sun, Mar 28 1 solo aerotow, 10 min",
     "Sun, May 9 1 solo aerotow, 10 min",
     "Sun, Jun 20 1 solo winch launch, 10 min",
@@ -23,7 +23,7 @@ test "the season's plan lists the flights to make on each day" {
 
 test "there's nothing to plan once she has flown enough" {
   tab = open_with(privileges: [needing([launches(1, days(300))])], flights: [])
-  expect tab.texts(css(".season-card .trips > li")) == ["Sun, Mar 28 1 solo winch launch, 10 min"]
+  expect tab.texts(css(".season-card .trip")) == ["Sun, Mar 28 1 solo winch launch, 10 min"]
   log_flight(tab, "2027-03-01", "10")
   expect tab.texts(css(".season-card .lead"))
     == ["You need no more flights to keep every privilege from Apr 1 through Oct 31."]
@@ -73,7 +73,7 @@ test "a plan fills a day to 8 hours with a shorter flight" {
     longest_flight: 300,
   })
 
-  expect tab.texts(css(".season-card .trips > li")) == [
+  expect tab.texts(css(".season-card .trip")) == [
     "Sat, Mar 20 1 solo winch launch, 1 h 1 solo winch launch, 5 h",
     "Sun, Mar 21 1 solo winch launch, 3 h 1 solo winch launch, 5 h",
     "Sat, Mar 27 1 solo winch launch, 3 h 1 solo winch launch, 5 h",
@@ -85,7 +85,7 @@ test "a plan spreads 12 hours over days of no more than 8" {
   habits = Habits { longest_flight: 180 }
   tab = open_with(privileges: [needing([hours(12, months(12))])], flights: [], habits: habits)
   expect tab.count(css(".season-card .gaps li")) == 0
-  expect tab.texts(css(".season-card .trips > li")) == [
+  expect tab.texts(css(".season-card .trip")) == [
     "Sat, Mar 27 2 solo winch launches, 3 h each",
     "Sun, Mar 28 2 solo winch launches, 3 h each",
   ]

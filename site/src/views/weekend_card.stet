@@ -24,6 +24,7 @@ pub view WeekendCard() {
     </ul>
     <PlanDetails
       plan={@plan}
+      days={chosen_weekend.planned}
       lead={summary(@plan)}
       intended={chosen_weekend.intended}
       button="Pencil in for this weekend"

@@ -15,7 +15,7 @@ test "it opens on the season's first weekend, with what each privilege lacks" {
     "Towing Needs 1 aerotow by Apr 2",
   ]
   expect listed(tab, ".lead") == ["1 flight on 1 day would get you ready."]
-  expect listed(tab, ".trips > li") == ["Sun, Mar 28 1 solo aerotow, 10 min"]
+  expect listed(tab, ".trip") == ["Sun, Mar 28 1 solo aerotow, 10 min"]
 }
 
 test "a distant weekend says how early is too early, and has her fly dual before solo" {
@@ -33,7 +33,7 @@ test "a distant weekend says how early is too early, and has her fly dual before
 test "a privilege that she unticks is left out of the flights" {
   tab = open_with()
   tab.click(css(".needs label", text: "Towing"))
-  expect listed(tab, ".trips > li") == ["Sun, Mar 28 1 solo winch launch, 10 min"]
+  expect listed(tab, ".trip") == ["Sun, Mar 28 1 solo winch launch, 10 min"]
   tab.click(css(".needs label", text: "Passengers"))
   expect listed(tab, ".lead") == ["There’s nothing more that you need to fly beforehand."]
   tab.click(css(".needs label", text: "Solo"))
@@ -57,14 +57,14 @@ test "if an unticked solo privilege can't be won back, what rests on it is named
   ]
   tab = open_with(privileges: privileges, flights: [])
   tab.click(css(".needs label", text: "Privilege 1"))
-  expect listed(tab, ".trips > li") == []
+  expect listed(tab, ".trip") == []
   expect listed(tab, ".gaps li") == ["“Privilege 2”, Apr 3 – Apr 4"]
 }
 
 test "a privilege that she ticks again is planned for again" {
   tab = open_with()
   for _ in 0..2 { tab.click(css(".needs label", text: "Towing")) }
-  expect listed(tab, ".trips > li") == ["Sun, Mar 28 1 solo aerotow, 10 min"]
+  expect listed(tab, ".trip") == ["Sun, Mar 28 1 solo aerotow, 10 min"]
 }
 
 test "neither plan counts on a pencilled flight that's past, or a solo that she couldn't make" {
