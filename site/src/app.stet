@@ -56,7 +56,9 @@ view Page() {
       match @screen {
         :outlook => <OutlookScreen on.rules={@screen = :rules}/>
         :logbook => <LogbookScreen/>
-        :rules => <div class="cards"><RulesCard/><div class="stack"><HabitsCard/><DaysOffCard/></div></div>
+        :rules => <div class="cards">
+          <RulesCard/><div class="stack"><HabitsCard/><DaysOffCard/></div>
+        </div>
       }
     </tabs.Panel>
   </main>

@@ -5,7 +5,12 @@ import ./days_off { DaysOff }
 import ./habits { Habits }
 import ./privilege { Privilege }
 
-pub data Club { privileges: List<Privilege>, habits: Habits = Habits {}, days_off: List<DaysOff> = [], next_id: Int }
+pub data Club {
+  privileges: List<Privilege>,
+  habits: Habits = Habits {},
+  days_off: List<DaysOff> = [],
+  next_id: Int,
+}
 
 pub Club is Json
 
@@ -59,7 +64,9 @@ pub fn Club.restore(edit self, privilege: Privilege) {
   claim if (old @privileges).any(it => it.id == privilege.id) {
     self == old self
   } else {
-    is_permutation(@privileges, old @privileges + [privilege]) and @habits == old @habits and @days_off == old @days_off
+    is_permutation(@privileges, old @privileges + [privilege])
+      and @habits == old @habits
+      and @days_off == old @days_off
   }
 
   claim if has_a_fresh_id(old self) { has_a_fresh_id(self) }

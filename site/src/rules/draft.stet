@@ -14,6 +14,8 @@ pub type Tally {
   counts: List<Int>,
   // What the draft's solo flights add on their own day, which can't be what allows them.
   own_solo: List<Int>,
+  // What the draft's flights add on days that they would miss, if put off by the draft's slack.
+  too_recent: List<Int>,
   drop_days: List<Int>,
 }
 
@@ -23,26 +25,34 @@ fn Tally.new(condition: Condition, flights: [Flight], days: Span) -> Tally {
     today: days.first,
     counts: daily_counts(condition, flights, days),
     own_solo: List.filled(days.size(), 0),
+    too_recent: List.filled(days.size(), 0),
     drop_days: List.filled_by(days.size(), i => condition.period.drop_day(days.first + i)),
   }
 }
 
 // A privilege has to hold by the end of a day to meet the goal, and before takeoff to allow a solo.
-pub type Deadline = by_evening | before_solo
+// To be safe from the weather, it has to hold even if the latest flights are put off.
+pub type Deadline = by_evening | before_solo | with_slack
 
 pub fn Tally.shortfall(self, day: Day, deadline: Deadline = :by_evening) -> Int {
-  not_yet_flown = if deadline is :before_solo { @own_solo[day - @today] } else { 0 }
+  not_yet_flown = match deadline {
+    :by_evening => 0
+    :before_solo => @own_solo[day - @today]
+    :with_slack => @too_recent[day - @today]
+  }
+
   @condition.amount - @counts[day - @today] + not_yet_flown
 }
 
 pub fn Tally.drop_day(self, flown: Day) -> Int { @drop_days[flown - @today] }
 
 // Counts a flight in if `sign` is 1, and out again if it's -1.
-fn Tally.count(edit self, flight: Flight, sign: Int) {
+fn Tally.count(edit self, flight: Flight, sign: Int, safe_from: Int) {
   if not @condition.matches(flight) { return }
   change = sign * @condition.worth(flight)
   start = flight.day - @today
   for i in start..min(@drop_days[start] - @today, @counts.size) { @counts[i] += change }
+  for i in start..min(@drop_days[start], safe_from) - @today { @too_recent[i] += change }
   if flight.role is :solo { @own_solo[start] += change }
 }
 
@@ -65,8 +75,12 @@ pub type Draft {
   pub readonly tracks: List<Track>,
   pub readonly flights: List<Flight> = [],
   pub readonly fit: Fit,
+  // How many days it aims to have in hand, in case a day's flying has to be put off.
+  pub readonly slack: Int,
   longest_flight: Minutes,
   room: List<Room>,
+  // For each day, the first on which its flights would count even if they were put off.
+  safe_from: List<Int>,
 }
 
 // A plan often turns out to repeat her uncounted flights, and most of its own get shortened. A
@@ -74,7 +88,7 @@ pub type Draft {
 // day's minutes to its first flights, or share them among all its launches.
 pub type Fit = hopeful | long_flights | even_flights
 
-pub fn Draft.new(pilot: Pilot, goal: Goal, fit: Fit = :long_flights) -> Draft {
+pub fn Draft.new(pilot: Pilot, goal: Goal, fit: Fit = :long_flights, slack: Int = 0) -> Draft {
   days = Span { first: pilot.today, last: goal.days.last }
   given = pilot.flights()
   tracks = pilot.privileges.map(privilege => Track {
@@ -83,16 +97,26 @@ pub fn Draft.new(pilot: Pilot, goal: Goal, fit: Fit = :long_flights) -> Draft {
     tallies: privilege.conditions.map(condition => Tally(condition, given, days)),
   })
 
-  booked = (if fit is :hopeful { given } else { given + pilot.uncounted }).filter(
-    it => days.has(it.day)
-  )
+  booked =
+    (if fit is :hopeful { given } else { given + pilot.uncounted }).filter(it => days.has(it.day))
   room = days.each_day().map(day => if day <= goal.fly_by and pilot.can_fly_on(day) {
     room_beside(booked.filter(it => it.day == day), pilot.habits, fit)
   } else {
     Room { launches: 0, minutes: 0 }
   })
 
-  Draft { days, tracks, fit, longest_flight: pilot.habits.longest_flight, room }
+  safe_from = List.filled_by(days.size(), i => days.first + first_safe(room, i, slack))
+  Draft { days, tracks, fit, slack, longest_flight: pilot.habits.longest_flight, room, safe_from }
+}
+
+// Flights that are put off wait for the next day with room, and she wakes up without them that day.
+fn first_safe(room: [Room], flown: Size, slack: Int) -> Int {
+  if slack == 0 { return flown }
+  for later in flown + slack..room.size {
+    if room[later].launches > 0 { return later + 1 }
+  }
+
+  room.size
 }
 
 fn room_beside(booked: [Flight], habits: Habits, fit: Fit) -> Room {
@@ -146,8 +170,9 @@ pub fn Draft.roll_back(edit self, size: Size) {
 fn Draft.count(edit self, flight: Flight, sign: Int) {
   @room[flight.day - @days.first].launches -= sign
   @room[flight.day - @days.first].minutes -= sign * flight.minutes
+  safe_from = @safe_from[flight.day - @days.first]
   for edit track in @tracks {
-    for edit tally in track.tallies { tally.count(flight, sign) }
+    for edit tally in track.tallies { tally.count(flight, sign, safe_from) }
   }
 }
 
@@ -173,12 +198,12 @@ pub fn Draft.in_order(self) -> List<Flight> {
 }
 
 // Returns how many days of the goal are covered, adding up over its privileges.
-pub fn Draft.days_covered(self, goal: Goal) -> Int {
+pub fn Draft.days_covered(self, goal: Goal, deadline: Deadline = :by_evening) -> Int {
   var covered = 0
   for track in @tracks {
     if not track.is_wanted { continue }
     for day in goal.days.first..=goal.days.last {
-      if @holds(track, day) { covered += 1 }
+      if @holds(track, day, deadline) { covered += 1 }
     }
   }
 

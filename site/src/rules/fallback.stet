@@ -37,12 +37,15 @@ spec fn is_loss(pilot: Pilot, goal: Goal, before: [Flight], after: [Flight], day
       and not can_make(day, after, pilot.privileges, pilot.flown))
 }
 
+spec fn is_latest(found: Day?, pilot: Pilot, goal: Goal, plan: Plan, day: Day) -> Bool {
+  (if found is some(to) { can_put_off(pilot, goal, plan, day, to) }) and every to: Day {
+    if can_put_off(pilot, goal, plan, day, to) { found is some(latest) and to <= latest }
+  }
+}
+
 // Returns the latest day to which a day's flights could be put off, if there is one.
 pub fn fallback(pilot: Pilot, goal: Goal, plan: Plan, day: Day) -> Day? {
-  claim if result is some(to) { can_put_off(pilot, goal, plan, day, to) }
-  claim every to: Day {
-    if can_put_off(pilot, goal, plan, day, to) { result is some(latest) and to <= latest }
-  }
+  claim is_latest(result, pilot, goal, plan, day)
 
   imagined = pilot.intended + plan.flights
   (going, staying) = (imagined.filter(it => it.day == day), imagined.filter(it => it.day != day))
@@ -63,10 +66,22 @@ pub fn fallback(pilot: Pilot, goal: Goal, plan: Plan, day: Day) -> Day? {
   none
 }
 
-pub data PlannedDay { trip: Trip, fallback: Day? }
+// `days_short` is how far it falls short of her weeks in hand, or 0 if it has them.
+pub data PlannedDay { trip: Trip, fallback: Day?, days_short: Int }
 
 pub fn planned_days(pilot: Pilot, goal: Goal, plan: Plan) -> List<PlannedDay> {
-  trips(plan.flights).map(trip => PlannedDay { trip, fallback: fallback(pilot, goal, plan, trip.day) })
+  trips(plan.flights).map(trip => planned_day(pilot, goal, plan, trip))
+}
+
+fn planned_day(pilot: Pilot, goal: Goal, plan: Plan, trip: Trip) -> PlannedDay {
+  spec weeks = pilot.habits.weeks_in_hand
+  claim result.trip == trip and is_latest(result.fallback, pilot, goal, plan, trip.day)
+  claim (result.days_short > 0)
+    == (weeks > 0 and not (result.fallback is some(to) and to >= trip.day + 7 * weeks))
+
+  latest = fallback(pilot, goal, plan, trip.day)
+  in_hand = (latest else trip.day) - trip.day
+  PlannedDay { trip, fallback: latest, days_short: max(0, pilot.habits.days_in_hand() - in_hand) }
 }
 
 // Returns whether all of a day's flights could be dropped, with no new gap and no solo lost.

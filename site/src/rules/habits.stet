@@ -8,6 +8,10 @@ pub const max_launches_a_day = 12
 
 pub type DailyLaunches = Int where 1 <= it <= max_launches_a_day
 
+pub const max_weeks_in_hand = 4
+
+pub type WeeksInHand = Int where 0 <= it <= max_weeks_in_hand
+
 // A season may run over the new year, as it does south of the equator.
 pub data Season { opens: Month = 4, closes: Month = 10 }
 
@@ -17,6 +21,7 @@ pub data Habits {
   launches_a_day: DailyLaunches = 4,
   longest_flight: Minutes = 90,
   usual_launch: Launch = :winch,
+  weeks_in_hand: WeeksInHand = 0,
 }
 
 pub fn Habits.flies_on(self, day: Int) -> Bool {
@@ -24,6 +29,8 @@ pub fn Habits.flies_on(self, day: Int) -> Bool {
 
   @flying_days.has(weekday(day))
 }
+
+pub fn Habits.days_in_hand(self) -> Int { 7 * @weeks_in_hand }
 
 // A plan uses a day only within this, counting what's logged or pencilled there.
 pub fn Habits.minutes_a_day(self) -> Minutes { max(8 * 60, @longest_flight) }

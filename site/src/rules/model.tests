@@ -3,7 +3,7 @@
 import time
 import ./calendar { Day, Period, Span }
 import ./draft { Draft }
-import ./fallback { can_do_without, fallback }
+import ./fallback { can_do_without, fallback, planned_days }
 import ./fixtures { day }
 import ./flight { Flight, Launch, Role }
 import ./habits { Habits }
@@ -12,6 +12,7 @@ import ./pencil { countable }
 import ./plan { Goal, Pilot, Plan }
 import ./planner { plan_for, propose }
 import ./privilege { Condition, Governs, Privilege }
+import ./weather { plan_for_weather }
 
 const today = day("2027-03-01")
 
@@ -482,5 +483,33 @@ test "each day's fallback, and whether it's spare, is what trying it out would s
     expect fallback(pilot, goal, plan, when) == plain_fallback(pilot, goal, plan, when)
     expect can_do_without(pilot, goal, plan, when)
       == loses_nothing(pilot, goal, imagined, imagined.filter(it => it.day != when))
+  }
+}
+
+test "weeks in hand add no gap and no spare day, and just the days that fall short are marked" (
+  club: Club,
+  weeks: Few,
+  longest: Longest?,
+) {
+  set_time_limit(120s)
+  (given, goal) = if longest is some(minutes) { club.soaring(minutes) } else { club.full() }
+  hasty = with_pencilled(given, given.intended)
+  late = plan_for_weather(hasty, goal)
+  expect late == plan_for(hasty, goal)
+
+  pilot = Pilot { ..hasty, habits: Habits { ..hasty.habits, weeks_in_hand: weeks } }
+  plan = plan_for_weather(pilot, goal)
+  expect loses_nothing(pilot, goal, pilot.intended + late.flights, pilot.intended + plan.flights)
+  expect days_covered(pilot, goal, plan.flights) >= days_covered(pilot, goal, late.flights)
+
+  days = planned_days(pilot, goal, plan)
+  expect days.flat_map(it => it.trip.flights) == plan.flights
+  for planned in days {
+    when = planned.trip.day
+    expect is_free(pilot, when) and planned.fallback == plain_fallback(pilot, goal, plan, when)
+    expect (planned.days_short > 0) == ((planned.fallback else when) < when + 7 * weeks)
+    rest = plan.flights.filter(it => it.day != when)
+    expect days_covered(pilot, goal, rest) < days_covered(pilot, goal, plan.flights)
+      or not is_legal(pilot, rest)
   }
 }

@@ -2,7 +2,7 @@
 import ./draft { Fit }
 import ./flight { Flight, trips }
 import ./plan { Goal, Pilot, Plan, are_the_gaps, is_flyable }
-import ./search { Strategy, search }
+import ./search { Caution, Strategy, search }
 import ./tidy { tidied }
 
 pub fn plan_for(pilot: Pilot, goal: Goal) -> Plan {
@@ -17,20 +17,29 @@ pub fn plan_for(pilot: Pilot, goal: Goal) -> Plan {
   Plan.checked(pilot, goal, propose(pilot, goal))
 }
 
-pub fn propose(pilot: Pilot, goal: Goal) -> List<Flight> {
-  hopeful = best_flights(pilot, goal, [:hopeful])
+pub fn propose(pilot: Pilot, goal: Goal, caution: Caution = Caution {}) -> List<Flight> {
+  hopeful = best_flights(pilot, goal, [:hopeful], caution)
   if Plan.checked(pilot, goal, hopeful).flights == hopeful { return hopeful }
-  best_flights(pilot, goal, [:long_flights, :even_flights])
+  best_flights(pilot, goal, [:long_flights, :even_flights], caution)
 }
 
-fn best_flights(pilot: Pilot, goal: Goal, fits: [Fit]) -> List<Flight> {
+fn best_flights(pilot: Pilot, goal: Goal, fits: [Fit], caution: Caution) -> List<Flight> {
   drafts = fits.flat_map(
     fit => Strategy.all.map(
-      strategy => tidied(search(pilot, goal, strategy, fit), goal, pilot.habits.usual_launch)
+      strategy => tidied(
+        search(pilot, goal, strategy, fit, caution: caution),
+        goal,
+        pilot.habits.usual_launch,
+      )
     )
   )
   best = drafts.min_by(
-    draft => (-draft.days_covered(goal), draft.flights.size, trips(draft.flights).size)
+    draft => (
+      -draft.days_covered(goal),
+      -draft.days_covered(goal, deadline: :with_slack),
+      draft.flights.size,
+      trips(draft.flights).size,
+    )
   ) else panic("there's a draft for each strategy")
   best.in_order()
 }

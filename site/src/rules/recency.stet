@@ -159,7 +159,10 @@ pub fn first_day_lost(
   after: [Flight],
   within: Span,
 ) -> Day? {
-  claim if result is some(day) { within.has(day) and is_lost(privileges, club, before, after, day) }
+  claim if result is some(day) {
+    within.has(day) and is_lost(privileges, club, before, after, day)
+  }
+
   claim every day in within.first..=within.last {
     if is_lost(privileges, club, before, after, day) { result is some(first) and first <= day }
   }

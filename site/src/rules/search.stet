@@ -1,6 +1,8 @@
 // Finds flights that meet a goal. It walks forward a day at a time, and wherever a privilege would
-// lapse it adds flights as late as it can, since the latest flight lasts the longest.
-import ./calendar { Day }
+// lapse it adds flights as late as it can, since the latest flight lasts the longest. With
+// weeks in hand for weather, it aims to fly that much sooner.
+import ./calendar { Day, Span }
+import ./days_off { is_off }
 import ./draft { Deadline, Draft, Fit, Tally }
 import ./flight { Flight, Launch, Role }
 import ./habits { Habits }
@@ -16,11 +18,30 @@ pub type Strategy = let_solo_lapse | keep_solo | short_periods_first
 // have been tried, the search stops, and the plan reports the rest as gaps.
 const max_tries = 4000
 
-type Search { draft: Draft, goal: Goal, habits: Habits, launches: List<Launch>, tries: Int = 0 }
+// How a search allows for weather. It aims for `slack` days in hand. On a second try, it carries on
+// from the flights that are `kept`, and adds none on the days that turned out to be `too_late`.
+pub data Caution { slack: Int = 0, kept: List<Flight> = [], too_late: List<Span> = [] }
 
-pub fn search(pilot: Pilot, goal: Goal, strategy: Strategy, fit: Fit) -> Draft {
+type Search {
+  draft: Draft,
+  goal: Goal,
+  habits: Habits,
+  launches: List<Launch>,
+  too_late: List<Span>,
+  tries: Int = 0,
+}
+
+pub fn search(
+  pilot: Pilot,
+  goal: Goal,
+  strategy: Strategy,
+  fit: Fit,
+  caution: Caution = Caution {},
+) -> Draft {
   launches = Launch.all.filter(it => pilot.can_launch_by(it))
-  var state = Search { draft: Draft(pilot, goal, fit: fit), goal, habits: pilot.habits, launches }
+  draft = Draft(pilot, goal, fit: fit, slack: caution.slack)
+  var state = Search { draft, goal, habits: pilot.habits, launches, too_late: caution.too_late }
+  for flight in caution.kept { state.carry_over(flight) }
   match strategy {
     :let_solo_lapse => state.secure_day_by_day(keeps_solo: false)
     :keep_solo => state.secure_day_by_day(keeps_solo: true)
@@ -28,6 +49,13 @@ pub fn search(pilot: Pilot, goal: Goal, strategy: Strategy, fit: Fit) -> Draft {
   }
 
   state.draft
+}
+
+// Like any other flight in a search, it's made as long as it can be.
+fn Search.carry_over(edit self, flight: Flight) {
+  if @draft.room_on(flight.day) > 0 and @draft.allows(flight) {
+    @draft.add(Flight { ..flight, minutes: @draft.next_length(flight.day) })
+  }
 }
 
 fn Search.secure_day_by_day(edit self, keeps_solo: Bool = false) {
@@ -118,7 +146,14 @@ fn Search.days_to_try(self, tally: Tally, day: Day) -> List<Day> {
     if @draft.room_on(earlier) > 0 { days.push(earlier) }
   }
 
+  // Those that leave all the slack come first, and then those that leave the most of it.
+  if @draft.slack > 0 and days.first() is some(latest) {
+    aim = latest - @draft.slack
+    days = days.filter(it => it <= aim) + days.filter(it => it > aim).reversed()
+  }
+
   if @draft.room_on(day) > 0 { days.push(day) }
+  days.retain(it => not is_off(it, @too_late))
   days
 }
 
@@ -141,9 +176,10 @@ fn roles_for(condition: Condition, deadline: Deadline) -> List<Role> {
 }
 
 fn Search.add_flight_for(edit self, condition: Condition, days: [Day], deadline: Deadline) -> Bool {
+  latest = days.max() else return false
   for day in days {
     if @tries >= max_tries { return false }
-    choices = @choices(condition, day, deadline)
+    choices = @choices(condition, day, deadline, min(day + @draft.slack, latest))
     if choices.first_where(flight => @draft.allows(flight)) is some(flight) { return @add(flight) }
     if choices.any(flight => @add_after_check_flights(flight)) { return true }
   }
@@ -176,8 +212,15 @@ fn Search.add(edit self, flight: Flight) -> Bool {
 }
 
 // Returns the flights on a day that would help a condition. Those that help the most other
-// conditions come first, and then those by her usual launch and with no instructor.
-fn Search.choices(self, condition: Condition, day: Day, deadline: Deadline) -> List<Flight> {
+// conditions come first, then those that she could still make on `rain_day`, and then those by her
+// usual launch and with no instructor.
+fn Search.choices(
+  self,
+  condition: Condition,
+  day: Day,
+  deadline: Deadline,
+  rain_day: Day,
+) -> List<Flight> {
   var flights = List<Flight>()
   for launch in @launches {
     for role in roles_for(condition, deadline) {
@@ -190,6 +233,7 @@ fn Search.choices(self, condition: Condition, day: Day, deadline: Deadline) -> L
   flights.sorted_by(
     flight => (
       -needy.count(it => it.matches(flight)),
+      rain_day > day and not @draft.allows(Flight { ..flight, day: rain_day }),
       flight.launch != @habits.usual_launch,
       flight.role is :dual,
     )

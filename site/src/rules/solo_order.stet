@@ -13,18 +13,28 @@ pub spec fn is_in_order(flights: [Flight], club: [Privilege], before: [Flight]) 
 }
 
 spec fn has_an_order(flights: [Flight], club: [Privilege], before: [Flight]) -> Bool {
-  any order: List<Flight> { is_permutation(order, flights) and is_in_order(order, club, before) }
+  any order: List<Flight> {
+    is_permutation(order, flights) and is_in_order(order, club, before)
+  }
 }
 
 // Having flown the imagined flights on earlier days, she could make all of this day's.
 pub spec fn can_make(day: Int, imagined: [Flight], club: [Privilege], flown: [Flight]) -> Bool {
-  has_an_order(imagined.filter(it => it.day == day), club, flown + imagined.filter(it => it.day < day))
+  has_an_order(
+    imagined.filter(it => it.day == day),
+    club,
+    flown + imagined.filter(it => it.day < day),
+  )
 }
 
 pub fn can_make_day(day: Day, imagined: [Flight], club: [Privilege], flown: [Flight]) -> Bool {
   claim result == can_make(day, imagined, club, flown)
 
-  finds_an_order(imagined.filter(it => it.day == day), club, flown + imagined.filter(it => it.day < day))
+  finds_an_order(
+    imagined.filter(it => it.day == day),
+    club,
+    flown + imagined.filter(it => it.day < day),
+  )
 }
 
 // Flying never costs a privilege, so it does no harm to take whichever flight is allowed next.

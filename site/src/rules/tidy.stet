@@ -9,13 +9,18 @@ const minutes_step = 5
 
 // `promised` has the days of the goal that each of the draft's tracks covered at the start. A
 // solo privilege is promised whenever one that needs it is, so each track need only keep its own.
-type Tidier { draft: Draft, promised: List<List<Day>> }
+// `safe` has those among them that it covered with slack to spare.
+type Tidier { draft: Draft, promised: List<List<Day>>, safe: List<List<Day>> }
 
 pub fn tidied(take draft: Draft, goal: Goal, usual_launch: Launch) -> Draft {
   promised = draft.tracks.map(
     track => goal.days.each_day().filter(day => track.is_wanted and draft.holds(track, day))
   )
-  var tidier = Tidier { draft, promised }
+  safe = List.filled_by(
+    promised.size,
+    at => promised[at].filter(day => draft.slack > 0 and draft.tracks[at].is_met(day, :with_slack)),
+  )
+  var tidier = Tidier { draft, promised, safe }
   tidier.drop_spare_flights()
   tidier.share_trips()
   tidier.prefer_launch(usual_launch)
@@ -24,12 +29,17 @@ pub fn tidied(take draft: Draft, goal: Goal, usual_launch: Launch) -> Draft {
 
   // Shorter flights may fit a day whose minutes had run out.
   if tidier.draft.fit is not :hopeful { tidier.share_trips() }
+  if tidier.draft.slack > 0 and tidier.drop_spare_days() {
+    return tidied(tidier.draft, goal, usual_launch)
+  }
+
   tidier.draft
 }
 
 fn Tidier.keeps_its_promise(self) -> Bool {
   for at, days in @promised {
     if not days.all(day => @draft.tracks[at].is_met(day)) { return false }
+    if not @safe[at].all(day => @draft.tracks[at].is_met(day, :with_slack)) { return false }
   }
 
   @draft.flights.all(flight => @draft.allows(flight))
@@ -51,6 +61,15 @@ fn Tidier.swap(edit self, going: [Flight], coming: [Flight]) {
 // This works backward, since dropping a solo flight can free the earlier ones that allowed it.
 fn Tidier.drop_spare_flights(edit self) {
   for flight in reverse @draft.in_order() { _ = @try_swap([flight], []) }
+}
+
+// A day that she could do without is a spare, even if it's what gives another its slack. Returns
+// whether there were any.
+fn Tidier.drop_spare_days(edit self) -> Bool {
+  for edit days in @safe { days.clear() }
+  size_before = @draft.flights.size
+  for trip in reverse trips(@draft.in_order()) { _ = @try_swap(trip.flights, []) }
+  @draft.flights.size < size_before
 }
 
 // Moves a whole day's flights to the trip before it, wherever that costs nothing.

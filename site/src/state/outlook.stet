@@ -26,7 +26,9 @@ pub live standings =
 pub live days_off = saved.days_off.map(stretch => stretch.days)
 
 // These are the pencilled flights that the plans can count on.
-pub live intended_entries = countable(saved.book.pencilled, saved.privileges, @flown, @days_off, clock.today)
+pub live intended_entries =
+  countable(saved.book.pencilled, saved.privileges, @flown, @days_off, clock.today)
+
 pub live intended = @intended_entries.map(entry => entry.flight)
 
 // And these are the rest.

@@ -54,7 +54,11 @@ view TripList(days: [PlannedDay]) {
           </div>
         </div>
         <p class="fallback">
-          if planned.fallback is some(day) { "Fallback: {dates.with_weekday(day)}" } else { "No fallback" }
+          if planned.fallback is some(day) {
+            "Fallback: {dates.with_weekday(day)}"
+          } else {
+            "No fallback"
+          }
         </p>
       </li>
     }

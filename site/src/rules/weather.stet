@@ -1,0 +1,114 @@
+// Plans with her weeks in hand for weather. The planner only aims for those, so this has it try a
+// few times, judges each plan by its real fallbacks, and keeps the best that adds no gap.
+import ./calendar { Day, Span }
+import ./fallback { PlannedDay, planned_days }
+import ./plan { Goal, Pilot, Plan, are_the_gaps, is_flyable }
+import ./planner { plan_for, propose }
+import ./privilege { Privilege, holds }
+import ./recency { first_day_lost }
+import ./search { Caution }
+
+// Each retry takes as long as a whole plan, so a plan with many flights gets fewer.
+const max_retries = 12
+const max_flights_retried = 300
+
+pub fn plan_for_weather(pilot: Pilot, goal: Goal) -> Plan {
+  claim is_flyable(pilot, goal, result.flights)
+  claim are_the_gaps(
+    result.gaps,
+    goal,
+    pilot.privileges,
+    pilot.flown + pilot.intended + result.flights,
+  )
+  claim if plan_for(pilot, goal) returns late {
+    adds_no_gap(result, late, pilot, goal) and (pilot.habits.weeks_in_hand > 0 or result == late)
+  }
+
+  late = plan_for(pilot, goal)
+  if pilot.habits.weeks_in_hand == 0 { return late }
+  early = Plan.checked(pilot, goal, best_attempt(pilot, goal, late).flights)
+  if keeps_up_with(early, late, pilot, goal) { early } else { late }
+}
+
+// Each privilege that's asked for holds on every day that it would with the late plan.
+spec fn adds_no_gap(plan: Plan, late: Plan, pilot: Pilot, goal: Goal) -> Bool {
+  given = pilot.flown + pilot.intended
+  every privilege in goal.privileges {
+    every day in goal.days.first..=goal.days.last {
+      holds(privilege, pilot.privileges, given + plan.flights, day)
+        or not holds(privilege, pilot.privileges, given + late.flights, day)
+    }
+  }
+}
+
+// This also guards the solo privileges that those need, even if they weren't asked for.
+fn keeps_up_with(plan: Plan, late: Plan, pilot: Pilot, goal: Goal) -> Bool {
+  claim if result { adds_no_gap(plan, late, pilot, goal) }
+
+  needed = pilot.privileges.filter(
+    solo => not goal.privileges.has(solo) and goal.privileges.any(it => it.needs(solo))
+  )
+  given = pilot.flights()
+  first_day_lost(
+    goal.privileges + needed,
+    pilot.privileges,
+    given + late.flights,
+    given + plan.flights,
+    goal.days,
+  ) is none
+}
+
+data Attempt { plan: Plan, days: List<PlannedDay> }
+
+// This is an average, so that a plan isn't marked down for flying more often.
+fn Attempt.days_short(self) -> F64 {
+  F64(@days.sum(it => it.days_short)) / F64(max(1, @days.size))
+}
+
+type Attempts { pilot: Pilot, goal: Goal, late: Plan, best: Attempt }
+
+fn best_attempt(pilot: Pilot, goal: Goal, late: Plan) -> Plan {
+  best = Attempt { plan: late, days: planned_days(pilot, goal, late) }
+  var attempts = Attempts { pilot, goal, late, best }
+  if attempts.is_short() { attempts.try_for_all_weeks() }
+
+  // A short period may leave no room for them all, and some slack is better than none.
+  for weeks in reverse 1..pilot.habits.weeks_in_hand {
+    if attempts.is_short() { _ = attempts.attempt(Caution { slack: 7 * weeks }) }
+  }
+
+  attempts.best.plan
+}
+
+fn Attempts.is_short(self) -> Bool { @best.days.any(it => it.days_short > 0) }
+
+// Takes the days that still fall short in turn. For each, it plans again from there on without the
+// days that are too late, and gives that day up if that would open a gap.
+fn Attempts.try_for_all_weeks(edit self) {
+  slack = @pilot.habits.days_in_hand()
+  var current = @attempt(Caution { slack }) else copy @best
+  var too_late = List<Span>(), given_up_through: Int = @pilot.today - 1
+  for _ in 0..min(max_retries, max_flights_retried / @late.flights.size) {
+    short = current.days.first_where(it => it.days_short > 0 and it.trip.day > given_up_through)
+      else return
+    day = short.trip.day
+    in_time = day - short.days_short
+    kept = current.plan.flights.filter(it => it.day < day)
+    stricter = too_late.filter(it => it.last >= day) + [Span { first: in_time + 1, last: day }]
+    can_be_in_time = any earlier in @pilot.today..=in_time { @pilot.can_fly_on(earlier) }
+    if can_be_in_time and @attempt(Caution { slack, kept, too_late: stricter }) is some(next) {
+      (current, too_late) = (next, stricter)
+    } else {
+      given_up_through = day
+    }
+  }
+}
+
+// Returns none if the plan would add a day of gap.
+fn Attempts.attempt(edit self, caution: Caution) -> Attempt? {
+  plan = Plan.checked(@pilot, @goal, propose(@pilot, @goal, caution: caution))
+  if not keeps_up_with(plan, @late, @pilot, @goal) { return none }
+  found = Attempt { plan, days: planned_days(@pilot, @goal, plan) }
+  if found.days_short() < @best.days_short() { @best = found }
+  found
+}

@@ -1,0 +1,133 @@
+import random
+import ./calendar { date_of }
+import ./fallback { can_do_without }
+import ./fixtures { day, days, flown, hours, launches, months, needing }
+import ./flight { Flight, Launch, Role }
+import ./habits { Habits, WeeksInHand }
+import ./privilege { Condition }
+import ./sample { sample_club, sample_logbook }
+
+// She flew three solos on February 6, so three in 90 days last through May 6.
+fn solo_pilot(weeks_in_hand: WeeksInHand, condition: Condition = launches(3, days(90))) -> Pilot {
+  Pilot {
+    flown: [flown("2027-02-06"); 3],
+    privileges: [needing([condition], governs: :all_solo)],
+    habits: Habits { weeks_in_hand },
+    today: day("2027-03-01"),
+  }
+}
+
+fn season(pilot: Pilot) -> Goal {
+  days = Span { first: max(pilot.today, day("2027-04-01")), last: day("2027-10-31") }
+  Goal { privileges: pilot.privileges, days, fly_by: days.last }
+}
+
+fn weekend(pilot: Pilot, saturday: Str) -> Goal {
+  days = Span { first: day(saturday), last: day(saturday) + 1 }
+  Goal { privileges: pilot.privileges, days, fly_by: days.first - 1 }
+}
+
+// Returns each day of a plan that has no gap and no spare day.
+fn planned(pilot: Pilot, goal: Goal) -> List<PlannedDay> {
+  plan = plan_for_weather(pilot, goal)
+  expect plan.gaps == [] and plan.flights.all(it => not can_do_without(pilot, goal, plan, it.day))
+  planned_days(pilot, goal, plan)
+}
+
+fn in_hand(planned: PlannedDay) -> Int {
+  (planned.fallback else planned.trip.day) - planned.trip.day
+}
+
+fn lines(pilot: Pilot, goal: Goal) -> List<Text> {
+  planned(pilot, goal).map(
+    it => "{date_of(it.trip.day)}: {it.trip.flights.size} {it.trip.flights[0].role.name}, {in_hand(it)} in hand"
+  )
+}
+
+test "more weeks in hand may take more flights" {
+  pilot = solo_pilot(4)
+  expect lines(pilot, season(pilot))
+    == ["04-04", "05-30", "07-25", "09-19"].map(it => "2027-{it}: 3 solo, 28 in hand")
+}
+
+test "she takes an instructor if solos would have lapsed by their fallback" {
+  pilot = Pilot { ..solo_pilot(4), today: day("2027-05-01") }
+  expect lines(pilot, weekend(pilot, "2027-06-05")) == ["2027-05-02: 3 dual, 28 in hand"]
+}
+
+test "a plan goes round a pencilled day that can't be put off with it" {
+  pilot = Pilot {
+    ..solo_pilot(1),
+    intended: [flown("2027-04-25", minutes: 400)],
+    uncounted: [flown("2027-05-01", minutes: 100), flown("2027-05-02", minutes: 100)],
+  }
+
+  found = planned(pilot, weekend(pilot, "2027-05-08"))
+  expect found.map(it => it.trip.flights.size) == [2] and in_hand(found[0]) >= 7
+}
+
+// Flying every 14 days would do it, but only because each day would be a spare for the one before.
+test "a period that's too short for her weeks in hand gets what it can without a spare day" {
+  pilot = solo_pilot(each(2, 3, 4), condition: launches(1, days(30)))
+  expect planned(pilot, season(pilot)).map(in_hand) == [7; 11]
+}
+
+test "the example rules get all their weeks in hand" {
+  today = day(each("2027-01-08", "2027-03-01"))
+  pilot = Pilot {
+    flown: sample_logbook(today).flown(today),
+    privileges: sample_club().privileges,
+    habits: Habits { weeks_in_hand: each(1, 2, 3, 4) },
+    today,
+  }
+
+  for goal in [season(pilot), weekend(pilot, "2027-05-29"), weekend(pilot, "2027-08-28")] {
+    found = planned(pilot, goal)
+    expect not found.is_empty() and found.all(it => in_hand(it) >= 7 * pilot.habits.weeks_in_hand)
+  }
+}
+
+// Any flight with an instructor counts toward solo, and no period is shorter than 90 days.
+fn ordinary_condition(edit dice: random.Rng, is_for_solo: Bool) -> Condition {
+  launch = Launch.all[..2].get(dice.below(6))
+  role = Role.all.get(dice.below(4) + if is_for_solo { 1 } else { 0 })
+  period = months(6 + 6 * dice.below(2))
+  match dice.below(3) {
+    0 => launches(1 + dice.below(4), days(90), launch: launch, role: role)
+    1 => launches(1 + dice.below(8), period, launch: launch, role: role)
+    else => hours(1 + dice.below(8), period, launch: launch, role: role)
+  }
+}
+
+test "an ordinary club gets one or two weeks in hand on every day, given time to prepare" {
+  set_time_limit(120s)
+  var dice = random.new(each(0..40))
+  today = day("2027-01-08")
+  privileges = List.filled_by(
+    4,
+    id => needing(
+      List.filled_by(1 + dice.below(2), _ => ordinary_condition(edit dice, id == 0)),
+      id: id,
+      governs: if id == 0 { :all_solo } else { :nothing },
+    ),
+  )
+  logged = List.filled_by(60, _ => Flight {
+    day: today - dice.below(300),
+    minutes: 5 + dice.below(70),
+    launch: Launch.all[dice.below(2)],
+    role: Role.all[dice.below(2)],
+  })
+
+  away = day("2027-05-01") + dice.below(150)
+  pilot = Pilot {
+    flown: logged,
+    privileges,
+    habits: Habits { weeks_in_hand: 1 + dice.below(2) },
+    days_off: [Span { first: away, last: away + dice.below(10) }],
+    today,
+  }
+
+  for goal in [season(pilot), weekend(pilot, "2027-06-26")] {
+    expect planned(pilot, goal).all(it => in_hand(it) >= 7 * pilot.habits.weeks_in_hand)
+  }
+}
