@@ -1,8 +1,9 @@
 // Rule 3 as the page keeps it: nothing that's only imagined moves a figure that she relies on.
 import test_tabs { BrowserTab, css }
 import ./pages { open_with, small_club, totals }
-import ./rules/fixtures { flown }
+import ./rules/fixtures { flown, span }
 import ./rules/flight { Flight }
+import ./rules/habits { Habits }
 
 with test_tabs
 
@@ -50,6 +51,15 @@ test "the season's plan moves no logged figure, whether it's hidden, shown or pe
     tab.click(control)
     expect logged_figures(tab) == expected
   }
+}
+
+test "days off and weeks in hand move no logged figure, even on days that she has flown" {
+  days_off = [
+    span("2026-12-01", "2027-02-28"), span("2027-03-10", "2027-03-25"),
+    span("2027-04-20", "2027-05-10"),
+  ]
+  expect logged_figures(open_with(habits: Habits { weeks_in_hand: 3 }, days_off: days_off))
+    == logged_figures(open_with())
 }
 
 test "the gains from logging a flight are told without the pencilled ones" {

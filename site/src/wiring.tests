@@ -6,16 +6,16 @@ import random
 import test_tabs { BrowserTab, css }
 import ./pages { fallbacks, open_with, totals, verdicts }
 import ./rules/calendar { Day, Span, date_of }
-import ./rules/fallback { fallback }
+import ./rules/fallback { can_do_without, fallback }
 import ./rules/fixtures { day, days, hours, launches, months, needing, span }
 import ./rules/flight { Flight, Launch, Role, not_among, trips }
 import ./rules/habits { Habits, Season }
 import ./rules/logbook { Entry }
 import ./rules/pencil { countable }
 import ./rules/plan { Goal, Pilot }
-import ./rules/planner { plan_for }
 import ./rules/privilege { Condition, Governs, Privilege }
 import ./rules/recency { lapse_day }
+import ./rules/weather { plan_for_weather }
 import ./views/words
 
 with test_tabs
@@ -66,6 +66,7 @@ fn some_habits(edit dice: random.Rng) -> Habits {
     launches_a_day: 2 + dice.below(4),
     longest_flight: 30 + 15 * dice.below(3),
     usual_launch: Launch.all[dice.below(3)],
+    weeks_in_hand: dice.below(3),
   }
 }
 
@@ -73,8 +74,11 @@ fn short(when: Day) -> Text {
   "{["Mar", "Apr", "May"][date_of(when).month - 3]} {date_of(when).day}"
 }
 
+// Leaves just the date of "Fallback: Sun, May 2".
+fn without_weekday(text: Text) -> Text { text.cut_text(", ").1 else text }
+
 fn expect_plan(tab: BrowserTab, card: Str, pilot: Pilot, goal: Goal) {
-  plan = plan_for(pilot, goal)
+  plan = plan_for_weather(pilot, goal)
   var sorties = List<Text>(), dates = List<Text>()
   for at, flight in plan.flights {
     if plan.flights[..at].has(flight) { continue }
@@ -84,8 +88,14 @@ fn expect_plan(tab: BrowserTab, card: Str, pilot: Pilot, goal: Goal) {
 
   expect tab.texts(css("{card} .sorties > div")) == sorties
   expect tab.texts(css("{card} .trips time")).map(it => Text(it[5..])) == dates
-  expect fallbacks(tab, card).map(it => it.cut_text(", ").1.map(date => Text(date)))
-    == trips(plan.flights).map(trip => fallback(pilot, goal, plan, trip.day).map(short))
+  expect fallbacks(tab, card).map(without_weekday) == trips(plan.flights).map(trip => {
+    latest = fallback(pilot, goal, plan, trip.day)
+    weeks = pilot.habits.weeks_in_hand
+    is_short = (latest else trip.day) < trip.day + 7 * weeks
+    (latest.map(short) else "No fallback")
+      + (if is_short { " Under {weeks.with_noun("week", "weeks")} in hand" } else { "" })
+  })
+
   expect tab.texts(css("{card} .gaps li")).map(it => Text(it.cut(',').0))
     == plan.gaps.map(gap => "“{gap.privilege.name}”")
 
@@ -137,11 +147,16 @@ test "the page shows what its rules give for her own flights, club and choices" 
 
   uncounted = not_among(pencilled, counted, flight => flight)
   pilot = Pilot { flown, intended: counted, uncounted, privileges, habits, days_off, today }
-  expect_plan(tab, ".season-card", pilot, Goal {
-    privileges,
-    days: rest_of_season,
-    fly_by: rest_of_season.last,
-  })
+  goal = Goal { privileges, days: rest_of_season, fly_by: rest_of_season.last }
+  expect_plan(tab, ".season-card", pilot, goal)
+
+  plan = plan_for_weather(pilot, goal)
+  expect fallbacks(tab, ".pencil-card").map(without_weekday)
+    == trips(counted).map(trip => if can_do_without(pilot, goal, plan, trip.day) {
+      "You can do without {short(trip.day)}."
+    } else {
+      fallback(pilot, goal, plan, trip.day).map(short) else "No fallback for {short(trip.day)}"
+    })
 
   expect_plan(
     tab,

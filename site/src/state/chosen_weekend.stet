@@ -2,7 +2,7 @@
 import ../rules/calendar { Day }
 import ../rules/fallback { planned_days }
 import ../rules/plan { Goal, Pilot }
-import ../rules/planner { plan_for }
+import ../rules/weather { plan_for_weather }
 import ../rules/weekend { next_weekend }
 import ./clock
 import ./outlook
@@ -31,7 +31,7 @@ pub live intended = outlook.intended.filter(flight => flight.day < @days.first)
 
 live pilot = Pilot { ..outlook.pilot, intended: @intended }
 live goal = Goal { privileges: @wanted, days: @days, fly_by: @days.first - 1 }
-pub live plan = plan_for(@pilot, @goal)
+pub live plan = plan_for_weather(@pilot, @goal)
 pub live planned = planned_days(@pilot, @goal, @plan)
 
 // Chooses the weekend whose Saturday is nearest.

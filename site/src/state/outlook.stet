@@ -3,8 +3,8 @@ import ../rules/calendar { Span, date_of, later }
 import ../rules/fallback { planned_days }
 import ../rules/pencil { countable, in_flying_order }
 import ../rules/plan { Goal, Pilot }
-import ../rules/planner { plan_for }
 import ../rules/standing { standing_of }
+import ../rules/weather { plan_for_weather }
 import ./clock
 import ./saved
 
@@ -53,5 +53,5 @@ pub live season_goal = Goal {
   fly_by: @season.last,
 }
 
-pub live season_plan = plan_for(@pilot, @season_goal)
+pub live season_plan = plan_for_weather(@pilot, @season_goal)
 pub live planned = planned_days(@pilot, @season_goal, @season_plan)

@@ -2,7 +2,7 @@
 import locale
 import time { Month }
 import ../rules/flight { Launch, Minutes }
-import ../rules/habits { Habits, Season, max_launches_a_day }
+import ../rules/habits { Habits, Season, max_launches_a_day, max_weeks_in_hand }
 import ../state/saved
 import ./words
 
@@ -72,7 +72,20 @@ pub view HabitsCard() {
           for launch in Launch.all { <option value={launch.name}>{launch.label}</option> }
         </select>
       </label>
+      <label>
+        "Weeks in hand for weather"
+        <select
+          aria-describedby="weeks-hint"
+          value={@habits.weeks_in_hand}
+          on.change={saved.set_habits(Habits { ..@habits, weeks_in_hand: value })}
+        >
+          for weeks in 0..=max_weeks_in_hand { <option value="{weeks}">"{weeks}"</option> }
+        </select>
+      </label>
     </div>
+    <small id="weeks-hint" class="muted">
+      "With weeks in hand, a plan flies early enough that each of its days has a fallback that much later. It may take more flights."
+    </small>
   </section>
 }
 

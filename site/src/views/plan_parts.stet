@@ -15,6 +15,8 @@ pub fn size_of(flights: [Flight]) -> Text {
 
 // `lead` sums the plan up, and `intended` are the pencilled flights that it counts on.
 pub view PlanDetails(plan: Plan, days: [PlannedDay], lead: Str, intended: [Flight], button: Str) {
+  live short = days.count(it => it.days_short > 0)
+
   <p class="lead">
     {lead}
     if not intended.is_empty() {
@@ -25,6 +27,7 @@ pub view PlanDetails(plan: Plan, days: [PlannedDay], lead: Str, intended: [Fligh
         " That’s on top of the {pencilled} that you’ve pencilled in."
       }
     }
+    if @short > 0 { " {@short.with_noun("day falls", "days fall")} short of your {weeks_in_hand()}." }
   </p>
   if not plan.flights.is_empty() {
     <TripList days={days}/>
@@ -36,6 +39,8 @@ pub view PlanDetails(plan: Plan, days: [PlannedDay], lead: Str, intended: [Fligh
   }
   if not plan.gaps.is_empty() { <Gaps gaps={plan.gaps}/> }
 }
+
+fn weeks_in_hand() -> Text { "{saved.habits.weeks_in_hand.with_noun("week", "weeks")} in hand" }
 
 fn pencil_in(plan: Plan) {
   saved.pencil_all(plan.to_pencil_in) catch _ { panic("a plan has no flights in the past") }
@@ -59,6 +64,7 @@ view TripList(days: [PlannedDay]) {
           } else {
             "No fallback"
           }
+          if planned.days_short > 0 { " " <span class="badge warning">"Under {weeks_in_hand()}"</span> }
         </p>
       </li>
     }
