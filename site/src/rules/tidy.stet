@@ -25,14 +25,14 @@ pub fn tidied(take draft: Draft, goal: Goal, usual_launch: Launch) -> Draft {
   tidier.share_trips()
   tidier.prefer_launch(usual_launch)
   tidier.drop_spare_flights()
+
+  // Once flights are shortened, even a spare day would be needed for its few minutes.
+  if tidier.drop_spare_days() { return tidied(tidier.draft, goal, usual_launch) }
   tidier.shorten_flights()
 
   // Shorter flights may fit a day whose minutes had run out.
   if tidier.draft.fit is not :hopeful { tidier.share_trips() }
-  if tidier.draft.slack > 0 and tidier.drop_spare_days() {
-    return tidied(tidier.draft, goal, usual_launch)
-  }
-
+  if tidier.drop_spare_days() { return tidied(tidier.draft, goal, usual_launch) }
   tidier.draft
 }
 
@@ -66,9 +66,11 @@ fn Tidier.drop_spare_flights(edit self) {
 // A day that she could do without is a spare, even if it's what gives another its slack. Returns
 // whether there were any.
 fn Tidier.drop_spare_days(edit self) -> Bool {
-  for edit days in @safe { days.clear() }
+  if @draft.slack == 0 { return false }
+  safe = replace(edit @safe, List.filled(@promised.size, List<Day>()))
   size_before = @draft.flights.size
   for trip in reverse trips(@draft.in_order()) { _ = @try_swap(trip.flights, []) }
+  @safe = safe
   @draft.flights.size < size_before
 }
 

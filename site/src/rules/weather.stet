@@ -60,9 +60,10 @@ fn keeps_up_with(plan: Plan, late: Plan, pilot: Pilot, goal: Goal) -> Bool {
 
 data Attempt { plan: Plan, days: List<PlannedDay> }
 
-// This is an average, so that a plan isn't marked down for flying more often.
-fn Attempt.days_short(self) -> F64 {
-  F64(@days.sum(it => it.days_short)) / F64(max(1, @days.size))
+// A day with nothing in hand is far worse than a few that are a little short, hence the squares.
+// It's an average, so that a plan isn't marked down for flying more often.
+fn Attempt.risk(self) -> F64 {
+  F64(@days.sum(it => it.days_short * it.days_short)) / F64(max(1, @days.size))
 }
 
 type Attempts { pilot: Pilot, goal: Goal, late: Plan, best: Attempt }
@@ -109,6 +110,6 @@ fn Attempts.attempt(edit self, caution: Caution) -> Attempt? {
   plan = Plan.checked(@pilot, @goal, propose(@pilot, @goal, caution: caution))
   if not keeps_up_with(plan, @late, @pilot, @goal) { return none }
   found = Attempt { plan, days: planned_days(@pilot, @goal, plan) }
-  if found.days_short() < @best.days_short() { @best = found }
+  if found.risk() < @best.risk() { @best = found }
   found
 }

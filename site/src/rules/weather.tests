@@ -72,6 +72,17 @@ test "a period that's too short for her weeks in hand gets what it can without a
   expect planned(pilot, season(pilot)).map(in_hand) == [7; 11]
 }
 
+test "spare days don't slip in by each adding a few minutes to her hours" {
+  monthly = solo_pilot(each(2, 3, 4), condition: launches(1, days(30)))
+  pilot = Pilot {
+    ..monthly,
+    privileges: monthly.privileges + [needing([hours(6, months(12))], id: 2)],
+  }
+
+  found = planned(pilot, season(pilot))
+  expect found.size <= 13 and found.all(it => in_hand(it) >= 7)
+}
+
 test "the example rules get all their weeks in hand" {
   today = day(each("2027-01-08", "2027-03-01"))
   pilot = Pilot {
