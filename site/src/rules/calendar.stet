@@ -4,6 +4,10 @@ import time
 // A day is a count from January 1, 1970, so that the day after is just `day + 1`.
 pub type Day = time.DayNumber
 
+// The calendar runs from the year 0 through 9999.
+const first_day: Day = -719_528
+const last_day: Day = 2_932_896
+
 pub fn date_of(day: Day) -> time.Date { time.Date.from_day_number(day) }
 
 // Returns 1 for Monday, up to 7 for Sunday. Day 0 was a Thursday.
@@ -94,4 +98,29 @@ pub fn Period.drop_day(self, flown: Day) -> Int {
 pub proof fn a_later_flight_never_drops_out_sooner(period: Period, earlier: Day, later: Day) {
   require earlier <= later
   claim period.drop_day(earlier) <= period.drop_day(later)
+}
+
+// Returns the earliest day on which a flight could be flown, and not have dropped out by `day`.
+pub fn Period.reach(self, day: Int) -> Int {
+  claim every flown: Day { (flown >= result) == (@drop_day(flown) > day) }
+
+  var low: Int = first_day, high: Int = last_day + 1
+  while low < high {
+    invariant first_day <= low <= high <= last_day + 1
+    invariant low == first_day or @drop_day(Day(low - 1)) <= day
+    invariant high == last_day + 1 or @drop_day(Day(high)) > day
+
+    middle = low + (high - low) / 2
+    if @drop_day(middle) > day { high = middle } else { low = middle + 1 }
+  }
+
+  prove every flown: Day { (flown >= low) == (@drop_day(flown) > day) } by {
+    if flown >= low {
+      a_later_flight_never_drops_out_sooner(self, low, flown)
+    } else {
+      a_later_flight_never_drops_out_sooner(self, flown, low - 1)
+    }
+  }
+
+  low
 }

@@ -18,13 +18,12 @@ fn credits(condition: Condition, flights: [Flight], since: Int) -> List<Credit> 
     }
   }
 
+  reach = condition.period.reach(since)
   var found = List<Credit>()
   for flight in flights {
-    if not condition.matches(flight) { continue }
+    if flight.day < reach or not condition.matches(flight) { continue }
     drop_day = condition.period.drop_day(flight.day)
-    if drop_day > since {
-      found.push(Credit { flown: flight.day, drop_day, worth: condition.worth(flight) })
-    }
+    found.push(Credit { flown: flight.day, drop_day, worth: condition.worth(flight) })
   }
 
   found
@@ -34,7 +33,13 @@ fn credits(condition: Condition, flights: [Flight], since: Int) -> List<Credit> 
 pub fn count_on(condition: Condition, flights: [Flight], day: Int) -> Int {
   claim result == counted(condition, flights, day)
 
-  credits(condition, flights, day).sum(it => it.on(day))
+  reach = condition.period.reach(day)
+  var count = 0
+  for flight in flights {
+    if reach <= flight.day <= day and condition.matches(flight) { count += condition.worth(flight) }
+  }
+
+  count
 }
 
 pub fn meets_own_on(privilege: Privilege, flights: [Flight], day: Int) -> Bool {
@@ -92,8 +97,36 @@ pub fn daily_counts(condition: Condition, flights: [Flight], span: Span) -> List
   claim result.size == span.size()
   claim every i, count in result { count == counted(condition, flights, span.first + i) }
 
-  current = credits(condition, flights, span.first)
-  List.filled_by(span.size(), i => current.sum(it => it.on(span.first + i)))
+  var counts = List<Int>(), count = 0
+  for change in daily_changes(credits(condition, flights, span.first), span) {
+    count += change
+    counts.push(count)
+  }
+
+  counts
+}
+
+// Returns how much the count goes up on each day of a span, starting from nothing.
+fn daily_changes(current: [Credit], span: Span) -> List<Int> {
+  claim result.size == span.size()
+  claim every i, change in result { change == rise(current, span.first, i) }
+
+  var changes = List.filled(span.size(), 0)
+  for at, credit in current {
+    invariant every i, change in changes { change == rise(current[..at], span.first, i) }
+
+    start = max(credit.flown, span.first)
+    if start > span.last or credit.drop_day <= start { continue }
+    changes[start - span.first] += credit.worth
+    if credit.drop_day <= span.last { changes[credit.drop_day - span.first] -= credit.worth }
+  }
+
+  changes
+}
+
+spec fn rise(current: [Credit], first: Day, i: Int) -> Int {
+  current.sum(it => it.on(first + i))
+    - if i == 0 { 0 } else { current.sum(it => it.on(first + i - 1)) }
 }
 
 // Returns whether a privilege holds on each day of a span.

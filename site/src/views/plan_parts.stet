@@ -27,7 +27,9 @@ pub view PlanDetails(plan: Plan, days: [PlannedDay], lead: Str, intended: [Fligh
         " That’s on top of the {pencilled} that you’ve pencilled in."
       }
     }
-    if @short > 0 { " {@short.with_noun("day falls", "days fall")} short of your {weeks_in_hand()}." }
+    if @short > 0 {
+      " {@short.with_noun("day falls", "days fall")} short of your {weeks_in_hand()}."
+    }
   </p>
   if not plan.flights.is_empty() {
     <TripList days={days}/>
@@ -40,7 +42,9 @@ pub view PlanDetails(plan: Plan, days: [PlannedDay], lead: Str, intended: [Fligh
   if not plan.gaps.is_empty() { <Gaps gaps={plan.gaps}/> }
 }
 
-fn weeks_in_hand() -> Text { "{saved.habits.weeks_in_hand.with_noun("week", "weeks")} in hand" }
+fn weeks_in_hand() -> Text {
+  "{saved.habits.weeks_in_hand.with_noun("week", "weeks")} in hand"
+}
 
 fn pencil_in(plan: Plan) {
   saved.pencil_all(plan.to_pencil_in) catch _ { panic("a plan has no flights in the past") }
@@ -64,7 +68,9 @@ view TripList(days: [PlannedDay]) {
           } else {
             "No fallback"
           }
-          if planned.days_short > 0 { " " <span class="badge warning">"Under {weeks_in_hand()}"</span> }
+          if planned.days_short > 0 {
+            " " <span class="badge warning">"Under {weeks_in_hand()}"</span>
+          }
         </p>
       </li>
     }
