@@ -148,13 +148,21 @@ fn Search.days_to_try(self, tally: Tally, day: Day) -> List<Day> {
 
   // Those that leave all the slack come first, and then those that leave the most of it.
   if @draft.slack > 0 and days.first() is some(latest) {
-    aim = latest - @draft.slack
+    aim = latest - @slack_for(tally, day, latest)
     days = days.filter(it => it <= aim) + days.filter(it => it > aim).reversed()
   }
 
   if @draft.room_on(day) > 0 { days.push(day) }
   days.retain(it => not is_off(it, @too_late))
   days
+}
+
+// If a short period has to be renewed again and again, flying over half of it early would make
+// every other day a spare. So that gets fewer weeks. `latest` is her last chance before `day`.
+fn Search.slack_for(self, tally: Tally, day: Day, latest: Day) -> Int {
+  if tally.drop_day(max(@draft.days.first, latest - @draft.slack)) > @goal.days.last { return @draft.slack }
+  most = (tally.drop_day(day) - day) / 2 - min(7, day - latest)
+  min(@draft.slack, max(0, most / 7 * 7))
 }
 
 // Returns whether a condition could be met if every free launch and minute went to it.
@@ -179,7 +187,10 @@ fn Search.add_flight_for(edit self, condition: Condition, days: [Day], deadline:
   latest = days.max() else return false
   for day in days {
     if @tries >= max_tries { return false }
-    choices = @choices(condition, day, deadline, min(day + @draft.slack, latest))
+
+    // The latest day may be the one on which she lapses. Only full slack is worth an instructor.
+    rain_day = if day + @draft.slack <= latest { day + @draft.slack } else { max(day, latest - 1) }
+    choices = @choices(condition, day, deadline, rain_day)
     if choices.first_where(flight => @draft.allows(flight)) is some(flight) { return @add(flight) }
     if choices.any(flight => @add_after_check_flights(flight)) { return true }
   }

@@ -9,8 +9,8 @@ import ./recency { first_day_lost }
 import ./search { Caution }
 
 // Each retry takes as long as a whole plan, so a plan with many flights gets fewer.
-const max_retries = 12
-const max_flights_retried = 300
+const max_retries = 8
+const max_flights_retried = 100
 
 pub fn plan_for_weather(pilot: Pilot, goal: Goal) -> Plan {
   claim is_flyable(pilot, goal, result.flights)
@@ -60,10 +60,13 @@ fn keeps_up_with(plan: Plan, late: Plan, pilot: Pilot, goal: Goal) -> Bool {
 
 data Attempt { plan: Plan, days: List<PlannedDay> }
 
-// A day with nothing in hand is far worse than a few that are a little short, hence the squares.
-// It's an average, so that a plan isn't marked down for flying more often.
-fn Attempt.risk(self) -> F64 {
-  F64(@days.sum(it => it.days_short * it.days_short)) / F64(max(1, @days.size))
+// What matters most is the days that one wet weekend would lose. Next comes how short its days
+// fall, as an average, so that a plan isn't marked down for flying more often.
+fn Attempt.risk(self) -> (Int, Int) {
+  (
+    @days.count(it => (it.fallback else it.trip.day) < it.trip.day + 7),
+    (100 * @days.sum(it => it.days_short)).ceil_div(max(1, @days.size)),
+  )
 }
 
 type Attempts { pilot: Pilot, goal: Goal, late: Plan, best: Attempt }
@@ -89,7 +92,7 @@ fn Attempts.try_for_all_weeks(edit self) {
   slack = @pilot.habits.days_in_hand()
   var current = @attempt(Caution { slack }) else copy @best
   var too_late = List<Span>(), given_up_through: Int = @pilot.today - 1
-  for _ in 0..min(max_retries, max_flights_retried / @late.flights.size) {
+  for _ in 0..min(max_retries, max_flights_retried.ceil_div(@late.flights.size)) {
     short = current.days.first_where(it => it.days_short > 0 and it.trip.day > given_up_through)
       else return
     day = short.trip.day
