@@ -98,7 +98,10 @@ pub fn daily_counts(condition: Condition, flights: [Flight], span: Span) -> List
   claim every i, count in result { count == counted(condition, flights, span.first + i) }
 
   var counts = List<Int>(), count = 0
-  for change in daily_changes(credits(condition, flights, span.first), span) {
+  for at, change in daily_changes(credits(condition, flights, span.first), span) {
+    invariant count == if at == 0 { 0 } else { counted(condition, flights, span.first + at - 1) }
+    invariant every i, it in counts { it == counted(condition, flights, span.first + i) }
+
     count += change
     counts.push(count)
   }

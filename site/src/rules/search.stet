@@ -160,7 +160,10 @@ fn Search.days_to_try(self, tally: Tally, day: Day) -> List<Day> {
 // If a short period has to be renewed again and again, flying over half of it early would make
 // every other day a spare. So that gets fewer weeks. `latest` is her last chance before `day`.
 fn Search.slack_for(self, tally: Tally, day: Day, latest: Day) -> Int {
-  if tally.drop_day(max(@draft.days.first, latest - @draft.slack)) > @goal.days.last { return @draft.slack }
+  if tally.drop_day(max(@draft.days.first, latest - @draft.slack)) > @goal.days.last {
+    return @draft.slack
+  }
+
   most = (tally.drop_day(day) - day) / 2 - min(7, day - latest)
   min(@draft.slack, max(0, most / 7 * 7))
 }
