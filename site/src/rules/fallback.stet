@@ -1,21 +1,24 @@
 // How long a day's flying could be put off, if the weather loses it. Every other planned or
 // pencilled flight is taken to go ahead on its own day.
-import ./calendar { Day, Span, covers }
+import ./calendar { Day, Span, a_later_flight_never_drops_out_sooner, covers }
 import ./flight { Flight, Trip, trips }
-import ./plan { Goal, Pilot, Plan, fits, would_fit }
+import ./plan { Goal, Pilot, Plan, fits, is_flyable, would_fit }
+import ./privilege { Condition, counted, credit, holds }
 import ./recency { first_day_lost, is_lost }
-import ./solo_order { can_make, can_make_day }
+import ./solo_order {
+  a_day_survives, an_empty_day_is_made, can_make, can_make_day, each_day_is_made, is_in_order,
+  orders_join, outweighs,
+}
 
 // All of a day's planned and counted pencilled flights could be put off together to a later one.
 pub spec fn can_put_off(pilot: Pilot, goal: Goal, plan: Plan, day: Day, to: Day) -> Bool {
   imagined = pilot.intended + plan.flights
-  moved = imagined.filter(it => it.day == day).map(it => Flight { ..it, day: to })
-  after = imagined.filter(it => it.day != day) + moved
+  after = imagined.filter(it => it.day != day) + moved(imagined, day, to)
   day < to <= goal.fly_by
     and pilot.habits.flies_on(to)
     and not covers(pilot.days_off, to)
     and fits(
-      pilot.flown + pilot.intended + pilot.uncounted + plan.to_pencil_in + moved,
+      pilot.flown + pilot.intended + pilot.uncounted + plan.to_pencil_in + moved(imagined, day, to),
       to,
       pilot.habits,
     )
@@ -23,18 +26,20 @@ pub spec fn can_put_off(pilot: Pilot, goal: Goal, plan: Plan, day: Day, to: Day)
     and every other: Int { not is_loss(pilot, goal, imagined, after, other) }
 }
 
+spec fn moved(imagined: [Flight], day: Day, to: Day) -> [Flight] {
+  imagined.filter(it => it.day == day).map(it => Flight { ..it, day: to })
+}
+
 // On this day, a change to the imagined flights would cost her a privilege or a solo.
 spec fn is_loss(pilot: Pilot, goal: Goal, before: [Flight], after: [Flight], day: Int) -> Bool {
-  (goal.days.has(day)
-      and is_lost(
-        goal.privileges,
-        pilot.privileges,
-        pilot.flown + before,
-        pilot.flown + after,
-        day,
-      ))
-    or (can_make(day, before, pilot.privileges, pilot.flown)
-      and not can_make(day, after, pilot.privileges, pilot.flown))
+  is_gap =
+    is_lost(goal.privileges, pilot.privileges, pilot.flown + before, pilot.flown + after, day)
+  (goal.days.has(day) and is_gap) or loses_a_solo(pilot, before, after, day)
+}
+
+spec fn loses_a_solo(pilot: Pilot, before: [Flight], after: [Flight], day: Int) -> Bool {
+  can_make(day, before, pilot.privileges, pilot.flown)
+    and not can_make(day, after, pilot.privileges, pilot.flown)
 }
 
 spec fn is_latest(found: Day?, pilot: Pilot, goal: Goal, plan: Plan, day: Day) -> Bool {
@@ -51,14 +56,37 @@ pub fn fallback(pilot: Pilot, goal: Goal, plan: Plan, day: Day) -> Day? {
   (going, staying) = (imagined.filter(it => it.day == day), imagined.filter(it => it.day != day))
   diary = pilot.flights() + pilot.uncounted + plan.to_pencil_in
 
-  // They have to be flown by the first day that can't do without them. From then on they count for
-  // no less than they did, since a later flight lasts longer.
+  // They have to be flown by the first day that can't do without them.
   deadline = min(goal.fly_by, first_loss(pilot, goal, imagined, day) else goal.fly_by)
+  prove every to: Day {
+    to <= deadline or not can_put_off(pilot, goal, plan, day, to)
+  } by {
+    if deadline < to <= goal.fly_by {
+      until_then_they_are_missed(pilot, goal, imagined, day, to, deadline)
+    }
+  }
+
   for to in reverse day + 1..=deadline {
+    invariant every later: Day {
+      later <= to or not can_put_off(pilot, goal, plan, day, later)
+    }
+
     if not pilot.can_fly_on(to) { continue }
-    moved = going.map(it => Flight { ..it, day: to })
-    if would_fit(diary, moved, to, pilot.habits)
-        and can_make_day(to, copy staying + moved, pilot.privileges, pilot.flown) {
+    coming = going.map(it => Flight { ..it, day: to })
+    prove coming == moved(imagined, day, to)
+    if would_fit(diary, coming, to, pilot.habits)
+        and can_make_day(to, copy staying + coming, pilot.privileges, pilot.flown) {
+      prove every other: Int {
+        not is_loss(pilot, goal, imagined, staying + moved(imagined, day, to), other)
+      } by {
+        if other < to {
+          until_then_they_are_missed(pilot, goal, imagined, day, to, other)
+        } else {
+          from_then_on_they_count(pilot, goal, imagined, day, to, other)
+        }
+      }
+
+      prove can_put_off(pilot, goal, plan, day, to)
       return to
     }
   }
@@ -115,14 +143,175 @@ fn first_loss(pilot: Pilot, goal: Goal, imagined: [Flight], dropped: Day) -> Day
     )
   }
 
-  for day in staying.map(it => it.day).sorted() {
-    if first is some(gap) and gap <= day { break }
-    if day > dropped
-        and not can_make_day(day, staying, pilot.privileges, pilot.flown)
-        and can_make_day(day, imagined, pilot.privileges, pilot.flown) {
-      return day
+  prove every day: Int {
+    day >= dropped or not is_loss(pilot, goal, imagined, after, day)
+  } by {
+    if day < dropped { the_past_is_unchanged(pilot, goal, imagined, dropped, day) }
+  }
+
+  if first_solo_lost(pilot, imagined, staying, dropped, first else Int.max_value()) is some(day) {
+    return day
+  }
+
+  first
+}
+
+// Returns the first day, between two others, that she could fly before a change and not after it.
+fn first_solo_lost(pilot: Pilot, before: [Flight], after: [Flight], from: Day, until: Int) -> Day? {
+  claim if result is some(day) { day < until and loses_a_solo(pilot, before, after, day) }
+  claim every day in from..until {
+    if loses_a_solo(pilot, before, after, day) { result is some(first) and first <= day }
+  }
+
+  var first: Day? = none
+  for at, flight in after {
+    invariant if first is some(day) { day < until and loses_a_solo(pilot, before, after, day) }
+    invariant every it in after[..at] {
+      if from <= it.day < until and loses_a_solo(pilot, before, after, it.day) {
+        first is some(day) and day <= it.day
+      }
+    }
+
+    day = flight.day
+    if not (from <= day < (first else until)) or (at > 0 and after[at - 1].day == day) { continue }
+    if not can_make_day(day, after, pilot.privileges, pilot.flown)
+        and can_make_day(day, before, pilot.privileges, pilot.flown) {
+      first = day
+    }
+  }
+
+  prove every day: Int {
+    after.any(it => it.day == day) or can_make(day, after, pilot.privileges, pilot.flown)
+  } by {
+    if not after.any(it => it.day == day) {
+      an_empty_day_is_made(day, after, pilot.privileges, pilot.flown)
     }
   }
 
   first
+}
+
+proof fn other_days_are_untouched(flights: [Flight], dropped: Day, day: Int) {
+  require day != dropped
+  claim flights.filter(it => it.day != dropped).filter(it => it.day == day)
+    == flights.filter(it => it.day == day)
+
+  if flights.size > 0 {
+    other_days_are_untouched(flights[..flights.size - 1], dropped, day)
+  }
+}
+
+proof fn the_past_is_unchanged(
+  pilot: Pilot,
+  goal: Goal,
+  imagined: [Flight],
+  dropped: Day,
+  day: Int,
+) {
+  spec staying = imagined.filter(it => it.day != dropped)
+
+  require day < dropped
+
+  claim not is_loss(pilot, goal, imagined, staying, day)
+
+  other_days_are_untouched(imagined, dropped, day)
+  prove outweighs(staying, imagined, day)
+  prove outweighs(pilot.flown + staying, pilot.flown + imagined, day)
+  a_day_survives(day, staying, imagined, pilot.privileges, pilot.flown)
+}
+
+// Until the day that they're put off to, it's as if they had been dropped.
+proof fn until_then_they_are_missed(
+  pilot: Pilot,
+  goal: Goal,
+  imagined: [Flight],
+  day: Day,
+  to: Day,
+  other: Int,
+) {
+  spec staying = imagined.filter(it => it.day != day)
+  spec after = staying + moved(imagined, day, to)
+
+  require other < to
+
+  claim is_loss(pilot, goal, imagined, after, other)
+    == is_loss(pilot, goal, imagined, staying, other)
+
+  prove every condition: Condition { counted(condition, moved(imagined, day, to), other) == 0 }
+  prove every condition: Condition {
+    counted(condition, pilot.flown + after, other)
+      == counted(condition, pilot.flown + staying, other)
+  }
+
+  prove after.filter(it => it.day == other) == staying.filter(it => it.day == other)
+  prove after.filter(it => it.day < other) == staying.filter(it => it.day < other)
+}
+
+// From then on they count for no less than they did, since a later flight lasts longer.
+proof fn from_then_on_they_count(
+  pilot: Pilot,
+  goal: Goal,
+  imagined: [Flight],
+  day: Day,
+  to: Day,
+  other: Int,
+) {
+  spec after = imagined.filter(it => it.day != day) + moved(imagined, day, to)
+
+  require day < to <= other and can_make(to, after, pilot.privileges, pilot.flown)
+
+  claim not is_loss(pilot, goal, imagined, after, other)
+
+  prove every condition: Condition {
+    counted(condition, after, other) >= counted(condition, imagined, other)
+  } by {
+    a_later_flight_never_drops_out_sooner(condition.period, day, to)
+    going = imagined.filter(it => it.day == day)
+    sum_le(
+      going,
+      it => credit(condition, it, other),
+      it => credit(condition, Flight { ..it, day: to }, other),
+    )
+    prove counted(condition, moved(imagined, day, to), other) >= counted(condition, going, other)
+    prove counted(condition, imagined, other)
+      == counted(condition, going, other)
+        + counted(condition, imagined.filter(it => it.day != day), other)
+  }
+
+  prove outweighs(pilot.flown + after, pilot.flown + imagined, other)
+  if other > to {
+    other_days_are_untouched(imagined, day, other)
+    prove moved(imagined, day, to).filter(it => it.day == other) == []
+    a_day_survives(other, after, imagined, pilot.privileges, pilot.flown)
+  }
+}
+
+// A fallback always works. After putting off a day to it, she holds every privilege that the plan
+// kept on every day that it did, and on no day would she fly solo when she may not.
+pub proof fn a_fallback_always_works(
+  pilot: Pilot,
+  goal: Goal,
+  plan: Plan,
+  day: Day,
+  to: Day,
+  other: Int,
+) {
+  spec imagined = pilot.intended + plan.flights
+  spec after = imagined.filter(it => it.day != day) + moved(imagined, day, to)
+
+  require is_in_order(pilot.intended, pilot.privileges, pilot.flown)
+    and is_flyable(pilot, goal, plan.flights)
+  require can_put_off(pilot, goal, plan, day, to) and imagined.size <= Size.max_items()
+
+  claim can_make(other, after, pilot.privileges, pilot.flown)
+  claim every privilege in goal.privileges {
+    if goal.days.has(other) and holds(privilege, pilot.privileges, pilot.flown + imagined, other) {
+      holds(privilege, pilot.privileges, pilot.flown + after, other)
+    }
+  }
+
+  prove is_in_order(plan.flights, pilot.privileges, pilot.flown + pilot.intended)
+  orders_join(pilot.intended, plan.flights, pilot.privileges, pilot.flown)
+  each_day_is_made(other, imagined, pilot.privileges, pilot.flown)
+  prove not is_loss(pilot, goal, imagined, after, other)
 }

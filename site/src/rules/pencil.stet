@@ -5,6 +5,7 @@ import ./flight { Flight }
 import ./logbook { Entry }
 import ./privilege { Privilege, may_solo }
 import ./recency { is_allowed }
+import ./solo_order { is_in_order }
 
 // On each day the instructor's flights come first, since they may be what allows the solo ones.
 pub fn in_flying_order(entries: [Entry]) -> List<Entry> {
@@ -22,6 +23,8 @@ pub fn countable(
   today: Day,
 ) -> List<Entry> {
   claim is_countable(result, privileges, flown, days_off, today)
+  claim is_in_order(result.map(it => it.flight), privileges, flown)
+  claim every entry in result { not covers(days_off, entry.flight.day) }
 
   // Nothing is made up, or counted twice.
   claim every entry: Entry {

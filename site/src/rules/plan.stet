@@ -40,7 +40,7 @@ pub fn Pilot.can_launch_by(self, launch: Launch) -> Bool {
 }
 
 // The privileges to hold on each of some days, by flying no later than `fly_by`.
-pub data Goal { privileges: List<Privilege>, days: Span, fly_by: Int }
+pub data Goal { privileges: List<Privilege>, days: Span, fly_by: Day }
 
 // The days when a privilege still wouldn't hold.
 pub data Gap { privilege: Privilege, days: List<Span> }

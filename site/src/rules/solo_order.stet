@@ -190,7 +190,26 @@ pub proof fn a_day_survives(
 }
 
 // Flights that are in an order as a whole are in one on each of their days.
-pub proof fn each_day_is_in_order(day: Int, flights: [Flight], club: [Privilege], flown: [Flight]) {
+pub proof fn each_day_is_made(day: Int, flights: [Flight], club: [Privilege], flown: [Flight]) {
+  require is_in_order(flights, club, flown) and flights.size <= Size.max_items()
+  claim can_make(day, flights, club, flown)
+
+  each_day_is_in_order(day, flights, club, flown)
+  its_own_order(
+    flights.filter(it => it.day == day),
+    club,
+    flown + flights.filter(it => it.day < day),
+  )
+}
+
+proof fn its_own_order(flights: List<Flight>, club: [Privilege], before: [Flight]) {
+  require is_in_order(flights, club, before) and flights.size <= Size.max_items()
+  claim has_an_order(flights, club, before)
+
+  prove is_permutation(flights, flights)
+}
+
+proof fn each_day_is_in_order(day: Int, flights: [Flight], club: [Privilege], flown: [Flight]) {
   require is_in_order(flights, club, flown)
   claim is_in_order(
     flights.filter(it => it.day == day),
@@ -219,4 +238,20 @@ pub proof fn each_day_is_in_order(day: Int, flights: [Flight], club: [Privilege]
     prove flights.filter(it => it.day == day) == that_day + [last]
       and flights.filter(it => it.day < day) == earlier
   }
+}
+
+pub proof fn orders_join(first: [Flight], then: [Flight], club: [Privilege], flown: [Flight]) {
+  require is_in_order(first, club, flown) and is_in_order(then, club, flown + first)
+  claim is_in_order(first + then, club, flown)
+}
+
+pub proof fn an_empty_day_is_made(day: Int, flights: [Flight], club: [Privilege], flown: [Flight]) {
+  require not flights.any(it => it.day == day)
+  claim can_make(day, flights, club, flown)
+
+  prove is_in_order(
+    flights.filter(it => it.day == day),
+    club,
+    flown + flights.filter(it => it.day < day),
+  )
 }
