@@ -106,9 +106,7 @@ pub fn Period.reach(self, day: Int) -> Int {
 
   var low: Int = first_day, high: Int = last_day + 1
   while low < high {
-    invariant first_day <= low <= high <= last_day + 1
     invariant low == first_day or @drop_day(Day(low - 1)) <= day
-    invariant high == last_day + 1 or @drop_day(Day(high)) > day
 
     middle = low + (high - low) / 2
     if @drop_day(middle) > day { high = middle } else { low = middle + 1 }

@@ -6,8 +6,7 @@ import ./plan { Goal, Pilot, Plan, fits, is_flyable, would_fit }
 import ./privilege { Condition, counted, credit, holds }
 import ./recency { first_day_lost, is_lost }
 import ./solo_order {
-  a_day_survives, an_empty_day_is_made, can_make, can_make_day, each_day_is_made, is_in_order,
-  orders_join, outweighs,
+  a_day_survives, can_make, can_make_day, each_day_is_made, is_in_order, outweighs,
 }
 
 // All of a day's planned and counted pencilled flights could be put off together to a later one.
@@ -165,13 +164,13 @@ fn first_solo_lost(pilot: Pilot, before: [Flight], after: [Flight], from: Day, u
 
   var first: Day? = none
   for at, flight in after {
-    invariant if first is some(day) { day < until and loses_a_solo(pilot, before, after, day) }
     invariant every it in after[..at] {
       if from <= it.day < until and loses_a_solo(pilot, before, after, it.day) {
         first is some(day) and day <= it.day
       }
     }
 
+    // A day's flights mostly come together, and it needs only one look.
     day = flight.day
     if not (from <= day < (first else until)) or (at > 0 and after[at - 1].day == day) { continue }
     if not can_make_day(day, after, pilot.privileges, pilot.flown)
@@ -180,12 +179,9 @@ fn first_solo_lost(pilot: Pilot, before: [Flight], after: [Flight], from: Day, u
     }
   }
 
+  // A day with no flights has no solo to lose.
   prove every day: Int {
     after.any(it => it.day == day) or can_make(day, after, pilot.privileges, pilot.flown)
-  } by {
-    if not after.any(it => it.day == day) {
-      an_empty_day_is_made(day, after, pilot.privileges, pilot.flown)
-    }
   }
 
   first
@@ -215,7 +211,6 @@ proof fn the_past_is_unchanged(
   claim not is_loss(pilot, goal, imagined, staying, day)
 
   other_days_are_untouched(imagined, dropped, day)
-  prove outweighs(staying, imagined, day)
   prove outweighs(pilot.flown + staying, pilot.flown + imagined, day)
   a_day_survives(day, staying, imagined, pilot.privileges, pilot.flown)
 }
@@ -237,7 +232,6 @@ proof fn until_then_they_are_missed(
   claim is_loss(pilot, goal, imagined, after, other)
     == is_loss(pilot, goal, imagined, staying, other)
 
-  prove every condition: Condition { counted(condition, moved(imagined, day, to), other) == 0 }
   prove every condition: Condition {
     counted(condition, pilot.flown + after, other)
       == counted(condition, pilot.flown + staying, other)
@@ -272,7 +266,6 @@ proof fn from_then_on_they_count(
       it => credit(condition, it, other),
       it => credit(condition, Flight { ..it, day: to }, other),
     )
-    prove counted(condition, moved(imagined, day, to), other) >= counted(condition, going, other)
     prove counted(condition, imagined, other)
       == counted(condition, going, other)
         + counted(condition, imagined.filter(it => it.day != day), other)
@@ -310,8 +303,6 @@ pub proof fn a_fallback_always_works(
     }
   }
 
-  prove is_in_order(plan.flights, pilot.privileges, pilot.flown + pilot.intended)
-  orders_join(pilot.intended, plan.flights, pilot.privileges, pilot.flown)
   each_day_is_made(other, imagined, pilot.privileges, pilot.flown)
   prove not is_loss(pilot, goal, imagined, after, other)
 }

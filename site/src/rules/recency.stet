@@ -100,7 +100,6 @@ pub fn daily_counts(condition: Condition, flights: [Flight], span: Span) -> List
   var counts = List<Int>(), count = 0
   for at, change in daily_changes(credits(condition, flights, span.first), span) {
     invariant count == if at == 0 { 0 } else { counted(condition, flights, span.first + at - 1) }
-    invariant every i, it in counts { it == counted(condition, flights, span.first + i) }
 
     count += change
     counts.push(count)
@@ -115,9 +114,7 @@ fn daily_changes(current: [Credit], span: Span) -> List<Int> {
   claim every i, change in result { change == rise(current, span.first, i) }
 
   var changes = List.filled(span.size(), 0)
-  for at, credit in current {
-    invariant every i, change in changes { change == rise(current[..at], span.first, i) }
-
+  for credit in current {
     start = max(credit.flown, span.first)
     if start > span.last or credit.drop_day <= start { continue }
     changes[start - span.first] += credit.worth

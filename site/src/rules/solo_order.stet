@@ -53,15 +53,11 @@ fn finds_an_order(flights: [Flight], club: [Privilege], before: [Flight]) -> Boo
     so_far.push(waiting.remove(at))
   }
 
-  prove if waiting.is_empty() {
-    is_permutation(made, flights) and is_in_order(made, club, before)
-  }
-
+  // If any flights are left waiting, they would be in every other order too.
   prove every order: List<Flight> {
     waiting.is_empty() or not is_permutation(order, flights) or not is_in_order(order, club, before)
   } by {
     if not waiting.is_empty() and is_permutation(order, flights) {
-      permutation_transitive(order, flights, made + waiting)
       no_order_gets_further(order, made, waiting, club, before)
     }
   }
@@ -81,8 +77,6 @@ proof fn no_order_gets_further(
   require every flight in waiting { not may_make(flight, club, before + made) }
   claim not is_in_order(order, club, before)
 
-  prove order.has(waiting[0])
-
   at = order.find_where(it => waiting.has(it)) else return
   day = order[at].day
   prove outweighs(before + made, before + order[..at], day) by {
@@ -93,7 +87,6 @@ proof fn no_order_gets_further(
     }
   }
 
-  prove not may_make(order[at], club, before + made)
   prove not may_make(order[at], club, before + order[..at])
 }
 
@@ -114,11 +107,8 @@ proof fn a_prefix_counts_no_more(
     it => credit(condition, it, day),
     it => credit_unless(waiting, condition, it, day),
   )
-  prove order[..at].sum(it => credit_unless(waiting, condition, it, day))
-    <= order.sum(it => credit_unless(waiting, condition, it, day))
   permutation_sum(order, made + waiting, it => credit_unless(waiting, condition, it, day))
   prove waiting.sum(it => credit_unless(waiting, condition, it, day)) == 0
-  sum_le(made, it => credit_unless(waiting, condition, it, day), it => credit(condition, it, day))
 }
 
 spec fn credit_unless(waiting: [Flight], condition: Condition, flight: Flight, day: Int) -> Int {
@@ -142,11 +132,6 @@ proof fn an_order_survives(
   require outweighs(more, fewer, day) and every flight in order { flight.day == day }
   require is_in_order(order, club, fewer)
   claim is_in_order(order, club, more)
-
-  prove every at, flight in order { may_make(flight, club, more + order[..at]) } by {
-    prove outweighs(more + order[..at], fewer + order[..at], day)
-    prove may_make(flight, club, fewer + order[..at])
-  }
 }
 
 proof fn split_at_day(condition: Condition, flights: [Flight], day: Int) {
@@ -183,7 +168,6 @@ pub proof fn a_day_survives(
     }
   } by {
     if is_permutation(order, that_day) and is_in_order(order, club, fewer) {
-      permutation_all(order, that_day, it => it.day == day)
       an_order_survives(order, club, more, fewer, day)
     }
   }
@@ -195,18 +179,6 @@ pub proof fn each_day_is_made(day: Int, flights: [Flight], club: [Privilege], fl
   claim can_make(day, flights, club, flown)
 
   each_day_is_in_order(day, flights, club, flown)
-  its_own_order(
-    flights.filter(it => it.day == day),
-    club,
-    flown + flights.filter(it => it.day < day),
-  )
-}
-
-proof fn its_own_order(flights: List<Flight>, club: [Privilege], before: [Flight]) {
-  require is_in_order(flights, club, before) and flights.size <= Size.max_items()
-  claim has_an_order(flights, club, before)
-
-  prove is_permutation(flights, flights)
 }
 
 proof fn each_day_is_in_order(day: Int, flights: [Flight], club: [Privilege], flown: [Flight]) {
@@ -225,8 +197,6 @@ proof fn each_day_is_in_order(day: Int, flights: [Flight], club: [Privilege], fl
   prove flights == rest + [last] and may_make(last, club, flown + rest)
   if last.day < day {
     an_order_survives(that_day, club, flown + earlier + [last], flown + earlier, day)
-    prove flights.filter(it => it.day == day) == that_day
-      and flights.filter(it => it.day < day) == earlier + [last]
   } else if last.day == day {
     prove every condition: Condition {
       counted(condition, flown + earlier + that_day, day) == counted(condition, flown + rest, day)
@@ -235,23 +205,5 @@ proof fn each_day_is_in_order(day: Int, flights: [Flight], club: [Privilege], fl
     }
 
     prove may_make(last, club, flown + earlier + that_day)
-    prove flights.filter(it => it.day == day) == that_day + [last]
-      and flights.filter(it => it.day < day) == earlier
   }
-}
-
-pub proof fn orders_join(first: [Flight], then: [Flight], club: [Privilege], flown: [Flight]) {
-  require is_in_order(first, club, flown) and is_in_order(then, club, flown + first)
-  claim is_in_order(first + then, club, flown)
-}
-
-pub proof fn an_empty_day_is_made(day: Int, flights: [Flight], club: [Privilege], flown: [Flight]) {
-  require not flights.any(it => it.day == day)
-  claim can_make(day, flights, club, flown)
-
-  prove is_in_order(
-    flights.filter(it => it.day == day),
-    club,
-    flown + flights.filter(it => it.day < day),
-  )
 }

@@ -148,6 +148,8 @@ fn window(condition: Condition, weekend: Span, days_off: [Span], today: Day) -> 
 
   var first = weekend.first
   while first > today and condition.period.drop_day(first - 1) > weekend.last { first -= 1 }
+
+  // No earlier day would do, since an earlier flight drops out no later.
   prove every day in today..first { condition.period.drop_day(day) <= weekend.last } by {
     a_later_flight_never_drops_out_sooner(condition.period, day, first - 1)
   }
