@@ -1,6 +1,6 @@
 import json
 import test_tabs { css, open_blank_tab, open_tab, role }
-import ./pages { log_flight, open_with, totals, verdicts }
+import ./pages { log_flight, open_with, take_off, totals, verdicts }
 import ./rules/fixtures { day, days, flown, hours, launches, months, needing }
 import ./rules/flight { Flight }
 import ./rules/logbook { Logbook }
@@ -93,6 +93,11 @@ test "every screen fits a phone" {
   tab = open_tab("/")
   tab.resize(360, 740)
   tab.click("Pencil in for this weekend")
+  take_off(tab, "2027-03-01", "2027-03-27", reason: "Unbrokenly".repeat(9))
+  tab.click("Club rules")
+  tab.type("Weeks in hand for weather", "4")
+  tab.click("Outlook")
+  expect tab.count(css(".season-card .badge")) > 0
   tab.click(css("button.lane-label", showing: "Fly solo"))
   for screen in ["Outlook", "Club rules", "Logbook"] {
     tab.click(role(:tab, screen))
