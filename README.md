@@ -7,6 +7,10 @@ A flight log that works out the day each of your club's privileges will lapse, a
     stet test
     stet release        # writes the site to site/dist
 
+## An open question
+
+**Is flying twice as often a "spare"?** With 1 launch in 30 days, only flying every fortnight would give each day 2 weeks in hand, and then any one of those days could be dropped. The page takes that to be the spare that you ruled out. So it flies every three weeks, with one week in hand, and marks those days as short. The same goes for any period that's under about twice your weeks in hand.
+
 ## Using it
 
 It opens on a made-up logbook and example rules. The sample flights go when you remove them, or log or import one of your own. The example rules and your pencilled flights stay.
@@ -33,7 +37,8 @@ It opens on a made-up logbook and example rules. The sample flights go when you 
 - **Days off** come in stretches, which include their first and last days and may overlap. One with a missing date, or that ends before it begins, is refused. The days shown for a weekend's need leave out days off at either end.
 - **A day's fallback** is the latest flying day, not a day off, to which all its planned and counted pencilled flights could be put off together, with all others left in place. The day that they move to stays within your launches and hours, you could still make every solo in some order, and no privilege that the plan is for gains a day of gap. It's no later than the season's end, or for a weekend's plan, before that weekend.
 - **A pencilled day** is judged with the season's plan. If all its flights could be dropped with no new gap and no solo lost, it says that you can do without it instead.
-- **With 1 to 4 weeks in hand,** both plans fly early enough that each of their days has a fallback at least that many weeks later. That may take more flights, but never a spare one, and pencilled flights aren't moved. A planned day that falls short is marked, and counted in the plan's summary. It starts at 0.
+- **With 1 to 4 weeks in hand,** both plans fly early enough that each of their days has a fallback at least that many weeks later. That may take more flights, but never a day that you could do without, and pencilled flights aren't moved or backed up. A planned day that falls short is marked, and counted in the plan's summary. It starts at 0.
+- **Where a plan can't have all your weeks,** it has as few days as it can with under a week in hand, and then as much in hand as it can on average. It may use an instructor where a solo would have lapsed by its fallback.
 
 ### Your club's wording
 
@@ -52,8 +57,9 @@ The brief left these open. Check them against your club's wording.
 ## Limits
 
 - **A fallback allows for one lost day at a time.** Two days may share a fallback, or each count on the other being flown.
+- **A fallback protects only what its plan is for.** A weekend's may let a privilege lapse before that weekend, and the season's before the season. Neither protects a pencilled solo that isn't counted.
 - **A gap names only its first three stretches,** and counts the rest, which show as breaks in the hatched bar.
-- **The export has no rules,** and no pencilled flights.
+- **The export has no rules,** days off or pencilled flights.
 - **Rubbing out a pencilled flight has no Undo.**
 
 ## What's proved
@@ -68,20 +74,24 @@ The definitions are in site/src/rules/privilege.stet, and follow rules 1 and 2. 
 - **Undo** puts back the flight or privilege that was deleted, unless another tab has saved it since, or it's a sample and you have your own. It changes no other, except that a flight of your own removes the sample.
 - **Imports.** A sheet with no future dates is accepted, and your own flights stay as they were. You end up with each flight as often as the logbook or the sheet had it, whichever is more, and no note is doubled or made up. Reading the sheet is only tested.
 - **Club rules.** Saving or deleting a privilege keeps those with other ids, and a new one never takes another's place.
+- **Days off.** Two dates are refused just when one is missing or the last is before the first. Saving, deleting or undoing a stretch leaves the others, the privileges and your limits alone, and Undo doesn't overwrite one that another tab has saved since.
 - **Unreadable data.** The page runs its discard only after you've confirmed. Which text that removes is only tested, as are finding it, keeping it through saves and downloading it.
-- **Plans.** Whatever the planner proposes is checked on every call, and that check is proved. No flight that it keeps is in the past, too late, too long, not on a flying day, by a launch that neither you nor the rules name, or a solo that you couldn't make. Once it's pencilled in, none of its days is past your most launches, or past 8 hours (or your longest flight, if that's longer), counting every flight that's logged or pencilled. A proposal with no such flight is kept whole. Each privilege asked for that would be missed has one gap, with exactly the days that are missed, and there are no other gaps. Finding the flights is only tested.
-- **Weekends.** A privilege lists just its own conditions that are short, and the solo privileges that it needs and that won't hold on both days. It lists nothing just when it holds on both. Flying a condition's amount on the days shown meets it on both days, and flying less doesn't. The days shown are all those, from today until the weekend, on which a flight would count for both days.
-- **Pencilled flights.** Each that's counted was pencilled in, and is counted once. None is in the past, or is a solo that you couldn't make. One is left out only if it's in the past, or you couldn't make it even after all that are counted.
+- **Plans.** Whatever the planner proposes is checked on every call, and that check is proved. No flight that it keeps is in the past, too late, too long, not on a flying day, on a day off, by a launch that neither you nor the rules name, or a solo that you couldn't make. Once it's pencilled in, none of its days is past your most launches, or past 8 hours (or your longest flight, if that's longer), counting every flight that's logged or pencilled. A proposal with no such flight is kept whole. Each privilege asked for that would be missed has one gap, with exactly the days that are missed, and there are no other gaps. Finding the flights is only tested.
+- **Fallbacks.** A day's fallback is the latest day that meets the four conditions above, and it has none just when no day does. After putting the day off to it, you hold each privilege that the plan is for on every day that the plan kept it, and can make every planned and counted solo in some order. You're told that you can do without a day just when dropping it makes no new gap and loses no solo. A planned day is marked as short just when it has no fallback as late as your weeks in hand. Sorting a plan's flights into days, and counting the marked ones, is only tested.
+- **Weeks in hand.** With 0, the plan is the one that flies as late as it can. With more, it's checked on every call against that plan, and gives way to it if a privilege that was asked for would gain a day of gap. That check is proved. That a plan does get its weeks in hand, and has no spare day, is only tested.
+- **Weekends.** A privilege lists just its own conditions that are short, and the solo privileges that it needs and that won't hold on both days. It lists nothing just when it holds on both. Flying a condition's amount on the days shown meets it on both days, and flying less doesn't. The days shown are all those, from today until the weekend, on which a flight would count for both days, less any days off at either end.
+- **Pencilled flights.** Each that's counted was pencilled in, and is counted once. None is in the past, on a day off, or a solo that you couldn't make. One is left out only if it's in the past, on a day off, or you couldn't make it even after all that are counted.
 
 ## What's only tested
 
-- **The planner.** It's judged by a separate, plain model, on generated clubs with periods of days and months, pencilled flights, and goals for a season or a weekend. No flight is spare, the check drops nothing, and there's no needless gap for a lone condition (even where a day's 8 hours run out), for a weekend with room to spare, or for one that has a launch for each need and no rule that governs solo. Its plans are short, but may not be the shortest. It may report a gap that some cleverer plan could cover, chiefly where a privilege that solo flight needs is itself kept by solo flights, or where several conditions compete for the same few days' hours. A rule that takes thousands of flights stalls the page for seconds.
-- **What the page hands to the proved functions.** So the second half of rule 3, rule 4 for unticked privileges, and rule 5 across tabs and reloads rest on tests, as does the page's giving each privilege the whole club's solo privileges. site/src/imagined.tests reads the page's logged figures with and without imagined flights, and wiring.tests compares its lapses, plans and totals with the rules' own answers on 16 busy clubs.
+- **The planner.** It's judged by a separate, plain model, on generated clubs with periods of days and months, pencilled flights, days off, and goals for a season or a weekend. With no weeks in hand, no flight is spare, the check drops nothing, and there's no needless gap for a lone condition (even where a day's 8 hours run out), for a weekend with room to spare, or for one that has a launch for each need and no rule that governs solo. Its plans are short, but may not be the shortest. It may report a gap that some cleverer plan could cover, chiefly where a privilege that solo flight needs is itself kept by solo flights, or where several conditions compete for the same few days' hours. A rule that takes thousands of flights stalls the page for seconds.
+- **Finding weeks in hand.** The model finds no spare day, and agrees with every fallback and mark. The example rules get up to 4 weeks on every day, and 40 ordinary clubs get 1 or 2, given time to prepare. The planner flies early, and then tries again without the days that fell short, up to 8 times, or fewer for a plan of over 14 flights. So a cleverer plan might have fewer short days where a period is not much over twice your weeks in hand, where full days or days off leave little room for fallbacks, or where the plan already has gaps. A short day in your first few weeks usually can't be helped. A plan with short days takes several times as long to work out.
+- **What the page hands to the proved functions.** So the second half of rule 3, rule 4 for unticked privileges, rule 5 across tabs and reloads, and the first half of rule 9 rest on tests, as does the page's giving each privilege the whole club's solo privileges, and each plan your days off. site/src/imagined.tests reads the page's logged figures with and without imagined flights, days off and weeks in hand, and wiring.tests compares its lapses, plans, fallbacks and totals with the rules' own answers on 16 busy clubs.
 - **The rest of the page:** its words and drawings, its forms (including the blank "Solo flying"), saving, two tabs at once, and a logbook of 6,000 flights.
 - The season's dates, reading lengths and conditions, and CSV.
 
 ## The code
 
-site/src/rules has plain functions and their claims. site/src/state has what's saved and what follows from it, and site/src/views draws it. The planner is search.stet and tidy.stet, working on a draft.stet, and its check is plan.stet.
+site/src/rules has plain functions and their claims. site/src/state has what's saved and what follows from it, and site/src/views draws it. The planner is search.stet and tidy.stet, working on a draft.stet, and its check is plan.stet. weather.stet runs it for your weeks in hand, and judges each try by fallback.stet.
 
-It uses Stet's look, data table, dialogs, toasts, tabs, tooltips, icons and file button. The chart is drawn by hand, as there's no part for one. It leaves extra/undo, whose steps are whole copies and would erase another tab's work, so Undo puts back just the one thing that was deleted.
+It uses Stet's look, data table, dialogs, toasts, tabs, tooltips, icons and file button. The chart is drawn by hand, as there's no part for one. Days off are a plain list like the privileges, as they have no columns to sort or search. It leaves extra/undo, whose steps are whole copies and would erase another tab's work, so Undo puts back just the one thing that was deleted.
