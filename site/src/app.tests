@@ -94,6 +94,7 @@ test "every screen fits a phone" {
   tab.resize(360, 740)
   tab.click("Pencil in for this weekend")
   take_off(tab, "2027-03-01", "2027-03-27", reason: "Unbrokenly".repeat(9))
+  take_off(tab, "2027-03-29", "2027-04-30")
   tab.click("Club rules")
   tab.type("Weeks in hand for weather", "4")
   tab.click("Outlook")
