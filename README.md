@@ -9,16 +9,16 @@ A flight log that works out the day each of your club's privileges will lapse, a
 
 ## An open question
 
-**Is flying twice as often a "spare"?** With 1 launch in 30 days, only flying every fortnight would give each day 2 weeks in hand, and then any one of those days could be dropped. The page takes that to be the spare that you ruled out. So it flies every three weeks, with one week in hand, and marks those days as short. The same goes for any period that's under about twice your weeks in hand.
+**Should a pencilled flight be logged if you import it on or after its day?** You asked for every row that isn't dated after today to be logged. But a flight that you pencil in for Saturday, and import at the airfield that morning, would then be in your totals and keep you current without being flown, against rule 3. So the export has one more column, `pencilled`, and a row with `yes` there is pencilled in whatever its date. Every other row goes by its date, as you asked.
 
 ## Using it
 
-It opens on a made-up logbook and example rules. The sample flights go when you remove them, or log or import one of your own. The example rules and your pencilled flights stay.
+It opens on a made-up logbook and example rules. The sample flights go when you remove them, or log one of your own, by hand or by an import. The example rules and your pencilled flights stay.
 
 - **Club rules** is where you enter each privilege, as conditions such as "3 solo launches in 90 days". A new one isn't saved until you've said whether you need it to fly solo. Here you also set your season, flying days, limits and weeks in hand for weather, and your days off.
 - **Log a flight** takes its date, length, launch and whether an instructor was aboard.
 - **Outlook** has a bar for each privilege. Open one to see each condition's count step down as old flights drop out, and which solo privileges it also needs. Below are a plan for the season, and what you must fly before a weekend that you choose. You can pencil in a plan or flights of your own, and log each once it's flown. Each planned or pencilled day shows its fallback, and your days off are shaded on the chart.
-- **Logbook** has your flights and totals, and imports and exports them as CSV.
+- **Logbook** has your flights and totals. It imports and exports your logged and pencilled flights as CSV.
 
 ## The rules it keeps
 
@@ -31,6 +31,15 @@ It opens on a made-up logbook and example rules. The sample flights go when you 
 7. Nothing counts on an imagined flight on a day off. No plan flies on one, and a flight that's pencilled on one isn't counted, nor are the solos that relied on it. Privileges are still wanted on those days, and a flight that you log on one counts.
 8. A fallback always works: putting off that one day to it never costs you a privilege that the plan kept, or has you fly solo when you may not.
 9. Days off and weeks in hand never move a lapse day, a solid bar or a total. Weeks in hand never add a day of gap to the plan that 0 would give.
+10. Importing the same file a second time adds nothing, even on a later day.
+11. An import never changes or removes a flight of yours, logged or pencilled, and a refused file changes nothing.
+
+### Export and import
+
+- **The export** has every logged and pencilled flight, counted or not, oldest first. Its columns are date, length, launch, instructor, note and pencilled. A file to import can do without the last two, or leave them blank.
+- **An import pencils in** a row that's dated after today or has `yes` under pencilled, even on a day off. It logs the others, and removes the sample only if it logs one. It's refused whole if any row is wrong.
+- **It skips a flight that you have already,** logged or pencilled, even with another note. Flights that are alike are counted: if the file has three and you have two, it adds one. Your logged flights are matched first with the rows that would be logged, and your pencilled ones with those that would be pencilled in.
+- **Its message** says how many flights were logged, pencilled in and skipped.
 
 ### Days off and bad weather
 
@@ -52,14 +61,15 @@ The brief left these open. Check them against your club's wording.
 - **A plan uses only your usual launch, and those that your club's rules name.**
 - **A weekend is a Saturday and a Sunday,** and a privilege has to hold on both. What each one needs is worked out from logged flights alone. The flights suggested below that also count on pencilled ones. They keep the solo privileges that a ticked one needs, even if those are unticked or the ticked one is out of reach, and their gaps name only ticked ones.
 - **A pencilled flight isn't counted** once its day has gone by, on a day off, or if it's a solo that you wouldn't be current for. A day's flights are listed in an order that you could fly them in, whichever you pencilled first. One that isn't counted still takes up one of its day's launches, and a plan that repeats it doesn't pencil it in twice.
-- **An import** skips flights that are logged already, even with another note, removes the sample, and is refused whole if any row is wrong.
 
 ## Limits
 
+- **A period under about twice your weeks in hand can't have them all,** since a planned day that you could do without is a spare. With 1 launch in 30 days and 2 weeks in hand, the plan doesn't fly every fortnight. It flies every three weeks, with one week in hand, and marks those days as short.
 - **A fallback allows for one lost day at a time.** Two days may share a fallback, or each count on the other being flown.
 - **A fallback protects only what its plan is for.** A weekend's may let a privilege lapse before that weekend, and the season's before the season. Neither protects a pencilled solo that isn't counted.
 - **A gap names only its first three stretches,** and counts the rest, which show as breaks in the hatched bar.
-- **The export has no rules,** days off or pencilled flights.
+- **The export has no club rules,** days off or sample flights.
+- **An import only adds.** A flight that you've logged on your phone stays pencilled at your desk until you log it there too. If you changed its date, length, launch or instructor, it's another flight, and you get both.
 - **Rubbing out a pencilled flight has no Undo.**
 
 ## What's proved
