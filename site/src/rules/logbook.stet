@@ -164,6 +164,18 @@ pub fn Logbook.pencil(edit self, flight: Flight, note: Str, today: Day, replacin
   put(edit @pencilled, entry)
 }
 
+// Takes in a flight that was pencilled in somewhere else. Its day may have gone by since, and then
+// it waits for her to log it, like any other.
+pub fn Logbook.add_pencilled(edit self, flight: Flight, note: Str) {
+  claim @logged == old @logged
+  claim @pencilled == old @pencilled + [Entry { id: old @next_id, flight, note }]
+  claim if has_distinct_ids(old self) { has_distinct_ids(self) }
+
+  entry = Entry { id: @next_id, flight, note }
+  @reserve(entry.id)
+  @pencilled.push(entry)
+}
+
 pub fn Logbook.strike_out(edit self, id: Int) {
   claim @logged == (old @logged).filter(entry => entry.id != id)
   claim @pencilled == old @pencilled and @next_id == old @next_id

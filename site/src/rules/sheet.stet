@@ -2,15 +2,25 @@
 import csv
 import time
 import ./calendar { Day, date_of }
-import ./flight { Flight, Launch, Role, not_among }
+import ./flight { Flight, Launch, not_among }
 import ./length { parse_length }
 import ./logbook { Entry, Logbook }
 
 pub const columns: List<Text> = ["date", "length", "launch", "instructor", "note"]
 
-pub data Line { flight: Flight, note: Text }
+pub data Line { flight: Flight, note: Text, is_pencilled: Bool = false }
 
-fn line_of(entry: Entry) -> Line { Line { flight: entry.flight, note: entry.note } }
+// A date that has come doesn't make a pencilled flight a flown one.
+fn Line.is_flown(self, today: Day) -> Bool { not @is_pencilled and @flight.day <= today }
+
+// What an import compares, between the lines of a sheet and the flights that she has.
+data Noted { flight: Flight, note: Text }
+
+fn Line.noted(self) -> Noted { Noted { flight: @flight, note: @note } }
+
+fn noted(entry: Entry) -> Noted { Noted { flight: entry.flight, note: entry.note } }
+
+pub data Imported { logged: Int, pencilled: Int, skipped: Int }
 
 pub data BadSheet { reason: Text }
 
@@ -35,13 +45,13 @@ pub fn write_sheet(book: Logbook) -> Text {
 }
 
 // Reads every flight in a sheet, or else fails at the first row that's wrong.
-pub fn read_sheet(text: Str, today: Day) -> List<Line> fails BadSheet {
-  read_rows(text, today) catch csv.ParseError(problem) {
+pub fn read_sheet(text: Str) -> List<Line> fails BadSheet {
+  read_rows(text) catch csv.ParseError(problem) {
     fail BadSheet { reason: "Line {problem.line} isn’t valid CSV: {problem.kind.message()}." }
   }
 }
 
-fn read_rows(text: Str, today: Day) -> List<Line> {
+fn read_rows(text: Str) -> List<Line> {
   // The guess goes by the header alone, since a note may be full of tabs or semicolons.
   var reader = csv.named_reader(text, csv.guess_separator(text.cut('\n').0))
   reader.rename_columns(name => name.trim().lower_ascii())
@@ -52,16 +62,15 @@ fn read_rows(text: Str, today: Day) -> List<Line> {
   var lines = List<Line>()
   while reader.next() {
     if reader.row.all(cell => cell.is_blank()) { continue }
-    lines.push(read_line(reader, today))
+    lines.push(read_line(reader))
   }
 
   lines
 }
 
-fn read_line(reader: csv.Reader, today: Day) -> Line {
+fn read_line(reader: csv.Reader) -> Line {
   date =
     time.Date.parse(cell(reader, "date")) else fail bad_row(reader, "needs a date like 2026-08-15")
-  if date.day_number() > today { fail bad_row(reader, "has a date that hasn’t come yet") }
   minutes =
     parse_length(cell(reader, "length")) else fail bad_row(reader, "needs a length like 45 or 1:20")
   launch = Launch.all.first_where(it => it.label.equals_no_case_ascii(cell(reader, "launch")))
@@ -69,11 +78,20 @@ fn read_line(reader: csv.Reader, today: Day) -> Line {
       reader,
       "needs one of these launches: {Launch.all.map(it => Text(it.label)).join(", ")}",
     )
-  role = role_for(cell(reader, "instructor"))
+  is_dual = yes_or_no(cell(reader, "instructor"))
     else fail bad_row(reader, "needs yes or no under “instructor”")
+  mark = cell(reader, "pencilled")
+  is_pencilled = not mark.is_empty()
+    and (yes_or_no(mark) else fail bad_row(reader, "needs yes, no or nothing under “pencilled”"))
   Line {
-    flight: Flight { day: date.day_number(), minutes, launch, role },
+    flight: Flight {
+      day: date.day_number(),
+      minutes,
+      launch,
+      role: if is_dual { :dual } else { :solo },
+    },
     note: csv.unescape_formula(reader.get("note") else ""),
+    is_pencilled,
   }
 }
 
@@ -81,9 +99,9 @@ fn cell(reader: csv.Reader, column: Str) -> Text {
   (reader.get(column) else "").trim().lower_ascii()
 }
 
-table role_for(instructor: Str) -> Role? {
-  "yes" or "y" or "true" => some(:dual)
-  "no" or "n" or "false" => some(:solo)
+table yes_or_no(answer: Str) -> Bool? {
+  "yes" or "y" or "true" => some(true)
+  "no" or "n" or "false" => some(false)
   else                   => none
 }
 
@@ -91,82 +109,89 @@ fn bad_row(reader: csv.Reader, problem: Str) -> BadSheet {
   BadSheet { reason: "Row {reader.row_number} {problem}." }
 }
 
-// Logs the flights that aren't in the logbook already, and returns how many that was. Importing a
-// file twice would otherwise double her launches. Real flights also take the sample's place.
-pub fn add_lines(edit book: Logbook, lines: [Line], today: Day) -> Int {
-  spec kept = (old book.logged).filter(entry => lines.is_empty() or not entry.is_sample)
+// Logs or pencils in the flights that she doesn't have already. Importing a file twice would
+// otherwise double her launches. A flight that it logs also takes the sample's place.
+pub fn add_lines(edit book: Logbook, lines: [Line], today: Day) -> Imported {
+  spec own = (old book.logged).filter(entry => not entry.is_sample)
+  spec had = old book.pencilled
 
-  // It's accepted if no flight is in the future, and her own flights stay as they were.
-  claim if every line in lines { line.flight.day <= today } { succeeds }
-  claim if succeeds {
-    book.logged.size == kept.size + result and book.logged[..kept.size] == kept
-  }
+  // No sheet is refused, her own flights stay as they were, and the figures say what was done.
+  claim succeeds and result.logged + result.pencilled + result.skipped == lines.size
+  claim succeeds
+    and if result.logged == 0 {
+      book.logged == old book.logged
+    } else {
+      book.logged.size == own.size + result.logged and book.logged[..own.size] == own
+    }
 
-  claim book.pencilled == old book.pencilled
+  claim succeeds
+    and book.pencilled.size == had.size + result.pencilled
+    and book.pencilled[..had.size] == had
 
   // She ends up with each flight as often as the logbook or the sheet had it, whichever is more.
-  claim if succeeds {
-    every flight: Flight {
-      book.logged.count(entry => entry.flight == flight) == max(
-        kept.count(entry => entry.flight == flight),
-        lines.count(line => line.flight == flight),
-      )
-    }
+  claim every flight: Flight {
+    times_kept(book, flight)
+      == max(times_kept(old book, flight), lines.count(it => it.flight == flight))
   }
 
-  // And no note is doubled or made up, so a backup brings back just what she had lost.
-  claim if succeeds {
-    every line: Line {
-      book.logged.count(entry => line_of(entry) == line)
-        <= max(kept.count(entry => line_of(entry) == line), lines.count(it => it == line))
-    }
+  // No note is doubled or made up, so a backup brings back just what she had lost. And only a line
+  // that was flown is logged.
+  claim every it: Noted {
+    book.logged.count(entry => not entry.is_sample and noted(entry) == it) <= max(
+      own.count(entry => noted(entry) == it),
+      lines.count(line => line.is_flown(today) and line.noted() == it),
+    )
   }
 
-  if not lines.is_empty() { book.remove_sample() }
-  unknown = not_yet_logged(lines, book.logged.map(line_of))
-  for at, line in unknown {
-    // The sample has gone, so logging removes nothing.
-    invariant lines.is_empty() or every entry in book.logged { not entry.is_sample }
-    invariant book.logged.size == kept.size + at and book.logged[..kept.size] == kept
-    invariant every flight: Flight {
-      book.logged.count(entry => entry.flight == flight)
-        == kept.count(entry => entry.flight == flight)
-          + unknown[..at].count(it => it.flight == flight)
-    }
+  flown = lines.filter(it => it.is_flown(today)).map(it => it.noted())
+  imagined = lines.filter(it => not it.is_flown(today)).map(it => it.noted())
+  logged = book.logged.filter(entry => not entry.is_sample).map(noted)
+  pencilled = book.pencilled.map(noted)
 
-    invariant every other: Line {
-      book.logged.count(entry => line_of(entry) == other)
-        == kept.count(entry => line_of(entry) == other) + unknown[..at].count(it => it == other)
-    }
+  // Like is matched with like first, or a pencilled line could use up the logged flight that a
+  // flown line stands for, which would then be logged twice. What's left over is matched across,
+  // since she may have logged a flight in one browser that's still pencilled in the other.
+  to_log = without(without(flown, logged), without(pencilled, imagined))
+  to_pencil = without(without(imagined, pencilled), without(logged, flown))
 
-    book.log(line.flight, line.note, today)
+  for line in to_log { book.log(line.flight, line.note, today) }
+  for line in to_pencil { book.add_pencilled(line.flight, line.note) }
+
+  Imported {
+    logged: to_log.size,
+    pencilled: to_pencil.size,
+    skipped: lines.size - to_log.size - to_pencil.size,
   }
-
-  unknown.size
 }
 
-// A logged flight accounts for a line with its own note if there is one, and otherwise for any line
+// Counts her own flights that are like this one, logged or pencilled.
+spec fn times_kept(book: Logbook, flight: Flight) -> Int {
+  book.logged.count(entry => not entry.is_sample and entry.flight == flight)
+    + book.pencilled.count(entry => entry.flight == flight)
+}
+
+// A known flight accounts for a line with its own note if there is one, and otherwise for any line
 // that's alike, since she may have reworded the note.
-fn not_yet_logged(lines: [Line], logged: [Line]) -> List<Line> {
+fn without(lines: [Noted], known: [Noted]) -> List<Noted> {
   claim every flight: Flight {
     result.count(it => it.flight == flight)
-      == max(0, lines.count(it => it.flight == flight) - logged.count(it => it.flight == flight))
+      == max(0, lines.count(it => it.flight == flight) - known.count(it => it.flight == flight))
   }
 
-  claim every line: Line {
+  claim every line: Noted {
     result.count(it => it == line)
-      <= max(0, lines.count(it => it == line) - logged.count(it => it == line))
+      <= max(0, lines.count(it => it == line) - known.count(it => it == line))
   }
 
-  var unmatched: List<Line> = logged, others = List<Line>()
+  var unmatched: List<Noted> = known, others = List<Noted>()
   for at, line in lines {
     invariant every flight: Flight {
       others.count(it => it.flight == flight) - unmatched.count(it => it.flight == flight)
-        == lines[..at].count(it => it.flight == flight) - logged.count(it => it.flight == flight)
+        == lines[..at].count(it => it.flight == flight) - known.count(it => it.flight == flight)
     }
 
-    invariant every other: Line {
-      spare = logged.count(it => it == other) - lines[..at].count(it => it == other)
+    invariant every other: Noted {
+      spare = known.count(it => it == other) - lines[..at].count(it => it == other)
       unmatched.count(it => it == other) == max(0, spare)
         and others.count(it => it == other) == max(0, -spare)
     }

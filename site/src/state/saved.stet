@@ -9,7 +9,7 @@ import ../rules/habits { Habits }
 import ../rules/logbook { Entry, read_logbook }
 import ../rules/privilege { Privilege }
 import ../rules/sample { sample_club, sample_logbook }
-import ../rules/sheet { Line, add_lines }
+import ../rules/sheet { Imported, Line, add_lines }
 import ./clock
 
 // A logbook mustn't be lost, and this is the area that outlasts a crash of the browser.
@@ -63,8 +63,7 @@ pub fn pencil_all(flights: [Flight]) {
   })
 }
 
-// Returns how many of the flights were new.
-pub fn import_lines(lines: [Line]) -> Int {
+pub fn import_lines(lines: [Line]) -> Imported {
   today = clock.today
   @book_slot.change(it => add_lines(edit it, lines, today))
 }

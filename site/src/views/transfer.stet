@@ -34,15 +34,13 @@ action import_file(file: File) {
 
   text =
     await Files.read_text(file) else return refuse("Save the file as CSV in UTF-8, and try again.")
-  lines = read_sheet(text, clock.today) catch bad { return refuse(bad.reason) }
-  added = saved.import_lines(lines) catch _ { return refuse("It has a date that hasn’t come yet.") }
-  known = if added < lines.size {
-    " Skipped {lines.size - added} that you had logged already."
-  } else {
-    ""
-  }
-
-  toasts.show("Imported {added.with_noun("flight", "flights")}.{known}", kind: :success)
+  lines = read_sheet(text) catch bad { return refuse(bad.reason) }
+  done = saved.import_lines(lines) catch _ { panic("an import logs no flight before its day") }
+  logged = done.logged.with_noun("flight", "flights")
+  toasts.show(
+    "Logged {logged}, pencilled in {done.pencilled.with_commas()} and skipped {done.skipped.with_commas()} that you had already.",
+    kind: :success,
+  )
 }
 
 fn refuse(reason: Str) {
