@@ -36,6 +36,7 @@ pub fn open_with(
   pencilled: [Flight] = [],
   habits: Habits = Habits {},
   days_off: [Span] = [],
+  browser: Str = "tab",
 ) -> BrowserTab {
   // Each is entered on its own day. So a test can have a pencilled flight whose day has gone by, or
   // a logged one that's after today, as when the clock has gone back.
@@ -51,7 +52,7 @@ pub fn open_with(
   var club = Club { privileges, habits, next_id: 100 }
   for stretch in days_off { club.put_days_off(stretch, "", none) }
 
-  tab = open_tab("/")
+  tab = open_tab("/", browser: browser)
   tab.store(:unsent, "logbook", json.encode(book))
   tab.store(:unsent, "club", json.encode(club))
   tab.reload()

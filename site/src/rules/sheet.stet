@@ -6,7 +6,7 @@ import ./flight { Flight, Launch, not_among }
 import ./length { parse_length }
 import ./logbook { Entry, Logbook }
 
-pub const columns: List<Text> = ["date", "length", "launch", "instructor", "note"]
+pub const needed_columns: List<Text> = ["date", "length", "launch", "instructor"]
 
 pub data Line { flight: Flight, note: Text, is_pencilled: Bool = false }
 
@@ -24,19 +24,38 @@ pub data Imported { logged: Int, pencilled: Int, skipped: Int }
 
 pub data BadSheet { reason: Text }
 
-// Writes the flights that she has logged, oldest first, and none that are pencilled or made up.
+// Returns the flights that she has logged or pencilled in, oldest first, and none that are made up.
+fn lines_of(book: Logbook) -> List<Line> {
+  claim every at in 1..result.size { result[at - 1].flight.day <= result[at].flight.day }
+  claim every line: Line {
+    result.count(it => it == line)
+      == if line.is_pencilled {
+        book.pencilled.count(entry => noted(entry) == line.noted())
+      } else {
+        book.logged.count(entry => not entry.is_sample and noted(entry) == line.noted())
+      }
+  }
+
+  logged =
+    book.logged.filter(it => not it.is_sample).map(it => Line { flight: it.flight, note: it.note })
+  pencilled =
+    book.pencilled.map(it => Line { flight: it.flight, note: it.note, is_pencilled: true })
+  (logged + pencilled).sorted_by(line => line.flight.day)
+}
+
 pub fn write_sheet(book: Logbook) -> Text {
-  var sheet = csv.Writer.for_people(',', columns: [:general, :general, :words, :words, :words])
-  sheet.write_row(columns)
-  for entry in book.logged.filter(it => not it.is_sample).sorted_by(it => it.flight.day) {
-    flight = entry.flight
-    instructor = if flight.role is :dual { "yes" } else { "no" }
+  var sheet =
+    csv.Writer.for_people(',', columns: [:general, :general, :words, :words, :words, :words])
+  sheet.write_row(needed_columns + ["note", "pencilled"])
+  for line in lines_of(book) {
+    flight = line.flight
     sheet.write_row([
       "{date_of(flight.day)}",
       "{flight.minutes}",
       flight.launch.label,
-      instructor,
-      entry.note,
+      if flight.role is :dual { "yes" } else { "no" },
+      line.note,
+      if line.is_pencilled { "yes" } else { "no" },
     ])
   }
 
@@ -55,7 +74,7 @@ fn read_rows(text: Str) -> List<Line> {
   // The guess goes by the header alone, since a note may be full of tabs or semicolons.
   var reader = csv.named_reader(text, csv.guess_separator(text.cut('\n').0))
   reader.rename_columns(name => name.trim().lower_ascii())
-  if columns.first_where(name => name != "note" and not reader.names.has(name)) is some(missing) {
+  if needed_columns.first_where(name => not reader.names.has(name)) is some(missing) {
     fail BadSheet { reason: "The first row has no column called “{missing}”." }
   }
 

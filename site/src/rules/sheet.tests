@@ -3,12 +3,11 @@ import ./fixtures { day, flown }
 const today = day("2027-03-01")
 const header = "date,length,launch,instructor,note\n"
 
-test "a logbook that's written out reads back the same" (flights: List<Noted>) {
-  lines = flights.map(it => Line { flight: it.flight, note: it.note })
+test "a logbook that's written out reads back the same" (lines: List<Line>) {
   var book = Logbook()
-  last_day = day("9999-12-31")
-  expect add_lines(edit book, lines, last_day).logged == lines.size
-  expect read_sheet(write_sheet(book)) == lines.sorted_by(line => line.flight.day)
+  expect add_lines(edit book, lines, day("9999-12-31")).skipped == 0
+  expect read_sheet(write_sheet(book))
+    == lines.sorted_by(line => (line.flight.day, line.is_pencilled))
 }
 
 test "a sheet from a spreadsheet can have its own separator, order, case and spare columns" {

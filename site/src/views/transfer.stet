@@ -4,14 +4,16 @@ import icons { Icon }
 import uploads
 import widgets/toasts
 import ../rules/calendar { date_of }
-import ../rules/sheet { columns, read_sheet, write_sheet }
+import ../rules/sheet { needed_columns, read_sheet, write_sheet }
 import ../state/clock
 import ../state/saved
 
 pub view Transfer() {
   <div class="row transfer">
     <p class="muted">
-      "Your logbook is kept only in this browser, so export it now and then. A CSV file to import has the columns {columns.join(", ")}."
+      "Your logbook is kept only in this browser, so export it now and then. Your pencilled flights go along."
+      " A CSV file to import has the columns {needed_columns.join(", ")}, and may have note and pencilled."
+      " A row is pencilled in if it’s dated after today, or has yes under pencilled."
     </p>
     <uploads.FileButton
       class="end"

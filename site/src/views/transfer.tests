@@ -1,5 +1,8 @@
 import test_tabs { BrowserTab, css, open_tab, role }
-import ../pages { open_solo, open_with, totals }
+import ../pages {
+  fallbacks, fill_flight, only_solo, open_solo, open_with, take_off, the_nine, totals, verdicts,
+}
+import ../rules/fixtures { flown }
 
 with test_tabs
 
@@ -16,25 +19,139 @@ fn pencilled(tab: BrowserTab) -> List<Text> {
   tab.texts(css(".pencil-card .trip"))
 }
 
-test "an export has the logged flights and no pencilled ones, and importing it changes nothing" {
-  tab = open_with()
-  tab.click("Pencil in the season")
-  tab.click("Logbook")
+fn export_text(tab: BrowserTab) -> Text {
+  tab.click(role(:tab, "Logbook"))
   tab.click("Export")
-  file = tab.downloads()[0]
-  expect file.name == "logbook-2027-03-01.csv"
-  expect file.text().lines()[1..] == [
-    "2026-08-15,100,Aerotow,no,",
-    "2026-12-20,7,Winch,no,",
-    "2027-01-30,20,Winch,yes,",
-    "2027-02-13,8,Winch,no,",
+  tab.downloads()[tab.downloads().size - 1].text()
+}
+
+// Opens another browser, with the same rules as `open_solo` and no flights.
+fn open_phone() -> BrowserTab {
+  open_with(privileges: only_solo, flights: [], browser: "phone")
+}
+
+test "an export has the logged and pencilled flights in order, and importing it changes nothing" {
+  tab = open_with(pencilled: [
+    flown("2027-04-03", minutes: 30, launch: :aerotow, role: :dual),
+    flown("2027-03-01"),
+    flown("2027-02-01"),
+  ])
+  text = export_text(tab)
+  expect tab.has_text(css(".transfer"), "Your pencilled flights go along.")
+  expect tab.downloads()[0].name == "logbook-2027-03-01.csv"
+  expect text.lines()[0].ends_with("date,length,launch,instructor,note,pencilled")
+  expect text.lines()[1..] == [
+    "2026-08-15,100,Aerotow,no,,no",
+    "2026-12-20,7,Winch,no,,no",
+    "2027-01-30,20,Winch,yes,,no",
+    "2027-02-01,10,Winch,no,,yes",
+    "2027-02-13,8,Winch,no,,no",
+    "2027-03-01,10,Winch,no,,yes",
+    "2027-04-03,30,Aerotow,yes,,yes",
   ]
-  import_text(tab, file.text())
+  import_text(tab, text)
   expect tab.has_text(
     css(".toast"),
-    "Logged 0 flights, pencilled in 0 and skipped 4 that you had already.",
+    "Logged 0 flights, pencilled in 0 and skipped 7 that you had already.",
   )
-  expect totals(tab)[0] == "All flights 2 h 15 min 4 launches"
+  expect totals(tab)[0] == "All flights 2 h 15 min 4 launches" and export_text(tab) == text
+}
+
+test "the season goes to another browser, and a later import brings back just what's missing" {
+  text = export_text(open_solo(pencilled: the_nine))
+  rows = text.lines()[1..]
+  expect rows.size == 12
+    and rows[0].starts_with("2027-02-06")
+    and rows[11].starts_with("2027-09-05")
+
+  phone = open_phone()
+  import_text(phone, text)
+  expect phone.has_text(css(".toast"), "Logged 3 flights, pencilled in 9 and skipped 0 ")
+  for _ in 0..2 {
+    phone.click(role(:tab, "Outlook"))
+    expect verdicts(phone) == ["Lapses May 7, in 67 days"]
+    expect phone.has_text(css(".season-card .lead"), "You need no more flights")
+    expect fallbacks(phone, ".pencil-card") == [
+      "Fallback for Apr 18: Sun, May 2",
+      "Fallback for Jun 27: Sun, Jul 11",
+      "Fallback for Sep 5: Sun, Sep 19",
+    ]
+    phone.reload()
+  }
+
+  import_text(phone, text)
+  expect phone.has_text(css(".toast"), "Logged 0 flights, pencilled in 0 and skipped 12 ")
+
+  nine = pencilled(phone)
+  phone.click(css(".pencil-card li:nth-child(4) [aria-label^=Rub]"))
+  phone.click(css(".pencil-card li:nth-child(1) [aria-label^=Change]"))
+  phone.type("Note", "Ask for the K21")
+  phone.click("Save")
+  import_text(phone, text)
+  expect phone.has_text(
+    css(".toast", showing: "skipped 11"),
+    "Logged 0 flights, pencilled in 1 and skipped 11 ",
+  )
+  expect pencilled(phone) == ["{nine[0]} Ask for the K21"] + nine[1..]
+}
+
+test "flights that aren't counted go along, and are pencilled in even on a day off" {
+  tab = open_solo(pencilled: the_nine)
+  take_off(tab, "2027-04-18", "2027-04-18")
+  nine = pencilled(tab)
+  text = export_text(tab)
+  expect text.lines()[1..].size == 12
+
+  tab.click(role(:tab, "Outlook"))
+  tab.click("Rub out all")
+  tab.click("Rub them out")
+  expect pencilled(tab) == []
+  import_text(tab, text)
+  expect pencilled(tab) == nine and tab.count(css(".pencil-card .warning")) == 9
+
+  tab.click("Club rules")
+  tab.click("Delete Apr 18")
+  expect pencilled(tab).size == 9 and tab.count(css(".pencil-card .warning")) == 0
+}
+
+test "a pencilled flight keeps its exact note, and the sample stays" {
+  note = `Spins, then "the ridge"`
+  desk = open_tab("/")
+  desk.click("Pencil in a flight")
+  fill_flight(desk, "2027-03-06", "20")
+  desk.click("An instructor will be aboard")
+  desk.type("Note", note)
+  desk.click("Save")
+  text = export_text(desk)
+  expect text.lines()[1..] == [`2027-03-06,20,Winch,yes,"Spins, then ""the ridge""",yes`]
+
+  phone = open_tab("/", browser: "phone")
+  import_text(phone, text)
+  expect pencilled(phone) == ["Sat, Mar 6 1 winch launch with an instructor, 20 min {note}"]
+  expect totals(phone)[0] == "All flights 16 h 3 min 19 launches"
+}
+
+test "a pencilled flight that's imported on or after its day stays out of the totals" {
+  text = export_text(open_solo(pencilled: [flown("2027-02-28"), flown("2027-03-01")]))
+  phone = open_phone()
+  import_text(phone, text)
+  expect phone.has_text(css(".toast"), "Logged 3 flights, pencilled in 2 and skipped 0 ")
+  expect totals(phone)[0] == "All flights 30 min 3 launches"
+  expect pencilled(phone) == [
+    "Sun, Feb 28 1 solo winch launch, 10 min Did you fly it? It doesn’t count until you log it. Log",
+    "Mon, Mar 1 1 solo winch launch, 10 min Log",
+  ]
+  expect verdicts(phone) == ["Lapses May 7, in 67 days"]
+}
+
+test "an export from before there was a column for pencilled flights still imports" {
+  phone = open_phone()
+  import_text(
+    phone,
+    "\u{feff}{header}2027-02-06,10,Winch,no,'=K8\r\n2027-03-01,80,Aerotow,yes,\r\n",
+  )
+  expect phone.texts(css("tbody tr"))
+    == ["Mar 1, 2027 1 h 20 min Aerotow With instructor", "Feb 6, 2027 10 min Winch Solo =K8"]
 }
 
 test "the sample is never exported, and imported flights take its place" {
