@@ -131,7 +131,7 @@ fn bad_row(reader: csv.Reader, problem: Str) -> BadSheet {
 // Logs or pencils in the flights that she doesn't have already. Importing a file twice would
 // otherwise double her launches. A flight that it logs also takes the sample's place.
 pub fn add_lines(edit book: Logbook, lines: [Line], today: Day) -> Imported {
-  spec own = (old book.logged).filter(entry => not entry.is_sample)
+  spec own = own_logged(old book)
   spec had = old book.pencilled
 
   // No sheet is refused, her own flights stay as they were, and the figures say what was done.
@@ -149,17 +149,35 @@ pub fn add_lines(edit book: Logbook, lines: [Line], today: Day) -> Imported {
 
   // She ends up with each flight as often as the logbook or the sheet had it, whichever is more.
   claim every flight: Flight {
-    times_kept(book, flight)
-      == max(times_kept(old book, flight), lines.count(it => it.flight == flight))
+    times_logged(book, flight) + times_pencilled(book, flight) == max(
+      times_logged(old book, flight) + times_pencilled(old book, flight),
+      lines.count(it => it.flight == flight),
+    )
   }
 
-  // No note is doubled or made up, so a backup brings back just what she had lost. And only a line
-  // that was flown is logged.
-  claim every it: Noted {
-    book.logged.count(entry => not entry.is_sample and noted(entry) == it) <= max(
-      own.count(entry => noted(entry) == it),
-      lines.count(line => line.is_flown(today) and line.noted() == it),
-    )
+  // So if she has them all, nothing changes.
+  claim if every flight: Flight {
+    lines.count(it => it.flight == flight)
+      <= times_logged(old book, flight) + times_pencilled(old book, flight)
+  } {
+    book.logged == old book.logged and book.pencilled == had
+  }
+
+  // No imagined flight gets into her totals, and no flown one is left in pencil.
+  claim every flight: Flight {
+    flown = lines.count(it => it.flight == flight and flight.day <= today and not it.is_pencilled)
+    imagined = lines.count(it => it.flight == flight and (flight.day > today or it.is_pencilled))
+    times_logged(book, flight) <= max(times_logged(old book, flight), flown)
+      and times_pencilled(book, flight) <= max(times_pencilled(old book, flight), imagined)
+  }
+
+  // And no note is doubled or made up, so a backup brings back just what she had lost.
+  claim every one: Noted {
+    in_sheet = lines.count(it => it.noted() == one)
+    own_logged(book).count(it => noted(it) == one)
+        <= max(own.count(it => noted(it) == one), in_sheet)
+      and book.pencilled.count(it => noted(it) == one)
+        <= max(had.count(it => noted(it) == one), in_sheet)
   }
 
   flown = lines.filter(it => it.is_flown(today)).map(it => it.noted())
@@ -172,9 +190,72 @@ pub fn add_lines(edit book: Logbook, lines: [Line], today: Day) -> Imported {
   // since she may have logged a flight in one browser that's still pencilled in the other.
   to_log = without(without(flown, logged), without(pencilled, imagined))
   to_pencil = without(without(imagined, pencilled), without(logged, flown))
+  prove every line in to_log { line.flight.day <= today } by {
+    prove to_log.count(it => it == line) > 0
+    prove flown.count(it => it == line) > 0
+  }
 
-  for line in to_log { book.log(line.flight, line.note, today) }
-  for line in to_pencil { book.add_pencilled(line.flight, line.note) }
+  log_all(edit book, to_log, today)
+  spec after_logging = own_logged(book)
+  pencil_all(edit book, to_pencil)
+  prove own_logged(book) == after_logging
+
+  prove every flight: Flight { times(logged, flight) == times_logged(old book, flight) }
+  prove every flight: Flight {
+    times(pencilled, flight) == times_pencilled(old book, flight)
+  }
+
+  prove every flight: Flight {
+    times(flown, flight)
+      == lines.count(it => it.flight == flight and flight.day <= today and not it.is_pencilled)
+  }
+
+  prove every flight: Flight {
+    times(imagined, flight)
+      == lines.count(it => it.flight == flight and (flight.day > today or it.is_pencilled))
+  }
+
+  prove every flight: Flight {
+    times(flown, flight) + times(imagined, flight) == lines.count(it => it.flight == flight)
+  }
+
+  prove to_log.is_empty() or book.logged.all(it => not it.is_sample)
+  prove every flight: Flight {
+    times_logged(book, flight) == times(logged, flight) + times(to_log, flight)
+  }
+
+  prove every flight: Flight {
+    times_pencilled(book, flight) == times(pencilled, flight) + times(to_pencil, flight)
+  }
+
+  prove to_log.is_empty() or times(to_log, to_log[0].flight) > 0
+  prove to_pencil.is_empty() or times(to_pencil, to_pencil[0].flight) > 0
+  prove every one: Noted {
+    flown.count(it => it == one) == lines.count(it => it.is_flown(today) and it.noted() == one)
+  }
+
+  prove every one: Noted {
+    imagined.count(it => it == one)
+      == lines.count(it => not it.is_flown(today) and it.noted() == one)
+  }
+
+  prove every one: Noted {
+    flown.count(it => it == one) + imagined.count(it => it == one)
+      == lines.count(it => it.noted() == one)
+  }
+
+  prove every one: Noted {
+    logged.count(it => it == one) == own.count(it => noted(it) == one)
+  }
+
+  prove every one: Noted {
+    pencilled.count(it => it == one) == had.count(it => noted(it) == one)
+  }
+
+  prove every one: Noted {
+    own_logged(book).count(it => noted(it) == one)
+      == logged.count(it => it == one) + to_log.count(it => it == one)
+  }
 
   Imported {
     logged: to_log.size,
@@ -183,10 +264,79 @@ pub fn add_lines(edit book: Logbook, lines: [Line], today: Day) -> Imported {
   }
 }
 
-// Counts her own flights that are like this one, logged or pencilled.
-spec fn times_kept(book: Logbook, flight: Flight) -> Int {
-  book.logged.count(entry => not entry.is_sample and entry.flight == flight)
-    + book.pencilled.count(entry => entry.flight == flight)
+// Importing a sheet a second time changes nothing, even on another day.
+pub proof fn a_second_import_adds_nothing(
+  book: Logbook,
+  lines: List<Line>,
+  today: Day,
+  later: Day,
+) {
+  spec once = after_import(book, lines, today)
+  spec twice = after_import(once, lines, later)
+  claim twice.logged == once.logged and twice.pencilled == once.pencilled
+}
+
+spec fn after_import(book: Logbook, lines: List<Line>, today: Day) -> Logbook {
+  var after = book
+  _ = add_lines(edit after, lines, today) catch _ { return book }
+  after
+}
+
+fn log_all(edit book: Logbook, lines: [Noted], today: Day) {
+  spec own = own_logged(old book)
+  claim if every line in lines { line.flight.day <= today } { succeeds }
+  claim book.pencilled == old book.pencilled
+  claim if lines.is_empty() { book.logged == old book.logged }
+  claim if succeeds and not lines.is_empty() { book.logged.all(it => not it.is_sample) }
+  claim if succeeds { is_extended(own, lines, own_logged(book)) }
+
+  for at, line in lines {
+    invariant book.pencilled == old book.pencilled
+    invariant if at == 0 {
+      book.logged == old book.logged
+    } else {
+      book.logged.all(it => not it.is_sample) and is_extended(own, lines[..at], book.logged)
+    }
+
+    book.log(line.flight, line.note, today)
+  }
+}
+
+fn pencil_all(edit book: Logbook, lines: [Noted]) {
+  claim book.logged == old book.logged
+  claim is_extended(old book.pencilled, lines, book.pencilled)
+
+  for at, line in lines {
+    invariant is_extended(old book.pencilled, lines[..at], book.pencilled)
+
+    book.add_pencilled(line.flight, line.note)
+  }
+}
+
+// The lines have gone at the end.
+spec fn is_extended(before: [Entry], lines: [Noted], after: [Entry]) -> Bool {
+  after.size == before.size + lines.size
+    and after[..before.size] == before
+    and (every flight: Flight {
+      after.count(it => it.flight == flight)
+        == before.count(it => it.flight == flight) + times(lines, flight)
+    })
+    and every one: Noted {
+      after.count(it => noted(it) == one)
+        == before.count(it => noted(it) == one) + lines.count(it => it == one)
+    }
+}
+
+spec fn times(lines: [Noted], flight: Flight) -> Int { lines.count(it => it.flight == flight) }
+
+spec fn own_logged(book: Logbook) -> [Entry] { book.logged.filter(entry => not entry.is_sample) }
+
+spec fn times_logged(book: Logbook, flight: Flight) -> Int {
+  own_logged(book).count(entry => entry.flight == flight)
+}
+
+spec fn times_pencilled(book: Logbook, flight: Flight) -> Int {
+  book.pencilled.count(entry => entry.flight == flight)
 }
 
 // A known flight accounts for a line with its own note if there is one, and otherwise for any line
