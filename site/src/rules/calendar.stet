@@ -112,6 +112,7 @@ pub fn Period.reach(self, day: Int) -> Int {
     if @drop_day(middle) > day { high = middle } else { low = middle + 1 }
   }
 
+  // The search may halve the days, since flights drop out in the order that they were flown.
   prove every flown: Day { (flown >= low) == (@drop_day(flown) > day) } by {
     if flown >= low {
       a_later_flight_never_drops_out_sooner(self, low, flown)

@@ -163,7 +163,7 @@ pub fn add_lines(edit book: Logbook, lines: [Line], today: Day) -> Imported {
     book.logged == old book.logged and book.pencilled == had
   }
 
-  // No imagined flight gets into her totals, and no flown one is left in pencil.
+  // No imagined flight gets into her totals, and no line that was flown is pencilled in.
   claim every flight: Flight {
     flown = lines.count(it => it.flight == flight and flight.day <= today and not it.is_pencilled)
     imagined = lines.count(it => it.flight == flight and (flight.day > today or it.is_pencilled))
@@ -190,55 +190,24 @@ pub fn add_lines(edit book: Logbook, lines: [Line], today: Day) -> Imported {
   // since she may have logged a flight in one browser that's still pencilled in the other.
   to_log = without(without(flown, logged), without(pencilled, imagined))
   to_pencil = without(without(imagined, pencilled), without(logged, flown))
+
+  // Each line to log is a flown one, so logging can't refuse it.
   prove every line in to_log { line.flight.day <= today } by {
     prove to_log.count(it => it == line) > 0
     prove flown.count(it => it == line) > 0
   }
 
   log_all(edit book, to_log, today)
-  spec after_logging = own_logged(book)
   pencil_all(edit book, to_pencil)
-  prove own_logged(book) == after_logging
 
+  // These tie the lists that were matched to the sheet and the logbook that the claims count.
   prove every flight: Flight { times(logged, flight) == times_logged(old book, flight) }
-  prove every flight: Flight {
-    times(pencilled, flight) == times_pencilled(old book, flight)
-  }
-
-  prove every flight: Flight {
-    times(flown, flight)
-      == lines.count(it => it.flight == flight and flight.day <= today and not it.is_pencilled)
-  }
-
-  prove every flight: Flight {
-    times(imagined, flight)
-      == lines.count(it => it.flight == flight and (flight.day > today or it.is_pencilled))
-  }
-
   prove every flight: Flight {
     times(flown, flight) + times(imagined, flight) == lines.count(it => it.flight == flight)
   }
 
-  prove to_log.is_empty() or book.logged.all(it => not it.is_sample)
-  prove every flight: Flight {
-    times_logged(book, flight) == times(logged, flight) + times(to_log, flight)
-  }
-
-  prove every flight: Flight {
-    times_pencilled(book, flight) == times(pencilled, flight) + times(to_pencil, flight)
-  }
-
   prove to_log.is_empty() or times(to_log, to_log[0].flight) > 0
   prove to_pencil.is_empty() or times(to_pencil, to_pencil[0].flight) > 0
-  prove every one: Noted {
-    flown.count(it => it == one) == lines.count(it => it.is_flown(today) and it.noted() == one)
-  }
-
-  prove every one: Noted {
-    imagined.count(it => it == one)
-      == lines.count(it => not it.is_flown(today) and it.noted() == one)
-  }
-
   prove every one: Noted {
     flown.count(it => it == one) + imagined.count(it => it == one)
       == lines.count(it => it.noted() == one)
@@ -250,11 +219,6 @@ pub fn add_lines(edit book: Logbook, lines: [Line], today: Day) -> Imported {
 
   prove every one: Noted {
     pencilled.count(it => it == one) == had.count(it => noted(it) == one)
-  }
-
-  prove every one: Noted {
-    own_logged(book).count(it => noted(it) == one)
-      == logged.count(it => it == one) + to_log.count(it => it == one)
   }
 
   Imported {
@@ -306,11 +270,7 @@ fn pencil_all(edit book: Logbook, lines: [Noted]) {
   claim book.logged == old book.logged
   claim is_extended(old book.pencilled, lines, book.pencilled)
 
-  for at, line in lines {
-    invariant is_extended(old book.pencilled, lines[..at], book.pencilled)
-
-    book.add_pencilled(line.flight, line.note)
-  }
+  for line in lines { book.add_pencilled(line.flight, line.note) }
 }
 
 // The lines have gone at the end.

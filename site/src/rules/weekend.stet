@@ -151,6 +151,7 @@ fn window(condition: Condition, weekend: Span, days_off: [Span], today: Day) -> 
 
   // No earlier day would do, since an earlier flight drops out no later.
   prove every day in today..first { condition.period.drop_day(day) <= weekend.last } by {
+    // The loop stopped at the day before `first`, which drops out too soon.
     a_later_flight_never_drops_out_sooner(condition.period, day, first - 1)
   }
 
