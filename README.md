@@ -71,6 +71,7 @@ The brief left these open. Check them against your club's wording.
 - **The export has no club rules,** days off or sample flights.
 - **An import only adds.** A flight that you've logged on your phone stays pencilled at your desk until you log it there too. If you changed its date, length, launch or instructor, it's another flight, and you get both.
 - **Rubbing out a pencilled flight has no Undo.**
+- **Thousands of pencilled flights slow the Outlook,** which works out each day's fallback. It takes about a second to draw with 500, and 12 seconds with 2,000.
 
 ## What's proved
 
@@ -82,7 +83,8 @@ The definitions are in site/src/rules/privilege.stet, and follow rules 1 and 2. 
 - **Totals.** They add up exactly the logged flights dated up to today, whatever is pencilled in.
 - **The logbook.** Logging refuses a flight just when it's dated after today, or is a sample and you have your own. Otherwise it enters it once, in the place of the one that it corrects, and removes its pencilled copy. Pencilling in and rubbing out leave the logged flights alone. A flight of your own removes the sample, and neither logging, Undo nor reading a saved logbook leaves the two together. Apart from that, a change to one flight leaves those with other ids alone, and every change keeps ids distinct. That Undo never brings back an id that a pencilled flight has is only tested.
 - **Undo** puts back the flight or privilege that was deleted, unless another tab has saved it since, or it's a sample and you have your own. It changes no other, except that a flight of your own removes the sample.
-- **Imports.** A sheet with no future dates is accepted, and your own flights stay as they were. You end up with each flight as often as the logbook or the sheet had it, whichever is more, and no note is doubled or made up. Reading the sheet is only tested.
+- **Imports.** Once a sheet has been read, it's accepted, and your own flights stay as they were, logged and pencilled. You end up with each flight as often as you or the sheet had it, whichever is more, so a second import changes nothing, on any day. A row that's dated after today or marked as pencilled is never logged, and no other row is pencilled in. Neither list gets a note more often than it or the sheet had it. The sample goes just when a flight is logged. The three figures are how many were logged, pencilled in and left over. Reading the sheet is only tested, as is that a refused file changes nothing.
+- **Exports.** The rows are exactly your own logged flights and your pencilled ones, each with its note and marked as which it is, oldest first. Writing them as CSV is only tested.
 - **Club rules.** Saving or deleting a privilege keeps those with other ids, and a new one never takes another's place.
 - **Days off.** Two dates are refused just when one is missing or the last is before the first. Saving, deleting or undoing a stretch leaves the others, the privileges and your limits alone, and Undo doesn't overwrite one that another tab has saved since.
 - **Unreadable data.** The page runs its discard only after you've confirmed. Which text that removes is only tested, as are finding it, keeping it through saves and downloading it.
