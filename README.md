@@ -75,24 +75,29 @@ The brief left these open. Check them against your club's wording.
 
 ## What's proved
 
-The definitions are in site/src/rules/privilege.stet, and follow rules 1 and 2. The proofs hold for any flights and rules. All but the one on unreadable data cover the functions in site/src/rules, on calls that return, and stop where the page hands those its flights and draws their answers. No rule rests on a `tested claim`.
+The proofs are about the calculations in site/src/rules, and hold for any flights and club rules, whenever the calculation finishes. That the page hands them the right flights and date, and shows their answers rightly, is only tested. What it means to hold a privilege is defined in site/src/rules/privilege.stet, which follows rules 1 and 2. No rule rests on a `tested claim`.
 
 - **Lapses.** The lapse day is the first day, from today on, when a privilege doesn't hold. The stretches for its bars, and each day's count, are exact. So is the day that a flight drops out.
 - **Standing.** A privilege is marked as lapsed just when it doesn't hold today, and has a warning just when it holds but will lapse within 28 days. "Lapsed on" is the day after you last held it, if that's on the chart. "Next to lapse" has just those that you hold and that go soonest.
 - **No false comfort.** A privilege is marked as lapsed whenever a solo privilege that it needs is, and neither its lapse day nor its bars outlast that one's. An empty logbook gives no privilege. A flight of the wrong launch or role, or on a later day, adds nothing. Flying never costs a privilege, and waiting never brings one back.
 - **Totals.** They add up exactly the logged flights dated up to today, whatever is pencilled in.
-- **The logbook.** Logging refuses a flight just when it's dated after today, or is a sample and you have your own. Otherwise it enters it once, in the place of the one that it corrects, and removes its pencilled copy. Pencilling in and rubbing out leave the logged flights alone. A flight of your own removes the sample, and neither logging, Undo nor reading a saved logbook leaves the two together. Apart from that, a change to one flight leaves those with other ids alone, and every change keeps ids distinct. That Undo never brings back an id that a pencilled flight has is only tested.
-- **Undo** puts back the flight or privilege that was deleted, unless another tab has saved it since, or it's a sample and you have your own. It changes no other, except that a flight of your own removes the sample.
-- **Imports.** Once a sheet has been read, it's accepted, and your own flights stay as they were, logged and pencilled. You end up with each flight as often as you or the sheet had it, whichever is more, so a second import changes nothing, on any day. A row that's dated after today or marked as pencilled is never logged, and no other row is pencilled in. Neither list gets a note more often than it or the sheet had it. The sample goes just when a flight is logged. The three figures are how many were logged, pencilled in and left over. Reading the sheet is only tested, as is that a refused file changes nothing.
+- **Logging.** A flight is refused just when it's dated after today, or is a sample and you have your own. Otherwise it's entered once, and a correction takes the old one's place. Logging a pencilled flight with its own Log button rubs it out, but "Log a flight" rubs nothing out. Pencilling in and rubbing out leave the logged flights alone.
+- **The sample.** A flight of your own removes it. Neither logging, Undo nor opening a saved logbook leaves the two together. Apart from that, a change to one flight leaves the others alone. This relies on no two flights sharing an id, which is proved of every change, except that Undo's not reusing a pencilled flight's id is only tested.
+- **Undo** puts back the flight, privilege or days off that you deleted, unless another tab has saved it since, or it's a sample and you have your own.
+- **Imports.** Your own flights stay as they were, logged and pencilled. A row that's dated after today or marked as pencilled is never logged, and no other row is pencilled in. Counting logged and pencilled flights together, you end up with each as often as you or the file had it, whichever is more. So a row that you flew may be skipped for one that's only pencilled. A second import changes nothing, on any day, if you haven't changed your flights in between. No note is doubled or made up, the sample goes just when a flight is logged, and the message's three figures are right. Reading the file is only tested, as is that a refused one changes nothing.
 - **Exports.** The rows are exactly your own logged flights and your pencilled ones, each with its note and marked as which it is, oldest first. Writing them as CSV is only tested.
-- **Club rules.** Saving or deleting a privilege keeps those with other ids, and a new one never takes another's place.
-- **Days off.** Two dates are refused just when one is missing or the last is before the first. Saving, deleting or undoing a stretch leaves the others, the privileges and your limits alone, and Undo doesn't overwrite one that another tab has saved since.
-- **Unreadable data.** The page runs its discard only after you've confirmed. Which text that removes is only tested, as are finding it, keeping it through saves and downloading it.
-- **Plans.** Whatever the planner proposes is checked on every call, and that check is proved. No flight that it keeps is in the past, too late, too long, not on a flying day, on a day off, by a launch that neither you nor the rules name, or a solo that you couldn't make. Once it's pencilled in, none of its days is past your most launches, or past 8 hours (or your longest flight, if that's longer), counting every flight that's logged or pencilled. A proposal with no such flight is kept whole. Each privilege asked for that would be missed has one gap, with exactly the days that are missed, and there are no other gaps. Finding the flights is only tested.
-- **Fallbacks.** A day's fallback is the latest day that meets the four conditions above, and it has none just when no day does. After putting the day off to it, you hold each privilege that the plan is for on every day that the plan kept it, and can make every planned and counted solo in some order. You're told that you can do without a day just when dropping it makes no new gap and loses no solo. A planned day is marked as short just when it has no fallback as late as your weeks in hand. Sorting a plan's flights into days, and counting the marked ones, is only tested.
-- **Weeks in hand.** With 0, the plan is the one that flies as late as it can. With more, it's checked on every call against that plan, and gives way to it if a privilege that was asked for would gain a day of gap. That check is proved. That a plan does get its weeks in hand, and has no spare day, is only tested.
-- **Weekends.** A privilege lists just its own conditions that are short, and the solo privileges that it needs and that won't hold on both days. It lists nothing just when it holds on both. Flying a condition's amount on the days shown meets it on both days, and flying less doesn't. The days shown are all those, from today until the weekend, on which a flight would count for both days, less any days off at either end.
+- **Club rules and days off.** Saving, deleting or putting back a privilege or a stretch of days off leaves the others alone, and a new one never takes another's place. A stretch is refused just when a date is missing or it ends before it begins.
+- **Unreadable data.** The page runs its discard only after you've confirmed. This is the one proof about the page itself. Which text that removes is only tested, as are finding it, keeping it through saves and downloading it.
 - **Pencilled flights.** Each that's counted was pencilled in, and is counted once. None is in the past, on a day off, or a solo that you couldn't make. One is left out only if it's in the past, on a day off, or you couldn't make it even after all that are counted.
+- **Plans.** Every plan is checked before it's shown, and that check is proved. Finding the flights is only tested, so a plan may not be the shortest or the latest, and a better one might close a gap.
+  - Each flight is on one of your flying days, from today until the season's end or the day before the weekend, and not on a day off. None is longer than your longest flight.
+  - None is a solo that you couldn't make, provided that you fly the planned and counted pencilled flights before it.
+  - No day that it uses goes over your most launches or a day's hours, counting all that's logged or pencilled there.
+  - Its gaps are exactly the days of the season or weekend when you'd be without a privilege that you asked for.
+  - The check also keeps to your usual launch and those that the rules name. Working out which those are is only tested.
+- **Fallbacks.** A day's fallback is the latest day that fits the rule under "Days off and bad weather", and it has none just when no day does. Putting that one day off to it adds no gap to the plan's season or weekend, and leaves you able to make every planned and counted solo. You're told that you can do without a day just when dropping it alone adds no gap and loses no solo. A pencilled day is judged as if you'll fly the season's plan, and for the season only. So its fallback, or doing without it, may cost you a weekend that you pencilled it in for. A planned day is marked as short just when it has no fallback as late as your weeks in hand. Sorting a plan's flights into days, and counting the marked ones, is only tested.
+- **Weeks in hand** never add a day of gap. Each plan is checked against the one that 0 weeks would give, and gives way to it if it would, and that check is proved. That a plan gets as much in hand as it can, and has no spare day, is only tested.
+- **Weekends.** A privilege lists just its own conditions that are short, and the solo privileges that it needs and that won't hold on both days. It lists nothing just when it holds on both. Flying the amount shown, on the days shown, meets that condition on both days, and flying less doesn't. The days shown are all those, from today until the weekend, on which a flight would count for both days, less any days off at either end. Only the plan below that list checks that you may fly those flights solo, and have room for them.
 
 ## What's only tested
 
