@@ -40,3 +40,37 @@ These follow README.md or the ticket, or aren't ruled out by them, but could hur
 7. **A plan can report a gap that your limits don't force.** One privilege is 3 solo launches in 90 days, needed for solo aerotows, and another is 1 solo aerotow in 6 months. Fly on Saturdays only, and choose March 13. It gets you "partly ready", and suggests more days or launches. Three solo winch launches and then a solo aerotow on March 6 would do, as the page agrees once they're pencilled in.
 8. **A slip in a rule can stall the page on every visit,** since it opens on the Outlook. Add "300 hours solo in 12 months" to the sample, with 4 weeks in hand, and it takes about 5 seconds in Chromium. If you also fly every day, with 12 launches of at most 15 minutes, it takes about 40.
 9. **The logbook's search doesn't find a length as it's shown.** In the sample, "47 min" and "1 h 58" find nothing, and "118" finds the second.
+
+## January 8, 2027, a second look, at 2dd03f3
+
+The code hasn't changed since the review above, so its findings stand and aren't repeated. Two more bugs. I found no lost flight, no panic, and no wrong lapse day or total for the date that the page takes as today.
+
+**Tried.** The built page in Chromium: a clock that jumps as on waking, a killed browser, a tab restored by Back, full storage over midnight, five other languages, dates typed a key at a time, removing conditions in mid-edit, deleting the table's last page, "Save and add another" on a phone, 24 odd CSV files, and importing 15,000 flights twice (about 2 seconds). Plans with no weeks in hand: 3,000 generated clubs followed through their seasons, logging each planned day and planning again, and 23,000 more, most with heavy rules or long flights, dropping each flight in turn and planning again on top of the plan.
+
+"Solo" is 3 launches in 90 days, needed for every solo flight. The season and limits are the usual ones, and there are no other privileges or flights, unless a case says so.
+
+### Bugs
+
+**1. After the device has slept, the page takes an old day for today, for up to a minute.** It can say that you're current when you aren't, and log flights on the wrong day.
+
+- **Input:** Solo, and three solos logged on February 6, so it lapses on May 7. Leave the page open on Sunday, May 2, and wake the device at the airfield on Saturday, May 8. I stood in for sleep by moving Chromium's clock on six days with no time passing for its timers, and didn't try a real device.
+- **Right answer:** "You aren't current today" as soon as she looks, since Solo doesn't hold on May 8 (rule 1). "Log a flight" starts on May 8, and accepts it.
+- **What it did:** for 60 seconds it said "You're current for everything today" and "Lapses May 7, in 5 days", with no warning. A flight dated May 8 was refused with "That day hasn't come yet."
+- **The wrong date can last.** "Log a flight", opened in that minute, starts on May 2 and stays there after the headline has caught up. Three launches entered by "Save and add another" were all logged on May 2, as their messages said. Solo then lapses on July 31, where it should on August 6.
+
+**2. A plan with no weeks in hand asks for a flight that you could do without.**
+
+- **Input:** today is May 1, 2027. There's Solo, and Cross-country, which is 10 hours in 6 months and 10 launches in 6 months, not needed to fly solo. Fly on Saturdays only, with a longest flight of 5 h.
+- **Right answer:** at most 13 flights. SPEC.md asks for "the few flights", and README.md says "With no weeks in hand, no flight is spare".
+- **What it did:** it plans 14, with a gap in Cross-country from May 1 to 14. Press "Pencil in the season", and rub out the 10-minute solo on May 8. The other 13 all count, no more are planned, and the gap is the same.
+- It's rare and costs little: 39 of 26,000 clubs, each with a longest flight of 2 hours or more and a gap in its plan.
+
+### For the owner to decide
+
+README.md allows these, or doesn't rule them out. I saw each one, and the worst come first.
+
+1. **A plan can report a gap while it leaves a whole flying day unused.** Today is March 22, with Solo, a privilege of 12 hours solo in 6 months, and a longest flight of 4 h. The season's plan skips Sunday, March 28, says that you'd be without that privilege on April 1 and 2, and suggests more flying days. Pencil it in, and the page itself finds two flights on March 28 that close the gap. Planning again like that shortened the gap in about 1 club in 100. And in 1 of the 3,000 that I followed, flying a gapless plan's first day exactly gave a new plan with a gap.
+2. **The warning that the privileges are only examples goes once you change any one of them.** Log a flight and delete "Fly cross-country". The other three are still made up, and decide whether you're current, but nothing says so any more.
+3. **A length in minutes and seconds is imported as hours and minutes.** A circuit written `07:30` is logged as 7 h 30 min, and alone meets "5 hours in 12 months". The form's message shows the length that it read, but the import's doesn't.
+4. **Undo can double a flight that an import has brought back.** With Solo and two recent flights, delete one, import your backup, and press Undo within its 10 seconds. You have three launches, and are "current for everything".
+5. **Ditto marks in a hand-written file swallow a flight.** If two rows running have just `"` as their note, the second becomes part of the first one's note. A file of four flights says "Logged 3 flights" and "skipped 0". A spreadsheet would quote them safely.
