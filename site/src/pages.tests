@@ -1,7 +1,9 @@
 // Opens the page on a small club and logbook, whose figures are easy to work out by hand. A page
 // test's clock starts on Monday, March 1, 2027.
+import clock { FakeClock }
 import json
 import test_tabs { BrowserTab, css, open_tab, role }
+import time
 import ./rules/calendar { Span }
 import ./rules/club { Club }
 import ./rules/fixtures { days, flown, hours, launches, months }
@@ -9,6 +11,12 @@ import ./rules/flight { Flight }
 import ./rules/habits { Habits }
 import ./rules/logbook { Logbook }
 import ./rules/privilege { Privilege }
+
+// For a test that starts at another time, such as "2027-05-06T23:59:00Z". An open page looks at the
+// date every second, so waiting for hours is slow.
+pub fn clock_at(moment: Str) -> FakeClock {
+  FakeClock { ms: (time.parse(moment) else panic("that's not a time")).ms() }
+}
 
 pub const small_club: List<Privilege> = [
   Privilege {
