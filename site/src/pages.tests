@@ -118,6 +118,12 @@ pub fn take_off(tab: BrowserTab, first: Str, last: Str, reason: Str = "") {
   tab.click(role(:tab, "Outlook"))
 }
 
+pub fn import_text(tab: BrowserTab, text: Str) {
+  tab.click(role(:tab, "Logbook"))
+  tab.add_file("flights.csv", "text/csv", text.bytes)
+  tab.type(css("input[type=file]"), "flights.csv")
+}
+
 pub fn totals(tab: BrowserTab) -> List<Text> {
   tab.click(role(:tab, "Logbook"))
   tab.texts(css(".totals > div"))

@@ -1,18 +1,12 @@
 import test_tabs { BrowserTab, css, open_tab, role }
 import ../pages {
-  fallbacks, fill_flight, only_solo, open_solo, open_with, take_off, the_nine, totals, verdicts,
+  fallbacks, fill_flight, import_text, only_solo, open_solo, open_with, take_off, the_nine, totals, verdicts,
 }
 import ../rules/fixtures { flown }
 
 with test_tabs
 
 const header = "date,length,launch,instructor,note\r\n"
-
-fn import_text(tab: BrowserTab, text: Str) {
-  tab.click(role(:tab, "Logbook"))
-  tab.add_file("flights.csv", "text/csv", text.bytes)
-  tab.type(css("input[type=file]"), "flights.csv")
-}
 
 fn pencilled(tab: BrowserTab) -> List<Text> {
   tab.click(role(:tab, "Outlook"))
