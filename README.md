@@ -33,6 +33,7 @@ It opens on a made-up logbook and example rules. The sample flights go when you 
 9. Days off and weeks in hand never move a lapse day, a solid bar or a total. Weeks in hand never add a day of gap to the plan that 0 would give.
 10. Importing the same file a second time adds nothing, even on a later day.
 11. An import never changes or removes a flight of yours, logged or pencilled, and a refused file changes nothing.
+12. The page catches up with the date within 2 seconds of midnight, or of your device waking. A form opens on the true day and is checked against it, as is an import. One that's already open keeps its date.
 
 ### Export and import
 
@@ -104,7 +105,7 @@ The proofs are about the calculations in site/src/rules, and hold for any flight
 - **The planner.** It's judged by a separate, plain model, on generated clubs with periods of days and months, pencilled flights, days off, and goals for a season or a weekend. With no weeks in hand, no flight is spare, the check drops nothing, and there's no needless gap for a lone condition (even where a day's 8 hours run out), for a weekend with room to spare, or for one that has a launch for each need and no rule that governs solo. Its plans are short, but may not be the shortest. It may report a gap that some cleverer plan could cover, chiefly where a privilege that solo flight needs is itself kept by solo flights, or where several conditions compete for the same few days' hours. A rule that takes thousands of flights stalls the page for seconds.
 - **Finding weeks in hand.** The model finds no spare day, and agrees with every fallback and mark. The example rules get up to 4 weeks on every day, and 40 ordinary clubs get 1 or 2, given time to prepare. The planner flies early, and then tries again without the days that fell short, up to 8 times, or fewer for a plan of over 14 flights. So a cleverer plan might have fewer short days where a period is not much over twice your weeks in hand, where full days or days off leave little room for fallbacks, or where the plan already has gaps. A short day in your first few weeks usually can't be helped. A plan with short days takes several times as long to work out.
 - **What the page hands to the proved functions.** So the second half of rule 3, rule 4 for unticked privileges, rule 5 across tabs and reloads, and the first half of rule 9 rest on tests, as does the page's giving each privilege the whole club's solo privileges, and each plan your days off. site/src/imagined.tests reads the page's logged figures with and without imagined flights, days off and weeks in hand, and wiring.tests compares its lapses, plans, fallbacks and totals with the rules' own answers on 16 busy clubs.
-- **The rest of the page:** its words and drawings, its forms (including the blank "Solo flying"), saving, two tabs at once, and a logbook of 6,000 flights.
+- **The rest of the page:** its words and drawings, keeping up with the date (by making the clock jump, and not on a sleeping phone), its forms (including the blank "Solo flying"), saving, two tabs at once, and a logbook of 6,000 flights.
 - The season's dates, reading lengths and conditions, and CSV.
 
 ## The code

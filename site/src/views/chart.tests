@@ -1,5 +1,5 @@
 import test_tabs { BrowserTab, css, role, wait }
-import ../pages { open_with, small_club, verdicts }
+import ../pages { clock_at, open_with, small_club, verdicts }
 import ../rules/calendar { Span }
 import ../rules/fixtures { day, days, flown, launches, needing, span }
 
@@ -40,11 +40,12 @@ test "each bar covers just the days when its privilege holds" {
   expect drawn(tab, ".past") == [span("2027-01-01", "2027-02-28")]
 }
 
-test "a page that's left open sees a privilege lapse at midnight" {
+test "a page that's left open sees a privilege lapse at midnight"
+    with Clock = clock_at("2027-03-01T23:59:00Z") {
   tab = open_with(privileges: small_club[1..2], flights: [flown("2026-12-02"); 2])
   expect verdicts(tab) == ["Lapses Mar 2, tomorrow"]
   expect tab.is_visible("You’re current for everything today")
-  wait(15h + 1m)
+  wait(1m + 2s)
   expect verdicts(tab) == ["Lapsed on Mar 2"] and tab.is_visible("You aren’t current today")
 }
 

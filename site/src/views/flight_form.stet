@@ -26,13 +26,16 @@ data Request { purpose: Purpose, entry: Entry? }
 
 var request: Request? = none
 
-pub fn log_a_flight(pencilled: Entry? = none) {
-  @request = Request { purpose: :logging, entry: pencilled }
+pub fn log_a_flight(pencilled: Entry? = none) { open(:logging, pencilled) }
+
+pub fn correct(entry: Entry) { open(:correcting, entry) }
+
+pub fn pencil_in(entry: Entry? = none) { open(:pencilling, entry) }
+
+fn open(purpose: Purpose, entry: Entry?) {
+  clock.catch_up()
+  @request = Request { purpose, entry }
 }
-
-pub fn correct(entry: Entry) { @request = Request { purpose: :correcting, entry } }
-
-pub fn pencil_in(entry: Entry? = none) { @request = Request { purpose: :pencilling, entry } }
 
 fn close() { @request = none }
 
@@ -52,6 +55,7 @@ view FlightForm(purpose: Purpose, entry: Entry?) {
 
   // Returns false, and says why, if the form can't be saved as it is.
   fn save() -> Bool {
+    clock.catch_up()
     @problem = none
     day = @date?.day_number() else return refuse("Enter the date of the flight.")
     minutes = parse_length(@length) else return refuse(

@@ -1,5 +1,5 @@
 import test_tabs { BrowserTab, css, role, wait }
-import ../pages { fill_flight, open_with, small_club, totals, verdicts }
+import ../pages { clock_at, fill_flight, open_with, small_club, totals, verdicts }
 import ../rules/fixtures { days, flown, launches, needing }
 
 with test_tabs
@@ -80,10 +80,11 @@ test "a solo flight that she wouldn't be current for isn't counted, until it's c
   expect tab.count(css(".stick.pencilled")) == 1
 }
 
-test "once its day has gone by, a pencilled flight counts only if she logs it" {
+test "once its day has gone by, a pencilled flight counts only if she logs it"
+    with Clock = clock_at("2027-03-01T23:59:00Z") {
   tab = open_with()
   pencil(tab, "2027-03-01", "30", launch: "Aerotow")
-  wait(16h)
+  wait(2m)
   expect pencilled(tab)[2] == "Did you fly it? It doesn’t count until you log it."
   expect verdicts(tab)[2] == "Lapsed on Feb 15" and tab.count(css(".bar.pencilled")) == 0
   tab.click("Log the 30 min pencilled for Mar 1")

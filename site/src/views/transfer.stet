@@ -28,6 +28,7 @@ pub view Transfer() {
 }
 
 fn export_file() {
+  clock.catch_up()
   Files.download(File([write_sheet(saved.book)], "logbook-{date_of(clock.today)}.csv"))
 }
 
@@ -36,6 +37,7 @@ action import_file(file: File) {
 
   text =
     await Files.read_text(file) else return refuse("Save the file as CSV in UTF-8, and try again.")
+  clock.catch_up()
   lines = read_sheet(text) catch bad { return refuse(bad.reason) }
   done = saved.import_lines(lines) catch _ { panic("an import logs no flight before its day") }
   logged = done.logged.with_noun("flight", "flights")

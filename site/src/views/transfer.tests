@@ -1,6 +1,7 @@
 import test_tabs { BrowserTab, css, open_tab, role }
 import ../pages {
-  fallbacks, fill_flight, import_text, only_solo, open_solo, open_with, take_off, the_nine, totals, verdicts,
+  fallbacks, fill_flight, import_text, only_solo, open_solo, open_with, take_off, the_nine, totals,
+  verdicts,
 }
 import ../rules/fixtures { flown }
 

@@ -1,5 +1,5 @@
-import test_tabs { BrowserTab, css, wait }
-import ../pages { open_with }
+import test_tabs { BrowserTab, css, open_tab, wait }
+import ../pages { clock_at, open_with }
 import ../rules/fixtures { days, flown, launches, months, needing }
 import ../rules/habits { Habits }
 
@@ -93,16 +93,21 @@ test "the last weekend is the last whole one on the chart" {
     and tab.has_text(css(".legend"), "Weekend of Feb 26, 2028")
 }
 
-test "a chosen weekend that goes by gives way to the next" {
-  // With no tab open, the days until Friday evening pass at once.
-  open_with().close()
-  wait(4 * 24h + 14h)
-  tab = open_with(privileges: [needing([launches(1, days(90))])], flights: [])
-  tab.type("Weekend", "Mar 6 – Mar 7")
-  wait(2h)
-  expect listed(tab, ".lacking") == ["Needs 1 launch with no day left beforehand that would count"]
-  wait(24h)
-  expect listed(tab, ".lacking") == ["Needs 1 launch by Mar 12"]
+test "a chosen weekend that goes by gives way to the next"
+    with Clock = clock_at("2027-03-05T23:59:00Z") {
+  friday = open_with(privileges: [needing([launches(1, days(90))])], flights: [])
+  friday.type("Weekend", "Mar 6 – Mar 7")
+  wait(2m)
+  expect listed(friday, ".lacking")
+    == ["Needs 1 launch with no day left beforehand that would count"]
+
+  // With no tab open, the hours until Saturday night pass at once.
+  friday.close()
+  wait(24h - 2m)
+  saturday = open_tab("/")
+  saturday.type("Weekend", "Mar 6 – Mar 7")
+  wait(2m)
+  expect listed(saturday, ".lacking") == ["Needs 1 launch by Mar 12"]
 }
 
 test "a plan doesn't get round her lapsed launches with one that her club may not have" {
