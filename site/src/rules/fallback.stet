@@ -25,7 +25,7 @@ pub spec fn can_put_off(pilot: Pilot, goal: Goal, plan: Plan, day: Day, to: Day)
     and every other: Int { not is_loss(pilot, goal, imagined, after, other) }
 }
 
-spec fn moved(imagined: [Flight], day: Day, to: Day) -> [Flight] {
+pub spec fn moved(imagined: [Flight], day: Day, to: Day) -> [Flight] {
   imagined.filter(it => it.day == day).map(it => Flight { ..it, day: to })
 }
 

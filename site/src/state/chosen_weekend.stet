@@ -1,4 +1,5 @@
 // The weekend that she's asking about, and what it would take.
+import ../rules/advice { Course }
 import ../rules/calendar { Day }
 import ../rules/fallback { planned_days }
 import ../rules/plan { Goal, Pilot }
@@ -33,6 +34,7 @@ live pilot = Pilot { ..outlook.pilot, intended: @intended }
 live goal = Goal { privileges: @wanted, days: @days, fly_by: @days.first - 1 }
 pub live plan = plan_for_weather(@pilot, @goal)
 pub live planned = planned_days(@pilot, @goal, @plan)
+pub live course = Course { pilot: @pilot, goal: @goal, plan: @plan }
 
 // Chooses the weekend whose Saturday is nearest.
 pub fn choose(day: Day) { @choice = day }

@@ -1,4 +1,5 @@
 // What follows from the logbook and the rules. Nothing here is saved.
+import ../rules/advice { Course }
 import ../rules/calendar { Span, date_of, later }
 import ../rules/fallback { planned_days }
 import ../rules/pencil { countable, in_flying_order }
@@ -47,7 +48,7 @@ pub live pilot = Pilot {
   today: clock.today,
 }
 
-pub live season_goal = Goal {
+live season_goal = Goal {
   privileges: saved.privileges,
   days: @rest_of_season,
   fly_by: @season.last,
@@ -55,3 +56,4 @@ pub live season_goal = Goal {
 
 pub live season_plan = plan_for_weather(@pilot, @season_goal)
 pub live planned = planned_days(@pilot, @season_goal, @season_plan)
+pub live course = Course { pilot: @pilot, goal: @season_goal, plan: @season_plan }

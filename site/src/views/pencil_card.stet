@@ -1,10 +1,11 @@
 // The flights that she only imagines so far.
 import icons { Icon }
 import widgets/dialog
+import ../rules/advice { advice }
 import ../rules/calendar { Day }
 import ../rules/days_off { is_off }
-import ../rules/fallback { can_do_without, fallback }
 import ../rules/logbook { Entry }
+import ../state/chosen_weekend
 import ../state/clock
 import ../state/outlook
 import ../state/saved
@@ -89,16 +90,11 @@ view Pencilled(entry: Entry) {
 }
 
 view Fallback(day: Day) {
-  live is_spare = can_do_without(outlook.pilot, outlook.season_goal, outlook.season_plan, day)
-  live latest = fallback(outlook.pilot, outlook.season_goal, outlook.season_plan, day)
-
   <p class="fallback">
-    if @is_spare {
-      "You can do without {dates.short(day)}."
-    } else if @latest is some(later) {
-      "Fallback for {dates.short(day)}: {dates.with_weekday(later)}"
-    } else {
-      "No fallback for {dates.short(day)}"
+    match advice(outlook.course, chosen_weekend.course, day) {
+      :do_without => "You can do without {dates.short(day)}."
+      :put_off(to) => "Fallback for {dates.short(day)}: {dates.with_weekday(to)}"
+      :no_fallback => "No fallback for {dates.short(day)}"
     }
   </p>
 }
