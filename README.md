@@ -29,7 +29,7 @@ It opens on a made-up logbook and example rules. The sample flights go when you 
 5. No made-up flight counts beside one of your own. Neither Undo nor another tab brings one back beside yours, and a logbook that was saved with both opens without the sample. A sample flight that you correct is still a sample.
 6. Saved data that can't be read is never lost without your say. On every visit, each such logbook or set of rules has a warning, from which you can download its exact text, or discard it after confirming. That touches nothing that you've saved since.
 7. Nothing counts on an imagined flight on a day off. No plan flies on one, and a flight that's pencilled on one isn't counted, nor are the solos that relied on it. Privileges are still wanted on those days, and a flight that you log on one counts.
-8. A fallback always works: putting off that one day to it never costs you a privilege that the plan kept, or has you fly solo when you may not.
+8. A fallback always works: putting off that one day to it never costs you a privilege that the plan kept, or has you fly solo when you may not. Following a pencilled day's advice never costs you one that the season's or the chosen weekend's plan kept.
 9. Days off and weeks in hand never move a lapse day, a solid bar or a total. Weeks in hand never add a day of gap to the plan that 0 would give.
 10. Importing the same file a second time adds nothing, even on a later day.
 11. An import never changes or removes a flight of yours, logged or pencilled, and a refused file changes nothing.
@@ -46,7 +46,8 @@ It opens on a made-up logbook and example rules. The sample flights go when you 
 
 - **Days off** come in stretches, which include their first and last days and may overlap. One with a missing date, or that ends before it begins, is refused. The days shown for a weekend's need leave out days off at either end.
 - **A day's fallback** is the latest flying day, not a day off, to which all its planned and counted pencilled flights could be put off together, with all others left in place. The day that they move to stays within your launches and hours, you could still make every solo in some order, and no privilege that the plan is for gains a day of gap. It's no later than the season's end, or for a weekend's plan, before that weekend.
-- **A pencilled day** is judged with the season's plan. If all its flights could be dropped with no new gap and no solo lost, it says that you can do without it instead.
+- **A pencilled day** is judged with the season's plan and with the chosen weekend's, and the list says which weekend that is. Its fallback has to fit the rule above for each. Flights that are put off to the weekend or later are no help to it, so it has to be able to do without them. A day that only the weekend needs may have a fallback after the season's end. If both plans could lose all its flights with no new gap and no solo lost, it says that you can do without it instead.
+- **The chosen weekend** is the one that the Outlook shows. Picking one, changing a tick or pencilling in for it chooses it, and your choice and its ticks are saved, for every tab. On its Sunday the page moves on to the next weekend. From Monday both are forgotten, and it offers the season's first weekend that leaves you a week to prepare.
 - **With 1 to 4 weeks in hand,** both plans fly early enough that each of their days has a fallback at least that many weeks later. That may take more flights, but never a day that you could do without, and pencilled flights aren't moved or backed up. A planned day that falls short is marked, and counted in the plan's summary. It starts at 0.
 - **Where a plan can't have all your weeks,** it has as few days as it can with under a week in hand, and then as much in hand as it can on average. It may use an instructor where a solo would have lapsed by its fallback.
 
@@ -68,6 +69,7 @@ The brief left these open. Check them against your club's wording.
 - **A period under about twice your weeks in hand can't have them all,** since a planned day that you could do without is a spare. With 1 launch in 30 days and 2 weeks in hand, the plan doesn't fly every fortnight. It flies every three weeks, with one week in hand, and marks those days as short.
 - **A fallback allows for one lost day at a time.** Two days may share a fallback, or each count on the other being flown.
 - **A fallback protects only what its plan is for.** A weekend's may let a privilege lapse before that weekend, and the season's before the season. Neither protects a pencilled solo that isn't counted.
+- **A pencilled day's advice protects only one weekend,** the one that's chosen now. If you pencil in for one and then choose another, it may cost you the first.
 - **A gap names only its first three stretches,** and counts the rest, which show as breaks in the hatched bar.
 - **The export has no club rules,** days off or sample flights.
 - **An import only adds.** A flight that you've logged on your phone stays pencilled at your desk until you log it there too. If you changed its date, length, launch or instructor, it's another flight, and you get both.
@@ -96,7 +98,8 @@ The proofs are about the calculations in site/src/rules, and hold for any flight
   - No day that it uses goes over your most launches or a day's hours, counting all that's logged or pencilled there.
   - Its gaps are exactly the days of the season or weekend when you'd be without a privilege that you asked for.
   - The check also keeps to your usual launch and those that the rules name. Working out which those are is only tested.
-- **Fallbacks.** A day's fallback is the latest day that fits the rule under "Days off and bad weather", and it has none just when no day does. Putting that one day off to it adds no gap to the plan's season or weekend, and leaves you able to make every planned and counted solo. You're told that you can do without a day just when dropping it alone adds no gap and loses no solo. A pencilled day is judged as if you'll fly the season's plan, and for the season only. So its fallback, or doing without it, may cost you a weekend that you pencilled it in for. A planned day is marked as short just when it has no fallback as late as your weeks in hand. Sorting a plan's flights into days, and counting the marked ones, is only tested.
+- **Fallbacks.** A day's fallback is the latest day that fits the rule under "Days off and bad weather", and it has none just when no day does. Putting that one day off to it adds no gap to the plan's season or weekend, and leaves you able to make every planned and counted solo. A planned day is marked as short just when it has no fallback as late as your weeks in hand. Sorting a plan's flights into days, and counting the marked ones, is only tested.
+- **A pencilled day's advice.** You're told that you can do without it just when dropping it alone adds no gap and loses no solo, with either plan. Otherwise its fallback is the latest day that suits both, and it has none just when no day does. Following the advice costs neither plan a day of a privilege that it's for, or a solo. Each is judged as if you'll fly that plan and not the other. That the page hands it the weekend and ticks that you chose, and saves those, is only tested.
 - **Weeks in hand** never add a day of gap. Each plan is checked against the one that 0 weeks would give, and gives way to it if it would, and that check is proved. That a plan gets as much in hand as it can, and has no spare day, is only tested.
 - **Weekends.** A privilege lists just its own conditions that are short, and the solo privileges that it needs and that won't hold on both days. It lists nothing just when it holds on both. Flying the amount shown, on the days shown, meets that condition on both days, and flying less doesn't. The days shown are all those, from today until the weekend, on which a flight would count for both days, less any days off at either end. Only the plan below that list checks that you may fly those flights solo, and have room for them.
 
@@ -110,6 +113,6 @@ The proofs are about the calculations in site/src/rules, and hold for any flight
 
 ## The code
 
-site/src/rules has plain functions and their claims. site/src/state has what's saved and what follows from it, and site/src/views draws it. The planner is search.stet and tidy.stet, working on a draft.stet, and its check is plan.stet. weather.stet runs it for your weeks in hand, and judges each try by fallback.stet.
+site/src/rules has plain functions and their claims. site/src/state has what's saved and what follows from it, and site/src/views draws it. The planner is search.stet and tidy.stet, working on a draft.stet, and its check is plan.stet. weather.stet runs it for your weeks in hand, and judges each try by fallback.stet. advice.stet judges a pencilled day by both plans.
 
 It uses Stet's look, data table, dialogs, toasts, tabs, tooltips, icons and file button. The chart is drawn by hand, as there's no part for one. Days off are a plain list like the privileges, as they have no columns to sort or search. It leaves extra/undo, whose steps are whole copies and would erase another tab's work, so Undo puts back just the one thing that was deleted.

@@ -5,8 +5,9 @@ import locale { Weekday }
 import random
 import test_tabs { BrowserTab, css }
 import ./pages { fallbacks, open_with, totals, verdicts }
+import ./rules/advice { Course, advice }
 import ./rules/calendar { Day, Span, date_of }
-import ./rules/fallback { can_do_without, fallback }
+import ./rules/fallback { fallback }
 import ./rules/fixtures { day, days, hours, launches, months, needing, span }
 import ./rules/flight { Flight, Launch, Role, not_among, trips }
 import ./rules/habits { Habits, Season }
@@ -150,24 +151,23 @@ test "the page shows what its rules give for her own flights, club and choices" 
   goal = Goal { privileges, days: rest_of_season, fly_by: rest_of_season.last }
   expect_plan(tab, ".season-card", pilot, goal)
 
-  plan = plan_for_weather(pilot, goal)
-  expect fallbacks(tab, ".pencil-card").map(without_weekday)
-    == trips(counted).map(trip => if can_do_without(pilot, goal, plan, trip.day) {
-      "You can do without {short(trip.day)}."
-    } else {
-      fallback(pilot, goal, plan, trip.day).map(short) else "No fallback for {short(trip.day)}"
-    })
+  early = Pilot { ..pilot, intended: counted.filter(it => it.day < saturday) }
+  ticked = Goal {
+    privileges: privileges.filter(it => it != unticked),
+    days: Span { first: saturday, last: saturday + 1 },
+    fly_by: saturday - 1,
+  }
 
-  expect_plan(
-    tab,
-    ".weekend-card",
-    Pilot { ..pilot, intended: counted.filter(it => it.day < saturday) },
-    Goal {
-      privileges: privileges.filter(it => it != unticked),
-      days: Span { first: saturday, last: saturday + 1 },
-      fly_by: saturday - 1,
-    },
-  )
+  expect_plan(tab, ".weekend-card", early, ticked)
+
+  for_season = Course { pilot, goal, plan: plan_for_weather(pilot, goal) }
+  for_weekend = Course { pilot: early, goal: ticked, plan: plan_for_weather(early, ticked) }
+  expect fallbacks(tab, ".pencil-card").map(without_weekday)
+    == trips(counted).map(trip => match advice(for_season, for_weekend, trip.day) {
+      :do_without => "You can do without {short(trip.day)}."
+      :put_off(to) => short(to)
+      :no_fallback => "No fallback for {short(trip.day)}"
+    })
 
   expect totals(tab)[0] == "All flights {words.duration(flown.sum(it => it.minutes))} 14 launches"
 }

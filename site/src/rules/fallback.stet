@@ -51,46 +51,50 @@ spec fn is_latest(found: Day?, pilot: Pilot, goal: Goal, plan: Plan, day: Day) -
 pub fn fallback(pilot: Pilot, goal: Goal, plan: Plan, day: Day) -> Day? {
   claim is_latest(result, pilot, goal, plan, day)
 
-  imagined = pilot.intended + plan.flights
-  (going, staying) = (imagined.filter(it => it.day == day), imagined.filter(it => it.day != day))
-  diary = pilot.flights() + pilot.uncounted + plan.to_pencil_in
-
-  // They have to be flown by the first day that can't do without them.
-  deadline = min(goal.fly_by, first_loss(pilot, goal, imagined, day) else goal.fly_by)
-  prove every to: Day {
-    to <= deadline or not can_put_off(pilot, goal, plan, day, to)
-  } by {
-    if deadline < to <= goal.fly_by {
-      until_then_they_are_missed(pilot, goal, imagined, day, to, deadline)
-    }
-  }
-
-  for to in reverse day + 1..=deadline {
+  loss = first_loss(pilot, goal, pilot.intended + plan.flights, day)
+  for to in reverse day + 1..=goal.fly_by {
     invariant every later: Day {
       later <= to or not can_put_off(pilot, goal, plan, day, later)
     }
 
-    if not pilot.can_fly_on(to) { continue }
-    coming = going.map(it => Flight { ..it, day: to })
-    prove coming == moved(imagined, day, to)
-    if would_fit(diary, coming, to, pilot.habits)
-        and can_make_day(to, copy staying + coming, pilot.privileges, pilot.flown) {
-      prove every other: Int {
-        not is_loss(pilot, goal, imagined, staying + moved(imagined, day, to), other)
-      } by {
-        if other < to {
-          until_then_they_are_missed(pilot, goal, imagined, day, to, other)
-        } else {
-          from_then_on_they_count(pilot, goal, imagined, day, to, other)
-        }
-      }
-
-      prove can_put_off(pilot, goal, plan, day, to)
-      return to
-    }
+    if could_wait(pilot, goal, plan, day, to, loss) { return to }
   }
 
   none
+}
+
+// Returns whether a day's flights could be put off to another. `loss` is their `first_loss`.
+pub fn could_wait(pilot: Pilot, goal: Goal, plan: Plan, day: Day, to: Day, loss: Day?) -> Bool {
+  proved require is_first_loss(loss, pilot, goal, pilot.intended + plan.flights, day)
+  claim result == can_put_off(pilot, goal, plan, day, to)
+
+  if not (day < to <= goal.fly_by and pilot.can_fly_on(to)) { return false }
+
+  // They have to be flown by the first day that can't do without them.
+  if loss is some(deadline) and deadline < to {
+    proof until_then_they_are_missed(pilot, goal, pilot.intended + plan.flights, day, to, deadline)
+    return false
+  }
+
+  imagined = pilot.intended + plan.flights
+  staying = imagined.filter(it => it.day != day)
+  coming = imagined.filter(it => it.day == day).map(it => Flight { ..it, day: to })
+  prove coming == moved(imagined, day, to)
+  diary = pilot.flights() + pilot.uncounted + plan.to_pencil_in
+  if not would_fit(diary, coming, to, pilot.habits) { return false }
+  if not can_make_day(to, copy staying + coming, pilot.privileges, pilot.flown) { return false }
+
+  prove every other: Int {
+    not is_loss(pilot, goal, imagined, staying + moved(imagined, day, to), other)
+  } by {
+    if other < to {
+      until_then_they_are_missed(pilot, goal, imagined, day, to, other)
+    } else {
+      from_then_on_they_count(pilot, goal, imagined, day, to, other)
+    }
+  }
+
+  true
 }
 
 // `days_short` is how far it falls short of her weeks in hand, or 0 if it has them.
@@ -111,23 +115,31 @@ fn planned_day(pilot: Pilot, goal: Goal, plan: Plan, trip: Trip) -> PlannedDay {
   PlannedDay { trip, fallback: latest, days_short: max(0, pilot.habits.days_in_hand() - in_hand) }
 }
 
-// Returns whether all of a day's flights could be dropped, with no new gap and no solo lost.
-pub fn can_do_without(pilot: Pilot, goal: Goal, plan: Plan, day: Day) -> Bool {
-  spec imagined = pilot.intended + plan.flights
-  claim result == every other: Int {
+// All of a day's flights could be dropped, with no new gap and no solo lost.
+pub spec fn can_drop(pilot: Pilot, goal: Goal, plan: Plan, day: Day) -> Bool {
+  imagined = pilot.intended + plan.flights
+  every other: Int {
     not is_loss(pilot, goal, imagined, imagined.filter(it => it.day != day), other)
   }
+}
 
-  first_loss(pilot, goal, pilot.intended + plan.flights, day) is none
+spec fn is_first_loss(
+  found: Day?,
+  pilot: Pilot,
+  goal: Goal,
+  imagined: [Flight],
+  dropped: Day,
+) -> Bool {
+  after = imagined.filter(it => it.day != dropped)
+  (if found is some(day) { is_loss(pilot, goal, imagined, after, day) }) and every day: Int {
+    if is_loss(pilot, goal, imagined, after, day) { found is some(first) and first <= day }
+  }
 }
 
 // Returns the first day on which she would miss a day's flights, if they were dropped.
-fn first_loss(pilot: Pilot, goal: Goal, imagined: [Flight], dropped: Day) -> Day? {
+pub fn first_loss(pilot: Pilot, goal: Goal, imagined: [Flight], dropped: Day) -> Day? {
   spec after = imagined.filter(it => it.day != dropped)
-  claim if result is some(day) { is_loss(pilot, goal, imagined, after, day) }
-  claim every day: Int {
-    if is_loss(pilot, goal, imagined, after, day) { result is some(first) and first <= day }
-  }
+  claim is_first_loss(result, pilot, goal, imagined, dropped)
 
   staying = imagined.filter(it => it.day != dropped)
   var first: Day? = none

@@ -1,4 +1,4 @@
-import ./fixtures { day, days, flown, launches, needing, span }
+import ./fixtures { can_do_without, day, days, flown, launches, needing, span }
 import ./habits { Habits }
 
 // Solo lapses on May 7, unless she flies these.

@@ -1,7 +1,9 @@
 // Short ways to write days, flights and rules in tests.
 import time
 import ./calendar { Day, Period, Span }
+import ./fallback { first_loss }
 import ./flight { Flight, Launch, Minutes, Role }
+import ./plan { Goal, Pilot, Plan }
 import ./privilege { Amount, Condition, Governs, Privilege }
 
 pub fn day(text: Str) -> Day {
@@ -38,4 +40,8 @@ pub fn hours(amount: Int, period: Period, launch: Launch? = none, role: Role? = 
 
 pub fn needing(conditions: [Condition], id: Int = 1, governs: Governs = :nothing) -> Privilege {
   Privilege { id, name: "Privilege {id}", conditions, governs }
+}
+
+pub fn can_do_without(pilot: Pilot, goal: Goal, plan: Plan, dropped: Day) -> Bool {
+  first_loss(pilot, goal, pilot.intended + plan.flights, dropped) is none
 }

@@ -1,10 +1,11 @@
 // Tries the planner on small made-up clubs, and judges it by a slow, plain reading of the brief
 // that shares no code with the page.
 import time
+import ./advice { Advice, Course, advice }
 import ./calendar { Day, Period, Span }
 import ./draft { Draft }
-import ./fallback { can_do_without, fallback, planned_days }
-import ./fixtures { day }
+import ./fallback { fallback, planned_days }
+import ./fixtures { can_do_without, day }
 import ./flight { Flight, Launch, Role }
 import ./habits { Habits }
 import ./logbook { Entry }
@@ -452,22 +453,66 @@ fn loses_nothing(pilot: Pilot, goal: Goal, imagined: [Flight], after: [Flight]) 
     )
 }
 
+fn plain_can_put_off(pilot: Pilot, goal: Goal, plan: Plan, lost: Day, when: Day) -> Bool {
+  imagined = pilot.intended + plan.flights
+  after = imagined.map(it => if it.day == lost { Flight { ..it, day: when } } else { it })
+  that_day = (pilot.flights() + pilot.uncounted + plan.to_pencil_in).filter(it => it.day == when)
+    + imagined.filter(it => it.day == lost)
+  is_free(pilot, when)
+    and that_day.size <= pilot.habits.launches_a_day
+    and that_day.sum(it => it.minutes) <= max(480, pilot.habits.longest_flight)
+    and loses_nothing(pilot, goal, imagined, after)
+}
+
 // Tries each later day in turn, from the last.
 fn plain_fallback(pilot: Pilot, goal: Goal, plan: Plan, lost: Day) -> Day? {
-  imagined = pilot.intended + plan.flights
   for when in reverse lost + 1..=goal.fly_by {
-    after = imagined.map(it => if it.day == lost { Flight { ..it, day: when } } else { it })
-    that_day = (pilot.flights() + pilot.uncounted + plan.to_pencil_in).filter(it => it.day == when)
-      + imagined.filter(it => it.day == lost)
-    if is_free(pilot, when)
-        and that_day.size <= pilot.habits.launches_a_day
-        and that_day.sum(it => it.minutes) <= max(480, pilot.habits.longest_flight)
-        and loses_nothing(pilot, goal, imagined, after) {
-      return when
-    }
+    if plain_can_put_off(pilot, goal, plan, lost, when) { return when }
   }
 
   none
+}
+
+fn plain_can_drop(course: Course, lost: Day) -> Bool {
+  imagined = course.pilot.intended + course.plan.flights
+  loses_nothing(course.pilot, course.goal, imagined, imagined.filter(it => it.day != lost))
+}
+
+fn plain_advice(season: Course, weekend: Course, lost: Day) -> Advice {
+  (is_for_season, is_for_weekend) =
+    (not plain_can_drop(season, lost), not plain_can_drop(weekend, lost))
+  if not is_for_season and not is_for_weekend { return :do_without }
+  saturday = weekend.goal.days.first
+  for when in reverse lost + 1..=max(season.goal.days.last, saturday) {
+    if is_for_season and when > season.goal.days.last { continue }
+    if is_for_weekend and when >= saturday { continue }
+    if plain_can_put_off(season.pilot, season.goal, season.plan, lost, when)
+        and (when >= saturday
+          or plain_can_put_off(weekend.pilot, weekend.goal, weekend.plan, lost, when)) {
+      return :put_off(when)
+    }
+  }
+
+  :no_fallback
+}
+
+test "a pencilled day's advice is what trying it out with both plans would show" (
+  club: Club,
+  weekend_in: Days,
+) {
+  set_time_limit(120s)
+  (given, ticked) = Club { ..club, is_for_a_weekend: true, starts_in: weekend_in }.full()
+  whole = Club { ..club, is_for_a_weekend: false }.goal(given.privileges)
+
+  // She has pencilled in the weekend's plan, beside flights of her own.
+  before = with_pencilled(given, given.intended)
+  pilot = with_pencilled(given, given.intended + plan_for(before, ticked).to_pencil_in)
+  early = Pilot { ..pilot, intended: pilot.intended.filter(it => it.day < ticked.days.first) }
+  season = Course { pilot, goal: whole, plan: plan_for(pilot, whole) }
+  weekend = Course { pilot: early, goal: ticked, plan: plan_for(early, ticked) }
+  for when in Set.of(pilot.intended.map(it => it.day)) {
+    expect advice(season, weekend, when) == plain_advice(season, weekend, when)
+  }
 }
 
 test "each day's fallback, and whether it's spare, is what trying it out would show" (

@@ -1,7 +1,6 @@
 import random
 import ./calendar { date_of }
-import ./fallback { can_do_without }
-import ./fixtures { day, days, flown, hours, launches, months, needing }
+import ./fixtures { can_do_without, day, days, flown, hours, launches, months, needing }
 import ./flight { Flight, Launch, Role }
 import ./habits { Habits, WeeksInHand }
 import ./privilege { Condition }

@@ -1,6 +1,6 @@
 // The weekend that she's asking about, and what it would take.
 import ../rules/advice { Course }
-import ../rules/calendar { Day }
+import ../rules/calendar { Day, Span }
 import ../rules/fallback { planned_days }
 import ../rules/plan { Goal, Pilot }
 import ../rules/weather { plan_for_weather }
@@ -9,11 +9,6 @@ import ./clock
 import ./outlook
 import ./saved
 
-var choice: Day? = none
-
-// The ids of the privileges that she can do without that weekend.
-var unwanted = Set<Int>()
-
 // These are all of the weekends on the chart that are still to come.
 pub live choices = List.filled_by(
   (outlook.chart.last - next_weekend(clock.today).last) / 7 + 1,
@@ -21,12 +16,12 @@ pub live choices = List.filled_by(
 )
 
 // Until she chooses, it's the season's first weekend that leaves time to prepare.
-live target = @choice else next_weekend(max(outlook.season.first, clock.today + 7)).first
+pub live days = nearest(
+  saved.weekend.saturday else next_weekend(max(outlook.season.first, clock.today + 7)).first,
+  @choices,
+)
 
-pub live days =
-  @choices.min_by(it => (it.first - @target).abs()) else panic("the chart has weekends")
-
-pub live wanted = saved.privileges.filter(it => not @unwanted.has(it.id))
+pub live wanted = saved.privileges.filter(it => not saved.weekend.unwanted.has(it.id))
 
 pub live intended = outlook.intended.filter(flight => flight.day < @days.first)
 
@@ -36,9 +31,17 @@ pub live plan = plan_for_weather(@pilot, @goal)
 pub live planned = planned_days(@pilot, @goal, @plan)
 pub live course = Course { pilot: @pilot, goal: @goal, plan: @plan }
 
-// Chooses the weekend whose Saturday is nearest.
-pub fn choose(day: Day) { @choice = day }
+// Returns the weekend whose Saturday is nearest.
+fn nearest(day: Day, weekends: [Span]) -> Span {
+  weekends.min_by(it => (it.first - day).abs()) else panic("the chart has weekends")
+}
+
+pub fn choose(day: Day) { saved.choose_weekend(nearest(day, @choices).first) }
+
+// The weekend that's shown becomes her choice, so that it doesn't move on as it draws near.
+pub fn keep() { choose(@days.first) }
 
 pub fn set_wanted(id: Int, is_wanted: Bool) {
-  if is_wanted { @unwanted.swap_remove(id) } else { @unwanted.add(id) }
+  keep()
+  saved.set_wanted(id, is_wanted)
 }

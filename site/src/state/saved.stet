@@ -1,7 +1,8 @@
 // Everything that's kept in the browser. Other files change it only through the functions here.
 import json
 import storage
-import ../rules/calendar { Span }
+import ../rules/calendar { Day, Span }
+import ../rules/choice { Choice }
 import ../rules/club { Club }
 import ../rules/days_off { DaysOff }
 import ../rules/flight { Flight }
@@ -17,11 +18,13 @@ live book_slot =
   storage.slot("logbook", sample_logbook(clock.today), from_text: read_logbook, area: :unsent)
 
 live club_slot = storage.slot("club", sample_club(), area: :unsent)
+live weekend_slot = storage.slot("weekend", Choice {}, area: :unsent)
 
 pub live book = @book_slot.value
 pub live privileges = @club_slot.value.privileges
 pub live habits = @club_slot.value.habits
 pub live days_off = @club_slot.value.days_off
+pub live weekend = @weekend_slot.value.as_of(clock.today)
 
 // Each is named for its slot's key.
 pub type Part = logbook | club
@@ -95,3 +98,12 @@ pub fn put_days_off(days: Span, reason: Str, replacing: Int?) {
 pub fn remove_days_off(id: Int) { @club_slot.change(it => it.remove_days_off(id)) }
 
 pub fn restore_days_off(stretch: DaysOff) { @club_slot.change(it => it.restore_days_off(stretch)) }
+
+pub fn choose_weekend(saturday: Day) {
+  today = clock.today
+  @weekend_slot.change(it => it = Choice { ..it.as_of(today), saturday })
+}
+
+pub fn set_wanted(id: Int, is_wanted: Bool) {
+  @weekend_slot.change(it => it.set_wanted(id, is_wanted))
+}

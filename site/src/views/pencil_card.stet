@@ -34,6 +34,9 @@ pub view PencilCard() {
         "Try out a flight that you have in mind. It shows on the chart and in the plans, and never in your totals."
       </p>
     } else {
+      <p class="muted protected">
+        "The advice for each day protects the season and the weekend of {dates.range(chosen_weekend.days)}, but no other weekend."
+      </p>
       <ol class="trips" tabindex="-1">
         for entry in @entries { <Pencilled entry={entry}/> }
       </ol>

@@ -14,7 +14,14 @@ pub fn size_of(flights: [Flight]) -> Text {
 }
 
 // `lead` sums the plan up, and `intended` are the pencilled flights that it counts on.
-pub view PlanDetails(plan: Plan, days: [PlannedDay], lead: Str, intended: [Flight], button: Str) {
+pub view PlanDetails(
+  plan: Plan,
+  days: [PlannedDay],
+  lead: Str,
+  intended: [Flight],
+  button: Str,
+  on.pencil,
+) {
   live short = days.count(it => it.days_short > 0)
 
   <p class="lead">
@@ -34,7 +41,13 @@ pub view PlanDetails(plan: Plan, days: [PlannedDay], lead: Str, intended: [Fligh
   if not plan.flights.is_empty() {
     <TripList days={days}/>
     <div>
-      <button class="small" on.click={pencil_in(plan)}>
+      <button
+        class="small"
+        on.click={
+          on.pencil()
+          pencil_in(plan)
+        }
+      >
         <Icon name={icons.pencil_line}/>{button}
       </button>
     </div>

@@ -28,6 +28,7 @@ pub view WeekendCard() {
       lead={summary(@plan)}
       intended={chosen_weekend.intended}
       button="Pencil in for this weekend"
+      on.pencil={chosen_weekend.keep()}
     />
   </section>
 }
