@@ -1,5 +1,6 @@
 import test_tabs { css, open_tab, role }
-import ../pages { fill_flight, log_flight, open_with, small_club, verdicts }
+import ../pages { clock_at, fill_flight, log_flight, only_solo, open_with, small_club, verdicts }
+import ../rules/fixtures { flown }
 
 with test_tabs
 
@@ -71,4 +72,41 @@ test "she's told if the browser has no room to save a flight" {
   tab.set_storage_full(true)
   log_flight(tab, "2027-02-27", "30")
   expect tab.is_visible("Your changes couldn't be saved on this device.")
+}
+
+test "a flight that she logs takes the place of one that's pencilled, and a correction doesn't"
+    with Clock = clock_at("2027-03-06T09:00:00Z") {
+  tab = open_with(
+    privileges: only_solo,
+    flights: [],
+    pencilled: [flown("2027-03-06", role: :dual); 2],
+  )
+  log_flight(tab, "2027-03-06", "7", is_dual: true)
+  expect tab.count(css(".pencil-card li")) == 1
+  expect tab.has_text(
+    css(".toast"),
+    "Logged 7 min on Mar 6. It takes the place of the 10 min that you had pencilled in.",
+  )
+  expect tab.texts(css(".weekend-card .trip"))
+    == ["Sun, Mar 28 1 winch launch with an instructor, 10 min"]
+
+  log_flight(tab, "2027-03-06", "20", launch: "Aerotow", is_dual: true)
+  expect tab.texts(css(".toast", showing: "20 min")).map(it => it.contains("pencilled")) == [false]
+  tab.click("Logbook")
+  tab.click("Correct the flight of 7 min on Mar 6")
+  tab.type("Length", "10")
+  tab.click("Save")
+  tab.click("Delete the flight of 10 min on Mar 6")
+  tab.click("Undo")
+  expect tab.count(css("tbody tr")) == 2
+  tab.click("Outlook")
+  expect tab.count(css(".pencil-card li")) == 1
+}
+
+test "a pencilled flight's own Log button rubs out only that one" {
+  tab = open_with(pencilled: [flown("2027-03-01"), flown("2027-03-01", minutes: 30)])
+  tab.click("Log the 30 min pencilled for Mar 1")
+  tab.type("Length", "10")
+  tab.click("Save")
+  expect tab.texts(css(".pencil-card .trip")) == ["Mon, Mar 1 1 solo winch launch, 10 min Log"]
 }

@@ -1,4 +1,4 @@
-import test_tabs { BrowserTab, css, open_tab, role }
+import test_tabs { BrowserTab, css, open_tab, role, wait }
 import ../pages {
   fallbacks, fill_flight, import_text, only_solo, open_solo, open_with, take_off, the_nine, totals,
   verdicts,
@@ -191,4 +191,49 @@ test "a file that isn't UTF-8 is refused" {
   tab.type(css("input[type=file]"), "old.csv")
   expect tab.has_text(css(".toast"), "Nothing was imported. Save the file as CSV in UTF-8")
   expect totals(tab)[0] == "All flights 0 min 0 launches"
+}
+
+const marked_header = "date,length,launch,instructor,note,pencilled\n"
+
+test "flights that she logged on her phone take the places of those that are pencilled here" {
+  tab = open_solo(pencilled: [flown("2027-02-27"); 3])
+  text = marked_header
+    + "2027-02-06,10,Winch,no,,no\n".repeat(3)
+    + "2027-02-27,10,Winch,no,K21,no\n".repeat(3)
+  import_text(tab, text)
+  expect tab.has_text(
+    css(".toast"),
+    "Logged 3 flights, pencilled in 0 and skipped 3 that you had already. Rubbed out 3 pencilled flights that you’ve now flown.",
+  )
+  import_text(tab, text)
+  expect tab.has_text(css(".toast"), "Logged 0 flights, pencilled in 0 and skipped 6 ")
+  expect tab.texts(css("tbody tr"))[..3] == ["Feb 27, 2027 10 min Winch Solo K21"; 3]
+  expect totals(tab)[0] == "All flights 1 h 6 launches"
+  expect pencilled(tab) == [] and verdicts(tab) == ["Lapses May 28, in 88 days"]
+}
+
+test "a flown row leaves the pencilled flight that another row stands for" {
+  tab = open_with(privileges: only_solo, flights: [], pencilled: [flown("2027-02-27"); 2])
+  for _ in 0..2 {
+    import_text(tab, marked_header + "2027-02-27,7,Winch,no,,no\n2027-02-27,10,Winch,no,,yes\n")
+    expect totals(tab)[0] == "All flights 7 min 1 launch" and pencilled(tab).size == 1
+  }
+}
+
+test "unmarked rows that were pencilled in stay so, when they're imported again after their day" {
+  text = "date,length,launch,instructor\n" + "2027-03-02,10,Winch,no\n".repeat(3)
+  first = open_with(privileges: only_solo, flights: [])
+  import_text(first, text)
+  first.close()
+  wait(48h)
+  later = open_tab("/")
+  import_text(later, text)
+  expect totals(later)[0] == "All flights 0 min 0 launches" and pencilled(later).size == 3
+}
+
+test "a row that's said to be flown, and is dated after today, refuses the file" {
+  tab = open_with(privileges: only_solo, flights: [])
+  import_text(tab, marked_header + "2027-03-02,10,Winch,no,,no\n".repeat(3))
+  expect tab.has_text(css(".toast"), "Nothing was imported. Row 2 is dated after today")
+  expect totals(tab)[0] == "All flights 0 min 0 launches" and pencilled(tab) == []
 }
