@@ -26,6 +26,11 @@ pub fn Flight.is_of_kind(self, launch: Launch?, role: Role?) -> Bool {
   (launch else @launch) == @launch and (role else @role) == @role
 }
 
+// A flight that's flown is seldom just as long as it was pencilled in to be.
+pub fn Flight.is_like(self, other: Flight) -> Bool {
+  @day == other.day and @launch == other.launch and @role == other.role
+}
+
 // One day at the airfield.
 pub data Trip { key day: Day, flights: List<Flight> }
 

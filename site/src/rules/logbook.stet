@@ -131,6 +131,12 @@ pub fn Logbook.log(
     @pencilled == (old @pencilled).filter(it => some(it.id) != replacing)
   }
 
+  // Plans never count a new flight twice, once as logged and once as pencilled.
+  claim if succeeds and replacing is none {
+    @pencilled.count(it => it.flight.is_like(flight))
+      == max(0, (old @pencilled).count(it => it.flight.is_like(flight)) - 1)
+  }
+
   claim if has_distinct_ids(old self) { has_distinct_ids(self) }
   claim if is_unmixed(old self) { is_unmixed(self) }
 

@@ -8,10 +8,13 @@ import ./logbook { Entry, Logbook }
 
 pub const needed_columns: List<Text> = ["date", "length", "launch", "instructor"]
 
-pub data Line { flight: Flight, note: Text, is_pencilled: Bool = false }
+// What a row has under "pencilled": nothing, no or yes.
+pub type Mark = blank | flown | pencilled
+
+pub data Line { flight: Flight, note: Text, mark: Mark = :blank }
 
 // A date that has come doesn't make a pencilled flight a flown one.
-fn Line.is_flown(self, today: Day) -> Bool { not @is_pencilled and @flight.day <= today }
+fn Line.is_flown(self, today: Day) -> Bool { @mark is not :pencilled and @flight.day <= today }
 
 // What an import compares, between the lines of a sheet and the flights that she has.
 data Noted { flight: Flight, note: Text }
@@ -28,18 +31,17 @@ pub data BadSheet { reason: Text }
 fn lines_of(book: Logbook) -> List<Line> {
   claim every at in 1..result.size { result[at - 1].flight.day <= result[at].flight.day }
   claim every line: Line {
-    result.count(it => it == line)
-      == if line.is_pencilled {
-        book.pencilled.count(entry => noted(entry) == line.noted())
-      } else {
-        book.logged.count(entry => not entry.is_sample and noted(entry) == line.noted())
-      }
+    result.count(it => it == line) == match line.mark {
+      :pencilled => book.pencilled.count(entry => noted(entry) == line.noted())
+      :flown => book.logged.count(entry => not entry.is_sample and noted(entry) == line.noted())
+      :blank => 0
+    }
   }
 
-  logged =
-    book.logged.filter(it => not it.is_sample).map(it => Line { flight: it.flight, note: it.note })
-  pencilled =
-    book.pencilled.map(it => Line { flight: it.flight, note: it.note, is_pencilled: true })
+  logged = book.logged
+    .filter(it => not it.is_sample)
+    .map(it => Line { flight: it.flight, note: it.note, mark: :flown })
+  pencilled = book.pencilled.map(it => Line { flight: it.flight, note: it.note, mark: :pencilled })
   (logged + pencilled).sorted_by(line => line.flight.day)
 }
 
@@ -55,7 +57,7 @@ pub fn write_sheet(book: Logbook) -> Text {
       flight.launch.label,
       if flight.role is :dual { "yes" } else { "no" },
       line.note,
-      if line.is_pencilled { "yes" } else { "no" },
+      if line.mark is :pencilled { "yes" } else { "no" },
     ])
   }
 
@@ -99,9 +101,8 @@ fn read_line(reader: csv.Reader) -> Line {
     )
   is_dual = yes_or_no(cell(reader, "instructor"))
     else fail bad_row(reader, "needs yes or no under “instructor”")
-  mark = cell(reader, "pencilled")
-  is_pencilled = not mark.is_empty()
-    and (yes_or_no(mark) else fail bad_row(reader, "needs yes, no or nothing under “pencilled”"))
+  mark = read_mark(cell(reader, "pencilled"))
+    else fail bad_row(reader, "needs yes, no or nothing under “pencilled”")
   Line {
     flight: Flight {
       day: date.day_number(),
@@ -110,8 +111,13 @@ fn read_line(reader: csv.Reader) -> Line {
       role: if is_dual { :dual } else { :solo },
     },
     note: csv.unescape_formula(reader.get("note") else ""),
-    is_pencilled,
+    mark,
   }
+}
+
+fn read_mark(answer: Str) -> Mark? {
+  if answer.is_empty() { return Mark.blank }
+  if try yes_or_no(answer) { Mark.pencilled } else { Mark.flown }
 }
 
 fn cell(reader: csv.Reader, column: Str) -> Text {
@@ -163,10 +169,18 @@ pub fn add_lines(edit book: Logbook, lines: [Line], today: Day) -> Imported {
     book.logged == old book.logged and book.pencilled == had
   }
 
+  // Every flight that the sheet says she flew is in her totals.
+  claim every flight: Flight {
+    flight.day > today
+      or times_logged(book, flight) >= lines.count(it => it.flight == flight and it.mark is :flown)
+  }
+
   // No imagined flight gets into her totals, and no line that was flown is pencilled in.
   claim every flight: Flight {
-    flown = lines.count(it => it.flight == flight and flight.day <= today and not it.is_pencilled)
-    imagined = lines.count(it => it.flight == flight and (flight.day > today or it.is_pencilled))
+    flown =
+      lines.count(it => it.flight == flight and flight.day <= today and it.mark is not :pencilled)
+    imagined =
+      lines.count(it => it.flight == flight and (flight.day > today or it.mark is :pencilled))
     times_logged(book, flight) <= max(times_logged(old book, flight), flown)
       and times_pencilled(book, flight) <= max(times_pencilled(old book, flight), imagined)
   }

@@ -7,7 +7,9 @@ test "a logbook that's written out reads back the same" (lines: List<Line>) {
   var book = Logbook()
   expect add_lines(edit book, lines, day("9999-12-31")).skipped == 0
   expect read_sheet(write_sheet(book))
-    == lines.sorted_by(line => (line.flight.day, line.is_pencilled))
+    == lines
+      .map(it => if it.mark is :blank { Line { ..it, mark: :flown } } else { it })
+      .sorted_by(line => (line.flight.day, line.mark is :pencilled))
 }
 
 test "a sheet from a spreadsheet can have its own separator, order, case and spare columns" {
@@ -101,7 +103,7 @@ test "one of a day's circuits that she has flown isn't logged twice, whatever th
   var book = Logbook()
   book.log(circuit, "", today)
   lines = [
-    Line { flight: circuit, note: "", is_pencilled: true },
+    Line { flight: circuit, note: "", mark: :pencilled },
     Line { flight: circuit, note: "Good landing" },
   ]
   expect counts(add_lines(edit book, lines, today)) == (0, 1, 1)
@@ -111,7 +113,7 @@ test "a pencilled flight that she has logged since accounts for the row with its
   circuit = flown("2027-03-01")
   var book = Logbook()
   book.log(circuit, "Stalls", today)
-  lines = ["Spins", "Stalls"].map(note => Line { flight: circuit, note, is_pencilled: true })
+  lines = ["Spins", "Stalls"].map(note => Line { flight: circuit, note, mark: :pencilled })
   expect counts(add_lines(edit book, lines, today)) == (0, 1, 1)
   expect notes(book.pencilled) == ["Spins"]
 }
@@ -121,7 +123,7 @@ test "a sample flight accounts for no row, and goes only when one is logged" {
   var book = Logbook()
   book.log(circuit, "Sample", today, is_sample: true)
   line = Line { flight: circuit, note: "Mine" }
-  expect counts(add_lines(edit book, [Line { ..line, is_pencilled: true }], today)) == (0, 1, 0)
+  expect counts(add_lines(edit book, [Line { ..line, mark: :pencilled }], today)) == (0, 1, 0)
   expect counts(add_lines(edit book, [line], today)) == (0, 0, 1)
   expect notes(book.logged) == ["Sample"]
   expect counts(add_lines(edit book, [line; 2], today)) == (1, 0, 1)
