@@ -16,7 +16,7 @@ A flight log that works out the day each of your club's privileges will lapse, a
 It opens on a made-up logbook and example rules. The sample flights go when you remove them, or log one of your own, by hand or by an import. The example rules and your pencilled flights stay.
 
 - **Club rules** is where you enter each privilege, as conditions such as "3 solo launches in 90 days". A new one isn't saved until you've said whether you need it to fly solo. Here you also set your season, flying days, limits and weeks in hand for weather, and your days off.
-- **Log a flight** takes its date, length, launch and whether an instructor was aboard.
+- **Log a flight** takes its date, length, launch and whether an instructor was aboard. It takes the place of one pencilled flight with the same date, launch and role, and says so. That's one of the same length if there is one, and else the first that you pencilled. A pencilled flight's own Log button rubs out only that one, and corrections and Undo rub out nothing.
 - **Outlook** has a bar for each privilege. Open one to see each condition's count step down as old flights drop out, and which solo privileges it also needs. Below are a plan for the season, and what you must fly before a weekend that you choose. You can pencil in a plan or flights of your own, and log each once it's flown. Each planned or pencilled day shows its fallback, and your days off are shaded on the chart.
 - **Logbook** has your flights and totals. It imports and exports your logged and pencilled flights as CSV.
 
@@ -73,6 +73,7 @@ The brief left these open. Check them against your club's wording.
 - **A gap names only its first three stretches,** and counts the rest, which show as breaks in the hatched bar.
 - **The export has no club rules,** days off or sample flights.
 - **An import only adds.** A flight that you've logged on your phone stays pencilled at your desk until you log it there too. If you changed its date, length, launch or instructor, it's another flight, and you get both.
+- **Which pencilled flight you flew is a guess,** unless you use its own Log button. An extra flight takes the place of one that you still mean to fly, and one with another launch or role leaves the pencilled one there.
 - **Rubbing out a pencilled flight has no Undo.**
 - **Thousands of pencilled flights slow the Outlook,** which works out each day's fallback. It takes about a second to draw with 500, and 12 seconds with 2,000.
 
@@ -84,7 +85,7 @@ The proofs are about the calculations in site/src/rules, and hold for any flight
 - **Standing.** A privilege is marked as lapsed just when it doesn't hold today, and has a warning just when it holds but will lapse within 28 days. "Lapsed on" is the day after you last held it, if that's on the chart. "Next to lapse" has just those that you hold and that go soonest.
 - **No false comfort.** A privilege is marked as lapsed whenever a solo privilege that it needs is, and neither its lapse day nor its bars outlast that one's. An empty logbook gives no privilege. A flight of the wrong launch or role, or on a later day, adds nothing. Flying never costs a privilege, and waiting never brings one back.
 - **Totals.** They add up exactly the logged flights dated up to today, whatever is pencilled in.
-- **Logging.** A flight is refused just when it's dated after today, or is a sample and you have your own. Otherwise it's entered once, and a correction takes the old one's place. Logging a pencilled flight with its own Log button rubs it out, but "Log a flight" rubs nothing out. Pencilling in and rubbing out leave the logged flights alone.
+- **Logging.** A flight is refused just when it's dated after today, or is a sample and you have your own. Otherwise it's entered once, and a correction takes the old one's place. A new flight rubs out just one pencilled flight with its date, launch and role, if there is one: the first of the same length, or else the first. A pencilled flight's own Log button rubs out only that one, and a correction or Undo none. Pencilling in and rubbing out leave the logged flights alone.
 - **The sample.** A flight of your own removes it. Neither logging, Undo nor opening a saved logbook leaves the two together. Apart from that, a change to one flight leaves the others alone. This relies on no two flights sharing an id, which is proved of every change, except that Undo's not reusing a pencilled flight's id is only tested.
 - **Undo** puts back the flight, privilege or days off that you deleted, unless another tab has saved it since, or it's a sample and you have your own.
 - **Imports.** Your own flights stay as they were, logged and pencilled. A row that's dated after today or marked as pencilled is never logged, and no other row is pencilled in. Counting logged and pencilled flights together, you end up with each as often as you or the file had it, whichever is more. So a row that you flew may be skipped for one that's only pencilled. A second import changes nothing, on any day, if you haven't changed your flights in between. No note is doubled or made up, the sample goes just when a flight is logged, and the message's three figures are right. Reading the file is only tested, as is that a refused one changes nothing.

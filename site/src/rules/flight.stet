@@ -31,6 +31,24 @@ pub fn Flight.is_like(self, other: Flight) -> Bool {
   @day == other.day and @launch == other.launch and @role == other.role
 }
 
+// Returns where the pencilled flight is whose place a flown one takes. That's the first that's like
+// it and just as long, or else the first that's like it.
+pub fn place_of<T>(flown: Flight, pencilled: [T], flight_of: fn(T) -> Flight) -> Size? {
+  claim (result is none) == not pencilled.any(it => flight_of(it).is_like(flown))
+  claim if result is some(at) {
+    at < pencilled.size
+      and flight_of(pencilled[at]).is_like(flown)
+      and if pencilled.any(it => flight_of(it) == flown) {
+        flight_of(pencilled[at]) == flown and pencilled[..at].all(it => flight_of(it) != flown)
+      } else {
+        pencilled[..at].all(it => not flight_of(it).is_like(flown))
+      }
+  }
+
+  if pencilled.find_where(it => flight_of(it) == flown) is some(at) { return at }
+  pencilled.find_where(it => flight_of(it).is_like(flown))
+}
+
 // One day at the airfield.
 pub data Trip { key day: Day, flights: List<Flight> }
 

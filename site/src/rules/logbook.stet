@@ -1,7 +1,7 @@
 // The flights that she has flown, and apart from them, those that she has only pencilled in.
 import json { Json }
 import ./calendar { Day }
-import ./flight { Flight, Launch, Role }
+import ./flight { Flight, Launch, Role, place_of }
 
 // The page opens on made-up flights, which are marked so that they can be taken out again.
 pub data Entry { key id: Int, flight: Flight, note: Text = "", is_sample: Bool = false }
@@ -101,7 +101,8 @@ spec fn is_in_totals(flight: Flight, today: Day, launch: Launch?, role: Role?) -
 }
 
 // Logs a flight. With the id of a logged flight, this corrects that one, and with the id of a
-// pencilled one, it inks that one in. A flight of her own takes the sample's place.
+// pencilled one, it inks that one in. With neither, it takes the place of a pencilled flight that's
+// like it. A flight of her own takes the sample's place.
 pub fn Logbook.log(
   edit self,
   flight: Flight,
@@ -119,7 +120,7 @@ pub fn Logbook.log(
   spec kept = if is_sample { old @logged } else { own(old @logged) }
   claim every entry in kept { some(entry.id) == replacing or @logged.has(entry) }
 
-  // It's logged once, in the place of the one that it replaces, and no pencilled copy is left.
+  // It's logged once, in the place of the one that it replaces.
   spec made = Entry { id: replacing else old @next_id, flight, note, is_sample }
   claim if succeeds { is_put(made, kept, @logged) }
   claim if succeeds and replacing is none { @logged == kept + [made] }
@@ -127,8 +128,16 @@ pub fn Logbook.log(
     @logged == old @logged + [made]
   }
 
-  claim if succeeds {
-    @pencilled == (old @pencilled).filter(it => some(it.id) != replacing)
+  // A correction rubs out nothing, and inking in rubs out only the flight that has its id.
+  claim if succeeds and replacing is some(id) {
+    @pencilled == (old @pencilled).filter(it => it.id != id)
+  }
+
+  claim if succeeds and replacing is none {
+    @pencilled == match place_of(flight, old @pencilled, it => it.flight) {
+      some(at) => (old @pencilled)[..at] + (old @pencilled)[at + 1..]
+      none => old @pencilled
+    }
   }
 
   // Plans never count a new flight twice, once as logged and once as pencilled.
@@ -145,8 +154,33 @@ pub fn Logbook.log(
   if not is_sample { @remove_sample() }
   entry = Entry { id: replacing else @next_id, flight, note, is_sample }
   @reserve(entry.id)
-  @pencilled.retain(other => some(other.id) != replacing)
+  if replacing is some(id) {
+    @rub_out(id)
+  } else if place_of(flight, @pencilled, it => it.flight) is some(at) {
+    @rub_out_at(at)
+  }
+
   put(edit @logged, entry)
+}
+
+// Takes in a flight of her own that was logged somewhere else. It rubs nothing out, since only the
+// rest of its file can tell which pencilled flights are still to be flown.
+pub fn Logbook.add_logged(edit self, flight: Flight, note: Str, today: Day) {
+  claim fails == (flight.day > today)
+  claim if succeeds {
+    @logged == own(old @logged) + [Entry { id: old @next_id, flight, note }]
+  }
+
+  claim if fails { identical(self, old self) }
+  claim @pencilled == old @pencilled
+  claim if has_distinct_ids(old self) { has_distinct_ids(self) }
+  claim if is_unmixed(old self) { is_unmixed(self) }
+
+  if flight.day > today { fail Refusal.not_flown_yet }
+  @remove_sample()
+  entry = Entry { id: @next_id, flight, note }
+  @reserve(entry.id)
+  @logged.push(entry)
 }
 
 // Pencils in a flight, or changes the pencilled one that has this id.
@@ -196,6 +230,15 @@ pub fn Logbook.rub_out(edit self, id: Int) {
   claim if has_distinct_ids(old self) { has_distinct_ids(self) }
 
   @pencilled.retain(entry => entry.id != id)
+}
+
+pub fn Logbook.rub_out_at(edit self, at: Size) {
+  require at < @pencilled.size
+  claim @logged == old @logged
+  claim @pencilled == (old @pencilled)[..at] + (old @pencilled)[at + 1..]
+  claim if has_distinct_ids(old self) { has_distinct_ids(self) }
+
+  _ = @pencilled.remove(at)
 }
 
 pub fn Logbook.rub_out_all(edit self) {

@@ -41,6 +41,27 @@ test "inking in a pencilled flight moves it, and doing so twice logs it once" {
   expect book.pencilled == [] and book.flown(today) == [flown("2027-03-01", minutes: 12)]
 }
 
+test "a new flight takes the place of one that's just as long, or else the first that's like it" {
+  var book = Logbook()
+  for (flight, note) in [
+    (flown("2027-03-02"), "Another day"),
+    (flown("2027-03-01", launch: :aerotow), "Another launch"),
+    (flown("2027-03-01", role: :dual), "Another role"),
+    (flown("2027-03-01", minutes: 30), "First"),
+    (flown("2027-03-01"), "Second"),
+    (flown("2027-03-01"), "Third"),
+  ] {
+    book.pencil(flight, note, today)
+  }
+
+  book.log(flown("2027-03-01"), "", today)
+  expect book.pencilled[3..].map(it => it.note) == ["First", "Third"]
+  book.log(flown("2027-03-01", minutes: 9), "", today)
+  expect book.pencilled[3..].map(it => it.note) == ["Third"]
+  for _ in 0..2 { book.log(flown("2027-03-01", minutes: 9), "", today) }
+  expect book.pencilled.map(it => it.note) == ["Another day", "Another launch", "Another role"]
+}
+
 test "a flight that's struck out can be put back after a newer one is logged" {
   var book = three_flights()
   struck = copy book.logged[2]

@@ -276,7 +276,7 @@ fn log_all(edit book: Logbook, lines: [Noted], today: Day) {
       book.logged.all(it => not it.is_sample) and is_extended(own, lines[..at], book.logged)
     }
 
-    book.log(line.flight, line.note, today)
+    book.add_logged(line.flight, line.note, today)
   }
 }
 

@@ -5,7 +5,7 @@ import ../rules/calendar { Day, Span }
 import ../rules/choice { Choice }
 import ../rules/club { Club }
 import ../rules/days_off { DaysOff }
-import ../rules/flight { Flight }
+import ../rules/flight { Flight, place_of }
 import ../rules/habits { Habits }
 import ../rules/logbook { Entry, read_logbook }
 import ../rules/privilege { Privilege }
@@ -42,15 +42,19 @@ pub fn Part.can_read(self, text: Str) -> Bool {
   }
 }
 
-// A corrected sample is still a sample, even if another tab has removed it meanwhile. Returns
-// whether this flight took the sample's place.
-pub fn log(flight: Flight, note: Str, replacing: Entry?) -> Bool {
+// What a logged flight took the place of, without her having asked.
+pub data Displaced { sample: Bool, pencilled: Flight? }
+
+// A corrected sample is still a sample, even if another tab has removed it meanwhile.
+pub fn log(flight: Flight, note: Str, replacing: Entry?) -> Displaced {
   today = clock.today
   is_sample = replacing?.is_sample else false
   @book_slot.change(it => {
     had_sample = it.has_sample()
+    at = if replacing is none { place_of(flight, it.pencilled, entry => entry.flight) } else { none }
+    pencilled = at.map(found => it.pencilled[found].flight)
     it.log(flight, note, today, replacing: replacing?.id, is_sample: is_sample)
-    had_sample and not it.has_sample()
+    Displaced { sample: had_sample and not it.has_sample(), pencilled }
   })
 }
 

@@ -144,14 +144,18 @@ fn store(purpose: Purpose, flight: Flight, note: Str, replacing: Entry?) {
     toasts.show("Pencilled in {what}.")
   } else {
     before = copy outlook.standings
-    news = if saved.log(flight, note, replacing) {
+    displaced = saved.log(flight, note, replacing)
+    instead = displaced.pencilled.map(
+      it => " It takes the place of the {words.duration(it.minutes)} that you had pencilled in."
+    )
+    news = if displaced.sample {
       // What the sample gave was never hers, so all that she holds now is a gain.
       " The sample flights have been removed.{gains_since([])}"
     } else {
       gains_since(before)
     }
 
-    toasts.show("Logged {what}.{news}", kind: :success)
+    toasts.show("Logged {what}.{instead else ""}{news}", kind: :success)
   }
 }
 
