@@ -7,10 +7,6 @@ A flight log that works out the day each of your club's privileges will lapse, a
     stet test
     stet release        # writes the site to site/dist
 
-## An open question
-
-**Should a pencilled flight be logged if you import it on or after its day?** You asked for every row that isn't dated after today to be logged. But a flight that you pencil in for Saturday, and import at the airfield that morning, would then be in your totals and keep you current without being flown, against rule 3. So the export has one more column, `pencilled`, and a row with `yes` there is pencilled in whatever its date. Every other row goes by its date, as you asked.
-
 ## Using it
 
 It opens on a made-up logbook and example rules. The sample flights go when you remove them, or log one of your own, by hand or by an import. The example rules and your pencilled flights stay.
@@ -31,16 +27,18 @@ It opens on a made-up logbook and example rules. The sample flights go when you 
 7. Nothing counts on an imagined flight on a day off. No plan flies on one, and a flight that's pencilled on one isn't counted, nor are the solos that relied on it. Privileges are still wanted on those days, and a flight that you log on one counts.
 8. A fallback always works: putting off that one day to it never costs you a privilege that the plan kept, or has you fly solo when you may not. Following a pencilled day's advice never costs you one that the season's or the chosen weekend's plan kept.
 9. Days off and weeks in hand never move a lapse day, a solid bar or a total. Weeks in hand never add a day of gap to the plan that 0 would give.
-10. Importing the same file a second time adds nothing, even on a later day.
-11. An import never changes or removes a flight of yours, logged or pencilled, and a refused file changes nothing.
+10. Importing the same file a second time changes nothing, even on a later day. A file that was refused hasn't been imported.
+11. An import never changes or removes a logged flight of yours, and a refused file changes nothing. All that it may do to a pencilled flight is rub it out, for a row that it logs with `no` under pencilled.
 12. The page catches up with the date within 2 seconds of midnight, or of your device waking. A form opens on the true day and is checked against it, as is an import. One that's already open keeps its date.
 
 ### Export and import
 
 - **The export** has every logged and pencilled flight, counted or not, oldest first. Its columns are date, length, launch, instructor, note and pencilled. A file to import can do without the last two, or leave them blank.
-- **An import pencils in** a row that's dated after today or has `yes` under pencilled, even on a day off. It logs the others, and removes the sample only if it logs one. It's refused whole if any row is wrong.
-- **It skips a flight that you have already,** logged or pencilled, even with another note. Flights that are alike are counted: if the file has three and you have two, it adds one. Your logged flights are matched first with the rows that would be logged, and your pencilled ones with those that would be pencilled in.
-- **Its message** says how many flights were logged, pencilled in and skipped.
+- **A row with `no` under pencilled is logged,** with its note, unless you've logged it already. It then takes a pencilled flight's place as "Log a flight" does, but never one that another row stands for. If it's dated after today, the file is refused.
+- **Any other row is pencilled in** if it has `yes` there or is dated after today, even on a day off, and is logged otherwise. It's skipped if you have that flight already, logged or pencilled. Your logged flights are matched first with the rows that would be logged, and your pencilled ones with those that would be pencilled in.
+- **Flights that are alike are counted,** whatever their notes: if the file has three and you have two, it adds one.
+- **An import removes the sample** only if it logs a flight. It's refused whole if any row is wrong.
+- **Its message** says how many rows were logged, pencilled in and skipped, and how many pencilled flights it rubbed out, if any.
 
 ### Days off and bad weather
 
@@ -72,8 +70,8 @@ The brief left these open. Check them against your club's wording.
 - **A pencilled day's advice protects only one weekend,** the one that's chosen now. If you pencil in for one and then choose another, it may cost you the first.
 - **A gap names only its first three stretches,** and counts the rest, which show as breaks in the hatched bar.
 - **The export has no club rules,** days off or sample flights.
-- **An import only adds.** A flight that you've logged on your phone stays pencilled at your desk until you log it there too. If you changed its date, length, launch or instructor, it's another flight, and you get both.
-- **Which pencilled flight you flew is a guess,** unless you use its own Log button. An extra flight takes the place of one that you still mean to fly, and one with another launch or role leaves the pencilled one there.
+- **An import doesn't carry over corrections or deletions.** If you changed a flight's date, length, launch or instructor in one browser, it's another flight, and you get both. The same goes for a row that's still pencilled in the file, and that you've since logged with another length.
+- **Which pencilled flight you flew is a guess,** unless you use its own Log button. That goes for an import too. An extra flight takes the place of one that you still mean to fly, and one with another launch or role leaves the pencilled one there.
 - **Rubbing out a pencilled flight has no Undo.**
 - **Thousands of pencilled flights slow the Outlook,** which works out each day's fallback. It takes about a second to draw with 500, and 12 seconds with 2,000.
 
@@ -88,7 +86,7 @@ The proofs are about the calculations in site/src/rules, and hold for any flight
 - **Logging.** A flight is refused just when it's dated after today, or is a sample and you have your own. Otherwise it's entered once, and a correction takes the old one's place. A new flight rubs out just one pencilled flight with its date, launch and role, if there is one: the first of the same length, or else the first. A pencilled flight's own Log button rubs out only that one, and a correction or Undo none. Pencilling in and rubbing out leave the logged flights alone.
 - **The sample.** A flight of your own removes it. Neither logging, Undo nor opening a saved logbook leaves the two together. Apart from that, a change to one flight leaves the others alone. This relies on no two flights sharing an id, which is proved of every change, except that Undo's not reusing a pencilled flight's id is only tested.
 - **Undo** puts back the flight, privilege or days off that you deleted, unless another tab has saved it since, or it's a sample and you have your own.
-- **Imports.** Your own flights stay as they were, logged and pencilled. A row that's dated after today or marked as pencilled is never logged, and no other row is pencilled in. Counting logged and pencilled flights together, you end up with each as often as you or the file had it, whichever is more. So a row that you flew may be skipped for one that's only pencilled. A second import changes nothing, on any day, if you haven't changed your flights in between. No note is doubled or made up, the sample goes just when a flight is logged, and the message's three figures are right. Reading the file is only tested, as is that a refused one changes nothing.
+- **Imports.** Your logged flights stay as they were. Every row with `no` under pencilled ends up in your logbook, and the import is refused, with nothing changed, just when one is dated after today. A row that's dated after today or marked as pencilled is never logged, and no other row is pencilled in. Counting logged and pencilled flights together, you end up with each at least as often as the file had it, and no more often than you or the file did. A pencilled flight is rubbed out only if a row with `no` has its date, launch and role. Which one goes, and that one of another length does, is only tested. Once a file has been imported, doing so again changes nothing, on any day, if you haven't changed your flights in between. No note is doubled or made up, the sample goes just when a flight is logged, and the message's figures add up to the file's rows and to the change in each of your lists. Reading the file is only tested, as is that one with a wrong row changes nothing.
 - **Exports.** The rows are exactly your own logged flights and your pencilled ones, each with its note and marked as which it is, oldest first. Writing them as CSV is only tested.
 - **Club rules and days off.** Saving, deleting or putting back a privilege or a stretch of days off leaves the others alone, and a new one never takes another's place. A stretch is refused just when a date is missing or it ends before it begins.
 - **Unreadable data.** The page runs its discard only after you've confirmed. This is the one proof about the page itself. Which text that removes is only tested, as are finding it, keeping it through saves and downloading it.

@@ -6,7 +6,7 @@ const header = "date,length,launch,instructor,note\n"
 test "a logbook that's written out reads back the same" (lines: List<Line>) {
   var book = Logbook()
   expect add_lines(edit book, lines, day("9999-12-31")).skipped == 0
-  expect read_sheet(write_sheet(book))
+  expect read_sheet(write_sheet(book), day("9999-12-31"))
     == lines
       .map(it => if it.mark is :blank { Line { ..it, mark: :flown } } else { it })
       .sorted_by(line => (line.flight.day, line.mark is :pencilled))
@@ -14,12 +14,12 @@ test "a logbook that's written out reads back the same" (lines: List<Line>) {
 
 test "a sheet from a spreadsheet can have its own separator, order, case and spare columns" {
   text = "Glider;Launch; Date ;Instructor;Length\r\nK21;AEROTOW;2027-02-01;Y;1:05\r\n;;;;\r\n"
-  expect read_sheet(text)
+  expect read_sheet(text, today)
     == [Line { flight: flown("2027-02-01", minutes: 65, launch: :aerotow, role: :dual), note: "" }]
 }
 
 fn reason_for(text: Str) -> Text {
-  _ = read_sheet(text) catch bad { return bad.reason }
+  _ = read_sheet(text, today) catch bad { return bad.reason }
   "It was read."
 }
 
@@ -29,6 +29,9 @@ test "a bad sheet says where it's wrong" {
     == "Row 3 needs a date like 2026-08-15."
   expect reason_for("pencilled," + header + "maybe,2027-02-01,5,winch,no,\n")
     == "Row 2 needs yes, no or nothing under “pencilled”."
+  expect reason_for(
+    "pencilled," + header + "no,2027-03-01,5,winch,no,\nno,2027-03-02,5,winch,no,\n"
+  ) == "Row 3 is dated after today, so it can’t have no under “pencilled”."
   expect reason_for(header + "2027-02-01,0,winch,no,\n") == "Row 2 needs a length like 45 or 1:20."
   expect reason_for(header + "2027-02-01,5,rocket,no,\n")
     .starts_with("Row 2 needs one of these launches: Winch, Aerotow")
@@ -46,7 +49,8 @@ test "flights that are alike are all imported, but only once" {
 }
 
 test "a note full of tabs isn't taken for the sheet's separator" {
-  expect read_sheet(header + "2027-02-01,5,winch,no,\"\t\n\t\n\ta\"\n")[0].note == "\t\n\t\n\ta"
+  expect read_sheet(header + "2027-02-01,5,winch,no,\"\t\n\t\n\ta\"\n", today)[0].note
+    == "\t\n\t\n\ta"
 }
 
 test "a backup brings back a deleted flight with its own note, though another is just like it" {
@@ -64,14 +68,17 @@ fn counts(done: Imported) -> (Int, Int, Int) { (done.logged, done.pencilled, don
 fn notes(entries: [Entry]) -> List<Text> { entries.map(entry => entry.note) }
 
 test "a row is pencilled in if it's after today or marked, and is logged otherwise" {
-  lines = read_sheet("""
-    date,length,launch,instructor,note,Pencilled
-    2027-02-28,1,winch,no,Yesterday,no
-    2027-03-01,2,winch,no,Today,
-    2027-03-02,3,winch,no,Tomorrow,no
-    2027-02-28,4,winch,no,Marked yesterday,yes
-    2027-03-01,5,winch,no,Marked today, Y
-    """)
+  lines = read_sheet(
+    """
+      date,length,launch,instructor,note,Pencilled
+      2027-02-28,1,winch,no,Yesterday,no
+      2027-03-01,2,winch,no,Today,
+      2027-03-02,3,winch,no,Tomorrow,
+      2027-02-28,4,winch,no,Marked yesterday,yes
+      2027-03-01,5,winch,no,Marked today, Y
+      """,
+    today,
+  )
   var book = Logbook()
   expect counts(add_lines(edit book, lines, today)) == (2, 3, 0)
   expect notes(book.logged) == ["Yesterday", "Today"]
@@ -128,4 +135,85 @@ test "a sample flight accounts for no row, and goes only when one is logged" {
   expect notes(book.logged) == ["Sample"]
   expect counts(add_lines(edit book, [line; 2], today)) == (1, 0, 1)
   expect notes(book.logged) == ["Mine"]
+}
+
+test "a flown row is logged with its own note, and spares the pencilled flight of another row's" {
+  circuit = flown("2027-03-01")
+  var book = Logbook()
+  for note in ["Spins", "Stalls"] { book.pencil(circuit, note, today) }
+  lines = [
+    Line { flight: circuit, note: "Spins" },
+    Line { flight: circuit, note: "K21", mark: :flown },
+  ]
+  expect add_lines(edit book, lines, today)
+    == Imported { logged: 1, pencilled: 0, skipped: 1, rubbed_out: 1 }
+  expect notes(book.logged) == ["K21"] and notes(book.pencilled) == ["Spins"]
+}
+
+// There are few enough of these that a file and a logbook often have the same or a like one.
+type Length = Int where 1 <= it <= 3
+data Circuit { minutes: Length, is_tomorrow: Bool }
+
+fn Circuit.flight(self) -> Flight {
+  flown(if @is_tomorrow { "2027-03-02" } else { "2027-03-01" }, minutes: @minutes)
+}
+
+// Returns whether the flight was there.
+fn cross_off(edit flights: List<Flight>, flight: Flight) -> Bool {
+  _ = flights.remove(flights.find(flight) else return false)
+  true
+}
+
+fn sorted(flights: [Flight]) -> List<Flight> { flights.sorted_by(it => (it.day, it.minutes)) }
+
+test "an import does what crossing off its rows by hand would, and a second changes nothing" (
+  logged: [Length?; 3],
+  pencilled: [Circuit?; 5],
+  rows: [(Circuit, Mark)?; 6],
+) {
+  var book = Logbook()
+  for minutes in logged.filter_map(it => it) {
+    book.log(flown("2027-03-01", minutes: minutes), "", today)
+  }
+
+  for circuit in pencilled.filter_map(it => it) { book.pencil(circuit.flight(), "", today) }
+  all_lines = rows
+    .filter_map(it => it)
+    .map(((circuit, mark)) => Line { flight: circuit.flight(), note: "", mark })
+  lines = all_lines.filter(it => it.mark is not :flown or it.flight.day == today)
+  if lines != all_lines {
+    expect add_lines(edit book, all_lines, today) fails :not_flown_yet
+  }
+
+  (old_logged, old_pencilled) = (book.flown(today), book.pencilled.map(it => it.flight))
+  var free_logged = copy old_logged, free_pencilled = copy old_pencilled
+  var fresh = List<Flight>(), past = List<Flight>(), imagined = List<Flight>()
+  for line in lines.sorted_by(it => it.mark is not :flown) {
+    if line.mark is :pencilled or line.flight.day > today {
+      if not cross_off(edit free_pencilled, line.flight) { imagined.push(line.flight) }
+    } else if not cross_off(edit free_logged, line.flight) {
+      if line.mark is :flown { fresh.push(line.flight) } else { past.push(line.flight) }
+    }
+  }
+
+  var want_logged = old_logged + fresh, want_pencilled = copy old_pencilled
+  for flight in past {
+    if not cross_off(edit free_pencilled, flight) { want_logged.push(flight) }
+  }
+
+  for flight in imagined {
+    if not cross_off(edit free_logged, flight) { want_pencilled.push(flight) }
+  }
+
+  for flight in fresh {
+    alike = free_pencilled.filter(it => it.day == flight.day)
+    gone = if alike.has(flight) { flight } else { alike.first() else continue }
+    expect cross_off(edit free_pencilled, gone) and cross_off(edit want_pencilled, gone)
+  }
+
+  for on in [today, today, today + 1] {
+    _ = add_lines(edit book, lines, on)
+    expect sorted(book.flown(on)) == sorted(want_logged)
+    expect sorted(book.pencilled.map(it => it.flight)) == sorted(want_pencilled)
+  }
 }

@@ -51,7 +51,12 @@ pub fn log(flight: Flight, note: Str, replacing: Entry?) -> Displaced {
   is_sample = replacing?.is_sample else false
   @book_slot.change(it => {
     had_sample = it.has_sample()
-    at = if replacing is none { place_of(flight, it.pencilled, entry => entry.flight) } else { none }
+    at = if replacing is none {
+      place_of(flight, it.pencilled, entry => entry.flight)
+    } else {
+      none
+    }
+
     pencilled = at.map(found => it.pencilled[found].flight)
     it.log(flight, note, today, replacing: replacing?.id, is_sample: is_sample)
     Displaced { sample: had_sample and not it.has_sample(), pencilled }
