@@ -5,7 +5,7 @@ import ./advice { Advice, Course, advice }
 import ./calendar { Day, Period, Span }
 import ./draft { Draft }
 import ./fallback { fallback, planned_days }
-import ./fixtures { can_do_without, day }
+import ./fixtures { can_do_without, day, days, hours, launches, months, needing, span }
 import ./flight { Flight, Launch, Role }
 import ./habits { Habits }
 import ./logbook { Entry }
@@ -166,11 +166,14 @@ fn holds(privilege: Privilege, pilot: Pilot, flights: [Flight], when: Day) -> Bo
 }
 
 // A plan keeps the solo privileges that a ticked one needs, even if they're unticked.
+fn kept_by(pilot: Pilot, goal: Goal) -> List<Privilege> {
+  needs_solo = goal.privileges.any(it => it.governs != :all_solo)
+  pilot.privileges.filter(it => goal.privileges.has(it) or (needs_solo and it.governs == :all_solo))
+}
+
 fn days_covered(pilot: Pilot, goal: Goal, planned: [Flight]) -> Int {
   flights = pilot.flights() + planned
-  needs_solo = goal.privileges.any(it => it.governs != :all_solo)
-  pilot.privileges
-    .filter(it => goal.privileges.has(it) or (needs_solo and it.governs == :all_solo))
+  kept_by(pilot, goal)
     .sum(privilege => goal.days.each_day().count(when => holds(privilege, pilot, flights, when)))
 }
 
@@ -557,4 +560,73 @@ test "weeks in hand add no gap and no spare day, and just the days that fall sho
     expect days_covered(pilot, goal, rest) < days_covered(pilot, goal, plan.flights)
       or not is_legal(pilot, rest)
   }
+}
+
+// With no weeks in hand, no flight can be dropped. With some, no day can.
+fn expect_nothing_spare(pilot: Pilot, goal: Goal, planned: [Flight]) {
+  kept = Goal { ..goal, privileges: kept_by(pilot, goal) }
+  for at, flight in planned {
+    if planned[..at].has(flight) { continue }
+    rest = if pilot.habits.weeks_in_hand == 0 {
+      planned[..at] + planned[at + 1..]
+    } else {
+      planned.filter(it => it.day != flight.day)
+    }
+
+    expect not loses_nothing(pilot, kept, pilot.intended + planned, pilot.intended + rest)
+  }
+}
+
+// Returns the gaps of a season's plan that has nothing spare.
+fn lean_season(privileges: [Privilege], habits: Habits, on: Str, season: Span) -> List<Span> {
+  pilot = Pilot { flown: [], privileges, habits, today: day(on) }
+  goal = Goal { privileges, days: season, fly_by: season.last }
+  plan = plan_for_weather(pilot, goal)
+  expect_nothing_spare(pilot, goal, plan.flights)
+  plan.gaps.flat_map(gap => gap.days)
+}
+
+test "no day is planned to allow a solo that another on its own day would allow" {
+  privileges = [
+    needing([launches(1, days(42), launch: :aerotow)], id: 1, governs: :all_solo),
+    needing([launches(2, days(28))], id: 2, governs: :solo_by(:aerotow)),
+  ]
+  habits = Habits { weeks_in_hand: 2 }
+  expect lean_season(privileges, habits, "2027-03-01", span("2027-04-01", "2027-10-31")) == []
+}
+
+test "a plan with a gap and long flights has no spare circuit" {
+  privileges = [
+    needing([launches(3, days(90))], id: 1, governs: :all_solo),
+    needing([hours(10, months(6)), launches(10, months(6))], id: 2),
+  ]
+  habits = Habits { flying_days: [6], longest_flight: 300 }
+  expect lean_season(privileges, habits, "2027-05-01", span("2027-05-01", "2027-10-31"))
+    == [span("2027-05-01", "2027-05-14")]
+}
+
+test "a plan for rules that govern each launch has no spare flight" {
+  privileges = [
+    needing(
+      [
+        launches(1, days(28), launch: :winch, role: :solo),
+        launches(4, months(1), launch: :aerotow),
+      ],
+      id: 1,
+    ),
+    needing([hours(12, months(12))], id: 2, governs: :solo_by(:winch)),
+    needing(
+      [hours(5, days(180), role: :solo), launches(3, months(6))],
+      id: 3,
+      governs: :solo_by(:aerotow),
+    ),
+  ]
+  habits = Habits {
+    flying_days: [7],
+    usual_launch: :aerotow,
+    launches_a_day: 6,
+    longest_flight: 540,
+  }
+
+  expect lean_season(privileges, habits, "2027-11-11", span("2028-04-01", "2028-10-31")) == []
 }
