@@ -281,14 +281,25 @@ test "a plan's gaps are the days that it leaves uncovered" (club: Club) {
   }
 }
 
-test "no flight in a plan is spare" (club: Club) {
-  (pilot, goal) = club.full()
-  planned = plan_for(pilot, goal).flights
-  for at in 0..planned.size {
-    rest = planned[..at] + planned[at + 1..]
-    expect days_covered(pilot, goal, rest) < days_covered(pilot, goal, planned)
-      or not is_legal(pilot, rest)
+// With no weeks in hand, no flight can be dropped. With some, no day can.
+fn expect_nothing_spare(pilot: Pilot, goal: Goal, planned: [Flight]) {
+  kept = Goal { ..goal, privileges: kept_by(pilot, goal) }
+  for at, flight in planned {
+    if planned[..at].has(flight) { continue }
+    rest = if pilot.habits.weeks_in_hand == 0 {
+      planned[..at] + planned[at + 1..]
+    } else {
+      planned.filter(it => it.day != flight.day)
+    }
+
+    expect not loses_nothing(pilot, kept, pilot.intended + planned, pilot.intended + rest)
   }
+}
+
+test "no flight in a plan is spare" (club: Club, longest: Longest?) {
+  (given, goal) = if longest is some(minutes) { club.soaring(minutes) } else { club.full() }
+  pilot = with_pencilled(given, given.intended)
+  expect_nothing_spare(pilot, goal, plan_for(pilot, goal).flights)
 }
 
 test "a lone condition is covered on every day that flying flat out would cover" (club: Club) {
@@ -556,25 +567,9 @@ test "weeks in hand add no gap and no spare day, and just the days that fall sho
     when = planned.trip.day
     expect is_free(pilot, when) and planned.fallback == plain_fallback(pilot, goal, plan, when)
     expect (planned.days_short > 0) == ((planned.fallback else when) < when + 7 * weeks)
-    rest = plan.flights.filter(it => it.day != when)
-    expect days_covered(pilot, goal, rest) < days_covered(pilot, goal, plan.flights)
-      or not is_legal(pilot, rest)
   }
-}
 
-// With no weeks in hand, no flight can be dropped. With some, no day can.
-fn expect_nothing_spare(pilot: Pilot, goal: Goal, planned: [Flight]) {
-  kept = Goal { ..goal, privileges: kept_by(pilot, goal) }
-  for at, flight in planned {
-    if planned[..at].has(flight) { continue }
-    rest = if pilot.habits.weeks_in_hand == 0 {
-      planned[..at] + planned[at + 1..]
-    } else {
-      planned.filter(it => it.day != flight.day)
-    }
-
-    expect not loses_nothing(pilot, kept, pilot.intended + planned, pilot.intended + rest)
-  }
+  expect_nothing_spare(pilot, goal, plan.flights)
 }
 
 // Returns the gaps of a season's plan that has nothing spare.

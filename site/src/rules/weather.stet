@@ -7,6 +7,7 @@ import ./planner { plan_for, propose }
 import ./privilege { Privilege, holds }
 import ./recency { first_day_lost }
 import ./search { Caution }
+import ./spares { has_no_spare_day, has_no_spare_flight }
 
 // Each retry takes as long as a whole plan, so a plan with many flights gets fewer.
 const max_retries = 8
@@ -23,6 +24,10 @@ pub fn plan_for_weather(pilot: Pilot, goal: Goal) -> Plan {
   claim if plan_for(pilot, goal) returns late {
     adds_no_gap(result, late, pilot, goal) and (pilot.habits.weeks_in_hand > 0 or result == late)
   }
+
+  // She's never asked for flying that she could do without.
+  claim has_no_spare_day(result.flights, pilot, goal)
+  claim pilot.habits.weeks_in_hand > 0 or has_no_spare_flight(result.flights, pilot, goal)
 
   late = plan_for(pilot, goal)
   if pilot.habits.weeks_in_hand == 0 { return late }
