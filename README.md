@@ -30,6 +30,7 @@ It opens on a made-up logbook and example rules. The sample flights go when you 
 10. Importing the same file a second time changes nothing, even on a later day. A file that was refused hasn't been imported.
 11. An import never changes or removes a logged flight of yours, and a refused file changes nothing. All that it may do to a pencilled flight is rub it out, for a row that it logs with `no` under pencilled.
 12. The page catches up with the date within 2 seconds of midnight, or of your device waking. A form opens on the true day and is checked against it, as is an import. One that's already open keeps its date.
+13. A plan asks for no flying that you could do without. With no weeks in hand no flight is spare, and with some no day is, even in a plan that has gaps.
 
 ### Export and import
 
@@ -97,21 +98,22 @@ The proofs are about the calculations in site/src/rules, and hold for any flight
   - No day that it uses goes over your most launches or a day's hours, counting all that's logged or pencilled there.
   - Its gaps are exactly the days of the season or weekend when you'd be without a privilege that you asked for.
   - The check also keeps to your usual launch and those that the rules name. Working out which those are is only tested.
+- **Nothing spare.** Dropping any one day of a plan would add a day of gap, or leave a solo that you couldn't make in any order. With no weeks in hand, so would dropping any one flight. A gap here includes one in an unticked solo privilege that a ticked one needs. That taking out the spares opens no gap is only tested.
 - **Fallbacks.** A day's fallback is the latest day that fits the rule under "Days off and bad weather", and it has none just when no day does. Putting that one day off to it adds no gap to the plan's season or weekend, and leaves you able to make every planned and counted solo. A planned day is marked as short just when it has no fallback as late as your weeks in hand. Sorting a plan's flights into days, and counting the marked ones, is only tested.
 - **A pencilled day's advice.** You're told that you can do without it just when dropping it alone adds no gap and loses no solo, with either plan. Otherwise its fallback is the latest day that suits both, and it has none just when no day does. Following the advice costs neither plan a day of a privilege that it's for, or a solo. Each is judged as if you'll fly that plan and not the other. That the page hands it the weekend and ticks that you chose, and saves those, is only tested.
-- **Weeks in hand** never add a day of gap. Each plan is checked against the one that 0 weeks would give, and gives way to it if it would, and that check is proved. That a plan gets as much in hand as it can, and has no spare day, is only tested.
+- **Weeks in hand** never add a day of gap. Each plan is checked against the one that 0 weeks would give, and gives way to it if it would, and that check is proved. That a plan gets as much in hand as it can is only tested.
 - **Weekends.** A privilege lists just its own conditions that are short, and the solo privileges that it needs and that won't hold on both days. It lists nothing just when it holds on both. Flying the amount shown, on the days shown, meets that condition on both days, and flying less doesn't. The days shown are all those, from today until the weekend, on which a flight would count for both days, less any days off at either end. Only the plan below that list checks that you may fly those flights solo, and have room for them.
 
 ## What's only tested
 
-- **The planner.** It's judged by a separate, plain model, on generated clubs with periods of days and months, pencilled flights, days off, and goals for a season or a weekend. With no weeks in hand, no flight is spare, the check drops nothing, and there's no needless gap for a lone condition (even where a day's 8 hours run out), for a weekend with room to spare, or for one that has a launch for each need and no rule that governs solo. Its plans are short, but may not be the shortest. It may report a gap that some cleverer plan could cover, chiefly where a privilege that solo flight needs is itself kept by solo flights, or where several conditions compete for the same few days' hours. A rule that takes thousands of flights stalls the page for seconds.
-- **Finding weeks in hand.** The model finds no spare day, and agrees with every fallback and mark. The example rules get up to 4 weeks on every day, and 40 ordinary clubs get 1 or 2, given time to prepare. The planner flies early, and then tries again without the days that fell short, up to 8 times, or fewer for a plan of over 14 flights. So a cleverer plan might have fewer short days where a period is not much over twice your weeks in hand, where full days or days off leave little room for fallbacks, or where the plan already has gaps. A short day in your first few weeks usually can't be helped. A plan with short days takes several times as long to work out.
+- **The planner.** It's judged by a separate, plain model, on generated clubs with periods of days and months, pencilled flights, days off, and goals for a season or a weekend. With no weeks in hand, the check drops nothing, and there's no needless gap for a lone condition (even where a day's 8 hours run out), for a weekend with room to spare, or for one that has a launch for each need and no rule that governs solo. Its plans are short, but may not be the shortest. It may report a gap that some cleverer plan could cover, chiefly where a privilege that solo flight needs is itself kept by solo flights, or where several conditions compete for the same few days' hours. A rule that takes thousands of flights stalls the page for seconds.
+- **Finding weeks in hand.** The model agrees with every fallback and mark. The example rules get up to 4 weeks on every day, and 40 ordinary clubs get 1 or 2, given time to prepare. The planner flies early, and then tries again without the days that fell short, up to 8 times, or fewer for a plan of over 14 flights. So a cleverer plan might have fewer short days where a period is not much over twice your weeks in hand, where full days or days off leave little room for fallbacks, or where the plan already has gaps. A short day in your first few weeks usually can't be helped. A plan with short days takes several times as long to work out.
 - **What the page hands to the proved functions.** So the second half of rule 3, rule 4 for unticked privileges, rule 5 across tabs and reloads, and the first half of rule 9 rest on tests, as does the page's giving each privilege the whole club's solo privileges, and each plan your days off. site/src/imagined.tests reads the page's logged figures with and without imagined flights, days off and weeks in hand, and wiring.tests compares its lapses, plans, fallbacks and totals with the rules' own answers on 16 busy clubs.
 - **The rest of the page:** its words and drawings, keeping up with the date (by making the clock jump, and not on a sleeping phone), its forms (including the blank "Solo flying"), saving, two tabs at once, and a logbook of 6,000 flights.
 - The season's dates, reading lengths and conditions, and CSV.
 
 ## The code
 
-site/src/rules has plain functions and their claims. site/src/state has what's saved and what follows from it, and site/src/views draws it. The planner is search.stet and tidy.stet, working on a draft.stet, and its check is plan.stet. weather.stet runs it for your weeks in hand, and judges each try by fallback.stet. advice.stet judges a pencilled day by both plans.
+site/src/rules has plain functions and their claims. site/src/state has what's saved and what follows from it, and site/src/views draws it. The planner is search.stet and tidy.stet, working on a draft.stet, and its check is plan.stet. spares.stet takes out what's still spare. weather.stet runs it for your weeks in hand, and judges each try by fallback.stet. advice.stet judges a pencilled day by both plans.
 
 It uses Stet's look, data table, dialogs, toasts, tabs, tooltips, icons and file button. The chart is drawn by hand, as there's no part for one. Days off are a plain list like the privileges, as they have no columns to sort or search. It leaves extra/undo, whose steps are whole copies and would erase another tab's work, so Undo puts back just the one thing that was deleted.

@@ -6,7 +6,7 @@ import ./calendar { Day, Period, Span }
 import ./draft { Draft }
 import ./fallback { fallback, planned_days }
 import ./fixtures { can_do_without, day, days, hours, launches, months, needing, span }
-import ./flight { Flight, Launch, Role }
+import ./flight { Flight, Launch, Role, not_among }
 import ./habits { Habits }
 import ./logbook { Entry }
 import ./pencil { countable }
@@ -187,10 +187,19 @@ fn is_legal(pilot: Pilot, planned: [Flight]) -> Bool {
   })
 }
 
+// Returns the planner's proposal. The check takes it whole, and dropping its spares opens no gap.
+fn accepted(pilot: Pilot, goal: Goal, plan: Plan) -> List<Flight> {
+  proposed = propose(pilot, goal)
+  expect Plan.checked(pilot, goal, proposed).flights == proposed
+  expect not_among(plan.flights, proposed, flight => flight) == []
+  expect days_covered(pilot, goal, plan.flights) == days_covered(pilot, goal, proposed)
+  proposed
+}
+
 test "the check never has to turn down a flight that the planner proposes" (club: Club) {
   (pilot, goal) = club.full()
-  planned = plan_for(pilot, goal).flights
-  expect planned == propose(pilot, goal) and is_legal(pilot, planned)
+  planned = accepted(pilot, goal, plan_for(pilot, goal))
+  expect is_legal(pilot, planned)
   for flight in planned {
     expect (pilot.flights() + planned).count(it => it.day == flight.day) <= club.launches_a_day
     expect today <= flight.day <= goal.fly_by and is_free(pilot, flight.day)
@@ -221,7 +230,7 @@ test "once a plan is pencilled in, it all counts, and none of its days is overfu
   (given, goal) = club.full()
   pilot = with_pencilled(given, given.intended)
   plan = plan_for(pilot, goal)
-  expect plan.flights == propose(pilot, goal)
+  _ = accepted(pilot, goal, plan)
 
   after = with_pencilled(given, given.intended + plan.to_pencil_in)
   for flight in plan.flights {
@@ -262,8 +271,7 @@ test "long flights are spread over days that can hold them, and none is turned d
   pilot = Pilot { ..whole_club, privileges: whole_club.privileges + [long_haul] }
   goal = Goal { ..whole_goal, privileges: whole_goal.privileges + [long_haul] }
 
-  planned = plan_for(pilot, goal).flights
-  expect planned == propose(pilot, goal)
+  planned = accepted(pilot, goal, plan_for(pilot, goal))
   for flight in planned {
     expect minutes_left(pilot.habits, pilot.flights() + planned, flight.day) >= 0
     expect 10 <= flight.minutes <= longest

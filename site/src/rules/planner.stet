@@ -3,6 +3,7 @@ import ./draft { Fit }
 import ./flight { Flight, trips }
 import ./plan { Goal, Pilot, Plan, are_the_gaps, is_flyable }
 import ./search { Caution, Strategy, search }
+import ./spares { has_no_spare_day, has_no_spare_flight, without_spares }
 import ./tidy { tidied }
 
 pub fn plan_for(pilot: Pilot, goal: Goal) -> Plan {
@@ -13,8 +14,10 @@ pub fn plan_for(pilot: Pilot, goal: Goal) -> Plan {
     pilot.privileges,
     pilot.flown + pilot.intended + result.flights,
   )
+  claim has_no_spare_day(result.flights, pilot, goal)
+  claim has_no_spare_flight(result.flights, pilot, goal)
 
-  Plan.checked(pilot, goal, propose(pilot, goal))
+  without_spares(pilot, goal, propose(pilot, goal), :days_and_flights)
 }
 
 pub fn propose(pilot: Pilot, goal: Goal, caution: Caution = Caution {}) -> List<Flight> {

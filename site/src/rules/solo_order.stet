@@ -32,16 +32,17 @@ pub spec fn can_make(day: Int, imagined: [Flight], club: [Privilege], flown: [Fl
 pub fn can_make_day(day: Day, imagined: [Flight], club: [Privilege], flown: [Flight]) -> Bool {
   claim result == can_make(day, imagined, club, flown)
 
-  finds_an_order(
+  flying_order(
     imagined.filter(it => it.day == day),
     club,
     flown + imagined.filter(it => it.day < day),
-  )
+  ) is not none
 }
 
-// Flying never costs a privilege, so it does no harm to take whichever flight is allowed next.
-fn finds_an_order(flights: [Flight], club: [Privilege], before: [Flight]) -> Bool {
-  claim result == has_an_order(flights, club, before)
+// Returns the flights in an order that she could make them in, if there is one. Flying never costs
+// a privilege, so it does no harm to take whichever is allowed next.
+pub fn flying_order(flights: [Flight], club: [Privilege], before: [Flight]) -> List<Flight>? {
+  claim (result is not none) == has_an_order(flights, club, before)
 
   var so_far: List<Flight> = before, waiting: List<Flight> = flights
   spec var made: [Flight] = []
@@ -62,7 +63,8 @@ fn finds_an_order(flights: [Flight], club: [Privilege], before: [Flight]) -> Boo
     }
   }
 
-  waiting.is_empty()
+  if not waiting.is_empty() { return none }
+  so_far[before.size..]
 }
 
 // In any order, the first of the waiting flights comes after no more than those that were made.

@@ -4,10 +4,9 @@ import ./calendar { Day, Span }
 import ./fallback { PlannedDay, planned_days }
 import ./plan { Goal, Pilot, Plan, are_the_gaps, is_flyable }
 import ./planner { plan_for, propose }
-import ./privilege { Privilege, holds }
-import ./recency { first_day_lost }
+import ./privilege { holds }
 import ./search { Caution }
-import ./spares { has_no_spare_day, has_no_spare_flight }
+import ./spares { has_no_spare_day, has_no_spare_flight, keeps_up_with, without_spares }
 
 // Each retry takes as long as a whole plan, so a plan with many flights gets fewer.
 const max_retries = 8
@@ -31,8 +30,8 @@ pub fn plan_for_weather(pilot: Pilot, goal: Goal) -> Plan {
 
   late = plan_for(pilot, goal)
   if pilot.habits.weeks_in_hand == 0 { return late }
-  early = Plan.checked(pilot, goal, best_attempt(pilot, goal, late).flights)
-  if keeps_up_with(early, late, pilot, goal) { early } else { late }
+  early = without_spares(pilot, goal, best_attempt(pilot, goal, late).flights, :days)
+  if keeps_up_with(early.flights, late.flights, pilot, goal) { early } else { late }
 }
 
 // Each privilege that's asked for holds on every day that it would with the late plan.
@@ -44,23 +43,6 @@ spec fn adds_no_gap(plan: Plan, late: Plan, pilot: Pilot, goal: Goal) -> Bool {
         or not holds(privilege, pilot.privileges, given + late.flights, day)
     }
   }
-}
-
-// This also guards the solo privileges that those need, even if they weren't asked for.
-fn keeps_up_with(plan: Plan, late: Plan, pilot: Pilot, goal: Goal) -> Bool {
-  claim if result { adds_no_gap(plan, late, pilot, goal) }
-
-  needed = pilot.privileges.filter(
-    solo => not goal.privileges.has(solo) and goal.privileges.any(it => it.needs(solo))
-  )
-  given = pilot.flights()
-  first_day_lost(
-    goal.privileges + needed,
-    pilot.privileges,
-    given + late.flights,
-    given + plan.flights,
-    goal.days,
-  ) is none
 }
 
 data Attempt { plan: Plan, days: List<PlannedDay> }
@@ -115,8 +97,8 @@ fn Attempts.try_for_all_weeks(edit self) {
 
 // Returns none if the plan would add a day of gap.
 fn Attempts.attempt(edit self, caution: Caution) -> Attempt? {
-  plan = Plan.checked(@pilot, @goal, propose(@pilot, @goal, caution: caution))
-  if not keeps_up_with(plan, @late, @pilot, @goal) { return none }
+  plan = without_spares(@pilot, @goal, propose(@pilot, @goal, caution: caution), :days)
+  if not keeps_up_with(plan.flights, @late.flights, @pilot, @goal) { return none }
   found = Attempt { plan, days: planned_days(@pilot, @goal, plan) }
   if found.risk() < @best.risk() { @best = found }
   found
