@@ -141,3 +141,30 @@ test "an ordinary club gets one or two weeks in hand on every day, given time to
     expect planned(pilot, goal).all(it => in_hand(it) >= 7 * pilot.habits.weeks_in_hand)
   }
 }
+
+test "a weekend's days all get a week, if they would with some other number of weeks in hand" {
+  pilot = Pilot {
+    flown: [],
+    privileges: [
+      needing([launches(5, days(90))], id: 1, governs: :all_solo),
+      needing([launches(5, days(90), role: :solo)], id: 2),
+    ],
+    habits: Habits { weeks_in_hand: each(1, 2, 3, 4) },
+    today: day("2027-03-01"),
+  }
+
+  expect planned(pilot, weekend(pilot, "2027-05-08")).all(it => in_hand(it) >= 7)
+}
+
+test "a season's first days get a week, and the later ones still get her two" {
+  pilot = Pilot {
+    flown: [flown("2026-10-15", minutes: 41, launch: :aerotow)],
+    privileges: sample_club().privileges,
+    habits: Habits { weeks_in_hand: 2 },
+    today: day("2027-03-01"),
+  }
+
+  for found in planned(pilot, season(pilot)) {
+    expect in_hand(found) >= if found.trip.day < day("2027-04-01") { 7 } else { 14 }
+  }
+}
