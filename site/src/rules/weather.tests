@@ -3,7 +3,7 @@ import ./calendar { date_of }
 import ./fixtures { can_do_without, day, days, flown, hours, launches, months, needing }
 import ./flight { Flight, Launch, Role }
 import ./habits { Habits, WeeksInHand }
-import ./privilege { Condition }
+import ./privilege { Condition, Privilege }
 import ./sample { sample_club, sample_logbook }
 
 // She flew three solos on February 6, so three in 90 days last through May 6.
@@ -109,11 +109,8 @@ fn ordinary_condition(edit dice: random.Rng, is_for_solo: Bool) -> Condition {
   }
 }
 
-test "an ordinary club gets one or two weeks in hand on every day, given time to prepare" {
-  set_time_limit(120s)
-  var dice = random.new(each(0..40))
-  today = day("2027-01-08")
-  privileges = List.filled_by(
+fn ordinary_club(edit dice: random.Rng) -> List<Privilege> {
+  List.filled_by(
     4,
     id => needing(
       List.filled_by(1 + dice.below(2), _ => ordinary_condition(edit dice, id == 0)),
@@ -121,13 +118,23 @@ test "an ordinary club gets one or two weeks in hand on every day, given time to
       governs: if id == 0 { :all_solo } else { :nothing },
     ),
   )
-  logged = List.filled_by(60, _ => Flight {
+}
+
+fn ordinary_flights(edit dice: random.Rng, count: Size, today: Day) -> List<Flight> {
+  List.filled_by(count, _ => Flight {
     day: today - dice.below(300),
     minutes: 5 + dice.below(70),
     launch: Launch.all[dice.below(2)],
     role: Role.all[dice.below(2)],
   })
+}
 
+test "an ordinary club gets one or two weeks in hand on every day, given time to prepare" {
+  set_time_limit(120s)
+  var dice = random.new(each(0..40))
+  today = day("2027-01-08")
+  privileges = ordinary_club(edit dice)
+  logged = ordinary_flights(edit dice, 60, today)
   away = day("2027-05-01") + dice.below(150)
   pilot = Pilot {
     flown: logged,
@@ -166,5 +173,38 @@ test "a season's first days get a week, and the later ones still get her two" {
 
   for found in planned(pilot, season(pilot)) {
     expect in_hand(found) >= if found.trip.day < day("2027-04-01") { 7 } else { 14 }
+  }
+}
+
+// She has flown little, and has few weeks to prepare, so the first days are hard to fit in.
+fn hurried(seed: Int) -> (Pilot, Goal) {
+  var dice = random.new(seed)
+  today = day("2027-03-01") + dice.below(21)
+  pilot = Pilot {
+    privileges: ordinary_club(edit dice),
+    flown: ordinary_flights(edit dice, dice.below(8), today),
+    habits: Habits { launches_a_day: 2 + dice.below(4) },
+    today,
+  }
+
+  saturday = date_of(day("2027-04-10") + 7 * dice.below(6))
+  (pilot, if dice.below(2) == 0 { season(pilot) } else { weekend(pilot, "{saturday}") })
+}
+
+// Returns a plan's days of gap, and how many of its days have under a week in hand.
+fn exposure(pilot: Pilot, goal: Goal, weeks_in_hand: WeeksInHand) -> (Int, Int) {
+  wary = Pilot { ..pilot, habits: Habits { ..pilot.habits, weeks_in_hand } }
+  plan = plan_for_weather(wary, goal)
+  (
+    plan.gaps.flat_map(gap => gap.days).sum(days => days.size()),
+    planned_days(wary, goal, plan).count(it => in_hand(it) < 7),
+  )
+}
+
+test "no other number of weeks gives fewer days with under a week in hand, without more gap" {
+  (pilot, goal) = hurried(each(0..100))
+  found = [1, 2, 3, 4].map(weeks => exposure(pilot, goal, weeks))
+  for (gap, exposed) in found {
+    expect found.all(((other_gap, other_exposed)) => other_gap > gap or other_exposed >= exposed)
   }
 }
