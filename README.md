@@ -48,7 +48,7 @@ It opens on a made-up logbook and example rules. The sample flights go when you 
 - **A pencilled day** is judged with the season's plan and with the chosen weekend's, and the list says which weekend that is. Its fallback has to fit the rule above for each. Flights that are put off to the weekend or later are no help to it, so it has to be able to do without them. A day that only the weekend needs may have a fallback after the season's end. If both plans could lose all its flights with no new gap and no solo lost, it says that you can do without it instead.
 - **The chosen weekend** is the one that the Outlook shows. Picking one, changing a tick or pencilling in for it chooses it, and your choice and its ticks are saved, for every tab. On its Sunday the page moves on to the next weekend. From Monday both are forgotten, and it offers the season's first weekend that leaves you a week to prepare.
 - **With 1 to 4 weeks in hand,** both plans fly early enough that each of their days has a fallback at least that many weeks later. That may take more flights, but never a day that you could do without, and pencilled flights aren't moved or backed up. A planned day that falls short is marked, and counted in the plan's summary. It starts at 0.
-- **Where a plan can't have all your weeks,** it has as few days as it can with under a week in hand, and then as much in hand as it can on average. It may use an instructor where a solo would have lapsed by its fallback.
+- **Where a plan can't have all your weeks,** it aims first for few days with under a week in hand, and then for as much in hand as it can on average. It never has more such days than the page's plan for another of 1 to 4 weeks, unless that one has more days of gap. Its other days still get your weeks where the planner finds a way. It may use an instructor where a solo would have lapsed by its fallback.
 
 ### Your club's wording
 
@@ -66,6 +66,7 @@ The brief left these open. Check them against your club's wording.
 ## Limits
 
 - **A period under about twice your weeks in hand can't have them all,** since a planned day that you could do without is a spare. With 1 launch in 30 days and 2 weeks in hand, the plan doesn't fly every fortnight. It flies every three weeks, with one week in hand, and marks those days as short.
+- **A cleverer plan might have fewer short days.** A plan is compared only with the page's own for other weeks in hand. One that takes over 100 flights with no weeks in hand skips even that, to stay quick.
 - **A fallback allows for one lost day at a time.** Two days may share a fallback, or each count on the other being flown.
 - **A fallback protects only what its plan is for.** A weekend's may let a privilege lapse before that weekend, and the season's before the season. Neither protects a pencilled solo that isn't counted.
 - **A pencilled day's advice protects only one weekend,** the one that's chosen now. If you pencil in for one and then choose another, it may cost you the first.
@@ -101,13 +102,13 @@ The proofs are about the calculations in site/src/rules, and hold for any flight
 - **Nothing spare.** Dropping any one day of a plan would add a day of gap, or leave a solo that you couldn't make in any order. With no weeks in hand, so would dropping any one flight. A gap here includes one in an unticked solo privilege that a ticked one needs. That taking out the spares opens no gap is only tested.
 - **Fallbacks.** A day's fallback is the latest day that fits the rule under "Days off and bad weather", and it has none just when no day does. Putting that one day off to it adds no gap to the plan's season or weekend, and leaves you able to make every planned and counted solo. A planned day is marked as short just when it has no fallback as late as your weeks in hand. Sorting a plan's flights into days, and counting the marked ones, is only tested.
 - **A pencilled day's advice.** You're told that you can do without it just when dropping it alone adds no gap and loses no solo, with either plan. Otherwise its fallback is the latest day that suits both, and it has none just when no day does. Following the advice costs neither plan a day of a privilege that it's for, or a solo. Each is judged as if you'll fly that plan and not the other. That the page hands it the weekend and ticks that you chose, and saves those, is only tested.
-- **Weeks in hand** never add a day of gap. Each plan is checked against the one that 0 weeks would give, and gives way to it if it would, and that check is proved. That a plan gets as much in hand as it can is only tested.
+- **Weeks in hand** never add a day of gap. Each plan is checked against the one that 0 weeks would give, and gives way to it if it would, and that check is proved. Where the plans for 1 to 4 weeks are compared, none is left with more days under a week in hand than another that has no more days of gap. That those are the plans that the page shows for each number, and that a plan gets as much in hand as it can, are only tested.
 - **Weekends.** A privilege lists just its own conditions that are short, and the solo privileges that it needs and that won't hold on both days. It lists nothing just when it holds on both. Flying the amount shown, on the days shown, meets that condition on both days, and flying less doesn't. The days shown are all those, from today until the weekend, on which a flight would count for both days, less any days off at either end. Only the plan below that list checks that you may fly those flights solo, and have room for them.
 
 ## What's only tested
 
 - **The planner.** It's judged by a separate, plain model, on generated clubs with periods of days and months, pencilled flights, days off, and goals for a season or a weekend. With no weeks in hand, the check drops nothing, and there's no needless gap for a lone condition (even where a day's 8 hours run out), for a weekend with room to spare, or for one that has a launch for each need and no rule that governs solo. Its plans are short, but may not be the shortest. It may report a gap that some cleverer plan could cover, chiefly where a privilege that solo flight needs is itself kept by solo flights, or where several conditions compete for the same few days' hours. A rule that takes thousands of flights stalls the page for seconds.
-- **Finding weeks in hand.** The model agrees with every fallback and mark. The example rules get up to 4 weeks on every day, and 40 ordinary clubs get 1 or 2, given time to prepare. The planner flies early, and then tries again without the days that fell short, up to 8 times, or fewer for a plan of over 14 flights. So a cleverer plan might have fewer short days where a period is not much over twice your weeks in hand, where full days or days off leave little room for fallbacks, or where the plan already has gaps. A short day in your first few weeks usually can't be helped. A plan with short days takes several times as long to work out.
+- **Finding weeks in hand.** The model agrees with every fallback and mark. The example rules get up to 4 weeks on every day, and 40 ordinary clubs get 1 or 2, given time to prepare. The planner flies early, and then tries again without the days that fell short, up to 8 times, or fewer for a plan of over 14 flights. If a day still has under a week, it plans for the other numbers of weeks too, takes any that does better, and plans that one's later days again for your weeks. Plans for all four are compared on 100 clubs with little time to prepare, and on the model's. A cleverer plan might have fewer short days where a period is not much over twice your weeks in hand, where full days or days off leave little room for fallbacks, or where the plan already has gaps. A short day in your first few weeks usually can't be helped. A plan with short days takes several times as long to work out, and up to four times that again if one has under a week.
 - **What the page hands to the proved functions.** So the second half of rule 3, rule 4 for unticked privileges, rule 5 across tabs and reloads, and the first half of rule 9 rest on tests, as does the page's giving each privilege the whole club's solo privileges, and each plan your days off. site/src/imagined.tests reads the page's logged figures with and without imagined flights, days off and weeks in hand, and wiring.tests compares its lapses, plans, fallbacks and totals with the rules' own answers on 16 busy clubs.
 - **The rest of the page:** its words and drawings, keeping up with the date (by making the clock jump, and not on a sleeping phone), its forms (including the blank "Solo flying"), saving, two tabs at once, and a logbook of 6,000 flights.
 - The season's dates, reading lengths and conditions, and CSV.

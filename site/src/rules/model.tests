@@ -6,7 +6,7 @@ import ./calendar { Day, Period, Span }
 import ./draft { Draft }
 import ./fallback { fallback, planned_days }
 import ./fixtures { can_do_without, day, days, hours, launches, months, needing, span }
-import ./flight { Flight, Launch, Role, not_among }
+import ./flight { Flight, Launch, Role, not_among, trips }
 import ./habits { Habits }
 import ./logbook { Entry }
 import ./pencil { countable }
@@ -578,6 +578,30 @@ test "weeks in hand add no gap and no spare day, and just the days that fall sho
   }
 
   expect_nothing_spare(pilot, goal, plan.flights)
+}
+
+test "no other weeks in hand leave fewer days under a week, even among pencilled days and days off" (
+  club: Club,
+) {
+  set_time_limit(120s)
+  (given, goal) = club.full()
+  hasty = with_pencilled(given, given.intended)
+  found = [1, 2, 3, 4].map(weeks => {
+    pilot = Pilot { ..hasty, habits: Habits { ..hasty.habits, weeks_in_hand: weeks } }
+    plan = plan_for_weather(pilot, goal)
+    flights = pilot.flights() + plan.flights
+    (
+      goal.privileges.sum(
+        it => goal.days.each_day().count(when => not holds(it, pilot, flights, when))
+      ),
+      trips(plan.flights)
+        .count(it => (plain_fallback(pilot, goal, plan, it.day) else it.day) < it.day + 7),
+    )
+  })
+
+  for (gap, exposed) in found {
+    expect found.all(((other_gap, other_exposed)) => other_gap > gap or other_exposed >= exposed)
+  }
 }
 
 // Returns the gaps of a season's plan that has nothing spare.

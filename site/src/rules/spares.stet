@@ -5,7 +5,8 @@ import ./plan { Goal, Pilot, Plan, are_the_gaps, is_flyable }
 import ./recency { first_day_lost, is_lost }
 import ./solo_order { can_make, can_make_day, flying_order }
 
-// With weeks in hand, a flight that she could do without may be what gives another day its fallback.
+// With weeks in hand, a flight that she could do without may be what gives another day its
+// fallback.
 pub type Spares = days | days_and_flights
 
 pub fn without_spares(pilot: Pilot, goal: Goal, proposed: [Flight], spares: Spares) -> Plan {
@@ -96,8 +97,9 @@ spec fn loses_no_day(flights: [Flight], others: [Flight], pilot: Pilot, goal: Go
 
 // With just the rest of a plan's flights, she would have no new day of gap, and make every solo.
 spec fn would_do(rest: [Flight], planned: [Flight], pilot: Pilot, goal: Goal) -> Bool {
-  loses_no_day(rest, planned, pilot, goal)
-    and every flight in rest { can_make(flight.day, rest, pilot.privileges, pilot.flown + pilot.intended) }
+  loses_no_day(rest, planned, pilot, goal) and every flight in rest {
+    can_make(flight.day, rest, pilot.privileges, pilot.flown + pilot.intended)
+  }
 }
 
 pub spec fn has_no_spare_day(planned: [Flight], pilot: Pilot, goal: Goal) -> Bool {

@@ -67,8 +67,12 @@ test "a plan goes round a pencilled day that can't be put off with it" {
 
 // Flying every 14 days would do it, but only because each day would be a spare for the one before.
 test "a period that's too short for her weeks in hand gets what it can without a spare day" {
-  pilot = solo_pilot(each(2, 3, 4), condition: launches(1, days(30)))
-  expect planned(pilot, season(pilot)).map(in_hand) == [7; 11]
+  weeks = each(2, 3, 4)
+  pilot = solo_pilot(weeks, condition: launches(1, days(30)))
+
+  // The last day has no later one to make it a spare.
+  expect planned(pilot, season(pilot)).map(in_hand)
+    == List.filled(10, 7) + [if weeks == 2 { 14 } else { 7 }]
 }
 
 test "spare days don't slip in by each adding a few minutes to her hours" {
