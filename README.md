@@ -108,7 +108,7 @@ The proofs are about the calculations in site/src/rules, and hold for any flight
 ## What's only tested
 
 - **The planner.** It's judged by a separate, plain model, on generated clubs with periods of days and months, pencilled flights, days off, and goals for a season or a weekend. With no weeks in hand, the check drops nothing, and there's no needless gap for a lone condition (even where a day's 8 hours run out), for a weekend with room to spare, or for one that has a launch for each need and no rule that governs solo. Its plans are short, but may not be the shortest. It may report a gap that some cleverer plan could cover, chiefly where a privilege that solo flight needs is itself kept by solo flights, or where several conditions compete for the same few days' hours. A rule that takes thousands of flights stalls the page for seconds.
-- **Finding weeks in hand.** The model agrees with every fallback and mark. The example rules get up to 4 weeks on every day, and 40 ordinary clubs get 1 or 2, given time to prepare. The planner flies early, and then tries again without the days that fell short, up to 8 times, or fewer for a plan of over 14 flights. If a day still has under a week, it plans for the other numbers of weeks too, takes any that does better, and plans that one's later days again for your weeks. Plans for all four are compared on 100 clubs with little time to prepare, and on the model's. A cleverer plan might have fewer short days where a period is not much over twice your weeks in hand, where full days or days off leave little room for fallbacks, or where the plan already has gaps. A short day in your first few weeks usually can't be helped. A plan with short days takes several times as long to work out, and up to four times that again if one has under a week.
+- **Finding weeks in hand.** The model agrees with every fallback and mark. The example rules get up to 4 weeks on every day, and 40 ordinary clubs get 1 or 2, given time to prepare. The planner flies early, and then tries again without the days that fell short, up to 8 times, or fewer for a plan of over 14 flights. If a day still has under a week, it plans for the other numbers of weeks too, takes any that does better, and plans that one's later days again for your weeks. Plans for all four are compared on 100 clubs with little time to prepare, and on the model's. A cleverer plan might have fewer short days where a period is not much over twice your weeks in hand, where full days or days off leave little room for fallbacks, or where the plan already has gaps. A short day in your first few weeks usually can't be helped. A plan with short days takes several times as long to work out, and several times that again if one has under a week. That is about half a second for the example rules, and 3 seconds with a 14-day rule and 6,000 logged flights.
 - **What the page hands to the proved functions.** So the second half of rule 3, rule 4 for unticked privileges, rule 5 across tabs and reloads, and the first half of rule 9 rest on tests, as does the page's giving each privilege the whole club's solo privileges, and each plan your days off. site/src/imagined.tests reads the page's logged figures with and without imagined flights, days off and weeks in hand, and wiring.tests compares its lapses, plans, fallbacks and totals with the rules' own answers on 16 busy clubs.
 - **The rest of the page:** its words and drawings, keeping up with the date (by making the clock jump, and not on a sleeping phone), its forms (including the blank "Solo flying"), saving, two tabs at once, and a logbook of 6,000 flights.
 - The season's dates, reading lengths and conditions, and CSV.

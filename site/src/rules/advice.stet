@@ -1,7 +1,7 @@
 // What she's told about a pencilled day. She may be flying it for the season or for her chosen
 // weekend, so the advice has to work with each of those plans.
 import ./calendar { Day }
-import ./fallback { can_drop, can_put_off, could_wait, first_loss, moved }
+import ./fallback { LostDay, can_drop, can_put_off, could_wait, moved }
 import ./flight { Flight }
 import ./plan { Goal, Pilot, Plan }
 import ./privilege { holds }
@@ -25,30 +25,27 @@ pub fn advice(season: Course, weekend: Course, day: Day) -> Advice {
   claim keeps_its_privileges(season, day, result) and keeps_its_privileges(weekend, day, result)
   claim keeps_its_solos(season, day, result) and keeps_its_solos(weekend, day, result)
 
-  (season_loss, weekend_loss) = (season.first_loss(day), weekend.first_loss(day))
-  if season_loss is none and weekend_loss is none { return :do_without }
+  in_season = LostDay(season.pilot, season.goal, season.plan, day)
+  for_weekend = LostDay(weekend.pilot, weekend.goal, weekend.plan, day)
+  if in_season.first_loss is none and for_weekend.first_loss is none { return :do_without }
 
   // The season's end is no limit to a day that's flown only for a later weekend.
-  last_day = if season_loss is none { weekend.goal.fly_by } else { season.goal.fly_by }
+  last_day = if in_season.first_loss is none { weekend.goal.fly_by } else { season.goal.fly_by }
   goal = Goal { ..season.goal, fly_by: last_day }
   for to in reverse day + 1..=last_day {
     invariant every later: Day { later <= to or not suits_both(season, weekend, day, later) }
 
-    if not could_wait(season.pilot, goal, season.plan, day, to, season_loss) { continue }
+    if not could_wait(season.pilot, goal, season.plan, day, to, in_season) { continue }
     suits_the_weekend = if to > weekend.goal.fly_by {
-      weekend_loss is none
+      for_weekend.first_loss is none
     } else {
-      could_wait(weekend.pilot, weekend.goal, weekend.plan, day, to, weekend_loss)
+      could_wait(weekend.pilot, weekend.goal, weekend.plan, day, to, for_weekend)
     }
 
     if suits_the_weekend { return :put_off(to) }
   }
 
   :no_fallback
-}
-
-fn Course.first_loss(self, day: Day) -> Day? {
-  first_loss(@pilot, @goal, @pilot.intended + @plan.flights, day)
 }
 
 spec fn can_spare(course: Course, day: Day) -> Bool {

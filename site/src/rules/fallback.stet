@@ -51,41 +51,68 @@ spec fn is_latest(found: Day?, pilot: Pilot, goal: Goal, plan: Plan, day: Day) -
 pub fn fallback(pilot: Pilot, goal: Goal, plan: Plan, day: Day) -> Day? {
   claim is_latest(result, pilot, goal, plan, day)
 
-  loss = first_loss(pilot, goal, pilot.intended + plan.flights, day)
+  lost = LostDay(pilot, goal, plan, day)
   for to in reverse day + 1..=goal.fly_by {
     invariant every later: Day {
       later <= to or not can_put_off(pilot, goal, plan, day, later)
     }
 
-    if could_wait(pilot, goal, plan, day, to, loss) { return to }
+    if could_wait(pilot, goal, plan, day, to, lost) { return to }
   }
 
   none
 }
 
-// Returns whether a day's flights could be put off to another. `loss` is their `first_loss`.
-pub fn could_wait(pilot: Pilot, goal: Goal, plan: Plan, day: Day, to: Day, loss: Day?) -> Bool {
-  proved require is_first_loss(loss, pilot, goal, pilot.intended + plan.flights, day)
+// What's worked out once about a day, before each later one is tried. `first_loss` is the first day
+// that would miss its flights, and `diary` has all that takes up a day's launches and hours.
+pub data LostDay {
+  going: List<Flight>,
+  staying: List<Flight>,
+  diary: List<Flight>,
+  first_loss: Day?,
+}
+
+pub fn LostDay.new(pilot: Pilot, goal: Goal, plan: Plan, day: Day) -> LostDay {
+  claim describes(result, pilot, goal, plan, day)
+
+  imagined = pilot.intended + plan.flights
+  LostDay {
+    going: imagined.filter(it => it.day == day),
+    staying: imagined.filter(it => it.day != day),
+    diary: pilot.flights() + pilot.uncounted + plan.to_pencil_in,
+    first_loss: first_loss(pilot, goal, imagined, day),
+  }
+}
+
+spec fn describes(lost: LostDay, pilot: Pilot, goal: Goal, plan: Plan, day: Day) -> Bool {
+  imagined = pilot.intended + plan.flights
+  lost.going == imagined.filter(it => it.day == day)
+    and lost.staying == imagined.filter(it => it.day != day)
+    and lost.diary == pilot.flown + pilot.intended + pilot.uncounted + plan.to_pencil_in
+    and is_first_loss(lost.first_loss, pilot, goal, imagined, day)
+}
+
+// Returns whether a day's flights could be put off to another.
+pub fn could_wait(pilot: Pilot, goal: Goal, plan: Plan, day: Day, to: Day, lost: LostDay) -> Bool {
+  spec imagined = pilot.intended + plan.flights
+  proved require describes(lost, pilot, goal, plan, day)
   claim result == can_put_off(pilot, goal, plan, day, to)
 
   if not (day < to <= goal.fly_by and pilot.can_fly_on(to)) { return false }
 
   // They have to be flown by the first day that can't do without them.
-  if loss is some(deadline) and deadline < to {
-    proof until_then_they_are_missed(pilot, goal, pilot.intended + plan.flights, day, to, deadline)
+  if lost.first_loss is some(deadline) and deadline < to {
+    proof until_then_they_are_missed(pilot, goal, imagined, day, to, deadline)
     return false
   }
 
-  imagined = pilot.intended + plan.flights
-  staying = imagined.filter(it => it.day != day)
-  coming = imagined.filter(it => it.day == day).map(it => Flight { ..it, day: to })
+  coming = lost.going.map(it => Flight { ..it, day: to })
   prove coming == moved(imagined, day, to)
-  diary = pilot.flights() + pilot.uncounted + plan.to_pencil_in
-  if not would_fit(diary, coming, to, pilot.habits) { return false }
-  if not can_make_day(to, copy staying + coming, pilot.privileges, pilot.flown) { return false }
+  if not would_fit(lost.diary, coming, to, pilot.habits) { return false }
+  if not can_make_day(to, lost.staying + coming, pilot.privileges, pilot.flown) { return false }
 
   prove every other: Int {
-    not is_loss(pilot, goal, imagined, staying + moved(imagined, day, to), other)
+    not is_loss(pilot, goal, imagined, lost.staying + moved(imagined, day, to), other)
   } by {
     if other < to {
       until_then_they_are_missed(pilot, goal, imagined, day, to, other)
@@ -137,7 +164,7 @@ spec fn is_first_loss(
 }
 
 // Returns the first day on which she would miss a day's flights, if they were dropped.
-pub fn first_loss(pilot: Pilot, goal: Goal, imagined: [Flight], dropped: Day) -> Day? {
+fn first_loss(pilot: Pilot, goal: Goal, imagined: [Flight], dropped: Day) -> Day? {
   spec after = imagined.filter(it => it.day != dropped)
   claim is_first_loss(result, pilot, goal, imagined, dropped)
 

@@ -1,7 +1,7 @@
 // Short ways to write days, flights and rules in tests.
 import time
 import ./calendar { Day, Period, Span }
-import ./fallback { first_loss }
+import ./fallback { LostDay }
 import ./flight { Flight, Launch, Minutes, Role }
 import ./plan { Goal, Pilot, Plan }
 import ./privilege { Amount, Condition, Governs, Privilege }
@@ -43,5 +43,5 @@ pub fn needing(conditions: [Condition], id: Int = 1, governs: Governs = :nothing
 }
 
 pub fn can_do_without(pilot: Pilot, goal: Goal, plan: Plan, dropped: Day) -> Bool {
-  first_loss(pilot, goal, pilot.intended + plan.flights, dropped) is none
+  LostDay(pilot, goal, plan, dropped).first_loss is none
 }
