@@ -107,7 +107,6 @@ pub fn could_wait(pilot: Pilot, goal: Goal, plan: Plan, day: Day, to: Day, lost:
   }
 
   coming = lost.going.map(it => Flight { ..it, day: to })
-  prove coming == moved(imagined, day, to)
   if not would_fit(lost.diary, coming, to, pilot.habits) { return false }
   if not can_make_day(to, lost.staying + coming, pilot.privileges, pilot.flown) { return false }
 

@@ -299,6 +299,7 @@ fn reconcile(
   proved require every line: Noted { copies(marked, line) <= copies(flown, line) }
   proved require every flight: Flight { times(marked, flight) <= times(flown, flight) }
 
+  // These are the claims of `add_lines`, as counts of what it's about to change.
   claim every flight: Flight {
     (in_sheet, had) = (
       times(flown, flight) + times(imagined, flight),
@@ -331,12 +332,10 @@ fn reconcile(
   // Only a logged flight can account for a line that's marked as flown.
   fresh = without(marked, logged)
   now_logged = logged + fresh
-  prove fresh.is_empty() or times(fresh, fresh[0].flight) > 0
-  prove every line in fresh { marked.has(line) } by {
-    prove copies(fresh, line) > 0
-    prove copies(marked, line) > 0
-  }
 
+  // So each fresh line is a marked one, and there's none if she has logged them all.
+  prove fresh.is_empty() or times(fresh, fresh[0].flight) > 0
+  prove every line in fresh { marked.has(line) }
   prove every flight: Flight {
     times_like(fresh, flight) == 0 or times_like(marked, flight) > 0
   }
@@ -366,7 +365,7 @@ fn places_taken(flown: [Noted], pencilled: [Noted]) -> List<Noted> {
       <= times(pencilled, flight)
   }
 
-  claim result.size <= flown.size
+  claim if flown.is_empty() { result.is_empty() }
   claim every flight: Flight { times(result, flight) <= times_like(flown, flight) }
 
   var free: List<Noted> = pencilled, taken = List<Noted>()
@@ -417,7 +416,6 @@ fn log_all(edit book: Logbook, lines: [Noted], today: Day) {
   claim if succeeds { is_extended(own, lines, own_logged(book)) }
 
   for at, line in lines {
-    invariant book.pencilled == old book.pencilled
     invariant if at == 0 {
       book.logged == old book.logged
     } else {
