@@ -46,7 +46,7 @@ It opens on a made-up logbook and example rules. The sample flights go when you 
 - **Days off** come in stretches, which include their first and last days and may overlap. One with a missing date, or that ends before it begins, is refused. The days shown for a weekend's need leave out days off at either end.
 - **A day's fallback** is the latest flying day, not a day off, to which all its planned and counted pencilled flights could be put off together, with all others left in place. The day that they move to stays within your launches and hours, you could still make every solo in some order, and no privilege that the plan is for gains a day of gap. It's no later than the season's end, or for a weekend's plan, before that weekend.
 - **A pencilled day** is judged with the season's plan and with the chosen weekend's, and the list says which weekend that is. Its fallback has to fit the rule above for each. Flights that are put off to the weekend or later are no help to it, so it has to be able to do without them. A day that only the weekend needs may have a fallback after the season's end. If both plans could lose all its flights with no new gap and no solo lost, it says that you can do without it instead.
-- **The chosen weekend** is the one that the Outlook shows. Picking one, changing a tick or pencilling in for it chooses it, and your choice and its ticks are saved, for every tab. On its Sunday the page moves on to the next weekend. From Monday both are forgotten, and it offers the season's first weekend that leaves you a week to prepare.
+- **The chosen weekend** is the one that the Outlook shows. Picking one, changing a tick or pencilling in for it chooses it, and your choice and its ticks are saved, for every tab. On its Sunday the page moves on to the next weekend. From Monday both are forgotten, and it offers the season's first weekend that leaves you a week to prepare. It does that too, with no warning, if the saved choice can't be read.
 - **With 1 to 4 weeks in hand,** both plans fly early enough that each of their days has a fallback at least that many weeks later. That may take more flights, but never a day that you could do without, and pencilled flights aren't moved or backed up. A planned day that falls short is marked, and counted in the plan's summary. It starts at 0.
 - **Where a plan can't have all your weeks,** it aims first for few days with under a week in hand, and then for as much in hand as it can on average. It never has more such days than the page's plan for another of 1 to 4 weeks, unless that one has more days of gap. Its other days still get your weeks where the planner finds a way. It may use an instructor where a solo would have lapsed by its fallback.
 
@@ -75,7 +75,7 @@ The brief left these open. Check them against your club's wording.
 - **An import doesn't carry over corrections or deletions.** If you changed a flight's date, length, launch or instructor in one browser, it's another flight, and you get both. The same goes for a row that's still pencilled in the file, and that you've since logged with another length.
 - **Which pencilled flight you flew is a guess,** unless you use its own Log button. That goes for an import too. An extra flight takes the place of one that you still mean to fly, and one with another launch or role leaves the pencilled one there.
 - **Rubbing out a pencilled flight has no Undo.**
-- **Thousands of pencilled flights slow the Outlook,** which works out each day's fallback. It takes about a second to draw with 500, and 12 seconds with 2,000.
+- **Thousands of pencilled flights slow the Outlook,** which works out each day's fallback. It takes about a second to draw with 500, and 12 seconds with 2,000, or up to twice that if most come before the chosen weekend.
 
 ## What's proved
 
@@ -102,19 +102,19 @@ The proofs are about the calculations in site/src/rules, and hold for any flight
 - **Nothing spare.** Dropping any one day of a plan would add a day of gap, or leave a solo that you couldn't make in any order. With no weeks in hand, so would dropping any one flight. A gap here includes one in an unticked solo privilege that a ticked one needs. That taking out the spares opens no gap is only tested.
 - **Fallbacks.** A day's fallback is the latest day that fits the rule under "Days off and bad weather", and it has none just when no day does. Putting that one day off to it adds no gap to the plan's season or weekend, and leaves you able to make every planned and counted solo. A planned day is marked as short just when it has no fallback as late as your weeks in hand. Sorting a plan's flights into days, and counting the marked ones, is only tested.
 - **A pencilled day's advice.** You're told that you can do without it just when dropping it alone adds no gap and loses no solo, with either plan. Otherwise its fallback is the latest day that suits both, and it has none just when no day does. Following the advice costs neither plan a day of a privilege that it's for, or a solo. Each is judged as if you'll fly that plan and not the other. That the page hands it the weekend and ticks that you chose, and saves those, is only tested.
-- **Weeks in hand** never add a day of gap. Each plan is checked against the one that 0 weeks would give, and gives way to it if it would, and that check is proved. Where the plans for 1 to 4 weeks are compared, none is left with more days under a week in hand than another that has no more days of gap. That those are the plans that the page shows for each number, and that a plan gets as much in hand as it can, are only tested.
+- **Weeks in hand** never add a day of gap. Each plan is checked against the one that 0 weeks would give, and gives way to it if it would, and that check is proved. Where the plans for 1 to 4 weeks are compared, none is left with more days under a week in hand than another that has no more days of gap. Counting those days is only tested. So is that these are the plans that the page shows for each number, and how much a plan gets in hand.
 - **Weekends.** A privilege lists just its own conditions that are short, and the solo privileges that it needs and that won't hold on both days. It lists nothing just when it holds on both. Flying the amount shown, on the days shown, meets that condition on both days, and flying less doesn't. The days shown are all those, from today until the weekend, on which a flight would count for both days, less any days off at either end. Only the plan below that list checks that you may fly those flights solo, and have room for them.
 
 ## What's only tested
 
 - **The planner.** It's judged by a separate, plain model, on generated clubs with periods of days and months, pencilled flights, days off, and goals for a season or a weekend. With no weeks in hand, the check drops nothing, and there's no needless gap for a lone condition (even where a day's 8 hours run out), for a weekend with room to spare, or for one that has a launch for each need and no rule that governs solo. Its plans are short, but may not be the shortest. It may report a gap that some cleverer plan could cover, chiefly where a privilege that solo flight needs is itself kept by solo flights, or where several conditions compete for the same few days' hours. A rule that takes thousands of flights stalls the page for seconds.
-- **Finding weeks in hand.** The model agrees with every fallback and mark. The example rules get up to 4 weeks on every day, and 40 ordinary clubs get 1 or 2, given time to prepare. The planner flies early, and then tries again without the days that fell short, up to 8 times, or fewer for a plan of over 14 flights. If a day still has under a week, it plans for the other numbers of weeks too, takes any that does better, and plans that one's later days again for your weeks. Plans for all four are compared on 100 clubs with little time to prepare, and on the model's. A cleverer plan might have fewer short days where a period is not much over twice your weeks in hand, where full days or days off leave little room for fallbacks, or where the plan already has gaps. A short day in your first few weeks usually can't be helped. A plan with short days takes several times as long to work out, and several times that again if one has under a week. That is about half a second for the example rules, and 3 seconds with a 14-day rule and 6,000 logged flights.
+- **Finding weeks in hand.** The model agrees with every fallback and mark. The example rules get up to 4 weeks on every day, and 40 ordinary clubs get 1 or 2, given time to prepare. The planner flies early, and then tries again without the days that fell short, up to 8 times, or fewer for a plan of over 14 flights. If a day still has under a week, it plans for the other numbers of weeks too, takes any that does better, and plans that one's later days again for your weeks. Plans for all four are compared on 100 clubs with little time to prepare, and on the model's. A cleverer plan might have fewer short days where a period is not much over twice your weeks in hand, where full days or days off leave little room for fallbacks, or where the plan already has gaps. A short day in your first few weeks usually can't be helped. A plan with short days takes several times as long to work out, and several times that again if one has under a week. That's under a second for the example rules, and 3 seconds with a 14-day rule and 6,000 logged flights.
 - **What the page hands to the proved functions.** So the second half of rule 3, rule 4 for unticked privileges, rule 5 across tabs and reloads, and the first half of rule 9 rest on tests, as does the page's giving each privilege the whole club's solo privileges, and each plan your days off. site/src/imagined.tests reads the page's logged figures with and without imagined flights, days off and weeks in hand, and wiring.tests compares its lapses, plans, fallbacks and totals with the rules' own answers on 16 busy clubs.
 - **The rest of the page:** its words and drawings, keeping up with the date (by making the clock jump, and not on a sleeping phone), its forms (including the blank "Solo flying"), saving, two tabs at once, and a logbook of 6,000 flights.
 - The season's dates, reading lengths and conditions, and CSV.
 
 ## The code
 
-site/src/rules has plain functions and their claims. site/src/state has what's saved and what follows from it, and site/src/views draws it. The planner is search.stet and tidy.stet, working on a draft.stet, and its check is plan.stet. spares.stet takes out what's still spare. weather.stet runs it for your weeks in hand, and judges each try by fallback.stet. advice.stet judges a pencilled day by both plans.
+site/src/rules has plain functions and their claims. site/src/state has what's saved and what follows from it, and site/src/views draws it. The planner is search.stet and tidy.stet, working on a draft.stet, and its check is plan.stet. weather.stet runs it for your weeks in hand, and judges each try by fallback.stet. spares.stet takes out of each plan what's still spare. advice.stet judges a pencilled day by both plans. test/sleep.py needs Chromium, and runs with `stet test --scripts`.
 
 It uses Stet's look, data table, dialogs, toasts, tabs, tooltips, icons and file button. The chart is drawn by hand, as there's no part for one. Days off are a plain list like the privileges, as they have no columns to sort or search. It leaves extra/undo, whose steps are whole copies and would erase another tab's work, so Undo puts back just the one thing that was deleted.

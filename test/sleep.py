@@ -1,7 +1,11 @@
 #!/usr/bin/env python3
 # A phone that sleeps from May 2 to May 8, in Chromium. The date jumps while no time passes for the
 # page's timers, which a page test has no way to arrange.
-import datetime, functools, http.server, json, os, shutil, subprocess, sys, tempfile, threading, time
+import datetime, functools, http.server, json, os, shutil, signal, subprocess, sys, tempfile
+import threading, time
+
+# If Chromium hangs, this ends the script, and Chromium goes when its pipe closes.
+signal.alarm(120)
 
 chromium = os.environ.get("CHROME_PATH") or shutil.which("chromium") or shutil.which("google-chrome")
 if not chromium:

@@ -28,6 +28,8 @@ pub fn Flight.is_of_kind(self, launch: Launch?, role: Role?) -> Bool {
 
 // A flight that's flown is seldom just as long as it was pencilled in to be.
 pub fn Flight.is_like(self, other: Flight) -> Bool {
+  claim result == (Flight { ..other, minutes: @minutes } == self)
+
   @day == other.day and @launch == other.launch and @role == other.role
 }
 
