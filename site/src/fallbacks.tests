@@ -67,3 +67,14 @@ test "a weekend's plan has no fallback on or after that weekend" {
   expect tab.texts(css(".weekend-card .trips > li"))
     == ["Sun, May 2 3 solo winch launches, 10 min each No fallback"]
 }
+
+test "she can do without either of two days, until she rubs one of them out" {
+  tab = open_solo(pencilled: the_nine + [flown("2027-04-17"); 3])
+  expect fallbacks(tab, ".pencil-card")[..2]
+    == ["You can do without Apr 17.", "You can do without Apr 18."]
+  for _ in 0..3 {
+    tab.click(css(".pencil-card li:first-child [aria-label^=Rub]"))
+  }
+
+  expect fallbacks(tab, ".pencil-card")[0] == "Fallback for Apr 18: Sun, May 2"
+}

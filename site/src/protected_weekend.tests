@@ -1,6 +1,6 @@
 // A pencilled day's advice protects the chosen weekend, as well as the season.
-import test_tabs { BrowserTab, css, open_tab, wait }
-import ./pages { fallbacks, only_solo, open_solo, open_with, the_nine }
+import test_tabs { BrowserTab, css, open_tab, role, wait }
+import ./pages { fallbacks, only_solo, open_solo, open_with, the_nine, verdicts }
 import ./rules/fixtures { flown }
 
 with test_tabs
@@ -103,4 +103,30 @@ test "two tabs share the chosen weekend, and keep each other's ticks" {
     expect protected(tab) == naming("May 1 – May 2")
     expect tab.texts(css(".unwanted label")) == ["Solo", "Towing"]
   }
+}
+
+test "a saved choice that can't be read is forgotten with no warning, and she can choose again" {
+  tab = open_solo(pencilled: the_nine)
+  tab.type("Weekend", "May 15 – May 16")
+  expect protected(tab) == naming("May 15 – May 16")
+  tab.store(:unsent, "weekend", "nonsense")
+  tab.reload()
+  expect tab.count(role(:alert)) == 0 and protected(tab) == naming("Apr 3 – Apr 4")
+  expect verdicts(tab) == ["Lapses May 7, in 67 days"]
+
+  tab.type("Weekend", "Jun 5 – Jun 6")
+  tab.reload()
+  expect tab.count(role(:alert)) == 0 and protected(tab) == naming("Jun 5 – Jun 6")
+}
+
+test "on the chosen weekend's Sunday the page moves on to the next, and keeps her ticks that day" {
+  first = open_solo(pencilled: the_nine)
+  first.type("Weekend", "Mar 13 – Mar 14")
+  toggle_solo(first)
+  sunday = come_back(first, 13)
+  expect protected(sunday) == naming("Mar 20 – Mar 21")
+  expect not sunday.is_checked(css(".needs input"))
+
+  monday = come_back(sunday, 1)
+  expect protected(monday) == naming("Apr 3 – Apr 4") and monday.is_checked(css(".needs input"))
 }

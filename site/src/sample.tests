@@ -101,3 +101,15 @@ test "a logbook that was saved with both opens without the sample" {
   tab.click("Delete the flight of 10 min on Feb 21")
   expect totals(tab)[0] == "All flights 0 min 0 launches"
 }
+
+test "her first flight can take the places of both a pencilled flight and the sample" {
+  tab = open_tab("/")
+  tab.click("Pencil in a flight")
+  fill_flight(tab, "2027-03-01", "20")
+  tab.click("Save")
+  log_flight(tab, "2027-03-01", "12")
+  expect tab.texts(css(".toast", showing: "Logged")) == [
+    "Logged 12 min on Mar 1. It takes the place of the 20 min that you had pencilled in. The sample flights have been removed. ×",
+  ]
+  expect tab.count(css(".pencil-card li")) == 0 and totals(tab)[0] == "All flights 12 min 1 launch"
+}

@@ -1,6 +1,11 @@
-// Weeks in hand for weather, on a club whose one privilege lapses on May 7.
+// What weeks in hand for weather do to the plans that the page shows.
 import test_tabs { BrowserTab, css, role, wait }
-import ./pages { fallbacks, open_solo, take_off, the_nine, totals, verdicts }
+import ./pages {
+  clock_at, fallbacks, only_solo, open_solo, open_with, take_off, the_nine, totals, verdicts,
+}
+import ./rules/calendar { Day }
+import ./rules/fixtures { day, days, flown, hours, launches, months, needing, span }
+import ./rules/habits { Habits, Season }
 
 with test_tabs
 
@@ -85,4 +90,46 @@ test "rules that were saved before there were weeks in hand open with none, and 
   expect tab.value("Weeks in hand for weather") == "0"
     and tab.value("Most launches in a day") == "5"
   expect tab.count(css(".days-off-card li")) == 0
+}
+
+test "a plan of over 40 flights is still compared with other weeks', so every day gets a week" {
+  privileges = [
+    needing([launches(5, days(90))], id: 1, governs: :all_solo),
+    needing([launches(5, days(90), role: :solo)], id: 2),
+    needing([hours(60, months(12), role: :solo)], id: 3),
+  ]
+  tab = open_with(privileges: privileges, flights: [], habits: Habits { weeks_in_hand: 2 })
+  tab.type("Weekend", "May 8 – May 9")
+  expect tab.texts(css(".weekend-card .lead, .weekend-card .gaps"))
+    == ["45 flights on 12 days would get you ready. 4 days fall short of your 2 weeks in hand."]
+  expect tab.count(css(".weekend-card .badge")) == 4
+
+  dates = tab.texts(css(".weekend-card .trips time"))
+  expect dates.size == 12
+  for at, fallback in fallbacks(tab, ".weekend-card") {
+    expect day_in(fallback) >= day_in(dates[at]) + 7
+  }
+}
+
+// Reads the date in "Sat, Mar 6" or "Fallback: Sun, May 2 Under 2 weeks in hand".
+fn day_in(text: Str) -> Day {
+  words = (text.cut_text(", ").1 else panic("there's no date")).split(' ').list()
+  month = ["Mar", "Apr", "May"].find(words[0]) else panic("that's not in spring")
+  day("2027-0{month + 3}-{words[1].pad_start(2, fill: '0')}")
+}
+
+test "a season that runs over the new year has its weeks in hand, around her days off"
+    with Clock = clock_at("2027-11-01T09:00:00Z") {
+  tab = open_with(
+    privileges: only_solo,
+    flights: [flown("2027-10-16"); 3],
+    habits: Habits { season: Season { opens: 10, closes: 3 }, weeks_in_hand: 2 },
+    days_off: [span("2027-12-18", "2028-01-09")],
+  )
+  expect verdicts(tab) == ["Lapses Jan 14, 2028, in 74 days"]
+  expect plan(tab, ".season-card") == [
+    "6 flights on 2 days would keep every privilege from Nov 1 through Mar 31, 2028.",
+    "Sun, Nov 28 3 solo winch launches, 10 min each Fallback: Sun, Dec 12",
+    "Sun, Feb 6, 2028 3 solo winch launches, 10 min each Fallback: Sun, Feb 20, 2028",
+  ]
 }

@@ -110,3 +110,28 @@ test "a pencilled flight's own Log button rubs out only that one" {
   tab.click("Save")
   expect tab.texts(css(".pencil-card .trip")) == ["Mon, Mar 1 1 solo winch launch, 10 min Log"]
 }
+
+test "each of a day's flights says whose place it takes, which is one as long or else the first" {
+  tab = open_with(
+    privileges: only_solo,
+    flights: [],
+    pencilled: [30, 10, 20].map(minutes => flown("2027-03-01", minutes: minutes, role: :dual)),
+  )
+  tab.click("Log a flight")
+  tab.click("An instructor was aboard")
+  for (length, news) in [
+    ("20", "It takes the place of the 20 min that you had pencilled in."),
+    ("8", "It takes the place of the 30 min that you had pencilled in."),
+    (
+      "9",
+      "It takes the place of the 10 min that you had pencilled in. You now have “Solo” through May 29.",
+    ),
+  ] {
+    tab.type("Length", length)
+    tab.click("Save and add another")
+    expect tab.texts(css(".toast", showing: "Logged {length} min"))
+      == ["Logged {length} min on Mar 1. {news} ×"]
+  }
+
+  expect tab.count(css(".pencil-card li")) == 0
+}

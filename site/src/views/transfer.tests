@@ -232,8 +232,18 @@ test "unmarked rows that were pencilled in stay so, when they're imported again 
 }
 
 test "a row that's said to be flown, and is dated after today, refuses the file" {
+  text = marked_header + "2027-03-02,10,Winch,no,,no\n".repeat(3)
   tab = open_with(privileges: only_solo, flights: [])
-  import_text(tab, marked_header + "2027-03-02,10,Winch,no,,no\n".repeat(3))
+  import_text(tab, text)
   expect tab.has_text(css(".toast"), "Nothing was imported. Row 2 is dated after today")
   expect totals(tab)[0] == "All flights 0 min 0 launches" and pencilled(tab) == []
+
+  // It wasn't imported, so it can be once that day has come.
+  tab.close()
+  wait(24h)
+  later = open_tab("/")
+  import_text(later, text)
+  expect later.has_text(css(".toast"), "Logged 3 flights, pencilled in 0 and skipped 0 ")
+  expect totals(later)[0] == "All flights 30 min 3 launches"
+  expect pencilled(later) == [] and verdicts(later) == ["Lapses May 31, in 90 days"]
 }
