@@ -8,8 +8,8 @@ import ./pages { fallbacks, open_with, totals, verdicts }
 import ./rules/advice { Course, advice }
 import ./rules/calendar { Day, Span, date_of }
 import ./rules/fallback { fallback }
-import ./rules/fixtures { day, days, hours, launches, months, needing, span }
-import ./rules/flight { Flight, Launch, Role, not_among, trips }
+import ./rules/fixtures { day, days, hours, launches, months, needing, not_among, span }
+import ./rules/flight { Flight, Launch, Role, trips }
 import ./rules/habits { Habits, Season }
 import ./rules/logbook { Entry }
 import ./rules/pencil { countable }
@@ -146,7 +146,7 @@ test "the page shows what its rules give for her own flights, club and choices" 
   counted = countable(entries, privileges, flown, days_off, today).map(entry => entry.flight)
   expect tab.count(css(".pencil-card .warning")) == pencilled.size - counted.size
 
-  uncounted = not_among(pencilled, counted, flight => flight)
+  uncounted = not_among(pencilled, counted)
   pilot = Pilot { flown, intended: counted, uncounted, privileges, habits, days_off, today }
   goal = Goal { privileges, days: rest_of_season, fly_by: rest_of_season.last }
   expect_plan(tab, ".season-card", pilot, goal)

@@ -45,3 +45,13 @@ pub fn needing(conditions: [Condition], id: Int = 1, governs: Governs = :nothing
 pub fn can_do_without(pilot: Pilot, goal: Goal, plan: Plan, dropped: Day) -> Bool {
   LostDay(pilot, goal, plan, dropped).first_loss is none
 }
+
+// Returns what's left of some flights, once each of the others has crossed off one that's the same.
+pub fn not_among(flights: [Flight], others: [Flight]) -> List<Flight> {
+  var left: List<Flight> = flights
+  for other in others {
+    if left.find(other) is some(at) { _ = left.remove(at) }
+  }
+
+  left
+}

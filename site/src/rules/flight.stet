@@ -69,37 +69,3 @@ pub fn Trip.tally(self) -> List<(Flight, Int)> {
 }
 
 pub fn Trip.minutes(self) -> Int { @flights.sum(flight => flight.minutes) }
-
-// Returns the items whose flights aren't among `known`. Each known flight accounts for just one
-// item, since a day's circuits are often exactly alike.
-pub fn not_among<T: Copy + Equal + Owned>(
-  items: [T],
-  known: [Flight],
-  flight_of: fn(T) -> Flight,
-) -> List<T> {
-  claim every flight: Flight {
-    result.count(it => flight_of(it) == flight)
-      == max(0, items.count(it => flight_of(it) == flight) - known.count(it => it == flight))
-  }
-
-  claim every item: T {
-    result.count(it => it == item) <= items.count(it => it == item)
-  }
-
-  var unmatched = Map<Flight, Int>()
-  for flight in known { unmatched.get_or_insert(flight, 0) += 1 }
-
-  var others = List<T>()
-  for at, item in items {
-    invariant every flight: Flight {
-      spare = known.count(it => it == flight) - items[..at].count(it => flight_of(it) == flight)
-      (unmatched.get(flight) else 0) == max(0, spare)
-        and others.count(it => flight_of(it) == flight) == max(0, -spare)
-    }
-
-    edit left = unmatched.get_or_insert(flight_of(item), 0)
-    if left > 0 { left -= 1 } else { others.push(item) }
-  }
-
-  others
-}

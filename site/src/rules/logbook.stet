@@ -6,6 +6,11 @@ import ./flight { Flight, Launch, Role, place_of }
 // The page opens on made-up flights, which are marked so that they can be taken out again.
 pub data Entry { key id: Int, flight: Flight, note: Text = "", is_sample: Bool = false }
 
+// An entry without its id, which means nothing in another browser.
+pub data Noted { flight: Flight, note: Text }
+
+pub fn Entry.noted(self) -> Noted { Noted { flight: @flight, note: @note } }
+
 // Other files can read the two lists, and can change them only through the functions here.
 pub type Logbook {
   pub readonly logged: List<Entry> = [],

@@ -5,8 +5,8 @@ import ./advice { Advice, Course, advice }
 import ./calendar { Day, Period, Span }
 import ./draft { Draft }
 import ./fallback { fallback, planned_days }
-import ./fixtures { can_do_without, day, days, hours, launches, months, needing, span }
-import ./flight { Flight, Launch, Role, not_among, trips }
+import ./fixtures { can_do_without, day, days, hours, launches, months, needing, not_among, span }
+import ./flight { Flight, Launch, Role, trips }
 import ./habits { Habits }
 import ./logbook { Entry }
 import ./pencil { countable }
@@ -191,7 +191,7 @@ fn is_legal(pilot: Pilot, planned: [Flight]) -> Bool {
 fn accepted(pilot: Pilot, goal: Goal, plan: Plan) -> List<Flight> {
   proposed = propose(pilot, goal)
   expect Plan.checked(pilot, goal, proposed).flights == proposed
-  expect not_among(plan.flights, proposed, flight => flight) == []
+  expect not_among(plan.flights, proposed) == []
   expect days_covered(pilot, goal, plan.flights) == days_covered(pilot, goal, proposed)
   proposed
 }

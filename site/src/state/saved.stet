@@ -7,10 +7,11 @@ import ../rules/club { Club }
 import ../rules/days_off { DaysOff }
 import ../rules/flight { Flight, place_of }
 import ../rules/habits { Habits }
+import ../rules/importing { Imported, add_lines }
 import ../rules/logbook { Entry, read_logbook }
 import ../rules/privilege { Privilege }
 import ../rules/sample { sample_club, sample_logbook }
-import ../rules/sheet { Imported, Line, add_lines }
+import ../rules/sheet { Line }
 import ./clock
 
 // A logbook mustn't be lost, and this is the area that outlasts a crash of the browser.
