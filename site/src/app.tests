@@ -18,7 +18,7 @@ test "removing the sample keeps a flight that she has logged herself" {
 
   // It was logged in another tab, which this one hasn't heard from yet.
   var book = Logbook()
-  book.log(flown("2027-03-01", minutes: 20), "", day("2027-03-01"))
+  _ = book.log(flown("2027-03-01", minutes: 20), "", day("2027-03-01"))
   tab.store(:unsent, "logbook", json.encode(book), is_heard: false)
   tab.click("Remove the sample flights")
   tab.reload()

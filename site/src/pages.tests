@@ -50,7 +50,7 @@ pub fn open_with(
   // a logged one that's after today, as when the clock has gone back.
   var book = Logbook()
   for flight in flights {
-    book.log(flight, "", flight.day) catch _ { panic("a flight's own day has come") }
+    _ = book.log(flight, "", flight.day) catch _ { panic("a flight's own day has come") }
   }
 
   for flight in pencilled {

@@ -59,14 +59,14 @@ test "a row that was pencilled in isn't logged by a second import once its day h
   expect counts(add_lines(edit book, lines, today + 1)) == (0, 0, 1)
 
   // Nor does it come back once she has logged it, even if the clock goes back.
-  book.log(lines[0].flight, "Flown", today + 1, replacing: book.pencilled[0].id)
+  _ = book.ink_in(book.pencilled[0].id, lines[0].flight, "Flown", today + 1)
   for on in [today + 1, today] { expect counts(add_lines(edit book, lines, on)) == (0, 0, 1) }
 }
 
 test "one of a day's circuits that she has flown isn't logged twice, whatever the notes say" {
   circuit = flown("2027-03-01")
   var book = Logbook()
-  book.log(circuit, "", today)
+  _ = book.log(circuit, "", today)
   lines = [
     Line { flight: circuit, note: "", mark: :yes },
     Line { flight: circuit, note: "Good landing" },
@@ -77,7 +77,7 @@ test "one of a day's circuits that she has flown isn't logged twice, whatever th
 test "a pencilled flight that she has logged since accounts for the row with its note" {
   circuit = flown("2027-03-01")
   var book = Logbook()
-  book.log(circuit, "Stalls", today)
+  _ = book.log(circuit, "Stalls", today)
   lines = ["Spins", "Stalls"].map(note => Line { flight: circuit, note, mark: :yes })
   expect counts(add_lines(edit book, lines, today)) == (0, 1, 1)
   expect notes(book.pencilled) == ["Spins"]
@@ -86,7 +86,7 @@ test "a pencilled flight that she has logged since accounts for the row with its
 test "a sample flight accounts for no row, and goes only when one is logged" {
   circuit = flown("2027-03-01")
   var book = Logbook()
-  book.log(circuit, "Sample", today, is_sample: true)
+  book.restore(Entry { id: 0, flight: circuit, note: "Sample", is_sample: true })
   line = Line { flight: circuit, note: "Mine" }
   expect counts(add_lines(edit book, [Line { ..line, mark: :yes }], today)) == (0, 1, 0)
   expect counts(add_lines(edit book, [line], today)) == (0, 0, 1)
@@ -131,7 +131,7 @@ test "an import does what crossing off its rows by hand would, and a second chan
 ) {
   var book = Logbook()
   for minutes in logged.filter_map(it => it) {
-    book.log(flown("2027-03-01", minutes: minutes), "", today)
+    _ = book.log(flown("2027-03-01", minutes: minutes), "", today)
   }
 
   for circuit in pencilled.filter_map(it => it) { book.pencil(circuit.flight(), "", today) }

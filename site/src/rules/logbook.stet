@@ -105,71 +105,97 @@ spec fn is_in_totals(flight: Flight, today: Day, launch: Launch?, role: Role?) -
     and (role is none or role == some(flight.role))
 }
 
-// Logs a flight. With the id of a logged flight, this corrects that one, and with the id of a
-// pencilled one, it inks that one in. With neither, it takes the place of a pencilled flight that's
-// like it. A flight of her own takes the sample's place.
-pub fn Logbook.log(
-  edit self,
-  flight: Flight,
-  note: Str,
-  today: Day,
-  replacing: Int? = none,
-  is_sample: Bool = false,
-) {
-  claim fails == (flight.day > today or (is_sample and old @has_own()))
+// What a logged flight took the place of, without her having asked.
+pub data Displaced { sample: Bool, pencilled: Flight? = none }
+
+// Logs a new flight, in the place of the sample and of one pencilled flight that's like it.
+pub fn Logbook.log(edit self, flight: Flight, note: Str, today: Day) -> Displaced {
+  spec had = old @pencilled
+  claim fails == (flight.day > today)
   claim if fails { identical(self, old self) }
   claim if succeeds {
-    any entry in @logged { entry.flight == flight }
+    @logged == own(old @logged) + [Entry { id: old @next_id, flight, note }]
+      and result.sample == old @has_sample()
   }
 
-  spec kept = if is_sample { old @logged } else { own(old @logged) }
-  claim every entry in kept { some(entry.id) == replacing or @logged.has(entry) }
-
-  // It's logged once, in the place of the one that it replaces.
-  spec made = Entry { id: replacing else old @next_id, flight, note, is_sample }
-  claim if succeeds { is_put(made, kept, @logged) }
-  claim if succeeds and replacing is none { @logged == kept + [made] }
-  claim if succeeds and replacing is none and not old @has_sample() {
-    @logged == old @logged + [made]
-  }
-
-  // A correction rubs out nothing, and inking in rubs out only the flight that has its id.
-  claim if succeeds and replacing is some(id) {
-    @pencilled == (old @pencilled).filter(it => it.id != id)
-  }
-
-  claim if succeeds and replacing is none {
-    @pencilled == match place_of(flight, old @pencilled, it => it.flight) {
-      some(at) => (old @pencilled)[..at] + (old @pencilled)[at + 1..]
-      none => old @pencilled
+  // The one that's rubbed out is the one that she's told of.
+  claim if succeeds {
+    match place_of(flight, had, it => it.flight) {
+      some(at) => @pencilled == had[..at] + had[at + 1..] and result.pencilled == had[at].flight
+      none => @pencilled == had and result.pencilled is none
     }
   }
 
   // Plans never count a new flight twice, once as logged and once as pencilled.
-  claim if succeeds and replacing is none {
+  claim if succeeds {
     @pencilled.count(it => it.flight.is_like(flight))
-      == max(0, (old @pencilled).count(it => it.flight.is_like(flight)) - 1)
+      == max(0, had.count(it => it.flight.is_like(flight)) - 1)
   }
 
   claim if has_distinct_ids(old self) { has_distinct_ids(self) }
   claim if is_unmixed(old self) { is_unmixed(self) }
 
-  if flight.day > today { fail Refusal.not_flown_yet }
-  if is_sample and @has_own() { fail Refusal.sample_is_gone }
-  if not is_sample { @remove_sample() }
-  entry = Entry { id: replacing else @next_id, flight, note, is_sample }
-  @reserve(entry.id)
-  if replacing is some(id) {
-    @rub_out(id)
-  } else if place_of(flight, @pencilled, it => it.flight) is some(at) {
-    @rub_out_at(at)
-  }
-
-  put(edit @logged, entry)
+  sample = @has_sample()
+  @add_logged(flight, note, today)
+  at = place_of(flight, @pencilled, it => it.flight) else return Displaced { sample }
+  pencilled = copy @pencilled[at].flight
+  @rub_out_at(at)
+  Displaced { sample, pencilled }
 }
 
-// Takes in a flight of her own that was logged somewhere else. It rubs nothing out, since only the
-// rest of its file can tell which pencilled flights are still to be flown.
+// Logs the pencilled flight that has this id, as it turned out, and rubs out no other. It keeps its
+// id, so inking it in from two tabs logs it once.
+pub fn Logbook.ink_in(edit self, id: Int, flight: Flight, note: Str, today: Day) -> Displaced {
+  claim fails == (flight.day > today)
+  claim if fails { identical(self, old self) }
+  claim if succeeds {
+    is_written_over(Entry { id, flight, note }, old self, self, result)
+  }
+
+  if flight.day > today { fail Refusal.not_flown_yet }
+  @write_over(Entry { id, flight, note })
+}
+
+// Corrects the logged flight that has this entry's id. A corrected sample is still a sample, even
+// if another tab has removed it meanwhile.
+pub fn Logbook.correct(edit self, entry: Entry, today: Day) -> Displaced {
+  claim fails == (entry.flight.day > today or (entry.is_sample and old @has_own()))
+  claim if fails { identical(self, old self) }
+  claim if succeeds { is_written_over(entry, old self, self, result) }
+
+  // A correction rubs out nothing.
+  claim if has_distinct_ids(old self) and uses(old @logged, entry.id) > 0 {
+    @pencilled == old @pencilled
+  }
+
+  if entry.flight.day > today { fail Refusal.not_flown_yet }
+  if entry.is_sample and @has_own() { fail Refusal.sample_is_gone }
+  @write_over(entry)
+}
+
+// Logs an entry under its id, wherever that id is now. Another tab may have logged, deleted or
+// rubbed out the flight while its form was open.
+fn Logbook.write_over(edit self, entry: Entry) -> Displaced {
+  sample = @has_sample() and not entry.is_sample
+  if not entry.is_sample { @remove_sample() }
+  @reserve(entry.id)
+  @rub_out(entry.id)
+  put(edit @logged, entry)
+  Displaced { sample }
+}
+
+// The entry is logged once, in the place of whichever flight had its id. One of her own takes the
+// sample's place too, and nothing else changes.
+spec fn is_written_over(entry: Entry, before: Logbook, after: Logbook, told: Displaced) -> Bool {
+  is_put(entry, if entry.is_sample { before.logged } else { own(before.logged) }, after.logged)
+    and after.pencilled == before.pencilled.filter(it => it.id != entry.id)
+    and told == Displaced { sample: before.has_sample() and not after.has_sample() }
+    and (if has_distinct_ids(before) { has_distinct_ids(after) })
+    and if is_unmixed(before) { is_unmixed(after) }
+}
+
+// Logs a new flight, and rubs nothing out. An import needs that, since only the rest of its file
+// can tell which pencilled flights are still to be flown.
 pub fn Logbook.add_logged(edit self, flight: Flight, note: Str, today: Day) {
   claim fails == (flight.day > today)
   claim if succeeds {
@@ -194,9 +220,15 @@ pub fn Logbook.pencil(edit self, flight: Flight, note: Str, today: Day, replacin
   claim @logged == old @logged
   claim if fails { identical(self, old self) }
 
-  spec is_change = any entry in old @pencilled { some(entry.id) == replacing }
-  spec made = Entry { id: if is_change { replacing else 0 } else { old @next_id }, flight, note }
-  claim if succeeds { is_put(made, old @pencilled, @pencilled) }
+  spec id = match replacing {
+    some(its) if uses(old @pencilled, its) > 0 => its
+    else => old @next_id
+  }
+
+  claim if succeeds {
+    is_put(Entry { id, flight, note }, old @pencilled, @pencilled)
+  }
+
   claim if has_distinct_ids(old self) { has_distinct_ids(self) }
 
   if flight.day < today { fail Refusal.in_the_past }

@@ -4,9 +4,9 @@ const today = day("2027-03-01")
 
 fn three_flights() -> Logbook {
   var book = Logbook()
-  book.log(flown("2027-02-01", minutes: 7), "", today)
-  book.log(flown("2027-02-02", minutes: 20, role: :dual), "", today)
-  book.log(flown("2027-03-01", minutes: 95, launch: :aerotow), "", today)
+  _ = book.log(flown("2027-02-01", minutes: 7), "", today)
+  _ = book.log(flown("2027-02-02", minutes: 20, role: :dual), "", today)
+  _ = book.log(flown("2027-03-01", minutes: 95, launch: :aerotow), "", today)
   book
 }
 
@@ -35,7 +35,7 @@ test "inking in a pencilled flight moves it, and doing so twice logs it once" {
   book.pencil(flown("2027-03-01"), "", today)
   id = book.pencilled[0].id
   for _ in 0..2 {
-    book.log(flown("2027-03-01", minutes: 12), "", today, replacing: id)
+    _ = book.ink_in(id, flown("2027-03-01", minutes: 12), "", today)
   }
 
   expect book.pencilled == [] and book.flown(today) == [flown("2027-03-01", minutes: 12)]
@@ -54,11 +54,11 @@ test "a new flight takes the place of one that's just as long, or else the first
     book.pencil(flight, note, today)
   }
 
-  book.log(flown("2027-03-01"), "", today)
+  _ = book.log(flown("2027-03-01"), "", today)
   expect book.pencilled[3..].map(it => it.note) == ["First", "Third"]
-  book.log(flown("2027-03-01", minutes: 9), "", today)
+  _ = book.log(flown("2027-03-01", minutes: 9), "", today)
   expect book.pencilled[3..].map(it => it.note) == ["Third"]
-  for _ in 0..2 { book.log(flown("2027-03-01", minutes: 9), "", today) }
+  for _ in 0..2 { _ = book.log(flown("2027-03-01", minutes: 9), "", today) }
   expect book.pencilled.map(it => it.note) == ["Another day", "Another launch", "Another role"]
 }
 
@@ -66,7 +66,7 @@ test "a flight that's struck out can be put back after a newer one is logged" {
   var book = three_flights()
   struck = copy book.logged[2]
   book.strike_out(struck.id)
-  book.log(flown("2027-03-01", minutes: 1), "", today)
+  _ = book.log(flown("2027-03-01", minutes: 1), "", today)
   book.restore(struck)
   expect book.totals(today) == Totals { launches: 4, minutes: 123 }
 }
@@ -81,13 +81,13 @@ test "a pencilled flight never takes the id of one that Undo may put back" {
   var book = Logbook()
   book.pencil(flown("2027-03-01"), "", today)
   id = book.pencilled[0].id
-  book.log(flown("2027-03-01"), "", today, replacing: id)
+  _ = book.ink_in(id, flown("2027-03-01"), "", today)
   struck = copy book.logged[0]
   book.strike_out(id)
   book.pencil(flown("2027-03-06"), "", today, replacing: id)
   book.restore(struck)
 
-  book.log(flown("2027-03-06"), "", today + 5, replacing: book.pencilled[0].id)
+  _ = book.ink_in(book.pencilled[0].id, flown("2027-03-06"), "", today + 5)
   expect book.flown(today + 5) == [flown("2027-03-01"), flown("2027-03-06")]
 }
 
@@ -97,7 +97,8 @@ type Shown = Int where 0 <= it <= 5
 type Step =
   | log
   | pencil
-  | log_over(Shown)
+  | ink_in(Shown)
+  | correct(Shown)
   | change(Shown)
   | rub_out(Shown)
   | strike_out(Shown)
@@ -113,9 +114,10 @@ test "whatever stale forms and Undo do, no two flights share an id" (steps: [Ste
     }
 
     match step {
-      :log => book.log(flight, "", today)
+      :log => _ = book.log(flight, "", today)
       :pencil => book.pencil(flight, "", today)
-      :log_over(shown) => book.log(flight, "", today, replacing: ids[shown % ids.size])
+      :ink_in(shown) => _ = book.ink_in(ids[shown % ids.size], flight, "", today)
+      :correct(shown) => _ = book.correct(Entry { id: ids[shown % ids.size], flight }, today)
       :change(shown) => book.pencil(flight, "", today, replacing: ids[shown % ids.size])
       :rub_out(shown) => book.rub_out(ids[shown % ids.size])
       :strike_out(shown) => {

@@ -5,10 +5,10 @@ import ../rules/calendar { Day, Span }
 import ../rules/choice { Choice }
 import ../rules/club { Club }
 import ../rules/days_off { DaysOff }
-import ../rules/flight { Flight, place_of }
+import ../rules/flight { Flight }
 import ../rules/habits { Habits }
 import ../rules/importing { Imported, add_lines }
-import ../rules/logbook { Entry, read_logbook }
+import ../rules/logbook { Displaced, Entry, read_logbook }
 import ../rules/privilege { Privilege }
 import ../rules/sample { sample_club, sample_logbook }
 import ../rules/sheet { Line }
@@ -43,25 +43,19 @@ pub fn Part.can_read(self, text: Str) -> Bool {
   }
 }
 
-// What a logged flight took the place of, without her having asked.
-pub data Displaced { sample: Bool, pencilled: Flight? }
-
-// A corrected sample is still a sample, even if another tab has removed it meanwhile.
-pub fn log(flight: Flight, note: Str, replacing: Entry?) -> Displaced {
+pub fn log(flight: Flight, note: Str) -> Displaced {
   today = clock.today
-  is_sample = replacing?.is_sample else false
-  @book_slot.change(it => {
-    had_sample = it.has_sample()
-    at = if replacing is none {
-      place_of(flight, it.pencilled, entry => entry.flight)
-    } else {
-      none
-    }
+  @book_slot.change(it => it.log(flight, note, today))
+}
 
-    pencilled = at.map(found => it.pencilled[found].flight)
-    it.log(flight, note, today, replacing: replacing?.id, is_sample: is_sample)
-    Displaced { sample: had_sample and not it.has_sample(), pencilled }
-  })
+pub fn ink_in(id: Int, flight: Flight, note: Str) -> Displaced {
+  today = clock.today
+  @book_slot.change(it => it.ink_in(id, flight, note, today))
+}
+
+pub fn correct(entry: Entry) -> Displaced {
+  today = clock.today
+  @book_slot.change(it => it.correct(entry, today))
 }
 
 pub fn pencil(flight: Flight, note: Str, replacing: Int?) {

@@ -144,7 +144,12 @@ fn store(purpose: Purpose, flight: Flight, note: Str, replacing: Entry?) {
     toasts.show("Pencilled in {what}.")
   } else {
     before = copy outlook.standings
-    displaced = saved.log(flight, note, replacing)
+    displaced = match replacing {
+      none => saved.log(flight, note)
+      some(logged) if purpose is :correcting => saved.correct(Entry { ..logged, flight, note })
+      some(pencilled) => saved.ink_in(pencilled.id, flight, note)
+    }
+
     instead = displaced.pencilled.map(
       it => " It takes the place of the {words.duration(it.minutes)} that you had pencilled in."
     )
