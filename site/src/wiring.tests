@@ -5,7 +5,7 @@ import locale { Weekday }
 import random
 import test_tabs { BrowserTab, css }
 import ./pages { fallbacks, open_with, totals, verdicts }
-import ./rules/advice { Course, advice }
+import ./rules/advice { advice }
 import ./rules/calendar { Day, Span, date_of }
 import ./rules/fallback { fallback }
 import ./rules/fixtures { day, days, hours, launches, months, needing, not_among, span }
@@ -13,7 +13,7 @@ import ./rules/flight { Flight, Launch, Role, trips }
 import ./rules/habits { Habits, Season }
 import ./rules/logbook { Entry }
 import ./rules/pencil { countable }
-import ./rules/plan { Goal, Pilot }
+import ./rules/plan { Course, Goal, Pilot }
 import ./rules/privilege { Condition, Governs, Privilege }
 import ./rules/recency { lapse_day }
 import ./rules/weather { plan_for_weather }
@@ -78,8 +78,8 @@ fn short(when: Day) -> Text {
 // Leaves just the date of "Fallback: Sun, May 2".
 fn without_weekday(text: Text) -> Text { text.cut_text(", ").1 else text }
 
-fn expect_plan(tab: BrowserTab, card: Str, pilot: Pilot, goal: Goal) {
-  plan = plan_for_weather(pilot, goal)
+fn expect_plan(tab: BrowserTab, card: Str, course: Course) {
+  plan = course.plan
   var sorties = List<Text>(), dates = List<Text>()
   for at, flight in plan.flights {
     if plan.flights[..at].has(flight) { continue }
@@ -90,8 +90,8 @@ fn expect_plan(tab: BrowserTab, card: Str, pilot: Pilot, goal: Goal) {
   expect tab.texts(css("{card} .sorties > div")) == sorties
   expect tab.texts(css("{card} .trips time")).map(it => Text(it[5..])) == dates
   expect fallbacks(tab, card).map(without_weekday) == trips(plan.flights).map(trip => {
-    latest = fallback(pilot, goal, plan, trip.day)
-    weeks = pilot.habits.weeks_in_hand
+    latest = fallback(course, trip.day)
+    weeks = course.pilot.habits.weeks_in_hand
     is_short = (latest else trip.day) < trip.day + 7 * weeks
     (latest.map(short) else "No fallback")
       + (if is_short { " Under {weeks.with_noun("week", "weeks")} in hand" } else { "" })
@@ -149,7 +149,8 @@ test "the page shows what its rules give for her own flights, club and choices" 
   uncounted = not_among(pencilled, counted)
   pilot = Pilot { flown, intended: counted, uncounted, privileges, habits, days_off, today }
   goal = Goal { privileges, days: rest_of_season, fly_by: rest_of_season.last }
-  expect_plan(tab, ".season-card", pilot, goal)
+  for_season = Course { pilot, goal, plan: plan_for_weather(pilot, goal) }
+  expect_plan(tab, ".season-card", for_season)
 
   early = Pilot { ..pilot, intended: counted.filter(it => it.day < saturday) }
   ticked = Goal {
@@ -158,10 +159,9 @@ test "the page shows what its rules give for her own flights, club and choices" 
     fly_by: saturday - 1,
   }
 
-  expect_plan(tab, ".weekend-card", early, ticked)
-
-  for_season = Course { pilot, goal, plan: plan_for_weather(pilot, goal) }
   for_weekend = Course { pilot: early, goal: ticked, plan: plan_for_weather(early, ticked) }
+  expect_plan(tab, ".weekend-card", for_weekend)
+
   expect fallbacks(tab, ".pencil-card").map(without_weekday)
     == trips(counted).map(trip => match advice(for_season, for_weekend, trip.day) {
       :do_without => "You can do without {short(trip.day)}."

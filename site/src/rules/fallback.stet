@@ -2,35 +2,43 @@
 // pencilled flight is taken to go ahead on its own day.
 import ./calendar { Day, Span, a_later_flight_never_drops_out_sooner, covers }
 import ./flight { Flight, Trip, trips }
-import ./plan { Goal, Pilot, Plan, fits, is_flyable, would_fit }
+import ./habits { WeeksInHand }
+import ./plan { Course, Pilot, fits, is_flyable, would_fit }
 import ./privilege { Condition, counted, credit, holds }
 import ./recency { first_day_lost, is_lost }
 import ./solo_order {
   a_day_survives, can_make, can_make_day, each_day_is_made, is_in_order, outweighs,
 }
 
-// All of a day's planned and counted pencilled flights could be put off together to a later one.
-pub spec fn can_put_off(pilot: Pilot, goal: Goal, plan: Plan, day: Day, to: Day) -> Bool {
-  imagined = pilot.intended + plan.flights
+// The flights that a plan counts on, and that she has yet to fly.
+pub spec fn imagined_in(course: Course) -> [Flight] { course.pilot.intended + course.plan.flights }
+
+// All of a day's planned and counted pencilled flights could be put off together to a later one,
+// which is still in time to fly for the goal.
+pub spec fn can_put_off(course: Course, day: Day, to: Day) -> Bool {
+  to <= course.goal.fly_by and can_move(course, day, to)
+}
+
+// They could be flown on that later day at no cost, leaving aside whether it's past `fly_by`.
+pub spec fn can_move(course: Course, day: Day, to: Day) -> Bool {
+  (pilot, imagined) = (course.pilot, imagined_in(course))
   after = imagined.filter(it => it.day != day) + moved(imagined, day, to)
-  day < to <= goal.fly_by
+  diary = pilot.flown + pilot.intended + pilot.uncounted + course.plan.to_pencil_in
+  day < to
     and pilot.habits.flies_on(to)
     and not covers(pilot.days_off, to)
-    and fits(
-      pilot.flown + pilot.intended + pilot.uncounted + plan.to_pencil_in + moved(imagined, day, to),
-      to,
-      pilot.habits,
-    )
+    and fits(diary + moved(imagined, day, to), to, pilot.habits)
     and can_make(to, after, pilot.privileges, pilot.flown)
-    and every other: Int { not is_loss(pilot, goal, imagined, after, other) }
+    and every other: Int { not is_loss(course, after, other) }
 }
 
 pub spec fn moved(imagined: [Flight], day: Day, to: Day) -> [Flight] {
   imagined.filter(it => it.day == day).map(it => Flight { ..it, day: to })
 }
 
-// On this day, a change to the imagined flights would cost her a privilege or a solo.
-spec fn is_loss(pilot: Pilot, goal: Goal, before: [Flight], after: [Flight], day: Int) -> Bool {
+// On this day, having `after` for her imagined flights would cost her a privilege or a solo.
+spec fn is_loss(course: Course, after: [Flight], day: Int) -> Bool {
+  (pilot, goal, before) = (course.pilot, course.goal, imagined_in(course))
   is_gap =
     is_lost(goal.privileges, pilot.privileges, pilot.flown + before, pilot.flown + after, day)
   (goal.days.has(day) and is_gap) or loses_a_solo(pilot, before, after, day)
@@ -41,23 +49,21 @@ spec fn loses_a_solo(pilot: Pilot, before: [Flight], after: [Flight], day: Int) 
     and not can_make(day, after, pilot.privileges, pilot.flown)
 }
 
-spec fn is_latest(found: Day?, pilot: Pilot, goal: Goal, plan: Plan, day: Day) -> Bool {
-  (if found is some(to) { can_put_off(pilot, goal, plan, day, to) }) and every to: Day {
-    if can_put_off(pilot, goal, plan, day, to) { found is some(latest) and to <= latest }
+spec fn is_latest(found: Day?, course: Course, day: Day) -> Bool {
+  (if found is some(to) { can_put_off(course, day, to) }) and every to: Day {
+    if can_put_off(course, day, to) { found is some(latest) and to <= latest }
   }
 }
 
 // Returns the latest day to which a day's flights could be put off, if there is one.
-pub fn fallback(pilot: Pilot, goal: Goal, plan: Plan, day: Day) -> Day? {
-  claim is_latest(result, pilot, goal, plan, day)
+pub fn fallback(course: Course, day: Day) -> Day? {
+  claim is_latest(result, course, day)
 
-  lost = LostDay(pilot, goal, plan, day)
-  for to in reverse day + 1..=goal.fly_by {
-    invariant every later: Day {
-      later <= to or not can_put_off(pilot, goal, plan, day, later)
-    }
+  lost = LostDay(course, day)
+  for to in reverse day + 1..=course.goal.fly_by {
+    invariant every later: Day { later <= to or not can_put_off(course, day, later) }
 
-    if could_wait(pilot, goal, plan, day, to, lost) { return to }
+    if lost.could_move_to(to) { return to }
   }
 
   none
@@ -65,108 +71,116 @@ pub fn fallback(pilot: Pilot, goal: Goal, plan: Plan, day: Day) -> Day? {
 
 // What's worked out once about a day, before each later one is tried. `first_loss` is the first day
 // that would miss its flights, and `diary` has all that takes up a day's launches and hours.
-pub data LostDay {
+pub type LostDay {
+  course: read Course,
+  day: Day,
   going: List<Flight>,
   staying: List<Flight>,
   diary: List<Flight>,
   first_loss: Day?,
 }
+  claim @going == imagined_in(@course).filter(it => it.day == @day)
+  claim @staying == imagined_in(@course).filter(it => it.day != @day)
+  claim @diary
+    == @course.pilot.flown
+      + @course.pilot.intended
+      + @course.pilot.uncounted
+      + @course.plan.to_pencil_in
+  claim is_first_loss(@first_loss, @course, @day)
 
-pub fn LostDay.new(pilot: Pilot, goal: Goal, plan: Plan, day: Day) -> LostDay {
-  claim describes(result, pilot, goal, plan, day)
+pub fn LostDay.new(course: Course, day: Day) -> LostDay {
+  claim result.course == course and result.day == day
 
-  imagined = pilot.intended + plan.flights
+  imagined = course.pilot.intended + course.plan.flights
   LostDay {
+    course,
+    day,
     going: imagined.filter(it => it.day == day),
     staying: imagined.filter(it => it.day != day),
-    diary: pilot.flights() + pilot.uncounted + plan.to_pencil_in,
-    first_loss: first_loss(pilot, goal, imagined, day),
+    diary: course.pilot.flights() + course.pilot.uncounted + course.plan.to_pencil_in,
+    first_loss: first_loss(course, day),
   }
 }
 
-spec fn describes(lost: LostDay, pilot: Pilot, goal: Goal, plan: Plan, day: Day) -> Bool {
-  imagined = pilot.intended + plan.flights
-  lost.going == imagined.filter(it => it.day == day)
-    and lost.staying == imagined.filter(it => it.day != day)
-    and lost.diary == pilot.flown + pilot.intended + pilot.uncounted + plan.to_pencil_in
-    and is_first_loss(lost.first_loss, pilot, goal, imagined, day)
+pub fn LostDay.is_spare(self) -> Bool {
+  claim result == can_drop(@course, @day)
+
+  @first_loss is none
 }
 
-// Returns whether a day's flights could be put off to another.
-pub fn could_wait(pilot: Pilot, goal: Goal, plan: Plan, day: Day, to: Day, lost: LostDay) -> Bool {
-  spec imagined = pilot.intended + plan.flights
-  proved require describes(lost, pilot, goal, plan, day)
-  claim result == can_put_off(pilot, goal, plan, day, to)
+pub fn LostDay.could_move_to(self, to: Day) -> Bool {
+  claim result == can_move(@course, @day, to)
 
-  if not (day < to <= goal.fly_by and pilot.can_fly_on(to)) { return false }
+  pilot = @course.pilot
+  if not (@day < to and pilot.can_fly_on(to)) { return false }
 
   // They have to be flown by the first day that can't do without them.
-  if lost.first_loss is some(deadline) and deadline < to {
-    proof until_then_they_are_missed(pilot, goal, imagined, day, to, deadline)
+  if @first_loss is some(deadline) and deadline < to {
+    proof until_then_they_are_missed(@course, @day, to, deadline)
     return false
   }
 
-  coming = lost.going.map(it => Flight { ..it, day: to })
-  if not would_fit(lost.diary, coming, to, pilot.habits) { return false }
-  if not can_make_day(to, lost.staying + coming, pilot.privileges, pilot.flown) { return false }
+  coming = @going.map(it => Flight { ..it, day: to })
+  if not would_fit(@diary, coming, to, pilot.habits) { return false }
+  if not can_make_day(to, @staying + coming, pilot.privileges, pilot.flown) { return false }
 
   prove every other: Int {
-    not is_loss(pilot, goal, imagined, lost.staying + moved(imagined, day, to), other)
+    not is_loss(@course, @staying + moved(imagined_in(@course), @day, to), other)
   } by {
     if other < to {
-      until_then_they_are_missed(pilot, goal, imagined, day, to, other)
+      until_then_they_are_missed(@course, @day, to, other)
     } else {
-      from_then_on_they_count(pilot, goal, imagined, day, to, other)
+      from_then_on_they_count(@course, @day, to, other)
     }
   }
 
   true
 }
 
-// `days_short` is how far it falls short of her weeks in hand, or 0 if it has them.
-pub data PlannedDay { trip: Trip, fallback: Day?, days_short: Int }
+pub data PlannedDay { trip: Trip, fallback: Day? }
 
-pub fn planned_days(pilot: Pilot, goal: Goal, plan: Plan) -> List<PlannedDay> {
-  trips(plan.flights).map(trip => planned_day(pilot, goal, plan, trip))
+// Returns how many days it falls short of some weeks in hand, or 0 if it has them.
+pub fn PlannedDay.short_by(self, weeks: Int) -> Int {
+  max(0, @trip.day + 7 * weeks - (@fallback else @trip.day))
 }
 
-fn planned_day(pilot: Pilot, goal: Goal, plan: Plan, trip: Trip) -> PlannedDay {
-  spec weeks = pilot.habits.weeks_in_hand
-  claim result.trip == trip and is_latest(result.fallback, pilot, goal, plan, trip.day)
-  claim (result.days_short > 0)
-    == (weeks > 0 and not (result.fallback is some(to) and to >= trip.day + 7 * weeks))
+pub fn PlannedDay.is_short(self, weeks: Int) -> Bool { @short_by(weeks) > 0 }
 
-  latest = fallback(pilot, goal, plan, trip.day)
-  in_hand = (latest else trip.day) - trip.day
-  PlannedDay { trip, fallback: latest, days_short: max(0, pilot.habits.days_in_hand() - in_hand) }
+pub fn planned_days(course: Course) -> List<PlannedDay> {
+  trips(course.plan.flights).map(trip => planned_day(course, trip))
+}
+
+fn planned_day(course: Course, trip: Trip) -> PlannedDay {
+  claim result.trip == trip and is_latest(result.fallback, course, trip.day)
+  claim every weeks: WeeksInHand {
+    result.is_short(weeks)
+      == (weeks > 0 and not (result.fallback is some(to) and to >= trip.day + 7 * weeks))
+  }
+
+  PlannedDay { trip, fallback: fallback(course, trip.day) }
 }
 
 // All of a day's flights could be dropped, with no new gap and no solo lost.
-pub spec fn can_drop(pilot: Pilot, goal: Goal, plan: Plan, day: Day) -> Bool {
-  imagined = pilot.intended + plan.flights
+pub spec fn can_drop(course: Course, day: Day) -> Bool {
   every other: Int {
-    not is_loss(pilot, goal, imagined, imagined.filter(it => it.day != day), other)
+    not is_loss(course, imagined_in(course).filter(it => it.day != day), other)
   }
 }
 
-spec fn is_first_loss(
-  found: Day?,
-  pilot: Pilot,
-  goal: Goal,
-  imagined: [Flight],
-  dropped: Day,
-) -> Bool {
-  after = imagined.filter(it => it.day != dropped)
-  (if found is some(day) { is_loss(pilot, goal, imagined, after, day) }) and every day: Int {
-    if is_loss(pilot, goal, imagined, after, day) { found is some(first) and first <= day }
+spec fn is_first_loss(found: Day?, course: Course, dropped: Day) -> Bool {
+  after = imagined_in(course).filter(it => it.day != dropped)
+  (if found is some(day) { is_loss(course, after, day) }) and every day: Int {
+    if is_loss(course, after, day) { found is some(first) and first <= day }
   }
 }
 
 // Returns the first day on which she would miss a day's flights, if they were dropped.
-fn first_loss(pilot: Pilot, goal: Goal, imagined: [Flight], dropped: Day) -> Day? {
-  spec after = imagined.filter(it => it.day != dropped)
-  claim is_first_loss(result, pilot, goal, imagined, dropped)
+fn first_loss(course: Course, dropped: Day) -> Day? {
+  claim is_first_loss(result, course, dropped)
 
+  pilot = course.pilot
+  goal = course.goal
+  imagined = pilot.intended + course.plan.flights
   staying = imagined.filter(it => it.day != dropped)
   var first: Day? = none
   if dropped <= goal.days.last {
@@ -180,10 +194,8 @@ fn first_loss(pilot: Pilot, goal: Goal, imagined: [Flight], dropped: Day) -> Day
     )
   }
 
-  prove every day: Int {
-    day >= dropped or not is_loss(pilot, goal, imagined, after, day)
-  } by {
-    if day < dropped { the_past_is_unchanged(pilot, goal, imagined, dropped, day) }
+  prove every day: Int { day >= dropped or not is_loss(course, staying, day) } by {
+    if day < dropped { the_past_is_unchanged(course, dropped, day) }
   }
 
   if first_solo_lost(pilot, imagined, staying, dropped, first else Int.max_value()) is some(day) {
@@ -235,18 +247,14 @@ proof fn other_days_are_untouched(flights: [Flight], dropped: Day, day: Int) {
   }
 }
 
-proof fn the_past_is_unchanged(
-  pilot: Pilot,
-  goal: Goal,
-  imagined: [Flight],
-  dropped: Day,
-  day: Int,
-) {
+proof fn the_past_is_unchanged(course: Course, dropped: Day, day: Int) {
+  spec pilot = course.pilot
+  spec imagined = imagined_in(course)
   spec staying = imagined.filter(it => it.day != dropped)
 
   require day < dropped
 
-  claim not is_loss(pilot, goal, imagined, staying, day)
+  claim not is_loss(course, staying, day)
 
   other_days_are_untouched(imagined, dropped, day)
   prove outweighs(pilot.flown + staying, pilot.flown + imagined, day)
@@ -254,21 +262,15 @@ proof fn the_past_is_unchanged(
 }
 
 // Until the day that they're put off to, it's as if they had been dropped.
-proof fn until_then_they_are_missed(
-  pilot: Pilot,
-  goal: Goal,
-  imagined: [Flight],
-  day: Day,
-  to: Day,
-  other: Int,
-) {
+proof fn until_then_they_are_missed(course: Course, day: Day, to: Day, other: Int) {
+  spec pilot = course.pilot
+  spec imagined = imagined_in(course)
   spec staying = imagined.filter(it => it.day != day)
   spec after = staying + moved(imagined, day, to)
 
   require other < to
 
-  claim is_loss(pilot, goal, imagined, after, other)
-    == is_loss(pilot, goal, imagined, staying, other)
+  claim is_loss(course, after, other) == is_loss(course, staying, other)
 
   prove every condition: Condition {
     counted(condition, pilot.flown + after, other)
@@ -280,19 +282,14 @@ proof fn until_then_they_are_missed(
 }
 
 // From then on they count for no less than they did, since a later flight lasts longer.
-proof fn from_then_on_they_count(
-  pilot: Pilot,
-  goal: Goal,
-  imagined: [Flight],
-  day: Day,
-  to: Day,
-  other: Int,
-) {
+proof fn from_then_on_they_count(course: Course, day: Day, to: Day, other: Int) {
+  spec pilot = course.pilot
+  spec imagined = imagined_in(course)
   spec after = imagined.filter(it => it.day != day) + moved(imagined, day, to)
 
   require day < to <= other and can_make(to, after, pilot.privileges, pilot.flown)
 
-  claim not is_loss(pilot, goal, imagined, after, other)
+  claim not is_loss(course, after, other)
 
   prove every condition: Condition {
     counted(condition, after, other) >= counted(condition, imagined, other)
@@ -319,20 +316,15 @@ proof fn from_then_on_they_count(
 
 // A fallback always works. After putting off a day to it, she holds every privilege that the plan
 // kept on every day that it did, and on no day would she fly solo when she may not.
-pub proof fn a_fallback_always_works(
-  pilot: Pilot,
-  goal: Goal,
-  plan: Plan,
-  day: Day,
-  to: Day,
-  other: Int,
-) {
-  spec imagined = pilot.intended + plan.flights
+pub proof fn a_fallback_always_works(course: Course, day: Day, to: Day, other: Int) {
+  spec pilot = course.pilot
+  spec goal = course.goal
+  spec imagined = imagined_in(course)
   spec after = imagined.filter(it => it.day != day) + moved(imagined, day, to)
 
   require is_in_order(pilot.intended, pilot.privileges, pilot.flown)
-    and is_flyable(pilot, goal, plan.flights)
-  require can_put_off(pilot, goal, plan, day, to) and imagined.size <= Size.max_items()
+    and is_flyable(pilot, goal, course.plan.flights)
+  require can_put_off(course, day, to) and imagined.size <= Size.max_items()
 
   claim can_make(other, after, pilot.privileges, pilot.flown)
   claim every privilege in goal.privileges {
@@ -342,5 +334,5 @@ pub proof fn a_fallback_always_works(
   }
 
   each_day_is_made(other, imagined, pilot.privileges, pilot.flown)
-  prove not is_loss(pilot, goal, imagined, after, other)
+  prove not is_loss(course, after, other)
 }

@@ -1,5 +1,6 @@
 import ./fixtures { can_do_without, day, days, flown, launches, needing, span }
 import ./habits { Habits }
+import ./plan { Goal, Plan }
 
 // Solo lapses on May 7, unless she flies these.
 const april = [flown("2027-04-18"); 3]
@@ -12,21 +13,21 @@ const solo_pilot = Pilot {
   today: day("2027-03-01"),
 }
 
-fn spring(pilot: Pilot) -> Goal {
-  Goal {
+fn spring(pilot: Pilot, planned: [Flight] = []) -> Course {
+  goal = Goal {
     privileges: pilot.privileges,
     days: span("2027-04-01", "2027-06-30"),
     fly_by: day("2027-06-30"),
   }
+
+  Course { pilot, goal, plan: Plan.checked(pilot, goal, planned) }
 }
 
 fn put_off(pilot: Pilot, date: Str = "2027-04-18", planned: [Flight] = []) -> Day? {
-  fallback(pilot, spring(pilot), Plan.checked(pilot, spring(pilot), planned), day(date))
+  fallback(spring(pilot, planned: planned), day(date))
 }
 
-fn is_spare(pilot: Pilot, date: Str) -> Bool {
-  can_do_without(pilot, spring(pilot), Plan.checked(pilot, spring(pilot), []), day(date))
-}
+fn is_spare(pilot: Pilot, date: Str) -> Bool { can_do_without(spring(pilot), day(date)) }
 
 test "a fallback is her last flying day that's in time, and isn't a day off" {
   expect put_off(solo_pilot) == day("2027-05-02")

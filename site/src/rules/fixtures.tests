@@ -3,7 +3,7 @@ import time
 import ./calendar { Day, Period, Span }
 import ./fallback { LostDay }
 import ./flight { Flight, Launch, Minutes, Role }
-import ./plan { Goal, Pilot, Plan }
+import ./plan { Course }
 import ./privilege { Amount, Condition, Governs, Privilege }
 
 pub fn day(text: Str) -> Day {
@@ -42,9 +42,7 @@ pub fn needing(conditions: [Condition], id: Int = 1, governs: Governs = :nothing
   Privilege { id, name: "Privilege {id}", conditions, governs }
 }
 
-pub fn can_do_without(pilot: Pilot, goal: Goal, plan: Plan, dropped: Day) -> Bool {
-  LostDay(pilot, goal, plan, dropped).first_loss is none
-}
+pub fn can_do_without(course: Course, dropped: Day) -> Bool { LostDay(course, dropped).is_spare() }
 
 // Returns what's left of some flights, once each of the others has crossed off one that's the same.
 pub fn not_among(flights: [Flight], others: [Flight]) -> List<Flight> {

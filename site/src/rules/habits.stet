@@ -30,8 +30,6 @@ pub fn Habits.flies_on(self, day: Int) -> Bool {
   @flying_days.has(weekday(day))
 }
 
-pub fn Habits.days_in_hand(self) -> Int { 7 * @weeks_in_hand }
-
 // A plan uses a day only within this, counting what's logged or pencilled there.
 pub fn Habits.minutes_a_day(self) -> Minutes { max(8 * 60, @longest_flight) }
 

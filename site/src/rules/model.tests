@@ -1,7 +1,7 @@
 // Tries the planner on small made-up clubs, and judges it by a slow, plain reading of the brief
 // that shares no code with the page.
 import time
-import ./advice { Advice, Course, advice }
+import ./advice { Advice, advice }
 import ./calendar { Day, Period, Span }
 import ./draft { Draft }
 import ./fallback { fallback, planned_days }
@@ -10,7 +10,7 @@ import ./flight { Flight, Launch, Role, trips }
 import ./habits { Habits }
 import ./logbook { Entry }
 import ./pencil { countable }
-import ./plan { Goal, Pilot, Plan }
+import ./plan { Course, Goal, Pilot, Plan }
 import ./planner { plan_for, propose }
 import ./privilege { Condition, Governs, Privilege }
 import ./weather { plan_for_weather }
@@ -547,8 +547,8 @@ test "each day's fallback, and whether it's spare, is what trying it out would s
   plan = plan_for(pilot, goal)
   imagined = pilot.intended + plan.flights
   for when in Set.of(imagined.map(it => it.day)) {
-    expect fallback(pilot, goal, plan, when) == plain_fallback(pilot, goal, plan, when)
-    expect can_do_without(pilot, goal, plan, when)
+    expect fallback(Course { pilot, goal, plan }, when) == plain_fallback(pilot, goal, plan, when)
+    expect can_do_without(Course { pilot, goal, plan }, when)
       == loses_nothing(pilot, goal, imagined, imagined.filter(it => it.day != when))
   }
 }
@@ -569,12 +569,12 @@ test "weeks in hand add no gap and no spare day, and just the days that fall sho
   expect loses_nothing(pilot, goal, pilot.intended + late.flights, pilot.intended + plan.flights)
   expect days_covered(pilot, goal, plan.flights) >= days_covered(pilot, goal, late.flights)
 
-  days = planned_days(pilot, goal, plan)
+  days = planned_days(Course { pilot, goal, plan })
   expect days.flat_map(it => it.trip.flights) == plan.flights
   for planned in days {
     when = planned.trip.day
     expect is_free(pilot, when) and planned.fallback == plain_fallback(pilot, goal, plan, when)
-    expect (planned.days_short > 0) == ((planned.fallback else when) < when + 7 * weeks)
+    expect planned.is_short(weeks) == ((planned.fallback else when) < when + 7 * weeks)
   }
 
   expect_nothing_spare(pilot, goal, plan.flights)

@@ -52,6 +52,9 @@ pub type Plan {
   pub readonly gaps: List<Gap>,
 }
 
+// A plan, with what it takes as given and what it's for.
+pub data Course { pilot: Pilot, goal: Goal, plan: Plan }
+
 pub fn Plan.checked(pilot: Pilot, goal: Goal, proposed: [Flight]) -> Plan {
   claim is_flyable(pilot, goal, result.flights)
   claim are_the_gaps(

@@ -4,7 +4,7 @@ import ./calendar { Day, Span }
 import ./fallback { PlannedDay, planned_days }
 import ./flight { Flight }
 import ./habits { max_weeks_in_hand }
-import ./plan { Goal, Pilot, Plan, are_the_gaps, is_flyable }
+import ./plan { Course, Goal, Pilot, Plan, are_the_gaps, is_flyable }
 import ./planner { plan_for, propose }
 import ./privilege { holds }
 import ./search { Caution }
@@ -16,6 +16,10 @@ const max_flights_retried = 100
 
 // A plan that takes more flights than this, with no weeks in hand, is made for her own weeks alone.
 const max_flights_compared = 100
+
+pub fn course_for(pilot: Pilot, goal: Goal) -> Course {
+  Course { pilot, goal, plan: plan_for_weather(pilot, goal) }
+}
 
 pub fn plan_for_weather(pilot: Pilot, goal: Goal) -> Plan {
   claim is_flyable(pilot, goal, result.flights)
@@ -53,25 +57,20 @@ spec fn adds_no_gap(plan: Plan, late: Plan, pilot: Pilot, goal: Goal) -> Bool {
 data Attempt { plan: Plan, days: List<PlannedDay> }
 
 fn Attempt.new(pilot: Pilot, goal: Goal, plan: Plan) -> Attempt {
-  Attempt { plan, days: planned_days(pilot, goal, plan) }
+  Attempt { plan, days: planned_days(Course { pilot, goal, plan }) }
 }
 
-// Returns how many days it falls short of some weeks in hand, which needn't be hers.
-fn short_by(planned: PlannedDay, weeks: Int) -> Int {
-  max(0, planned.trip.day + 7 * weeks - (planned.fallback else planned.trip.day))
-}
-
-fn Attempt.is_short(self, weeks: Int) -> Bool { @days.any(it => short_by(it, weeks) > 0) }
+fn Attempt.is_short(self, weeks: Int) -> Bool { @days.any(it => it.is_short(weeks)) }
 
 // Returns how many of its days one wet weekend would lose.
-fn Attempt.exposed(self) -> Int { @days.count(it => short_by(it, 1) > 0) }
+fn Attempt.exposed(self) -> Int { @days.count(it => it.is_short(1)) }
 
 fn Attempt.days_of_gap(self) -> Int { @plan.gaps.sum(gap => gap.days.sum(days => days.size())) }
 
 // What matters most is its exposed days. Next comes how short its days fall, as an average, so that
 // a plan isn't marked down for flying more often.
 fn Attempt.risk(self, weeks: Int) -> (Int, Int) {
-  (@exposed(), (100 * @days.sum(it => short_by(it, weeks))).ceil_div(max(1, @days.size)))
+  (@exposed(), (100 * @days.sum(it => it.short_by(weeks))).ceil_div(max(1, @days.size)))
 }
 
 fn Attempt.outdoes(self, other: Attempt) -> Bool {
@@ -142,11 +141,10 @@ fn Attempts.try_for_all(edit self, weeks: Int) -> Attempt {
   var best = if current.risk(weeks) < @late.risk(weeks) { copy current } else { copy @late }
   var too_late = List<Span>(), given_up_through: Int = @pilot.today - 1
   for _ in 0..@retries() {
-    short = current.days.first_where(
-      it => short_by(it, weeks) > 0 and it.trip.day > given_up_through
-    ) else break
+    short = current.days.first_where(it => it.is_short(weeks) and it.trip.day > given_up_through)
+      else break
     day = short.trip.day
-    in_time = day - short_by(short, weeks)
+    in_time = day - short.short_by(weeks)
     kept = current.plan.flights.filter(it => it.day < day)
     stricter = too_late.filter(it => it.last >= day) + [Span { first: in_time + 1, last: day }]
     can_be_in_time = any earlier in @pilot.today..=in_time { @pilot.can_fly_on(earlier) }
@@ -166,8 +164,8 @@ fn Attempts.try_for_all(edit self, weeks: Int) -> Attempt {
 fn Attempts.stretch(edit self, start: Attempt, weeks: Int) -> Attempt {
   var best = copy start, tried_through: Int = @pilot.today - 1
   for _ in 0..@retries() {
-    short = best.days.first_where(it => short_by(it, weeks) > 0 and it.trip.day > tried_through)
-      else break
+    short =
+      best.days.first_where(it => it.is_short(weeks) and it.trip.day > tried_through) else break
     tried_through = short.trip.day
     settled = best.plan.flights.filter(it => it.day < tried_through)
     found = @attempt(Caution { slack: 7 * weeks }, settled: settled) else continue

@@ -28,9 +28,10 @@ fn weekend(pilot: Pilot, saturday: Str) -> Goal {
 
 // Returns each day of a plan that has no gap and no spare day.
 fn planned(pilot: Pilot, goal: Goal) -> List<PlannedDay> {
-  plan = plan_for_weather(pilot, goal)
-  expect plan.gaps == [] and plan.flights.all(it => not can_do_without(pilot, goal, plan, it.day))
-  planned_days(pilot, goal, plan)
+  course = course_for(pilot, goal)
+  expect course.plan.gaps == []
+    and course.plan.flights.all(it => not can_do_without(course, it.day))
+  planned_days(course)
 }
 
 fn in_hand(planned: PlannedDay) -> Int {
@@ -198,10 +199,10 @@ fn hurried(seed: Int) -> (Pilot, Goal) {
 // Returns a plan's days of gap, and how many of its days have under a week in hand.
 fn exposure(pilot: Pilot, goal: Goal, weeks_in_hand: WeeksInHand) -> (Int, Int) {
   wary = Pilot { ..pilot, habits: Habits { ..pilot.habits, weeks_in_hand } }
-  plan = plan_for_weather(wary, goal)
+  course = course_for(wary, goal)
   (
-    plan.gaps.flat_map(gap => gap.days).sum(days => days.size()),
-    planned_days(wary, goal, plan).count(it => in_hand(it) < 7),
+    course.plan.gaps.flat_map(gap => gap.days).sum(days => days.size()),
+    planned_days(course).count(it => in_hand(it) < 7),
   )
 }
 

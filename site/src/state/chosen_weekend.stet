@@ -1,9 +1,8 @@
 // The weekend that she's asking about, and what it would take.
-import ../rules/advice { Course }
 import ../rules/calendar { Day, Span }
 import ../rules/fallback { planned_days }
 import ../rules/plan { Goal, Pilot }
-import ../rules/weather { plan_for_weather }
+import ../rules/weather { course_for }
 import ../rules/weekend { next_weekend }
 import ./clock
 import ./outlook
@@ -23,13 +22,15 @@ pub live days = nearest(
 
 pub live wanted = saved.privileges.filter(it => not saved.weekend.unwanted.has(it.id))
 
-pub live intended = outlook.intended.filter(flight => flight.day < @days.first)
+// Flights that are pencilled for the weekend or later are no help beforehand.
+live pilot = Pilot {
+  ..outlook.pilot,
+  intended: outlook.intended.filter(it => it.day < @days.first),
+}
 
-live pilot = Pilot { ..outlook.pilot, intended: @intended }
 live goal = Goal { privileges: @wanted, days: @days, fly_by: @days.first - 1 }
-pub live plan = plan_for_weather(@pilot, @goal)
-pub live planned = planned_days(@pilot, @goal, @plan)
-pub live course = Course { pilot: @pilot, goal: @goal, plan: @plan }
+pub live course = course_for(@pilot, @goal)
+pub live planned = planned_days(@course)
 
 // Returns the weekend whose Saturday is nearest.
 fn nearest(day: Day, weekends: [Span]) -> Span {

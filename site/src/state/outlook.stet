@@ -1,11 +1,10 @@
 // What follows from the logbook and the rules. Nothing here is saved.
-import ../rules/advice { Course }
 import ../rules/calendar { Span, date_of, later }
 import ../rules/fallback { planned_days }
 import ../rules/pencil { countable, in_flying_order }
 import ../rules/plan { Goal, Pilot }
 import ../rules/standing { standing_of }
-import ../rules/weather { plan_for_weather }
+import ../rules/weather { course_for }
 import ./clock
 import ./saved
 
@@ -36,8 +35,6 @@ pub live intended = @intended_entries.map(entry => entry.flight)
 pub live uncounted_entries =
   in_flying_order(saved.book.pencilled).filter(it => not @intended_entries.has(it))
 
-pub live rest_of_season = Span { first: max(clock.today, @season.first), last: @season.last }
-
 pub live pilot = Pilot {
   flown: @flown,
   intended: @intended,
@@ -48,12 +45,11 @@ pub live pilot = Pilot {
   today: clock.today,
 }
 
-live season_goal = Goal {
+live goal = Goal {
   privileges: saved.privileges,
-  days: @rest_of_season,
+  days: Span { first: max(clock.today, @season.first), last: @season.last },
   fly_by: @season.last,
 }
 
-pub live season_plan = plan_for_weather(@pilot, @season_goal)
-pub live planned = planned_days(@pilot, @season_goal, @season_plan)
-pub live course = Course { pilot: @pilot, goal: @season_goal, plan: @season_plan }
+pub live course = course_for(@pilot, @goal)
+pub live planned = planned_days(@course)

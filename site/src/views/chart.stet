@@ -17,7 +17,7 @@ live shaded =
   runs(outlook.chart.each_day().map(day => is_off(day, outlook.days_off)), outlook.chart)
 
 pub view Chart() {
-  live planned = if @shows_plan { outlook.season_plan.flights } else { [] }
+  live planned = if @shows_plan { outlook.course.plan.flights } else { [] }
 
   <section class="chart card" aria-label="When each privilege lapses">
     <div class="plot">

@@ -3,7 +3,7 @@ import icons { Icon }
 import locale
 import ../rules/fallback { PlannedDay }
 import ../rules/flight { Flight, trips }
-import ../rules/plan { Gap, Plan }
+import ../rules/plan { Course, Gap, Plan }
 import ../state/saved
 import ./dates
 import ./words
@@ -13,16 +13,12 @@ pub fn size_of(flights: [Flight]) -> Text {
   "{flights.size.with_noun("flight", "flights")} on {trips(flights).size.with_noun("day", "days")}"
 }
 
-// `lead` sums the plan up, and `intended` are the pencilled flights that it counts on.
-pub view PlanDetails(
-  plan: Plan,
-  days: [PlannedDay],
-  lead: Str,
-  intended: [Flight],
-  button: Str,
-  on.pencil,
-) {
-  live short = days.count(it => it.days_short > 0)
+// `days` are the plan's, with their fallbacks, and `lead` sums it up.
+pub view PlanDetails(course: Course, days: [PlannedDay], lead: Str, button: Str, on.pencil) {
+  live short = days.count(it => it.is_short(saved.habits.weeks_in_hand))
+
+  plan = course.plan
+  intended = course.pilot.intended
 
   <p class="lead">
     {lead}
@@ -81,7 +77,7 @@ view TripList(days: [PlannedDay]) {
           } else {
             "No fallback"
           }
-          if planned.days_short > 0 {
+          if planned.is_short(saved.habits.weeks_in_hand) {
             " " <span class="badge warning">"Under {weeks_in_hand()}"</span>
           }
         </p>

@@ -12,8 +12,6 @@ import ./plan_parts { PlanDetails, size_of }
 import ./words
 
 pub view WeekendCard() {
-  live plan = chosen_weekend.plan
-
   <section class="card stack weekend-card" aria-labelledby="weekend-title">
     <div class="row">
       <h2 id="weekend-title">"Before a weekend"</h2>
@@ -23,10 +21,9 @@ pub view WeekendCard() {
       for privilege in saved.privileges { <PrivilegeNeeds privilege={privilege}/> }
     </ul>
     <PlanDetails
-      plan={@plan}
+      course={chosen_weekend.course}
       days={chosen_weekend.planned}
-      lead={summary(@plan)}
-      intended={chosen_weekend.intended}
+      lead={summary(chosen_weekend.course.plan)}
       button="Pencil in for this weekend"
       on.pencil={chosen_weekend.keep()}
     />
