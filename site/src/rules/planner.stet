@@ -21,6 +21,15 @@ pub fn plan_for(pilot: Pilot, goal: Goal) -> Plan {
 }
 
 pub fn propose(pilot: Pilot, goal: Goal, caution: Caution = Caution {}) -> List<Flight> {
+  if caution.hold is :loosely or caution.held_over.is_empty() {
+    return flights_that_fit(pilot, goal, caution)
+  }
+
+  around = Pilot { ..pilot, intended: pilot.intended + caution.held_over }
+  (caution.held_over + flights_that_fit(around, goal, caution)).sorted_by(it => it.day)
+}
+
+fn flights_that_fit(pilot: Pilot, goal: Goal, caution: Caution) -> List<Flight> {
   hopeful = best_flights(pilot, goal, [:hopeful], caution)
   if Plan.checked(pilot, goal, hopeful).flights == hopeful { return hopeful }
   best_flights(pilot, goal, [:long_flights, :even_flights], caution)

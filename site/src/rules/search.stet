@@ -18,9 +18,18 @@ pub type Strategy = let_solo_lapse | keep_solo | short_periods_first
 // have been tried, the search stops, and the plan reports the rest as gaps.
 const max_tries = 4000
 
-// How a search allows for weather. It aims for `slack` days in hand. On a second try, it carries on
-// from the flights that are `kept`, and adds none on the days that turned out to be `too_late`.
-pub data Caution { slack: Int = 0, kept: List<Flight> = [], too_late: List<Span> = [] }
+// How a plan allows for weather. It aims for `slack` days in hand. A retry carries on from the
+// flights that are `held_over`, and adds none on the days that turned out to be `too_late`.
+pub data Caution {
+  slack: Int = 0,
+  held_over: List<Flight> = [],
+  hold: Hold = :firmly,
+  too_late: List<Span> = [],
+}
+
+// Flights that are held firmly are planned around, as pencilled ones are. Those that are held
+// loosely start off the draft, so tidying may move, shorten or drop them.
+pub type Hold = firmly | loosely
 
 type Search {
   draft: Draft,
@@ -41,7 +50,10 @@ pub fn search(
   launches = Launch.all.filter(it => pilot.can_launch_by(it))
   draft = Draft(pilot, goal, fit: fit, slack: caution.slack)
   var state = Search { draft, goal, habits: pilot.habits, launches, too_late: caution.too_late }
-  for flight in caution.kept { state.carry_over(flight) }
+  if caution.hold is :loosely {
+    for flight in caution.held_over { state.carry_over(flight) }
+  }
+
   match strategy {
     :let_solo_lapse => state.secure_day_by_day(keeps_solo: false)
     :keep_solo => state.secure_day_by_day(keeps_solo: true)
