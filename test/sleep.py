@@ -23,6 +23,8 @@ class Tab:
     """Drives one tab by the DevTools protocol, which Chromium speaks on descriptors 3 and 4."""
 
     def __init__(self, profile):
+        # Chromium won't start with its sandbox as root, as in a container. It's safe to do without
+        # here, since it opens nothing but this project's own page, on the loopback address.
         self.browser = subprocess.Popen(
             ["sh", "-c", 'exec "$@" 3<&0 4>&1 >/dev/null', "sh", chromium, "--headless",
              "--no-sandbox", "--lang=en-US", "--remote-debugging-pipe", f"--user-data-dir={profile}"],

@@ -12,7 +12,9 @@ pub type Tally {
   pub readonly condition: Condition,
   today: Day,
   counts: List<Int>,
-  // What the draft's solo flights add on their own day, which can't be what allows them.
+  // What the draft's solo flights add on their own day. One solo may allow another that day, as
+  // solo_order.stet has it, but the planner is cautious and never counts on that. So a draft's
+  // solos can be flown in any order.
   own_solo: List<Int>,
   // What the draft's flights add on days that they would miss, if put off by the draft's slack.
   too_recent: List<Int>,

@@ -2,7 +2,6 @@
 // lapse it adds flights as late as it can, since the latest flight lasts the longest. With
 // weeks in hand for weather, it aims to fly that much sooner.
 import ./calendar { Day, Span }
-import ./days_off { is_off }
 import ./draft { Deadline, Draft, Fit, Tally }
 import ./flight { Flight, Launch, Role }
 import ./habits { Habits }
@@ -165,7 +164,7 @@ fn Search.days_to_try(self, tally: Tally, day: Day) -> List<Day> {
   }
 
   if @draft.room_on(day) > 0 { days.push(day) }
-  days.retain(it => not is_off(it, @too_late))
+  days.retain(it => not @too_late.any(late => late.has(it)))
   days
 }
 
@@ -191,7 +190,8 @@ fn Search.is_in_reach(self, tally: Tally, day: Day, deadline: Deadline) -> Bool 
   })
 }
 
-// Only flights with an instructor can win back the right to fly solo.
+// The planner wins back the right to fly solo only by flights with an instructor. That's its own
+// caution, and not a rule: a solo by one launch may really allow a solo by another.
 fn roles_for(condition: Condition, deadline: Deadline) -> List<Role> {
   Role.all.filter(
     role => (condition.role else role) == role and (role is :dual or deadline is :by_evening)

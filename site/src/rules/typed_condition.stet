@@ -13,7 +13,7 @@ pub data TypedCondition {
   role: Role? = none,
 }
 
-pub data Mistake { advice: Text }
+pub data BadCondition { advice: Text }
 
 pub fn typed_from(condition: Condition, id: Int) -> TypedCondition {
   TypedCondition {
@@ -35,7 +35,7 @@ pub fn TypedCondition.read(self) -> Condition {
   amount = @read_amount()
   length = @length.trim().parse_digits(10) else 0
   if not (1 <= length <= @unit.longest) {
-    fail Mistake { advice: "Enter a period of 1 to {@unit.longest} {@unit.name}." }
+    fail BadCondition { advice: "Enter a period of 1 to {@unit.longest} {@unit.name}." }
   }
 
   Condition {
@@ -49,11 +49,12 @@ pub fn TypedCondition.read(self) -> Condition {
 
 fn TypedCondition.read_amount(self) -> Amount {
   match @measure {
-    :launches => Amount.of(@amount.trim().parse_digits(10) else 0) else fail Mistake {
+    :launches => Amount.of(@amount.trim().parse_digits(10) else 0) else fail BadCondition {
       advice: "Enter a whole number of launches, from 1 to {max_amount.with_commas()}.",
     }
-    :minutes => parse_hours(@amount.trim())
-      else fail Mistake { advice: "Enter whole hours, like 5, or hours and minutes, like 2:30." }
+    :minutes => parse_hours(@amount.trim()) else fail BadCondition {
+      advice: "Enter whole hours, like 5, or hours and minutes, like 2:30.",
+    }
   }
 }
 

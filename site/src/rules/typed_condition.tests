@@ -10,13 +10,13 @@ test "hours are kept as minutes" {
 test "an amount that's missing, zero or unclear is a mistake" {
   for amount in ["", "0", "-1", "2.5", "2:5", "1:60", "99999999999999999"] {
     for measure in Measure.all {
-      expect TypedCondition { id: 0, amount, measure }.read() fails Mistake { .. }
+      expect TypedCondition { id: 0, amount, measure }.read() fails BadCondition { .. }
     }
   }
 }
 
 test "a period can be up to ten years" {
   expect TypedCondition { id: 0, length: "120", unit: :months }.read().period.length == 120
-  expect TypedCondition { id: 0, length: "121", unit: :months }.read() fails Mistake { .. }
-  expect TypedCondition { id: 0, length: "0" }.read() fails Mistake { .. }
+  expect TypedCondition { id: 0, length: "121", unit: :months }.read() fails BadCondition { .. }
+  expect TypedCondition { id: 0, length: "0" }.read() fails BadCondition { .. }
 }

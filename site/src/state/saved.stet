@@ -27,7 +27,8 @@ pub live habits = @club_slot.value.habits
 pub live days_off = @club_slot.value.days_off
 pub live weekend = @weekend_slot.value.as_of(clock.today)
 
-// Each is named for its slot's key.
+// The slots that she's warned about if they can't be read, each named for its key. The weekend's is
+// left out on purpose. It holds nothing that she can't choose again, so it's just forgotten.
 pub type Part = logbook | club
 
 pub live unreadable = Part.all.filter(part => if part is :logbook {

@@ -4,7 +4,7 @@ import time
 import widgets/dialog
 import widgets/toasts
 import ../rules/calendar { date_of }
-import ../rules/days_off { DaysOff, Mistake, days_between }
+import ../rules/days_off { BadDates, DaysOff, days_between }
 import ../state/saved
 import ./dates
 
@@ -74,7 +74,7 @@ view DaysOffForm(original: DaysOff?, on.close) {
   var first: time.Date? = original.map(it => date_of(it.days.first))
   var last: time.Date? = original.map(it => date_of(it.days.last))
   var reason = original?.reason else ""
-  var mistake: Mistake? = none
+  var mistake: BadDates? = none
 
   fn save() {
     days = days_between(@first?.day_number(), @last?.day_number()) catch found {
@@ -105,7 +105,7 @@ view DaysOffForm(original: DaysOff?, on.close) {
   </dialog.AlertDialog>
 }
 
-table explain(mistake: Mistake) -> Str {
+table explain(mistake: BadDates) -> Str {
   :no_first_day          => "Enter the first day."
   :no_last_day           => "Enter the last day. For a single day, it’s the same as the first."
   :ends_before_it_begins => "The last day can’t be before the first."
