@@ -1,14 +1,14 @@
 // What days off do to the plans, the pencilled flights and a weekend's needs.
 import test_tabs { BrowserTab, css, role }
-import ./pages { log_flight, open_solo, take_off, the_nine, totals, verdicts }
-import ./rules/fixtures { flown }
+import ./pages { log_flight, open_solo, take_off, totals, verdicts }
+import ./rules/fixtures { flown, the_nine }
 
 with test_tabs
 
 const on_a_day_off = "Not counted, as it’s on a day off."
 const not_current = "Not counted, as you wouldn’t be current to fly it solo."
 
-fn planned(tab: BrowserTab, card: Str) -> List<Text> {
+fn dates_and_sorties(tab: BrowserTab, card: Str) -> List<Text> {
   tab.texts(css("{card} .trips time, {card} .sorties > div"))
 }
 
@@ -46,7 +46,7 @@ test "a privilege is still wanted on days off, and a flight that she logs on one
   take_off(tab, "2027-03-01", "2027-04-30")
   take_off(tab, "2027-04-20", "2027-05-14")
   for _ in 0..2 {
-    expect planned(tab, ".season-card")[..2]
+    expect dates_and_sorties(tab, ".season-card")[..2]
       == ["Sat, May 15", "3 winch launches with an instructor, 10 min each"]
     expect tab.texts(css(".season-card .gaps li")) == ["“Solo”, May 7 – May 14"]
     tab.reload()
@@ -55,7 +55,7 @@ test "a privilege is still wanted on days off, and a flight that she logs on one
   tab.type("Weekend", "May 15 – May 16")
   expect tab.texts(css(".lacking"))
     == ["Needs 3 launches with no day left beforehand that would count"]
-  expect planned(tab, ".weekend-card") == []
+  expect dates_and_sorties(tab, ".weekend-card") == []
   for _ in 0..3 { log_flight(tab, "2027-03-01", "10") }
   expect verdicts(tab) == ["Lapses May 30, in 90 days"]
 }
@@ -66,7 +66,8 @@ test "a weekend's need leaves out days off at either end, and not those between"
   take_off(tab, "2027-04-01", "2027-04-09")
   tab.type("Weekend", "May 15 – May 16")
   expect tab.texts(css(".lacking")) == ["Needs 3 launches by May 7"]
-  expect planned(tab, ".weekend-card") == ["Sun, May 2", "3 solo winch launches, 10 min each"]
+  expect dates_and_sorties(tab, ".weekend-card")
+    == ["Sun, May 2", "3 solo winch launches, 10 min each"]
   take_off(tab, "2027-02-01", "2027-03-09")
   expect tab.texts(css(".lacking")) == ["Needs 3 launches flown Mar 10 – May 7"]
 }
@@ -87,6 +88,6 @@ test "a plan doesn't repeat the flights that are pencilled on a day off" {
 test "with the whole calendar off, nothing is planned" {
   tab = open_solo()
   take_off(tab, "1000-01-01", "9999-12-31")
-  expect planned(tab, ".season-card") == []
+  expect dates_and_sorties(tab, ".season-card") == []
   expect tab.texts(css(".season-card .gaps li")) == ["“Solo”, May 7 – Oct 31"]
 }

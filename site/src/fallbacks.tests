@@ -1,7 +1,7 @@
 // The fallbacks that the page shows, on a club whose one privilege lapses on May 7.
 import test_tabs { css }
-import ./pages { fallbacks, open_solo, take_off, the_nine }
-import ./rules/fixtures { flown }
+import ./pages { fallbacks, open_solo, take_off }
+import ./rules/fixtures { flown, the_nine }
 
 with test_tabs
 

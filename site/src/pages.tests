@@ -6,7 +6,7 @@ import test_tabs { BrowserTab, css, open_tab, role }
 import time
 import ./rules/calendar { Span }
 import ./rules/club { Club }
-import ./rules/fixtures { days, flown, hours, launches, months }
+import ./rules/fixtures { days, flown, hours, launches, months, solo_pilot }
 import ./rules/flight { Flight }
 import ./rules/habits { Habits }
 import ./rules/logbook { Logbook }
@@ -67,17 +67,9 @@ pub fn open_with(
   tab
 }
 
-pub const only_solo: List<Privilege> = [
-  Privilege { id: 1, name: "Solo", conditions: [launches(3, days(90))], governs: :all_solo },
-]
-
-// These keep that privilege all season.
-pub const the_nine: List<Flight> =
-  ["2027-04-18", "2027-06-27", "2027-09-05"].flat_map(date => List.filled(3, flown(date)))
-
-// Opens the page with just that privilege, which lapses on May 7.
+// Opens the page for `solo_pilot`, whose one privilege lapses on May 7.
 pub fn open_solo(pencilled: [Flight] = []) -> BrowserTab {
-  open_with(privileges: only_solo, flights: [flown("2027-02-06"); 3], pencilled: pencilled)
+  open_with(privileges: solo_pilot.privileges, flights: solo_pilot.flown, pencilled: pencilled)
 }
 
 pub fn verdicts(tab: BrowserTab) -> List<Text> { tab.texts(css(".privilege .verdict")) }

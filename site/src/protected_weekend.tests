@@ -1,7 +1,7 @@
 // A pencilled day's advice protects the chosen weekend, as well as the season.
 import test_tabs { BrowserTab, css, open_tab, role, wait }
-import ./pages { fallbacks, only_solo, open_solo, open_with, the_nine, verdicts }
-import ./rules/fixtures { flown }
+import ./pages { fallbacks, open_solo, open_with, verdicts }
+import ./rules/fixtures { flown, only_solo, the_nine }
 
 with test_tabs
 

@@ -2,8 +2,8 @@
 import random
 import test_tabs { BrowserTab, css, role, wait }
 import time
-import ./pages { clock_at, fill_flight, import_text, only_solo, open_solo, open_with }
-import ./rules/fixtures { flown }
+import ./pages { clock_at, fill_flight, import_text, open_solo, open_with }
+import ./rules/fixtures { flown, only_solo }
 
 with test_tabs, Clock = clock_at("2027-05-06T23:58:50Z")
 

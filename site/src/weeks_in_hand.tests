@@ -1,10 +1,10 @@
 // What weeks in hand for weather do to the plans that the page shows.
 import test_tabs { BrowserTab, css, role, wait }
-import ./pages {
-  clock_at, fallbacks, only_solo, open_solo, open_with, take_off, the_nine, totals, verdicts,
-}
+import ./pages { clock_at, fallbacks, open_solo, open_with, take_off, totals, verdicts }
 import ./rules/calendar { Day }
-import ./rules/fixtures { day, days, flown, hours, launches, months, needing, span }
+import ./rules/fixtures {
+  day, days, flown, hours, launches, months, needing, only_solo, span, the_nine,
+}
 import ./rules/habits { Habits, Season }
 
 with test_tabs
@@ -15,7 +15,7 @@ fn keep_in_hand(tab: BrowserTab, weeks: Int) {
   tab.click(role(:tab, "Outlook"))
 }
 
-fn plan(tab: BrowserTab, card: Str) -> List<Text> {
+fn card_texts(tab: BrowserTab, card: Str) -> List<Text> {
   tab.texts(css("{card} .lead, {card} .trips > li, {card} .gaps"))
 }
 
@@ -23,7 +23,7 @@ test "with two weeks in hand each day has a fallback, and keeps it once it's pen
   tab = open_solo()
   keep_in_hand(tab, 2)
   tab.reload()
-  expect plan(tab, ".season-card") == [
+  expect card_texts(tab, ".season-card") == [
     "9 flights on 3 days would keep every privilege from Apr 1 through Oct 31.",
     "Sun, Apr 18 3 solo winch launches, 10 min each Fallback: Sun, May 2",
     "Sun, Jun 27 3 solo winch launches, 10 min each Fallback: Sun, Jul 11",
@@ -45,7 +45,7 @@ test "a weekend's plan has its week in hand before her days off" {
   keep_in_hand(tab, 1)
   tab.type("Weekend", "May 15 – May 16")
   expect tab.texts(css(".lacking")) == ["Needs 3 launches by May 7"]
-  expect plan(tab, ".weekend-card") == [
+  expect card_texts(tab, ".weekend-card") == [
     "3 flights on 1 day would get you ready.",
     "Sun, Apr 25 3 solo winch launches, 10 min each Fallback: Sun, May 2",
   ]
@@ -57,13 +57,13 @@ test "a day that can't have her weeks in hand is marked and counted, and isn't r
   wait(61 * 24h)
   tab = open_solo()
   keep_in_hand(tab, 4)
-  expect plan(tab, ".season-card") == [
+  expect card_texts(tab, ".season-card") == [
     "9 flights on 3 days would keep every privilege from May 1 through Oct 31. 1 day falls short of your 4 weeks in hand.",
     "Sat, May 1 3 solo winch launches, 10 min each Fallback: Sun, May 2 Under 4 weeks in hand",
     "Sun, Jun 27 3 solo winch launches, 10 min each Fallback: Sun, Jul 25",
     "Sun, Aug 22 3 solo winch launches, 10 min each Fallback: Sun, Sep 19",
   ]
-  expect plan(tab, ".weekend-card") == [
+  expect card_texts(tab, ".weekend-card") == [
     "3 flights on 1 day would get you ready. 1 day falls short of your 4 weeks in hand.",
     "Sat, May 1 3 solo winch launches, 10 min each Fallback: Sun, May 2 Under 4 weeks in hand",
   ]
@@ -71,9 +71,9 @@ test "a day that can't have her weeks in hand is marked and counted, and isn't r
 
 test "pencilled flights aren't moved or backed up, even if they leave less in hand" {
   tab = open_solo(pencilled: the_nine)
-  before = plan(tab, ".season-card") + plan(tab, ".pencil-card")
+  before = card_texts(tab, ".season-card") + card_texts(tab, ".pencil-card")
   keep_in_hand(tab, 4)
-  expect plan(tab, ".season-card") + plan(tab, ".pencil-card") == before
+  expect card_texts(tab, ".season-card") + card_texts(tab, ".pencil-card") == before
 }
 
 test "rules that were saved before there were weeks in hand open with none, and no days off" {
@@ -127,7 +127,7 @@ test "a season that runs over the new year has its weeks in hand, around her day
     days_off: [span("2027-12-18", "2028-01-09")],
   )
   expect verdicts(tab) == ["Lapses Jan 14, 2028, in 74 days"]
-  expect plan(tab, ".season-card") == [
+  expect card_texts(tab, ".season-card") == [
     "6 flights on 2 days would keep every privilege from Nov 1 through Mar 31, 2028.",
     "Sun, Nov 28 3 solo winch launches, 10 min each Fallback: Sun, Dec 12",
     "Sun, Feb 6, 2028 3 solo winch launches, 10 min each Fallback: Sun, Feb 20, 2028",

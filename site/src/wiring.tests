@@ -8,12 +8,14 @@ import ./pages { fallbacks, open_with, totals, verdicts }
 import ./rules/advice { advice }
 import ./rules/calendar { Day, Span, date_of }
 import ./rules/fallback { fallback }
-import ./rules/fixtures { day, days, hours, launches, months, needing, not_among, span }
+import ./rules/fixtures {
+  day, days, hours, launches, months, needing, not_among, season_goal, span, today, weekend_goal,
+}
 import ./rules/flight { Flight, Launch, Role, trips }
 import ./rules/habits { Habits, Season }
 import ./rules/logbook { Entry }
 import ./rules/pencil { countable }
-import ./rules/plan { Course, Goal, Pilot }
+import ./rules/plan { Course, Pilot }
 import ./rules/privilege { Condition, Governs, Privilege }
 import ./rules/recency { lapse_day }
 import ./rules/weather { plan_for_weather }
@@ -21,10 +23,8 @@ import ./views/words
 
 with test_tabs
 
-const today = day("2027-03-01")
-
 // The season is under way, so its first days are behind her.
-const season = Season { opens: 2, closes: 4 }
+const early_season = Season { opens: 2, closes: 4 }
 const rest_of_season = span("2027-03-01", "2027-04-30")
 
 const governs_choices: List<Governs> = [:nothing, :nothing, :all_solo, :solo_by(:aerotow)]
@@ -62,7 +62,7 @@ fn some_flight(edit dice: random.Rng, when: Day) -> Flight {
 
 fn some_habits(edit dice: random.Rng) -> Habits {
   Habits {
-    season,
+    season: early_season,
     flying_days: [Weekday(1 + dice.below(4)), Weekday(5 + dice.below(3))],
     launches_a_day: 2 + dice.below(4),
     longest_flight: 30 + 15 * dice.below(3),
@@ -148,17 +148,12 @@ test "the page shows what its rules give for her own flights, club and choices" 
 
   uncounted = not_among(pencilled, counted)
   pilot = Pilot { flown, intended: counted, uncounted, privileges, habits, days_off, today }
-  goal = Goal { privileges, days: rest_of_season, fly_by: rest_of_season.last }
+  goal = season_goal(privileges, rest_of_season)
   for_season = Course { pilot, goal, plan: plan_for_weather(pilot, goal) }
   expect_plan(tab, ".season-card", for_season)
 
   early = Pilot { ..pilot, intended: counted.filter(it => it.day < saturday) }
-  ticked = Goal {
-    privileges: privileges.filter(it => it != unticked),
-    days: Span { first: saturday, last: saturday + 1 },
-    fly_by: saturday - 1,
-  }
-
+  ticked = weekend_goal(privileges.filter(it => it != unticked), saturday)
   for_weekend = Course { pilot: early, goal: ticked, plan: plan_for_weather(early, ticked) }
   expect_plan(tab, ".weekend-card", for_weekend)
 

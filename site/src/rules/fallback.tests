@@ -1,25 +1,13 @@
-import ./fixtures { can_do_without, day, days, flown, launches, needing, span }
-import ./habits { Habits }
-import ./plan { Goal, Plan }
+import ./fixtures { can_do_without, day, flown, season_goal, solo_pilot, span }
+import ./plan { Plan }
 
 // Solo lapses on May 7, unless she flies these.
 const april = [flown("2027-04-18"); 3]
 
-const solo_pilot = Pilot {
-  flown: [flown("2027-02-06"); 3],
-  intended: april,
-  privileges: [needing([launches(3, days(90))], governs: :all_solo)],
-  habits: Habits {},
-  today: day("2027-03-01"),
-}
+const april_pilot = Pilot { ..solo_pilot, intended: april }
 
 fn spring(pilot: Pilot, planned: [Flight] = []) -> Course {
-  goal = Goal {
-    privileges: pilot.privileges,
-    days: span("2027-04-01", "2027-06-30"),
-    fly_by: day("2027-06-30"),
-  }
-
+  goal = season_goal(pilot.privileges, span("2027-04-01", "2027-06-30"))
   Course { pilot, goal, plan: Plan.checked(pilot, goal, planned) }
 }
 
@@ -30,14 +18,14 @@ fn put_off(pilot: Pilot, date: Str = "2027-04-18", planned: [Flight] = []) -> Da
 fn is_spare(pilot: Pilot, date: Str) -> Bool { can_do_without(spring(pilot), day(date)) }
 
 test "a fallback is her last flying day that's in time, and isn't a day off" {
-  expect put_off(solo_pilot) == day("2027-05-02")
-  expect put_off(Pilot { ..solo_pilot, days_off: [span("2027-04-25", "2027-05-09")] })
+  expect put_off(april_pilot) == day("2027-05-02")
+  expect put_off(Pilot { ..april_pilot, days_off: [span("2027-04-25", "2027-05-09")] })
     == day("2027-04-24")
-  expect put_off(Pilot { ..solo_pilot, days_off: [span("2027-04-24", "2027-05-09")] }) is none
+  expect put_off(Pilot { ..april_pilot, days_off: [span("2027-04-24", "2027-05-09")] }) is none
 }
 
 test "flights that aren't counted take up a fallback's launches and hours" {
-  one = Pilot { ..solo_pilot, uncounted: [flown("2027-05-02", minutes: 450)] }
+  one = Pilot { ..april_pilot, uncounted: [flown("2027-05-02", minutes: 450)] }
   expect put_off(one) == day("2027-05-02")
   expect put_off(Pilot { ..one, uncounted: [flown("2027-05-02", minutes: 451)] })
     == day("2027-05-01")
@@ -45,14 +33,14 @@ test "flights that aren't counted take up a fallback's launches and hours" {
 }
 
 test "a day's planned and pencilled flights are put off together" {
-  pilot = Pilot { ..solo_pilot, intended: april[..2], uncounted: [flown("2027-05-02"); 2] }
+  pilot = Pilot { ..april_pilot, intended: april[..2], uncounted: [flown("2027-05-02"); 2] }
   expect put_off(pilot, planned: april[..1]) == day("2027-05-01")
 }
 
 test "a flight that's logged today isn't put off with the day's others" {
   pilot = Pilot {
-    ..solo_pilot,
-    flown: solo_pilot.flown + april[..2],
+    ..april_pilot,
+    flown: april_pilot.flown + april[..2],
     intended: april[..1],
     today: day("2027-04-18"),
   }
@@ -62,14 +50,14 @@ test "a flight that's logged today isn't put off with the day's others" {
 
 test "check flights can be put off as far as the solo that they allow, if its day has room" {
   checks = [flown("2027-03-06", role: :dual); 3]
-  pilot = Pilot { ..solo_pilot, flown: [], intended: checks + [flown("2027-03-14")] }
+  pilot = Pilot { ..april_pilot, flown: [], intended: checks + [flown("2027-03-14")] }
   expect put_off(pilot, date: "2027-03-06") == day("2027-03-14")
   busier = Pilot { ..pilot, intended: pilot.intended + [flown("2027-03-14")] }
   expect put_off(busier, date: "2027-03-06") == day("2027-03-13")
 }
 
 test "a day isn't spare if a solo after the season rests on it" {
-  pilot = Pilot { ..solo_pilot, intended: april + [flown("2027-06-27"); 3] }
+  pilot = Pilot { ..april_pilot, intended: april + [flown("2027-06-27"); 3] }
   expect is_spare(pilot, "2027-06-27") and not is_spare(pilot, "2027-04-18")
   later = Pilot { ..pilot, intended: pilot.intended + [flown("2027-08-01")] }
   expect not is_spare(later, "2027-06-27") and put_off(later, date: "2027-06-27") is none

@@ -1,7 +1,5 @@
-import ./fixtures { day, flown }
+import ./fixtures { day, flown, today }
 import ./sheet { Mark, read_sheet }
-
-const today = day("2027-03-01")
 
 test "flights that are alike are all imported, but only once" {
   circuit = Line { flight: flown("2027-02-01"), note: "" }

@@ -1,6 +1,4 @@
-import ./fixtures { day, flown }
-
-const today = day("2027-03-01")
+import ./fixtures { day, flown, today }
 
 fn three_flights() -> Logbook {
   var book = Logbook()

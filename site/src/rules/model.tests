@@ -5,7 +5,10 @@ import ./advice { Advice, advice }
 import ./calendar { Day, Period, Span }
 import ./draft { Draft }
 import ./fallback { fallback, planned_days }
-import ./fixtures { can_do_without, day, days, hours, launches, months, needing, not_among, span }
+import ./fixtures {
+  can_do_without, day, days, hours, launches, months, needing, not_among, season_goal, span, today,
+  weekend_goal, with_weeks,
+}
 import ./flight { Flight, Launch, Role, trips }
 import ./habits { Habits }
 import ./logbook { Entry }
@@ -14,8 +17,6 @@ import ./plan { Course, Goal, Pilot, Plan }
 import ./planner { plan_for, propose }
 import ./privilege { Condition, Governs, Privilege }
 import ./weather { plan_for_weather }
-
-const today = day("2027-03-01")
 
 type Few = Int where 1 <= it <= 4
 type Days = Int where 1 <= it <= 40
@@ -112,14 +113,14 @@ fn Club.full(self) -> (Pilot, Goal) {
   (Pilot { flown: logged, intended: pencilled, privileges, habits, days_off, today }, goal)
 }
 
-// A season is flown as it goes by, but a weekend's flights all come before it.
 fn Club.goal(self, privileges: [Privilege]) -> Goal {
   if @is_for_a_weekend {
-    saturday = day("2027-03-06") + (@starts_in - 1) / 4 * 7
-    Goal { privileges, days: Span { first: saturday, last: saturday + 1 }, fly_by: saturday - 1 }
+    weekend_goal(privileges, day("2027-03-06") + (@starts_in - 1) / 4 * 7)
   } else {
-    days = Span { first: today + @starts_in - 1, last: today + @starts_in + @lasts }
-    Goal { privileges, days, fly_by: days.last }
+    season_goal(privileges, Span {
+      first: today + @starts_in - 1,
+      last: today + @starts_in + @lasts,
+    })
   }
 }
 
@@ -564,7 +565,7 @@ test "weeks in hand add no gap and no spare day, and just the days that fall sho
   late = plan_for_weather(hasty, goal)
   expect late == plan_for(hasty, goal)
 
-  pilot = Pilot { ..hasty, habits: Habits { ..hasty.habits, weeks_in_hand: weeks } }
+  pilot = with_weeks(hasty, weeks)
   plan = plan_for_weather(pilot, goal)
   expect loses_nothing(pilot, goal, pilot.intended + late.flights, pilot.intended + plan.flights)
   expect days_covered(pilot, goal, plan.flights) >= days_covered(pilot, goal, late.flights)
@@ -587,7 +588,7 @@ test "no other weeks in hand leave fewer days under a week, even among pencilled
   (given, goal) = club.full()
   hasty = with_pencilled(given, given.intended)
   found = [1, 2, 3, 4].map(weeks => {
-    pilot = Pilot { ..hasty, habits: Habits { ..hasty.habits, weeks_in_hand: weeks } }
+    pilot = with_weeks(hasty, weeks)
     plan = plan_for_weather(pilot, goal)
     flights = pilot.flights() + plan.flights
     (
@@ -607,7 +608,7 @@ test "no other weeks in hand leave fewer days under a week, even among pencilled
 // Returns the gaps of a season's plan that has nothing spare.
 fn lean_season(privileges: [Privilege], habits: Habits, on: Str, season: Span) -> List<Span> {
   pilot = Pilot { flown: [], privileges, habits, today: day(on) }
-  goal = Goal { privileges, days: season, fly_by: season.last }
+  goal = season_goal(privileges, season)
   plan = plan_for_weather(pilot, goal)
   expect_nothing_spare(pilot, goal, plan.flights)
   plan.gaps.flat_map(gap => gap.days)

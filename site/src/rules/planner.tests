@@ -1,26 +1,26 @@
 import ./calendar { Span, date_of }
-import ./fixtures { day, days, flown, hours, launches, months, needing, span }
+import ./fixtures { day, days, flown, hours, launches, months, needing, season_goal, span }
 import ./flight { Minutes }
 import ./habits { Habits }
 import ./privilege { Condition, Privilege }
 
 // March 1, 2027 is a Monday, and she flies at weekends.
-fn plan(
+fn season_plan(
   privileges: [Privilege],
   flights: [Flight],
   through: Span,
   habits: Habits = Habits {},
 ) -> Plan {
   pilot = Pilot { flown: flights, privileges, habits, today: day("2027-03-01") }
-  plan_for(pilot, Goal { privileges, days: through, fly_by: through.last })
+  plan_for(pilot, season_goal(privileges, through))
 }
 
-fn lines(plan: Plan) -> List<Text> {
+fn flight_summaries(plan: Plan) -> List<Text> {
   plan.flights.map(it => "{date_of(it.day)} {it.launch.name} {it.role.name}")
 }
 
 test "nothing is planned for privileges that will last" {
-  found = plan(
+  found = season_plan(
     [needing([launches(1, months(12))])],
     [flown("2027-02-01")],
     span("2027-04-01", "2027-10-31"),
@@ -29,12 +29,12 @@ test "nothing is planned for privileges that will last" {
 }
 
 test "each flight is on the last flying day before it's needed" {
-  found = plan(
+  found = season_plan(
     [needing([launches(1, days(30))])],
     [flown("2027-02-15")],
     span("2027-03-01", "2027-04-30"),
   )
-  expect lines(found) == ["2027-03-14 winch solo", "2027-04-11 winch solo"]
+  expect flight_summaries(found) == ["2027-03-14 winch solo", "2027-04-11 winch solo"]
   expect found.gaps == []
 }
 
@@ -44,7 +44,7 @@ test "one flight serves several privileges where it can" {
     needing([launches(1, days(90), launch: :aerotow)], id: 2),
     needing([launches(1, days(90), role: :dual)], id: 3),
   ]
-  expect lines(plan(privileges, [], span("2027-04-01", "2027-04-30")))
+  expect flight_summaries(season_plan(privileges, [], span("2027-04-01", "2027-04-30")))
     == ["2027-03-28 aerotow dual"]
 }
 
@@ -53,38 +53,38 @@ test "she flies with an instructor to win back solo, before the solo flights tha
     needing([launches(2, days(60))], id: 1, governs: :all_solo),
     needing([launches(1, days(90), role: :solo)], id: 2),
   ]
-  found = plan(privileges, [], span("2027-04-01", "2027-04-30"))
+  found = season_plan(privileges, [], span("2027-04-01", "2027-04-30"))
   expect found.flights.map(it => it.role) == [:dual, :dual, :solo]
   expect found.gaps == []
 }
 
 test "a privilege that only solo flights can keep is kept up until the season" {
   solo = needing([launches(1, days(30), role: :solo)], governs: :all_solo)
-  found = plan([solo], [flown("2027-02-15")], span("2027-05-01", "2027-05-05"))
-  expect lines(found) == ["2027-03-14 winch solo", "2027-04-11 winch solo"]
+  found = season_plan([solo], [flown("2027-02-15")], span("2027-05-01", "2027-05-05"))
+  expect flight_summaries(found) == ["2027-03-14 winch solo", "2027-04-11 winch solo"]
   expect found.gaps == []
 }
 
 test "once such a privilege has lapsed, no plan can bring it back" {
   solo = needing([launches(1, days(30), role: :solo)], governs: :all_solo)
-  found = plan([solo], [], span("2027-05-01", "2027-05-05"))
+  found = season_plan([solo], [], span("2027-05-01", "2027-05-05"))
   expect found.flights == [] and found.gaps[0].days == [span("2027-05-01", "2027-05-05")]
 }
 
 test "a lapsed privilege comes back as soon as her launches a day allow" {
-  found = plan([needing([launches(6, days(90))])], [], span("2027-03-01", "2027-03-31"))
+  found = season_plan([needing([launches(6, days(90))])], [], span("2027-03-01", "2027-03-31"))
   expect found.flights.map(it => date_of(it.day).day) == [6, 6, 6, 6, 7, 7]
   expect found.gaps[0].days == [span("2027-03-01", "2027-03-06")]
 }
 
 test "a rule that's out of reach doesn't crowd out the others" {
   privileges = [needing([launches(100, days(7))], id: 1), needing([hours(2, months(12))], id: 2)]
-  found = plan(privileges, [], span("2027-04-01", "2027-10-31"))
+  found = season_plan(privileges, [], span("2027-04-01", "2027-10-31"))
   expect found.flights.size == 2 and found.gaps.map(gap => gap.privilege.id) == [1]
 }
 
 test "with no flying days, nothing is planned" {
-  found = plan(
+  found = season_plan(
     [needing([launches(1, days(30))])],
     [],
     span("2027-04-01", "2027-04-30"),
@@ -95,12 +95,12 @@ test "with no flying days, nothing is planned" {
 
 test "flights share a trip to the airfield when that takes no more of them" {
   flights = [flown("2027-01-10"), flown("2027-01-24"), flown("2027-02-07")]
-  found = plan([needing([launches(3, days(90))])], flights, span("2027-04-01", "2027-05-31"))
-  expect lines(found) == ["2027-04-04 winch solo"; 3]
+  found = season_plan([needing([launches(3, days(90))])], flights, span("2027-04-01", "2027-05-31"))
+  expect flight_summaries(found) == ["2027-04-04 winch solo"; 3]
 }
 
 test "flights are no longer than the hours need" {
-  found = plan(
+  found = season_plan(
     [needing([hours(3, months(12))])],
     [flown("2027-02-01", minutes: 47)],
     span("2027-04-01", "2027-04-30"),
@@ -116,27 +116,27 @@ test "she takes another launch than her usual one only where that's needed" {
     needing([launches(1, days(60), launch: :aerotow, role: :dual)], id: 3),
   ]
   flights = [flown("2027-03-01", launch: :aerotow, role: :dual)]
-  found = plan(privileges, flights, span("2027-04-01", "2027-05-31"))
-  expect lines(found) == ["2027-03-28 winch solo", "2027-04-25 aerotow dual"]
+  found = season_plan(privileges, flights, span("2027-04-01", "2027-05-31"))
+  expect flight_summaries(found) == ["2027-03-28 winch solo", "2027-04-25 aerotow dual"]
 }
 
 test "the flights that she has pencilled in take up room on their day" {
-  found = plan(
+  found = season_plan(
     [needing([launches(3, days(90), launch: :aerotow)])],
     [flown("2027-03-28"); 3],
     span("2027-04-01", "2027-04-30"),
   )
-  expect lines(found) == ["2027-03-27 aerotow solo"; 3] and found.gaps == []
+  expect flight_summaries(found) == ["2027-03-27 aerotow solo"; 3] and found.gaps == []
 }
 
 test "a period of months is renewed by the calendar, and not every 30 days" {
-  found = plan(
+  found = season_plan(
     [needing([launches(1, months(1))])],
     [],
     span("2027-03-01", "2027-05-31"),
     habits: Habits { flying_days: [1, 2, 3, 4, 5, 6, 7] },
   )
-  expect lines(found) == [
+  expect flight_summaries(found) == [
     "2027-03-01 winch solo",
     "2027-03-31 winch solo",
     "2027-04-29 winch solo",
@@ -151,15 +151,16 @@ test "a privilege that she can't have beside Solo doesn't take the launches that
     needing([launches(1, days(9), launch: :aerotow)], id: 2, governs: :all_solo),
   ]
   saturdays = Habits { flying_days: [6], launches_a_day: 2 }
-  found = plan(privileges, [], span("2027-03-08", "2027-03-09"), habits: saturdays)
-  expect lines(found) == ["2027-03-06 aerotow dual"]
+  found = season_plan(privileges, [], span("2027-03-08", "2027-03-09"), habits: saturdays)
+  expect flight_summaries(found) == ["2027-03-06 aerotow dual"]
   expect found.gaps.map(gap => gap.privilege.id) == [1]
 }
 
 // Returns the lengths of the flights on March 6, which is her only chance to get ready for the 7th.
 fn one_day(conditions: [Condition], longest: Minutes, pencilled: [Flight] = []) -> List<Minutes> {
   habits = Habits { flying_days: [6], longest_flight: longest }
-  found = plan([needing(conditions)], pencilled, span("2027-03-07", "2027-03-07"), habits: habits)
+  found =
+    season_plan([needing(conditions)], pencilled, span("2027-03-07", "2027-03-07"), habits: habits)
   found.flights.map(it => it.minutes)
 }
 
@@ -180,7 +181,7 @@ test "circuits share a trip, even in a plan whose long flights have to be spread
   needs = [hours(9, months(12), role: :dual), launches(4, days(30), role: :solo)]
   recent = [flown("2027-03-01"); 4]
   habits = Habits { longest_flight: 180 }
-  found = plan([needing(needs)], recent, span("2027-03-15", "2027-04-15"), habits: habits)
+  found = season_plan([needing(needs)], recent, span("2027-03-15", "2027-04-15"), habits: habits)
   expect found.flights.map(it => date_of(it.day).day) == [13, 14, 14, 27, 27, 27, 27]
 }
 
@@ -190,6 +191,6 @@ test "the flights that allow a solo come out of the same 8 hours" {
     needing([hours(6, days(5), role: :dual)], id: 2, governs: :solo_by(:winch)),
   ]
   saturdays = Habits { flying_days: [6], longest_flight: 180 }
-  found = plan(privileges, [], span("2027-03-14", "2027-03-14"), habits: saturdays)
+  found = season_plan(privileges, [], span("2027-03-14", "2027-03-14"), habits: saturdays)
   expect found.gaps == [] and found.flights.map(it => it.minutes) == [180, 180, 60, 180, 180, 120]
 }

@@ -1,6 +1,4 @@
-import ./fixtures { day, days, flown, hours, launches, months, needing, span }
-
-const today = day("2027-03-01")
+import ./fixtures { day, days, flown, hours, launches, months, needing, span, today }
 
 test "a privilege lapses when the oldest flight that it needs drops out" {
   flights = [flown("2027-02-20"), flown("2026-12-10"), flown("2027-01-01"), flown("2027-02-06")]

@@ -1,7 +1,6 @@
-import ./fixtures { day, flown }
+import ./fixtures { day, flown, today }
 import ./importing { add_lines }
 
-const today = day("2027-03-01")
 const header = "date,length,launch,instructor,note\n"
 
 test "a logbook that's written out reads back the same" (lines: List<Line>) {

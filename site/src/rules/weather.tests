@@ -1,33 +1,28 @@
 import random
 import ./calendar { date_of }
-import ./fixtures { can_do_without, day, days, flown, hours, launches, months, needing }
+import ./fixtures {
+  can_do_without, day, days, flown, hours, launches, months, needing, season_goal, solo_pilot, span,
+  weekend_goal, with_weeks,
+}
 import ./flight { Flight, Launch, Role }
 import ./habits { Habits, WeeksInHand }
 import ./privilege { Condition, Privilege }
 import ./sample { sample_club, sample_logbook }
 
-// She flew three solos on February 6, so three in 90 days last through May 6.
-fn solo_pilot(weeks_in_hand: WeeksInHand, condition: Condition = launches(3, days(90))) -> Pilot {
-  Pilot {
-    flown: [flown("2027-02-06"); 3],
-    privileges: [needing([condition], governs: :all_solo)],
-    habits: Habits { weeks_in_hand },
-    today: day("2027-03-01"),
-  }
+// She needs a launch in every 30 days.
+const monthly_pilot = Pilot {
+  ..solo_pilot,
+  privileges: [needing([launches(1, days(30))], governs: :all_solo)],
 }
 
 fn season(pilot: Pilot) -> Goal {
-  days = Span { first: max(pilot.today, day("2027-04-01")), last: day("2027-10-31") }
-  Goal { privileges: pilot.privileges, days, fly_by: days.last }
+  season_goal(pilot.privileges, span("2027-04-01", "2027-10-31"))
 }
 
-fn weekend(pilot: Pilot, saturday: Str) -> Goal {
-  days = Span { first: day(saturday), last: day(saturday) + 1 }
-  Goal { privileges: pilot.privileges, days, fly_by: days.first - 1 }
-}
+fn weekend(pilot: Pilot, saturday: Str) -> Goal { weekend_goal(pilot.privileges, day(saturday)) }
 
 // Returns each day of a plan that has no gap and no spare day.
-fn planned(pilot: Pilot, goal: Goal) -> List<PlannedDay> {
+fn lean_days(pilot: Pilot, goal: Goal) -> List<PlannedDay> {
   course = course_for(pilot, goal)
   expect course.plan.gaps == []
     and course.plan.flights.all(it => not can_do_without(course, it.day))
@@ -38,52 +33,52 @@ fn in_hand(planned: PlannedDay) -> Int {
   (planned.fallback else planned.trip.day) - planned.trip.day
 }
 
-fn lines(pilot: Pilot, goal: Goal) -> List<Text> {
-  planned(pilot, goal).map(
+fn day_summaries(pilot: Pilot, goal: Goal) -> List<Text> {
+  lean_days(pilot, goal).map(
     it => "{date_of(it.trip.day)}: {it.trip.flights.size} {it.trip.flights[0].role.name}, {in_hand(it)} in hand"
   )
 }
 
 test "more weeks in hand may take more flights" {
-  pilot = solo_pilot(4)
-  expect lines(pilot, season(pilot))
+  pilot = with_weeks(solo_pilot, 4)
+  expect day_summaries(pilot, season(pilot))
     == ["04-04", "05-30", "07-25", "09-19"].map(it => "2027-{it}: 3 solo, 28 in hand")
 }
 
 test "she takes an instructor if solos would have lapsed by their fallback" {
-  pilot = Pilot { ..solo_pilot(4), today: day("2027-05-01") }
-  expect lines(pilot, weekend(pilot, "2027-06-05")) == ["2027-05-02: 3 dual, 28 in hand"]
+  pilot = Pilot { ..with_weeks(solo_pilot, 4), today: day("2027-05-01") }
+  expect day_summaries(pilot, weekend(pilot, "2027-06-05")) == ["2027-05-02: 3 dual, 28 in hand"]
 }
 
 test "a plan goes round a pencilled day that can't be put off with it" {
   pilot = Pilot {
-    ..solo_pilot(1),
+    ..with_weeks(solo_pilot, 1),
     intended: [flown("2027-04-25", minutes: 400)],
     uncounted: [flown("2027-05-01", minutes: 100), flown("2027-05-02", minutes: 100)],
   }
 
-  found = planned(pilot, weekend(pilot, "2027-05-08"))
+  found = lean_days(pilot, weekend(pilot, "2027-05-08"))
   expect found.map(it => it.trip.flights.size) == [2] and in_hand(found[0]) >= 7
 }
 
 // Flying every 14 days would do it, but only because each day would be a spare for the one before.
 test "a period that's too short for her weeks in hand gets what it can without a spare day" {
   weeks = each(2, 3, 4)
-  pilot = solo_pilot(weeks, condition: launches(1, days(30)))
+  pilot = with_weeks(monthly_pilot, weeks)
 
   // The last day has no later one to make it a spare.
-  expect planned(pilot, season(pilot)).map(in_hand)
+  expect lean_days(pilot, season(pilot)).map(in_hand)
     == List.filled(10, 7) + [if weeks == 2 { 14 } else { 7 }]
 }
 
 test "spare days don't slip in by each adding a few minutes to her hours" {
-  monthly = solo_pilot(each(2, 3, 4), condition: launches(1, days(30)))
+  monthly = with_weeks(monthly_pilot, each(2, 3, 4))
   pilot = Pilot {
     ..monthly,
     privileges: monthly.privileges + [needing([hours(6, months(12))], id: 2)],
   }
 
-  found = planned(pilot, season(pilot))
+  found = lean_days(pilot, season(pilot))
   expect found.size <= 13 and found.all(it => in_hand(it) >= 7)
 }
 
@@ -97,7 +92,7 @@ test "the example rules get all their weeks in hand" {
   }
 
   for goal in [season(pilot), weekend(pilot, "2027-05-29"), weekend(pilot, "2027-08-28")] {
-    found = planned(pilot, goal)
+    found = lean_days(pilot, goal)
     expect not found.is_empty() and found.all(it => in_hand(it) >= 7 * pilot.habits.weeks_in_hand)
   }
 }
@@ -150,7 +145,7 @@ test "an ordinary club gets one or two weeks in hand on every day, given time to
   }
 
   for goal in [season(pilot), weekend(pilot, "2027-06-26")] {
-    expect planned(pilot, goal).all(it => in_hand(it) >= 7 * pilot.habits.weeks_in_hand)
+    expect lean_days(pilot, goal).all(it => in_hand(it) >= 7 * pilot.habits.weeks_in_hand)
   }
 }
 
@@ -165,7 +160,7 @@ test "a weekend's days all get a week, if they would with some other number of w
     today: day("2027-03-01"),
   }
 
-  expect planned(pilot, weekend(pilot, "2027-05-08")).all(it => in_hand(it) >= 7)
+  expect lean_days(pilot, weekend(pilot, "2027-05-08")).all(it => in_hand(it) >= 7)
 }
 
 test "a season's first days get a week, and the later ones still get her two" {
@@ -176,7 +171,7 @@ test "a season's first days get a week, and the later ones still get her two" {
     today: day("2027-03-01"),
   }
 
-  for found in planned(pilot, season(pilot)) {
+  for found in lean_days(pilot, season(pilot)) {
     expect in_hand(found) >= if found.trip.day < day("2027-04-01") { 7 } else { 14 }
   }
 }
@@ -198,8 +193,7 @@ fn hurried(seed: Int) -> (Pilot, Goal) {
 
 // Returns a plan's days of gap, and how many of its days have under a week in hand.
 fn exposure(pilot: Pilot, goal: Goal, weeks_in_hand: WeeksInHand) -> (Int, Int) {
-  wary = Pilot { ..pilot, habits: Habits { ..pilot.habits, weeks_in_hand } }
-  course = course_for(wary, goal)
+  course = course_for(with_weeks(pilot, weeks_in_hand), goal)
   (
     course.plan.gaps.flat_map(gap => gap.days).sum(days => days.size()),
     planned_days(course).count(it => in_hand(it) < 7),

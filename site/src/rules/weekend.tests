@@ -1,6 +1,5 @@
-import ./fixtures { day, days, flown, hours, launches, months, needing, span }
+import ./fixtures { day, days, flown, hours, launches, months, needing, span, today }
 
-const today = day("2027-03-01")
 const may_day = span("2027-05-01", "2027-05-02")
 
 test "the next weekend is this one until its Saturday is over" {

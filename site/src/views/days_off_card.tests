@@ -3,7 +3,7 @@ import ../pages { fill_days_off, open_with, take_off }
 
 with test_tabs
 
-fn listed(tab: BrowserTab) -> List<Text> { tab.texts(css(".days-off-card li")) }
+fn stretches(tab: BrowserTab) -> List<Text> { tab.texts(css(".days-off-card li")) }
 
 test "stretches are listed by date, may overlap, and are there after a reload" {
   tab = open_with()
@@ -12,7 +12,7 @@ test "stretches are listed by date, may overlap, and are there after a reload" {
   take_off(tab, "2027-05-02", "2027-05-02")
   tab.reload()
   tab.click("Club rules")
-  expect listed(tab) == ["Mar 1 – Apr 30", "Apr 20 – May 14 Runway works", "May 2"]
+  expect stretches(tab) == ["Mar 1 – Apr 30", "Apr 20 – May 14 Runway works", "May 2"]
 }
 
 test "a stretch that ends before it begins is refused, and stays in the form" {
@@ -24,7 +24,7 @@ test "a stretch that ends before it begins is refused, and stays in the form" {
   expect ["First day", "Last day", "Reason"].map(it => tab.value(it))
     == ["2027-05-09", "2027-05-08", "Wedding"]
   tab.click("Cancel")
-  expect listed(tab) == []
+  expect stretches(tab) == []
 }
 
 test "a stretch with a missing date is refused, and stays in the form" {
@@ -37,7 +37,7 @@ test "a stretch with a missing date is refused, and stays in the form" {
   expect tab.has_text(role(:alert), advice)
   expect ["First day", "Last day", "Reason"].map(it => tab.value(it)) == [first, last, "Wedding"]
   tab.click("Cancel")
-  expect listed(tab) == []
+  expect stretches(tab) == []
 }
 
 test "a stretch can be changed, deleted and put back, and the others stay as they were" {
@@ -48,11 +48,11 @@ test "a stretch can be changed, deleted and put back, and the others stay as the
   tab.click("Change Apr 24 – May 9")
   tab.type("First day", "2027-04-18")
   tab.click("Save")
-  expect listed(tab) == ["Apr 18 – May 9 Holiday", "Jun 5 – Jun 6"]
+  expect stretches(tab) == ["Apr 18 – May 9 Holiday", "Jun 5 – Jun 6"]
   tab.click("Delete Apr 18 – May 9")
-  expect listed(tab) == ["Jun 5 – Jun 6"]
+  expect stretches(tab) == ["Jun 5 – Jun 6"]
   tab.click("Undo")
-  expect listed(tab) == ["Apr 18 – May 9 Holiday", "Jun 5 – Jun 6"]
+  expect stretches(tab) == ["Apr 18 – May 9 Holiday", "Jun 5 – Jun 6"]
 }
 
 test "two tabs with the form open both get their stretches saved" {
@@ -64,7 +64,7 @@ test "two tabs with the form open both get their stretches saved" {
 
   for at, tab in tabs { fill_days_off(tab, "2027-05-01", "2027-05-0{at + 2}") }
   tabs[0].click("Wed")
-  for tab in tabs { expect listed(tab) == ["May 1 – May 2", "May 1 – May 3"] }
+  for tab in tabs { expect stretches(tab) == ["May 1 – May 2", "May 1 – May 3"] }
 }
 
 test "Undo doesn't bring back an old stretch over one that another tab has saved since" {
@@ -75,5 +75,5 @@ test "Undo doesn't bring back an old stretch over one that another tab has saved
   first.click("Delete May 1 – May 2")
   fill_days_off(second, "2027-05-01", "2027-05-09")
   first.click("Undo")
-  expect listed(first) == ["May 1 – May 9"]
+  expect stretches(first) == ["May 1 – May 9"]
 }

@@ -1,6 +1,6 @@
 import test_tabs { css, open_tab, role }
-import ../pages { clock_at, fill_flight, log_flight, only_solo, open_with, small_club, verdicts }
-import ../rules/fixtures { flown }
+import ../pages { clock_at, fill_flight, log_flight, open_with, small_club, verdicts }
+import ../rules/fixtures { flown, only_solo }
 
 with test_tabs
 

@@ -10,7 +10,7 @@ fn pencil(tab: BrowserTab, date: Str, length: Str, launch: Str = "Winch") {
   tab.click("Save")
 }
 
-fn pencilled(tab: BrowserTab) -> List<Text> {
+fn pencilled_parts(tab: BrowserTab) -> List<Text> {
   tab.texts(css(".pencil-card time, .pencil-card .sorties > *"))
 }
 
@@ -18,7 +18,7 @@ test "a pencilled flight changes the plans, and not the lapses or the totals" {
   tab = open_with()
   before = verdicts(tab)
   pencil(tab, "2027-03-13", "30", launch: "Aerotow")
-  expect pencilled(tab) == ["Sat, Mar 13", "1 solo aerotow, 30 min"]
+  expect pencilled_parts(tab) == ["Sat, Mar 13", "1 solo aerotow, 30 min"]
   expect tab.texts(css(".weekend-card .lead")) == [
     "There’s nothing more that you need to fly beforehand. That counts on the 1 flight that you’ve pencilled in.",
   ]
@@ -65,18 +65,18 @@ test "pencilling in the season's plan leaves nothing to plan, until it's rubbed 
   expect tab.count(css(".pencil-card li")) == 6
   tab.click("Rub out all")
   tab.click("Rub them out")
-  expect pencilled(tab) == [] and totals(tab)[0] == "All flights 2 h 15 min 4 launches"
+  expect pencilled_parts(tab) == [] and totals(tab)[0] == "All flights 2 h 15 min 4 launches"
 }
 
 test "a solo flight that she wouldn't be current for isn't counted, until it's changed to dual" {
   tab = open_with(flights: [])
   pencil(tab, "2027-03-13", "30")
-  expect pencilled(tab)[2] == "Not counted, as you wouldn’t be current to fly it solo."
+  expect pencilled_parts(tab)[2] == "Not counted, as you wouldn’t be current to fly it solo."
   expect tab.count(css(".stick.pencilled")) == 0
   tab.click("Change the 30 min pencilled for Mar 13")
   tab.click("An instructor will be aboard")
   tab.click("Save")
-  expect pencilled(tab) == ["Sat, Mar 13", "1 winch launch with an instructor, 30 min"]
+  expect pencilled_parts(tab) == ["Sat, Mar 13", "1 winch launch with an instructor, 30 min"]
   expect tab.count(css(".stick.pencilled")) == 1
 }
 
@@ -85,12 +85,12 @@ test "once its day has gone by, a pencilled flight counts only if she logs it"
   tab = open_with()
   pencil(tab, "2027-03-01", "30", launch: "Aerotow")
   wait(2m)
-  expect pencilled(tab)[2] == "Did you fly it? It doesn’t count until you log it."
+  expect pencilled_parts(tab)[2] == "Did you fly it? It doesn’t count until you log it."
   expect verdicts(tab)[2] == "Lapsed on Feb 15" and tab.count(css(".bar.pencilled")) == 0
   tab.click("Log the 30 min pencilled for Mar 1")
   tab.type("Length", "42")
   tab.click("Save")
-  expect pencilled(tab) == [] and verdicts(tab)[2] == "Lapses May 14, in 73 days"
+  expect pencilled_parts(tab) == [] and verdicts(tab)[2] == "Lapses May 14, in 73 days"
   expect totals(tab)[0] == "All flights 2 h 57 min 5 launches"
 }
 
@@ -101,19 +101,19 @@ test "the past can't be pencilled in, and the far future can" {
   tab.type("Date", "9999-12-31")
   tab.click("An instructor will be aboard")
   tab.click("Save")
-  expect pencilled(tab)[0] == "Fri, Dec 31, 9999" and verdicts(tab).size == 3
+  expect pencilled_parts(tab)[0] == "Fri, Dec 31, 9999" and verdicts(tab).size == 3
 }
 
 // Without the 55 minutes she's short of hours from August 15, and can't fly September's solos.
 test "rubbing out a flight that later ones rest on plans them again, without doubling them" {
   tab = open_with()
   tab.click("Pencil in the season")
-  before = pencilled(tab)
+  before = pencilled_parts(tab)
   tab.click("Rub out the 55 min pencilled for Aug 1")
   expect tab.texts(css(".season-card .trip"))
     == ["Sun, Aug 1 1 solo winch launch, 55 min", "Sun, Sep 12 2 solo winch launches, 10 min each"]
   tab.click("Pencil in the season")
-  expect pencilled(tab) == before
+  expect pencilled_parts(tab) == before
 }
 
 test "a solo that another on its day allows is counted, and listed after that one" {

@@ -1,15 +1,14 @@
 import test_tabs { BrowserTab, css, open_tab, role, wait }
 import ../pages {
-  fallbacks, fill_flight, import_text, only_solo, open_solo, open_with, take_off, the_nine, totals,
-  verdicts,
+  fallbacks, fill_flight, import_text, open_solo, open_with, take_off, totals, verdicts,
 }
-import ../rules/fixtures { flown }
+import ../rules/fixtures { flown, only_solo, the_nine }
 
 with test_tabs
 
 const header = "date,length,launch,instructor,note\r\n"
 
-fn pencilled(tab: BrowserTab) -> List<Text> {
+fn pencilled_rows(tab: BrowserTab) -> List<Text> {
   tab.click(role(:tab, "Outlook"))
   tab.texts(css(".pencil-card .trip"))
 }
@@ -77,7 +76,7 @@ test "the season goes to another browser, and a later import brings back just wh
   import_text(phone, text)
   expect phone.has_text(css(".toast"), "Logged 0 flights, pencilled in 0 and skipped 12 ")
 
-  nine = pencilled(phone)
+  nine = pencilled_rows(phone)
   phone.click(css(".pencil-card li:nth-child(4) [aria-label^=Rub]"))
   phone.click(css(".pencil-card li:nth-child(1) [aria-label^=Change]"))
   phone.type("Note", "Ask for the K21")
@@ -87,26 +86,26 @@ test "the season goes to another browser, and a later import brings back just wh
     css(".toast", showing: "skipped 11"),
     "Logged 0 flights, pencilled in 1 and skipped 11 ",
   )
-  expect pencilled(phone) == ["{nine[0]} Ask for the K21"] + nine[1..]
+  expect pencilled_rows(phone) == ["{nine[0]} Ask for the K21"] + nine[1..]
 }
 
 test "flights that aren't counted go along, and are pencilled in even on a day off" {
   tab = open_solo(pencilled: the_nine)
   take_off(tab, "2027-04-18", "2027-04-18")
-  nine = pencilled(tab)
+  nine = pencilled_rows(tab)
   text = export_text(tab)
   expect text.lines()[1..].size == 12
 
   tab.click(role(:tab, "Outlook"))
   tab.click("Rub out all")
   tab.click("Rub them out")
-  expect pencilled(tab) == []
+  expect pencilled_rows(tab) == []
   import_text(tab, text)
-  expect pencilled(tab) == nine and tab.count(css(".pencil-card .warning")) == 9
+  expect pencilled_rows(tab) == nine and tab.count(css(".pencil-card .warning")) == 9
 
   tab.click("Club rules")
   tab.click("Delete Apr 18")
-  expect pencilled(tab).size == 9 and tab.count(css(".pencil-card .warning")) == 0
+  expect pencilled_rows(tab).size == 9 and tab.count(css(".pencil-card .warning")) == 0
 }
 
 test "a pencilled flight keeps its exact note, and the sample stays" {
@@ -122,7 +121,7 @@ test "a pencilled flight keeps its exact note, and the sample stays" {
 
   phone = open_tab("/", browser: "phone")
   import_text(phone, text)
-  expect pencilled(phone) == ["Sat, Mar 6 1 winch launch with an instructor, 20 min {note}"]
+  expect pencilled_rows(phone) == ["Sat, Mar 6 1 winch launch with an instructor, 20 min {note}"]
   expect totals(phone)[0] == "All flights 16 h 3 min 19 launches"
 }
 
@@ -132,7 +131,7 @@ test "a pencilled flight that's imported on or after its day stays out of the to
   import_text(phone, text)
   expect phone.has_text(css(".toast"), "Logged 3 flights, pencilled in 2 and skipped 0 ")
   expect totals(phone)[0] == "All flights 30 min 3 launches"
-  expect pencilled(phone) == [
+  expect pencilled_rows(phone) == [
     "Sun, Feb 28 1 solo winch launch, 10 min Did you fly it? It doesn’t count until you log it. Log",
     "Mon, Mar 1 1 solo winch launch, 10 min Log",
   ]
@@ -167,21 +166,21 @@ test "a row that's dated after today is pencilled in, and the others are logged"
   import_text(tab, past_and_future)
   expect tab.has_text(css(".toast"), "Logged 1 flight, pencilled in 1 and skipped 0 ")
   expect totals(tab)[0] == "All flights 55 min 4 launches"
-  expect pencilled(tab) == ["Tue, Mar 2 1 aerotow with an instructor, 1 h 20 min"]
+  expect pencilled_rows(tab) == ["Tue, Mar 2 1 aerotow with an instructor, 1 h 20 min"]
 }
 
 test "one bad row stops the whole import" {
   tab = open_solo()
   import_text(tab, past_and_future + "2027-04-18,10,Catapult,no\n")
   expect tab.has_text(css(".toast"), "Nothing was imported. Row 4 needs one of these launches")
-  expect totals(tab)[0] == "All flights 30 min 3 launches" and pencilled(tab) == []
+  expect totals(tab)[0] == "All flights 30 min 3 launches" and pencilled_rows(tab) == []
 }
 
 test "two tabs that import the same file add its flights once" {
   (first, second) = (open_solo(), open_tab("/"))
   for tab in [first, second] { import_text(tab, past_and_future) }
   expect second.has_text(css(".toast"), "Logged 0 flights, pencilled in 0 and skipped 2 ")
-  expect totals(first)[0] == "All flights 55 min 4 launches" and pencilled(first).size == 1
+  expect totals(first)[0] == "All flights 55 min 4 launches" and pencilled_rows(first).size == 1
 }
 
 test "a file that isn't UTF-8 is refused" {
@@ -209,14 +208,14 @@ test "flights that she logged on her phone take the places of those that are pen
   expect tab.has_text(css(".toast"), "Logged 0 flights, pencilled in 0 and skipped 6 ")
   expect tab.texts(css("tbody tr"))[..3] == ["Feb 27, 2027 10 min Winch Solo K21"; 3]
   expect totals(tab)[0] == "All flights 1 h 6 launches"
-  expect pencilled(tab) == [] and verdicts(tab) == ["Lapses May 28, in 88 days"]
+  expect pencilled_rows(tab) == [] and verdicts(tab) == ["Lapses May 28, in 88 days"]
 }
 
 test "a flown row leaves the pencilled flight that another row stands for" {
   tab = open_with(privileges: only_solo, flights: [], pencilled: [flown("2027-02-27"); 2])
   for _ in 0..2 {
     import_text(tab, marked_header + "2027-02-27,7,Winch,no,,no\n2027-02-27,10,Winch,no,,yes\n")
-    expect totals(tab)[0] == "All flights 7 min 1 launch" and pencilled(tab).size == 1
+    expect totals(tab)[0] == "All flights 7 min 1 launch" and pencilled_rows(tab).size == 1
   }
 }
 
@@ -228,7 +227,7 @@ test "unmarked rows that were pencilled in stay so, when they're imported again 
   wait(48h)
   later = open_tab("/")
   import_text(later, text)
-  expect totals(later)[0] == "All flights 0 min 0 launches" and pencilled(later).size == 3
+  expect totals(later)[0] == "All flights 0 min 0 launches" and pencilled_rows(later).size == 3
 }
 
 test "a row that's said to be flown, and is dated after today, refuses the file" {
@@ -236,7 +235,7 @@ test "a row that's said to be flown, and is dated after today, refuses the file"
   tab = open_with(privileges: only_solo, flights: [])
   import_text(tab, text)
   expect tab.has_text(css(".toast"), "Nothing was imported. Row 2 is dated after today")
-  expect totals(tab)[0] == "All flights 0 min 0 launches" and pencilled(tab) == []
+  expect totals(tab)[0] == "All flights 0 min 0 launches" and pencilled_rows(tab) == []
 
   // It wasn't imported, so it can be once that day has come.
   tab.close()
@@ -245,5 +244,5 @@ test "a row that's said to be flown, and is dated after today, refuses the file"
   import_text(later, text)
   expect later.has_text(css(".toast"), "Logged 3 flights, pencilled in 0 and skipped 0 ")
   expect totals(later)[0] == "All flights 30 min 3 launches"
-  expect pencilled(later) == [] and verdicts(later) == ["Lapses May 31, in 90 days"]
+  expect pencilled_rows(later) == [] and verdicts(later) == ["Lapses May 31, in 90 days"]
 }
