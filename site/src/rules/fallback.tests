@@ -1,5 +1,8 @@
+import ./drawn_clubs { Longest, SmallClub, with_pencilled }
 import ./fixtures { can_do_without, day, flown, season_goal, solo_pilot, span }
+import ./model
 import ./plan { Plan }
+import ./planner { plan_for }
 
 // Solo lapses on May 7, unless she flies these.
 const april = [flown("2027-04-18"); 3]
@@ -62,4 +65,20 @@ test "a day isn't spare if a solo after the season rests on it" {
   later = Pilot { ..pilot, intended: pilot.intended + [flown("2027-08-01")] }
   expect not is_spare(later, "2027-06-27") and put_off(later, date: "2027-06-27") is none
   expect is_spare(later, "2027-08-01")
+}
+
+test "each day's fallback, and whether it's spare, is what trying it out would show" (
+  club: SmallClub,
+  longest: Longest?,
+) {
+  set_time_limit(120s)
+  (given, goal) = if longest is some(minutes) { club.soaring(minutes) } else { club.full() }
+  pilot = with_pencilled(given, given.intended)
+  course = Course { pilot, goal, plan: plan_for(pilot, goal) }
+  imagined = pilot.intended + course.plan.flights
+  for when in Set.of(imagined.map(it => it.day)) {
+    expect fallback(course, when) == model.fallback(course, when)
+    expect can_do_without(course, when)
+      == model.loses_nothing(pilot, goal, imagined, imagined.filter(it => it.day != when))
+  }
 }

@@ -1,4 +1,7 @@
+import ./drawn_clubs { SmallClub }
 import ./fixtures { day, days, flown, launches, needing, span }
+import ./model
+import ./planner { plan_for }
 
 const winch_solo = needing([launches(1, days(10), launch: :winch)], governs: :solo_by(:winch))
 
@@ -70,4 +73,15 @@ test "a flight is turned down on the first and last days off, and not on the day
   away = Pilot { ..pilot, days_off: [span("2027-03-07", "2027-03-13")] }
   proposed = ["06", "07", "13", "14"].map(it => flown("2027-03-{it}", role: :dual))
   expect Plan.checked(away, goal, proposed).flights == [proposed[0], proposed[3]]
+}
+
+test "a plan's gaps are the days that it leaves uncovered" (club: SmallClub) {
+  (drawn, wanted) = club.full()
+  plan = plan_for(drawn, wanted)
+  expect plan.gaps.all(gap => wanted.privileges.has(gap.privilege))
+  for privilege in wanted.privileges {
+    named = plan.gaps.filter(gap => gap.privilege == privilege).flat_map(gap => gap.days)
+    expect named.flat_map(days => days.each_day()) == wanted.days.each_day()
+      .filter(when => not model.holds(privilege, drawn, drawn.flights() + plan.flights, when))
+  }
 }

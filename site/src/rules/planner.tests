@@ -1,7 +1,11 @@
-import ./calendar { Span, date_of }
-import ./fixtures { day, days, flown, hours, launches, months, needing, season_goal, span }
-import ./flight { Minutes }
+import ./calendar { Period, Span, date_of }
+import ./drawn_clubs { Longest, Method, SmallClub, SmallPrivilege, with_pencilled }
+import ./fixtures {
+  day, days, flown, hours, launches, months, needing, not_among, season_goal, span, today,
+}
+import ./flight { Minutes, Role }
 import ./habits { Habits }
+import ./model
 import ./privilege { Condition, Privilege }
 
 // March 1, 2027 is a Monday, and she flies at weekends.
@@ -11,7 +15,7 @@ fn season_plan(
   through: Span,
   habits: Habits = Habits {},
 ) -> Plan {
-  pilot = Pilot { flown: flights, privileges, habits, today: day("2027-03-01") }
+  pilot = Pilot { flown: flights, privileges, habits, today }
   plan_for(pilot, season_goal(privileges, through))
 }
 
@@ -193,4 +197,164 @@ test "the flights that allow a solo come out of the same 8 hours" {
   saturdays = Habits { flying_days: [6], longest_flight: 180 }
   found = season_plan(privileges, [], span("2027-03-14", "2027-03-14"), habits: saturdays)
   expect found.gaps == [] and found.flights.map(it => it.minutes) == [180, 180, 60, 180, 180, 120]
+}
+
+// The rest of these try the planner on drawn clubs, and judge it by the plain model.
+
+// Returns the planner's proposal. The check takes it whole, and dropping its spares opens no gap.
+fn accepted(pilot: Pilot, goal: Goal, plan: Plan) -> List<Flight> {
+  proposed = propose(pilot, goal)
+  expect Plan.checked(pilot, goal, proposed).flights == proposed
+  expect not_among(plan.flights, proposed) == []
+  expect model.days_covered(pilot, goal, plan.flights) == model.days_covered(pilot, goal, proposed)
+  proposed
+}
+
+test "the check never has to turn down a flight that the planner proposes" (club: SmallClub) {
+  (pilot, goal) = club.full()
+  planned = accepted(pilot, goal, plan_for(pilot, goal))
+  expect model.is_legal(pilot, planned)
+  for flight in planned {
+    expect (pilot.flights() + planned).count(it => it.day == flight.day) <= club.launches_a_day
+    expect today <= flight.day <= goal.fly_by and model.is_free(pilot, flight.day)
+  }
+}
+
+test "a plan launches her by the winch, which is her usual way, or as a rule names" (
+  club: SmallClub,
+) {
+  (pilot, goal) = club.full()
+  named = club.privileges.flat_map(it => [it.first.method, it.second?.method, it.governs else none])
+  for flight in plan_for(pilot, goal).flights {
+    expect flight.launch is :winch
+      or (flight.launch is :aerotow and named.has(some(Method.aerotow)))
+  }
+}
+
+test "once a plan is pencilled in, it all counts, and none of its days is overfull" (
+  club: SmallClub,
+) {
+  (given, goal) = club.full()
+  pilot = with_pencilled(given, given.intended)
+  plan = plan_for(pilot, goal)
+  _ = accepted(pilot, goal, plan)
+
+  after = with_pencilled(given, given.intended + plan.to_pencil_in)
+  for flight in plan.flights {
+    expect after.flights().count(it => it == flight)
+      >= (pilot.flights() + plan.flights).count(it => it == flight)
+    expect (after.flights() + after.uncounted).count(it => it.day == flight.day)
+      <= club.launches_a_day
+  }
+}
+
+test "long flights are spread over days that can hold them, and none is turned down" (
+  club: SmallClub,
+  longest: Longest,
+) {
+  (whole_club, whole_goal) = club.soaring(longest)
+  period = Period { length: 2, unit: :months }
+  hours = Condition { amount: club.lasts * 120, measure: :minutes, period }
+  long_haul = Privilege { id: 3, name: "", conditions: [hours] }
+  pilot = Pilot { ..whole_club, privileges: whole_club.privileges + [long_haul] }
+  goal = Goal { ..whole_goal, privileges: whole_goal.privileges + [long_haul] }
+
+  planned = accepted(pilot, goal, plan_for(pilot, goal))
+  for flight in planned {
+    expect model.minutes_left(pilot.habits, pilot.flights() + planned, flight.day) >= 0
+    expect 10 <= flight.minutes <= longest
+  }
+}
+
+test "a lone condition is covered on every day that flying flat out would cover" (club: SmallClub) {
+  (whole_club, whole_goal) = club.full()
+  condition = club.privileges[0].first.full()
+  privileges = [Privilege { id: 0, name: "", conditions: [condition] }]
+  (pilot, goal) = (Pilot { ..whole_club, privileges }, Goal { ..whole_goal, privileges })
+
+  var flat_out = List<Flight>()
+  for when in today..=goal.fly_by {
+    if not model.is_free(pilot, when) { continue }
+    for _ in pilot.flights().count(it => it.day == when)..club.launches_a_day {
+      flat_out.push(Flight {
+        day: when,
+        minutes: 90,
+        launch: condition.launch else :winch,
+        role: condition.role else :dual,
+      })
+    }
+  }
+
+  expect model.days_covered(pilot, goal, plan_for(pilot, goal).flights)
+    == model.days_covered(pilot, goal, flat_out)
+}
+
+// Flying flat out, she fills each day with circuits of 10 minutes, and then stretches them.
+test "a lone condition has no gap that the hours in a day don't force" (
+  club: SmallClub,
+  longest: Longest,
+) {
+  (whole_club, whole_goal) = club.soaring(longest)
+  small = club.privileges[0].first.full()
+  condition = Condition { ..small, amount: small.amount * 7 }
+  privileges = [Privilege { id: 0, name: "", conditions: [condition] }]
+  (pilot, goal) = (Pilot { ..whole_club, privileges }, Goal { ..whole_goal, privileges })
+
+  var flat_out = List<Flight>()
+  for when in today..=goal.fly_by {
+    if not model.is_free(pilot, when) { continue }
+    free = model.minutes_left(pilot.habits, pilot.flights(), when)
+    taken = pilot.flights().count(it => it.day == when)
+    circuits = min(pilot.habits.launches_a_day - taken, free / 10)
+    var spare = free - 10 * circuits
+    for _ in 0..circuits {
+      stretch = min(spare, longest - 10)
+      spare -= stretch
+      flat_out.push(Flight {
+        day: when,
+        minutes: 10 + stretch,
+        launch: condition.launch else :winch,
+        role: condition.role else :dual,
+      })
+    }
+  }
+
+  expect model.days_covered(pilot, goal, plan_for(pilot, goal).flights)
+    == model.days_covered(pilot, goal, flat_out)
+}
+
+test "a weekend that's reached with room to spare has no gap" (club: SmallClub) {
+  (busy_pilot, goal) = SmallClub { ..club, is_for_a_weekend: true, starts_in: 40 }.full()
+
+  // Dual flights can meet any condition that governs solo, and the last week has 84 launches.
+  privileges = busy_pilot.privileges.filter(
+    it => it.conditions.all(
+      condition => (condition.period.unit is :months or condition.period.length >= 9)
+        and (it.governs is :nothing or condition.role != some(Role.solo))
+    )
+  )
+  habits = Habits { flying_days: [1, 2, 3, 4, 5, 6, 7], launches_a_day: 12 }
+  plan =
+    plan_for(Pilot { ..busy_pilot, privileges, habits, days_off: [] }, Goal { ..goal, privileges })
+  expect plan.gaps == []
+}
+
+test "a weekend has no gap if there's a launch for each thing that it needs, however tight" (
+  club: SmallClub,
+  rules: [SmallPrivilege; 8],
+) {
+  (busy_pilot, whole_goal) = SmallClub { ..club, is_for_a_weekend: true }.full()
+  var privileges = List<Privilege>()
+  for id, rule in rules {
+    privileges.push(Privilege { ..rule.full(id), governs: :nothing })
+    if not model.has_a_launch_for_each(
+      privileges.flat_map(it => it.conditions),
+      busy_pilot,
+      whole_goal,
+    ) {
+      _ = privileges.pop()
+    }
+  }
+
+  expect plan_for(Pilot { ..busy_pilot, privileges }, Goal { ..whole_goal, privileges }).gaps == []
 }

@@ -1,12 +1,13 @@
 import random
 import ./calendar { date_of }
+import ./drawn_clubs { Few, Longest, SmallClub, ordinary_club, ordinary_flights, with_pencilled }
 import ./fixtures {
   can_do_without, day, days, flown, hours, launches, months, needing, season_goal, solo_pilot, span,
   weekend_goal, with_weeks,
 }
-import ./flight { Flight, Launch, Role }
+import ./flight { trips }
 import ./habits { Habits, WeeksInHand }
-import ./privilege { Condition, Privilege }
+import ./model
 import ./sample { sample_club, sample_logbook }
 
 // She needs a launch in every 30 days.
@@ -97,38 +98,6 @@ test "the example rules get all their weeks in hand" {
   }
 }
 
-// Any flight with an instructor counts toward solo, and no period is shorter than 90 days.
-fn ordinary_condition(edit dice: random.Rng, is_for_solo: Bool) -> Condition {
-  launch = Launch.all[..2].get(dice.below(6))
-  role = Role.all.get(dice.below(4) + if is_for_solo { 1 } else { 0 })
-  period = months(6 + 6 * dice.below(2))
-  match dice.below(3) {
-    0 => launches(1 + dice.below(4), days(90), launch: launch, role: role)
-    1 => launches(1 + dice.below(8), period, launch: launch, role: role)
-    else => hours(1 + dice.below(8), period, launch: launch, role: role)
-  }
-}
-
-fn ordinary_club(edit dice: random.Rng) -> List<Privilege> {
-  List.filled_by(
-    4,
-    id => needing(
-      List.filled_by(1 + dice.below(2), _ => ordinary_condition(edit dice, id == 0)),
-      id: id,
-      governs: if id == 0 { :all_solo } else { :nothing },
-    ),
-  )
-}
-
-fn ordinary_flights(edit dice: random.Rng, count: Size, today: Day) -> List<Flight> {
-  List.filled_by(count, _ => Flight {
-    day: today - dice.below(300),
-    minutes: 5 + dice.below(70),
-    launch: Launch.all[dice.below(2)],
-    role: Role.all[dice.below(2)],
-  })
-}
-
 test "an ordinary club gets one or two weeks in hand on every day, given time to prepare" {
   set_time_limit(120s)
   var dice = random.new(each(0..40))
@@ -203,6 +172,64 @@ fn exposure(pilot: Pilot, goal: Goal, weeks_in_hand: WeeksInHand) -> (Int, Int) 
 test "no other number of weeks gives fewer days with under a week in hand, without more gap" {
   (pilot, goal) = hurried(each(0..100))
   found = [1, 2, 3, 4].map(weeks => exposure(pilot, goal, weeks))
+  for (gap, exposed) in found {
+    expect found.all(((other_gap, other_exposed)) => other_gap > gap or other_exposed >= exposed)
+  }
+}
+
+test "weeks in hand add no gap and no spare day, and just the days that fall short are marked" (
+  club: SmallClub,
+  weeks: Few,
+  longest: Longest?,
+) {
+  set_time_limit(120s)
+  (given, goal) = if longest is some(minutes) { club.soaring(minutes) } else { club.full() }
+  hasty = with_pencilled(given, given.intended)
+  late = plan_for_weather(hasty, goal)
+  expect late == plan_for(hasty, goal)
+
+  pilot = with_weeks(hasty, weeks)
+  plan = plan_for_weather(pilot, goal)
+  expect model.loses_nothing(
+    pilot,
+    goal,
+    pilot.intended + late.flights,
+    pilot.intended + plan.flights,
+  )
+  expect model.days_covered(pilot, goal, plan.flights)
+    >= model.days_covered(pilot, goal, late.flights)
+
+  course = Course { pilot, goal, plan }
+  days = planned_days(course)
+  expect days.flat_map(it => it.trip.flights) == plan.flights
+  for planned in days {
+    when = planned.trip.day
+    expect model.is_free(pilot, when) and planned.fallback == model.fallback(course, when)
+    expect planned.is_short(weeks) == ((planned.fallback else when) < when + 7 * weeks)
+  }
+
+  model.expect_nothing_spare(pilot, goal, plan.flights)
+}
+
+test "no other weeks in hand leave fewer days under a week, even among pencilled days and days off" (
+  club: SmallClub,
+) {
+  set_time_limit(120s)
+  (given, goal) = club.full()
+  hasty = with_pencilled(given, given.intended)
+  found = [1, 2, 3, 4].map(weeks => {
+    pilot = with_weeks(hasty, weeks)
+    course = course_for(pilot, goal)
+    flights = pilot.flights() + course.plan.flights
+    (
+      goal.privileges.sum(
+        it => goal.days.each_day().count(when => not model.holds(it, pilot, flights, when))
+      ),
+      trips(course.plan.flights)
+        .count(it => (model.fallback(course, it.day) else it.day) < it.day + 7),
+    )
+  })
+
   for (gap, exposed) in found {
     expect found.all(((other_gap, other_exposed)) => other_gap > gap or other_exposed >= exposed)
   }
