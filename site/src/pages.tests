@@ -76,6 +76,9 @@ pub fn verdicts(tab: BrowserTab) -> List<Text> { tab.texts(css(".privilege .verd
 
 pub fn fallbacks(tab: BrowserTab, card: Str) -> List<Text> { tab.texts(css("{card} .fallback")) }
 
+// Ticks or unticks a privilege for the weekend.
+pub fn toggle_tick(tab: BrowserTab, name: Str) { tab.click(css(".needs label", text: name)) }
+
 pub fn fill_flight(tab: BrowserTab, date: Str, length: Str, launch: Str = "Winch") {
   tab.type("Date", date)
   tab.type("Length", length)

@@ -1,6 +1,6 @@
 // Nothing that needs a solo privilege shows as held while that has lapsed.
 import test_tabs { BrowserTab, css, open_tab, wait }
-import ./pages { log_flight, open_with, verdicts }
+import ./pages { log_flight, open_with, toggle_tick, verdicts }
 import ./rules/fixtures { days, flown, launches, months }
 import ./rules/flight { Flight }
 import ./rules/habits { Habits }
@@ -57,7 +57,7 @@ test "the other privileges lapse with Solo, and come back with it" {
 test "a weekend names the solo privilege that's needed, and plans for it though it's unticked" {
   tab = open_club()
   tab.type("Weekend", "Mar 20 – Mar 21")
-  for name in ["Solo", "Aerotow"] { tab.click(css(".needs label", text: name)) }
+  for name in ["Solo", "Aerotow"] { toggle_tick(tab, name) }
   expect tab.texts(css(".needs .lacking"))
     == ["Needs 1 launch with an instructor by Mar 19", "Needs “Solo”", "Needs “Solo”"]
   expect tab.texts(css(".weekend-card .sorties > div"))
@@ -106,7 +106,7 @@ test "a privilege opens on its own conditions, and names the solo privileges tha
 
 test "if Solo can't be had in time, the gap names the ticked privileges that need it" {
   tab = open_with(privileges: club, flights: flights, habits: Habits { flying_days: [] })
-  tab.click(css(".needs label", text: "Solo"))
+  toggle_tick(tab, "Solo")
   expect tab.texts(css(".weekend-card .gaps li"))
     == ["“Passengers”, Apr 3 – Apr 4", "“Aerotow”, Apr 3 – Apr 4"]
   expect tab.texts(css(".season-card .gaps li")) == club.map(it => "“{it.name}”, Apr 1 – Oct 31")

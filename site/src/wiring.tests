@@ -4,7 +4,7 @@
 import locale { Weekday }
 import random
 import test_tabs { BrowserTab, css }
-import ./pages { fallbacks, open_with, totals, verdicts }
+import ./pages { fallbacks, open_with, toggle_tick, totals, verdicts }
 import ./rules/advice { advice }
 import ./rules/calendar { Day, Span, date_of }
 import ./rules/fallback { fallback }
@@ -130,7 +130,7 @@ test "the page shows what its rules give for her own flights, club and choices" 
     days_off: days_off,
   )
   tab.type("Weekend", "{short(saturday)} – {short(saturday + 1)}")
-  tab.click(css(".needs label", text: unticked.name))
+  toggle_tick(tab, unticked.name)
 
   lapses = privileges.map(it => lapse_day(it, privileges, flown, today))
   expect verdicts(tab).filter(it => it.starts_with("Lapses")).map(it => Text(it.cut(',').0))

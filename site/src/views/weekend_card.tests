@@ -1,5 +1,5 @@
 import test_tabs { BrowserTab, css, open_tab, wait }
-import ../pages { clock_at, open_with }
+import ../pages { clock_at, open_with, toggle_tick }
 import ../rules/fixtures { days, flown, launches, months, needing }
 import ../rules/habits { Habits }
 
@@ -32,17 +32,17 @@ test "a distant weekend says how early is too early, and has her fly dual before
 
 test "a privilege that she unticks is left out of the flights" {
   tab = open_with()
-  tab.click(css(".needs label", text: "Towing"))
+  toggle_tick(tab, "Towing")
   expect listed(tab, ".trip") == ["Sun, Mar 28 1 solo winch launch, 10 min"]
-  tab.click(css(".needs label", text: "Passengers"))
+  toggle_tick(tab, "Passengers")
   expect listed(tab, ".lead") == ["There’s nothing more that you need to fly beforehand."]
-  tab.click(css(".needs label", text: "Solo"))
+  toggle_tick(tab, "Solo")
   expect listed(tab, ".lead") == ["Tick the privileges that you want that weekend."]
 }
 
 test "unticking a lapsed solo privilege doesn't let the plan send her solo without it" {
   tab = open_with(flights: [])
-  for name in ["Solo", "Towing"] { tab.click(css(".needs label", text: name)) }
+  for name in ["Solo", "Towing"] { toggle_tick(tab, name) }
   expect listed(tab, ".sorties > div") == [
     "1 winch launch with an instructor, 30 min",
     "1 winch launch with an instructor, 1 h 30 min",
@@ -56,14 +56,14 @@ test "if an unticked solo privilege can't be won back, what rests on it is named
     needing([launches(1, days(90), role: :solo)], id: 2),
   ]
   tab = open_with(privileges: privileges, flights: [])
-  tab.click(css(".needs label", text: "Privilege 1"))
+  toggle_tick(tab, "Privilege 1")
   expect listed(tab, ".trip") == []
   expect listed(tab, ".gaps li") == ["“Privilege 2”, Apr 3 – Apr 4"]
 }
 
 test "a privilege that she ticks again is planned for again" {
   tab = open_with()
-  for _ in 0..2 { tab.click(css(".needs label", text: "Towing")) }
+  for _ in 0..2 { toggle_tick(tab, "Towing") }
   expect listed(tab, ".trip") == ["Sun, Mar 28 1 solo aerotow, 10 min"]
 }
 
@@ -117,7 +117,7 @@ test "a plan doesn't get round her lapsed launches with one that her club may no
     needing([launches(2, days(90), role: :solo)], id: 3),
   ]
   tab = open_with(privileges: privileges, flights: [])
-  for name in ["Privilege 1", "Privilege 2"] { tab.click(css(".needs label", text: name)) }
+  for name in ["Privilege 1", "Privilege 2"] { toggle_tick(tab, name) }
   expect listed(tab, ".sorties > div")
     == ["1 winch launch with an instructor, 10 min", "2 solo winch launches, 10 min each"]
 }
