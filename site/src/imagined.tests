@@ -1,4 +1,4 @@
-// Rule 3 as the page keeps it: nothing that's only imagined moves a figure that she relies on.
+// Nothing that's only imagined moves a figure that she relies on.
 import test_tabs { BrowserTab, css }
 import ./pages { open_with, small_club, totals }
 import ./rules/fixtures { flown, span }
