@@ -87,6 +87,8 @@ pub fn add_lines(edit book: Logbook, lines: [Line], today: Day) -> Imported {
 
   logged = noted(book.logged.filter(entry => not entry.is_sample))
   changes = changes_for(lines, logged, noted(book.pencilled), today)
+
+  // If no flight is to be added, these lists are empty, and her own stay just as they were.
   proof empty_or_has_a_flight(changes.to_log)
   proof empty_or_has_a_flight(changes.to_pencil)
 

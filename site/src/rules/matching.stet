@@ -115,7 +115,15 @@ fn unlogged_marked_no(lines: [Line], logged: [Noted]) -> List<Noted> {
 
   marked_no = lines.filter(it => it.mark is :no).map(it => it.noted())
   unlogged = pair_preferring_same_note(marked_no, logged).rows
+
+  // Each that's left is a marked one, and there's none if she has logged them all.
+  prove every one in unlogged { marked_no.has(one) }
+  prove every flight: Flight {
+    times_like(marked_no, flight) == times_like_marked_no(lines, flight)
+  }
+
   proof empty_or_has_a_flight(unlogged)
+
   unlogged
 }
 

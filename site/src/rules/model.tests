@@ -178,9 +178,7 @@ pub fn advice(season: Course, weekend: Course, lost: Day) -> Advice {
   for when in reverse lost + 1..=max(season.goal.days.last, saturday) {
     if is_for_season and when > season.goal.days.last { continue }
     if is_for_weekend and when >= saturday { continue }
-    if can_put_off(season, lost, when)
-        and (when >= saturday
-          or can_put_off(weekend, lost, when)) {
+    if can_put_off(season, lost, when) and (when >= saturday or can_put_off(weekend, lost, when)) {
       return :put_off(when)
     }
   }
